@@ -1,0 +1,34 @@
+// A place in a message. Up to the first part whose length varies, that's a plain number of bits.
+// The end of each such part is an anchor, named A, B, C and so on, and what follows is measured
+// from there.
+
+// Anchor 0 is the start of the message.
+pub data Offset { anchor: Size = 0, bits: Size = 0 }
+
+pub fn Offset.is_fixed(self) -> Bool { @anchor == 0 }
+
+pub fn Offset.plus(self, bits: Size) -> Offset { Offset { anchor: @anchor, bits: @bits + bits } }
+
+// Every offset that the page shows is written by this function, as "96", "A" or "A+16".
+pub fn Offset.text(self) -> Text {
+  claim if @anchor == 0 { result == "{@bits}" }
+  claim if @anchor > 0 { result.size > 0 and result[0] is 'A'..='Z' }
+
+  if @is_fixed() { return "{@bits}" }
+  name = letters(@anchor - 1)
+  if @bits == 0 { name } else { "{name}+{@bits}" }
+}
+
+// Counts A to Z, and then AA, AB and so on.
+pub fn letters(index: Size) -> Text {
+  claim result.size > 0 and result[0] is 'A'..='Z'
+
+  var name = if index < 26 { "" } else { letters(index / 26 - 1) }
+  name.push('A' + u8(index % 26))
+  name
+}
+
+expect Offset { bits: 96 }.text() == "96"
+expect Offset { anchor: 1 }.text() == "A"
+expect Offset { anchor: 2, bits: 16 }.text() == "B+16"
+expect [25, 26, 27, 701, 702].map(index => letters(index)) == ["Z", "AA", "AB", "ZZ", "AAA"]

@@ -1,0 +1,24 @@
+// How much room a part of a message asks for.
+
+pub const most_bits = 1_048_576
+pub const widest_boundary = 1024
+
+pub type Bits = Int where 1 <= it <= most_bits
+pub type Boundary = Int where it is 1 | 2 | 4 | 8 | 16 | 32 | 64 | 128 | 256 | 512 | 1024
+
+pub type Span =
+  | exactly(Size)
+  // Any number of units, including none. Only the message on the wire says how many.
+  | multiple_of(Bits)
+  // As few bits as it takes to reach the next multiple of the boundary.
+  | up_to(Boundary)
+
+// Whether a part with this span could run from `start` to `end` in a message on the wire. This is
+// what a span means, and the proofs hold the layout to it.
+pub spec fn can_run(span: Span, start: Int, end: Int) -> Bool {
+  match span {
+    :exactly(bits) => end == start + bits
+    :multiple_of(unit) => end >= start and (end - start) % unit == 0
+    :up_to(boundary) => start <= end < start + boundary and end % boundary == 0
+  }
+}
