@@ -1,0 +1,85 @@
+// Reads numbers, counts and widths.
+import ../rules/span { Bits, most_bits }
+
+// What's wrong with a line, in a sentence for its author.
+pub data Mistake { message: Text }
+
+pub fn Mistake.new(take message: Text) -> Mistake { Mistake { message } }
+
+// How many of something there are. With `any`, the text doesn't say what decides that.
+pub type Amount = number(Size) | field(Text) | any
+
+pub type Width = fixed(Bits) | counted(field: Text, unit: Bits) | open(unit: Bits)
+
+table bits_in_unit(word: Str) -> Bits? {
+  "bit" or "bits"     => 1
+  "byte" or "bytes"   => 8
+  "octet" or "octets" => 8
+  else                => none
+}
+
+// Reads "12", "0x0C" or "0b1100".
+pub fn number_in(text: Str) -> Size? {
+  digits = text.trim()
+  if digits.strip_prefix("0x") is some(hex) { return Size.of(try hex.parse_digits(16)) }
+  if digits.strip_prefix("0b") is some(binary) { return Size.of(try binary.parse_digits(2)) }
+  Size.of(try digits.parse_digits(10))
+}
+
+// Reads "16", "16 bits" or "2 bytes".
+pub fn bits_in(text: Str) -> Size? {
+  (number, unit) = without_unit(text)
+  within_limit(try number_in(number), unit else 1)
+}
+
+pub fn read(text: Str) -> Amount {
+  if text == "any" { return :any }
+  if number_in(text) is some(number) { return :number(number) }
+  if text.bytes.all(byte => byte is '0'..='9' | '-' | '.') { fail out_of_range() }
+  :field(text)
+}
+
+// Reads "12", "2 bytes", "Length bytes", "Count * 32" or "any bytes".
+pub fn read_width(text: Str) -> Width {
+  (product, unit_word) = without_unit(text)
+  (first, second) = factors(product)
+  if first.is_empty() or second == "" { fail Mistake("Put something on each side of the *.") }
+  (count, factor) = match (read(first), read(second else "1")) {
+    (count, :number(factor)) | (:number(factor), count) => (count, factor)
+    else => fail Mistake("One side of the * has to be a number.")
+  }
+
+  unit = product_of(factor, unit_word else 1)
+  if count is not :number(_) and second is none and unit_word is none {
+    fail Mistake("Give a number of bits, or say what's counted, as in “{first} bytes”.")
+  }
+
+  match count {
+    :number(number) => :fixed(product_of(number, unit))
+    :field(name) => :counted(name, unit)
+    :any => :open(unit)
+  }
+}
+
+// The two sides of a * or a ×.
+pub fn factors(text: Str) -> (Str, Str?) {
+  (first, second) = if text.has('*') { text.cut('*') } else { text.cut_text("×") }
+  (first.trim(), second?.trim())
+}
+
+fn without_unit(text: Str) -> (Str, Bits?) {
+  (before, last) = text.trim().cut_last(' ')
+  if bits_in_unit(last else "") is some(unit) { (before, unit) } else { (text.trim(), none) }
+}
+
+fn within_limit(count: Size, unit: Bits) -> Size? {
+  if count <= most_bits / unit { count * unit } else { none }
+}
+
+fn product_of(count: Size, unit: Bits) -> Bits {
+  Bits.of(within_limit(count, unit) else 0) else fail out_of_range()
+}
+
+fn out_of_range() -> Mistake {
+  Mistake("Use a whole number from 1 to {most_bits.with_commas()}.")
+}

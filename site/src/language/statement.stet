@@ -1,0 +1,114 @@
+// Reads one line of the text, with no regard to the lines around it.
+import unicode
+import ../rules/span { Boundary }
+import ./amount { Amount, Mistake, Width }
+
+// The value of a type field that leads to a variant. `other` stands for all that aren't listed.
+pub type Value = number(Size) | other
+
+pub type Statement =
+  | title(Text)
+  | field(name: Text, width: Width, pin: Size?)
+  | pad(Size)
+  | pad_to(Size)
+  | align(Boundary)
+  | repeat(name: Text, count: Amount)
+  | when(field: Text, value: Value, name: Text)
+
+pub data Line { number: Int, indent: Size, code: Text, note: Text }
+
+const tab_width = 4
+
+// The lines that say something, with their notes set apart.
+pub fn lines_of(text: Str) -> List<Line> {
+  var lines = List<Line>()
+  for index, line in text.lines() {
+    (code, note) = line.cut('#')
+    (margin, _) = unicode.split_prefix_where(code, is_blank)
+    if margin.size == code.size { continue }
+    indent = unicode.display_width(margin.replace("\t", " ".repeat(tab_width)))
+    lines.push(Line { number: index + 1, indent, code: tidied(code), note: tidied(note else "") })
+  }
+
+  lines
+}
+
+// Text that's pasted from a document has all kinds of spaces, and no figure can show a control
+// character.
+fn is_blank(c: Char) -> Bool { c == ' ' or unicode.trim("{c}").is_empty() or c < ' ' }
+
+fn tidied(text: Str) -> Text {
+  unicode.split_where(text, is_blank).filter(word => not word.is_empty()).join(" ")
+}
+
+pub fn read(code: Str) -> Statement {
+  (keyword, after) = code.cut(' ')
+  rest = after else ""
+
+  // A colon makes a field, so that one can still be called "pad length" or "repeat count".
+  match keyword {
+    "title" if not rest.is_empty() => :title(rest)
+    "when" if rest.has('=') or not rest.has(':') => read_when(rest)
+    _ if code.has(':') => read_field(code)
+    "pad" => read_pad(rest)
+    "align" => read_align(rest)
+    "repeat" => read_repeat(rest)
+    else => fail Mistake("Write a field as its name, a colon and its width, as in “Version: 4”.")
+  }
+}
+
+fn read_field(code: Str) -> Statement {
+  (name, rest) = code.cut_last(':')
+  (width, pin) = (rest else "").cut('@')
+  if name.is_blank() { fail Mistake("This field needs a name before the colon.") }
+  if width.is_blank() {
+    fail Mistake("{name.trim()} needs a width, such as 4 or 2 bytes.")
+  }
+
+  :field(name.trim(), amount.read_width(width), read_pin(pin))
+}
+
+fn read_pin(text: Str?) -> Size? {
+  amount.bits_in(try text) else fail Mistake("Follow @ with an offset, such as 32 or 4 bytes.")
+}
+
+fn read_pad(rest: Str) -> Statement {
+  if rest.strip_prefix("to ") is some(offset) {
+    return :pad_to(amount.bits_in(offset) else fail Mistake("Give an offset, as in “pad to 64”."))
+  }
+
+  :pad(amount.bits_in(rest) else fail Mistake("Say how much padding, as in “pad 3”."))
+}
+
+fn read_align(rest: Str) -> Statement {
+  boundary = Boundary.of(amount.bits_in(rest) else 0)
+  :align(boundary else fail Mistake("Align to a power of two up to 1024 bits, as in “align 32”."))
+}
+
+fn read_repeat(rest: Str) -> Statement {
+  (name, count) = amount.factors(rest)
+  if name.is_empty() or (count else "").is_empty() {
+    fail Mistake("Give the group a name and a count, as in “repeat Antenna * 4”.")
+  }
+
+  times = amount.read(count else "")
+  if times == :number(0) { fail Mistake("A group has to repeat at least once.") }
+  :repeat(name, times)
+}
+
+fn read_when(rest: Str) -> Statement {
+  (field, after) = rest.cut('=')
+  (value, name) = (after else "").cut(':')
+  chosen: Value? = if value.trim() == "other" {
+    :other
+  } else {
+    amount.number_in(value).map(n => :number(n))
+  }
+
+  if field.is_blank() { fail unfinished_when() }
+  :when(field.trim(), chosen else fail unfinished_when(), (name else "").trim())
+}
+
+fn unfinished_when() -> Mistake {
+  Mistake("Name a type field and one of its values, as in “when Type = 1: Setup”.")
+}

@@ -1,0 +1,58 @@
+fn mistake_in(code: Str) -> Text {
+  _ = read(code) catch mistake { return mistake.message }
+  "none"
+}
+
+test "a width is in bits, bytes or multiples" {
+  expect read("Cell ID: 28") == :field("Cell ID", :fixed(28), none)
+  expect read("CRC : 3 octets") == :field("CRC", :fixed(24), none)
+  expect read("Key: 0x10 * 2 bytes") == :field("Key", :fixed(256), none)
+  expect read("Name: Name length bytes") == :field("Name", :counted("Name length", 8), none)
+  expect read("Words: 32 × Count") == :field("Words", :counted("Count", 32), none)
+  expect read("Rest: any * 4 bytes") == :field("Rest", :open(32), none)
+}
+
+test "a pin follows the width" {
+  expect read("Version: 4 @ 0") == :field("Version", :fixed(4), 0)
+  expect read("Length: 2 bytes@4 bytes") == :field("Length", :fixed(16), 32)
+}
+
+test "padding, alignment, groups and variants" {
+  expect read("pad 3") == :pad(3)
+  expect read("pad to 8 bytes") == :pad_to(64)
+  expect read("align 4 bytes") == :align(32)
+  expect read("repeat Antenna port * 4") == :repeat("Antenna port", :number(4))
+  expect read("repeat Carrier * Count") == :repeat("Carrier", :field("Count"))
+  expect read("when Type = 0b11: Cell setup") == :when("Type", :number(3), "Cell setup")
+  expect read("when Type=other") == :when("Type", :other, "")
+  expect read("title F1: Setup") == :title("F1: Setup")
+}
+
+test "a field's name may begin with a keyword" {
+  name = each("pad", "repeat count", "when set")
+  expect read("{name}: 8") == :field(name, :fixed(8), none)
+}
+
+test "a width that could be misread is refused" {
+  expect mistake_in("Body: Length")
+    == "Give a number of bits, or say what's counted, as in “Length bytes”."
+  expect mistake_in("Body:") == "Body needs a width, such as 4 or 2 bytes."
+  expect mistake_in("Body: A * B") == "One side of the * has to be a number."
+  for width in ["0", "-4", "1.5", "1048577", "131073 bytes", "99999999999999999999999"] {
+    expect mistake_in("Body: {width}") == "Use a whole number from 1 to 1,048,576."
+  }
+}
+
+test "half-typed lines are refused" {
+  for code in [
+    "Body", ": 4", "Body: 4 @", "Body: 4 *", "pad", "pad to", "align 24", "align 0", "repeat",
+    "repeat Cell", "repeat Cell *", "repeat Cell * 0", "when", "when Type =", "when = 1", "title",
+  ] {
+    expect (code, mistake_in(code)) != (code, "none")
+  }
+}
+
+test "blank lines and comments are skipped, and odd spaces are tidied" {
+  expect lines_of("# Heading\n\n\tCell\u{a0} ID:\t28  # From the plan \r\n")
+    == [Line { number: 3, indent: 4, code: "Cell ID: 28", note: "From the plan" }]
+}
