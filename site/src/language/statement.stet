@@ -41,18 +41,25 @@ fn tidied(text: Str) -> Text {
   unicode.split_where(text, is_blank).filter(word => not word.is_empty()).join(" ")
 }
 
-pub fn read(code: Str) -> Statement {
-  (keyword, after) = code.cut(' ')
+// The word that says what kind of line this is, and the rest of it. A field has no such word. Its
+// colon marks it, so that one can still be called "pad length" or "repeat count".
+fn keyword_of(code: Str) -> (Str, Str) {
+  (word, after) = code.cut(' ')
   rest = after else ""
+  may_have_colon = word == "title" or (word == "when" and rest.has('='))
+  if code.has(':') and not may_have_colon { ("", code) } else { (word, rest) }
+}
 
-  // A colon makes a field, so that one can still be called "pad length" or "repeat count".
-  match keyword {
-    "title" if not rest.is_empty() => :title(rest)
-    "when" if rest.has('=') or not rest.has(':') => read_when(rest)
-    _ if code.has(':') => read_field(code)
-    "pad" => read_pad(rest)
-    "align" => read_align(rest)
-    "repeat" => read_repeat(rest)
+pub fn opens_block(code: Str) -> Bool { keyword_of(code).0 is "repeat" | "when" }
+
+pub fn read(code: Str) -> Statement {
+  match keyword_of(code) {
+    ("", _) => read_field(code)
+    ("title", rest) if not rest.is_empty() => :title(rest)
+    ("pad", rest) => read_pad(rest)
+    ("align", rest) => read_align(rest)
+    ("repeat", rest) => read_repeat(rest)
+    ("when", rest) => read_when(rest)
     else => fail Mistake("Write a field as its name, a colon and its width, as in “Version: 4”.")
   }
 }

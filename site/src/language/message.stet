@@ -1,0 +1,47 @@
+// A message as its author described it, with every name looked up.
+import ../rules/span { Bits, Boundary }
+import ./statement { Value }
+
+pub data Message { title: Text, items: List<Item>, problems: List<Problem> }
+
+pub data Problem { line: Int, message: Text }
+
+pub data Item { line: Int, note: Text = "", kind: Kind }
+
+pub type Kind =
+  | field(name: Text, length: Length, pin: Size?)
+  | pad(Size)
+  | pad_to(Size)
+  | align(Boundary)
+  | repeat(Group)
+  | choice(Choice)
+  // A line with a mistake, along with whatever is indented under it.
+  | unreadable(code: Text)
+
+// A field whose value a later line depends on.
+pub data Source { name: Text, line: Int, bits: Bits }
+
+pub type Length = fixed(Bits) | varying(counter: Source?, unit: Bits)
+
+pub type Count = fixed(Size) | varying(counter: Source?)
+
+pub data Group { name: Text, count: Count, body: List<Item> }
+
+// A run of `when` blocks on one type field. A variant has at most one of them.
+pub data Choice { field: Source, cases: List<Case> }
+
+pub data Case { line: Int, value: Value, name: Text, body: List<Item> }
+
+pub fn Choice.case_for(self, value: Value) -> read Case? {
+  @cases.first_where(case => case.value == value)
+    else @cases.first_where(case => case.value is :other)
+}
+
+// Every choice among these items, however deep, in the order of the text.
+pub fn choices_in(items: [Item]) -> List<Choice> {
+  items.flat_map(item => match item.kind {
+    :repeat(group) => choices_in(group.body)
+    :choice(choice) => [choice] + choice.cases.flat_map(case => choices_in(case.body))
+    else => List<Choice>()
+  })
+}

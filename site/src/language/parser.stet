@@ -1,0 +1,141 @@
+// Turns the text into a Message. Indentation makes the blocks, and a name means the nearest field
+// above that's sure to be in the message too.
+import ../rules/span { Bits }
+import ./amount { Amount, Mistake, Width }
+import ./message { Case, Choice, Count, Group, Item, Kind, Length, Message, Problem, Source }
+import ./statement { Line, Value }
+
+const deepest_block = 6
+
+// While a field's own line is being corrected, the lines that refer to it take it to be this wide.
+const assumed_bits = 64
+
+// A field that later lines may refer to. It has no `bits` if its length varies.
+data Named { name: Text, line: Int, bits: Bits? }
+
+type Parser { title: Text = "", problems: List<Problem> = [], in_scope: List<Named> = [] }
+
+// Where a block stands among the others.
+data Nesting { depth: Int = 0, is_repeated: Bool = false }
+
+pub fn parse(text: Str) -> Message {
+  var parser = Parser {}
+  items = parser.block(statement.lines_of(text), Nesting {})
+  Message { title: parser.title, items, problems: parser.problems }
+}
+
+fn Parser.block(edit self, lines: [Line], nesting: Nesting) -> List<Item> {
+  outer_names = @in_scope.size
+  var items = List<Item>(), at = 0
+  while at < lines.size {
+    line = lines[at]
+    body = body_of(line, lines[at + 1..])
+    @add(edit items, line, body, nesting) catch mistake {
+      @add_unreadable(edit items, line, mistake)
+    }
+
+    at += 1 + body.size
+  }
+
+  @in_scope.truncate(outer_names)
+  items
+}
+
+// The lines that are indented under a `repeat` or a `when`. Under any other, indenting is only
+// looks.
+fn body_of(header: Line, later: [Line]) -> [Line] {
+  if not statement.opens_block(header.code) { return later[..0] }
+  later[..later.find_where(line => line.indent <= header.indent) else later.size]
+}
+
+fn Parser.add(edit self, edit items: List<Item>, line: Line, body: [Line], nesting: Nesting)
+    fails Mistake {
+  if not body.is_empty() and nesting.depth == deepest_block {
+    fail Mistake("Blocks can only be nested {deepest_block} deep.")
+  }
+
+  inner = Nesting { ..nesting, depth: nesting.depth + 1 }
+  kind: Kind = match statement.read(line.code) {
+    :title(title) => return @set_title(title)
+    :when(field, value, name) => {
+      source = @source(field)
+      check_case(items, source, value)
+      case = Case { line: line.number, value, name, body: @block(body, inner) }
+      return add_case(edit items, source, case)
+    }
+    :field(name, width, pin) => :field(name, @declare(name, line.number, width), pin)
+    :pad(bits) => :pad(bits)
+    :pad_to(_) if nesting.is_repeated => fail Mistake("Only one entry of a group could end there.")
+    :pad_to(offset) => :pad_to(offset)
+    :align(boundary) => :align(boundary)
+    :repeat(name, count) => :repeat(@group(name, count, body, inner))
+  }
+
+  items.push(Item { line: line.number, note: line.note, kind })
+}
+
+fn Parser.add_unreadable(edit self, edit items: List<Item>, line: Line, mistake: Mistake) {
+  @problems.push(Problem { line: line.number, message: mistake.message })
+  items.push(Item { line: line.number, kind: :unreadable(line.code) })
+  (name, _) = line.code.cut_last(':')
+  @in_scope.push(Named { name: name.trim(), line: line.number, bits: assumed_bits })
+}
+
+fn Parser.set_title(edit self, title: Str) {
+  if not @title.is_empty() { fail Mistake("The message already has a title.") }
+  @title = title
+}
+
+fn Parser.declare(edit self, name: Str, line: Int, width: Width) -> Length {
+  length: Length = match width {
+    :fixed(bits) => :fixed(bits)
+    :counted(field, unit) => :varying(@source(field), unit)
+    :open(unit) => :varying(none, unit)
+  }
+
+  @in_scope.push(Named { name, line, bits: if width is :fixed(bits) { bits } else { none } })
+  length
+}
+
+fn Parser.source(self, name: Str) -> Source {
+  named = @in_scope.last_where(named => named.name == name)
+    else fail Mistake("There's no field called {name} above this line, in this block or around it.")
+  bits = named.bits else fail Mistake("{name} varies in length, so it can't be read as a number.")
+  Source { name, line: named.line, bits }
+}
+
+fn Parser.group(edit self, name: Str, times: Amount, body: [Line], inner: Nesting) -> Group
+    fails Mistake {
+  count: Count = match times {
+    :number(number) => :fixed(number)
+    :field(field) => :varying(@source(field))
+    :any => :varying(none)
+  }
+
+  items = @block(body, Nesting { ..inner, is_repeated: true })
+  if items.is_empty() { fail Mistake("Indent the fields of {name} under this line.") }
+  Group { name, count, body: items }
+}
+
+fn check_case(items: [Item], field: Source, value: Value) {
+  if value is :number(number) and field.bits < 63 and number >> field.bits != 0 {
+    fail Mistake("{number} doesn't fit in {field.name}, which has {field.bits.with_noun("bit")}.")
+  }
+
+  :choice(choice) = (items.last() else return).kind else return
+  if choice.field == field and choice.cases.first_where(case => case.value == value) is some(same) {
+    fail Mistake("Line {same.line} already has this value of {field.name}.")
+  }
+}
+
+// A `when` joins the ones just above it, if they're about the same field.
+fn add_case(edit items: List<Item>, field: Source, take case: Case) {
+  if edit items.last() is some(last)
+      and edit last.kind is :choice(choice)
+      and choice.field == field {
+    choice.cases.push(case)
+    return
+  }
+
+  items.push(Item { line: case.line, kind: :choice(Choice { field, cases: [case] }) })
+}
