@@ -37,6 +37,10 @@ pub fn Choice.case_for(self, value: Value) -> read Case? {
     else @cases.first_where(case => case.value is :other)
 }
 
+pub fn Choice.body_for(self, value: Value) -> [Item] {
+  if @case_for(value) is some(case) { case.body } else { [] }
+}
+
 // Every choice among these items, however deep, in the order of the text.
 pub fn choices_in(items: [Item]) -> List<Choice> {
   items.flat_map(item => match item.kind {
