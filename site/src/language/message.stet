@@ -1,5 +1,5 @@
 // A message as its author described it, with every name looked up.
-import ../rules/span { Bits, Boundary }
+import ../rules/span { Bits, Boundary, Span }
 import ./statement { Value }
 
 pub data Message { title: Text, items: List<Item>, problems: List<Problem> }
@@ -31,6 +31,13 @@ pub data Group { name: Text, count: Count, body: List<Item> }
 pub data Choice { field: Source, cases: List<Case> }
 
 pub data Case { line: Int, value: Value, name: Text, body: List<Item> }
+
+pub fn Length.span(self) -> Span {
+  match self {
+    :fixed(bits) => :exactly(bits)
+    :varying(_, unit) => :multiple_of(unit)
+  }
+}
 
 pub fn Choice.case_for(self, value: Value) -> read Case? {
   @cases.first_where(case => case.value == value)

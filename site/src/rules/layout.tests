@@ -2,7 +2,10 @@ import ./span { Span }
 
 fn laid_out(spans: [Span]) -> Layout {
   var layout = Layout()
-  for span in spans { layout.add(Part { line: 1, role: :field, name: "x", span }) }
+  for span in spans {
+    layout.add(Part { line: 1, role: :field, name: "x", label: "x", span })
+  }
+
   layout
 }
 

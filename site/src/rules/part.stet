@@ -1,14 +1,39 @@
 // One box of a figure, before it has been given a place.
 import ./span { Span }
 
-pub type Role = field | padding
+// A group whose entries can't all be drawn is folded. One entry is drawn, between a part that
+// stands for the entries before it and a part that stands for those after it.
+pub data Fold {
+  // A number, or the field that holds one. It's none if the text doesn't say.
+  count: Text?,
+  // The letter that numbers the entries.
+  index: Text,
+  // Whether each entry has a type field of its own.
+  has_variants: Bool,
+}
+
+pub type Role =
+  | field
+  | varying_field(counter: Text?)
+  | padding
+  | earlier_entries(Fold)
+  | later_entries(Fold)
+  // A line with a mistake could mean any length, so no offset after it is trusted.
+  | unreadable
+
+// Why a part is in the message, which decides its color.
+pub type Zone = common | type_field | variant | group
 
 pub data Part {
   // The line of the text that it comes from, counting from 1.
   line: Int,
   role: Role,
+  // Its full name, such as "Antenna[0].Gain", and the shorter one for its box, such as "Gain[0]".
   name: Text,
+  label: Text,
   span: Span,
   // The offset at which the text says that it has to start.
   pin: Size? = none,
+  note: Text = "",
+  zone: Zone = :common,
 }

@@ -46,6 +46,12 @@ pub fn Phase.after(self, span: Span) -> Phase {
   }
 }
 
+// What's known about an offset that may have either phase.
+pub fn Phase.either(self, other: Phase) -> Phase {
+  step = min(min(@step, other.step), boundary_in((@rest - other.rest).abs()))
+  @coarsened(step)
+}
+
 fn Phase.plus(self, bits: Size) -> Phase { Phase { step: @step, rest: (@rest + bits) % @step } }
 
 fn Phase.coarsened(self, step: Boundary) -> Phase { Phase { step, rest: @rest % step } }

@@ -1,0 +1,154 @@
+// Lays out one variant, by taking its `when` blocks and writing out its groups.
+import ../rules/layout { Layout }
+import ../rules/part { Fold, Part, Role, Zone }
+import ../rules/span { Span }
+import ./message { Group, Item, Length, Problem, Source }
+import ./stride { Entries }
+import ./variants { Options, Pick }
+
+pub data Expanded {
+  layout: Layout = Layout(),
+  problems: List<Problem> = [],
+  // The line of each `when` that this variant takes.
+  cases_taken: List<Int> = [],
+}
+
+type Expander {
+  options: read Options,
+  picks: [Pick],
+  out: Expanded = Expanded {},
+  // The latest label of each line's field, for a later part that's counted by it.
+  labels: Map<Int, Text> = Map(),
+}
+
+// What the blocks around an item add to it.
+data Context {
+  path: Text = "",
+  indexes: Text = "",
+  folds: Size = 0,
+  zone: Zone = :common,
+  // A pin in a group is about the group's first entry.
+  keeps_pins: Bool = true,
+}
+
+pub fn expand(items: [Item], options: Options, picks: [Pick]) -> Expanded {
+  var expander = Expander { options, picks }
+  expander.add_all(items, Context {})
+  expander.out
+}
+
+fn Expander.add_all(edit self, items: [Item], context: Context) {
+  for item in items {
+    match item.kind {
+      :field(name, length, pin) => @add_field(item, name, length, pin, context)
+      :pad(bits) => @add_padding(item, :exactly(bits))
+      :align(boundary) => @add_padding(item, :up_to(boundary))
+      :pad_to(offset) => @add_padding(item, @span_to(offset, item.line))
+      :repeat(group) => @add_group(item, group, context)
+      :unreadable(code) => @out.layout.add(part_for(item, :unreadable, code, :multiple_of(1)))
+      :choice(choice) => {
+        pick =
+          variants.pick_for(@picks, choice.field) else panic("a variant picks all that it meets")
+        case = choice.case_for(pick.value) else continue
+        @out.cases_taken.push(case.line)
+        @add_all(case.body, Context { ..context, zone: :variant })
+      }
+    }
+  }
+}
+
+fn part_for(item: Item, take role: Role, name: Str, span: Span) -> Part {
+  Part { line: item.line, role, name, label: name, span, note: item.note }
+}
+
+fn Expander.add_field(
+  edit self,
+  item: Item,
+  name: Str,
+  length: Length,
+  pin: Size?,
+  context: Context,
+) {
+  role: Role = if length is :varying(counter, _) {
+    :varying_field(@label_of(counter))
+  } else {
+    :field
+  }
+
+  var part = part_for(item, role, "{context.path}{name}", length.span())
+  part.label = "{name}{context.indexes}"
+  part.pin = if context.keeps_pins { pin } else { none }
+  part.zone = context.zone
+  @labels[item.line] = part.label
+
+  if @picks.first_where(pick => pick.field.line == item.line) is some(pick) {
+    part.label.add(" = {pick.value_text()}")
+    part.zone = :type_field
+  }
+
+  @out.layout.add(part)
+}
+
+fn Expander.label_of(self, counter: Source?) -> Text? {
+  source = try counter
+
+  // A field has no label while its own line is unreadable.
+  @labels.get(source.line) else source.name
+}
+
+fn Expander.add_padding(edit self, item: Item, span: Span) {
+  @out.layout.add(part_for(item, :padding, "Padding", span))
+}
+
+fn Expander.span_to(edit self, offset: Size, line: Int) -> Span {
+  end = @out.layout.end()
+  if not end.is_fixed() {
+    @report(line, "This can't pad to bit {offset}, since what's above it has no fixed length.")
+    return :multiple_of(1)
+  }
+
+  if end.bits > offset {
+    @report(line, "This pads to bit {offset}, but what's above it runs to bit {end.bits}.")
+  }
+
+  :exactly(max(offset - end.bits, 0))
+}
+
+fn Expander.report(edit self, line: Int, take message: Text) {
+  @out.problems.push(Problem { line, message })
+}
+
+fn Expander.add_group(edit self, item: Item, group: Group, context: Context) {
+  has_variants = message.choices_in(group.body).any(choice => choice.field.line > item.line)
+  if group.count is :fixed(count) and not has_variants {
+    for index in 0..count {
+      inner = context.inside(group, "{index}")
+      @add_all(group.body, Context { ..inner, keeps_pins: context.keeps_pins and index == 0 })
+    }
+
+    return
+  }
+
+  count: Text? = match group.count {
+    :fixed(number) => "{number}"
+    :varying(counter) => @label_of(counter)
+  }
+
+  index = "{Char('i' + u8(context.folds))}"
+  @add_folded(item, group, Fold { count, index, has_variants }, context)
+}
+
+fn Expander.add_folded(edit self, item: Item, group: Group, fold: Fold, context: Context) {
+  entries = Entries { options: @options, picks: @picks.filter(pick => pick.field.line < item.line) }
+  others: Span = :multiple_of(entries.stride(group.body, @out.layout.end_phase()))
+  name = "{context.path}{group.name}"
+
+  @out.layout.add(part_for(item, :earlier_entries(fold), name, others))
+  @add_all(group.body, Context { ..context.inside(group, fold.index), folds: context.folds + 1 })
+  @out.layout.add(part_for(item, :later_entries(fold), name, others))
+}
+
+fn Context.inside(self, group: Group, index: Str) -> Context {
+  path = "{@path}{group.name}[{index}]."
+  Context { ..self, path, indexes: "{@indexes}[{index}]", zone: :group }
+}

@@ -1,0 +1,56 @@
+import ../rules/phase
+import ./parser
+
+fn first_variant(text: Str) -> Expanded {
+  items = parser.parse(text).items
+  options = Options(items)
+  expand(items, options, options.variants(items)[0])
+}
+
+fn places(text: Str) -> List<Text> {
+  first_variant(text).layout.pieces.map(piece => "{piece.start.text()} {piece.part.name}")
+}
+
+fn last_extent(text: Str) -> phase.Extent? { first_variant(text).layout.pieces.last()?.extent }
+
+test "a group with a fixed count is written out, and each entry is aligned by itself" {
+  expect places("ID: 3\nrepeat Port * 2\n  Gain: 6\n  align 8")
+    == ["0 ID", "3 Port[0].Gain", "9 Padding", "16 Port[1].Gain", "22 Padding"]
+}
+
+test "a counted group has one entry, and neither that nor what follows has a fixed offset" {
+  expect places("N: 8\nrepeat Cell * N\n  ID: 12\n  Gain: 4\nCRC: 8")
+    == ["0 N", "8 Cell", "A Cell[i].ID", "A+12 Cell[i].Gain", "A+16 Cell", "B CRC"]
+}
+
+test "a group whose entries choose their own variants is folded, whatever its count" {
+  expect places("repeat IE * 2\n  Tag: 8\n  when Tag = 1\n    ID: 8\nCRC: 8")
+    == ["0 IE", "A IE[i].Tag", "A+8 IE[i].ID", "A+16 IE", "B CRC"]
+}
+
+test "nothing after a line with a mistake has a fixed offset" {
+  expect places("Length: 8\nBody: Lenght bytes\nCRC: 8")
+    == ["0 Length", "8 Body: Lenght bytes", "A CRC"]
+}
+
+test "a varying field is counted by the field in its own entry" {
+  pieces = first_variant("repeat Tag * 2\n  Size: 8\n  Body: Size bytes").layout.pieces
+  expect pieces[3].part.role == :varying_field("Size[1]")
+}
+
+test "alignment after a counted group uses what every entry has in common" {
+  expect last_extent("N: 4\nrepeat C * N\n  ID: 24\nalign 8") == some(:exact(4))
+  expect last_extent("N: 8\nrepeat C * N\n  ID: 12\nalign 8") == some(:between(0, 4))
+  expect last_extent("N: 32\nrepeat C * N\n  V: any bytes\n  align 32\nalign 32") == some(:exact(0))
+
+  // With no entries, the group ends where it began, which isn't aligned.
+  expect last_extent("N: 8\nrepeat C * N\n  V: 8\n  align 32\nalign 32") == some(:between(0, 24))
+}
+
+test "pad to fills up to an offset, or says why it can't" {
+  expect places("ID: 5\npad to 32\nCRC: 8") == ["0 ID", "5 Padding", "32 CRC"]
+  expect first_variant("ID: 32\npad to 32").problems.is_empty()
+  expect first_variant("ID: 33\npad to 32").problems.map(problem => problem.message)
+    == ["This pads to bit 32, but what's above it runs to bit 33."]
+  expect places("ID: any bytes\npad to 32\nCRC: 8") == ["0 ID", "A Padding", "B CRC"]
+}

@@ -1,0 +1,54 @@
+// Works out what every entry of a folded group has in common. If each is a whole number of bytes,
+// for example, then so are any number of them, and an `align 8` after the group needs no padding.
+import ../rules/phase { Phase }
+import ../rules/span { Boundary }
+import ./message { Choice, Item }
+import ./variants { Options, Pick }
+
+// `picks` are the type fields that are outside the group, and so are the same for all its entries.
+pub data Entries { options: read Options, picks: List<Pick> }
+
+// The widest boundary that any number of entries is sure to be a multiple of.
+pub fn Entries.stride(self, body: [Item], start: Phase) -> Boundary {
+  @after_any_number(body, start).step
+}
+
+// Each pass that doesn't return at least halves the step, so there are only a few.
+fn Entries.after_any_number(self, body: [Item], start: Phase) -> Phase {
+  var known = start
+  loop {
+    next = known.either(@after(body, known))
+    if next == known { return known }
+    known = next
+  }
+}
+
+fn Entries.after(self, items: [Item], start: Phase) -> Phase {
+  var known = start
+  for item in items {
+    match item.kind {
+      :field(_, length, _) => known = known.after(length.span())
+      :pad(bits) => known = known.after(:exactly(bits))
+      :align(boundary) => known = known.after(:up_to(boundary))
+      :pad_to(_) | :unreadable(_) => known = known.after(:multiple_of(1))
+      :choice(choice) => known = @after_choice(choice, known)
+      :repeat(group) => match group.count {
+        :fixed(count) => for _ in 0..count { known = @after(group.body, known) }
+        :varying(_) => known = @after_any_number(group.body, known)
+      }
+    }
+  }
+
+  known
+}
+
+fn Entries.after_choice(self, choice: Choice, start: Phase) -> Phase {
+  if variants.pick_for(@picks, choice.field) is some(pick) {
+    return @after(choice.body_for(pick.value), start)
+  }
+
+  ends = @options.of(choice.field).map(pick => @after(choice.body_for(pick.value), start))
+  var known = ends[0]
+  for end in ends { known = known.either(end) }
+  known
+}
