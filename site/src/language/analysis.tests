@@ -1,0 +1,57 @@
+fn findings_in(text: Str) -> List<Text> {
+  analyze(text).findings.map(finding => "{finding.line}: {finding.message}")
+}
+
+test "a pin is quiet until an edit above moves its field" {
+  expect findings_in("Type: 8\nLength: 8 @ 8").is_empty()
+  expect findings_in("Type: 9\nLength: 8 @ 8")
+    == ["2: Length is pinned at bit 8, but would start at bit 9, 1 bit later."]
+  expect findings_in("Type: 4\nLength: 8 @ 1 byte")
+    == ["2: Length is pinned at bit 8, but would start at bit 4, 4 bits earlier."]
+}
+
+test "a pin after a variable length is flagged, even if the number happens to match" {
+  expect findings_in("Name: any bytes\nID: 8\nCRC: 8 @ 8")
+    == ["3: CRC is pinned at bit 8, but has no fixed offset, since the length of Name varies."]
+  expect findings_in("Na\nCRC: 8 @ 0")[1]
+    == "2: CRC is pinned at bit 0, which can't be checked while line 1 has a mistake."
+}
+
+test "a pin is checked in every variant" {
+  analysis = analyze("""
+    Type: 8
+    when Type = 1
+      ID: 8
+    when Type = 2
+      ID: 4
+    when Type = 3
+    when Type = 4
+      ID: 4
+    CRC: 8 @ 16
+    """)
+  expect analysis.findings.map(finding => (finding.line, finding.variants))
+    == [(9, [1, 3]), (9, [2])]
+}
+
+test "a pin in a group is about its first entry" {
+  expect findings_in("ID: 8\nrepeat Port * 3\n  Gain: 8 @ 8").is_empty()
+  expect findings_in("ID: 7\nrepeat Port * 3\n  Gain: 8 @ 8").size == 1
+  expect findings_in("N: 8\nrepeat Port * N\n  Gain: 8 @ 8").size == 1
+}
+
+test "a block that no variant can reach is reported" {
+  expect findings_in("T: 4\nwhen T = 1\n  when T = 2\n    ID: 8")
+    == ["3: No variant has this block."]
+}
+
+test "a message that is too large has a finding and no variants" {
+  expect analyze("repeat Sample * 1000\n  I: 9\n  Q: 9").variants[0].layout.end().text() == "18000"
+  for text in [
+    "repeat Sample * 1001\n  I: 9\n  Q: 9",
+    "repeat A * 9999999999999\n  repeat B * 9999999999999\n    I: 9",
+    "F: 1\nwhen F = 1\n".repeat(8),
+  ] {
+    analysis = analyze(text)
+    expect analysis.variants.is_empty() and analysis.findings.size == 1
+  }
+}
