@@ -47,6 +47,15 @@ test "alignment after a counted group uses what every entry has in common" {
   expect last_extent("N: 8\nrepeat C * N\n  V: 8\n  align 32\nalign 32") == some(:between(0, 24))
 }
 
+test "the entries that aren't drawn may be of any variant" {
+  expect last_extent("repeat C * any\n  T: 8\n  when T = 1\n  when T = 2\n    V: 4\nalign 8")
+    == some(:between(0, 4))
+
+  // A type field that's outside the group is the same for all of them.
+  expect last_extent("T: 8\nrepeat C * any\n  U: 8\n  when T = 1\n  when T = 2\n    V: 4\nalign 8")
+    == some(:exact(0))
+}
+
 test "pad to fills up to an offset, or says why it can't" {
   expect places("ID: 5\npad to 32\nCRC: 8") == ["0 ID", "5 Padding", "32 CRC"]
   expect first_variant("ID: 32\npad to 32").problems.is_empty()

@@ -38,7 +38,7 @@ fn lines_for(stroke: Stroke, i: Int) -> List<Text> {
     :align(n) => ["align {boundaries[n]}"]
     :fixed_group(is_long) => ["repeat G{i} * {if is_long { 3 } else { 2 }}", "  F{i}: 4"]
     :counted_group => ["repeat G{i} * Count", "  F{i}: 8"]
-    :variants => ["T{i}: 8", "when T{i} = 1", "  F{i}: 16", "when T{i} = 2", "  F{i}: 8"]
+    :variants => ["T{i}: 8", "when T{i} = 1", "  F{i}: 16", "when T{i} = 2", "  F{i}: 3"]
     :end_block => []
   }
 }
