@@ -1,0 +1,94 @@
+// Puts lengths and anchors into words. These go into fixed-width text too, so they're plain ASCII.
+import ../rules/layout { Layout, Piece }
+import ../rules/offset { Offset }
+import ../rules/part { Fold }
+
+// Such as "4 bits", "0 to 24 bits" or "Length bytes".
+pub fn width(piece: Piece) -> Text {
+  match (piece.extent, piece.part.role, piece.part.span) {
+    (:exact(bits), _, _) => bit_count(bits)
+    (:between(least, most), _, _) => "{least} to {most} bits"
+    (_, :varying_field(counter), :multiple_of(unit)) => units(counter, unit)
+    (_, :earlier_entries(fold) | :later_entries(fold), _) => entries(fold)
+    else => "unknown length"
+  }
+}
+
+fn bit_count(bits: Int) -> Text {
+  if bits == 1 { "1 bit" } else { "{bits} bits" }
+}
+
+table units(counter: Text?, unit: Int) -> Text {
+  some(field) | 1 => "{field} bits"
+  some(field) | 8 => "{field} bytes"
+  some(field) | _ => "{field} * {unit} bits"
+  none        | 1 => "any number of bits"
+  none        | 8 => "any number of bytes"
+  none        | _ => "any multiple of {unit} bits"
+}
+
+fn entries(fold: Fold) -> Text {
+  if fold.count == "1" { "1 entry" } else { "{fold.count else "any number of"} entries" }
+}
+
+// The length of a whole variant.
+pub fn length(end: Offset) -> Text {
+  if not end.is_fixed() { return "variable length, ending at {end.text()}" }
+  if end.bits % 8 != 0 { return "{bit_count(end.bits)}, not a whole number of bytes" }
+  "{bit_count(end.bits)} ({(end.bits / 8).with_noun("byte")})"
+}
+
+// Says where an anchor is, such as "96 + 8 * Length, the end of Name".
+pub data Anchor { name: Text, meaning: Text, piece: Size }
+
+pub fn anchors(layout: Layout) -> List<Anchor> {
+  var found = List<Anchor>()
+  for i, piece in layout.pieces {
+    if piece.exact_bits() is not none { continue }
+    found.push(Anchor { name: piece.end().text(), meaning: meaning(layout.pieces, i), piece: i })
+  }
+
+  found
+}
+
+fn meaning(pieces: [Piece], i: Size) -> Text {
+  piece = pieces[i]
+  (name, start) = (piece.part.name, piece.start.text())
+  match (piece.part.role, piece.part.span) {
+    (:varying_field(some(counter)), :multiple_of(unit)) =>
+      "{formula(piece.start, unit, counter)}, the end of {name}"
+    (:varying_field(none), _) => "the end of {name}, which starts at {start}"
+    (:padding, :up_to(boundary)) => "{start}, rounded up to a multiple of {boundary}"
+    (:earlier_entries(fold), _) => {
+      last = pieces[i + 1..].first_where(other => other.part.line == piece.part.line)
+      entry_start(piece, last else panic("a fold has two ends"), fold)
+    }
+    (:later_entries(fold), _) => {
+      first = pieces[..i].last_where(other => other.part.line == piece.part.line)
+      group_end(first else panic("a fold has two ends"), piece, fold)
+    }
+    else => "unknown, because of line {piece.part.line}"
+  }
+}
+
+fn entry_start(first: Piece, last: Piece, fold: Fold) -> Text {
+  entry = "the start of {first.part.name}[{fold.index}]"
+  bits = entry_bits(first, last, fold) else return "{entry}; entry 0 is at {first.start.text()}"
+  "{formula(first.start, bits, fold.index)}, {entry}"
+}
+
+fn group_end(first: Piece, last: Piece, fold: Fold) -> Text {
+  end = "the end of the {first.part.name} entries"
+  (some(bits), some(count)) = (entry_bits(first, last, fold), fold.count) else return end
+  "{formula(first.start, bits, count)}, {end}"
+}
+
+// The length of an entry, if all of them have the same.
+fn entry_bits(first: Piece, last: Piece, fold: Fold) -> Size? {
+  if fold.has_variants or last.start.anchor != first.end().anchor { none } else { last.start.bits }
+}
+
+fn formula(start: Offset, unit: Size, count: Str) -> Text {
+  product: Text = if unit == 1 { count } else { "{unit} * {count}" }
+  if start == Offset {} { product } else { "{start.text()} + {product}" }
+}

@@ -1,0 +1,46 @@
+import ../language/analysis
+
+fn anchors_in(text: Str) -> List<Text> {
+  anchors(analysis.analyze(text).variants[0].layout)
+    .map(anchor => "{anchor.name} = {anchor.meaning}")
+}
+
+test "an anchor says how to find it from the one before" {
+  expect anchors_in("Size: 12\nName: Size bytes\nID: 4\nalign 32\nRest: any bits") == [
+    "A = 12 + 8 * Size, the end of Name",
+    "B = A+4, rounded up to a multiple of 32",
+    "C = the end of Rest, which starts at B",
+  ]
+}
+
+test "entries of one length have a formula" {
+  expect anchors_in("N: 8\nrepeat Cell * N\n  ID: 20\n  align 8")
+    == ["A = 8 + 24 * i, the start of Cell[i]", "B = 8 + 24 * N, the end of the Cell entries"]
+}
+
+test "entries that may differ in length have none" {
+  expect anchors_in("N: 8\nrepeat IE * N\n  T: 8\n  when T = 1\n    ID: 8")
+    == ["A = the start of IE[i]; entry 0 is at 8", "B = the end of the IE entries"]
+  expect anchors_in("N: 8\nrepeat Cell * N\n  M: 8\n  repeat Beam * M\n    ID: 4") == [
+    "A = the start of Cell[i]; entry 0 is at 8",
+    "B = A+8 + 4 * j, the start of Cell[i].Beam[j]",
+    "C = A+8 + 4 * M[i], the end of the Cell[i].Beam entries",
+    "D = the end of the Cell entries",
+  ]
+}
+
+test "widths" {
+  text = "N: 1\nA: N bytes\nB: N * 12\nC: any * 16\nalign 16\nOops"
+  expect analysis.analyze(text).variants[0].layout.pieces.map(piece => width(piece)) == [
+    "1 bit",
+    "N bytes",
+    "N * 12 bits",
+    "any multiple of 16 bits",
+    "3 to 15 bits",
+    "unknown length",
+  ]
+}
+
+expect length(Offset { bits: 96 }) == "96 bits (12 bytes)"
+expect length(Offset { bits: 13 }) == "13 bits, not a whole number of bytes"
+expect length(Offset { anchor: 2, bits: 16 }) == "variable length, ending at B+16"
