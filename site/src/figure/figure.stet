@@ -1,0 +1,73 @@
+// All that a figure says, whether it's then drawn or typed.
+import ../language/analysis { Variant }
+import ../rules/layout { Layout, Piece }
+import ../rules/pins
+import ../rules/slices { RowBits }
+import ./captions { Caption, KeyedLabel }
+import ./grid { Row }
+import ./wording
+
+// Which end of a row the ruler calls bit 0. The bits are in the same order either way.
+pub table Numbering | label: Str {
+  msb_first         | "MSB 0"
+  lsb_first         | "LSB 0"
+}
+
+pub data Format { row_bits: RowBits = 32, numbering: Numbering = :msb_first }
+
+pub fn Format.bit_number(self, column: Int) -> Int {
+  if @numbering is :msb_first { column } else { @row_bits - 1 - column }
+}
+
+pub type KeyKind = label | anchor | warning
+
+pub data KeyEntry { kind: KeyKind, marker: Text, text: Text, piece: Size }
+
+pub data Figure {
+  title: Text,
+  subtitle: Text,
+  rows: List<Row>,
+  // One list for each row.
+  captions: List<List<Caption>>,
+  key: List<KeyEntry>,
+}
+
+// `room` says how many characters fit across a number of columns.
+pub fn figure_of(title: Str, variant: Variant, format: Format, room: fn(Size) -> Int) -> Figure {
+  rows = grid.rows_of(variant.layout, format.row_bits)
+  chosen = captions.captions_for(variant.layout, rows, room)
+  var by_row = List.filled(rows.size, List<Caption>())
+  for caption in chosen.shown { by_row[caption.row].push(caption) }
+
+  length = wording.length(variant.layout.end())
+  subtitle = if variant.picks.is_empty() { length } else { "{variant.name()}: {length}" }
+  Figure { title, subtitle, rows, captions: by_row, key: key_for(variant.layout, chosen.keyed) }
+}
+
+fn key_for(layout: Layout, keyed: [KeyedLabel]) -> List<KeyEntry> {
+  var key = List<KeyEntry>()
+  for label in keyed {
+    piece = layout.pieces[label.piece]
+    text = "{piece.part.label}: {wording.width(piece)} at {piece.start.text()}"
+    key.push(KeyEntry { kind: :label, marker: label.marker, text, piece: label.piece })
+  }
+
+  for anchor in wording.anchors(layout) {
+    text = "= {anchor.meaning}"
+    key.push(KeyEntry { kind: :anchor, marker: anchor.name, text, piece: anchor.piece })
+  }
+
+  // The warning goes wherever the figure is pasted, so a moved field can't slip into a document.
+  for i, piece in layout.pieces {
+    if pins.has_moved(piece) {
+      key.push(KeyEntry { kind: :warning, marker: "!", text: pin_warning(piece), piece: i })
+    }
+  }
+
+  key
+}
+
+fn pin_warning(piece: Piece) -> Text {
+  pin = piece.part.pin else panic("only a pinned field can move")
+  "{piece.part.name} is pinned at {pin}, but starts at {piece.start.text()}"
+}

@@ -1,0 +1,110 @@
+import ../language/analysis
+import ../language/sketches { Stroke }
+import ../rules/slices { RowBits }
+
+fn typed(text: Str, format: Format = Format {}) -> Text {
+  analyzed = analysis.analyze(text)
+  text_of(analyzed.title, analyzed.variants[0], format)
+}
+
+test "rows of 32, with a key, padding, split fields and a long one" {
+  expect typed("""
+    title Demo
+    Version: 4
+    Urgent: 1
+    pad 3
+    Type: 8
+    Length: 20
+    Cell: 28
+    Key: 256
+    X: 8
+    Y: 90
+    when Type = 1: Setup
+    """)
+    == """
+      Demo
+      Setup (Type = 1): 418 bits, not a whole number of bytes
+
+           0                   1                   2                   3
+           0 1 2 3 4 5 6 7 8 9 0 1 2 3 4 5 6 7 8 9 0 1 2 3 4 5 6 7 8 9 0 1
+          +-+-+-+-+-+-+-+-+-+-+-+-+-+-+-+-+-+-+-+-+-+-+-+-+-+-+-+-+-+-+-+-+
+        0 |Version|a|/pad/|   Type = 1    |            Length             |
+          +-+-+-+-+-+-+-+-+-+-+-+-+-+-+-+-+-+-+-+-+-+-+-+-+-+-+-+-+-+-+-+-+
+       32 |Length |                         Cell                          |
+          |(cont.)|                                                       |
+          +-+-+-+-+-+-+-+-+-+-+-+-+-+-+-+-+-+-+-+-+-+-+-+-+-+-+-+-+-+-+-+-+
+       64 |                                                               |
+          ~                        Key (256 bits)                         ~
+      288 |                                                               |
+          +-+-+-+-+-+-+-+-+-+-+-+-+-+-+-+-+-+-+-+-+-+-+-+-+-+-+-+-+-+-+-+-+
+      320 |       X       |                                               |
+          +-+-+-+-+-+-+-+-+                                               +
+      352 |                                                               |
+          +                               Y                               +
+      384 |                                                               |
+          +   +-+-+-+-+-+-+-+-+-+-+-+-+-+-+-+-+-+-+-+-+-+-+-+-+-+-+-+-+-+-+
+      416 |   |
+          +-+-+
+
+      a Urgent: 1 bit at 4
+
+      """
+}
+
+test "rows of 8, numbered from the right, with lengths that vary and a pin that has moved" {
+  expect typed(
+    "N: 4\nName: N bytes\nID: 4 @ 4\nrepeat Cell * N\n  Gain: 6\n  align 8",
+    format: Format { row_bits: 8, numbering: :lsb_first },
+  ) == """
+    variable length, ending at C
+
+          7       6       5       4       3       2       1       0
+      +-------+-------+-------+-------+-------+-------+-------+-------+
+    0 |               N               |                               :
+      +-------+-------+-------+-------+                               +
+      :                        Name (N bytes)                         :
+      +-------+-------+-------+-------+-------+-------+-------+-------+
+    A |              ID               |
+      +-------+-------+-------+-------+-------+-------+-------+-------+
+    B |                    Gain[i]                    |//////pad//////|
+      +-------+-------+-------+-------+-------+-------+-------+-------+
+      :                  ... Cell: N entries in all                   :
+      +-------+-------+-------+-------+-------+-------+-------+-------+
+
+    A = 4 + 8 * N, the end of Name
+    B = A+4 + 8 * i, the start of Cell[i]
+    C = A+4 + 8 * N, the end of the Cell entries
+    ! ID is pinned at 4, but starts at A
+
+    """
+}
+
+test "a ruler that counts down marks each ten where it begins" {
+  expect typed("X: 32", format: Format { numbering: :lsb_first }).lines()[2..4] == [
+    "   3   2                   1                   0",
+    "   1 0 9 8 7 6 5 4 3 2 1 0 9 8 7 6 5 4 3 2 1 0 9 8 7 6 5 4 3 2 1 0",
+  ]
+}
+
+test "every wall is on a bit's edge, and every field is named" (
+  strokes: List<Stroke>,
+  row_bits: RowBits,
+) {
+  analyzed = analysis.analyze(sketches.text_of(strokes))
+  variant = analyzed.variants[0]
+  text = text_of("", variant, Format { row_bits })
+  grid = text.split_text("\n\n").list()[1].lines()
+  margin = grid.first_where(line => line.has('-'))?.find('+') else panic("a grid has a top")
+
+  for line in grid {
+    for at, byte in line.bytes {
+      if byte == '|' { expect (at - margin) % max(2, 64 / row_bits) == 0 }
+    }
+  }
+
+  for piece in variant.layout.pieces {
+    if piece.part.role is :field | :varying_field(_) {
+      expect text.contains(piece.part.label.cut(' ').0)
+    }
+  }
+}
