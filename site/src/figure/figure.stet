@@ -13,7 +13,11 @@ pub table Numbering | label: Str {
   lsb_first         | "LSB 0"
 }
 
-pub data Format { row_bits: RowBits = 32, numbering: Numbering = :msb_first }
+pub data Format {
+  row_bits: RowBits = 32,
+  numbering: Numbering = :msb_first,
+  has_color: Bool = true,
+}
 
 pub fn Format.bit_number(self, column: Int) -> Int {
   if @numbering is :msb_first { column } else { @row_bits - 1 - column }

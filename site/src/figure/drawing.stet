@@ -1,0 +1,171 @@
+// The figure as a drawing: a heading, a ruler, the rows of boxes and the key, in pixels.
+import unicode
+import unicode/wrapping
+import ../language/analysis { Variant }
+import ../rules/layout { Piece }
+import ../rules/pins
+import ./boxes { PieceBox, Tile }
+import ./figure { Figure, Format, KeyEntry }
+import ./grid { Row }
+import ./marks { Font, Mark }
+
+const border = 16
+const usual_width = 704
+const narrowest_bit = 14
+const row_height = 46
+const ruler_height = 30
+const bracket_gap = 9
+
+// The marks that stand for a piece in the key.
+pub data KeyLine { piece: Size, marks: List<Mark> }
+
+// `frame` goes over the boxes, so that no box's color covers its neighbor's wall.
+pub data Drawing {
+  width: Int,
+  height: Int,
+  boxes: List<PieceBox>,
+  key: List<KeyLine>,
+  frame: List<Mark>,
+}
+
+// Works down the page. `right` is as far as anything has reached so far.
+type Pen {
+  format: Format,
+  bit_width: Int,
+  left: Int,
+  right: Int,
+  y: Int = border,
+  frame: List<Mark> = [],
+}
+
+pub fn drawing_of(title: Str, variant: Variant, format: Format) -> Drawing {
+  bit_width = max(usual_width / format.row_bits, narrowest_bit)
+  shown = figure.figure_of(title, variant, format, columns => {
+    Font.label.characters_in(columns * bit_width - 4)
+  })
+
+  left = border + margin_width(shown, format)
+  var pen = Pen { format, bit_width, left, right: left + bit_width * format.row_bits }
+
+  pen.frame.append(pen.paragraph(shown.title, :title))
+  pen.frame.append(pen.paragraph(shown.subtitle, :subtitle))
+  pen.ruler()
+  boxes = pen.grid(shown, variant.layout.pieces)
+  if not shown.key.is_empty() { pen.y += 12 }
+  key = shown.key.map(entry => pen.key_line(entry))
+  Drawing { width: pen.right + border, height: pen.y + border, boxes, key, frame: pen.frame }
+}
+
+// Everything in the drawing, from the back to the front.
+pub fn Drawing.marks(self) -> List<Mark> {
+  @boxes.flat_map(box => box.marks) + @key.flat_map(line => line.marks) + @frame
+}
+
+fn margin_width(shown: Figure, format: Format) -> Int {
+  offsets =
+    shown.rows.flat_map(row => row.starts(format.row_bits)).map(start => start?.text().size else 0)
+  markers = shown.key.map(entry => entry.marker.size)
+  Font.key.pixels_for((offsets + markers).max() else 0) + 10
+}
+
+fn Pen.x_of(self, column: Int) -> Int { @left + column * @bit_width }
+
+fn Pen.paragraph(edit self, text: Str, font: Font) -> List<Mark> {
+  var lines = List<Mark>()
+  if text.is_empty() { return lines }
+  room = font.characters_in(@bit_width * @format.row_bits)
+  for line in wrapping.at_spaces(text, F64(room), word => F64(unicode.display_width(word))) {
+    lines.push(:words(@left, @y + font.size, line, font))
+    @right = max(@right, @left + font.pixels_for(unicode.display_width(line)))
+    @y += font.size + 6
+  }
+
+  lines
+}
+
+fn Pen.ruler(edit self) {
+  @y += ruler_height
+  var ticks = ""
+  for column in 0..=@format.row_bits {
+    x = @x_of(column)
+    ticks.add(marks.line_through([(x, @y - if column % 8 == 0 { 18 } else { 4 }), (x, @y)]))
+
+    // Sixty-four numbers would run together, so there only the ends of each byte have one.
+    is_numbered = @bit_width > narrowest_bit or column % 8 is 0 | 7
+    if column < @format.row_bits and is_numbered {
+      @frame.push(:words(x + @bit_width / 2, @y - 8, "{@format.bit_number(column)}", :ruler))
+    }
+  }
+
+  @frame.push(:path(ticks, :tick))
+}
+
+fn Pen.grid(edit self, shown: Figure, pieces: [Piece]) -> List<PieceBox> {
+  var tiles = Map<Size, List<Tile>>()
+  for i, row in shown.rows {
+    top = @y
+    @row_margin(row, pieces)
+    for cell in row.cells {
+      caption = shown.captions[i].first_where(caption => caption.cell == cell)
+      (left, right) = (@x_of(cell.column), @x_of(cell.end()))
+      tile = Tile { cell, row, caption, left, top, right, bottom: @y }
+      tiles.get_or_insert(cell.piece, []).push(tile)
+    }
+  }
+
+  drawn =
+    tiles.map((piece, its_tiles) => boxes.box_for(pieces[piece], its_tiles, @format.has_color))
+  @frame.push(:path(drawn.map(box => box.walls).join(""), :wall))
+  for box in drawn {
+    if pins.has_moved(pieces[box.piece]) { @frame.push(:path(box.walls, :moved_wall)) }
+  }
+
+  @brackets(pieces, tiles)
+  drawn
+}
+
+// Writes a row's offsets, ticks off its bits, and moves down past it.
+fn Pen.row_margin(edit self, row: Row, pieces: [Piece]) {
+  known = row.cells.filter(cell => pieces[cell.piece].exact_bits() is not none)
+  var ticks = ""
+  for column in 1..(known.last()?.end() else 0) {
+    x = @x_of(column)
+    ticks.add(marks.line_through([(x, @y), (x, @y + if column % 8 == 0 { 6 } else { 3 })]))
+  }
+
+  if not ticks.is_empty() { @frame.push(:path(ticks, :tick)) }
+  for start in row.starts(@format.row_bits) {
+    @frame.push(:words(@left - 10, @y + row_height / 2 + 4, start?.text() else ":", :margin))
+    @y += row_height
+  }
+}
+
+// A bracket to the right of each folded group, from its entry down to the row for all the others.
+fn Pen.brackets(edit self, pieces: [Piece], tiles: Map<Size, List<Tile>>) {
+  // For each group that has begun, its first piece and how deeply others are nested in it.
+  var open = List<(Size, Int)>()
+  for i, piece in pieces {
+    if piece.part.role is :earlier_entries(_) { open.push((i, 0)) }
+    if piece.part.role is not :later_entries(_) { continue }
+
+    (first, nested) = open.pop() else panic("a fold has two ends")
+    if edit open.last() is some(outer) { outer.1 = max(outer.1, nested + 1) }
+    (top, bottom) = (first_tile(tiles, first).top + 2, first_tile(tiles, i).bottom - 2)
+    x = @x_of(@format.row_bits) + bracket_gap * (nested + 1) + 4
+    @frame.push(
+      :path(marks.line_through([(x - 5, top), (x, top), (x, bottom), (x - 5, bottom)]), :wall)
+    )
+    @right = max(@right, x)
+  }
+}
+
+// The first tile of this piece, or of the next one that has any.
+fn first_tile(tiles: Map<Size, List<Tile>>, piece: Size) -> Tile {
+  if tiles.get(piece) is some(found) { found[0] } else { first_tile(tiles, piece + 1) }
+}
+
+fn Pen.key_line(edit self, entry: KeyEntry) -> KeyLine {
+  var line: List<Mark> = [:words(@left - 10, @y + Font.key.size, entry.marker, :key_marker)]
+  line.append(@paragraph(entry.text, if entry.kind is :warning { :warning } else { :key }))
+  KeyLine { piece: entry.piece, marks: line }
+}

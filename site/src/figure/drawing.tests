@@ -1,0 +1,67 @@
+import ../language/analysis
+import ../language/sketches { Stroke }
+import ../rules/slices { RowBits }
+import ./svg
+
+fn drawn(text: Str, format: Format = Format {}) -> Drawing {
+  analyzed = analysis.analyze(text)
+  drawing_of(analyzed.title, analyzed.variants[0], format)
+}
+
+fn words_of(all: [Mark], wanted: Font) -> List<Text> {
+  all.filter_map(mark => if mark is :words(_, _, text, font) and font == wanted {
+    some(text)
+  } else {
+    none
+  })
+}
+
+// In these, the grid begins at (34, 64) or (41, 64), a bit is 22 pixels wide and a row 46 high.
+test "a box is as wide as its bits" {
+  expect drawn("A: 3\nB: 5").boxes.map(box => box.area)
+    == ["M100 64L100 110L34 110L34 64Z", "M210 64L210 110L100 110L100 64Z"]
+}
+
+test "a box has no wall between its rows" {
+  expect drawn("pad 16\nLong: 40").boxes[1].walls
+    == "M745 64L745 110M393 110L393 64M393 64L745 64M569 110L745 110"
+      + "M569 110L569 156M41 156L41 110M41 110L393 110M41 156L569 156"
+}
+
+test "the halves of a split field say which of its bits they have" {
+  box = drawn("pad 24\nCell: 20").boxes[1]
+  expect words_of(box.marks, :label) == ["Cell", "Cell (cont.)"]
+  expect words_of(box.marks, :detail) == ["[19:12]", "[11:0]"]
+}
+
+test "the margin has no number after a varying length" {
+  expect words_of(drawn("A: 40\nB: any bytes\nC: 40").frame, :margin)
+    == ["0", "32", ":", "A", "A+32"]
+}
+
+test "the ruler counts from either end" {
+  format = Format { row_bits: 8, numbering: :lsb_first }
+  expect words_of(drawn("A: 8", format: format).frame, :ruler).join("") == "76543210"
+}
+
+test "names are escaped in the file" {
+  file = svg.file_of(drawn("title R&D\n<b>: 32"))
+  expect file.contains(">R&amp;D</text>") and file.contains(">&lt;b&gt;</text>")
+}
+
+test "no text runs off the drawing" (strokes: List<Stroke>, row_bits: RowBits, letters: u8) {
+  name = "N".repeat(Int(letters) + 1)
+  picture =
+    drawn("title {name}\n{name}: 1\n{sketches.text_of(strokes)}", format: Format { row_bits })
+  for mark in picture.marks() {
+    :words(x, y, text, font) = mark else continue
+    width = font.pixels_for(text.size)
+    left = x - match font.align {
+      "start" => 0
+      "middle" => width / 2
+      else => width
+    }
+
+    expect 0 <= left and left + width <= picture.width and font.size <= y <= picture.height
+  }
+}
