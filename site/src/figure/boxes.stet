@@ -76,7 +76,7 @@ fn points_along(side: Side, x: Int, tile: Tile, inward: Int = 0) -> List<Point> 
 }
 
 // The top or the bottom of a tile, apart from where it touches another tile of the same box.
-fn level_wall(tile: Tile, y: Int, neighbor: Tile?) -> Text {
+fn level_wall(tile: Tile, y: Int, neighbor: read Tile?) -> Text {
   var stretches: List<(Int, Int)> = [(tile.left, tile.right)]
   if neighbor is some(other) and other.cell.overlaps(tile.cell) {
     stretches = [(tile.left, other.left), (other.right, tile.right)]

@@ -5,6 +5,7 @@ import ../language/analysis { Variant }
 import ../rules/layout { Piece }
 import ../rules/pins
 import ./boxes { PieceBox, Tile }
+import ./captions { Caption }
 import ./figure { Figure, Format, KeyEntry }
 import ./grid { Row }
 import ./marks { Font, Mark }
@@ -106,7 +107,7 @@ fn Pen.grid(edit self, shown: Figure, pieces: [Piece]) -> List<PieceBox> {
     top = @y
     @row_margin(row, pieces)
     for cell in row.cells {
-      caption = shown.captions[i].first_where(caption => caption.cell == cell)
+      caption: read Caption? = shown.captions[i].first_where(caption => caption.cell == cell)
       (left, right) = (@x_of(cell.column), @x_of(cell.end()))
       tile = Tile { cell, row, caption, left, top, right, bottom: @y }
       tiles.get_or_insert(cell.piece, []).push(tile)

@@ -1,0 +1,19 @@
+// The text and its format, which are saved in the browser as they change.
+import json { Json }
+import storage
+import ../examples
+import ../figure/figure { Format }
+import ../language/analysis
+
+data Draft { text: Text, format: Format }
+Draft is Json
+
+live saved = storage.slot("draft", Draft { text: examples.all[0].text, format: Format {} })
+
+pub live text = @saved.value.text
+pub live format = @saved.value.format
+pub live analyzed = analysis.analyze(@text)
+
+pub fn set_text(new_text: Str) { @saved.change(it => it.text = new_text) }
+
+pub fn set_format(new_format: Format) { @saved.change(it => it.format = new_format) }

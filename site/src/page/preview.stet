@@ -1,0 +1,68 @@
+// The side of the page where the figure is shown.
+import ../figure/figure { Format, Numbering }
+import ../rules/slices { RowBits }
+import ./diagram { Diagram }
+import ./draft
+
+const row_widths: [RowBits] = [8, 16, 32, 64]
+
+pub view Preview() {
+  <section class="preview" aria-label="Figure">
+    <div class="toolbar"><FormatControls/></div>
+    <div class="desk">
+      if draft.analyzed.variants.first() is some(variant) and not variant.layout.pieces.is_empty() {
+        <Diagram variant={variant}/>
+      } else {
+        <NothingToDraw/>
+      }
+    </div>
+  </section>
+}
+
+view FormatControls() {
+  <div class="format">
+    <label>
+      "Row"
+      <select
+        aria-label="Bits in a row"
+        value={draft.format.row_bits}
+        on.change={draft.set_format(Format { ..draft.format, row_bits: value })}
+      >
+        for bits in row_widths { <option value={bits}>"{bits} bits"</option> }
+      </select>
+    </label>
+    <label>
+      "Ruler"
+      <select
+        aria-label="Bit numbering"
+        value={draft.format.numbering}
+        on.change={draft.set_format(Format { ..draft.format, numbering: value })}
+      >
+        for numbering in Numbering.all {
+          <option value={numbering.name}>{numbering.label}</option>
+        }
+      </select>
+    </label>
+    <label>
+      <input
+        type="checkbox"
+        role="switch"
+        checked={draft.format.has_color}
+        on.change={draft.set_format(Format { ..draft.format, has_color: checked })}
+      />
+      "Color"
+    </label>
+  </div>
+}
+
+view NothingToDraw() {
+  <div class="empty">
+    if draft.analyzed.variants.is_empty() {
+      <h2>"This message is too large to draw"</h2>
+      <p>"The list of problems says why."</p>
+    } else {
+      <h2>"No fields yet"</h2>
+      <p>"Type a name, a colon and a width in bits, such as " <code>"Version: 4"</code> "."</p>
+    }
+  </div>
+}
