@@ -10,7 +10,8 @@ import ./variants { Options, Pick, most_variants }
 // The figure is redrawn at each keystroke, so there's a limit to how much is written out.
 const most_parts = 2000
 
-pub data Variant { picks: List<Pick>, layout: Layout }
+// `cases` has the line of each `when` that leads to it.
+pub data Variant { picks: List<Pick>, layout: Layout, cases: List<Int> }
 
 // A problem, and the variants that have it. There are none if it's about the text as a whole. If
 // it's about a pin, `pinned` is the field as the first of those variants has it.
@@ -35,6 +36,10 @@ pub fn analyze(text: Str) -> Analysis {
 
 pub fn Variant.name(self) -> Text { @picks.map(pick => pick.text()).join(", ") }
 
+pub fn Variant.has_line(self, line: Int) -> Bool {
+  @cases.has(line) or @layout.pieces.any(piece => piece.part.line == line)
+}
+
 fn Analysis.add(edit self, problem: Problem) {
   @findings.push(Finding { line: problem.line, message: problem.message })
 }
@@ -47,13 +52,11 @@ fn Analysis.lay_out(edit self, parsed: Message) {
     return @add(Problem { line: cases.max() else 1, message })
   }
 
-  var taken = Set<Int>()
   for picks in all_picks {
-    expanded = expansion.expand(parsed.items, options, picks)
-    for line in expanded.cases_taken { taken.add(line) }
-    @add_variant(picks, expanded)
+    @add_variant(picks, expansion.expand(parsed.items, options, picks))
   }
 
+  taken = Set.of(@variants.flat_map(variant => variant.cases))
   for line in cases {
     if not taken.has(line) {
       @add(Problem { line, message: "No variant has this block." })
@@ -71,7 +74,7 @@ fn Analysis.add_variant(edit self, picks: [Pick], take expanded: Expanded) {
     @add_for_next_variant(Finding { line: piece.part.line, message, pinned: piece })
   }
 
-  @variants.push(Variant { picks, layout: expanded.layout })
+  @variants.push(Variant { picks, layout: expanded.layout, cases: expanded.cases_taken })
 }
 
 // Variants that have the same problem share a finding.

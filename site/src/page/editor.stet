@@ -1,6 +1,7 @@
 // The side of the page where the message is typed.
 import extra/code_view
 import ./draft
+import ./problems { Problems }
 
 pub view Editor() {
   // CodeField needs a var of its own to edit.
@@ -19,9 +20,19 @@ pub view Editor() {
         id="description"
         aria-label="Message description"
         language="yaml"
+        marks={marks_for_findings()}
         value={edit @typed}
         on.input={draft.set_text(value)}
       />
     </div>
+    <Problems/>
   </section>
+}
+
+fn marks_for_findings() -> List<code_view.Mark> {
+  lines = draft.text.lines()
+  draft.analyzed.findings.map(finding => {
+    code = lines[finding.line - 1].cut('#').0.trim_end()
+    code_view.Mark { line: finding.line, start: code.size - code.trim().size, end: code.size }
+  })
 }

@@ -3,14 +3,17 @@ import ../figure/figure { Format, Numbering }
 import ../rules/slices { RowBits }
 import ./diagram { Diagram }
 import ./draft
+import ./selection
+import ./variant_picker { VariantPicker }
 
 const row_widths: [RowBits] = [8, 16, 32, 64]
 
 pub view Preview() {
   <section class="preview" aria-label="Figure">
     <div class="toolbar"><FormatControls/></div>
+    <VariantPicker/>
     <div class="desk">
-      if draft.analyzed.variants.first() is some(variant) and not variant.layout.pieces.is_empty() {
+      if selection.variant is some(variant) and not variant.layout.pieces.is_empty() {
         <Diagram variant={variant}/>
       } else {
         <NothingToDraw/>

@@ -1,0 +1,53 @@
+// The list of problems under the text.
+import icons { Icon }
+import ../language/analysis { Finding }
+import ./draft
+import ./selection
+
+pub view Problems() {
+  <div class="problems" role="status" tabindex="-1">
+    if draft.analyzed.findings.is_empty() {
+      <p class="all-clear"><Icon name={icons.circle_check}/>{all_clear()}</p>
+    } else {
+      <ul>
+        for i, finding in draft.analyzed.findings key i { <Problem finding={finding}/> }
+      </ul>
+    }
+  </div>
+}
+
+fn all_clear() -> Text {
+  variants = draft.analyzed.variants
+  has_pins = variants.any(variant => variant.layout.pieces.any(piece => piece.part.pin is not none))
+  if not has_pins { return "No problems." }
+  if variants.size == 1 {
+    "Every pin holds."
+  } else {
+    "Every pin holds in all {variants.size} variants."
+  }
+}
+
+view Problem(finding: Finding) {
+  <li>
+    <Icon name={icons.triangle_alert}/>
+    <div>
+      <button class="link" on.click={show(finding)}>"Line {finding.line}"</button>
+      " "
+      <span class="message">{finding.message}{which_variants(finding)}</span>
+    </div>
+  </li>
+}
+
+fn show(finding: Finding) {
+  if finding.variants.first() is some(index) { selection.show_variant(index) }
+}
+
+// It says nothing if all of them have the problem.
+fn which_variants(finding: Finding) -> Text {
+  all = draft.analyzed.variants
+  first = finding.variants.first() else return ""
+  others = finding.variants.size - 1
+  if others == all.size - 1 { return "" }
+  rest = if others == 0 { "" } else { ", and {others.with_noun("other variant")}" }
+  " That's in {all[first].name()}{rest}."
+}
