@@ -6,7 +6,7 @@ with test_tabs
 test "the page opens on an example" {
   tab = open_tab("/")
   expect tab.texts(css(".font-title")) == ["Cell Control Message"]
-  expect margin(tab) == ["0", "32", "64", "96", "128", "160", ":", "A", "B"]
+  expect margin(tab) == ["0", "32", "64", "96", "128", ":", "A", "B"]
 }
 
 test "the drawing follows the text, and a label that doesn't fit goes into the key" {

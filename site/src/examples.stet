@@ -11,18 +11,17 @@ const cell_control = """
   Ack wanted: 1
   pad 3
   Type: 8 @ 8
-  Length: 2 bytes @ 16  # Of the whole message, in bytes
+  Length: 2 bytes @ 16  # Header included
   Transaction: 12
   Cell identity: 36     # NCI
 
   when Type = 1: Setup
     ARFCN: 22
     SCS: 3              # Subcarrier spacing
-    align 32
+    align 8
     repeat Antenna * 2
-      On: 1
-      Gain: 7           # In steps of 0.25 dB
-      Tilt: 8
+      Gain: 10          # In steps of 0.1 dB
+      Tilt: 6
     Name length: 8
     Cell name: Name length bytes
     align 32

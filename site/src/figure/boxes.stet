@@ -5,7 +5,7 @@ import ./captions { Caption }
 import ./grid { Cell, Row }
 import ./marks { Font, Mark, Paint, Point }
 
-const line_height = 13
+const line_height = 12
 const tooth = 4
 const hatch_gap = 7
 

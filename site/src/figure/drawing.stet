@@ -13,7 +13,7 @@ import ./marks { Font, Mark }
 const border = 16
 const usual_width = 704
 const narrowest_bit = 14
-const row_height = 46
+const row_height = 42
 const ruler_height = 30
 const bracket_gap = 9
 

@@ -16,16 +16,16 @@ fn words_of(all: [Mark], wanted: Font) -> List<Text> {
   })
 }
 
-// In these, the grid begins at (34, 64) or (41, 64), a bit is 22 pixels wide and a row 46 high.
+// In these, the grid begins at (34, 64) or (41, 64), a bit is 22 pixels wide and a row 42 high.
 test "a box is as wide as its bits" {
   expect drawn("A: 3\nB: 5").boxes.map(box => box.area)
-    == ["M100 64L100 110L34 110L34 64Z", "M210 64L210 110L100 110L100 64Z"]
+    == ["M100 64L100 106L34 106L34 64Z", "M210 64L210 106L100 106L100 64Z"]
 }
 
 test "a box has no wall between its rows" {
   expect drawn("pad 16\nLong: 40").boxes[1].walls
-    == "M745 64L745 110M393 110L393 64M393 64L745 64M569 110L745 110"
-      + "M569 110L569 156M41 156L41 110M41 110L393 110M41 156L569 156"
+    == "M745 64L745 106M393 106L393 64M393 64L745 64M569 106L745 106"
+      + "M569 106L569 148M41 148L41 106M41 106L393 106M41 148L569 148"
 }
 
 test "the halves of a split field say which of its bits they have" {

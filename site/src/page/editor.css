@@ -1,4 +1,5 @@
 .editor {
+  --first-line: 8px;
   --line-height: 20px;
   --code-type: var(--foreground);
   display: flex;
@@ -8,6 +9,7 @@
 }
 
 .scroller {
+  position: relative;
   flex: 1;
   min-height: 0;
   overflow-y: auto;
@@ -20,4 +22,20 @@
   border-radius: 0;
   outline: 0;
   box-shadow: none;
+}
+
+/* The band for the current line is placed by these measures, so the text is held to them. */
+.scroller :global(.code-field) {
+  font-size: 13px;
+  line-height: var(--line-height);
+}
+
+#current-line {
+  position: absolute;
+  inset-inline: 0;
+  height: var(--line-height);
+  border-inline-start: 3px solid var(--primary);
+  background: color-mix(in srgb, var(--primary) 14%, transparent);
+  pointer-events: none;
+  scroll-margin-block: 40px;
 }

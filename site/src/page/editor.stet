@@ -1,7 +1,10 @@
 // The side of the page where the message is typed.
+import browser
 import extra/code_view
+import ./caret
 import ./draft
 import ./problems { Problems }
+import ./selection
 
 pub view Editor() {
   // CodeField needs a var of its own to edit.
@@ -13,7 +16,11 @@ pub view Editor() {
     @typed = draft.text
   }
 
-  <section class="editor" aria-label="Description">
+  <section
+    class="editor"
+    aria-label="Description"
+    on.mount={document.on_selectionchange(_ => caret.follow())}
+  >
     <div class="scroller">
       // YAML's colors suit the notation, which also has numbers and comments after a #.
       <code_view.CodeField
@@ -22,8 +29,17 @@ pub view Editor() {
         language="yaml"
         marks={marks_for_findings()}
         value={edit @typed}
-        on.input={draft.set_text(value)}
+        on.input={
+          draft.set_text(value)
+          caret.follow()
+        }
       />
+      if selection.line is some(line) and line <= draft.text.lines().size + 1 {
+        <div
+          id="current-line"
+          style.top="calc(var(--first-line) + {line - 1} * var(--line-height))"
+        ></div>
+      }
     </div>
     <Problems/>
   </section>

@@ -3,6 +3,7 @@ import ../figure/figure { Format, Numbering }
 import ../rules/slices { RowBits }
 import ./diagram { Diagram }
 import ./draft
+import ./readout { Readout }
 import ./selection
 import ./variant_picker { VariantPicker }
 
@@ -19,6 +20,7 @@ pub view Preview() {
         <NothingToDraw/>
       }
     </div>
+    <Readout/>
   </section>
 }
 

@@ -1,6 +1,7 @@
 // The list of problems under the text.
 import icons { Icon }
 import ../language/analysis { Finding }
+import ./caret
 import ./draft
 import ./selection
 
@@ -40,6 +41,7 @@ view Problem(finding: Finding) {
 
 fn show(finding: Finding) {
   if finding.variants.first() is some(index) { selection.show_variant(index) }
+  caret.select_line(finding.line)
 }
 
 // It says nothing if all of them have the problem.

@@ -16,6 +16,7 @@ const two_fields = """
 
 test "each type field has its buttons, and changing one leaves the other" {
   tab = open_with(two_fields)
+  tab.click("Setup (Type = 1)")
   expect labels(tab) == ["Type = 1", "Flag = 1", "Cell", "CRC"]
   tab.click("Flag = other")
   tab.click("Release (Type = 2)")
@@ -26,6 +27,7 @@ test "each type field has its buttons, and changing one leaves the other" {
 
 test "a type field inside a variant has buttons only there" {
   tab = open_with("T: 8\nwhen T = 1\nwhen T = 2\n  U: 8\n  when U = 5\n  when U = 6")
+  tab.click("T = 1")
   expect tab.count(css(".picker")) == 1
   tab.click("T = 2")
   tab.click("U = 6")

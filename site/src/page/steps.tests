@@ -12,3 +12,5 @@ pub fn open_with(text: Str) -> BrowserTab {
 pub fn labels(tab: BrowserTab) -> List<Text> { tab.texts(css(".font-label, .font-marker")) }
 
 pub fn margin(tab: BrowserTab) -> List<Text> { tab.texts(css(".font-margin")) }
+
+pub fn box(name: Str) -> Text { css(".box[aria-label=\"{name}\"]") }

@@ -1,0 +1,86 @@
+// The panel under the figure, which gives the offset, the width and the mask of one piece.
+import icons { Icon }
+import ../figure/masks { WordMask }
+import ../figure/wording
+import ../rules/layout { Layout, Piece }
+import ./draft
+import ./selection
+
+pub view Readout() {
+  <aside class="readout" aria-label="Selected field" aria-live="polite">
+    if selection.variant is some(variant) and selection.piece is some(index) {
+      <Facts piece={variant.layout.pieces[index]} layout={variant.layout}/>
+    } else {
+      <p class="hint">
+        <Icon name={icons.mouse_pointer_2}/>
+        "Point at a box for its offset and mask. Click it to edit its line."
+      </p>
+    }
+  </aside>
+}
+
+view Facts(piece: Piece, layout: Layout) {
+  <header>
+    <h2>{piece.part.name}</h2>
+    <p class="note">
+      "Line {piece.part.line}" if piece.part.note != "" { " · {piece.part.note}" }
+    </p>
+  </header>
+  <dl>
+    <div class="offset">
+      <dt>"Offset"</dt>
+      <dd>
+        <b>{start_of(piece, layout).start.text()}</b>" "
+        <small>{whereabouts(start_of(piece, layout), layout)}</small>
+      </dd>
+    </div>
+    <div class="width"><dt>"Width"</dt><dd><b>{wording.width(piece)}</b></dd></div>
+    <div class="masks">
+      <dt>"Mask"</dt>
+      found = masks.masks_of(piece, draft.format.row_bits)
+      for i, mask in found key i { <Mask mask={mask}/> }
+      if found.is_empty() { <dd><small>{why_no_mask(piece)}</small></dd> }
+    </div>
+  </dl>
+}
+
+// The row for a group's other entries stands for the whole group, so its offset is the group's.
+fn start_of(piece: Piece, layout: Layout) -> Piece {
+  if piece.part.role is not :later_entries(_) { return piece }
+  layout.pieces.first_where(
+    other => other.part.name == piece.part.name and other.part.line == piece.part.line
+  ) else panic("a piece is in its layout")
+}
+
+// A fixed offset is also given in bytes, and any other says what its anchor is.
+fn whereabouts(piece: Piece, layout: Layout) -> Text {
+  if masks.byte_position(piece.start, draft.format.numbering) is some(position) { return position }
+  anchor = wording.anchors(layout)[piece.start.anchor - 1]
+  "{anchor.name} = {anchor.meaning}"
+}
+
+fn why_no_mask(piece: Piece) -> Text {
+  if piece.exact_bits() is none {
+    "None, since its length varies"
+  } else {
+    "None, since it has no bits"
+  }
+}
+
+view Mask(mask: WordMask) {
+  <dd class="mask">
+    <b>{mask.hex}</b>
+    <svg viewBox="0 0 {draft.format.row_bits} 1" preserveAspectRatio="none" aria-hidden="true">
+      for column in 0..draft.format.row_bits {
+        <rect
+          class.set={mask.column <= column < mask.column + mask.columns}
+          x={column}
+          width="0.8"
+          height="1"
+        />
+      }
+    </svg>
+    " "
+    <small>{mask.place()}</small>
+  </dd>
+}
