@@ -38,3 +38,8 @@
   font-size: 1.05rem;
   white-space: nowrap;
 }
+
+/* Toasts come up above the readout, and not over it. */
+.toasts {
+  --toasts-inset: auto 1rem 9rem auto;
+}

@@ -1,6 +1,9 @@
 import site
 import extra/panes { Pane, Panes }
+import widgets/toasts
+import widgets/tooltips
 import ./page/editor { Editor }
+import ./page/export_buttons { ExportButtons }
 import ./page/preview { Preview }
 
 const config = site.Config { base: "./" }
@@ -26,6 +29,7 @@ view Page() {
     <header class="top-bar">
       <img src="logo.svg" alt="" width="28" height="28"/>
       <h1>"Message Bit Layout Writer"</h1>
+      <ExportButtons/>
     </header>
     <main>
       if @is_narrow {
@@ -39,5 +43,7 @@ view Page() {
         </Panes>
       }
     </main>
+    <toasts.ToastList/>
+    <tooltips.Tooltips/>
   </div>
 }

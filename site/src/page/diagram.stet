@@ -29,7 +29,7 @@ pub view Diagram(variant: Variant) {
     font-family={font_family}
     stroke-linecap="square"
     role="group"
-    aria-label="Drawing"
+    aria-label="Bit diagram"
     tabindex="0"
     on.keydown.left.prevent={step(-1)}
     on.keydown.right.prevent={step(1)}

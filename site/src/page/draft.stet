@@ -1,6 +1,7 @@
 // The text and its format, which are saved in the browser as they change.
 import json { Json }
 import storage
+import unicode
 import ../examples
 import ../figure/figure { Format }
 import ../language/analysis
@@ -17,3 +18,10 @@ pub live analyzed = analysis.analyze(@text)
 pub fn set_text(new_text: Str) { @saved.change(it => it.text = new_text) }
 
 pub fn set_format(new_format: Format) { @saved.change(it => it.format = new_format) }
+
+// A name for a file, such as "cell-control-setup", from the title and any more words.
+pub fn file_stem(more: Str) -> Text {
+  title: Str = if @analyzed.title == "" { "message" } else { @analyzed.title }
+  words = unicode.split_where("{title} {more}", c => not unicode.is_word_char(c))
+  unicode.lower(words.filter(word => word != "").join("-"))
+}

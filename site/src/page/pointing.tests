@@ -90,7 +90,7 @@ test "the caret chooses its line's box, and a variant that has it" {
 
 test "the arrow keys go from box to box, and Enter goes to the line" {
   tab = open_with("Cell: 8\nalign 8\nCRC: 8")
-  tab.press_in("Drawing", "left")
+  tab.press_in("Bit diagram", "left")
   expect readout(tab)[0] == "Cell"
   tab.press("left")
   tab.press("right")

@@ -43,3 +43,20 @@
   overflow: auto;
   padding: 16px;
 }
+
+.toolbar :global([role="tablist"]) {
+  border: 0;
+  box-shadow: none;
+}
+
+.typed {
+  width: fit-content;
+  margin: 0 auto;
+  padding: 20px 24px;
+  border: 0;
+  border-radius: 4px;
+  background: var(--card);
+  box-shadow: var(--paper-shadow);
+  font: 13px/1.25 var(--mono);
+  font-variant-ligatures: none;
+}

@@ -1,5 +1,7 @@
 // The side of the page where the figure is shown.
+import widgets/tabs
 import ../figure/figure { Format, Numbering }
+import ../figure/typed
 import ../rules/slices { RowBits }
 import ./diagram { Diagram }
 import ./draft
@@ -9,17 +11,40 @@ import ./variant_picker { VariantPicker }
 
 const row_widths: [RowBits] = [8, 16, 32, 64]
 
+table Form | label: Str {
+  drawing  | "Drawing"
+  text     | "Text"
+}
+
+var form = Form.drawing
+
 pub view Preview() {
   <section class="preview" aria-label="Figure">
-    <div class="toolbar"><FormatControls/></div>
+    <div class="toolbar">
+      <tabs.Tabs
+        id="forms"
+        aria-label="Form of the figure"
+        items={Form.all}
+        selected={@form}
+        on.select={@form = value}
+      >
+        view label(tab) { {tab.label} }
+      </tabs.Tabs>
+      <FormatControls/>
+    </div>
     <VariantPicker/>
-    <div class="desk">
+    <tabs.Panel id="forms" class="desk">
       if selection.variant is some(variant) and not variant.layout.pieces.is_empty() {
-        <Diagram variant={variant}/>
+        match @form {
+          :drawing => <Diagram variant={variant}/>
+          :text => <pre class="typed">
+            {typed.text_of(draft.analyzed.title, variant, draft.format)}
+          </pre>
+        }
       } else {
         <NothingToDraw/>
       }
-    </div>
+    </tabs.Panel>
     <Readout/>
   </section>
 }
