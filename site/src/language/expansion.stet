@@ -79,6 +79,7 @@ fn Expander.add_field(
   part.label = "{name}{context.indexes}"
   part.pin = if context.keeps_pins { pin } else { none }
   part.zone = context.zone
+  part.is_repeated = context.path != ""
   @labels[item.line] = part.label
 
   if @picks.first_where(pick => pick.field.line == item.line) is some(pick) {

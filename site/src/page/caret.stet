@@ -16,15 +16,27 @@ pub fn follow() {
 
 // Selects what's on a line, ready to be typed over.
 pub fn select_line(number: Int) {
-  area = field() else return
-  lines = area.value.lines()
-  line = lines.get(number - 1) else return
-  start = lines[..number - 1].sum(earlier => earlier.utf16_size() + 1)
-  indent = line.size - line.trim_start().size
-  area.set_selection_range(start + indent, start + line.utf16_size(), direction: :backward)
-  area.focus(prevent_scroll: true)
+  select(number, with_indent: false)
   selection.choose_line(number)
   show_line()
+}
+
+// This types the new line into the field, so that the browser's own Undo takes it back.
+pub fn replace_line(number: Int, text: Str) {
+  select(number, with_indent: true)
+  _ = document.exec_command(:insert_text, text)
+  show_line()
+}
+
+// The browser counts positions in UTF-16 units.
+fn select(number: Int, with_indent: Bool = false) {
+  area = field() else panic("the editor is always on the page")
+  lines = area.value.lines()
+  line = lines[number - 1]
+  start = lines[..number - 1].sum(earlier => earlier.utf16_size() + 1)
+  indent = if with_indent { 0 } else { line.size - line.trim_start().size }
+  area.set_selection_range(start + indent, start + line.utf16_size(), direction: :backward)
+  area.focus(prevent_scroll: true)
 }
 
 pub fn show_line() { Window.scroll_into_view("current-line") }

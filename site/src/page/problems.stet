@@ -3,6 +3,7 @@ import icons { Icon }
 import ../language/analysis { Finding }
 import ./caret
 import ./draft
+import ./pin_buttons { PinFixes }
 import ./selection
 
 pub view Problems() {
@@ -35,6 +36,7 @@ view Problem(finding: Finding) {
       <button class="link" on.click={show(finding)}>"Line {finding.line}"</button>
       " "
       <span class="message">{finding.message}{which_variants(finding)}</span>
+      if finding.pinned is some(piece) { <PinFixes piece={piece}/> }
     </div>
   </li>
 }

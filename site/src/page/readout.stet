@@ -4,6 +4,7 @@ import ../figure/masks { WordMask }
 import ../figure/wording
 import ../rules/layout { Layout, Piece }
 import ./draft
+import ./pin_buttons { PinButton }
 import ./selection
 
 pub view Readout() {
@@ -25,6 +26,8 @@ view Facts(piece: Piece, layout: Layout) {
     <p class="note">
       "Line {piece.part.line}" if piece.part.note != "" { " · {piece.part.note}" }
     </p>
+    // A box that's only pointed at is gone by the time the pointer gets to the button.
+    if selection.is_chosen { <PinButton piece={piece} layout={layout}/> }
   </header>
   <dl>
     <div class="offset">

@@ -17,6 +17,7 @@ pub live variant: Variant? = @variant_index.map(i => draft.analyzed.variants[i])
 // The pointer comes first, for as long as it's on a box.
 pub live is_pointing = @pointed_at is not none
 live spot: Spot? = if @is_pointing { @pointed_at } else { @chosen }
+pub live is_chosen = @spot == @chosen
 pub live line: Int? = @spot?.line
 pub live piece: Size? = piece_at(@spot)
 

@@ -36,4 +36,6 @@ pub data Part {
   pin: Size? = none,
   note: Text = "",
   zone: Zone = :common,
+  // Whether it's a field of a group.
+  is_repeated: Bool = false,
 }

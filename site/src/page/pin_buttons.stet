@@ -1,0 +1,51 @@
+// Buttons that pin a field, or deal with one that has moved. They edit the text, where pins live.
+import icons { Icon }
+import ../language/edits
+import ../rules/layout { Layout, Piece }
+import ./caret
+import ./draft
+
+fn line_of(piece: Piece) -> Text {
+  lines = draft.text.lines()
+  lines[piece.part.line - 1]
+}
+
+fn set_pin(piece: Piece, pin: Size?) {
+  caret.replace_line(piece.part.line, edits.with_pin(line_of(piece), pin))
+}
+
+fn pad_to(piece: Piece, pin: Size) {
+  caret.replace_line(piece.part.line, edits.with_padding_to(line_of(piece), pin))
+}
+
+// A pin in a group is about the first entry, so the others can't be given one.
+fn can_be_pinned(piece: Piece, layout: Layout) -> Bool {
+  piece.part.role is :field | :varying_field(_)
+    and piece.start.is_fixed()
+    and layout.pieces.first_where(other => other.part.line == piece.part.line)?.start == piece.start
+}
+
+pub view PinButton(piece: Piece, layout: Layout) {
+  if piece.part.pin is some(pin) {
+    <button class="small" on.click={set_pin(piece, none)}>
+      <Icon name={icons.pin_off}/>"Unpin from {pin}"
+    </button>
+  } else if can_be_pinned(piece, layout) {
+    <button class="small" on.click={set_pin(piece, piece.start.bits)}>
+      <Icon name={icons.pin}/>"Pin at {piece.start.text()}"
+    </button>
+  }
+}
+
+pub view PinFixes(piece: Piece) {
+  if piece.part.pin is some(pin) and piece.start.is_fixed() {
+    <div class="row fixes">
+      if piece.start.bits < pin and not piece.part.is_repeated {
+        <button class="small" on.click={pad_to(piece, pin)}>"Pad to {pin}"</button>
+      }
+      <button class="small" on.click={set_pin(piece, piece.start.bits)}>
+        "Move the pin to {piece.start.text()}"
+      </button>
+    </div>
+  }
+}

@@ -1,0 +1,49 @@
+import test_tabs { css }
+import ./steps { box, description, labels, open_with }
+
+with test_tabs
+
+test "a field is pinned where it is, flagged when an edit moves it, and unpinned" {
+  tab = open_with("Type: 8\nCRC: 16     # Last")
+  tab.click(box("CRC"))
+  tab.click("Pin at 8")
+  expect tab.value(description) == "Type: 8\nCRC: 16 @ 8 # Last"
+  expect tab.texts(css(".problems")) == ["Every pin holds."]
+
+  tab.type(description, "Type: 12\nCRC: 16 @ 8")
+  expect tab.texts(css(".problems .message"))
+    == ["CRC is pinned at bit 8, but would start at bit 12, 4 bits later."]
+  expect tab.count(css(".frame path[stroke='#c02a1d']")) == 1
+
+  tab.click("Unpin from 8")
+  expect tab.value(description) == "Type: 12\nCRC: 16"
+  expect tab.count(css(".frame path[stroke='#c02a1d']")) == 0
+}
+
+test "padding puts a field back at its pin, and Undo takes that back" {
+  tab = open_with("T: 8\nwhen T = 1\n  ID: 4\n  CRC: 8 @ 24")
+  tab.click("Pad to 24")
+  expect tab.value(description) == "T: 8\nwhen T = 1\n  ID: 4\n  pad to 24\n  CRC: 8 @ 24"
+  expect labels(tab) == ["T = 1", "ID", "pad", "CRC"] and tab.count(css(".problems li")) == 0
+
+  tab.press("ctrl+z")
+  expect tab.value(description) == "T: 8\nwhen T = 1\n  ID: 4\n  CRC: 8 @ 24"
+  expect tab.count(css(".problems li")) == 1
+}
+
+test "a field that was pushed on can only have its pin moved" {
+  tab = open_with("Type: 12\nCRC: 8 @ 8")
+  expect tab.texts(css(".fixes button")) == ["Move the pin to 12"]
+  tab.click("Move the pin to 12")
+  expect tab.value(description) == "Type: 12\nCRC: 8 @ 12"
+}
+
+test "only what has a fixed offset of its own can be pinned" {
+  tab = open_with("repeat Port * 2\n  Gain: 8\npad 16\nName: any bytes\nCRC: 8")
+  for (name, buttons) in [
+    ("Port[0].Gain", 1), ("Port[1].Gain", 0), ("Padding", 0), ("Name", 1), ("CRC", 0),
+  ] {
+    tab.click(box(name))
+    expect (name, tab.count(css(".readout button"))) == (name, buttons)
+  }
+}
