@@ -28,6 +28,11 @@ pub fn WordMask.place(self) -> Text {
   if @shift == 0 { "word at {@word.text()}" } else { "word at {@word.text()}, shift {@shift}" }
 }
 
+// Such as "0x00FF at 64".
+pub fn WordMask.text(self) -> Text {
+  if @words > 1 { @place() } else { "{@hex} at {@word.text()}" }
+}
+
 // Such as "byte 12, bit 3", with the byte's bits numbered as on the ruler. After a length that
 // varies, there's no telling which byte it is.
 pub fn byte_position(start: Offset, numbering: Numbering) -> Text? {

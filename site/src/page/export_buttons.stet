@@ -33,6 +33,7 @@ pub view ExportButtons() {
     <MenuItem on.click={exporting.download_svg()}>"Download SVG"</MenuItem>
     <MenuItem on.click={exporting.download_picture()}>"Download PNG"</MenuItem>
     <MenuItem on.click={exporting.copy_svg()}>"Copy SVG markup"</MenuItem>
+    <MenuItem on.click={exporting.copy_table()}>"Copy the table as Markdown"</MenuItem>
     if draft.analyzed.variants.size > 1 {
       <MenuItem on.click={exporting.copy_all_text()}>"Copy every variant as text"</MenuItem>
     }

@@ -2,6 +2,7 @@
 import browser
 import widgets/toasts
 import ../figure/drawing { Drawing }
+import ../figure/listing
 import ../figure/svg
 import ../figure/typed
 import ../language/analysis { Variant }
@@ -31,6 +32,10 @@ pub fn copy_all_text() {
 }
 
 pub fn copy_svg() { copy_out(svg.file_of(shown_drawing()), "the drawing as SVG") }
+
+pub fn copy_table() {
+  copy_out(listing.markdown_of(shown().layout, draft.format.row_bits), "the table as Markdown")
+}
 
 action copy_out(text: Text, what: Text) {
   queue if running

@@ -5,6 +5,7 @@ import ../figure/typed
 import ../rules/slices { RowBits }
 import ./diagram { Diagram }
 import ./draft
+import ./field_table { FieldTable }
 import ./readout { Readout }
 import ./selection
 import ./variant_picker { VariantPicker }
@@ -14,6 +15,7 @@ const row_widths: [RowBits] = [8, 16, 32, 64]
 table Form | label: Str {
   drawing  | "Drawing"
   text     | "Text"
+  fields   | "Fields"
 }
 
 var form = Form.drawing
@@ -37,6 +39,7 @@ pub view Preview() {
       if selection.variant is some(variant) and not variant.layout.pieces.is_empty() {
         match @form {
           :drawing => <Diagram variant={variant}/>
+          :fields => <FieldTable variant={variant}/>
           :text => <pre class="typed">
             {typed.text_of(draft.analyzed.title, variant, draft.format)}
           </pre>

@@ -1,0 +1,47 @@
+// The table of fields that goes beside a figure in a document.
+import fields
+import ../rules/layout { Layout, Piece }
+import ../rules/slices { RowBits }
+import ./masks
+import ./wording
+
+pub data Entry { piece: Size, name: Text, offset: Text, width: Text, masks: List<Text>, note: Text }
+pub Entry is fields.Fields
+
+// A folded group is listed once, before its fields. Padding that came to nothing is left out.
+pub fn entries_of(layout: Layout, row_bits: RowBits) -> List<Entry> {
+  var entries = List<Entry>()
+  for i, piece in layout.pieces {
+    if piece.part.role is :later_entries(_) or piece.exact_bits() == 0 { continue }
+    entries.push(Entry {
+      piece: i,
+      name: piece.part.name,
+      offset: piece.start.text(),
+      width: wording.width(piece),
+      masks: masks.masks_of(piece, row_bits).map(mask => mask.text()),
+      note: piece.part.note,
+    })
+  }
+
+  entries
+}
+
+// The anchors follow the table, since its offsets mean nothing without them.
+pub fn markdown_of(layout: Layout, row_bits: RowBits) -> Text {
+  var text = "| Field | Offset | Width | Mask | Note |\n|---|---|---|---|---|\n"
+  for entry in entries_of(layout, row_bits) {
+    cells = [entry.name, entry.offset, entry.width, entry.masks.join(", "), entry.note]
+    text.add("| {cells.map(cell => escaped(cell)).join(" | ")} |\n")
+  }
+
+  for i, anchor in wording.anchors(layout) {
+    if i == 0 { text.add("\n") }
+    text.add("- {anchor.name} = {escaped(anchor.meaning)}\n")
+  }
+
+  text
+}
+
+fn escaped(text: Str) -> Text {
+  text.replace(`\`, `\\`).replace("|", `\|`).replace("<", `\<`)
+}

@@ -1,0 +1,18 @@
+.sheet {
+  max-width: 60rem;
+  margin-inline: auto;
+  padding: 4px 12px 12px;
+  border-radius: 4px;
+  background: var(--background);
+  box-shadow: var(--paper-shadow);
+}
+
+.code,
+.anchor {
+  font-family: var(--mono);
+  font-size: 12px;
+}
+
+.anchor {
+  margin: 8px 0 0;
+}

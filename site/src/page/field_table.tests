@@ -1,0 +1,46 @@
+import test_tabs { css }
+import ./steps { description, open_with }
+
+with test_tabs
+
+const message = """
+  N: 28 # a|b
+  Cell: 12
+  align 8
+  repeat Beam * N
+    ID: 4
+  CRC: 8
+  """
+
+test "the table lists each field, and pressing one goes to its line" {
+  tab = open_with(message)
+  tab.click("Fields")
+  expect tab.texts(css("tbody tr")) == [
+    "N 0 28 bits 0xFFFFFFF0 at 0 a|b",
+    "Cell 28 12 bits 0x0000000F at 0 0xFF000000 at 32",
+    "Beam 40 N entries",
+    "Beam[i].ID A 4 bits 0xF0000000 at A",
+    "CRC B 8 bits 0xFF000000 at B",
+  ]
+  expect tab.texts(css(".anchor"))[1] == "B = 40 + 4 * N, the end of the Beam entries"
+
+  tab.click("Beam[i].ID")
+  expect tab.texts(css(".readout .note")) == ["Line 5"] and tab.is_focused(description)
+}
+
+test "the table is copied as Markdown" {
+  tab = open_with("N: 28 # a|b\nKey: 68\nName: N bytes\nCRC: 8")
+  tab.click("More ways to export")
+  tab.click("Copy the table as Markdown")
+  expect tab.copied() == """
+    | Field | Offset | Width | Mask | Note |
+    |---|---|---|---|---|
+    | N | 0 | 28 bits | 0xFFFFFFF0 at 0 | a\\|b |
+    | Key | 28 | 68 bits | 0x0000000F at 0, 2 words from 32 |  |
+    | Name | 96 | N bytes |  |  |
+    | CRC | A | 8 bits | 0xFF000000 at A |  |
+
+    - A = 96 + 8 * N, the end of Name
+
+    """
+}
