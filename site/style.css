@@ -5,6 +5,8 @@
 :root {
   --font-size: 14px;
   --radius: 6px;
+  --bar-height: 48px;
+  --code-type: var(--foreground);
   --mono: Menlo, Consolas, "DejaVu Sans Mono", "Liberation Mono", monospace;
   --paper-shadow: 0 0 0 1px rgb(20 30 50 / 8%), 0 2px 10px rgb(20 30 50 / 10%);
 }

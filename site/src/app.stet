@@ -1,5 +1,6 @@
 import site
 import extra/panes { Pane, Panes }
+import widgets/dialog
 import widgets/toasts
 import widgets/tooltips
 import ./page/editor { Editor }
@@ -43,6 +44,7 @@ view Page() {
         </Panes>
       }
     </main>
+    <dialog.ConfirmDialog/>
     <toasts.ToastList/>
     <tooltips.Tooltips/>
   </div>

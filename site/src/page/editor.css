@@ -1,7 +1,6 @@
 .editor {
   --first-line: 8px;
   --line-height: 20px;
-  --code-type: var(--foreground);
   display: flex;
   flex-direction: column;
   height: 100%;

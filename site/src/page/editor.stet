@@ -3,6 +3,7 @@ import browser
 import extra/code_view
 import ./caret
 import ./draft
+import ./file_bar { FileBar }
 import ./problems { Problems }
 import ./selection
 
@@ -21,6 +22,7 @@ pub view Editor() {
     aria-label="Description"
     on.mount={document.on_selectionchange(_ => caret.follow())}
   >
+    <FileBar/>
     <div class="scroller">
       // YAML's colors suit the notation, which also has numbers and comments after a #.
       <code_view.CodeField

@@ -12,7 +12,8 @@
   align-items: center;
   justify-content: space-between;
   gap: 4px 20px;
-  padding: 6px 16px;
+  min-height: var(--bar-height);
+  padding: 4px 16px;
   border-bottom: 1px solid var(--border);
   background: var(--background);
 }

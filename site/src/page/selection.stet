@@ -25,6 +25,8 @@ pub fn show_variant(index: Size) {
   if draft.analyzed.variants.get(index) is some(wanted) { @wishes = wanted.picks }
 }
 
+pub fn clear() { (@wishes, @chosen, @pointed_at) = ([], none, none) }
+
 pub fn point_at(index: Size) { @pointed_at = spot_of(index) }
 
 pub fn stop_pointing() { @pointed_at = none }

@@ -1,0 +1,95 @@
+// The bar above the text, for starting another message and for keeping this one in a file.
+import browser
+import icons { Icon }
+import uploads
+import widgets/dialog
+import widgets/menus { Menu, MenuItem }
+import widgets/toasts
+import ../examples
+import ../figure/figure { Format }
+import ./draft
+import ./notation { NotationButton }
+import ./selection
+
+// A description at the limit of 2,000 boxes is well under this.
+const largest_file = 500_000
+
+// The text as it was last opened from a file, or saved to one.
+var in_a_file = ""
+
+pub view FileBar() {
+  <div class="file-bar">
+    <Menu class="ghost">
+      view label() { <Icon name={icons.file_plus}/>"New" }
+      <MenuItem on.click={start_over("", draft.format)}>"Blank message"</MenuItem>
+      for example in examples.all key example.name {
+        <MenuItem
+          on.click={start_over(example.text, Format {
+            ..example.format,
+            has_color: draft.format.has_color,
+          })}
+        >
+          {example.name}
+        </MenuItem>
+      }
+    </Menu>
+    <uploads.FileButton
+      class="ghost"
+      multiple={false}
+      on.files={for file in value { open_file(file) }}
+    >
+      <Icon name={icons.folder_open}/>"Open"
+    </uploads.FileButton>
+    <button class="ghost" on.click={save_file()}><Icon name={icons.save}/>"Save"</button>
+    <NotationButton/>
+  </div>
+}
+
+action start_over(text: Text, format: Format) {
+  skip if running
+
+  if await may_replace_text() { replace_draft(text, format) }
+}
+
+action open_file(file: File) {
+  skip if running
+
+  name = Files.name(file)
+  if Files.size(file) > largest_file {
+    return toasts.show("{name} is too large to be a message's description.", kind: :error)
+  }
+
+  text =
+    await Files.read_text(file) else return toasts.show("{name} isn't UTF-8 text.", kind: :error)
+  if await may_replace_text() {
+    // A text field has only one kind of line break, and the lines have to be counted as it does.
+    replace_draft(text.replace("\r\n", "\n").replace("\r", "\n"), draft.format)
+    @in_a_file = draft.text
+  }
+}
+
+fn save_file() {
+  Files.download(File([draft.text], "{draft.file_stem("")}.txt", type: "text/plain"))
+  @in_a_file = draft.text
+}
+
+// It only asks if there's work that would be lost.
+fn may_replace_text() -> Bool {
+  text = draft.text
+  if text.is_blank() or text == @in_a_file or examples.all.any(example => example.text == text) {
+    return true
+  }
+
+  await dialog.confirm(
+    "Replace this message?",
+    detail: "The page keeps one message at a time. To keep this one too, cancel and press Save.",
+    accept: "Replace",
+    is_destructive: true,
+  )
+}
+
+fn replace_draft(text: Str, format: Format) {
+  draft.set_text(text)
+  draft.set_format(format)
+  selection.clear()
+}

@@ -1,0 +1,59 @@
+import test_tabs { BrowserTab, becomes_true, css, open_tab }
+import ./steps { description, labels, open_with }
+
+with test_tabs
+
+fn start(tab: BrowserTab, name: Str) {
+  tab.click("New")
+  tab.click(name)
+}
+
+fn open(tab: BrowserTab, name: Str, contents: [u8]) {
+  tab.add_file(name, "text/plain", contents)
+  tab.type(css("input[type=file]"), name)
+}
+
+test "one example replaces another without a question, and brings its format" {
+  tab = open_tab("/")
+  start(tab, "NR MAC subPDU")
+  expect labels(tab) == ["R", "F = 0", "LCID", "L", "MAC SDU (L bytes)"]
+  expect tab.value("Bits in a row") == "8"
+  start(tab, "Blank message")
+  expect tab.value(description) == ""
+}
+
+test "work isn't replaced without asking, unless it has been saved" {
+  tab = open_with("title Cell Setup\nID: 8")
+  start(tab, "TCP header")
+  tab.click("Cancel")
+  expect tab.value(description) == "title Cell Setup\nID: 8"
+
+  tab.click("Save")
+  expect tab.downloads().map(file => (file.name, file.text()))
+    == [("cell-setup.txt", "title Cell Setup\nID: 8")]
+  start(tab, "Blank message")
+  expect tab.value(description) == ""
+
+  tab.type(description, "ID: 9")
+  start(tab, "TCP header")
+  tab.click("Replace")
+  expect tab.texts(css(".font-title")) == ["TCP Header"]
+}
+
+test "a file is opened, whatever its line breaks" {
+  tab = open_tab("/")
+  open(tab, "setup.txt", "Cell: 8\r\nBeam: 8\rCRC: 8")
+  expect becomes_true(2s, () => labels(tab) == ["Cell", "Beam", "CRC"])
+}
+
+test "a file that isn't a description leaves the text alone" {
+  tab = open_with("ID: 8")
+  open(tab, "dump.bin", [0xFF, 0xFE])
+  expect becomes_true(2s, () => tab.is_visible("dump.bin isn't UTF-8 text."))
+  open(tab, "log.txt", "x".repeat(500_001))
+  expect becomes_true(
+    2s,
+    () => tab.is_visible("log.txt is too large to be a message's description."),
+  )
+  expect tab.value(description) == "ID: 8"
+}
