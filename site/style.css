@@ -24,7 +24,11 @@
 /* On a narrow screen the figure is above the text, and each scrolls by itself. */
 .app.stacked > main {
   display: grid;
-  grid-template: minmax(0, 3fr) minmax(0, 2fr) / minmax(0, 1fr);
+  grid-template: minmax(0, 7fr) minmax(0, 4fr) / minmax(0, 1fr);
+}
+
+.app.stacked > main > :last-child {
+  border-top: 1px solid var(--input);
 }
 
 .top-bar {
@@ -38,7 +42,24 @@
 .top-bar h1 {
   margin: 0 auto 0 0;
   font-size: 1.05rem;
+  overflow: hidden;
+  text-overflow: ellipsis;
   white-space: nowrap;
+}
+
+@media (max-width: 520px) {
+  :root {
+    --bar-height: 42px;
+  }
+
+  .top-bar {
+    gap: 6px;
+    padding: 6px 10px;
+  }
+
+  .top-bar h1 {
+    font-size: 0.95rem;
+  }
 }
 
 /* Toasts come up above the readout, and not over it. */

@@ -1,4 +1,4 @@
-import test_tabs { css, open_tab }
+import test_tabs { becomes_true, css, open_tab }
 import ./page/steps { description, labels, margin, open_with }
 
 with test_tabs
@@ -56,4 +56,17 @@ test "with nothing to draw, the page says why" {
   expect tab.is_visible("No fields yet")
   tab.type(description, "repeat Sample * 5000\n  I: 9")
   expect tab.is_visible("This message is too large to draw")
+}
+
+test "the page fits a phone, with the figure above the text" {
+  tab = open_tab("/")
+  tab.resize(390, 800)
+  expect becomes_true(1s, () => tab.count(css(".stacked")) == 1)
+  expect not tab.overflows_horizontally(css("html"))
+  expect tab.bounding_box(css(".readout")).y < tab.bounding_box(css(".editor")).y
+}
+
+test "random use doesn't break the page" {
+  set_time_limit(120s)
+  open_tab("/").run_random_steps(80)
 }

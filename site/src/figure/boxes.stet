@@ -41,7 +41,10 @@ pub fn box_for(piece: Piece, tiles: [Tile], has_color: Bool) -> PieceBox {
 
   var drawn: List<Mark> = [:path(area, if has_color { fill_for(piece) } else { :blank })]
   if piece.part.role is :padding { drawn.push(:path(tiles.map(hatching).join(""), :hatching)) }
-  if piece.part.pin is not none { drawn.push(pin_flag(tiles[0], pins.has_moved(piece))) }
+  if piece.part.pin is not none {
+    drawn.push(pin_flag(tiles[0].left, tiles[0].top, pins.has_moved(piece)))
+  }
+
   for tile in tiles {
     drawn.append(words_in(tile, piece, is_split: is_split(tiles)))
   }
@@ -88,7 +91,7 @@ fn level_wall(tile: Tile, y: Int, neighbor: read Tile?) -> Text {
     .join("")
 }
 
-pub fn fill_for(piece: Piece) -> Paint {
+fn fill_for(piece: Piece) -> Paint {
   if pins.has_moved(piece) { return :trouble }
   match (piece.part.role, piece.part.zone) {
     (:unreadable, _) => :trouble
@@ -113,8 +116,8 @@ fn hatching(tile: Tile) -> Text {
   lines
 }
 
-fn pin_flag(tile: Tile, has_moved: Bool) -> Mark {
-  corner = [(tile.left, tile.top), (tile.left + 10, tile.top), (tile.left, tile.top + 10)]
+pub fn pin_flag(x: Int, y: Int, has_moved: Bool) -> Mark {
+  corner = [(x, y), (x + 10, y), (x, y + 10)]
   :path(marks.shape_through(corner), if has_moved { :moved_pin } else { :pin })
 }
 

@@ -52,9 +52,10 @@ pub fn drawing_of(title: Str, variant: Variant, format: Format) -> Drawing {
   pen.frame.append(pen.paragraph(shown.subtitle, :subtitle))
   pen.ruler()
   boxes = pen.grid(shown, variant.layout.pieces)
-  if not shown.key.is_empty() { pen.y += 12 }
+  pen.y += 10
   key = shown.key.map(entry => pen.key_line(entry))
-  Drawing { width: pen.right + border, height: pen.y + border, boxes, key, frame: pen.frame }
+  if variant.layout.pieces.any(piece => piece.part.pin is not none) { pen.pin_legend() }
+  Drawing { width: pen.right + border, height: pen.y + border / 2, boxes, key, frame: pen.frame }
 }
 
 // Everything in the drawing, from the back to the front.
@@ -169,4 +170,9 @@ fn Pen.key_line(edit self, entry: KeyEntry) -> KeyLine {
   var line: List<Mark> = [:words(@left - 10, @y + Font.key.size, entry.marker, :key_marker)]
   line.append(@paragraph(entry.text, if entry.kind is :warning { :warning } else { :key }))
   KeyLine { piece: entry.piece, marks: line }
+}
+
+fn Pen.pin_legend(edit self) {
+  @frame.push(boxes.pin_flag(@left - 19, @y + 3, false))
+  @frame.append(@paragraph("Pinned to its offset", :legend))
 }

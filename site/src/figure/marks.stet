@@ -31,6 +31,7 @@ pub table Font | size: Int | color: Literal | weight: Int | align: Literal {
   marker       | 12        | "#1e2a3b"      | 700         | "middle"
   key_marker   | 12        | "#1e2a3b"      | 700         | "end"
   key          | 12        | "#1e2a3b"      | 400         | "start"
+  legend       | 12        | "#526075"      | 400         | "start"
   warning      | 12        | "#c02a1d"      | 700         | "start"
 }
 

@@ -56,7 +56,7 @@ test "rows of 8, numbered from the right, with lengths that vary and a pin that 
     "N: 4\nName: N bytes\nID: 4 @ 4\nrepeat Cell * N\n  Gain: 6\n  align 8",
     format: Format { row_bits: 8, numbering: :lsb_first },
   ) == """
-    variable length, ending at C
+    Variable length, ending at C
 
           7       6       5       4       3       2       1       0
       +-------+-------+-------+-------+-------+-------+-------+-------+

@@ -33,7 +33,7 @@ fn entries(fold: Fold) -> Text {
 
 // The length of a whole variant.
 pub fn length(end: Offset) -> Text {
-  if not end.is_fixed() { return "variable length, ending at {end.text()}" }
+  if not end.is_fixed() { return "Variable length, ending at {end.text()}" }
   if end.bits % 8 != 0 { return "{bit_count(end.bits)}, not a whole number of bytes" }
   "{bit_count(end.bits)} ({(end.bits / 8).with_noun("byte")})"
 }

@@ -43,4 +43,4 @@ test "widths" {
 
 expect length(Offset { bits: 96 }) == "96 bits (12 bytes)"
 expect length(Offset { bits: 13 }) == "13 bits, not a whole number of bytes"
-expect length(Offset { anchor: 2, bits: 16 }) == "variable length, ending at B+16"
+expect length(Offset { anchor: 2, bits: 16 }) == "Variable length, ending at B+16"

@@ -12,6 +12,10 @@
   user-select: none;
 }
 
+.diagram:focus:not(:focus-visible) {
+  outline: 0;
+}
+
 @media (min-height: 900px) {
   .diagram {
     max-width: calc(var(--natural-width) * 1.25);
@@ -36,4 +40,5 @@
   fill: none;
   stroke: #1f5fc4;
   stroke-width: 2.6;
+  scroll-margin: 16px;
 }

@@ -19,7 +19,10 @@ pub view Diagram(variant: Variant) {
       all.last_where(piece => piece < current)
     }
 
-    if next is some(piece) { pointing.choose(piece) }
+    if next is some(piece) {
+      pointing.choose(piece)
+      selection.show_box()
+    }
   }
 
   <svg
@@ -50,7 +53,7 @@ pub view Diagram(variant: Variant) {
           if variant.layout.pieces[box.piece].part.line == selection.line
           key box.piece {
         <path class="glow" d={box.area}/>
-        if box.piece == selection.piece { <path class="ring" d={box.walls}/> }
+        if box.piece == selection.piece { <path id="selected-box" class="ring" d={box.walls}/> }
       }
     </g>
   </svg>

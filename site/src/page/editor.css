@@ -19,8 +19,18 @@
   --code-min-height: 100cqh;
   border: 0;
   border-radius: 0;
+}
+
+/* The caret and the band show where the focus is, and a ring would only be cut off by scrolling. */
+.scroller :global(:is(.viewer-frame, .code-field, textarea)) {
   outline: 0;
   box-shadow: none;
+}
+
+/* The field's own text is clear, and has to stay so for the colored copy to show through. */
+.scroller :global(textarea::selection) {
+  background: color-mix(in srgb, var(--primary) 25%, transparent);
+  color: transparent;
 }
 
 /* The band for the current line is placed by these measures, so the text is held to them. */

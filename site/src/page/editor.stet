@@ -31,10 +31,7 @@ pub view Editor() {
         language="yaml"
         marks={marks_for_findings()}
         value={edit @typed}
-        on.input={
-          draft.set_text(value)
-          caret.follow()
-        }
+        on.input={take_edit(value)}
       />
       if selection.line is some(line) and line <= draft.text.lines().size + 1 {
         <div
@@ -45,6 +42,14 @@ pub view Editor() {
     </div>
     <Problems/>
   </section>
+}
+
+// An edit can push its box out of sight, and the list of problems can grow over its line.
+fn take_edit(text: Str) {
+  draft.set_text(text)
+  caret.follow()
+  caret.show_line()
+  selection.show_box()
 }
 
 fn marks_for_findings() -> List<code_view.Mark> {

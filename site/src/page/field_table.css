@@ -7,6 +7,16 @@
   box-shadow: var(--paper-shadow);
 }
 
+.sheet :global(:is(tr, td)) {
+  height: auto;
+}
+
+.sheet :global(td) {
+  padding-block: 4px;
+  white-space: normal;
+  overflow-wrap: anywhere;
+}
+
 .code,
 .anchor {
   font-family: var(--mono);

@@ -10,7 +10,7 @@ import ./selection
 // The rows are in the order of the wire, which is the only one that the offsets make sense in.
 const columns = [
   data_table.column("name", "Field", sortable: false),
-  data_table.column("offset", "Offset", sortable: false),
+  data_table.column("offset", "Offset", sortable: false, width: 80),
   data_table.column("width", "Width", sortable: false),
   data_table.column("masks", "Mask", sortable: false, has_data: false),
   data_table.column("note", "Note", sortable: false),

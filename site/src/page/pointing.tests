@@ -98,3 +98,10 @@ test "the arrow keys go from box to box, and Enter goes to the line" {
   tab.press("enter")
   expect tab.is_focused(description)
 }
+
+test "the figure scrolls to the box that the caret is on" {
+  tab = open_with("repeat Word * 40\n  Sample: 32\nCRC: 8")
+  expect tab.bounding_box(box("CRC")).y < tab.bounding_box(css(".readout")).y
+  tab.press("up")
+  expect tab.bounding_box(box("Word[0].Sample")).y > 100.0
+}

@@ -42,7 +42,7 @@
   flex: 1;
   min-height: 0;
   overflow: auto;
-  padding: 16px;
+  padding: 12px 16px;
 }
 
 .toolbar :global([role="tablist"]) {
@@ -60,4 +60,25 @@
   box-shadow: var(--paper-shadow);
   font: 13px/1.25 var(--mono);
   font-variant-ligatures: none;
+}
+
+@media (max-width: 520px) {
+  .toolbar,
+  .format {
+    flex-wrap: nowrap;
+    column-gap: 10px;
+  }
+
+  .toolbar {
+    overflow-x: auto;
+    padding: 2px 10px;
+  }
+
+  .toolbar > :global(*) {
+    flex: none;
+  }
+
+  .desk {
+    padding: 8px 10px;
+  }
 }

@@ -12,10 +12,10 @@ import ./variant_picker { VariantPicker }
 
 const row_widths: [RowBits] = [8, 16, 32, 64]
 
-table Form | label: Str {
-  drawing  | "Drawing"
-  text     | "Text"
-  fields   | "Fields"
+table Form | label: Str | hint: Str {
+  drawing  | "Drawing"  | "Point at a box for its offset and mask. Click it to edit its line."
+  text     | "Text"     | "Put the caret on a field's line for its offset and mask."
+  fields   | "Fields"   | "Point at a row for its offset and mask. Click it to edit its line."
 }
 
 var form = Form.drawing
@@ -48,14 +48,14 @@ pub view Preview() {
         <NothingToDraw/>
       }
     </tabs.Panel>
-    <Readout/>
+    <Readout hint={@form.hint}/>
   </section>
 }
 
 view FormatControls() {
   <div class="format">
     <label>
-      "Row"
+      <span class="wide-only">"Row"</span>
       <select
         aria-label="Bits in a row"
         value={draft.format.row_bits}
@@ -65,7 +65,7 @@ view FormatControls() {
       </select>
     </label>
     <label>
-      "Ruler"
+      <span class="wide-only">"Ruler"</span>
       <select
         aria-label="Bit numbering"
         value={draft.format.numbering}

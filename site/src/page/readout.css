@@ -1,9 +1,9 @@
 /* Its height is fixed, so that pointing at a box never moves the figure. */
 .readout {
   flex: none;
-  height: 128px;
+  height: 116px;
   overflow-y: auto;
-  padding: 10px 16px;
+  padding: 6px 16px;
   border-top: 1px solid var(--border);
   background: var(--background);
 }
@@ -91,4 +91,30 @@ b {
 
 .set {
   fill: var(--primary);
+}
+
+@media (max-width: 520px) {
+  .readout {
+    padding-inline: 10px;
+  }
+
+  dl {
+    column-gap: 14px;
+  }
+
+  .offset {
+    flex-basis: 6.5rem;
+  }
+
+  .width {
+    min-width: 0;
+  }
+
+  .mask {
+    display: grid;
+  }
+
+  .mask svg {
+    display: none;
+  }
 }

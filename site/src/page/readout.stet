@@ -7,14 +7,14 @@ import ./draft
 import ./pin_buttons { PinButton }
 import ./selection
 
-pub view Readout() {
+pub view Readout(hint: Str) {
   <aside class="readout" aria-label="Selected field" aria-live="polite">
     if selection.variant is some(variant) and selection.piece is some(index) {
       <Facts piece={variant.layout.pieces[index]} layout={variant.layout}/>
     } else {
       <p class="hint">
         <Icon name={icons.mouse_pointer_2}/>
-        "Point at a box for its offset and mask. Click it to edit its line."
+        {hint}
       </p>
     }
   </aside>

@@ -38,7 +38,11 @@ pub fn choose_piece(index: Size) {
 
 // Also shows a variant that has the line, if the one that's shown doesn't.
 pub fn choose_line(number: Int) {
-  if @chosen?.line != number { @chosen = Spot { line: number } }
+  if @chosen?.line != number {
+    @chosen = Spot { line: number }
+    show_box()
+  }
+
   @pointed_at = none
   if @variant?.has_line(number) != true {
     if choosing.closest(draft.analyzed.variants, @wishes, line: number) is some(i) {
@@ -46,6 +50,8 @@ pub fn choose_line(number: Int) {
     }
   }
 }
+
+pub fn show_box() { Window.scroll_into_view("selected-box") }
 
 fn spot_of(index: Size) -> Spot? {
   pieces = (try @variant).layout.pieces

@@ -10,7 +10,7 @@
   column-gap: 24px;
   max-height: 7.5rem;
   overflow-y: auto;
-  padding: 12px 16px 2px;
+  padding: 10px 16px 2px;
 }
 
 .field-name {
