@@ -18,20 +18,23 @@ pub data Variant { picks: List<Pick>, layout: Layout, cases: List<Int> }
 pub data Finding { line: Int, message: Text, variants: List<Int> = [], pinned: Piece? = none }
 
 // A message that's too large to draw has no variants.
-pub data Analysis { title: Text, variants: List<Variant> = [], findings: List<Finding> = [] }
+pub data Analysis { title: Text, variants: List<Variant>, findings: List<Finding> }
+
+// Variants that have the same problem share a finding, which is looked up by its line and words.
+type Analyst { variants: List<Variant> = [], findings: Map<(Int, Text), Finding> = Map() }
 
 pub fn analyze(text: Str) -> Analysis {
   parsed = parser.parse(text)
-  var analysis = Analysis { title: parsed.title }
-  for problem in parsed.problems { analysis.add(problem) }
+  var analyst = Analyst {}
   if oversize(parsed.items) is some(problem) {
-    analysis.add(problem)
+    analyst.add(problem)
   } else {
-    analysis.lay_out(parsed)
+    for problem in parsed.problems { analyst.add(problem) }
+    analyst.lay_out(parsed)
   }
 
-  analysis.findings.sort_by(finding => finding.line)
-  analysis
+  findings = analyst.findings.values().sorted_by(finding => finding.line)
+  Analysis { title: parsed.title, variants: analyst.variants, findings }
 }
 
 pub fn Variant.name(self) -> Text { @picks.map(pick => pick.text()).join(", ") }
@@ -40,11 +43,12 @@ pub fn Variant.has_line(self, line: Int) -> Bool {
   @cases.has(line) or @layout.pieces.any(piece => piece.part.line == line)
 }
 
-fn Analysis.add(edit self, problem: Problem) {
-  @findings.push(Finding { line: problem.line, message: problem.message })
+fn Analyst.add(edit self, problem: Problem) {
+  finding = Finding { line: problem.line, message: problem.message }
+  @findings[(finding.line, finding.message)] = finding
 }
 
-fn Analysis.lay_out(edit self, parsed: Message) {
+fn Analyst.lay_out(edit self, parsed: Message) {
   options = Options(parsed.items)
   cases = message.choices_in(parsed.items).flat_map(choice => choice.cases.map(case => case.line))
   all_picks = options.variants(parsed.items) catch _ {
@@ -64,7 +68,7 @@ fn Analysis.lay_out(edit self, parsed: Message) {
   }
 }
 
-fn Analysis.add_variant(edit self, picks: [Pick], take expanded: Expanded) {
+fn Analyst.add_variant(edit self, picks: [Pick], take expanded: Expanded) {
   for problem in expanded.problems {
     @add_for_next_variant(Finding { line: problem.line, message: problem.message })
   }
@@ -77,12 +81,8 @@ fn Analysis.add_variant(edit self, picks: [Pick], take expanded: Expanded) {
   @variants.push(Variant { picks, layout: expanded.layout, cases: expanded.cases_taken })
 }
 
-// Variants that have the same problem share a finding.
-fn Analysis.add_for_next_variant(edit self, take finding: Finding) {
-  same =
-    @findings.find_where(other => other.line == finding.line and other.message == finding.message)
-  if same is none { @findings.push(finding) }
-  @findings[same else (@findings.size - 1)].variants.push(@variants.size)
+fn Analyst.add_for_next_variant(edit self, finding: Finding) {
+  @findings.get_or_insert((finding.line, finding.message), finding).variants.push(@variants.size)
 }
 
 fn how_it_moved(piece: Piece, layout: Layout) -> Text {

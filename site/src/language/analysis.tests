@@ -50,6 +50,7 @@ test "a message that is too large has a finding and no variants" {
     "repeat Sample * 1001\n  I: 9\n  Q: 9",
     "repeat A * 9999999999999\n  repeat B * 9999999999999\n    I: 9",
     "F: 1\nwhen F = 1\n".repeat(8),
+    "A line from some other file\n".repeat(2001),
   ] {
     analysis = analyze(text)
     expect analysis.variants.is_empty() and analysis.findings.size == 1

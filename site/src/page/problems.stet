@@ -6,13 +6,20 @@ import ./draft
 import ./pin_buttons { PinFixes }
 import ./selection
 
+// Nobody reads more than this, and drawing thousands would slow down typing.
+const most_listed = 50
+
 pub view Problems() {
   <div class="problems" role="status" tabindex="-1">
     if draft.analyzed.findings.is_empty() {
       <p class="all-clear"><Icon name={icons.circle_check}/>{all_clear()}</p>
     } else {
       <ul>
-        for i, finding in draft.analyzed.findings key i { <Problem finding={finding}/> }
+        for i, finding in draft.analyzed.findings if i < most_listed key i {
+          <Problem finding={finding}/>
+        }
+        unlisted = draft.analyzed.findings.size - most_listed
+        if unlisted > 0 { <li>"And {unlisted.with_commas()} more."</li> }
       </ul>
     }
   </div>

@@ -57,3 +57,8 @@ test "a line with a mistake is drawn as a gap, and no offset after it is a numbe
     == ["Line 2 There's no field called Szie above this line, in this block or around it."]
   expect labels(tab)[1] == "? Body: Szie bytes" and steps.margin(tab) == ["0", "32", "A", "A+32"]
 }
+
+test "a long list of problems is cut short" {
+  tab = open_with("repeat Bit * 2\n  X: 1\n{"?\n".repeat(53)}")
+  expect tab.texts(css(".problems li"))[50..] == ["And 3 more."]
+}
