@@ -86,7 +86,6 @@ pub proof fn holds_on_the_wire(phase: Phase, span: Span, start: Int, end: Int) {
     :up_to(boundary) if boundary <= phase.step => {
       narrower_divides(start, phase.step, boundary)
       gap_is_unique(start, end, boundary)
-      remainders_add(start, end - start, phase.step)
     }
     :up_to(boundary) => gap_is_within(start, end, phase.step, boundary)
   }
@@ -106,8 +105,6 @@ proof fn narrower_divides(n: Int, wide: Boundary, narrow: Boundary) {
 proof fn multiples_pass_on(n: Int, unit: Bits, step: Boundary) {
   require n >= 0 and n % unit == 0 and unit % step == 0
   claim n % step == 0
-
-  division_is_unique(n, step, n / unit * (unit / step), 0)
 }
 
 proof fn gap_is_unique(start: Int, end: Int, boundary: Boundary) {
