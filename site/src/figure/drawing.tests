@@ -65,3 +65,28 @@ test "no text runs off the drawing" (strokes: List<Stroke>, row_bits: RowBits, l
     expect 0 <= left and left + width <= picture.width and font.size <= y <= picture.height
   }
 }
+
+fn paths_of(all: [Mark], wanted: marks.Paint) -> List<Text> {
+  all.filter_map(mark => if mark is :path(outline, paint) and paint == wanted {
+    some(outline)
+  } else {
+    none
+  })
+}
+
+test "a pin marks its box's corner, in red if it has moved" {
+  picture = drawn("A: 3 @ 0\nB: 5 @ 4")
+  expect paths_of(picture.boxes[0].marks, :pin) == ["M34 64L44 64L34 74Z"]
+  expect paths_of(picture.boxes[1].marks, :moved_pin) == ["M100 64L110 64L100 74Z"]
+  expect paths_of(picture.frame, :moved_wall) == [picture.boxes[1].walls]
+}
+
+test "a length that varies has a torn side" {
+  expect drawn("A: 8\nB: any bits").boxes[1].area.starts_with("M738 64L734 69L738 74L734 79")
+}
+
+test "a bracket runs from a group's entry to the row for the others, outside any inner one" {
+  picture = drawn("N: 8\nrepeat A * N\n  X: 8\n  repeat B * N\n    Y: 8")
+  expect paths_of(picture.frame, :wall)[1..]
+    == ["M746 150L751 150L751 230L746 230", "M755 108L760 108L760 272L755 272"]
+}

@@ -63,3 +63,11 @@ test "pad to fills up to an offset, or says why it can't" {
     == ["This pads to bit 32, but what's above it runs to bit 33."]
   expect places("ID: any bytes\npad to 32\nCRC: 8") == ["0 ID", "A Padding", "B CRC"]
 }
+
+test "other takes a value that only a later run of whens lists" {
+  items = parser.parse("T: 4\nwhen T = 1\nwhen T = other\n  Body: 8\nID: 8\nwhen T = 2").items
+  options = Options(items)
+  ends = options.variants(items)
+    .map(picks => (picks[0].text(), expand(items, options, picks).layout.end().text()))
+  expect ends == [("T = 1", "12"), ("T = 2", "20"), ("T = other", "20")]
+}

@@ -3,7 +3,7 @@ import ./caret
 import ./selection
 
 // This marks the line, but leaves the caret alone. Otherwise a nudge of the mouse while someone is
-// typing would have her type over another line.
+// typing would make them type over another line.
 pub fn point_at(piece: Size) {
   if selection.is_pointing and selection.piece == piece { return }
   selection.point_at(piece)

@@ -11,6 +11,7 @@ test "pointing at a box gives its offset and its mask" {
   expect readout(tab)
     == ["Gain", "Line 2 · In dB", "35 byte 4, bit 3", "6 bits", "0x1F800000 word at 32, shift 23"]
   expect tab.count(css(".mask .set")) == 6
+  expect tab.attribute(css(".mask :not(.set) + .set"), "x") == "3"
 
   tab.type("Bits in a row", "16 bits")
   tab.type("Bit numbering", "LSB 0")

@@ -55,6 +55,7 @@ test "a line with a mistake is drawn as a gap, and no offset after it is a numbe
   tab = open_with("Size: 32\nBody: Szie bytes\nCRC: 40")
   expect tab.texts(css(".problems li"))
     == ["Line 2 There's no field called Szie above this line, in this block or around it."]
+  expect tab.texts(css(".editor .is-marked")) == ["Body", ":", "Szie", "bytes"]
   expect labels(tab)[1] == "? Body: Szie bytes" and steps.margin(tab) == ["0", "32", "A", "A+32"]
 }
 
