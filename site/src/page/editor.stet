@@ -23,7 +23,7 @@ pub view Editor() {
     on.mount={document.on_selectionchange(_ => caret.follow())}
   >
     <FileBar/>
-    <div class="scroller">
+    <div id="lines" class="scroller">
       // YAML's colors suit the notation, which also has numbers and comments after a #.
       <code_view.CodeField
         id="description"

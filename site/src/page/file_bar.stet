@@ -92,4 +92,5 @@ fn replace_draft(text: Str, format: Format) {
   draft.set_text(text)
   draft.set_format(format)
   selection.clear()
+  Window.scroll("lines", 0, 0)
 }

@@ -40,6 +40,12 @@ test "work isn't replaced without asking, unless it has been saved" {
   expect tab.texts(css(".font-title")) == ["TCP Header"]
 }
 
+test "another message is shown from its first line" {
+  tab = open_with("\n".repeat(80))
+  start(tab, "Cell control message")
+  expect tab.bounding_box(css("textarea")).y == tab.bounding_box(css("#lines")).y
+}
+
 test "a file is opened, whatever its line breaks" {
   tab = open_tab("/")
   open(tab, "setup.txt", "Cell: 8\r\nBeam: 8\rCRC: 8")
