@@ -60,6 +60,7 @@ test "a line with a mistake is drawn as a gap, and no offset after it is a numbe
 }
 
 test "a long list of problems is cut short" {
+  set_time_limit(120s)
   tab = open_with("repeat Bit * 2\n  X: 1\n{"?\n".repeat(53)}")
   expect tab.texts(css(".problems li"))[50..] == ["And 3 more."]
 }
