@@ -1,0 +1,89 @@
+// What the page says of a group, of the pins in it and of what follows it.
+import test_tabs { BrowserTab, css }
+import ./steps { box, open_with }
+
+with test_tabs
+
+const ports = """
+  Opcode: 8
+  Flags: 8
+  repeat Port * 4
+    Mode: 1
+    when Mode = 0: FDD
+      Band: 7
+      Duplex gap: 8
+    when Mode = 1: TDD
+      Band: 7
+      Pattern: 4
+      pad 4
+  CRC: 16 @ 80
+  """
+
+const modes = ["FDD (Mode = 0)", "TDD (Mode = 1)"]
+
+fn problems(tab: BrowserTab) -> List<Text> { tab.texts(css(".problems .message")) }
+
+fn warnings(tab: BrowserTab) -> List<Text> { tab.texts(css(".font-warning")) }
+
+fn heading(tab: BrowserTab) -> Text { tab.texts(css(".font-subtitle")).join(" ") }
+
+fn offset_of(tab: BrowserTab, name: Str) -> Text {
+  tab.hover(box(name))
+  tab.texts(css(".readout .offset b"))[0]
+}
+
+test "a group that is as long in every mode is followed by fixed offsets" {
+  tab = open_with(ports)
+  expect tab.texts(css(".problems")) == ["Every pin holds in all 2 variants."]
+  for mode in modes {
+    tab.click(mode)
+    expect heading(tab) == "{mode}: 96 bits (12 bytes)" and warnings(tab).is_empty()
+    tab.hover(box("CRC"))
+    expect tab.texts(css(".readout dd"))
+      == ["80 byte 10, bit 0", "16 bits", "0x0000FFFF word at 64"]
+  }
+}
+
+test "alignment can even out a group's entries, and pad to works after it" {
+  tab = open_with(ports.replace("pad 4", "align 16") + "\npad to 128")
+  expect problems(tab).is_empty()
+  for mode in modes {
+    tab.click(mode)
+    expect heading(tab) == "{mode}: 128 bits (16 bytes)"
+    tab.click("Fields")
+    expect tab.texts(css("tbody tr")).last() == "Padding 96 32 bits 0xFFFFFFFF at 96"
+    tab.click("Drawing")
+  }
+}
+
+test "a pin after such a group says how far it has moved" {
+  tab = open_with(ports.replace("Flags: 8", "Flags: 16"))
+  expect problems(tab) == ["CRC is pinned at bit 80, but would start at bit 88, 8 bits later."]
+  for mode in modes {
+    tab.click(mode)
+    expect warnings(tab) == ["CRC is pinned at 80, but starts at 88"]
+  }
+}
+
+test "a group whose entries can differ in length varies in every variant" {
+  tab = open_with(ports.replace("    pad 4\n", ""))
+  expect problems(tab)
+    == ["CRC is pinned at bit 80, but has no fixed offset, since the length of Port varies."]
+  for mode in modes {
+    tab.click(mode)
+    expect heading(tab) == "{mode}: Variable length, ending at B+16"
+    expect offset_of(tab, "CRC") == "B"
+    expect warnings(tab) == ["CRC is pinned at 80, but starts at B"]
+  }
+}
+
+test "a group that is as long in every mode adds no letter to those before it" {
+  tab = open_with(
+    ports.replace("Opcode: 8\nFlags: 8", "Size: 8\nName: Size bytes").replace(" @ 80", "")
+  )
+  for mode in modes {
+    tab.click(mode)
+    tab.hover(box("CRC"))
+    expect tab.texts(css(".readout .offset dd")) == ["A+64 A = 8 + 8 * Size, the end of Name"]
+  }
+}
