@@ -5,18 +5,27 @@ import ../rules/layout { Piece }
 import ./analysis
 import ./message { Choice, Group, Item }
 import ./parser
-import ./sketches { Stroke }
+import ./sketches { GroupSketch, Stroke }
+import ./statement { Value }
 import ./variants { Pick }
 
-// Where a field or some padding really is. It's nowhere if its group turned out to be empty.
+// Where a field or some padding really is. It's nowhere if the message doesn't have its entry.
 data Sent { line: Int, start: Int?, bits: Int }
 
-type Sender { rng: random.Rng, at: Int = 0, sent: List<Sent> = [] }
+type Sender {
+  rng: random.Rng,
+  // The lines of the groups that are drawn as one entry.
+  folded: List<Int>,
+  at: Int = 0,
+  sent: List<Sent> = [],
+  // What was last sent in each line's field.
+  values: Map<Int, Value> = Map(),
+}
 
 fn Sender.send(edit self, items: [Item], picks: [Pick]) {
   for item in items {
     match item.kind {
-      :field(_, :fixed(bits), _) => @put(item, bits)
+      :field(_, :fixed(bits), _) => @send_field(item, bits, picks)
       :field(_, :varying(_, unit), _) => @put(item, unit * @rng.below(5))
       :pad(bits) => @put(item, bits)
       :align(boundary) => @put(item, @at.ceil_div(boundary) * boundary - @at)
@@ -32,37 +41,60 @@ fn Sender.put(edit self, item: Item, bits: Int) {
   @at += bits
 }
 
-// A type field that nothing has picked gets any of its values.
+// A type field that nothing has picked gets either of a sketch's values.
+fn Sender.send_field(edit self, item: Item, bits: Int, picks: [Pick]) {
+  value = picks.first_where(pick => pick.field.line == item.line)?.value
+    else Value.number(1 + @rng.below(2))
+  @values[item.line] = value
+  @put(item, bits)
+}
+
 fn Sender.send_choice(edit self, choice: Choice, picks: [Pick]) {
-  value = picks.first_where(pick => pick.field == choice.field)?.value
-    else choice.cases[@rng.below(choice.cases.size)].value
+  value = @values.get(choice.field.line) else panic("a type field comes before its whens")
   for case in choice.cases {
     if case.value == value { @send(case.body, picks) }
   }
 }
 
 fn Sender.send_group(edit self, item: Item, group: Group, picks: [Pick]) {
-  if group.count is :fixed(count) and message.choices_in(group.body).is_empty() {
-    for _ in 0..count { @send(group.body, picks) }
+  if group.count is :fixed(count) and not @folded.has(item.line) {
+    // An entry has to be as it's drawn, whichever variants the others take.
+    has_variants = message.choices_in(group.body).any(choice => choice.field.line > item.line)
+    for _ in 0..count {
+      if has_variants and @rng.below(2) == 0 {
+        @leave_out(group, picks)
+        @send_undrawn(item, group, picks)
+      } else {
+        @send(group.body, picks)
+      }
+    }
+
     return
   }
 
   count = if group.count is :fixed(number) { number } else { @rng.below(4) }
-  (first, start) = (@sent.size, @at)
-  if count == 0 {
-    @send(group.body, picks)
-    for i in first..@sent.size { @sent[i].start = none }
-    @at = start
-    return
-  }
+  if count == 0 { return @leave_out(group, picks) }
 
   // Any one of the entries may be the one that's drawn.
   drawn = @rng.below(count)
   for entry in 0..count {
-    kept = @sent.size
-    @send(group.body, picks.filter(pick => entry == drawn or pick.field.line < item.line))
-    if entry != drawn { @sent.truncate(kept) }
+    if entry == drawn { @send(group.body, picks) } else { @send_undrawn(item, group, picks) }
   }
+}
+
+// An entry that's in the figure, but not in this message.
+fn Sender.leave_out(edit self, group: Group, picks: [Pick]) {
+  (first, start) = (@sent.size, @at)
+  @send(group.body, picks)
+  for i in first..@sent.size { @sent[i].start = none }
+  @at = start
+}
+
+// An entry that's in this message, with variants of its own, but not in the figure.
+fn Sender.send_undrawn(edit self, item: Item, group: Group, picks: [Pick]) {
+  kept = @sent.size
+  @send(group.body, picks.filter(pick => pick.field.line < item.line))
+  @sent.truncate(kept)
 }
 
 fn expect_to_match(pieces: [Piece], sent: [Sent]) {
@@ -82,8 +114,7 @@ fn expect_to_match(pieces: [Piece], sent: [Sent]) {
   }
 }
 
-test "every offset and length is true of real messages" (strokes: List<Stroke>, seed: u32) {
-  text = sketches.text_of(strokes)
+fn expect_to_be_true(text: Str, seed: u32) {
   analyzed = analysis.analyze(text)
   expect analyzed.findings.is_empty()
 
@@ -91,10 +122,21 @@ test "every offset and length is true of real messages" (strokes: List<Stroke>, 
     drawn = variant.layout.pieces.filter(
       piece => piece.part.role is not :earlier_entries(_) | :later_entries(_)
     )
+    folded = variant.layout.pieces
+      .filter(piece => piece.part.role is :earlier_entries(_))
+      .map(piece => piece.part.line)
     for attempt in 0..4 {
-      var sender = Sender { rng: random.new(Int(seed) + attempt) }
+      var sender = Sender { rng: random.new(Int(seed) + attempt), folded }
       sender.send(parser.parse(text).items, variant.picks)
       expect_to_match(drawn, sender.sent)
     }
   }
+}
+
+test "every offset and length is true of real messages" (strokes: List<Stroke>, seed: u32) {
+  expect_to_be_true(sketches.text_of(strokes), seed)
+}
+
+test "they're true around a group with variants too" (sketch: GroupSketch, seed: u32) {
+  expect_to_be_true(sketch.text(), seed)
 }
