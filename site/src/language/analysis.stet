@@ -2,7 +2,7 @@
 // them.
 import ../rules/layout { Layout, Piece }
 import ../rules/pins
-import ./expansion { Expanded }
+import ./expansion { Expanded, Expander }
 import ./message { Item, Message, Problem }
 import ./parser
 import ./variants { Options, Pick, most_variants }
@@ -56,9 +56,8 @@ fn Analyst.lay_out(edit self, parsed: Message) {
     return @add(Problem { line: cases.max() else 1, message })
   }
 
-  for picks in all_picks {
-    @add_variant(picks, expansion.expand(parsed.items, options, picks))
-  }
+  var expander = Expander(options)
+  for picks in all_picks { @add_variant(picks, expander.expand(parsed.items, picks)) }
 
   taken = Set.of(@variants.flat_map(variant => variant.cases))
   for line in cases {

@@ -1,7 +1,8 @@
-// Lays out one variant, by taking its `when` blocks and writing out its groups.
+// Lays out a variant, by taking its `when` blocks and writing out its groups.
 import ../rules/layout { Layout }
 import ../rules/part { Fold, Part, Role, Zone }
 import ../rules/span { Span }
+import ./lengths { Lengths }
 import ./message { Group, Item, Length, Problem, Source }
 import ./stride { Entries }
 import ./variants { Options, Pick }
@@ -13,9 +14,12 @@ pub data Expanded {
   cases_taken: List<Int> = [],
 }
 
-type Expander {
+// One of these lays out all of a message's variants, so that they share what's known of its groups.
+pub type Expander {
   options: read Options,
-  picks: [Pick],
+  lengths: Lengths,
+  // The rest is about the variant that's being laid out.
+  picks: List<Pick> = [],
   out: Expanded = Expanded {},
   // The latest label of each line's field, for a later part that's counted by it.
   labels: Map<Int, Text> = Map(),
@@ -31,10 +35,14 @@ data Context {
   keeps_pins: Bool = true,
 }
 
-pub fn expand(items: [Item], options: Options, picks: [Pick]) -> Expanded {
-  var expander = Expander { options, picks }
-  expander.add_all(items, Context {})
-  expander.out
+pub fn Expander.new(options: Options) -> Expander {
+  Expander { options, lengths: Lengths(options) }
+}
+
+pub fn Expander.expand(edit self, items: [Item], picks: [Pick]) -> Expanded {
+  (@picks, @labels) = (picks, Map())
+  @add_all(items, Context {})
+  replace(edit @out, Expanded {})
 }
 
 fn Expander.add_all(edit self, items: [Item], context: Context) {
@@ -121,7 +129,11 @@ fn Expander.report(edit self, line: Int, take message: Text) {
 
 fn Expander.add_group(edit self, item: Item, group: Group, context: Context) {
   has_variants = message.choices_in(group.body).any(choice => choice.field.line > item.line)
-  if group.count is :fixed(count) and not has_variants {
+
+  // An entry can only be given its own place if that doesn't depend on the others' variants.
+  if group.count is :fixed(count)
+      and (not has_variants
+        or @lengths.of(group, item.line, @picks, @out.layout.end_phase()) is not none) {
     for index in 0..count {
       inner = context.inside(group, "{index}")
       @add_all(group.body, Context { ..inner, keeps_pins: context.keeps_pins and index == 0 })
@@ -141,7 +153,7 @@ fn Expander.add_group(edit self, item: Item, group: Group, context: Context) {
 
 fn Expander.add_folded(edit self, item: Item, group: Group, fold: Fold, context: Context) {
   entries = Entries { options: @options, picks: @picks.filter(pick => pick.field.line < item.line) }
-  others: Span = :multiple_of(entries.stride(group.body, @out.layout.end_phase()))
+  others: Span = :multiple_of(entries.stride(group.body, @out.layout.end_phase(), edit @lengths))
   name = "{context.path}{group.name}"
 
   @out.layout.add(part_for(item, :earlier_entries(fold), name, others))

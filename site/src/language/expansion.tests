@@ -4,7 +4,8 @@ import ./parser
 fn first_variant(text: Str) -> Expanded {
   items = parser.parse(text).items
   options = Options(items)
-  expand(items, options, options.variants(items)[0])
+  var expander = Expander(options)
+  expander.expand(items, options.variants(items)[0])
 }
 
 fn places(text: Str) -> List<Text> {
@@ -23,9 +24,55 @@ test "a counted group has one entry, and neither that nor what follows has a fix
     == ["0 N", "8 Cell", "A Cell[i].ID", "A+12 Cell[i].Gain", "A+16 Cell", "B CRC"]
 }
 
-test "a group whose entries choose their own variants is folded, whatever its count" {
+test "a group whose entries choose variants of different lengths is folded, whatever its count" {
   expect places("repeat IE * 2\n  Tag: 8\n  when Tag = 1\n    ID: 8\nCRC: 8")
     == ["0 IE", "A IE[i].Tag", "A+8 IE[i].ID", "A+16 IE", "B CRC"]
+}
+
+// Two entries, each of which is 8 or 12 bits before the lines that are added to it.
+fn ports(more: Str) -> Text {
+  "repeat Port * 2\n  M: 4\n  when M = 0\n    X: 4\n  when M = 1\n    Y: 8\n{more}"
+}
+
+fn indented(text: Str) -> Text { text.lines().map(line => "  {line}").join("\n") }
+
+fn last_place(text: Str) -> Text? { places("{text}\nCRC: 8").last() }
+
+test "a group is written out if each entry ends at one place, though the first is shorter" {
+  expect places("ID: 3\n{ports("  align 16")}") == [
+    "0 ID", "3 Port[0].M", "7 Port[0].X", "11 Padding", "16 Port[1].M", "20 Port[1].X",
+    "24 Padding",
+  ]
+}
+
+test "every entry has to end at one place, wherever it starts" {
+  // From bit 6 the first entry ends at 16 or 32.
+  expect last_place("ID: 6\n{ports("  align 16")}") == "C CRC"
+
+  // The first entry ends at 22 either way, but from there the second ends at 38 or 54.
+  expect last_place(ports("  align 16\n  Z: 6")) == "C CRC"
+
+  // After whole bytes the first entry's padding varies, and after whole words it doesn't.
+  expect last_place("V: any bytes\n{ports("  align 16")}") == "D CRC"
+  expect last_place("V: any * 16\n{ports("  align 16")}") == "A+32 CRC"
+}
+
+test "a type field outside a group may decide whether its length varies" {
+  items = parser.parse("T: 16\n{ports("  when T = 1\n    align 16")}").items
+  options = Options(items)
+  var expander = Expander(options)
+  ends = options.variants(items).map(picks => expander.expand(items, picks).layout.end().text())
+  expect ends == ["48", "B", "48", "B"]
+}
+
+test "a group of one length is like a field of that length to the groups around it" {
+  even = indented(ports("  align 16"))
+  expect last_place("repeat Cell * 3\n{even}") == "96 CRC"
+  expect last_extent("repeat Cell * any\n{even}\nalign 32") == some(:exact(0))
+}
+
+test "a length that varies inside an entry keeps its letters, even if padding makes up for it" {
+  expect last_place("repeat Cell * 3\n{indented(ports(""))}\n  align 64") == "E CRC"
 }
 
 test "nothing after a line with a mistake has a fixed offset" {
@@ -67,7 +114,8 @@ test "pad to fills up to an offset, or says why it can't" {
 test "other takes a value that only a later run of whens lists" {
   items = parser.parse("T: 4\nwhen T = 1\nwhen T = other\n  Body: 8\nID: 8\nwhen T = 2").items
   options = Options(items)
+  var expander = Expander(options)
   ends = options.variants(items)
-    .map(picks => (picks[0].text(), expand(items, options, picks).layout.end().text()))
+    .map(picks => (picks[0].text(), expander.expand(items, picks).layout.end().text()))
   expect ends == [("T = 1", "12"), ("T = 2", "20"), ("T = other", "20")]
 }

@@ -2,6 +2,7 @@
 // for example, then so are any number of them, and an `align 8` after the group needs no padding.
 import ../rules/phase { Phase }
 import ../rules/span { Boundary }
+import ./lengths { Lengths }
 import ./message { Choice, Item }
 import ./variants { Options, Pick }
 
@@ -9,21 +10,21 @@ import ./variants { Options, Pick }
 pub data Entries { options: read Options, picks: List<Pick> }
 
 // The widest boundary that any number of entries is sure to be a multiple of.
-pub fn Entries.stride(self, body: [Item], start: Phase) -> Boundary {
-  @after_any_number(body, start).step
+pub fn Entries.stride(self, body: [Item], start: Phase, edit lengths: Lengths) -> Boundary {
+  @after_any_number(body, start, edit lengths).step
 }
 
 // Each pass that doesn't return at least halves the step, so there are only a few.
-fn Entries.after_any_number(self, body: [Item], start: Phase) -> Phase {
+fn Entries.after_any_number(self, body: [Item], start: Phase, edit lengths: Lengths) -> Phase {
   var known = start
   loop {
-    next = known.either(@after(body, known))
+    next = known.either(@after(body, known, edit lengths))
     if next == known { return known }
     known = next
   }
 }
 
-fn Entries.after(self, items: [Item], start: Phase) -> Phase {
+fn Entries.after(self, items: [Item], start: Phase, edit lengths: Lengths) -> Phase {
   var known = start
   for item in items {
     match item.kind {
@@ -31,10 +32,13 @@ fn Entries.after(self, items: [Item], start: Phase) -> Phase {
       :pad(bits) => known = known.after(:exactly(bits))
       :align(boundary) => known = known.after(:up_to(boundary))
       :pad_to(_) | :unreadable(_) => known = known.after(:multiple_of(1))
-      :choice(choice) => known = @after_choice(choice, known)
+      :choice(choice) => known = @after_choice(choice, known, edit lengths)
       :repeat(group) => match group.count {
-        :fixed(count) => for _ in 0..count { known = @after(group.body, known) }
-        :varying(_) => known = @after_any_number(group.body, known)
+        :fixed(count) => match lengths.of(group, item.line, @picks, known) {
+          some(bits) => known = known.after(:exactly(bits))
+          none => for _ in 0..count { known = @after(group.body, known, edit lengths) }
+        }
+        :varying(_) => known = @after_any_number(group.body, known, edit lengths)
       }
     }
   }
@@ -42,12 +46,13 @@ fn Entries.after(self, items: [Item], start: Phase) -> Phase {
   known
 }
 
-fn Entries.after_choice(self, choice: Choice, start: Phase) -> Phase {
+fn Entries.after_choice(self, choice: Choice, start: Phase, edit lengths: Lengths) -> Phase {
   if variants.pick_for(@picks, choice.field) is some(pick) {
-    return @after(choice.body_for(pick.value), start)
+    return @after(choice.body_for(pick.value), start, edit lengths)
   }
 
-  ends = @options.of(choice.field).map(pick => @after(choice.body_for(pick.value), start))
+  ends =
+    @options.of(choice.field).map(pick => @after(choice.body_for(pick.value), start, edit lengths))
   var known = ends[0]
   for end in ends { known = known.either(end) }
   known

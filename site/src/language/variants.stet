@@ -57,7 +57,8 @@ pub fn Options.variants(self, items: [Item]) -> List<List<Pick>> fails TooManyVa
 }
 
 // Every way to get through these items, given what has been picked already.
-fn Options.continued(self, picks: [Pick], items: [Item]) -> List<List<Pick>> fails TooManyVariants {
+pub fn Options.continued(self, picks: [Pick], items: [Item]) -> List<List<Pick>>
+    fails TooManyVariants {
   var found: List<List<Pick>> = [picks]
   for item in items {
     match item.kind {

@@ -29,7 +29,7 @@ const topics: List<Topic> = [
   Topic {
     title: "Repeated groups",
     sample: "Count: 8\nrepeat Antenna * 2\n  Gain: 8\nrepeat Carrier * Count\n  ARFCN: 24",
-    explanation: "Indent the group's fields. With a number, every entry is drawn. With a field or “any”, or if each entry has its own type field, one stands for them all.",
+    explanation: "Indent the group's fields. With a number, every entry is drawn. With a field or “any”, or if each entry has its own type field and they can differ in length, one stands for them all.",
   },
   Topic {
     title: "Variants",
