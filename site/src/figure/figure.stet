@@ -23,7 +23,7 @@ pub fn Format.bit_number(self, column: Int) -> Int {
   if @numbering is :msb_first { column } else { @row_bits - 1 - column }
 }
 
-pub type KeyKind = label | anchor | warning
+pub type KeyKind = label | anchor | remark | warning
 
 pub data KeyEntry { kind: KeyKind, marker: Text, text: Text, piece: Size }
 
@@ -59,6 +59,10 @@ fn key_for(layout: Layout, keyed: [KeyedLabel]) -> List<KeyEntry> {
   for anchor in wording.anchors(layout) {
     text = "= {anchor.meaning}"
     key.push(KeyEntry { kind: :anchor, marker: anchor.name, text, piece: anchor.piece })
+  }
+
+  for remark in wording.remarks(layout) {
+    key.push(KeyEntry { kind: :remark, marker: "*", text: remark.text, piece: remark.piece })
   }
 
   // The warning goes wherever the figure is pasted, so a moved field can't slip into a document.

@@ -39,6 +39,7 @@ pub fn markdown_of(layout: Layout, row_bits: RowBits) -> Text {
     text.add("- {anchor.name} = {escaped(anchor.meaning)}\n")
   }
 
+  for remark in wording.remarks(layout) { text.add("\n{escaped(remark.text)}\n") }
   text
 }
 

@@ -38,6 +38,22 @@ pub fn length(end: Offset) -> Text {
   "{bit_count(end.bits)} ({(end.bits / 8).with_noun("byte")})"
 }
 
+// What a reader has to be told beside the boxes or the table.
+pub data Remark { text: Text, piece: Size }
+
+pub fn remarks(layout: Layout) -> List<Remark> {
+  var by_line = Map<Int, Remark>()
+  for i, piece in layout.pieces {
+    own = piece.part.entry_type else continue
+    if by_line.has(piece.part.line) { continue }
+    text = "Each {own.group} entry has its own {own.field}. "
+      + "All are shown with {own.field} = {own.value}, but they may differ."
+    by_line[piece.part.line] = Remark { text, piece: i }
+  }
+
+  by_line.values()
+}
+
 // Says where an anchor is, such as "96 + 8 * Length, the end of Name".
 pub data Anchor { name: Text, meaning: Text, piece: Size }
 

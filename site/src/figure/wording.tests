@@ -29,6 +29,26 @@ test "entries that may differ in length have none" {
   ]
 }
 
+test "a remark is made once for each type field of a group that's written out" {
+  text = """
+    T: 1
+    when T = 1
+    repeat Cell * any
+      U: 1
+      when U = 1
+      repeat Port * 2
+        M: 1
+        when M = 1
+        repeat Beam * 2
+          W: 4
+          when W = other
+    """
+  expect remarks(analysis.analyze(text).variants[0].layout).map(remark => remark.text) == [
+    "Each Port entry has its own M. All are shown with M = 1, but they may differ.",
+    "Each Beam entry has its own W. All are shown with W = other, but they may differ.",
+  ]
+}
+
 test "widths" {
   text = "N: 1\nA: N bytes\nB: N * 12\nC: any * 16\nalign 16\nOops"
   expect analysis.analyze(text).variants[0].layout.pieces.map(piece => width(piece)) == [

@@ -1,6 +1,6 @@
 // Lays out a variant, by taking its `when` blocks and writing out its groups.
 import ../rules/layout { Layout }
-import ../rules/part { Fold, Part, Role, Zone }
+import ../rules/part { EntryType, Fold, Part, Role, Zone }
 import ../rules/span { Span }
 import ./lengths { Lengths }
 import ./message { Group, Item, Length, Problem, Source }
@@ -30,6 +30,8 @@ data Context {
   path: Text = "",
   indexes: Text = "",
   folds: Size = 0,
+  // The name of the innermost group, if it's written out.
+  written_out: Text? = none,
   zone: Zone = :common,
   // A pin in a group is about the group's first entry.
   keeps_pins: Bool = true,
@@ -93,6 +95,9 @@ fn Expander.add_field(
   if @picks.first_where(pick => pick.field.line == item.line) is some(pick) {
     part.label.add(" = {pick.value_text()}")
     part.zone = :type_field
+    if context.written_out is some(group) {
+      part.entry_type = EntryType { group, field: name, value: pick.value_text() }
+    }
   }
 
   @out.layout.add(part)
@@ -136,7 +141,8 @@ fn Expander.add_group(edit self, item: Item, group: Group, context: Context) {
         or @lengths.of(group, item.line, @picks, @out.layout.end_phase()) is not none) {
     for index in 0..count {
       inner = context.inside(group, "{index}")
-      @add_all(group.body, Context { ..inner, keeps_pins: context.keeps_pins and index == 0 })
+      keeps_pins = context.keeps_pins and index == 0
+      @add_all(group.body, Context { ..inner, written_out: group.name, keeps_pins })
     }
 
     return
@@ -157,7 +163,8 @@ fn Expander.add_folded(edit self, item: Item, group: Group, fold: Fold, context:
   name = "{context.path}{group.name}"
 
   @out.layout.add(part_for(item, :earlier_entries(fold), name, others))
-  @add_all(group.body, Context { ..context.inside(group, fold.index), folds: context.folds + 1 })
+  inner = context.inside(group, fold.index)
+  @add_all(group.body, Context { ..inner, folds: context.folds + 1, written_out: none })
   @out.layout.add(part_for(item, :later_entries(fold), name, others))
 }
 

@@ -23,6 +23,7 @@
   font-size: 12px;
 }
 
-.anchor {
+.anchor,
+.remark {
   margin: 8px 0 0;
 }

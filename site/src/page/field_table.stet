@@ -36,6 +36,9 @@ pub view FieldTable(variant: Variant) {
     for anchor in wording.anchors(variant.layout) key anchor.piece {
       <p class="anchor"><b>{anchor.name}</b>" = {anchor.meaning}"</p>
     }
+    for remark in wording.remarks(variant.layout) key remark.piece {
+      <p class="remark">{remark.text}</p>
+    }
   </div>
 }
 

@@ -27,6 +27,8 @@ fn warnings(tab: BrowserTab) -> List<Text> { tab.texts(css(".font-warning")) }
 
 fn heading(tab: BrowserTab) -> Text { tab.texts(css(".font-subtitle")).join(" ") }
 
+fn copied(tab: BrowserTab) -> Text { tab.copied() else panic("nothing was copied") }
+
 fn offset_of(tab: BrowserTab, name: Str) -> Text {
   tab.hover(box(name))
   tab.texts(css(".readout .offset b"))[0]
@@ -42,6 +44,28 @@ test "a group that is as long in every mode is followed by fixed offsets" {
     expect tab.texts(css(".readout dd"))
       == ["80 byte 10, bit 0", "16 bits", "0x0000FFFF word at 64"]
   }
+}
+
+test "every form of the figure says that each entry has its own mode" {
+  remark = "Each Port entry has its own Mode. All are shown with Mode = 1, but they may differ."
+  tab = open_with(ports)
+  tab.click(modes[1])
+  expect tab.texts(css(".font-key")) == [
+    "Mode[0] = 1: 1 bit at 16",
+    "Mode[1] = 1: 1 bit at 32",
+    "Mode[2] = 1: 1 bit at 48",
+    "Mode[3] = 1: 1 bit at 64",
+    remark,
+  ]
+
+  tab.click("Copy text")
+  expect copied(tab).replace("\n  ", " ").ends_with("\n* {remark}\n")
+
+  tab.click("Fields")
+  expect tab.texts(css(".remark")) == [remark]
+  tab.click("More ways to export")
+  tab.click("Copy the table as Markdown")
+  expect copied(tab).ends_with("|\n\n{remark}\n")
 }
 
 test "alignment can even out a group's entries, and pad to works after it" {

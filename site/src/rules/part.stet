@@ -12,6 +12,10 @@ pub data Fold {
   has_variants: Bool,
 }
 
+// The type field of a group that's written out. A figure gives it the same value in every entry,
+// though a message needn't.
+pub data EntryType { group: Text, field: Text, value: Text }
+
 pub type Role =
   | field
   | varying_field(counter: Text?)
@@ -38,4 +42,5 @@ pub data Part {
   zone: Zone = :common,
   // Whether it's a field of a group.
   is_repeated: Bool = false,
+  entry_type: EntryType? = none,
 }
