@@ -36,7 +36,8 @@ test "a pin is checked in every variant" {
 test "a pin in a group is about its first entry" {
   expect findings_in("ID: 8\nrepeat Port * 3\n  Gain: 8 @ 8").is_empty()
   expect findings_in("ID: 7\nrepeat Port * 3\n  Gain: 8 @ 8").size == 1
-  expect findings_in("N: 8\nrepeat Port * N\n  Gain: 8 @ 8").size == 1
+  expect findings_in("N: 8\nrepeat Port * N\n  Gain: 8 @ 8").is_empty()
+  expect findings_in("N: 7\nrepeat Port * N\n  Gain: 8 @ 8").size == 1
 }
 
 test "a block that no variant can reach is reported" {

@@ -1,6 +1,6 @@
 // What the page says of a group, of the pins in it and of what follows it.
 import test_tabs { BrowserTab, css }
-import ./steps { box, open_with }
+import ./steps { box, description, open_with }
 
 with test_tabs
 
@@ -110,4 +110,50 @@ test "a group that is as long in every mode adds no letter to those before it" {
     tab.hover(box("CRC"))
     expect tab.texts(css(".readout .offset dd")) == ["A+64 A = 8 + 8 * Size, the end of Name"]
   }
+}
+
+const neighbors = """
+  Type: 8
+  Count: 8
+  repeat Neighbor * Count
+    PCI: 10 @ 16
+    Offset: 6
+  CRC: 16
+  """
+
+// How many corners, fills and walls of the drawing are red.
+fn red_marks(tab: BrowserTab) -> Int {
+  tab.count(css(".diagram path:is([fill='#c02a1d'], [fill='#fde0dd'], [stroke='#c02a1d'])"))
+}
+
+test "a pin holds in a counted group, whose drawn entry keeps its letters" {
+  tab = open_with(neighbors)
+  expect tab.texts(css(".problems")) == ["Every pin holds."]
+  expect warnings(tab).is_empty() and red_marks(tab) == 0
+  expect offset_of(tab, "Neighbor[i].PCI") == "A" and offset_of(tab, "CRC") == "B"
+}
+
+test "a pin in a counted group says where the first entry has its field, and can be moved there" {
+  tab = open_with(neighbors.replace("Count: 8", "Count: 12"))
+  expect problems(tab)
+    == ["Neighbor[0].PCI is pinned at bit 16, but would start at bit 20, 4 bits later."]
+  expect warnings(tab) == ["Neighbor[0].PCI is pinned at 16, but starts at 20"]
+  expect red_marks(tab) == 3
+
+  tab.click("Move the pin to 20")
+  expect tab.texts(css(".problems")) == ["Every pin holds."]
+}
+
+test "a pin in a counted group is flagged if a length before it varies in the first entry" {
+  pinned = neighbors.replace("Offset: 6", "Offset: 6 @ 26")
+  tab = open_with(pinned)
+  expect tab.texts(css(".problems")) == ["Every pin holds."]
+
+  tab.type(description, pinned.replace("  Offset", "  Name: any bytes\n  Offset"))
+  expect problems(tab) == [
+    "Neighbor[0].Offset is pinned at bit 26, but has no fixed offset, "
+      + "since the length of Neighbor[0].Name varies.",
+  ]
+  expect warnings(tab) == ["Neighbor[i].Offset is pinned at 26, but starts at B"]
+  expect red_marks(tab) == 3
 }
