@@ -43,6 +43,16 @@ pub fn GroupSketch.text(self) -> Text {
   text_of(@before[..min(@before.size, 3)] + group + @after)
 }
 
+// Pins every field, at the offset that's given for its line.
+pub fn with_pins(text: Str, pin_for: fn(Int) -> Int) -> Text {
+  lines = text.lines()
+  List
+    .filled_by(lines.size, i => {
+      if lines[i].has(':') { "{lines[i]} @ {pin_for(i + 1)}" } else { Text(lines[i]) }
+    })
+    .join("\n")
+}
+
 // A block gets a first field, since a group can't be empty.
 fn lines_for(stroke: Stroke, i: Int) -> List<Text> {
   match stroke {

@@ -2,7 +2,7 @@
 // messages from a description, a bit count at a time, and comparing them with its layouts.
 import random
 import ../rules/layout { Piece }
-import ./analysis
+import ./analysis { Variant }
 import ./message { Choice, Group, Item }
 import ./parser
 import ./sketches { GroupSketch, Stroke }
@@ -16,6 +16,8 @@ type Sender {
   rng: random.Rng,
   // The lines of the groups that are drawn as one entry.
   folded: List<Int>,
+  // Whether that one stands for the first entry, or else for any.
+  draws_first: Bool,
   at: Int = 0,
   sent: List<Sent> = [],
   // What was last sent in each line's field.
@@ -75,8 +77,7 @@ fn Sender.send_group(edit self, item: Item, group: Group, picks: [Pick]) {
   count = if group.count is :fixed(number) { number } else { @rng.below(4) }
   if count == 0 { return @leave_out(group, picks) }
 
-  // Any one of the entries may be the one that's drawn.
-  drawn = @rng.below(count)
+  drawn = if @draws_first { 0 } else { @rng.below(count) }
   for entry in 0..count {
     if entry == drawn { @send(group.body, picks) } else { @send_undrawn(item, group, picks) }
   }
@@ -114,6 +115,15 @@ fn expect_to_match(pieces: [Piece], sent: [Sent]) {
   }
 }
 
+fn real_message(text: Str, variant: Variant, seed: Int, draws_first: Bool = false) -> List<Sent> {
+  folded = variant.layout.pieces
+    .filter(piece => piece.part.role is :earlier_entries(_))
+    .map(piece => piece.part.line)
+  var sender = Sender { rng: random.new(seed), folded, draws_first }
+  sender.send(parser.parse(text).items, variant.picks)
+  sender.sent
+}
+
 fn expect_to_be_true(text: Str, seed: u32) {
   analyzed = analysis.analyze(text)
   expect analyzed.findings.is_empty()
@@ -122,13 +132,8 @@ fn expect_to_be_true(text: Str, seed: u32) {
     drawn = variant.layout.pieces.filter(
       piece => piece.part.role is not :earlier_entries(_) | :later_entries(_)
     )
-    folded = variant.layout.pieces
-      .filter(piece => piece.part.role is :earlier_entries(_))
-      .map(piece => piece.part.line)
     for attempt in 0..4 {
-      var sender = Sender { rng: random.new(Int(seed) + attempt), folded }
-      sender.send(parser.parse(text).items, variant.picks)
-      expect_to_match(drawn, sender.sent)
+      expect_to_match(drawn, real_message(text, variant, Int(seed) + attempt))
     }
   }
 }
@@ -139,4 +144,34 @@ test "every offset and length is true of real messages" (strokes: List<Stroke>, 
 
 test "they're true around a group with variants too" (sketch: GroupSketch, seed: u32) {
   expect_to_be_true(sketch.text(), seed)
+}
+
+fn first_start(sent: [Sent], line: Int) -> Int? {
+  sent.first_where(real => real.line == line)?.start
+}
+
+// Every field is pinned where one real message has it, and other messages are held to that.
+fn expect_quiet_pins_to_hold(sketch: Str, seed: u32) {
+  sample = real_message(sketch, analysis.analyze(sketch).variants[0], seed, draws_first: true)
+  text = sketches.with_pins(sketch, line => first_start(sample, line) else 8)
+  analyzed = analysis.analyze(text)
+  for index, variant in analyzed.variants {
+    flagged = analyzed.findings.filter(it => it.variants.has(index)).map(it => it.line)
+    for attempt in 1..=4 {
+      sent = real_message(text, variant, Int(seed) + attempt, draws_first: true)
+      for piece in variant.layout.pieces {
+        if piece.part.pin is none or flagged.has(piece.part.line) { continue }
+        if first_start(sent, piece.part.line) is some(start) { expect piece.part.pin == start }
+      }
+    }
+  }
+}
+
+test "no real message has a pinned field elsewhere, unless it's flagged" (
+  strokes: List<Stroke>,
+  sketch: GroupSketch,
+  seed: u32,
+) {
+  expect_quiet_pins_to_hold(sketches.text_of(strokes), seed)
+  expect_quiet_pins_to_hold(sketch.text(), seed)
 }
