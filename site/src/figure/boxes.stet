@@ -1,6 +1,5 @@
 // Draws one piece's box, which may run over several rows.
 import ../rules/layout { Piece }
-import ../rules/pins
 import ./captions { Caption }
 import ./grid { Cell, Row }
 import ./marks { Font, Mark, Paint, Point }
@@ -27,7 +26,7 @@ pub data PieceBox { piece: Size, area: Text, walls: Text, marks: List<Mark> }
 // that the field goes on in another row.
 type Side = straight | torn | broken | pointed
 
-pub fn box_for(piece: Piece, tiles: [Tile], has_color: Bool) -> PieceBox {
+pub fn box_for(piece: Piece, tiles: [Tile], has_color: Bool, has_moved: Bool) -> PieceBox {
   var area = "", walls = ""
   for i, tile in tiles {
     (left, right) = sides_of(piece, tiles, i)
@@ -39,11 +38,9 @@ pub fn box_for(piece: Piece, tiles: [Tile], has_color: Bool) -> PieceBox {
     walls.add(level_wall(tile, tile.bottom, tiles.get(i + 1)))
   }
 
-  var drawn: List<Mark> = [:path(area, if has_color { fill_for(piece) } else { :blank })]
+  var drawn: List<Mark> = [:path(area, if has_color { fill_for(piece, has_moved) } else { :blank })]
   if piece.part.role is :padding { drawn.push(:path(tiles.map(hatching).join(""), :hatching)) }
-  if piece.part.pin is not none {
-    drawn.push(pin_flag(tiles[0].left, tiles[0].top, pins.has_moved(piece)))
-  }
+  if piece.part.pin is not none { drawn.push(pin_flag(tiles[0].left, tiles[0].top, has_moved)) }
 
   for tile in tiles {
     drawn.append(words_in(tile, piece, is_split: is_split(tiles)))
@@ -91,8 +88,8 @@ fn level_wall(tile: Tile, y: Int, neighbor: read Tile?) -> Text {
     .join("")
 }
 
-fn fill_for(piece: Piece) -> Paint {
-  if pins.has_moved(piece) { return :trouble }
+fn fill_for(piece: Piece, has_moved: Bool) -> Paint {
+  if has_moved { return :trouble }
   match (piece.part.role, piece.part.zone) {
     (:unreadable, _) => :trouble
     (:padding, _) => :blank

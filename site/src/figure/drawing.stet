@@ -3,7 +3,6 @@ import unicode
 import unicode/wrapping
 import ../language/analysis { Variant }
 import ../rules/layout { Piece }
-import ../rules/pins
 import ./boxes { PieceBox, Tile }
 import ./captions { Caption }
 import ./figure { Figure, Format, KeyEntry }
@@ -51,7 +50,7 @@ pub fn drawing_of(title: Str, variant: Variant, format: Format) -> Drawing {
   pen.frame.append(pen.paragraph(shown.title, :title))
   pen.frame.append(pen.paragraph(shown.subtitle, :subtitle))
   pen.ruler()
-  boxes = pen.grid(shown, variant.layout.pieces)
+  boxes = pen.grid(shown, variant)
   pen.y += 10
   key = shown.key.map(entry => pen.key_line(entry))
   if variant.layout.pieces.any(piece => piece.part.pin is not none) { pen.pin_legend() }
@@ -102,7 +101,8 @@ fn Pen.ruler(edit self) {
   @frame.push(:path(ticks, :tick))
 }
 
-fn Pen.grid(edit self, shown: Figure, pieces: [Piece]) -> List<PieceBox> {
+fn Pen.grid(edit self, shown: Figure, variant: Variant) -> List<PieceBox> {
+  pieces = variant.layout.pieces
   var tiles = Map<Size, List<Tile>>()
   for i, row in shown.rows {
     top = @y
@@ -115,11 +115,14 @@ fn Pen.grid(edit self, shown: Figure, pieces: [Piece]) -> List<PieceBox> {
     }
   }
 
-  drawn =
-    tiles.map((piece, its_tiles) => boxes.box_for(pieces[piece], its_tiles, @format.has_color))
+  drawn = tiles.map((i, its_tiles) => {
+    has_moved = variant.flag_on(pieces[i]) is not none
+    boxes.box_for(pieces[i], its_tiles, @format.has_color, has_moved)
+  })
+
   @frame.push(:path(drawn.map(box => box.walls).join(""), :wall))
   for box in drawn {
-    if pins.has_moved(pieces[box.piece]) { @frame.push(:path(box.walls, :moved_wall)) }
+    if variant.flag_on(pieces[box.piece]) is not none { @frame.push(:path(box.walls, :moved_wall)) }
   }
 
   @brackets(pieces, tiles)

@@ -1,7 +1,6 @@
 // All that a figure says, whether it's then drawn or typed.
 import ../language/analysis { Variant }
-import ../rules/layout { Layout, Piece }
-import ../rules/pins
+import ../rules/layout { Piece }
 import ../rules/slices { RowBits }
 import ./captions { Caption, KeyedLabel }
 import ./grid { Row }
@@ -45,10 +44,11 @@ pub fn figure_of(title: Str, variant: Variant, format: Format, room: fn(Size) ->
 
   length = wording.length(variant.layout.end())
   subtitle = if variant.picks.is_empty() { length } else { "{variant.name()}: {length}" }
-  Figure { title, subtitle, rows, captions: by_row, key: key_for(variant.layout, chosen.keyed) }
+  Figure { title, subtitle, rows, captions: by_row, key: key_for(variant, chosen.keyed) }
 }
 
-fn key_for(layout: Layout, keyed: [KeyedLabel]) -> List<KeyEntry> {
+fn key_for(variant: Variant, keyed: [KeyedLabel]) -> List<KeyEntry> {
+  layout = variant.layout
   var key = List<KeyEntry>()
   for label in keyed {
     piece = layout.pieces[label.piece]
@@ -67,9 +67,11 @@ fn key_for(layout: Layout, keyed: [KeyedLabel]) -> List<KeyEntry> {
 
   // The warning goes wherever the figure is pasted, so a moved field can't slip into a document.
   for i, piece in layout.pieces {
-    if pins.has_moved(piece) {
-      key.push(KeyEntry { kind: :warning, marker: "!", text: pin_warning(piece), piece: i })
-    }
+    judged = variant.flag_on(piece) else continue
+
+    // The key only explains the letters of what's drawn.
+    text = if judged.start.is_fixed() { pin_warning(judged) } else { pin_warning(piece) }
+    key.push(KeyEntry { kind: :warning, marker: "!", text, piece: i })
   }
 
   key

@@ -2,7 +2,7 @@
 // them.
 import ../rules/layout { Layout, Piece }
 import ../rules/pins
-import ./expansion { Expanded, Expander }
+import ./expansion { Expander }
 import ./message { Item, Message, Problem }
 import ./parser
 import ./variants { Options, Pick, most_variants }
@@ -11,7 +11,13 @@ import ./variants { Options, Pick, most_variants }
 const most_parts = 2000
 
 // `cases` has the line of each `when` that leads to it.
-pub data Variant { picks: List<Pick>, layout: Layout, cases: List<Int> }
+pub data Variant {
+  picks: List<Pick>,
+  layout: Layout,
+  cases: List<Int>,
+  // The fields that aren't at their pins, by line, as the first entry of any group has them.
+  moved: Map<Int, Piece>,
+}
 
 // A problem, and the variants that have it. There are none if it's about the text as a whole. If
 // it's about a pin, `pinned` is the field as the first of those variants has it.
@@ -43,6 +49,11 @@ pub fn Variant.has_line(self, line: Int) -> Bool {
   @cases.has(line) or @layout.pieces.any(piece => piece.part.line == line)
 }
 
+// If a piece of the layout is to be flagged, this is its field as the pin was judged.
+pub fn Variant.flag_on(self, piece: Piece) -> read Piece? {
+  if piece.part.pin is none { none } else { @moved.get(piece.part.line) }
+}
+
 fn Analyst.add(edit self, problem: Problem) {
   finding = Finding { line: problem.line, message: problem.message }
   @findings[(finding.line, finding.message)] = finding
@@ -57,7 +68,7 @@ fn Analyst.lay_out(edit self, parsed: Message) {
   }
 
   var expander = Expander(options)
-  for picks in all_picks { @add_variant(picks, expander.expand(parsed.items, picks)) }
+  for picks in all_picks { @add_variant(parsed.items, picks, edit expander) }
 
   taken = Set.of(@variants.flat_map(variant => variant.cases))
   for line in cases {
@@ -67,24 +78,55 @@ fn Analyst.lay_out(edit self, parsed: Message) {
   }
 }
 
-fn Analyst.add_variant(edit self, picks: [Pick], take expanded: Expanded) {
+fn Analyst.add_variant(edit self, items: [Item], picks: [Pick], edit expander: Expander) {
+  expanded = expander.expand(items, picks)
   for problem in expanded.problems {
     @add_for_next_variant(Finding { line: problem.line, message: problem.message })
   }
 
-  for piece in pins.moved(expanded.layout) {
-    message = how_it_moved(piece, expanded.layout)
-    @add_for_next_variant(Finding { line: piece.part.line, message, pinned: piece })
+  // A fixed offset has no folded group before it or around it, so it's the first entry's already.
+  moved = if expanded.layout.pieces.all(piece => piece.part.pin is none or piece.start.is_fixed()) {
+    @judge_pins(expanded.layout)
+  } else {
+    @judge_pins(expander.first_entries(items, picks))
   }
 
-  @variants.push(Variant { picks, layout: expanded.layout, cases: expanded.cases_taken })
+  @variants.push(Variant { picks, layout: expanded.layout, cases: expanded.cases_taken, moved })
+}
+
+fn Analyst.judge_pins(edit self, first_entries: Layout) -> Map<Int, Piece> {
+  var moved = Map<Int, Piece>()
+  causes = causes_of_letters(first_entries)
+  for piece in pins.moved(first_entries) {
+    message = how_it_moved(piece, causes)
+    @add_for_next_variant(Finding { line: piece.part.line, message, pinned: piece })
+    moved[piece.part.line] = piece
+  }
+
+  moved
 }
 
 fn Analyst.add_for_next_variant(edit self, finding: Finding) {
   @findings.get_or_insert((finding.line, finding.message), finding).variants.push(@variants.size)
 }
 
-fn how_it_moved(piece: Piece, layout: Layout) -> Text {
+// The first piece whose length varies, and then the end of each folded group around it. Past such
+// an end, it's the whole group that gets the blame.
+fn causes_of_letters(layout: Layout) -> List<Piece> {
+  var causes = List<Piece>()
+  for piece in layout.pieces {
+    is_cause = match causes.last() {
+      none => piece.exact_bits() is none
+      some(inner) => piece.part.role is :later_entries(_) and piece.part.line < inner.part.line
+    }
+
+    if is_cause { causes.push(piece) }
+  }
+
+  causes
+}
+
+fn how_it_moved(piece: Piece, causes: [Piece]) -> Text {
   pin = piece.part.pin else panic("only a pinned field can move")
   pinned = "{piece.part.name} is pinned at bit {pin}"
   if piece.start.is_fixed() {
@@ -93,7 +135,7 @@ fn how_it_moved(piece: Piece, layout: Layout) -> Text {
     return "{pinned}, but would start at bit {piece.start.text()}, {distance} {direction}."
   }
 
-  cause = layout.pieces.first_where(earlier => earlier.exact_bits() is none)
+  cause = causes.last_where(earlier => earlier.start.anchor < piece.start.anchor)
     else panic("an offset is fixed until a length varies")
   match cause.part.role {
     :unreadable => "{pinned}, which can't be checked while line {cause.part.line} has a mistake."

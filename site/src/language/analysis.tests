@@ -40,6 +40,40 @@ test "a pin in a group is about its first entry" {
   expect findings_in("N: 7\nrepeat Port * N\n  Gain: 8 @ 8").size == 1
 }
 
+test "a pin is about the first entry of every group around it" {
+  nested = "N: 8\nrepeat Cell * N\n  M: 8\n  repeat Beam * M\n    repeat Tap * 2\n      W: 4 @ "
+  expect findings_in("{nested}16").is_empty()
+  expect findings_in("{nested}20") == [
+    "6: Cell[0].Beam[0].Tap[0].W is pinned at bit 20, but would start at bit 16, 4 bits earlier.",
+  ]
+}
+
+test "padding that varies from entry to entry is known in the first" {
+  expect findings_in("N: 8\nrepeat Cell * N\n  align 32\n  ID: 4 @ 32").is_empty()
+
+  // Whether the ports come out even depends on where their cell starts.
+  expect findings_in("""
+    N: 16
+    repeat Cell * N
+      repeat Port * 2
+        M: 4
+        when M = 1
+          X: 8
+        align 16
+      ID: 1 @ 48
+    """)
+    .is_empty()
+}
+
+test "a pin after a group blames the group, and one inside it blames what varies there" {
+  expect findings_in("repeat G * any\n  V: any bits\n  X: 8 @ 0\nCRC: 8 @ 8") == [
+    "3: G[0].X is pinned at bit 0, but has no fixed offset, since the length of G[0].V varies.",
+    "4: CRC is pinned at bit 8, but has no fixed offset, since the length of G varies.",
+  ]
+  expect findings_in("V: any bits\nrepeat G * any\n  X: 8 @ 0")
+    == ["3: G[0].X is pinned at bit 0, but has no fixed offset, since the length of V varies."]
+}
+
 test "a block that no variant can reach is reported" {
   expect findings_in("T: 4\nwhen T = 1\n  when T = 2\n    ID: 8")
     == ["3: No variant has this block."]

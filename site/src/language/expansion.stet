@@ -35,6 +35,8 @@ data Context {
   zone: Zone = :common,
   // A pin in a group is about the group's first entry.
   keeps_pins: Bool = true,
+  // Whether the one entry of a folded group is its first, or else stands for any.
+  takes_first_entries: Bool = false,
 }
 
 pub fn Expander.new(options: Options) -> Expander {
@@ -42,8 +44,18 @@ pub fn Expander.new(options: Options) -> Expander {
 }
 
 pub fn Expander.expand(edit self, items: [Item], picks: [Pick]) -> Expanded {
+  @expand_in(Context {}, items, picks)
+}
+
+// The layout that pins are judged by, which is never drawn. It's made afresh, since padding and
+// inner groups that vary from one entry to the next may be known in the first.
+pub fn Expander.first_entries(edit self, items: [Item], picks: [Pick]) -> Layout {
+  @expand_in(Context { takes_first_entries: true }, items, picks).layout
+}
+
+fn Expander.expand_in(edit self, context: Context, items: [Item], picks: [Pick]) -> Expanded {
   (@picks, @labels) = (picks, Map())
-  @add_all(items, Context {})
+  @add_all(items, context)
   replace(edit @out, Expanded {})
 }
 
@@ -153,7 +165,7 @@ fn Expander.add_group(edit self, item: Item, group: Group, context: Context) {
     :varying(counter) => @label_of(counter)
   }
 
-  index = "{Char('i' + u8(context.folds))}"
+  index = if context.takes_first_entries { "0" } else { "{Char('i' + u8(context.folds))}" }
   @add_folded(item, group, Fold { count, index, has_variants }, context)
 }
 
@@ -162,7 +174,10 @@ fn Expander.add_folded(edit self, item: Item, group: Group, fold: Fold, context:
   others: Span = :multiple_of(entries.stride(group.body, @out.layout.end_phase(), edit @lengths))
   name = "{context.path}{group.name}"
 
-  @out.layout.add(part_for(item, :earlier_entries(fold), name, others))
+  if not context.takes_first_entries {
+    @out.layout.add(part_for(item, :earlier_entries(fold), name, others))
+  }
+
   inner = context.inside(group, fold.index)
   @add_all(group.body, Context { ..inner, folds: context.folds + 1, written_out: none })
   @out.layout.add(part_for(item, :later_entries(fold), name, others))

@@ -19,7 +19,7 @@ const topics: List<Topic> = [
   Topic {
     title: "Pins",
     sample: "Type: 8 @ 0\nLength: 16 @ 1 byte",
-    explanation: "A pin says where a field has to start, and gives its box a dark corner. It never moves the field. If an edit does, in any variant, the field is flagged.",
+    explanation: "A pin says where a field has to start, and gives its box a dark corner. It never moves the field. If an edit does, in any variant, the field is flagged. In a group, it's about the first entry.",
   },
   Topic {
     title: "Lengths that vary",

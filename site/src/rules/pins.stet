@@ -1,9 +1,10 @@
-// Finds the pinned fields that aren't where their pins say.
+// Finds the pinned fields that aren't where their pins say. A pin in a group is about the first entry,
+// so this isn't for a drawn entry that stands for any.
 import ./layout { Layout, Piece, is_on_the_wire }
 import ./offset { Offset }
 
 // A pin is only kept by a fixed offset. "A+32" doesn't keep a pin at 32.
-pub fn has_moved(piece: Piece) -> Bool {
+fn has_moved(piece: Piece) -> Bool {
   claim if piece.part.pin is none { not result }
   claim if piece.part.pin is some(pin) {
     result == (piece.start != Offset { anchor: 0, bits: pin })
