@@ -27,6 +27,12 @@ test "a marker is never a field's name, and a long one is stacked" {
   expect shown_in("repeat Bit * 28\n  Flag: 1")[25..] == ["z", "a/a", "a/b"]
 }
 
+test "a marker is never the letter that numbers a group's entries" {
+  flags = List.filled_by(9, i => "  Flag{i + 1}: 1").join("\n")
+  expect captions_in("N: 8\nrepeat G * N\n{flags}").keyed.map(label => label.marker).join("")[..9]
+    == "abcdefghj"
+}
+
 test "a label is measured by the room that it takes" {
   expect shown_in("Größe: 5\n小区: 4\n小区: 3") == ["Größe", "小区", "a"]
 }
