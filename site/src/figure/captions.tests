@@ -1,4 +1,5 @@
 import ../language/analysis
+import ../language/sketches { Stroke }
 
 // There's a character for each bit, in rows of 16.
 fn captions_in(text: Str) -> Captions {
@@ -35,4 +36,17 @@ test "a marker is never the letter that numbers a group's entries" {
 
 test "a label is measured by the room that it takes" {
   expect shown_in("Größe: 5\n小区: 4\n小区: 3") == ["Größe", "小区", "a"]
+}
+
+// The flags use up the alphabet, so that any letter could clash.
+test "markers take the alphabet in order, but for the letters that the figure uses already" (
+  strokes: List<Stroke>,
+) {
+  text = "{sketches.text_of(strokes)}\nrepeat Bit * 26\n  Flag: 1"
+  labels = analysis.analyze(text).variants[0].layout.pieces.map(piece => piece.part.label)
+  free = List
+    .filled_by(26, i => "{Char('a' + u8(i))}")
+    .filter(letter => not labels.any(label => label == letter or label.contains("[{letter}]")))
+  expect captions_in(text).keyed.map(label => label.marker).filter(marker => marker.size == 1)
+    == free
 }
