@@ -104,17 +104,23 @@ fn Captions.marker_for(edit self, piece: Size, edit markers: Markers) -> Text {
   marker
 }
 
-// Hands out a, b, c and so on, but skips any that could be mistaken for a label.
-type Markers { labels: Set<Text>, used: Size = 0 }
+// Hands out a, b, c and so on, but skips any that could be mistaken for a label, or for the letter
+// that numbers a group's entries.
+type Markers { taken: Set<Text>, used: Size = 0 }
 
 fn Markers.new(layout: Layout) -> Markers {
-  Markers { labels: Set.of(layout.pieces.map(piece => piece.part.label) + ["pad"]) }
+  var taken = Set.of(layout.pieces.map(piece => piece.part.label) + ["pad"])
+  for piece in layout.pieces {
+    if piece.part.role is :earlier_entries(fold) { taken.add(fold.index) }
+  }
+
+  Markers { taken }
 }
 
 fn Markers.next(edit self) -> Text {
   loop {
     marker = offset.letters(@used).lower_ascii()
     @used += 1
-    if not @labels.has(marker) { return marker }
+    if not @taken.has(marker) { return marker }
   }
 }
