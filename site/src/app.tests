@@ -66,6 +66,14 @@ test "the page fits a phone, with the figure above the text" {
   expect tab.bounding_box(css(".readout")).y < tab.bounding_box(css(".editor")).y
 }
 
+test "the Color switch and its label show on a phone" {
+  tab = open_tab("/")
+  tab.resize(390, 800)
+  expect becomes_true(1s, () => tab.count(css(".stacked")) == 1)
+  label = tab.bounding_box(css(".format label", text: "Color"))
+  expect 0.0 <= label.x and label.x + label.width <= 390.0
+}
+
 test "random use doesn't break the page" {
   set_time_limit(120s)
   open_tab("/").run_random_steps(80)
