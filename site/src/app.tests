@@ -74,6 +74,19 @@ test "the Color switch and its label show on a phone" {
   expect 0.0 <= label.x and label.x + label.width <= 390.0
 }
 
+// A bar that scrolls by itself hides its controls, though the page as a whole fits.
+test "no bar of controls has to be scrolled, in a window of any width" {
+  set_time_limit(120s)
+  tab = open_tab("/")
+  for width in [360, 390, 430, 520, 521, 700, 860, 861, 1280] {
+    tab.resize(width, 800)
+    expect becomes_true(1s, () => tab.count(css(".stacked")) == if width <= 860 { 1 } else { 0 })
+    for bar in ["html", ".top-bar", ".toolbar", ".format", ".pickers", ".file-bar"] {
+      expect (width, bar, tab.overflows_horizontally(css(bar))) == (width, bar, false)
+    }
+  }
+}
+
 test "random use doesn't break the page" {
   set_time_limit(120s)
   open_tab("/").run_random_steps(80)
