@@ -65,17 +65,11 @@
 @media (max-width: 520px) {
   .toolbar,
   .format {
-    flex-wrap: nowrap;
     column-gap: 10px;
   }
 
   .toolbar {
-    overflow-x: auto;
-    padding: 2px 10px;
-  }
-
-  .toolbar > :global(*) {
-    flex: none;
+    padding: 2px 10px 4px;
   }
 
   .desk {
