@@ -1,5 +1,5 @@
-// Finds the pinned fields that aren't where their pins say. A pin in a group is about the first entry,
-// so this isn't for a drawn entry that stands for any.
+// Finds the pinned fields that aren't where their pins say. A pin in a group is about the first
+// entry, so this isn't for a drawn entry that stands for any.
 import ./layout { Layout, Piece, is_on_the_wire }
 import ./offset { Offset }
 
