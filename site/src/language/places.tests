@@ -3,34 +3,29 @@
 // entry.
 import ../figure/figure { Format }
 import ./analysis { Variant }
-import ./message { Group, Item }
-import ./parser
-import ./sketches { GroupSketch, Stroke }
-import ./statement { Value }
+import ./sketches { GroupSketch, Node, Sketch, Stroke, Values }
 
 // Where each line is, going by the first entry of any group. It has no place if it comes after
 // something whose length varies.
-type Model { places: Map<Int, Int?> = Map() }
+type Model { sketch: read Sketch, places: Map<Int, Int?> = Map() }
 
-// `values` has what's in each type field, by its line.
-fn Model.end_of(edit self, items: [Item], values: Map<Int, Value>, start: Int?) -> Int? {
+fn Model.end_of(edit self, nodes: [Node], values: Values, start: Int?) -> Int? {
   var at = start
-  for item in items {
-    @places[item.line] = at
-    at = match item.kind {
-      :field(_, :fixed(bits), _) => at.map(offset => offset + bits)
-      :field(_, :varying(_, _), _) => none
-      :pad(bits) => at.map(offset => offset + bits)
+  for node in nodes {
+    @places[node.line] = at
+    at = match node.shape {
+      :field(bits) | :pad(bits) => at.map(offset => offset + bits)
+      :varying(_, _) => none
       :align(boundary) => at.map(offset => offset.ceil_div(boundary) * boundary)
-      :choice(choice) => {
-        value = values.get(choice.field.line) else panic("every type field has a value")
-        @end_of(choice.body_for(value), values, at)
+      :whens(field, blocks) => {
+        value = values.get(field) else panic("every type field has a value")
+        block = sketches.block_for(blocks, value) else continue
+        @end_of(block.body, values, at)
       }
-      :repeat(group) => {
-        _ = @end_of(group.body, values, at)
-        group_end(item, group, values, at)
+      :group(_, body) => {
+        _ = @end_of(body, values, at)
+        group_end(@sketch, node, values, at)
       }
-      else => panic("a sketch has no such line")
     }
   }
 
@@ -39,43 +34,27 @@ fn Model.end_of(edit self, items: [Item], values: Map<Int, Value>, start: Int?) 
 
 // A group's length doesn't vary if its count is a number, and each entry ends at the same place
 // whichever variant it takes.
-fn group_end(item: Item, group: Group, values: Map<Int, Value>, start: Int?) -> Int? {
-  :fixed(count) = group.count else return none
-  var at = start, scratch = Model {}
+fn group_end(sketch: Sketch, group: Node, values: Values, start: Int?) -> Int? {
+  :group(:number(count), body) = group.shape else return none
+  own_variants = sketch.refilled(values, group.line, group.last_line())
+  var at = start, scratch = Model { sketch }
   for _ in 0..count {
-    ends = every_variant(item, group, values).map(own => scratch.end_of(group.body, own, at))
+    ends = own_variants.map(own => scratch.end_of(body, own, at))
     at = if ends.all(end => end == ends[0]) { ends[0] } else { none }
   }
 
   at
 }
 
-// In a sketch, a type field is 1 or 2.
-fn every_variant(item: Item, group: Group, values: Map<Int, Value>) -> List<Map<Int, Value>> {
-  var all: List<Map<Int, Value>> = [values]
-  for line in Set.of(message.choices_in(group.body).map(choice => choice.field.line)) {
-    if line < item.line { continue }
-    all = all.flat_map(so_far => [1, 2].map(number => {
-      var own = so_far
-      own[line] = :number(number)
-      own
-    }))
-  }
-
-  all
-}
-
-fn places_in(text: Str, variant: Variant) -> Map<Int, Int?> {
-  var model = Model {}
-  values = Map.of(variant.picks, pick => (pick.field.line, pick.value))
-  _ = model.end_of(parser.parse(text).items, values, 0)
+fn places_in(sketch: Sketch, variant: Variant) -> Map<Int, Int?> {
+  var model = Model { sketch }
+  _ = model.end_of(sketch.nodes, sketch.values_in(variant.picks), 0)
   model.places
 }
 
-fn expect_numbers(sketch: Str) {
-  text = "{sketch}\nEnd: 8"
-  for variant in analysis.analyze(text).variants {
-    places = places_in(text, variant)
+fn expect_numbers(sketch: Sketch) {
+  for variant in analysis.analyze(sketch.text()).variants {
+    places = places_in(sketch, variant)
     for piece in variant.layout.pieces {
       if piece.part.role is not :field or piece.part.is_repeated { continue }
       shown: Int? = if piece.start.is_fixed() { piece.start.bits } else { none }
@@ -86,10 +65,10 @@ fn expect_numbers(sketch: Str) {
 
 test "an offset is a number just if no length before it varies" (
   strokes: List<Stroke>,
-  sketch: GroupSketch,
+  group: GroupSketch,
 ) {
-  expect_numbers(sketches.text_of(strokes))
-  expect_numbers(sketch.text())
+  expect_numbers(Sketch(strokes))
+  expect_numbers(group.sketch())
 }
 
 // How the flag for a pin has to go on after "is pinned at bit N, but ", if there has to be one.
@@ -101,16 +80,16 @@ fn complaint(pin: Int, place: Int?) -> Text? {
 }
 
 // Each field is pinned where the first variant has it, or a bit further on if it's nudged.
-fn expect_flags(sketch: Str, nudged: [u8]) {
-  first = places_in(sketch, analysis.analyze(sketch).variants[0])
-  text = sketches.with_pins(sketch, line => {
+fn expect_flags(sketch: Sketch, nudged: [u8]) {
+  first = places_in(sketch, analysis.analyze(sketch.text()).variants[0])
+  text = sketch.with_pins(line => {
     place: Int? = first.get(line) else none
     (place else 8) + nudged.count(number => number % 32 == line)
   })
 
   analyzed = analysis.analyze(text)
   for index, variant in analyzed.variants {
-    places = places_in(text, variant)
+    places = places_in(sketch, variant)
     key = figure.figure_of("", variant, Format {}, columns => columns).key
     for i, piece in variant.layout.pieces {
       pin = piece.part.pin else continue
@@ -127,9 +106,9 @@ fn expect_flags(sketch: Str, nudged: [u8]) {
 
 test "a pin is judged by where its field is in the first entry" (
   strokes: List<Stroke>,
-  sketch: GroupSketch,
+  group: GroupSketch,
   nudged: List<u8>,
 ) {
-  expect_flags(sketches.text_of(strokes), nudged)
-  expect_flags(sketch.text(), nudged)
+  expect_flags(Sketch(strokes), nudged)
+  expect_flags(group.sketch(), nudged)
 }
