@@ -7,7 +7,13 @@ import ./sketches { GroupSketch, Node, Sketch, Stroke, Values }
 
 // Where each line is, going by the first entry of any group. It has no place if it comes after
 // something whose length varies.
-type Model { sketch: read Sketch, places: Map<Int, Int?> = Map() }
+type Model {
+  sketch: read Sketch,
+  places: Map<Int, Int?> = Map(),
+  // The line of each `when` that was taken, and of each `pad to` that couldn't be done.
+  taken: List<Int> = [],
+  unmet: List<Int> = [],
+}
 
 fn Model.end_of(edit self, nodes: [Node], values: Values, start: Int?) -> Int? {
   var at = start
@@ -15,11 +21,16 @@ fn Model.end_of(edit self, nodes: [Node], values: Values, start: Int?) -> Int? {
     @places[node.line] = at
     at = match node.shape {
       :field(bits) | :pad(bits) => at.map(offset => offset + bits)
-      :varying(_, _) => none
+      :varying(_, _) | :mistake => none
+      :pad_to(target) => {
+        if (at else target + 1) > target { @unmet.push(node.line) }
+        at.map(offset => max(offset, target))
+      }
       :align(boundary) => at.map(offset => offset.ceil_div(boundary) * boundary)
       :whens(field, blocks) => {
         value = values.get(field) else panic("every type field has a value")
         block = sketches.block_for(blocks, value) else continue
+        @taken.push(block.line)
         @end_of(block.body, values, at)
       }
       :group(_, body) => {
@@ -46,10 +57,74 @@ fn group_end(sketch: Sketch, group: Node, values: Values, start: Int?) -> Int? {
   at
 }
 
-fn places_in(sketch: Sketch, variant: Variant) -> Map<Int, Int?> {
+fn modeled(sketch: Sketch, values: Values) -> Model {
   var model = Model { sketch }
-  _ = model.end_of(sketch.nodes, sketch.values_in(variant.picks), 0)
-  model.places
+  _ = model.end_of(sketch.nodes, values, 0)
+  model
+}
+
+fn places_in(sketch: Sketch, variant: Variant) -> Map<Int, Int?> {
+  modeled(sketch, sketch.values_in(variant.picks)).places
+}
+
+// Every node, and then those inside it.
+fn flattened(nodes: [Node]) -> List<Node> {
+  nodes.flat_map(
+    node => [node] + match node.shape {
+      :group(_, body) => flattened(body)
+      :whens(_, blocks) => blocks.flat_map(block => flattened(block.body))
+      else => List<Node>()
+    }
+  )
+}
+
+// A variant has a value for just the type fields whose `when` blocks it comes to.
+fn expect_variants(sketch: Sketch) {
+  var wanted = Set<List<(Int, Int)>>()
+  for values in sketch.refilled(Map(), 1, sketch.lines.size) {
+    places = modeled(sketch, values).places
+    var met = Set<(Int, Int)>()
+    for node in flattened(sketch.nodes) {
+      if node.shape is :whens(field, _) and places.has(node.line) {
+        met.add((field, values.get(field) else panic("every type field has a value")))
+      }
+    }
+
+    wanted.add(met.map(pair => pair).sorted())
+  }
+
+  listed = analysis.analyze(sketch.text()).variants.map(variant => {
+    sketch.values_in(variant.picks).map((line, value) => (line, value)).sorted()
+  })
+
+  expect listed.sorted() == wanted.map(pairs => pairs).sorted()
+}
+
+test "each variant is listed once" (strokes: List<Stroke>, group: GroupSketch) {
+  expect_variants(Sketch(strokes))
+  expect_variants(group.sketch())
+}
+
+fn expect_problems(sketch: Sketch) {
+  models = sketch.refilled(Map(), 1, sketch.lines.size).map(values => modeled(sketch, values))
+  var wanted = Set.of(models.flat_map(model => model.unmet))
+  for node in flattened(sketch.nodes) {
+    if node.shape is :mistake { wanted.add(node.line) }
+    :whens(_, blocks) = node.shape else continue
+    for block in blocks {
+      if not models.any(model => model.taken.has(block.line)) { wanted.add(block.line) }
+    }
+  }
+
+  expect Set.of(analysis.analyze(sketch.text()).findings.map(finding => finding.line)) == wanted
+}
+
+test "the problems are the mistakes, the pads that can't be done and the blocks in no variant" (
+  strokes: List<Stroke>,
+  group: GroupSketch,
+) {
+  expect_problems(Sketch(strokes))
+  expect_problems(group.sketch())
 }
 
 fn expect_numbers(sketch: Sketch) {
@@ -71,12 +146,29 @@ test "an offset is a number just if no length before it varies" (
   expect_numbers(group.sketch())
 }
 
-// How the flag for a pin has to go on after "is pinned at bit N, but ", if there has to be one.
-fn complaint(pin: Int, place: Int?) -> Text? {
-  offset = place else return "has no fixed offset"
+// How the flag for a pin has to go on after "is pinned at bit N, ", if there has to be one.
+fn complaint(pin: Int, place: Int?, mistake: Int?) -> Text? {
+  offset = place else {
+    line = mistake else return "but has no fixed offset"
+    return "which can't be checked while line {line} has a mistake."
+  }
+
   if offset == pin { return none }
   direction = if offset > pin { "later" } else { "earlier" }
-  "would start at bit {offset}, {(offset - pin).abs().with_noun("bit")} {direction}."
+  "but would start at bit {offset}, {(offset - pin).abs().with_noun("bit")} {direction}."
+}
+
+// What takes a line's place away is the last thing above it that has one. But if that's in a group
+// which is drawn as one entry, and has ended, it's the group.
+fn mistake_to_blame(sketch: Sketch, places: Map<Int, Int?>, line: Int) -> Int? {
+  placed = flattened(sketch.nodes).filter(node => places.get(node.line) is some(some(_)))
+  last = try placed.last()
+  is_in_folded_group = placed.any(node => {
+    :group(times, _) = node.shape else return false
+    last.line <= node.last_line() < line and (times is not :number(_) or sketch.has_variants(node))
+  })
+
+  if last.shape is :mistake and not is_in_folded_group { last.line } else { none }
 }
 
 // Each field is pinned where the first variant has it, or a bit further on if it's nudged.
@@ -93,7 +185,8 @@ fn expect_flags(sketch: Sketch, nudged: [u8]) {
     key = figure.figure_of("", variant, Format {}, columns => columns).key
     for i, piece in variant.layout.pieces {
       pin = piece.part.pin else continue
-      wanted = complaint(pin, places.get(piece.part.line) else panic("a drawn line has a place"))
+      place = places.get(piece.part.line) else panic("a drawn line has a place")
+      wanted = complaint(pin, place, mistake_to_blame(sketch, places, piece.part.line))
       flag = analyzed.findings.first_where(
         finding => finding.line == piece.part.line and finding.variants.has(index)
       )

@@ -4,7 +4,7 @@ import ./analysis { Variant }
 import ./sketches { Node, Sketch, Times, Values }
 
 // Where a field or some padding really is. It's nowhere if the message doesn't have its entry.
-pub data Sent { line: Int, start: Int?, bits: Int }
+pub data Sent { line: Int, start: Int?, bits: Int, may_vary: Bool }
 
 type Sender {
   sketch: read Sketch,
@@ -43,6 +43,8 @@ fn Sender.send(edit self, nodes: [Node], chosen: Values) {
       }
       :varying(times, unit) => @put(node, unit * @number_of(times))
       :pad(bits) => @put(node, bits)
+      :pad_to(offset) => @put(node, max(offset - @at, 0))
+      :mistake => @put(node, @rng.below(40))
       :align(boundary) => @put(node, @at.ceil_div(boundary) * boundary - @at)
       :group(times, body) => @send_group(node, @number_of(times), body, chosen)
       :whens(field, blocks) => if sketches.block_for(blocks, @value_of(field)) is some(block) {
@@ -53,7 +55,8 @@ fn Sender.send(edit self, nodes: [Node], chosen: Values) {
 }
 
 fn Sender.put(edit self, node: Node, bits: Int) {
-  @sent.push(Sent { line: node.line, start: @at, bits })
+  may_vary = node.shape is :varying(_, _) | :pad_to(_) | :mistake
+  @sent.push(Sent { line: node.line, start: @at, bits, may_vary })
   @at += bits
 }
 
@@ -71,15 +74,15 @@ fn Sender.number_of(edit self, times: Times) -> Int {
   match times {
     :number(number) => number
     :field(line) => @value_of(line)
+    :any => @rng.below(4)
   }
 }
 
 fn Sender.send_group(edit self, group: Node, count: Int, body: [Node], chosen: Values) {
   if not @folded.has(group.line) {
     // An entry has to be as it's drawn, whichever variants the others take.
-    has_variants = @sketch.type_values.any((line, _) => group.line < line <= group.last_line())
     for _ in 0..count {
-      if has_variants and @rng.below(2) == 0 {
+      if @sketch.has_variants(group) and @rng.below(2) == 0 {
         @leave_out(body, chosen)
         @send_undrawn(group, body, chosen)
       } else {

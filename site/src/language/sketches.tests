@@ -3,24 +3,48 @@
 import ./variants { Pick }
 
 type Small = Int where 0 <= it <= 9
+type Count = Int where 1 <= it <= 3
 
 // Ways to bring two variants to the same end. Alignment only does that from some offsets.
 pub type Evening = padding | alignment | later_whens
 
+// What gives a count. The nearest field is often one of the same entry.
+pub type Counter = first_field | nearest_field | unsaid
+
+// The values of a run of `when` blocks, where none is `other`.
+pub type Listing = one_and_two | lone | one_and_other | only_other | zero_and_three
+
+fn Listing.values(self) -> List<Int?> {
+  match self {
+    :one_and_two => [1, 2]
+    :lone => [1]
+    :one_and_other => [1, none]
+    :only_other => [none]
+    :zero_and_three => [0, 3]
+  }
+}
+
+pub type Slip = no_width | unknown_counter | bad_boundary | no_count | unknown_type_field
+
 pub type Stroke =
   | field(Small)
-  | varying(Small)
+  | varying(Counter, Small)
   | pad(Small)
+  | pad_to(Small)
   | align(Small)
-  | fixed_group(Bool)
-  | counted_group
-  | variants
+  | mistake(Slip)
+  | fixed_group(Count)
+  | counted_group(Counter)
+  | variants(Listing, is_narrow: Bool)
+  // More blocks for a type field above, which may be outside the group that they're in.
+  | more_whens(Listing, is_outermost: Bool)
   | even_variants(Evening)
   | end_block
 
 const widths = [1, 2, 3, 4, 8, 12, 16, 24, 32, 200]
 const units = [1, 2, 4, 8, 8, 8, 12, 16, 24, 32]
 const boundaries = [1, 2, 4, 8, 8, 16, 32, 32, 64, 128]
+const targets = [0, 8, 16, 21, 32, 48, 64, 100, 128, 512]
 
 // A field is called F and a group G, followed by its line. One is referred to by that line.
 pub data Node { line: Int, shape: Shape }
@@ -29,13 +53,17 @@ pub type Shape =
   | field(bits: Int)
   | varying(times: Times, unit: Int)
   | pad(Int)
+  | pad_to(Int)
   | align(Int)
+  // A line with a mistake, and whatever is indented under it.
+  | mistake
   | group(times: Times, body: List<Node>)
   | whens(field: Int, blocks: List<Block>)
 
-pub type Times = number(Int) | field(Int)
+pub type Times = number(Int) | field(Int) | any
 
-pub data Block { line: Int, value: Int, body: List<Node> }
+// A block with no value is for `other`.
+pub data Block { line: Int, value: Int?, body: List<Node> }
 
 // What's in each field, by its line.
 pub type Values = Map<Int, Int>
@@ -52,7 +80,8 @@ pub fn Sketch.new(strokes: [Stroke]) -> Sketch {
   var nodes: List<Node> = [writer.field(8)]
   writer.draw(edit nodes)
   nodes.push(writer.field(8))
-  Sketch { nodes, lines: writer.lines, type_values: writer.type_values }
+  type_values = Map.of(writer.type_fields.keys(), line => (line, writer.values_of(line)))
+  Sketch { nodes, lines: writer.lines, type_values }
 }
 
 pub fn Sketch.text(self) -> Text { @lines.join("\n") }
@@ -63,7 +92,7 @@ pub fn text_of(strokes: [Stroke]) -> Text { Sketch(strokes).text() }
 pub fn Sketch.with_pins(self, pin_for: fn(Int) -> Int) -> Text {
   List
     .filled_by(@lines.size, i => {
-      if @lines[i].has(':') { "{@lines[i]} @ {pin_for(i + 1)}" } else { @lines[i] }
+      if @lines[i].trim().starts_with("F") { "{@lines[i]} @ {pin_for(i + 1)}" } else { @lines[i] }
     })
     .join("\n")
 }
@@ -71,8 +100,8 @@ pub fn Sketch.with_pins(self, pin_for: fn(Int) -> Int) -> Text {
 // The values that one of the page's variants stands for.
 pub fn Sketch.values_in(self, picks: [Pick]) -> Values {
   Map.of(picks, pick => {
-    :number(number) = pick.value else panic("a sketch has no other")
-    (pick.field.line, Int(number))
+    values = @type_values.get(pick.field.line) else panic("only a type field is picked")
+    (pick.field.line, if pick.value is :number(n) { Int(n) } else { values[values.size - 1] })
   })
 }
 
@@ -91,8 +120,14 @@ pub fn Sketch.refilled(self, values: Values, from: Int, to: Int) -> List<Values>
   all
 }
 
+// Whether each of a group's entries has a type field of its own.
+pub fn Sketch.has_variants(self, group: Node) -> Bool {
+  @type_values.any((line, _) => group.line < line <= group.last_line())
+}
+
 pub fn block_for(blocks: [Block], value: Int) -> read Block? {
   blocks.first_where(block => block.value == value)
+    else blocks.first_where(block => block.value is none)
 }
 
 pub fn Node.last_line(self) -> Int {
@@ -103,21 +138,52 @@ pub fn Node.last_line(self) -> Int {
   }
 }
 
-// Strokes alone seldom make a group whose entries come out even, so this puts one between them.
-pub data GroupSketch { before: List<Stroke>, evening: Evening, inside: Stroke, after: List<Stroke> }
+// Strokes alone seldom make a group with variants, or one whose entries come out even, so this puts
+// one between them. It has a type field above it too.
+pub data GroupSketch {
+  before: List<Stroke>,
+  outer: Listing?,
+  counter: Counter?,
+  evening: Evening,
+  inside: List<Stroke>,
+  after: List<Stroke>,
+}
 
 pub fn GroupSketch.sketch(self) -> Sketch {
-  group: List<Stroke> = [:fixed_group(true), :even_variants(@evening), @inside, :end_block]
-  Sketch(@before[..min(@before.size, 3)] + group + @after)
+  var strokes: List<Stroke> = @before[..min(@before.size, 2)]
+  if @outer is some(listing) { strokes.append([:variants(listing, false), :end_block]) }
+  strokes.push(if @counter is some(counter) { :counted_group(counter) } else { :fixed_group(3) })
+  strokes.push(:even_variants(@evening))
+  strokes.extend(@inside[..min(@inside.size, 2)])
+  strokes.push(:end_block)
+  Sketch(strokes + @after)
 }
+
+data TypeField { bits: Int, listed: List<Int?> = [] }
 
 type Writer {
   strokes: List<Stroke>,
   used: Size = 0,
   lines: List<Text> = [],
-  type_values: Map<Int, List<Int>> = Map(),
+  type_fields: Map<Int, TypeField> = Map(),
+  // The fields that the next line can refer to.
+  in_scope: List<Int> = [],
   depth: Int = 0,
+  groups_around: Int = 0,
   blocks: Int = 0,
+}
+
+// The values that are listed. If there's only one, or `other` is listed, they end with one that
+// isn't, so long as the field has room for it.
+fn Writer.values_of(self, line: Int) -> List<Int> {
+  TypeField { bits, listed } = @type_fields.get(line) else panic("it's a type field")
+  var values = Set.of(listed.filter_map(value => value))
+  if values.size == 1 or listed.has(none) {
+    unlisted = List.filled_by(1 << bits, n => Int(n)).first_where(n => not values.has(n))
+    if unlisted is some(value) { values.add(value) }
+  }
+
+  values.map(value => value)
 }
 
 // Adds to a block, until a stroke ends it.
@@ -125,10 +191,10 @@ fn Writer.draw(edit self, edit nodes: List<Node>) {
   while @used < @strokes.size {
     stroke = @strokes[@used]
     @used += 1
-    if stroke is :end_block and @depth > 0 { return }
-    if stroke is :fixed_group(_) | :counted_group | :variants | :even_variants(_) {
-      if @depth == 3 or @blocks == 5 { continue }
-      @blocks += 1
+    match stroke {
+      :end_block => if @depth > 0 { return }
+      :field(_) | :varying(_, _) | :pad(_) | :pad_to(_) | :align(_) | :mistake(_) => {}
+      else => if @depth == 3 or @blocks == 5 { continue } else { @blocks += 1 }
     }
 
     nodes.append(@nodes_for(stroke))
@@ -138,14 +204,29 @@ fn Writer.draw(edit self, edit nodes: List<Node>) {
 fn Writer.nodes_for(edit self, stroke: Stroke) -> List<Node> {
   match stroke {
     :field(n) => [@field(widths[n])]
-    :varying(n) => [@node("F{@next_line()}: F1 * {units[n]}", :varying(:field(1), units[n]))]
+    :varying(counter, n) => {
+      times = @times_for(counter)
+      [@node("F{@next_line()}: {times.text()} * {units[n]}", :varying(times, units[n]))]
+    }
     :pad(n) => [@node("pad {n}", :pad(n))]
+    :pad_to(n) => {
+      shape: Shape = if @groups_around > 0 { :mistake } else { :pad_to(targets[n]) }
+      [@node("pad to {targets[n]}", shape)]
+    }
     :align(n) => [@align(boundaries[n])]
-    :fixed_group(is_long) => [@group(:number(if is_long { 3 } else { 2 }), 4)]
-    :counted_group => [@group(:field(1), 8)]
-    :variants => {
-      type_field = @field(8)
-      [type_field, @whens(type_field.line, [16, 3], is_open: true)]
+    :mistake(slip) => [@mistake(slip)]
+    :fixed_group(count) => [@group(:number(count), 4)]
+    :counted_group(counter) => [@group(@times_for(counter), 8)]
+    :variants(listing, is_narrow) => {
+      // One bit has no room for a 2 or a 3, so that's only for a field that lists neither.
+      fits_a_bit = listing is :lone | :one_and_other | :only_other
+      type_field = @type_field(if not is_narrow { 8 } else if fits_a_bit { 1 } else { 2 })
+      [type_field, @whens(type_field.line, listing, [16, 3], is_open: true)]
+    }
+    :more_whens(listing, is_outermost) => {
+      known = @in_scope.filter(line => (@type_fields.get(line)?.bits else 0) > 1)
+      line = (if is_outermost { known.first() } else { known.last() }) else return []
+      [@field(8), @whens(line, listing, [3, 16], is_open: true)]
     }
     :even_variants(evening) => @even_variants(evening)
     :end_block => []
@@ -153,11 +234,14 @@ fn Writer.nodes_for(edit self, stroke: Stroke) -> List<Node> {
 }
 
 fn Writer.even_variants(edit self, evening: Evening) -> List<Node> {
-  type_field = @field(8)
-  var nodes: List<Node> = [type_field]
-  nodes.push(@whens(type_field.line, [16, 3], padding: if evening is :padding { 13 } else { 0 }))
+  var nodes: List<Node> = [@type_field(8)]
+  line = nodes[0].line
+  nodes.push(@whens(line, :one_and_two, [16, 3], padding: if evening is :padding { 13 } else { 0 }))
   if evening is :alignment { nodes.push(@align(32)) }
-  if evening is :later_whens { nodes.append([@field(8), @whens(type_field.line, [3, 16])]) }
+  if evening is :later_whens {
+    nodes.append([@field(8), @whens(line, :one_and_two, [3, 16])])
+  }
+
   nodes
 }
 
@@ -172,30 +256,65 @@ fn Writer.node(edit self, code: Str, take shape: Shape) -> Node {
   Node { line: @write(code), shape }
 }
 
-fn Writer.field(edit self, bits: Int) -> Node { @node("F{@next_line()}: {bits}", :field(bits)) }
+fn Writer.field(edit self, bits: Int) -> Node {
+  @in_scope.push(@next_line())
+  @node("F{@next_line()}: {bits}", :field(bits))
+}
+
+fn Writer.type_field(edit self, bits: Int) -> Node {
+  @type_fields[@next_line()] = TypeField { bits }
+  @field(bits)
+}
 
 fn Writer.align(edit self, boundary: Int) -> Node { @node("align {boundary}", :align(boundary)) }
+
+table Slip.code(self) -> Str {
+  :no_width           => "Body:"
+  :unknown_counter    => "Body: Missing bytes"
+  :bad_boundary       => "align 24"
+  :no_count           => "repeat Cell"
+  :unknown_type_field => "when Missing = 1"
+}
+
+fn Writer.mistake(edit self, slip: Slip) -> Node {
+  node = @node(slip.code(), :mistake)
+  if slip is :no_count | :unknown_type_field { _ = @write("  Inner: 8") }
+  node
+}
+
+fn Writer.times_for(self, counter: Counter) -> Times {
+  match counter {
+    :first_field => :field(@in_scope[0])
+    :nearest_field => :field(@in_scope[@in_scope.size - 1])
+    :unsaid => :any
+  }
+}
 
 fn Times.text(self) -> Text {
   match self {
     :number(number) => "{number}"
     :field(line) => "F{line}"
+    :any => "any"
   }
 }
 
 fn Writer.group(edit self, times: Times, first_bits: Int) -> Node {
   line = @write("repeat G{@next_line()} * {times.text()}")
-  Node { line, shape: :group(times, @body(first_bits, is_open: true)) }
+  @groups_around += 1
+  body = @body(first_bits, is_open: true)
+  @groups_around -= 1
+  Node { line, shape: :group(times, body) }
 }
 
-// A block begins with a field, since a group can't be empty. If it's open, the next strokes go in
-// it.
+// A block begins with a field, since a group can't be empty. The next strokes go in an open one.
 fn Writer.body(edit self, first_bits: Int, is_open: Bool = false, padding: Int = 0) -> List<Node> {
+  outer_fields = @in_scope.size
   @depth += 1
   var nodes: List<Node> = [@field(first_bits)]
   if padding > 0 { nodes.push(@node("pad {padding}", :pad(padding))) }
   if is_open { @draw(edit nodes) }
   @depth -= 1
+  @in_scope.truncate(outer_fields)
   nodes
 }
 
@@ -203,13 +322,25 @@ fn Writer.body(edit self, first_bits: Int, is_open: Bool = false, padding: Int =
 fn Writer.whens(
   edit self,
   field: Int,
+  listing: Listing,
   first_bits: [Int],
   is_open: Bool = false,
   padding: Int = 0,
 ) -> Node {
-  @type_values[field] = [1, 2]
-  first = Block { line: @write("when F{field} = 1"), value: 1, body: @body(first_bits[0]) }
-  line = @write("when F{field} = 2")
-  second = Block { line, value: 2, body: @body(first_bits[1], is_open: is_open, padding: padding) }
-  Node { line: first.line, shape: :whens(field, [first, second]) }
+  values = listing.values()
+  if edit @type_fields.get(field) is some(type_field) { type_field.listed.extend(values) }
+
+  var blocks = List<Block>()
+  for i, value in values {
+    line = @write("when F{field} = {value.map(number => "{number}") else "other"}")
+    body = if i < values.size - 1 {
+      @body(first_bits[i])
+    } else {
+      @body(first_bits[i], is_open: is_open, padding: padding)
+    }
+
+    blocks.push(Block { line, value, body })
+  }
+
+  Node { line: blocks[0].line, shape: :whens(field, blocks) }
 }

@@ -16,16 +16,13 @@ fn expect_to_match(pieces: [Piece], sent: [Sent]) {
     match piece.extent {
       :exact(bits) => expect sent[i].bits == bits
       :between(least, most) => expect least <= sent[i].bits <= most
-      :unbounded => expect piece.part.role is :varying_field(_)
+      :unbounded => expect sent[i].may_vary
     }
   }
 }
 
 fn expect_to_be_true(sketch: Sketch, seed: u32) {
-  analyzed = analysis.analyze(sketch.text())
-  expect analyzed.findings.is_empty()
-
-  for variant in analyzed.variants {
+  for variant in analysis.analyze(sketch.text()).variants {
     drawn = variant.layout.pieces.filter(
       piece => piece.part.role is not :earlier_entries(_) | :later_entries(_)
     )
