@@ -13,21 +13,21 @@ fn expect_to_match(pieces: [Piece], sent: [Sent]) {
     start = sent[i].start else continue
     expect start
       == anchors.get_or_insert(piece.start.anchor, start - piece.start.bits) + piece.start.bits
+    bits = (sent[i].end else panic("what has a start has an end")) - start
     match piece.extent {
-      :exact(bits) => expect sent[i].bits == bits
-      :between(least, most) => expect least <= sent[i].bits <= most
-      :unbounded => expect sent[i].may_vary
+      :exact(size) => expect bits == size
+      :between(least, most) => expect least <= bits <= most
+      :unbounded => expect sent[i].kind is not :field | :pad | :align
     }
+
+    if piece.part.span is :multiple_of(unit) { expect bits % unit == 0 }
   }
 }
 
 fn expect_to_be_true(sketch: Sketch, seed: u32) {
   for variant in analysis.analyze(sketch.text()).variants {
-    drawn = variant.layout.pieces.filter(
-      piece => piece.part.role is not :earlier_entries(_) | :later_entries(_)
-    )
     for attempt in 0..4 {
-      expect_to_match(drawn, real_message(sketch, variant, Int(seed) + attempt))
+      expect_to_match(variant.layout.pieces, real_message(sketch, variant, Int(seed) + attempt))
     }
   }
 }

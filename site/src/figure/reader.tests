@@ -1,0 +1,131 @@
+// Reads the key and the table as someone with a real message in hand would, by their words alone.
+import ../language/analysis { Variant }
+import ../language/sender { Sent, real_message }
+import ../language/sketches { GroupSketch, Sketch, Stroke }
+import ../rules/slices { RowBits }
+import ./figure { Format }
+import ./listing
+
+// `letters` has where each one that has been explained so far really is.
+data Reader { sent: List<Sent>, letters: Map<Text, Int> = Map() }
+
+// Works out "96", "A", "A+16", "F2[i]" or "A+8 + 4 * j", for the part at this index.
+fn Reader.value_of(self, sum: Str, index: Size) -> Int {
+  sum.split('+').list().sum(term => {
+    var product = 1
+    for factor in term.split('*') { product *= @number_for(factor.trim(), index) }
+    product
+  })
+}
+
+fn Reader.number_for(self, word: Str, index: Size) -> Int {
+  if word.to_int() is some(number) { return number }
+  if @letters.get(word) is some(place) { return place }
+  @sent[..=index].last_where(part => part.label == word)?.number
+    else panic("nothing above says what {word} is")
+}
+
+fn Reader.expect_meaning(self, meaning: Str, index: Size, end: Int) {
+  part = @sent[index]
+  (head, tail) = meaning.cut_text(", ")
+  match part.kind {
+    :counted => expect (@value_of(head, index), tail) == (end, "the end of {part.name}")
+    :open => {
+      start = after(meaning, "the end of {part.name}, which starts at ")
+      expect @value_of(start, index) == part.start
+    }
+    :align => {
+      boundary = @value_of(after(tail else "", "rounded up to a multiple of "), index)
+      expect @value_of(head, index).ceil_div(boundary) * boundary == end
+    }
+    :earlier => {
+      entry = "the start of {part.name}[{part.label}]"
+      if tail is none {
+        expect @value_of(after(meaning, "{entry}; entry 0 is at "), index) == part.start
+      } else {
+        expect (@value_of(head, index), tail) == (end, entry)
+      }
+    }
+    :later => {
+      expect (tail else head) == "the end of the {part.name} entries"
+      if tail is not none { expect @value_of(head, index) == end }
+    }
+    :pad_to | :mistake => expect meaning == "unknown, because of line {part.line}"
+    :field | :pad => panic("{part.name} has one length, and needs no letter")
+  }
+}
+
+fn after(text: Str, prefix: Str) -> Str {
+  text.strip_prefix(prefix) else panic("“{text}” should begin “{prefix}”")
+}
+
+// Such as "4 bits", "F1 bytes" or "F1 * 12 bits".
+fn Reader.bits_in(self, width: Str, index: Size) -> Int {
+  (count, unit) = width.cut_last(' ')
+  @value_of(count, index) * if unit == "bytes" { 8 } else { 1 }
+}
+
+// The bits that some masks pick out, such as "0x0F at 8, 2 words from 16", as runs.
+fn Reader.runs_in(self, masks: Str, index: Size, row_bits: RowBits) -> List<(Int, Int)> {
+  masks.split_text(", ").list().map(mask => {
+    words = mask.words().list()
+    word = @value_of(words[words.size - 1], index)
+    hex = words[0].strip_prefix("0x")
+      else return (word, word + @value_of(words[0], index) * row_bits)
+    ones = List.filled_by(row_bits, bit => Int(bit)).filter(bit => {
+      ((hex[bit / 4].to_digit(16) else panic("a mask is in hex")) >> (3 - bit % 4)) & 1 == 1
+    })
+
+    (word + ones[0], word + ones[0] + ones.size)
+  })
+}
+
+fn Reader.expect_row(self, row: Str, index: Size, row_bits: RowBits) {
+  part = @sent[index]
+  (some(start), some(end)) = (part.start, part.end) else return
+  cells = row.split('|').list().map(cell => Text(cell.trim()))
+  (name, offset, width, masks) = (cells[1], cells[2], cells[3], cells[4])
+
+  expect @value_of(offset, index) == start
+  if part.name != "" { expect name == part.name }
+  if part.kind is :field | :counted | :pad { expect @bits_in(width, index) == end - start }
+  if part.kind is :field | :pad {
+    runs = @runs_in(masks, index, row_bits)
+    expect runs.map(run => run.0) + [end] == [start] + runs.map(run => run.1)
+  }
+}
+
+fn expect_to_be_readable(variant: Variant, sent: [Sent], row_bits: RowBits) {
+  key = figure
+    .figure_of("", variant, Format { row_bits }, columns => columns).key
+    .filter(entry => entry.kind is :anchor)
+  markdown = listing.markdown_of(variant.layout, row_bits).lines()
+  expect markdown.filter(line => line.starts_with("- ")).map(line => Text(line))
+    == key.map(entry => "- {entry.marker} {entry.text}")
+
+  var reader = Reader { sent }
+  for entry in key {
+    end = sent[entry.piece].end else continue
+    reader.expect_meaning(after(entry.text, "= "), entry.piece, end)
+    reader.letters[entry.marker] = end
+  }
+
+  for i, entry in listing.entries_of(variant.layout, row_bits) {
+    reader.expect_row(markdown[2 + i], entry.piece, row_bits)
+  }
+}
+
+test "the key's formulas and the table's offsets and masks are true of real messages" (
+  strokes: List<Stroke>,
+  group: GroupSketch,
+  row_bits: RowBits,
+  seed: u32,
+) {
+  for sketch in [Sketch(strokes), group.sketch()] {
+    for variant in analysis.analyze(sketch.text()).variants {
+      for attempt in 0..2 {
+        expect_to_be_readable(variant, real_message(sketch, variant, Int(seed) + attempt), row_bits)
+      }
+    }
+  }
+}
