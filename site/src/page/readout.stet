@@ -1,6 +1,7 @@
 // The panel under the figure, which gives the offset, the width and the mask of one piece.
 import icons { Icon }
 import ../figure/masks { WordMask }
+import ../figure/whereabouts
 import ../figure/wording
 import ../rules/layout { Layout, Piece }
 import ./draft
@@ -32,10 +33,8 @@ view Facts(piece: Piece, layout: Layout) {
   <dl>
     <div class="offset">
       <dt>"Offset"</dt>
-      <dd>
-        <b>{start_of(piece, layout).start.text()}</b>" "
-        <small>{whereabouts(start_of(piece, layout), layout)}</small>
-      </dd>
+      place = whereabouts.of(layout, piece, draft.format.numbering)
+      <dd><b>{place.offset}</b>" "<small>{place.detail}</small></dd>
     </div>
     <div class="width"><dt>"Width"</dt><dd><b>{wording.width(piece)}</b></dd></div>
     <div class="masks">
@@ -45,21 +44,6 @@ view Facts(piece: Piece, layout: Layout) {
       if found.is_empty() { <dd><small>{why_no_mask(piece)}</small></dd> }
     </div>
   </dl>
-}
-
-// The row for a group's other entries stands for the whole group, so its offset is the group's.
-fn start_of(piece: Piece, layout: Layout) -> Piece {
-  if piece.part.role is not :later_entries(_) { return piece }
-  layout.pieces.first_where(
-    other => other.part.name == piece.part.name and other.part.line == piece.part.line
-  ) else panic("a piece is in its layout")
-}
-
-// A fixed offset is also given in bytes, and any other says what its anchor is.
-fn whereabouts(piece: Piece, layout: Layout) -> Text {
-  if masks.byte_position(piece.start, draft.format.numbering) is some(position) { return position }
-  anchor = wording.anchors(layout)[piece.start.anchor - 1]
-  "{anchor.name} = {anchor.meaning}"
 }
 
 fn why_no_mask(piece: Piece) -> Text {

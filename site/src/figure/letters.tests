@@ -1,0 +1,118 @@
+// Looks for a fixed number after a length that varies, in everything that gives an offset. Which
+// parts come after one is taken from a real message, and not from the layout.
+import ../language/analysis { Variant }
+import ../language/sender { Sent, real_message }
+import ../language/sketches { GroupSketch, Sketch, Stroke }
+import ./drawing
+import ./figure { Format }
+import ./listing
+import ./masks
+import ./typed
+import ./whereabouts
+
+// How many parts come before the first whose length varies, counting that one.
+pub fn fixed_count(sent: [Sent]) -> Size {
+  first = sent.find_where(part => part.kind is :counted | :open | :mistake | :earlier)
+  first.map(index => index + 1) else sent.size
+}
+
+// The row for a group's other entries gives the offset of the whole group.
+pub fn has_number(sent: [Sent], index: Size) -> Bool {
+  part = sent[index]
+  if part.kind is not :later { return index < fixed_count(sent) }
+  sent[..fixed_count(sent)].any(other => other.kind is :earlier and other.name == part.name)
+}
+
+pub fn is_number(offset: Str) -> Bool { offset.to_int() is not none }
+
+// Whether each offset in such words as "0xF0 at 8, 2 words from 16" is a number.
+pub fn offsets_in(text: Str) -> List<Bool> {
+  words = text.replace(",", "").words().list()
+  List
+    .filled_by(words.size, i => i)
+    .filter(i => i > 0 and words[i - 1] is "at" | "from")
+    .map(i => is_number(words[i]))
+}
+
+fn expect_in_readout(variant: Variant, sent: [Sent], format: Format) {
+  for i, piece in variant.layout.pieces {
+    place = whereabouts.of(variant.layout, piece, format.numbering)
+    is_fixed = has_number(sent, i)
+    expect is_number(place.offset) == is_fixed
+    expect place.detail.starts_with(if is_fixed { "byte " } else { "{place.offset.cut('+').0} = " })
+    for mask in masks.masks_of(piece, format.row_bits) {
+      expect offsets_in(mask.place()) == [is_fixed]
+    }
+  }
+}
+
+fn expect_in_table(variant: Variant, sent: [Sent], format: Format) {
+  markdown = listing.markdown_of(variant.layout, format.row_bits).lines()
+  for i, entry in listing.entries_of(variant.layout, format.row_bits) {
+    is_fixed = has_number(sent, entry.piece)
+    expect is_number(entry.offset) == is_fixed
+    expect entry.masks.all(mask => offsets_in(mask) == [is_fixed])
+
+    cells = markdown[2 + i].split('|').list()
+    expect is_number(cells[2].trim()) == is_fixed
+    expect offsets_in(cells[4]) == entry.masks.map(_ => is_fixed)
+  }
+}
+
+// There's no room for any label, so the key has them all.
+fn expect_in_key(variant: Variant, sent: [Sent], format: Format) {
+  shown = figure.figure_of("", variant, format, _ => 0)
+  varies = sent.any(part => part.kind is :counted | :open | :mistake | :earlier)
+  expect shown.subtitle.contains("Variable length") == varies
+
+  for entry in shown.key {
+    if entry.kind is :label {
+      expect offsets_in(entry.text.cut_last(':').1 else "") == [entry.piece < fixed_count(sent)]
+    }
+  }
+}
+
+// The numbers go up by rows, and stop at the row where the first length that varies begins.
+fn expect_in_margin(margin: [Text], sent: [Sent], format: Format) {
+  numbers = margin.filter_map(offset => offset.to_int())
+  expect margin[..numbers.size].all(offset => is_number(offset))
+  last = sent[fixed_count(sent) - 1]
+  (some(start), some(end)) = (last.start, last.end) else panic("it's in every message")
+  last_bit = match last.kind {
+    :counted | :open | :mistake => start
+    :earlier => start - 1
+    else => end - 1
+  }
+
+  expect numbers.max() == last_bit - last_bit % format.row_bits
+}
+
+fn typed_margin(variant: Variant, format: Format) -> List<Text> {
+  grid = typed.text_of("", variant, format).split_text("\n\n").list()[1].lines()
+  width = grid.first_where(line => line.has('-'))?.find('+') else panic("a grid has a top")
+  grid.map(line => Text(line.first_bytes(width).trim())).filter(offset => offset != "")
+}
+
+fn drawn_margin(variant: Variant, format: Format) -> List<Text> {
+  drawing.drawing_of("", variant, format).frame.filter_map(mark => {
+    if mark is :words(_, _, text, :margin) and text != ":" { some(text) } else { none }
+  })
+}
+
+test "an offset is a number up to the first length that varies, and nowhere after it" (
+  strokes: List<Stroke>,
+  group: GroupSketch,
+  format: Format,
+  which: u8,
+) {
+  for sketch in [Sketch(strokes), group.sketch()] {
+    variants = analysis.analyze(sketch.text()).variants
+    variant = variants[Int(which) % variants.size]
+    sent = real_message(sketch, variant, 0)
+    expect_in_readout(variant, sent, format)
+    expect_in_table(variant, sent, format)
+    expect_in_key(variant, sent, format)
+    expect_in_margin(typed_margin(variant, format), sent, format)
+    expect_in_margin(drawn_margin(variant, format), sent, format)
+  }
+}
