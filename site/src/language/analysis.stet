@@ -157,7 +157,7 @@ fn oversize(items: [Item]) -> Problem? {
   none
 }
 
-// Counts the parts of all variants together, as far as just past the limit.
+// Counts as far as just past the limit. A line counts once, however many variants share it.
 fn part_count(item: Item) -> Int {
   parts = match item.kind {
     :choice(choice) => choice.cases.sum(case => 1 + case.body.sum(inner => part_count(inner)))
