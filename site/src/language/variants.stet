@@ -1,6 +1,7 @@
 // Lists the variants of a message. Each is one value for every type field that it meets.
 import ./message { Choice, Item, Source }
 import ./statement { Value }
+import ./wire { Wire }
 
 pub const most_variants = 128
 
@@ -11,10 +12,19 @@ pub data Pick { field: Source, value: Value, name: Text = "" }
 
 // The values to draw for each type field, by that field's line.
 pub type Options { by_line: Map<Int, List<Pick>> }
+  claim every line, picks in @by_line { picks.size > 0 and are_for(picks, line) }
+
+spec fn are_for(picks: [Pick], line: Int) -> Bool {
+  every pick in picks { pick.field.line == line }
+}
+
+pub spec fn Options.listed(self, line: Int) -> [Pick] { @by_line.get(line) else [] }
 
 pub fn Options.new(items: [Item]) -> Options {
   var by_line = Map<Int, List<Pick>>()
   for choice in message.choices_in(items) {
+    invariant every line, picks in by_line { are_for(picks, line) }
+
     edit listed = by_line.get_or_insert(choice.field.line, [])
     for case in choice.cases {
       if listed.any(pick => pick.value == case.value) { continue }
@@ -22,7 +32,13 @@ pub fn Options.new(items: [Item]) -> Options {
     }
   }
 
-  for _, edit listed in by_line { listed = completed(listed) }
+  for _, edit listed in by_line {
+    invariant every line, picks in by_line { are_for(picks, line) }
+    invariant every line, picks in by_line { _rest.has(line) or picks.size > 0 }
+
+    listed = completed(listed)
+  }
+
   Options { by_line }
 }
 
@@ -33,6 +49,9 @@ pub fn Options.of(self, field: Source) -> [Pick] {
 // A lone `when` makes its block optional, so the message is drawn without it too. `other` is left
 // out if there's no value for it to stand for, and is spelled out if there's just one.
 fn completed(listed: [Pick]) -> List<Pick> {
+  claim result.size > 0
+  claim if are_for(listed, listed[0].field.line) { are_for(result, listed[0].field.line) }
+
   field = listed[0].field
   numbered = listed.filter(pick => pick.value is :number(_))
   if numbered.size == listed.size and listed.size > 1 { return numbered }
@@ -52,33 +71,71 @@ pub fn pick_for(picks: [Pick], field: Source) -> read Pick? {
   picks.first_where(pick => pick.field.line == field.line)
 }
 
+// Whether every real message that has these picks is one of these variants.
+pub spec fn covers(options: Options, picks: [Pick], found: [List<Pick>]) -> Bool {
+  every real: Wire {
+    if real.takes(options, picks) {
+      any variant in found { real.takes(options, variant) }
+    }
+  }
+}
+
 pub fn Options.variants(self, items: [Item]) -> List<List<Pick>> fails TooManyVariants {
+  claim if succeeds { covers(self, [], result) }
+
   @continued([], items)
 }
 
 // Every way to get through these items, given what has been picked already.
 pub fn Options.continued(self, picks: [Pick], items: [Item]) -> List<List<Pick>>
     fails TooManyVariants {
+  claim if succeeds { covers(self, picks, result) }
+
   var found: List<List<Pick>> = [picks]
   for item in items {
-    match item.kind {
-      :repeat(group) => found = found.flat_map(so_far => @continued(so_far, group.body))
-      :choice(choice) => found = found.flat_map(so_far => @branches(so_far, choice))
-      else => continue
+    invariant covers(self, picks, found)
+
+    if item.kind is not :repeat(_) | :choice(_) { continue }
+    var longer = List<List<Pick>>()
+    for i, so_far in found {
+      invariant every done in found[..i] { covers(self, done, longer) }
+
+      longer.append(@through(so_far, item))
     }
 
-    if found.size > most_variants { fail TooManyVariants {} }
+    if longer.size > most_variants { fail TooManyVariants {} }
+    found = longer
   }
 
   found
 }
 
+fn Options.through(self, picks: [Pick], item: Item) -> List<List<Pick>> fails TooManyVariants {
+  claim if succeeds { covers(self, picks, result) }
+
+  match item.kind {
+    :repeat(group) => @continued(picks, group.body)
+    :choice(choice) => @branches(picks, choice)
+    else => [picks]
+  }
+}
+
 fn Options.branches(self, picks: [Pick], choice: Choice) -> List<List<Pick>> fails TooManyVariants {
+  claim if succeeds { covers(self, picks, result) }
+
   if pick_for(picks, choice.field) is some(pick) {
     return @continued(picks, choice.body_for(pick.value))
   }
 
-  @of(choice.field).flat_map(pick => @continued(picks + [pick], choice.body_for(pick.value)))
+  listed = @of(choice.field)
+  var found = List<List<Pick>>()
+  for i, pick in listed {
+    invariant every done in listed[..i] { covers(self, picks + [done], found) }
+
+    found.append(@continued(picks + [pick], choice.body_for(pick.value)))
+  }
+
+  found
 }
 
 pub fn Pick.value_text(self) -> Text {

@@ -1,0 +1,84 @@
+// What a description means: where its fields are in a real message. This is only for the proofs,
+// which hold the variants, the lengths of groups, the layouts and the flags to it.
+import ./message { Choice, Group, Item }
+import ./statement { Value }
+import ./variants { Options, Pick }
+
+// Which entry of the groups around a line is being sent. Each one after the first has type fields
+// of its own, which are those below the group's line.
+pub spec type Entry = first | later(outer: Entry, line: Int, start: Int)
+
+// A real message. It has any number at all for each line and offset, which decides a type field's
+// value, a count or a length.
+pub spec data Wire { options: Options, numbers: SpecMap<(Int, Int), Int>, entry: Entry = :first }
+
+spec fn Wire.number(self, line: Int, at: Int) -> Int {
+  claim result >= 0
+
+  max(@numbers.get((line, at)) else 0, 0)
+}
+
+// Where the entry that a type field belongs to starts, or -1 if that's the first.
+spec fn owner(entry: Entry, line: Int) -> Int {
+  match entry {
+    :first => -1
+    :later(outer, group_line, start) => if line > group_line { start } else { owner(outer, line) }
+  }
+}
+
+// A type field has any one of its options.
+pub spec fn Wire.value(self, line: Int) -> Value {
+  listed = @options.listed(line)
+  if listed.size == 0 { return :other }
+  listed[@number(line, owner(@entry, line)) % listed.size].value
+}
+
+// Whether the message has these values in its type fields.
+pub spec fn Wire.takes(self, options: Options, picks: [Pick]) -> Bool {
+  identical(@options, options) and every pick in picks { @value(pick.field.line) == pick.value }
+}
+
+// The block for the field's value, or else the one for `other`.
+pub spec fn Wire.case_in(self, choice: Choice) -> Int? {
+  claim if result is some(i) { 0 <= i < choice.cases.size }
+
+  value = @value(choice.field.line)
+  if choice.cases.find_where(case => case.value == value) is some(i) { return i }
+  choice.cases.find_where(case => case.value is :other)
+}
+
+pub spec fn Wire.in_entry(self, line: Int, index: Int, start: Int) -> Wire {
+  if index == 0 { self } else { Wire { ..self, entry: :later(@entry, line, start) } }
+}
+
+// Where some items end, if they start at `at`.
+pub spec fn Wire.end_of(self, items: [Item], at: Int) -> Int {
+  if items.size == 0 { return at }
+  @item_end(items[items.size - 1], @end_of(items[..items.size - 1], at))
+}
+
+pub spec fn Wire.item_end(self, item: Item, at: Int) -> Int {
+  match item.kind {
+    :field(_, :fixed(bits), _) => at + bits
+    :field(_, :varying(_, unit), _) => at + unit * @number(item.line, at)
+    :pad(bits) => at + bits
+    :pad_to(offset) => max(at, offset)
+    :align(boundary) => at + (boundary - at % boundary) % boundary
+    :unreadable(_) => at + @number(item.line, at)
+    :choice(choice) => if @case_in(choice) is some(i) {
+      @end_of(choice.cases[i].body, at)
+    } else {
+      at
+    }
+    :repeat(group) => {
+      count = if group.count is :fixed(number) { Int(number) } else { @number(item.line, at) }
+      @entries_end(group, item.line, count, at)
+    }
+  }
+}
+
+pub spec fn Wire.entries_end(self, group: Group, line: Int, count: Int, at: Int) -> Int {
+  if count <= 0 { return at }
+  start = @entries_end(group, line, count - 1, at)
+  @in_entry(line, count - 1, start).end_of(group.body, start)
+}
