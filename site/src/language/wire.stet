@@ -82,3 +82,23 @@ pub spec fn Wire.entries_end(self, group: Group, line: Int, count: Int, at: Int)
   start = @entries_end(group, line, count - 1, at)
   @in_entry(line, count - 1, start).end_of(group.body, start)
 }
+
+// The same, if every entry takes the first one's variants, as it does in a figure.
+pub spec fn Wire.alike_end(self, group: Group, count: Int, at: Int) -> Int {
+  if count <= 0 { at } else { @end_of(group.body, @alike_end(group, count - 1, at)) }
+}
+
+// Any message, and any offset in it.
+pub spec data Place { real: Wire, at: Int }
+
+// A message sends the block that the code finds for its variant.
+pub proof fn takes_the_picked_block(options: Options, picks: [Pick], choice: Choice, pick: Pick) {
+  require picks.has(pick) and pick.field.line == choice.field.line
+  claim every real: Wire {
+    if real.takes(options, picks) { real.block_in(choice) == choice.body_for(pick.value) }
+  }
+}
+
+pub spec fn Wire.block_in(self, choice: Choice) -> [Item] {
+  if @case_in(choice) is some(i) { choice.cases[i].body } else { [] }
+}
