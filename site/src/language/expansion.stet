@@ -1,11 +1,15 @@
 // Lays out a variant, by taking its `when` blocks and writing out its groups.
-import ../rules/layout { Layout }
+import ../rules/layout { Layout, Piece }
+import ../rules/phase
 import ../rules/part { EntryType, Fold, Part, Role, Zone }
-import ../rules/span { Span }
+import ../rules/span { Span, can_run }
 import ./lengths { Lengths }
-import ./message { Group, Item, Length, Problem, Source }
+import ./message { Choice, Group, Item, Length, Problem, Source, Times }
 import ./stride { Entries }
 import ./variants { Options, Pick }
+import ./wire { Place, Sent, Wire }
+
+part proofs/expansion
 
 pub data Expanded {
   layout: Layout = Layout(),
@@ -17,7 +21,7 @@ pub data Expanded {
 // One of these lays out all of a message's variants, so that they share what's known of its groups.
 pub type Expander {
   options: read Options,
-  lengths: Lengths,
+  pub readonly lengths: Lengths,
   // The rest is about the variant that's being laid out.
   picks: List<Pick> = [],
   out: Expanded = Expanded {},
@@ -33,50 +37,110 @@ data Context {
   // The name of the innermost group, if it's written out.
   written_out: Text? = none,
   zone: Zone = :common,
-  // A pin in a group is about the group's first entry.
-  keeps_pins: Bool = true,
+  // Whether it's in the first entry of each group that's written out. A pin is only about that one.
+  is_first: Bool = true,
   // Whether the one entry of a folded group is its first, or else stands for any.
   takes_first_entries: Bool = false,
 }
 
+// Whether a layout has a first box for just these fields, each with its pin, and gives none of them
+// a fixed offset that's false.
+pub spec fn shows(layout: Layout, fields: [Sent]) -> Bool {
+  opaque
+  boxes = layout.pieces.filter(piece => piece.part.is_first_box)
+  boxes.size == fields.size and every i, field in fields { stands_for(boxes[i], field) }
+}
+
+pub spec fn stands_for(piece: Piece, field: Sent) -> Bool {
+  piece.part.line == field.line
+    and piece.part.pin == field.pin
+    and if piece.start.is_fixed() { piece.start.bits == field.start }
+}
+
+// Whether a layout shows the fields of every real message that has these picks, and its length too
+// if it gives that as a number.
+pub spec fn is_true(layout: Layout, options: Options, items: [Item], picks: [Pick]) -> Bool {
+  every real: Wire {
+    if real.takes(options, picks) {
+      shows(layout, real.fields_in(items, 0))
+        and if layout.fixed_end() is some(end) { end == real.end_of(items, 0) }
+    }
+  }
+}
+
 pub fn Expander.new(options: Options) -> Expander {
+  claim identical(result.lengths.options, options)
+
   Expander { options, lengths: Lengths(options) }
 }
 
 pub fn Expander.expand(edit self, items: [Item], picks: [Pick]) -> Expanded {
+  claim is_true(result.layout, @lengths.options, items, picks)
+
   @expand_in(Context {}, items, picks)
 }
 
 // The layout that pins are judged by, which is never drawn. It's made afresh, since padding and
 // inner groups that vary from one entry to the next may be known in the first.
 pub fn Expander.first_entries(edit self, items: [Item], picks: [Pick]) -> Layout {
+  claim is_true(result, @lengths.options, items, picks)
+
   @expand_in(Context { takes_first_entries: true }, items, picks).layout
 }
 
 fn Expander.expand_in(edit self, context: Context, items: [Item], picks: [Pick]) -> Expanded {
-  (@picks, @labels) = (picks, Map())
+  proved require context.is_first
+  claim is_true(result.layout, @lengths.options, items, picks)
+
+  (@picks, @labels, @out) = (picks, Map(), Expanded {})
+  spec empty = @out.layout
   @add_all(items, context)
+  proof from_the_start(@job(context), items, empty, @out.layout)
   replace(edit @out, Expanded {})
 }
 
 fn Expander.add_all(edit self, items: [Item], context: Context) {
-  for item in items {
-    match item.kind {
-      :field(name, length, pin) => @add_field(item, name, length, pin, context)
-      :pad(bits) => @add_padding(item, :exactly(bits))
-      :align(boundary) => @add_padding(item, :up_to(boundary))
-      :pad_to(offset) => @add_padding(item, @span_to(offset, item.line))
-      :repeat(group) => @add_group(item, group, context)
-      :unreadable(code) => @out.layout.add(part_for(item, :unreadable, code, :multiple_of(1)))
-      :choice(choice) => {
-        pick =
-          variants.pick_for(@picks, choice.field) else panic("a variant picks all that it meets")
-        case = choice.case_for(pick.value) else continue
-        @out.cases_taken.push(case.line)
-        @add_all(case.body, Context { ..context, zone: :variant })
-      }
-    }
+  claim adds_items(@job(context), items, old @out.layout, @out.layout)
+  claim stays_varying(old @out.layout, @out.layout)
+
+  proof no_items(@job(context), items[..0], @out.layout)
+  for i, item in items {
+    invariant adds_items(@job(context), items[..i], old @out.layout, @out.layout)
+    invariant stays_varying(old @out.layout, @out.layout)
+
+    spec before = @out.layout
+    @add(item, context)
+    proof one_more_item(@job(context), items, i, old @out.layout, before, @out.layout)
   }
+}
+
+fn Expander.add(edit self, item: Item, context: Context) {
+  claim adds_item(@job(context), item, old @out.layout, @out.layout)
+  claim stays_varying(old @out.layout, @out.layout)
+
+  match item.kind {
+    :field(name, length, pin) => @add_field(item, name, length, pin, context)
+    :pad(bits) => @add_padding(item, :exactly(bits))
+    :align(boundary) => @add_padding(item, :up_to(boundary))
+    :pad_to(offset) => @add_padding(item, @span_to(offset, item.line))
+    :unreadable(code) => @out.layout.add(part_for(item, :unreadable, code, :multiple_of(1)))
+    :repeat(group) => return @add_group(item, group, context)
+    :choice(choice) => return @add_choice(item, choice, context)
+  }
+
+  proof one_part(@job(context), item, old @out.layout, @out.layout)
+}
+
+fn Expander.add_choice(edit self, item: Item, choice: Choice, context: Context) {
+  proved require item.kind == :choice(choice)
+  claim adds_item(@job(context), item, old @out.layout, @out.layout)
+  claim stays_varying(old @out.layout, @out.layout)
+
+  pick = variants.pick_for(@picks, choice.field) else panic("a variant picks all that it meets")
+  spec picked = pick
+  if choice.case_for(pick.value) is some(case) { @out.cases_taken.push(case.line) }
+  @add_all(choice.body_for(pick.value), Context { ..context, zone: :variant })
+  proof picked_block(@job(context), item, choice, picked, old @out.layout, @out.layout)
 }
 
 fn part_for(item: Item, take role: Role, name: Str, span: Span) -> Part {
@@ -91,6 +155,11 @@ fn Expander.add_field(
   pin: Size?,
   context: Context,
 ) {
+  claim is_one_longer(old @out.layout, @out.layout)
+  claim last_part(@out.layout).line == item.line and last_part(@out.layout).span == length.span()
+  claim last_part(@out.layout).is_first_box == context.is_first
+    and if context.is_first { last_part(@out.layout).pin == pin }
+
   role: Role = if length is :varying(counter, _) {
     :varying_field(@label_of(counter))
   } else {
@@ -99,7 +168,8 @@ fn Expander.add_field(
 
   var part = part_for(item, role, "{context.path}{name}", length.span())
   part.label = "{name}{context.indexes}"
-  part.pin = if context.keeps_pins { pin } else { none }
+  part.is_first_box = context.is_first
+  part.pin = if context.is_first { pin } else { none }
   part.zone = context.zone
   part.is_repeated = context.path != ""
   @labels[item.line] = part.label
@@ -145,19 +215,25 @@ fn Expander.report(edit self, line: Int, take message: Text) {
 }
 
 fn Expander.add_group(edit self, item: Item, group: Group, context: Context) {
-  has_variants = message.choices_in(group.body).any(choice => choice.field.line > item.line)
+  proved require item.kind == :repeat(group)
+  claim adds_item(@job(context), item, old @out.layout, @out.layout)
+  claim stays_varying(old @out.layout, @out.layout)
+
+  has_variants = message.has_choice_below(group.body, item.line)
 
   // An entry can only be given its own place if that doesn't depend on the others' variants.
-  if group.count is :fixed(count)
-      and (not has_variants
-        or @lengths.of(group, item.line, @picks, @out.layout.end_phase()) is not none) {
-    for index in 0..count {
-      inner = context.inside(group, "{index}")
-      keeps_pins = context.keeps_pins and index == 0
-      @add_all(group.body, Context { ..inner, written_out: group.name, keeps_pins })
+  if group.count is :fixed(count) {
+    length = if has_variants {
+      @lengths.of(group, item.line, @picks, @out.layout.end_phase())
+    } else {
+      none
     }
 
-    return
+    if not has_variants or length is not none {
+      @write_out(group, count, context)
+      proof written_out(@job(context), item, group, count, length, old @out.layout, @out.layout)
+      return
+    }
   }
 
   count: Text? = match group.count {
@@ -169,7 +245,28 @@ fn Expander.add_group(edit self, item: Item, group: Group, context: Context) {
   @add_folded(item, group, Fold { count, index, has_variants }, context)
 }
 
+fn Expander.write_out(edit self, group: Group, count: Times, context: Context) {
+  claim adds_entries(@job(context), group, count, old @out.layout, @out.layout)
+  claim stays_varying(old @out.layout, @out.layout)
+
+  proof no_entries(@job(context), group, @out.layout)
+  for index in 0..count {
+    invariant adds_entries(@job(context), group, index, old @out.layout, @out.layout)
+    invariant stays_varying(old @out.layout, @out.layout)
+
+    spec before = @out.layout
+    inner = context.inside(group, "{index}")
+    is_first = context.is_first and index == 0
+    @add_all(group.body, Context { ..inner, written_out: group.name, is_first })
+    proof one_more_entry(@job(context), group, index, old @out.layout, before, @out.layout)
+  }
+}
+
 fn Expander.add_folded(edit self, item: Item, group: Group, fold: Fold, context: Context) {
+  proved require item.kind == :repeat(group)
+  claim adds_item(@job(context), item, old @out.layout, @out.layout)
+  claim stays_varying(old @out.layout, @out.layout)
+
   entries = Entries { options: @options, picks: @picks.filter(pick => pick.field.line < item.line) }
   others: Span = :multiple_of(entries.stride(group.body, @out.layout.end_phase(), edit @lengths))
   name = "{context.path}{group.name}"
@@ -178,9 +275,12 @@ fn Expander.add_folded(edit self, item: Item, group: Group, fold: Fold, context:
     @out.layout.add(part_for(item, :earlier_entries(fold), name, others))
   }
 
+  spec entry_start = @out.layout
   inner = context.inside(group, fold.index)
   @add_all(group.body, Context { ..inner, folds: context.folds + 1, written_out: none })
+  spec entry_end = @out.layout
   @out.layout.add(part_for(item, :later_entries(fold), name, others))
+  proof folded(@job(context), item, group, old @out.layout, entry_start, entry_end, @out.layout)
 }
 
 fn Context.inside(self, group: Group, index: Str) -> Context {

@@ -164,3 +164,19 @@ fn Lengths.of_item(edit self, item: Item, picks: [Pick], start: Phase) -> Size? 
 fn bits_of(span: Span, start: Phase) -> Size? {
   if start.extent_of(span) is :exact(bits) { bits } else { none }
 }
+
+pub proof fn has_length_at(
+  options: Options,
+  group: Group,
+  line: Int,
+  picks: [Pick],
+  start: Phase,
+  bits: Size,
+  place: Place,
+) {
+  require has_length(options, group, line, picks, start, bits)
+  require place.real.takes(options, picks) and describes(start, place.at)
+  claim group.count is :fixed(count)
+    and place.real.entries_end(group, line, count, place.at)
+      == place.real.alike_end(group, count, place.at)
+}

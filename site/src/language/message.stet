@@ -1,6 +1,7 @@
 // A message as its author described it, with every name looked up.
 import ../rules/span { Bits, Boundary, Span }
 import ./statement { Value }
+import ./wire
 
 pub data Message { title: Text, items: List<Item>, problems: List<Problem> }
 
@@ -23,7 +24,9 @@ pub data Source { name: Text, line: Int, bits: Bits }
 
 pub type Length = fixed(Bits) | varying(counter: Source?, unit: Bits)
 
-pub type Count = fixed(Size) | varying(counter: Source?)
+pub type Times = Size where it > 0
+
+pub type Count = fixed(Times) | varying(counter: Source?)
 
 pub data Group { name: Text, count: Count, body: List<Item> }
 
@@ -55,4 +58,24 @@ pub fn choices_in(items: [Item]) -> List<Choice> {
     :choice(choice) => [choice] + choice.cases.flat_map(case => choices_in(case.body))
     else => List<Choice>()
   })
+}
+
+// Whether these items have a `when` on a type field that's below this line.
+pub fn has_choice_below(items: [Item], line: Int) -> Bool {
+  claim result == not wire.chooses_above(items, line)
+
+  for i, item in items {
+    invariant every done in items[..i] { wire.item_chooses_above(done, line) }
+
+    if item.kind is :repeat(group) and has_choice_below(group.body, line) { return true }
+    :choice(choice) = item.kind else continue
+    if choice.field.line > line { return true }
+    for j, case in choice.cases {
+      invariant every done in choice.cases[..j] { wire.chooses_above(done.body, line) }
+
+      if has_choice_below(case.body, line) { return true }
+    }
+  }
+
+  false
 }

@@ -1,7 +1,7 @@
 // Buttons that pin a field, or deal with one that has moved. They edit the text, where pins live.
 import icons { Icon }
 import ../language/edits
-import ../rules/layout { Layout, Piece }
+import ../rules/layout { Piece }
 import ./caret
 import ./draft
 
@@ -19,18 +19,14 @@ fn pad_to(piece: Piece, pin: Size) {
 }
 
 // A pin in a group is about the first entry, so the others can't be given one.
-fn can_be_pinned(piece: Piece, layout: Layout) -> Bool {
-  piece.part.role is :field | :varying_field(_)
-    and piece.start.is_fixed()
-    and layout.pieces.first_where(other => other.part.line == piece.part.line)?.start == piece.start
-}
+fn can_be_pinned(piece: Piece) -> Bool { piece.part.is_first_box and piece.start.is_fixed() }
 
-pub view PinButton(piece: Piece, layout: Layout) {
+pub view PinButton(piece: Piece) {
   if piece.part.pin is some(pin) {
     <button class="small" on.click={set_pin(piece, none)}>
       <Icon name={icons.pin_off}/>"Unpin from {pin}"
     </button>
-  } else if can_be_pinned(piece, layout) {
+  } else if can_be_pinned(piece) {
     <button class="small" on.click={set_pin(piece, piece.start.bits)}>
       <Icon name={icons.pin}/>"Pin at {piece.start.text()}"
     </button>

@@ -28,7 +28,7 @@ view Facts(piece: Piece, layout: Layout) {
       "Line {piece.part.line}" if piece.part.note != "" { " · {piece.part.note}" }
     </p>
     // A box that's only pointed at is gone by the time the pointer gets to the button.
-    if selection.is_chosen { <PinButton piece={piece} layout={layout}/> }
+    if selection.is_chosen { <PinButton piece={piece}/> }
   </header>
   <dl>
     <div class="offset">

@@ -46,7 +46,15 @@ pub fn Layout.new() -> Layout {
   Layout { pieces: [] }
 }
 
+// Where it ends, if that's a fixed number.
+pub spec fn Layout.fixed_end(self) -> Int? {
+  last = @pieces.last() else return 0
+  if last.start.anchor == 0 and last.extent is :exact(bits) { last.start.bits + bits } else { none }
+}
+
 pub fn Layout.end(self) -> Offset {
+  claim if result.is_fixed() { @fixed_end() == result.bits } else { @fixed_end() is none }
+
   if @pieces.last() is some(last) { last.end() } else { Offset {} }
 }
 
@@ -57,6 +65,7 @@ pub fn Layout.end_phase(self) -> Phase {
 pub fn Layout.add(edit self, take part: Part) {
   claim @pieces.size == old @pieces.size + 1 and @pieces[@pieces.size - 1].part == part
   claim every i, piece in old @pieces { @pieces[i] == piece }
+  claim @pieces == old @pieces + [@pieces[@pieces.size - 1]]
 
   at = @end_phase()
   extent = at.extent_of(part.span)
@@ -110,6 +119,28 @@ pub proof fn is_fixed_until_a_length_varies(layout: Layout, j: Size) {
   claim if layout.pieces[j].start.is_fixed() { layout.pieces[j].phase.step == widest_boundary }
 
   if j > 0 { is_fixed_until_a_length_varies(layout, j - 1) }
+}
+
+// While offsets are fixed, the phase is just the offset's.
+pub proof fn fixed_end_has_its_phase(layout: Layout) {
+  claim if layout.fixed_end() is some(end) { describes(layout.end_phase(), end) }
+
+  if layout.pieces.size > 0 { fixed_piece_has_its_phase(layout, layout.pieces.size - 1) }
+}
+
+proof fn fixed_piece_has_its_phase(layout: Layout, i: Size) {
+  require i < layout.pieces.size
+
+  spec piece = layout.pieces[i]
+  claim if piece.start.is_fixed() and piece.extent is :exact(bits) {
+    describes(phase_after(piece), piece.start.bits + bits)
+  }
+
+  if i > 0 { fixed_piece_has_its_phase(layout, i - 1) }
+  if piece.start.is_fixed() and piece.extent is :exact(bits) {
+    phase.exact_lengths_can_run(piece.phase, piece.part.span, piece.start.bits, bits)
+    phase.holds_on_the_wire(piece.phase, piece.part.span, piece.start.bits, piece.start.bits + bits)
+  }
 }
 
 // A piece whose length varies has all the bits from its start to the next anchor.

@@ -36,6 +36,8 @@ pub data Part {
   name: Text,
   label: Text,
   span: Span,
+  // Whether it's a field's first box. Only a group that's written out gives a field more than one.
+  is_first_box: Bool = false,
   // The offset at which the text says that it has to start.
   pin: Size? = none,
   note: Text = "",

@@ -91,6 +91,13 @@ pub proof fn holds_on_the_wire(phase: Phase, span: Span, start: Int, end: Int) {
   }
 }
 
+pub proof fn exact_lengths_can_run(phase: Phase, span: Span, start: Int, bits: Size) {
+  require describes(phase, start) and phase.extent_of(span) == :exact(bits)
+  claim can_run(span, start, start + bits)
+
+  if span is :up_to(boundary) { narrower_divides(start, phase.step, boundary) }
+}
+
 proof fn remainders_add(a: Int, b: Int, step: Boundary) {
   require a >= 0 and b >= 0
   claim (a + b) % step == (a % step + b) % step
