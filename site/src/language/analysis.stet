@@ -6,6 +6,9 @@ import ./expansion { Expander }
 import ./message { Item, Message, Problem }
 import ./parser
 import ./variants { Options, Pick, most_variants }
+import ./wire { Sent, Wire }
+
+part proofs/analysis
 
 // The figure is redrawn at each keystroke, so there's a limit to how much is written out.
 const most_parts = 2000
@@ -28,8 +31,57 @@ pub data Analysis { title: Text, variants: List<Variant>, findings: List<Finding
 
 // Variants that have the same problem share a finding, which is looked up by its line and words.
 type Analyst { variants: List<Variant> = [], findings: Map<(Int, Text), Finding> = Map() }
+  claim every key, finding in @findings { finding.line == key.0 }
+  claim every variant in @variants {
+    every line, _ in variant.moved { is_reported(@findings, line) }
+  }
+
+// Whether each pinned field that a message has somewhere else has a flag on its box.
+pub spec fn Variant.flags_what_moved(self, fields: [Sent]) -> Bool {
+  every field in fields {
+    if field.pin is some(pin) and field.start != pin {
+      any piece in @layout.pieces {
+        piece.part.line == field.line and @flag_on(piece) is not none
+      }
+    }
+  }
+}
+
+// Whether each flag is for a pinned field, and any number that it gives is where that field is.
+pub spec fn Variant.has_true_flags(self, fields: [Sent]) -> Bool {
+  every line, judged in @moved {
+    judged.part.line == line
+      and pins.has_moved(judged)
+      and any field in fields { expansion.stands_for(judged, field) }
+  }
+}
+
+// Whether a variant is true of every real message that has its picks.
+pub spec fn Variant.is_true(self, options: Options, items: [Item]) -> Bool {
+  opaque
+  expansion.is_true(@layout, options, items, @picks) and every real: Wire {
+    if real.takes(options, @picks) {
+      @flags_what_moved(real.fields_in(items, 0)) and @has_true_flags(real.fields_in(items, 0))
+    }
+  }
+}
 
 pub fn analyze(text: Str) -> Analysis {
+  spec items = parser.parse(text).items
+  spec options = Options(items)
+
+  // Unless it's too large to draw, every real message is one of the variants, which is true of it.
+  claim result.variants.is_empty()
+    or variants.covers(options, [], result.variants.map(variant => variant.picks))
+  claim every variant in result.variants { variant.is_true(options, items) }
+
+  // A field that's flagged in any variant is among the problems.
+  claim every variant in result.variants {
+    every line, _ in variant.moved {
+      any finding in result.findings { finding.line == line }
+    }
+  }
+
   parsed = parser.parse(text)
   var analyst = Analyst {}
   if oversize(parsed.items) is some(problem) {
@@ -60,6 +112,11 @@ fn Analyst.add(edit self, problem: Problem) {
 }
 
 fn Analyst.lay_out(edit self, parsed: Message) {
+  proved require @variants.is_empty()
+  claim @variants.is_empty()
+    or variants.covers(Options(parsed.items), [], @variants.map(variant => variant.picks))
+  claim every variant in @variants { variant.is_true(Options(parsed.items), parsed.items) }
+
   options = Options(parsed.items)
   cases = message.choices_in(parsed.items).flat_map(choice => choice.cases.map(case => case.line))
   all_picks = options.variants(parsed.items) catch _ {
@@ -68,7 +125,12 @@ fn Analyst.lay_out(edit self, parsed: Message) {
   }
 
   var expander = Expander(options)
-  for picks in all_picks { @add_variant(parsed.items, picks, edit expander) }
+  for i, picks in all_picks {
+    invariant @variants.map(variant => variant.picks) == all_picks[..i]
+    invariant every variant in @variants { variant.is_true(options, parsed.items) }
+
+    @add_variant(parsed.items, picks, edit expander)
+  }
 
   taken = Set.of(@variants.flat_map(variant => variant.cases))
   for line in cases {
@@ -79,25 +141,48 @@ fn Analyst.lay_out(edit self, parsed: Message) {
 }
 
 fn Analyst.add_variant(edit self, items: [Item], picks: [Pick], edit expander: Expander) {
+  claim @variants.size == old @variants.size + 1
+  claim @variants == old @variants + [@variants[old @variants.size]]
+  claim @variants[old @variants.size].picks == picks
+  claim @variants[old @variants.size].is_true(expander.lengths.options, items)
+
   expanded = expander.expand(items, picks)
   for problem in expanded.problems {
     @add_for_next_variant(Finding { line: problem.line, message: problem.message })
   }
 
   // A fixed offset has no folded group before it or around it, so it's the first entry's already.
-  moved = if expanded.layout.pieces.all(piece => piece.part.pin is none or piece.start.is_fixed()) {
-    @judge_pins(expanded.layout)
+  judged = if pins_are_fixed(expanded.layout) {
+    expanded.layout
   } else {
-    @judge_pins(expander.first_entries(items, picks))
+    expander.first_entries(items, picks)
   }
 
-  @variants.push(Variant { picks, layout: expanded.layout, cases: expanded.cases_taken, moved })
+  moved = @judge_pins(judged)
+  variant = Variant { picks, layout: expanded.layout, cases: expanded.cases_taken, moved }
+  proof flags_are_true(variant, judged, expander.lengths.options, items)
+  @variants.push(variant)
+}
+
+fn pins_are_fixed(layout: Layout) -> Bool {
+  layout.pieces.all(piece => piece.part.pin is none or piece.start.is_fixed())
 }
 
 fn Analyst.judge_pins(edit self, first_entries: Layout) -> Map<Int, Piece> {
+  // No pin is flagged only because its entry is drawn to stand for any.
+  proved require expansion.skips_no_entries(first_entries)
+    or every piece in first_entries.pieces { piece.part.pin is none or piece.start.is_fixed() }
+  claim has_just_the_moved(result, first_entries)
+  claim every line, _ in result { is_reported(@findings, line) }
+
   var moved = Map<Int, Piece>()
   causes = causes_of_letters(first_entries)
-  for piece in pins.moved(first_entries) {
+  found = pins.moved(first_entries)
+  for i, piece in found {
+    invariant every line, judged in moved { found.has(judged) and judged.part.line == line }
+    invariant every done in found[..i] { moved.has(done.part.line) }
+    invariant every line, _ in moved { is_reported(@findings, line) }
+
     message = how_it_moved(piece, causes)
     @add_for_next_variant(Finding { line: piece.part.line, message, pinned: piece })
     moved[piece.part.line] = piece

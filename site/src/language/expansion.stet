@@ -68,6 +68,10 @@ pub spec fn is_true(layout: Layout, options: Options, items: [Item], picks: [Pic
   }
 }
 
+pub spec fn skips_no_entries(layout: Layout) -> Bool {
+  every piece in layout.pieces { piece.part.role is not :earlier_entries(_) }
+}
+
 pub fn Expander.new(options: Options) -> Expander {
   claim identical(result.lengths.options, options)
 
@@ -83,7 +87,7 @@ pub fn Expander.expand(edit self, items: [Item], picks: [Pick]) -> Expanded {
 // The layout that pins are judged by, which is never drawn. It's made afresh, since padding and
 // inner groups that vary from one entry to the next may be known in the first.
 pub fn Expander.first_entries(edit self, items: [Item], picks: [Pick]) -> Layout {
-  claim is_true(result, @lengths.options, items, picks)
+  claim is_true(result, @lengths.options, items, picks) and skips_no_entries(result)
 
   @expand_in(Context { takes_first_entries: true }, items, picks).layout
 }
@@ -91,6 +95,7 @@ pub fn Expander.first_entries(edit self, items: [Item], picks: [Pick]) -> Layout
 fn Expander.expand_in(edit self, context: Context, items: [Item], picks: [Pick]) -> Expanded {
   proved require context.is_first
   claim is_true(result.layout, @lengths.options, items, picks)
+  claim if context.takes_first_entries { skips_no_entries(result.layout) }
 
   (@picks, @labels, @out) = (picks, Map(), Expanded {})
   spec empty = @out.layout
@@ -101,12 +106,12 @@ fn Expander.expand_in(edit self, context: Context, items: [Item], picks: [Pick])
 
 fn Expander.add_all(edit self, items: [Item], context: Context) {
   claim adds_items(@job(context), items, old @out.layout, @out.layout)
-  claim stays_varying(old @out.layout, @out.layout)
+  claim carries_on(context, old @out.layout, @out.layout)
 
   proof no_items(@job(context), items[..0], @out.layout)
   for i, item in items {
     invariant adds_items(@job(context), items[..i], old @out.layout, @out.layout)
-    invariant stays_varying(old @out.layout, @out.layout)
+    invariant carries_on(context, old @out.layout, @out.layout)
 
     spec before = @out.layout
     @add(item, context)
@@ -116,7 +121,7 @@ fn Expander.add_all(edit self, items: [Item], context: Context) {
 
 fn Expander.add(edit self, item: Item, context: Context) {
   claim adds_item(@job(context), item, old @out.layout, @out.layout)
-  claim stays_varying(old @out.layout, @out.layout)
+  claim carries_on(context, old @out.layout, @out.layout)
 
   match item.kind {
     :field(name, length, pin) => @add_field(item, name, length, pin, context)
@@ -134,7 +139,7 @@ fn Expander.add(edit self, item: Item, context: Context) {
 fn Expander.add_choice(edit self, item: Item, choice: Choice, context: Context) {
   proved require item.kind == :choice(choice)
   claim adds_item(@job(context), item, old @out.layout, @out.layout)
-  claim stays_varying(old @out.layout, @out.layout)
+  claim carries_on(context, old @out.layout, @out.layout)
 
   pick = variants.pick_for(@picks, choice.field) else panic("a variant picks all that it meets")
   spec picked = pick
@@ -156,6 +161,7 @@ fn Expander.add_field(
   context: Context,
 ) {
   claim is_one_longer(old @out.layout, @out.layout)
+  claim last_part(@out.layout).role is :field | :varying_field(_)
   claim last_part(@out.layout).line == item.line and last_part(@out.layout).span == length.span()
   claim last_part(@out.layout).is_first_box == context.is_first
     and if context.is_first { last_part(@out.layout).pin == pin }
@@ -217,7 +223,7 @@ fn Expander.report(edit self, line: Int, take message: Text) {
 fn Expander.add_group(edit self, item: Item, group: Group, context: Context) {
   proved require item.kind == :repeat(group)
   claim adds_item(@job(context), item, old @out.layout, @out.layout)
-  claim stays_varying(old @out.layout, @out.layout)
+  claim carries_on(context, old @out.layout, @out.layout)
 
   has_variants = message.has_choice_below(group.body, item.line)
 
@@ -247,12 +253,12 @@ fn Expander.add_group(edit self, item: Item, group: Group, context: Context) {
 
 fn Expander.write_out(edit self, group: Group, count: Times, context: Context) {
   claim adds_entries(@job(context), group, count, old @out.layout, @out.layout)
-  claim stays_varying(old @out.layout, @out.layout)
+  claim carries_on(context, old @out.layout, @out.layout)
 
   proof no_entries(@job(context), group, @out.layout)
   for index in 0..count {
     invariant adds_entries(@job(context), group, index, old @out.layout, @out.layout)
-    invariant stays_varying(old @out.layout, @out.layout)
+    invariant carries_on(context, old @out.layout, @out.layout)
 
     spec before = @out.layout
     inner = context.inside(group, "{index}")
@@ -265,7 +271,7 @@ fn Expander.write_out(edit self, group: Group, count: Times, context: Context) {
 fn Expander.add_folded(edit self, item: Item, group: Group, fold: Fold, context: Context) {
   proved require item.kind == :repeat(group)
   claim adds_item(@job(context), item, old @out.layout, @out.layout)
-  claim stays_varying(old @out.layout, @out.layout)
+  claim carries_on(context, old @out.layout, @out.layout)
 
   entries = Entries { options: @options, picks: @picks.filter(pick => pick.field.line < item.line) }
   others: Span = :multiple_of(entries.stride(group.body, @out.layout.end_phase(), edit @lengths))

@@ -45,4 +45,9 @@ pub data Part {
   // Whether it's a field of a group.
   is_repeated: Bool = false,
   entry_type: EntryType? = none,
+} where (pin is none or is_first_box) and (not is_first_box or is_a_field(role, span))
+
+// A field always has a box, since it has some bits or else a length that varies.
+pub fn is_a_field(role: Role, span: Span) -> Bool {
+  role is :field | :varying_field(_) and span is not :exactly(0) | :up_to(_)
 }

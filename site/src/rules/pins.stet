@@ -4,7 +4,7 @@ import ./layout { Layout, Piece, is_on_the_wire }
 import ./offset { Offset }
 
 // A pin is only kept by a fixed offset. "A+32" doesn't keep a pin at 32.
-fn has_moved(piece: Piece) -> Bool {
+pub fn has_moved(piece: Piece) -> Bool {
   claim if piece.part.pin is none { not result }
   claim if piece.part.pin is some(pin) {
     result == (piece.start != Offset { anchor: 0, bits: pin })
@@ -17,6 +17,7 @@ fn has_moved(piece: Piece) -> Bool {
 // The pieces to flag.
 pub fn moved(layout: Layout) -> List<Piece> {
   claim every piece in layout.pieces { result.has(piece) == has_moved(piece) }
+  claim every piece in result { layout.pieces.has(piece) }
 
   layout.pieces.filter(piece => has_moved(piece))
 }

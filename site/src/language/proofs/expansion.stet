@@ -138,6 +138,11 @@ spec fn stays_varying(before: Layout, after: Layout) -> Bool {
   if before.fixed_end() is none { after.fixed_end() is none }
 }
 
+spec fn carries_on(context: Context, before: Layout, after: Layout) -> Bool {
+  stays_varying(before, after)
+    and if context.takes_first_entries and skips_no_entries(before) { skips_no_entries(after) }
+}
+
 spec fn is_one_longer(before: Layout, after: Layout) -> Bool {
   after.pieces.size > 0 and after.pieces == before.pieces + [after.pieces[after.pieces.size - 1]]
 }
@@ -338,5 +343,18 @@ proof fn folded(
     use_items(job, group.body, entry_start, entry_end, so_far)
     next = job.after_items(so_far, group.body)
     add_part(entry_end, after, next.at, so_far.real.item_end(item, so_far.at), next.sent)
+  }
+}
+
+pub proof fn boxes_match_fields(layout: Layout, fields: [Sent]) {
+  require shows(layout, fields)
+  claim every field in fields {
+    any piece in layout.pieces { stands_for(piece, field) }
+  }
+
+  claim every piece in layout.pieces {
+    if piece.part.is_first_box {
+      any field in fields { stands_for(piece, field) }
+    }
   }
 }
