@@ -26,7 +26,14 @@ pub data PieceBox { piece: Size, area: Text, walls: Text, marks: List<Mark> }
 // that the field goes on in another row.
 type Side = straight | torn | broken | pointed
 
+pub spec fn PieceBox.has_red_corner(self) -> Bool {
+  any mark in @marks { mark is :path(_, :moved_pin) }
+}
+
 pub fn box_for(piece: Piece, tiles: [Tile], has_color: Bool, has_moved: Bool) -> PieceBox {
+  claim tiles.size > 0 and result.piece == tiles[0].cell.piece
+  claim result.has_red_corner() == (has_moved and piece.part.pin is not none)
+
   var area = "", walls = ""
   for i, tile in tiles {
     (left, right) = sides_of(piece, tiles, i)
@@ -119,6 +126,8 @@ pub fn pin_flag(x: Int, y: Int, has_moved: Bool) -> Mark {
 }
 
 fn words_in(tile: Tile, piece: Piece, is_split: Bool = false) -> List<Mark> {
+  claim every mark in result { mark is :words(_, _, _, _) }
+
   caption = tile.caption else return []
   font: Font = if caption.is_marker { :marker } else { :label }
   var lines = caption.lines.map(line => (Text(line), font))

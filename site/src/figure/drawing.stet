@@ -38,7 +38,21 @@ type Pen {
   frame: List<Mark> = [],
 }
 
+// Whether every flagged piece has a box with a red corner, and no other box has one.
+spec fn shows_flags(drawn: [PieceBox], variant: Variant) -> Bool {
+  (every box in drawn { has_its_flag(box, variant) }) and every i, piece in variant.layout.pieces {
+    variant.flag_on(piece) is none or any box in drawn { box.piece == i }
+  }
+}
+
+spec fn has_its_flag(box: PieceBox, variant: Variant) -> Bool {
+  variant.layout.pieces.get(box.piece) is some(piece)
+    and box.has_red_corner() == (variant.flag_on(piece) is not none)
+}
+
 pub fn drawing_of(title: Str, variant: Variant, format: Format) -> Drawing {
+  claim shows_flags(result.boxes, variant)
+
   bit_width = max(usual_width / format.row_bits, narrowest_bit)
   shown = figure.figure_of(title, variant, format, columns => {
     Font.label.characters_in(columns * bit_width - 4)
@@ -102,12 +116,27 @@ fn Pen.ruler(edit self) {
 }
 
 fn Pen.grid(edit self, shown: Figure, variant: Variant) -> List<PieceBox> {
+  proved require grid.has_every_box(shown.rows, variant.layout.pieces)
+  claim shows_flags(result, variant)
+
   pieces = variant.layout.pieces
   var tiles = Map<Size, List<Tile>>()
   for i, row in shown.rows {
+    invariant are_by_piece(tiles)
+    invariant every done in shown.rows[..i] {
+      every cell in done.cells { tiles.has(cell.piece) }
+    }
+
     top = @y
     @row_margin(row, pieces)
-    for cell in row.cells {
+    for j, cell in row.cells {
+      invariant are_by_piece(tiles)
+      invariant every done in shown.rows[..i] {
+        every other in done.cells { tiles.has(other.piece) }
+      }
+
+      invariant every done in row.cells[..j] { tiles.has(done.piece) }
+
       caption: read Caption? = shown.captions[i].first_where(caption => caption.cell == cell)
       (left, right) = (@x_of(cell.column), @x_of(cell.end()))
       tile = Tile { cell, row, caption, left, top, right, bottom: @y }
@@ -115,17 +144,39 @@ fn Pen.grid(edit self, shown: Figure, variant: Variant) -> List<PieceBox> {
     }
   }
 
-  drawn = tiles.map((i, its_tiles) => {
-    has_moved = variant.flag_on(pieces[i]) is not none
-    boxes.box_for(pieces[i], its_tiles, @format.has_color, has_moved)
-  })
-
+  drawn = boxes_for(tiles, variant, @format.has_color)
   @frame.push(:path(drawn.map(box => box.walls).join(""), :wall))
   for box in drawn {
     if variant.flag_on(pieces[box.piece]) is not none { @frame.push(:path(box.walls, :moved_wall)) }
   }
 
   @brackets(pieces, tiles)
+  drawn
+}
+
+spec fn are_by_piece(tiles: Map<Size, List<Tile>>) -> Bool {
+  every piece, its_tiles in tiles {
+    every tile in its_tiles { tile.cell.piece == piece }
+  }
+}
+
+fn boxes_for(tiles: Map<Size, List<Tile>>, variant: Variant, has_color: Bool) -> List<PieceBox> {
+  proved require are_by_piece(tiles)
+  proved require every i, piece in variant.layout.pieces { piece.part.pin is none or tiles.has(i) }
+  claim shows_flags(result, variant)
+
+  var drawn = List<PieceBox>()
+  for i, its_tiles in tiles {
+    invariant every index, _ in tiles {
+      _rest.has(index) or any box in drawn { box.piece == index }
+    }
+
+    invariant every box in drawn { has_its_flag(box, variant) }
+
+    piece = variant.layout.pieces[i]
+    drawn.push(boxes.box_for(piece, its_tiles, has_color, variant.flag_on(piece) is not none))
+  }
+
   drawn
 }
 

@@ -35,8 +35,19 @@ pub data Figure {
   key: List<KeyEntry>,
 }
 
+// Whether a key has a warning for just the pieces that are flagged.
+spec fn warns_of_flags(key: [KeyEntry], variant: Variant) -> Bool {
+  every i, piece in variant.layout.pieces {
+    (variant.flag_on(piece) is not none)
+      == any entry in key { entry.kind is :warning and entry.piece == i }
+  }
+}
+
 // `room` says how many characters fit across a number of columns.
 pub fn figure_of(title: Str, variant: Variant, format: Format, room: fn(Size) -> Int) -> Figure {
+  claim warns_of_flags(result.key, variant)
+  claim grid.has_every_box(result.rows, variant.layout.pieces)
+
   rows = grid.rows_of(variant.layout, format.row_bits)
   chosen = captions.captions_for(variant.layout, rows, room)
   var by_row = List.filled(rows.size, List<Caption>())
@@ -48,6 +59,8 @@ pub fn figure_of(title: Str, variant: Variant, format: Format, room: fn(Size) ->
 }
 
 fn key_for(variant: Variant, keyed: [KeyedLabel]) -> List<KeyEntry> {
+  claim warns_of_flags(result, variant)
+
   layout = variant.layout
   var key = List<KeyEntry>()
   for label in keyed {

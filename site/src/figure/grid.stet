@@ -23,9 +23,33 @@ pub data Row {
   depth: Size = 1,
 }
 
+pub spec fn has_cell(rows: [Row], piece: Int) -> Bool {
+  any row in rows {
+    any cell in row.cells { cell.piece == piece }
+  }
+}
+
+// Whether every piece that has any bits is in the rows. A group's earlier entries have no box of
+// their own, since the one for its later entries stands for them too.
+pub spec fn has_every_box(rows: [Row], pieces: [Piece]) -> Bool {
+  every i, piece in pieces {
+    piece.extent == :exact(0) or piece.part.role is :earlier_entries(_) or has_cell(rows, i)
+  }
+}
+
+spec fn keeps_cells(before: [Row], after: [Row]) -> Bool {
+  every piece: Size {
+    if has_cell(before, piece) { has_cell(after, piece) }
+  }
+}
+
 pub fn rows_of(layout: Layout, row_bits: RowBits) -> List<Row> {
+  claim has_every_box(result, layout.pieces)
+
   var rows = List<Row>()
   for index, piece in layout.pieces {
+    invariant has_every_box(rows, layout.pieces[..index])
+
     match piece.exact_bits() {
       some(bits) => add_exact(edit rows, index, piece.start, bits, row_bits)
       none => add_varying(edit rows, index, piece, row_bits)
@@ -36,7 +60,11 @@ pub fn rows_of(layout: Layout, row_bits: RowBits) -> List<Row> {
 }
 
 fn add_exact(edit rows: List<Row>, piece: Size, start: Offset, bits: Size, row_bits: RowBits) {
-  for slice in slices.cut(start, bits, row_bits) {
+  claim keeps_cells(old rows, rows) and (bits == 0 or has_cell(rows, piece))
+
+  for i, slice in slices.cut(start, bits, row_bits) {
+    invariant keeps_cells(old rows, rows) and (i == 0 or has_cell(rows, piece))
+
     cell = Cell {
       piece,
       column: slice.column(row_bits),
@@ -51,6 +79,9 @@ fn add_exact(edit rows: List<Row>, piece: Size, start: Offset, bits: Size, row_b
 // Nobody knows in which column this ends, so it takes the rest of its row. What follows begins a
 // new one, at its anchor.
 fn add_varying(edit rows: List<Row>, index: Size, piece: Piece, row_bits: RowBits) {
+  claim keeps_cells(old rows, rows)
+  claim piece.part.role is :earlier_entries(_) or has_cell(rows, index)
+
   whole_row = Row { start: none, cells: [Cell { piece: index, column: 0, columns: row_bits }] }
   match piece.part.role {
     :earlier_entries(_) => {}
@@ -66,6 +97,8 @@ fn add_varying(edit rows: List<Row>, index: Size, piece: Piece, row_bits: RowBit
 }
 
 fn add_cell(edit rows: List<Row>, cell: Cell, start: Offset, depth: Size) {
+  claim keeps_cells(old rows, rows) and has_cell(rows, cell.piece)
+
   if cell.column == 0 { rows.push(Row { start, cells: [], depth }) }
   rows[rows.size - 1].cells.push(cell)
 }
