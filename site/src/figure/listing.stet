@@ -10,6 +10,10 @@ pub Entry is fields.Fields
 
 // A folded group is listed once, before its fields. Padding that came to nothing is left out.
 pub fn entries_of(layout: Layout, row_bits: RowBits) -> List<Entry> {
+  claim every entry in result {
+    layout.pieces.get(entry.piece) is some(piece) and piece.start.is_written(entry.offset)
+  }
+
   var entries = List<Entry>()
   for i, piece in layout.pieces {
     if piece.part.role is :later_entries(_) or piece.exact_bits() == 0 { continue }

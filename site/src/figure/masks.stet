@@ -9,6 +9,8 @@ pub data WordMask { word: Offset, words: Size, column: Size, columns: Size, hex:
 
 // There are none for a piece whose length varies.
 pub fn masks_of(piece: Piece, row_bits: RowBits) -> List<WordMask> {
+  claim every mask in result { mask.word.anchor == piece.start.anchor }
+
   slices.cut(piece.start, piece.exact_bits() else 0, row_bits).map(slice => {
     (column, columns) = (slice.column(row_bits), slice.columns(row_bits))
     WordMask {
@@ -36,6 +38,8 @@ pub fn WordMask.text(self) -> Text {
 // Such as "byte 12, bit 3", with the byte's bits numbered as on the ruler. After a length that
 // varies, there's no telling which byte it is.
 pub fn byte_position(start: Offset, numbering: Numbering) -> Text? {
+  claim (result is none) == (start.anchor > 0)
+
   if not start.is_fixed() { return none }
   bit = if numbering is :msb_first { start.bits % 8 } else { 7 - start.bits % 8 }
   "byte {start.bits / 8}, bit {bit}"

@@ -9,6 +9,8 @@ import ./wording
 pub data Whereabouts { offset: Text, detail: Text }
 
 pub fn of(layout: Layout, piece: Piece, numbering: Numbering) -> Whereabouts {
+  claim piece.part.role is :later_entries(_) or piece.start.is_written(result.offset)
+
   start = start_of(layout, piece)
   detail = masks.byte_position(start, numbering) else meaning_of(layout, start.anchor)
   Whereabouts { offset: start.text(), detail }

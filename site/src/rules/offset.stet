@@ -9,10 +9,14 @@ pub fn Offset.is_fixed(self) -> Bool { @anchor == 0 }
 
 pub fn Offset.plus(self, bits: Size) -> Offset { Offset { anchor: @anchor, bits: @bits + bits } }
 
+// Whether some text gives a fixed offset as its number, or any other beginning with a letter.
+pub spec fn Offset.is_written(self, text: [u8]) -> Bool {
+  if @anchor == 0 { text == "{@bits}" } else { text.size > 0 and text[0] is 'A'..='Z' }
+}
+
 // Every offset that the page shows is written by this function, as "96", "A" or "A+16".
 pub fn Offset.text(self) -> Text {
-  claim if @anchor == 0 { result == "{@bits}" }
-  claim if @anchor > 0 { result.size > 0 and result[0] is 'A'..='Z' }
+  claim @is_written(result)
 
   if @is_fixed() { return "{@bits}" }
   name = letters(@anchor - 1)
