@@ -6,7 +6,7 @@ import ./expansion { Expander }
 import ./message { Item, Message, Problem }
 import ./parser
 import ./variants { Options, Pick, most_variants }
-import ./wire { Sent, Wire }
+import ./wire { SentField, Wire }
 
 part proofs/analysis
 
@@ -37,7 +37,7 @@ type Analyst { variants: List<Variant> = [], findings: Map<(Int, Text), Finding>
   }
 
 // Whether each pinned field that a message has somewhere else has a flag on its box.
-pub spec fn Variant.flags_what_moved(self, fields: [Sent]) -> Bool {
+pub spec fn Variant.flags_what_moved(self, fields: [SentField]) -> Bool {
   every field in fields {
     if field.pin is some(pin) and field.start != pin {
       any piece in @layout.pieces {
@@ -48,7 +48,7 @@ pub spec fn Variant.flags_what_moved(self, fields: [Sent]) -> Bool {
 }
 
 // Whether each flag is for a pinned field, and any number that it gives is where that field is.
-pub spec fn Variant.has_true_flags(self, fields: [Sent]) -> Bool {
+pub spec fn Variant.has_true_flags(self, fields: [SentField]) -> Bool {
   every line, judged in @moved {
     judged.part.line == line
       and pins.has_moved(judged)

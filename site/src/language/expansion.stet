@@ -7,7 +7,7 @@ import ./lengths { Lengths }
 import ./message { Choice, Group, Item, Length, Problem, Source, Times }
 import ./stride { Entries }
 import ./variants { Options, Pick }
-import ./wire { Place, Sent, Wire }
+import ./wire { Place, SentField, Wire }
 
 part proofs/expansion
 
@@ -45,13 +45,13 @@ data Context {
 
 // Whether a layout has a first box for just these fields, each with its pin, and gives none of them
 // a fixed offset that's false.
-pub spec fn shows(layout: Layout, fields: [Sent]) -> Bool {
+pub spec fn shows(layout: Layout, fields: [SentField]) -> Bool {
   opaque
   boxes = layout.pieces.filter(piece => piece.part.is_first_box)
   boxes.size == fields.size and every i, field in fields { stands_for(boxes[i], field) }
 }
 
-pub spec fn stands_for(piece: Piece, field: Sent) -> Bool {
+pub spec fn stands_for(piece: Piece, field: SentField) -> Bool {
   piece.part.line == field.line
     and piece.part.pin == field.pin
     and if piece.start.is_fixed() { piece.start.bits == field.start }

@@ -36,6 +36,7 @@ pub spec fn has_length(
   group.count is :fixed(count) and entries_span(options, group, line, count, picks, start, bits)
 }
 
+// The same of its first few entries. They're that long as a figure draws them too.
 spec fn entries_span(
   options: Options,
   group: Group,
@@ -50,21 +51,6 @@ spec fn entries_span(
     if place.real.takes(options, picks) and describes(start, place.at) {
       place.real.entries_end(group, line, count, place.at) == place.at + bits
         and place.real.alike_end(group, count, place.at) == place.at + bits
-    }
-  }
-}
-
-spec fn items_span(
-  options: Options,
-  items: [Item],
-  picks: [Pick],
-  start: Phase,
-  bits: Int,
-) -> Bool {
-  opaque
-  every place: Place {
-    if place.real.takes(options, picks) and describes(start, place.at) {
-      place.real.end_of(items, place.at) == place.at + bits
     }
   }
 }
@@ -146,7 +132,7 @@ fn Lengths.of_items(edit self, items: [Item], picks: [Pick], start: Phase) -> Si
 fn Lengths.of_item(edit self, item: Item, picks: [Pick], start: Phase) -> Size? {
   claim if result is some(bits) { item_spans(@options, item, picks, start, bits) }
 
-  proof plain_items_span(@options, item, picks, start)
+  proof alignment_spans(@options, item, picks, start)
   match item.kind {
     :field(_, length, _) => bits_of(length.span(), start)
     :pad(bits) => bits
@@ -163,20 +149,4 @@ fn Lengths.of_item(edit self, item: Item, picks: [Pick], start: Phase) -> Size? 
 
 fn bits_of(span: Span, start: Phase) -> Size? {
   if start.extent_of(span) is :exact(bits) { bits } else { none }
-}
-
-pub proof fn has_length_at(
-  options: Options,
-  group: Group,
-  line: Int,
-  picks: [Pick],
-  start: Phase,
-  bits: Size,
-  place: Place,
-) {
-  require has_length(options, group, line, picks, start, bits)
-  require place.real.takes(options, picks) and describes(start, place.at)
-  claim group.count is :fixed(count)
-    and place.real.entries_end(group, line, count, place.at)
-      == place.real.alike_end(group, count, place.at)
 }

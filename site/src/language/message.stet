@@ -24,6 +24,7 @@ pub data Source { name: Text, line: Int, bits: Bits }
 
 pub type Length = fixed(Bits) | varying(counter: Source?, unit: Bits)
 
+// How many entries a group has, if the text gives a number.
 pub type Times = Size where it > 0
 
 pub type Count = fixed(Times) | varying(counter: Source?)

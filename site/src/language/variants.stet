@@ -110,6 +110,7 @@ pub fn Options.continued(self, picks: [Pick], items: [Item]) -> List<List<Pick>>
   found
 }
 
+// Every way to get through one item.
 fn Options.through(self, picks: [Pick], item: Item) -> List<List<Pick>> fails TooManyVariants {
   claim if succeeds { covers(self, picks, result) }
 

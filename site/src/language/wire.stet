@@ -4,6 +4,8 @@ import ./message { Choice, Group, Item }
 import ./statement { Value }
 import ./variants { Options, Pick }
 
+part proofs/wire
+
 // Which entry of the groups around a line is being sent. Each one after the first has type fields
 // of its own, which are those below the group's line.
 pub spec type Entry = first | later(outer: Entry, line: Int, start: Int)
@@ -89,18 +91,18 @@ pub spec fn Wire.alike_end(self, group: Group, count: Int, at: Int) -> Int {
 }
 
 // A field of a real message, and where it starts.
-pub spec data Sent { line: Int, pin: Size?, start: Int }
+pub spec data SentField { line: Int, pin: Size?, start: Int }
 
 // The fields among some items that start at `at`. For a group, they're those of its first entry.
-pub spec fn Wire.fields_in(self, items: [Item], at: Int) -> [Sent] {
+pub spec fn Wire.fields_in(self, items: [Item], at: Int) -> [SentField] {
   if items.size == 0 { return [] }
   earlier = items[..items.size - 1]
   @fields_in(earlier, at) + @item_fields(items[items.size - 1], @end_of(earlier, at))
 }
 
-pub spec fn Wire.item_fields(self, item: Item, at: Int) -> [Sent] {
+pub spec fn Wire.item_fields(self, item: Item, at: Int) -> [SentField] {
   match item.kind {
-    :field(_, _, pin) => [Sent { line: item.line, pin, start: at }]
+    :field(_, _, pin) => [SentField { line: item.line, pin, start: at }]
     :choice(choice) => if @case_in(choice) is some(i) {
       @fields_in(choice.cases[i].body, at)
     } else {
@@ -127,83 +129,3 @@ pub spec fn item_chooses_above(item: Item, line: Int) -> Bool {
 
 // Any message, and any offset in it.
 pub spec data Place { real: Wire, at: Int }
-
-// A message sends the block that the code finds for its variant.
-pub proof fn takes_the_picked_block(options: Options, picks: [Pick], choice: Choice, pick: Pick) {
-  require picks.has(pick) and pick.field.line == choice.field.line
-  claim every real: Wire {
-    if real.takes(options, picks) { real.block_in(choice) == choice.body_for(pick.value) }
-  }
-}
-
-pub spec fn Wire.block_in(self, choice: Choice) -> [Item] {
-  if @case_in(choice) is some(i) { choice.cases[i].body } else { [] }
-}
-
-// If a group has no type field of its own, its entries are all alike.
-pub proof fn entries_are_alike(real: Wire, group: Group, line: Int, count: Int, at: Int) {
-  require chooses_above(group.body, line)
-  claim real.entries_end(group, line, count, at) == real.alike_end(group, count, at)
-
-  if count > 0 {
-    entries_are_alike(real, group, line, count - 1, at)
-    start = real.alike_end(group, count - 1, at)
-    same_end(real, real.in_entry(line, count - 1, start), line, group.body, start)
-  }
-}
-
-spec fn agree_above(a: Wire, b: Wire, line: Int) -> Bool {
-  identical(a.options, b.options) and identical(a.numbers, b.numbers) and every field: Int {
-    if field <= line { owner(a.entry, field) == owner(b.entry, field) }
-  }
-}
-
-proof fn same_end(a: Wire, b: Wire, line: Int, items: [Item], at: Int) {
-  require agree_above(a, b, line) and chooses_above(items, line)
-  claim a.end_of(items, at) == b.end_of(items, at)
-
-  if items.size > 0 {
-    earlier = items[..items.size - 1]
-    same_end(a, b, line, earlier, at)
-    same_item_end(a, b, line, items[items.size - 1], a.end_of(earlier, at))
-  }
-}
-
-proof fn same_item_end(a: Wire, b: Wire, line: Int, item: Item, at: Int) {
-  require agree_above(a, b, line) and item_chooses_above(item, line)
-  claim a.item_end(item, at) == b.item_end(item, at)
-
-  if item.kind is :choice(choice) and a.case_in(choice) is some(i) {
-    same_end(a, b, line, choice.cases[i].body, at)
-  }
-
-  if item.kind is :repeat(group) {
-    count = if group.count is :fixed(number) { Int(number) } else { a.number(item.line, at) }
-    same_entries_end(a, b, line, group, item.line, count, at)
-  }
-}
-
-proof fn same_entries_end(
-  a: Wire,
-  b: Wire,
-  line: Int,
-  group: Group,
-  group_line: Int,
-  count: Int,
-  at: Int,
-) {
-  require agree_above(a, b, line) and chooses_above(group.body, line)
-  claim a.entries_end(group, group_line, count, at) == b.entries_end(group, group_line, count, at)
-
-  if count > 0 {
-    same_entries_end(a, b, line, group, group_line, count - 1, at)
-    start = a.entries_end(group, group_line, count - 1, at)
-    same_end(
-      a.in_entry(group_line, count - 1, start),
-      b.in_entry(group_line, count - 1, start),
-      line,
-      group.body,
-      start,
-    )
-  }
-}

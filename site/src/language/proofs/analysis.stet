@@ -32,7 +32,7 @@ proof fn flags_are_true(variant: Variant, judged: Layout, options: Options, item
   }
 }
 
-proof fn flags_fit(variant: Variant, judged: Layout, fields: [Sent]) {
+proof fn flags_fit(variant: Variant, judged: Layout, fields: [SentField]) {
   require expansion.shows(variant.layout, fields) and expansion.shows(judged, fields)
   require has_just_the_moved(variant.moved, judged)
   claim variant.flags_what_moved(fields)

@@ -9,9 +9,9 @@ spec fn Expander.job(self, context: Context) -> Job {
 }
 
 // A real message, with how far it has got and the fields that it has sent.
-spec data Progress { real: Wire, at: Int, sent: [Sent] }
+spec data Progress { real: Wire, at: Int, sent: [SentField] }
 
-spec fn tracks(layout: Layout, at: Int, sent: [Sent]) -> Bool {
+spec fn tracks(layout: Layout, at: Int, sent: [SentField]) -> Bool {
   shows(layout, sent) and if layout.fixed_end() is some(end) { end == at }
 }
 
@@ -20,7 +20,7 @@ spec fn Job.tracks(self, layout: Layout, so_far: Progress) -> Bool {
 }
 
 // Only the fields of a first entry are listed.
-spec fn Job.joined(self, sent: [Sent], more: [Sent]) -> [Sent] {
+spec fn Job.joined(self, sent: [SentField], more: [SentField]) -> [SentField] {
   if @is_first { sent + more } else { sent }
 }
 
@@ -138,6 +138,7 @@ spec fn stays_varying(before: Layout, after: Layout) -> Bool {
   if before.fixed_end() is none { after.fixed_end() is none }
 }
 
+// What no item undoes.
 spec fn carries_on(context: Context, before: Layout, after: Layout) -> Bool {
   stays_varying(before, after)
     and if context.takes_first_entries and skips_no_entries(before) { skips_no_entries(after) }
@@ -155,7 +156,7 @@ spec fn last_part(layout: Layout) -> Part {
 
 // A part keeps a layout in step with any message that it could be part of. If its length varies, or
 // an earlier one's does, the layout says nothing of where it ends.
-proof fn add_part(before: Layout, after: Layout, at: Int, end: Int, sent: [Sent]) {
+proof fn add_part(before: Layout, after: Layout, at: Int, end: Int, sent: [SentField]) {
   require is_one_longer(before, after) and tracks(before, at, sent)
 
   spec part = last_part(after)
@@ -166,7 +167,7 @@ proof fn add_part(before: Layout, after: Layout, at: Int, end: Int, sent: [Sent]
     after,
     end,
     if part.is_first_box {
-      sent + [Sent { line: part.line, pin: part.pin, start: at }]
+      sent + [SentField { line: part.line, pin: part.pin, start: at }]
     } else {
       sent
     },
@@ -346,7 +347,7 @@ proof fn folded(
   }
 }
 
-pub proof fn boxes_match_fields(layout: Layout, fields: [Sent]) {
+pub proof fn boxes_match_fields(layout: Layout, fields: [SentField]) {
   require shows(layout, fields)
   claim every field in fields {
     any piece in layout.pieces { stands_for(piece, field) }

@@ -1,4 +1,21 @@
+// Adds up a length that holds in every real message, an item and then an entry at a time.
 part of lengths
+
+// Whether some items are this long in every real message that has these picks.
+spec fn items_span(
+  options: Options,
+  items: [Item],
+  picks: [Pick],
+  start: Phase,
+  bits: Int,
+) -> Bool {
+  opaque
+  every place: Place {
+    if place.real.takes(options, picks) and describes(start, place.at) {
+      place.real.end_of(items, place.at) == place.at + bits
+    }
+  }
+}
 
 spec fn item_spans(options: Options, item: Item, picks: [Pick], start: Phase, bits: Int) -> Bool {
   every place: Place {
@@ -33,6 +50,7 @@ proof fn no_items(options: Options, items: [Item], picks: [Pick], start: Phase) 
   claim items_span(options, items, picks, start, 0)
 }
 
+// A message is one of the variants, so it has any length that they all have.
 proof fn all_variants_span(
   options: Options,
   items: [Item],
@@ -99,6 +117,7 @@ proof fn one_more_item(
   }
 }
 
+// Every entry shares the type fields above its group, so it has the length that was found for them.
 proof fn one_more_entry(
   options: Options,
   group: Group,
@@ -131,7 +150,7 @@ proof fn one_more_entry(
   }
 }
 
-proof fn plain_items_span(options: Options, item: Item, picks: [Pick], start: Phase) {
+proof fn alignment_spans(options: Options, item: Item, picks: [Pick], start: Phase) {
   claim if item.kind is :align(boundary) and bits_of(:up_to(boundary), start) is some(bits) {
     item_spans(options, item, picks, start, bits)
   }
@@ -148,4 +167,21 @@ proof fn plain_items_span(options: Options, item: Item, picks: [Pick], start: Ph
       )
     }
   }
+}
+
+// A group of one length ends where it's drawn to end, whichever variants its entries take.
+pub proof fn has_length_at(
+  options: Options,
+  group: Group,
+  line: Int,
+  picks: [Pick],
+  start: Phase,
+  bits: Size,
+  place: Place,
+) {
+  require has_length(options, group, line, picks, start, bits)
+  require place.real.takes(options, picks) and describes(start, place.at)
+  claim group.count is :fixed(count)
+    and place.real.entries_end(group, line, count, place.at)
+      == place.real.alike_end(group, count, place.at)
 }

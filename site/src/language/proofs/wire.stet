@@ -1,0 +1,83 @@
+// Facts about real messages that the other proofs use.
+part of wire
+
+// A message sends the block that the code finds for its variant.
+pub proof fn takes_the_picked_block(options: Options, picks: [Pick], choice: Choice, pick: Pick) {
+  require picks.has(pick) and pick.field.line == choice.field.line
+  claim every real: Wire {
+    if real.takes(options, picks) { real.block_in(choice) == choice.body_for(pick.value) }
+  }
+}
+
+pub spec fn Wire.block_in(self, choice: Choice) -> [Item] {
+  if @case_in(choice) is some(i) { choice.cases[i].body } else { [] }
+}
+
+// If a group has no type field of its own, its entries are all alike.
+pub proof fn entries_are_alike(real: Wire, group: Group, line: Int, count: Int, at: Int) {
+  require chooses_above(group.body, line)
+  claim real.entries_end(group, line, count, at) == real.alike_end(group, count, at)
+
+  if count > 0 {
+    entries_are_alike(real, group, line, count - 1, at)
+    start = real.alike_end(group, count - 1, at)
+    same_end(real, real.in_entry(line, count - 1, start), line, group.body, start)
+  }
+}
+
+// Whether two entries of one message share the type fields down to this line.
+spec fn agree_above(a: Wire, b: Wire, line: Int) -> Bool {
+  identical(a.options, b.options) and identical(a.numbers, b.numbers) and every field: Int {
+    if field <= line { owner(a.entry, field) == owner(b.entry, field) }
+  }
+}
+
+proof fn same_end(a: Wire, b: Wire, line: Int, items: [Item], at: Int) {
+  require agree_above(a, b, line) and chooses_above(items, line)
+  claim a.end_of(items, at) == b.end_of(items, at)
+
+  if items.size > 0 {
+    earlier = items[..items.size - 1]
+    same_end(a, b, line, earlier, at)
+    same_item_end(a, b, line, items[items.size - 1], a.end_of(earlier, at))
+  }
+}
+
+proof fn same_item_end(a: Wire, b: Wire, line: Int, item: Item, at: Int) {
+  require agree_above(a, b, line) and item_chooses_above(item, line)
+  claim a.item_end(item, at) == b.item_end(item, at)
+
+  if item.kind is :choice(choice) and a.case_in(choice) is some(i) {
+    same_end(a, b, line, choice.cases[i].body, at)
+  }
+
+  if item.kind is :repeat(group) {
+    count = if group.count is :fixed(number) { Int(number) } else { a.number(item.line, at) }
+    same_entries_end(a, b, line, group, item.line, count, at)
+  }
+}
+
+proof fn same_entries_end(
+  a: Wire,
+  b: Wire,
+  line: Int,
+  group: Group,
+  group_line: Int,
+  count: Int,
+  at: Int,
+) {
+  require agree_above(a, b, line) and chooses_above(group.body, line)
+  claim a.entries_end(group, group_line, count, at) == b.entries_end(group, group_line, count, at)
+
+  if count > 0 {
+    same_entries_end(a, b, line, group, group_line, count - 1, at)
+    start = a.entries_end(group, group_line, count - 1, at)
+    same_end(
+      a.in_entry(group_line, count - 1, start),
+      b.in_entry(group_line, count - 1, start),
+      line,
+      group.body,
+      start,
+    )
+  }
+}
