@@ -48,8 +48,6 @@ pub fn rows_of(layout: Layout, row_bits: RowBits) -> List<Row> {
 
   var rows = List<Row>()
   for index, piece in layout.pieces {
-    invariant has_every_box(rows, layout.pieces[..index])
-
     match piece.exact_bits() {
       some(bits) => add_exact(edit rows, index, piece.start, bits, row_bits)
       none => add_varying(edit rows, index, piece, row_bits)

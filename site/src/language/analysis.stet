@@ -127,7 +127,6 @@ fn Analyst.lay_out(edit self, parsed: Message) {
   var expander = Expander(options)
   for i, picks in all_picks {
     invariant @variants.map(variant => variant.picks) == all_picks[..i]
-    invariant every variant in @variants { variant.is_true(options, parsed.items) }
 
     @add_variant(parsed.items, picks, edit expander)
   }

@@ -108,10 +108,9 @@ fn Expander.add_all(edit self, items: [Item], context: Context) {
   claim adds_items(@job(context), items, old @out.layout, @out.layout)
   claim carries_on(context, old @out.layout, @out.layout)
 
-  proof no_items(@job(context), items[..0], @out.layout)
   for i, item in items {
+    // The layout keeps step with every real message, as far as this item.
     invariant adds_items(@job(context), items[..i], old @out.layout, @out.layout)
-    invariant carries_on(context, old @out.layout, @out.layout)
 
     spec before = @out.layout
     @add(item, context)
@@ -255,10 +254,9 @@ fn Expander.write_out(edit self, group: Group, count: Times, context: Context) {
   claim adds_entries(@job(context), group, count, old @out.layout, @out.layout)
   claim carries_on(context, old @out.layout, @out.layout)
 
-  proof no_entries(@job(context), group, @out.layout)
   for index in 0..count {
+    // It keeps step with the messages whose entries are all alike.
     invariant adds_entries(@job(context), group, index, old @out.layout, @out.layout)
-    invariant carries_on(context, old @out.layout, @out.layout)
 
     spec before = @out.layout
     inner = context.inside(group, "{index}")

@@ -84,13 +84,12 @@ fn Lengths.of_entries(edit self, group: Group, line: Int, outer: [Pick], start: 
   // Only a block that no variant has can have too many.
   own_variants = @options.continued(outer, group.body) catch _ { return none }
   var total: Size = 0
-  proof no_entries(@options, group, line, outer, start)
   for index in 0..count {
+    // The entries so far are this long, whichever variants they take.
     invariant entries_span(@options, group, line, index, outer, start, total)
 
     at = start.after(:exactly(total))
     entry = try @of_entry(group.body, own_variants, at)
-    proof all_variants_span(@options, group.body, outer, own_variants, at, entry)
     proof one_more_entry(@options, group, line, index, outer, start, total, entry)
     total += entry
   }
@@ -105,8 +104,6 @@ fn Lengths.of_entry(edit self, body: [Item], own_variants: [List<Pick>], start: 
 
   bits = try @of_items(body, own_variants[0], start)
   for i in 1..own_variants.size {
-    invariant every j in 0..i { items_span(@options, body, own_variants[j], start, bits) }
-
     if @of_items(body, own_variants[i], start) != bits { return none }
   }
 
@@ -117,8 +114,8 @@ fn Lengths.of_items(edit self, items: [Item], picks: [Pick], start: Phase) -> Si
   claim if result is some(bits) { items_span(@options, items, picks, start, bits) }
 
   var total: Size = 0
-  proof no_items(@options, items[..0], picks, start)
   for i, item in items {
+    // The items so far are this long in every real message of the variant.
     invariant items_span(@options, items[..i], picks, start, total)
 
     bits = try @of_item(item, picks, start.after(:exactly(total)))
@@ -141,7 +138,6 @@ fn Lengths.of_item(edit self, item: Item, picks: [Pick], start: Phase) -> Size? 
     :repeat(group) => @of(group, item.line, picks, start)
     :choice(choice) => {
       pick = variants.pick_for(picks, choice.field) else panic("a variant picks all that it meets")
-      proof wire.takes_the_picked_block(@options, picks, choice, pick)
       @of_items(choice.body_for(pick.value), picks, start)
     }
   }

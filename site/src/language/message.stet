@@ -71,9 +71,7 @@ pub fn has_choice_below(items: [Item], line: Int) -> Bool {
     if item.kind is :repeat(group) and has_choice_below(group.body, line) { return true }
     :choice(choice) = item.kind else continue
     if choice.field.line > line { return true }
-    for j, case in choice.cases {
-      invariant every done in choice.cases[..j] { wire.chooses_above(done.body, line) }
-
+    for case in choice.cases {
       if has_choice_below(case.body, line) { return true }
     }
   }

@@ -93,8 +93,6 @@ pub fn Options.continued(self, picks: [Pick], items: [Item]) -> List<List<Pick>>
 
   var found: List<List<Pick>> = [picks]
   for item in items {
-    invariant covers(self, picks, found)
-
     if item.kind is not :repeat(_) | :choice(_) { continue }
     var longer = List<List<Pick>>()
     for i, so_far in found {

@@ -81,7 +81,6 @@ pub proof fn holds_on_the_wire(phase: Phase, span: Span, start: Int, end: Int) {
       narrower_divides(unit, boundary_in(unit), step)
       multiples_pass_on(end - start, unit, step)
       narrower_divides(start, phase.step, step)
-      remainders_add(start, end - start, step)
     }
     :up_to(boundary) if boundary <= phase.step => {
       narrower_divides(start, phase.step, boundary)

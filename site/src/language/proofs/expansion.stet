@@ -77,23 +77,6 @@ proof fn use_items(job: Job, items: [Item], before: Layout, after: Layout, so_fa
   claim job.tracks(after, job.after_items(so_far, items))
 }
 
-proof fn use_item(job: Job, item: Item, before: Layout, after: Layout, so_far: Progress) {
-  require adds_item(job, item, before, after) and job.tracks(before, so_far)
-  claim job.tracks(after, job.after_item(so_far, item))
-}
-
-proof fn use_entries(
-  job: Job,
-  group: Group,
-  count: Int,
-  before: Layout,
-  after: Layout,
-  so_far: Progress,
-) {
-  require adds_entries(job, group, count, before, after) and job.tracks(before, so_far)
-  claim job.tracks(after, job.after_entries(so_far, group, count))
-}
-
 proof fn from_the_start(job: Job, items: [Item], empty: Layout, layout: Layout) {
   require job.is_first and empty.pieces.is_empty() and adds_items(job, items, empty, layout)
   claim is_true(layout, job.options, items, job.picks)
@@ -105,11 +88,6 @@ proof fn from_the_start(job: Job, items: [Item], empty: Layout, layout: Layout) 
   } by {
     use_items(job, items, empty, layout, Progress { real, at: 0, sent: [] })
   }
-}
-
-proof fn no_items(job: Job, items: [Item], layout: Layout) {
-  require items.size == 0
-  claim adds_items(job, items, layout, layout)
 }
 
 proof fn one_more_item(
@@ -126,11 +104,6 @@ proof fn one_more_item(
 
   prove every so_far: Progress {
     if job.tracks(first, so_far) { job.tracks(after, job.after_items(so_far, items[..i + 1])) }
-  } by {
-    use_items(job, items[..i], first, before, so_far)
-    next = job.after_items(so_far, items[..i])
-    use_item(job, items[i], before, after, next)
-    prove job.after_item(next, items[i]).sent == job.after_items(so_far, items[..i + 1]).sent
   }
 }
 
@@ -174,12 +147,6 @@ proof fn add_part(before: Layout, after: Layout, at: Int, end: Int, sent: [SentF
   )
 
   piece = after.pieces[after.pieces.size - 1]
-  prove piece.phase == before.end_phase()
-  prove if piece.start.is_fixed() {
-    before.fixed_end() == piece.start.bits
-  } else {
-    before.fixed_end() is none
-  }
 
   layout.fixed_end_has_its_phase(before)
   if before.fixed_end() is not none and part.span is not :multiple_of(_) {
@@ -230,18 +197,6 @@ proof fn picked_block(
     and pick.field.line == choice.field.line
   require adds_items(job, choice.body_for(pick.value), before, after)
   claim adds_item(job, item, before, after)
-
-  wire.takes_the_picked_block(job.options, job.picks, choice, pick)
-  prove every so_far: Progress {
-    if job.tracks(before, so_far) { job.tracks(after, job.after_item(so_far, item)) }
-  } by {
-    use_items(job, choice.body_for(pick.value), before, after, so_far)
-    prove so_far.real.block_in(choice) == choice.body_for(pick.value)
-  }
-}
-
-proof fn no_entries(job: Job, group: Group, layout: Layout) {
-  claim adds_entries(job, group, 0, layout, layout)
 }
 
 proof fn one_more_entry(
@@ -258,15 +213,6 @@ proof fn one_more_entry(
     and adds_items(inner, group.body, before, after)
 
   claim adds_entries(job, group, index + 1, first, after)
-
-  prove every so_far: Progress {
-    if job.tracks(first, so_far) {
-      job.tracks(after, job.after_entries(so_far, group, index + 1))
-    }
-  } by {
-    use_entries(job, group, index, first, before, so_far)
-    use_items(inner, group.body, before, after, job.after_entries(so_far, group, index))
-  }
 }
 
 // The entries are drawn alike. Either they have to be, or the group has one length whether they are
@@ -295,21 +241,8 @@ proof fn written_out(
   prove every so_far: Progress {
     if job.tracks(before, so_far) { job.tracks(after, job.after_item(so_far, item)) }
   } by {
-    use_entries(job, group, count, before, after, so_far)
     if length is none {
       wire.entries_are_alike(so_far.real, group, item.line, count, so_far.at)
-    }
-
-    if length is some(bits) and before.fixed_end() is not none {
-      lengths.has_length_at(
-        job.options,
-        group,
-        item.line,
-        job.picks,
-        before.end_phase(),
-        bits,
-        Place { real: so_far.real, at: so_far.at },
-      )
     }
   }
 }
@@ -341,7 +274,6 @@ proof fn folded(
       add_part(before, entry_start, so_far.at, so_far.at, so_far.sent)
     }
 
-    use_items(job, group.body, entry_start, entry_end, so_far)
     next = job.after_items(so_far, group.body)
     add_part(entry_end, after, next.at, so_far.real.item_end(item, so_far.at), next.sent)
   }

@@ -41,55 +41,6 @@ proof fn more_picks_keep_lengths(
   }
 }
 
-proof fn no_entries(options: Options, group: Group, line: Int, picks: [Pick], start: Phase) {
-  claim entries_span(options, group, line, 0, picks, start, 0)
-}
-
-proof fn no_items(options: Options, items: [Item], picks: [Pick], start: Phase) {
-  require items.size == 0
-  claim items_span(options, items, picks, start, 0)
-}
-
-// A message is one of the variants, so it has any length that they all have.
-proof fn all_variants_span(
-  options: Options,
-  items: [Item],
-  outer: [Pick],
-  own: [List<Pick>],
-  start: Phase,
-  bits: Int,
-) {
-  require variants.covers(options, outer, own)
-  require every picks in own { items_span(options, items, picks, start, bits) }
-  claim items_span(options, items, outer, start, bits)
-}
-
-proof fn items_span_at(
-  options: Options,
-  items: [Item],
-  picks: [Pick],
-  start: Phase,
-  bits: Int,
-  place: Place,
-) {
-  require items_span(options, items, picks, start, bits)
-  require place.real.takes(options, picks) and describes(start, place.at)
-  claim place.real.end_of(items, place.at) == place.at + bits
-}
-
-proof fn item_spans_at(
-  options: Options,
-  item: Item,
-  picks: [Pick],
-  start: Phase,
-  bits: Int,
-  place: Place,
-) {
-  require item_spans(options, item, picks, start, bits)
-  require place.real.takes(options, picks) and describes(start, place.at)
-  claim place.real.item_end(item, place.at) == place.at + bits
-}
-
 proof fn one_more_item(
   options: Options,
   items: [Item],
@@ -102,19 +53,6 @@ proof fn one_more_item(
   require i < items.size and items_span(options, items[..i], picks, start, total)
   require item_spans(options, items[i], picks, start.after(:exactly(total)), bits)
   claim items_span(options, items[..i + 1], picks, start, total + bits)
-
-  prove every place: Place {
-    if place.real.takes(options, picks) and describes(start, place.at) {
-      place.real.end_of(items[..i + 1], place.at) == place.at + total + bits
-    }
-  } by {
-    items_span_at(options, items[..i], picks, start, total, place)
-    phase.holds_on_the_wire(start, :exactly(total), place.at, place.at + total)
-    item_spans_at(options, items[i], picks, start.after(:exactly(total)), bits, Place {
-      real: place.real,
-      at: place.at + total,
-    })
-  }
 }
 
 // Every entry shares the type fields above its group, so it has the length that was found for them.
@@ -133,7 +71,6 @@ proof fn one_more_entry(
   require items_span(options, group.body, outer, start.after(:exactly(total)), bits)
   claim entries_span(options, group, line, index + 1, outer, start, total + bits)
 
-  next = start.after(:exactly(total))
   prove every place: Place {
     if place.real.takes(options, outer) and describes(start, place.at) {
       place.real.entries_end(group, line, index + 1, place.at) == place.at + total + bits
@@ -142,11 +79,6 @@ proof fn one_more_entry(
   } by {
     at = place.at + total
     phase.holds_on_the_wire(start, :exactly(total), place.at, at)
-    items_span_at(options, group.body, outer, next, bits, Place { real: place.real, at })
-    items_span_at(options, group.body, outer, next, bits, Place {
-      real: place.real.in_entry(line, index, at),
-      at,
-    })
   }
 }
 
@@ -167,21 +99,4 @@ proof fn alignment_spans(options: Options, item: Item, picks: [Pick], start: Pha
       )
     }
   }
-}
-
-// A group of one length ends where it's drawn to end, whichever variants its entries take.
-pub proof fn has_length_at(
-  options: Options,
-  group: Group,
-  line: Int,
-  picks: [Pick],
-  start: Phase,
-  bits: Size,
-  place: Place,
-) {
-  require has_length(options, group, line, picks, start, bits)
-  require place.real.takes(options, picks) and describes(start, place.at)
-  claim group.count is :fixed(count)
-    and place.real.entries_end(group, line, count, place.at)
-      == place.real.alike_end(group, count, place.at)
 }

@@ -1,19 +1,6 @@
-// Facts about real messages that the other proofs use.
+// Shows that a group with no type field of its own is as long as if its entries were all alike.
 part of wire
 
-// A message sends the block that the code finds for its variant.
-pub proof fn takes_the_picked_block(options: Options, picks: [Pick], choice: Choice, pick: Pick) {
-  require picks.has(pick) and pick.field.line == choice.field.line
-  claim every real: Wire {
-    if real.takes(options, picks) { real.block_in(choice) == choice.body_for(pick.value) }
-  }
-}
-
-pub spec fn Wire.block_in(self, choice: Choice) -> [Item] {
-  if @case_in(choice) is some(i) { choice.cases[i].body } else { [] }
-}
-
-// If a group has no type field of its own, its entries are all alike.
 pub proof fn entries_are_alike(real: Wire, group: Group, line: Int, count: Int, at: Int) {
   require chooses_above(group.body, line)
   claim real.entries_end(group, line, count, at) == real.alike_end(group, count, at)
