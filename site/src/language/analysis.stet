@@ -49,10 +49,12 @@ pub spec fn Variant.flags_what_moved(self, fields: [SentField]) -> Bool {
 
 // Whether each flag is for a pinned field, and any number that it gives is where that field is.
 pub spec fn Variant.has_true_flags(self, fields: [SentField]) -> Bool {
-  every line, judged in @moved {
-    judged.part.line == line
-      and pins.has_moved(judged)
-      and any field in fields { expansion.stands_for(judged, field) }
+  every piece in @layout.pieces {
+    if @flag_on(piece) is some(judged) {
+      judged.part.line == piece.part.line
+        and pins.has_moved(judged)
+        and any field in fields { expansion.stands_for(judged, field) }
+    }
   }
 }
 
@@ -77,8 +79,9 @@ pub fn analyze(text: Str) -> Analysis {
 
   // A field that's flagged in any variant is among the problems.
   claim every variant in result.variants {
-    every line, _ in variant.moved {
-      any finding in result.findings { finding.line == line }
+    every piece in variant.layout.pieces {
+      variant.flag_on(piece) is none
+        or any finding in result.findings { finding.line == piece.part.line }
     }
   }
 
