@@ -64,3 +64,16 @@ test "widths" {
 expect length(Offset { bits: 96 }) == "96 bits (12 bytes)"
 expect length(Offset { bits: 13 }) == "13 bits, not a whole number of bytes"
 expect length(Offset { anchor: 2, bits: 16 }) == "Variable length, ending at B+16"
+
+test "a count field's name isn't taken for a letter or a sum" {
+  expect anchors_in("A: 8\nName: A bytes\nBody: A bytes")
+    == [`A = 8 + 8 * "A", the end of Name`, `B = A + 8 * "A", the end of Body`]
+  expect anchors_in("i: 8\nrepeat G * i\n  X: 8")
+    == ["A = 8 + 8 * i, the start of G[i]", `B = 8 + 8 * "i", the end of the G entries`]
+  expect anchors_in("Size-1: 8\nBody: Size-1 bytes") == [`A = 8 + 8 * "Size-1", the end of Body`]
+}
+
+test "a count field isn't taken for a nearer one of the same name" {
+  expect anchors_in("Size: 8\nT: 8\nwhen T = 1\n  Size: 8\n  Name: Size bytes\nBody: Size bytes")
+    == ["A = 24 + 8 * Size, the end of Name", "B = A + 8 * (Size at 0), the end of Body"]
+}
