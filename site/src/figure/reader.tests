@@ -1,4 +1,5 @@
 // Reads the key and the table as someone with a real message in hand would, by their words alone.
+import unicode
 import ../language/analysis { Variant }
 import ../language/sender { Sent, real_message }
 import ../language/sketches { GroupSketch, Sketch, Stroke }
@@ -7,7 +8,7 @@ import ./figure { Format }
 import ./listing
 
 // `letters` has where each one that has been explained so far really is.
-data Reader { sent: List<Sent>, letters: Map<Text, Int> = Map() }
+data Reader { sent: List<Sent>, all_letters: List<Text>, letters: Map<Text, Int> = Map() }
 
 // Works out "96", "A", "A+16", "F2[i]" or "A+8 + 4 * j", for the part at this index.
 fn Reader.value_of(self, sum: Str, index: Size) -> Int {
@@ -18,15 +19,47 @@ fn Reader.value_of(self, sum: Str, index: Size) -> Int {
   })
 }
 
+// A word is only taken for a field if it can't be anything else.
 fn Reader.number_for(self, word: Str, index: Size) -> Int {
   if word.to_int() is some(number) { return number }
-  if @letters.get(word) is some(place) { return place }
-  @sent[..=index].last_where(part => part.label == word)?.number
-    else panic("nothing above says what {word} is")
+  name = word.cut('[').0
+  if @all_letters.has(name) {
+    return @letters.get(word) else panic("{word} isn't known yet")
+  }
+
+  entry = @sent[..=index].last_where(part => part.kind is :earlier and part.label == word)
+  if entry is some(found) { return found.number }
+  if name.chars.any(c => c != ' ' and not unicode.is_word_char(c)) or name[0].is_digit() {
+    panic("{word} reads as a sum")
+  }
+
+  @field_called(word, index)
 }
 
-fn Reader.expect_meaning(self, meaning: Str, index: Size, end: Int) {
+// The nearest one above, unless an offset says which.
+fn Reader.field_called(self, label: Str, index: Size, start: Int? = none) -> Int {
+  @sent[..index].last_where(part => {
+    part.kind is :field and part.label == label and (start is none or part.start == start)
+  })?.number else panic("no field above is called {label}")
+}
+
+// Puts in the value of each field that's named as `(Size at 8)` or as `"Size-1"`.
+fn Reader.filled_in(self, text: Str, index: Size) -> Text {
+  if text.cut('(') is (before, some(rest)) {
+    (inside, later) = rest.cut(')')
+    (label, offset) = inside.cut_text(" at ")
+    value = @field_called(label.replace(`"`, ""), index, start: @value_of(offset else "", index))
+    return "{before}{value}{later else ""}"
+  }
+
+  (before, some(rest)) = text.cut('"') else return text
+  (label, later) = rest.cut('"')
+  "{before}{@field_called(label, index)}{later else ""}"
+}
+
+fn Reader.expect_meaning(self, words: Str, index: Size, end: Int) {
   part = @sent[index]
+  meaning = @filled_in(words, index)
   (head, tail) = meaning.cut_text(", ")
   match part.kind {
     :counted => expect (@value_of(head, index), tail) == (end, "the end of {part.name}")
@@ -59,10 +92,15 @@ fn after(text: Str, prefix: Str) -> Str {
   text.strip_prefix(prefix) else panic("“{text}” should begin “{prefix}”")
 }
 
-// Such as "4 bits", "F1 bytes" or "F1 * 12 bits".
+// How many there are in "4 bits", "F1 * 12 bits" or "F1 entries". A letter is an offset, so it's
+// never a count.
+fn Reader.count_in(self, width: Str, index: Size) -> Int {
+  words = @filled_in(width, index)
+  Reader { sent: @sent, all_letters: [] }.value_of(words.cut_last(' ').0, index)
+}
+
 fn Reader.bits_in(self, width: Str, index: Size) -> Int {
-  (count, unit) = width.cut_last(' ')
-  @value_of(count, index) * if unit == "bytes" { 8 } else { 1 }
+  @count_in(width, index) * if width.ends_with(" bytes") { 8 } else { 1 }
 }
 
 // The bits that some masks pick out, such as "0x0F at 8, 2 words from 16", as runs.
@@ -89,6 +127,10 @@ fn Reader.expect_row(self, row: Str, index: Size, row_bits: RowBits) {
   expect @value_of(offset, index) == start
   if part.name != "" { expect name == part.name }
   if part.kind is :field | :counted | :pad { expect @bits_in(width, index) == end - start }
+  if part.kind is :earlier and width != "any number of entries" {
+    expect @count_in(width, index) == part.count
+  }
+
   if part.kind is :field | :pad {
     runs = @runs_in(masks, index, row_bits)
     expect runs.map(run => run.0) + [end] == [start] + runs.map(run => run.1)
@@ -103,7 +145,7 @@ fn expect_to_be_readable(variant: Variant, sent: [Sent], row_bits: RowBits) {
   expect markdown.filter(line => line.starts_with("- ")).map(line => Text(line))
     == key.map(entry => "- {entry.marker} {entry.text}")
 
-  var reader = Reader { sent }
+  var reader = Reader { sent, all_letters: key.map(entry => entry.marker) }
   for entry in key {
     end = sent[entry.piece].end else continue
     reader.expect_meaning(after(entry.text, "= "), entry.piece, end)
@@ -115,13 +157,19 @@ fn expect_to_be_readable(variant: Variant, sent: [Sent], row_bits: RowBits) {
   }
 }
 
+// Names that the key has other uses for, or that look like sums.
+const odd_names: List<Text> = ["Size", "A", "B", "i", "j", "N-1", "N + 1", "2 N", "Size, net"]
+type OddName = Int where 0 <= it < 9
+
 test "the key's formulas and the table's offsets and masks are true of real messages" (
   strokes: List<Stroke>,
   group: GroupSketch,
   row_bits: RowBits,
   seed: u32,
+  chosen: List<OddName>,
 ) {
-  for sketch in [Sketch(strokes), group.sketch()] {
+  names = chosen.map(i => odd_names[i])
+  for sketch in [Sketch(strokes, names: names), group.sketch(names: names)] {
     for variant in analysis.analyze(sketch.text()).variants {
       for attempt in 0..2 {
         expect_to_be_readable(variant, real_message(sketch, variant, Int(seed) + attempt), row_bits)

@@ -16,6 +16,8 @@ pub data Sent {
   // What a formula would call the number that goes with it: a field's value, or an entry's index.
   label: Text = "",
   number: Int = 0,
+  // For a group's earlier entries, how many the whole group has.
+  count: Int = 0,
 }
 
 // The entries that are being sent, from the outermost, and what the figure has in their type
@@ -52,13 +54,13 @@ pub fn real_message(
 
 fn Sender.send(edit self, nodes: [Node], within: Within) {
   for node in nodes {
-    name = "{within.path}F{node.line}"
+    name = "{within.path}{@sketch.name_of(node.line)}"
     match node.shape {
       :field(bits) => {
         number = within.chosen.get(node.line) else @any_value(node.line, bits)
         @values[node.line] = number
         @put(node, :field, bits, name: name)
-        @call_last("F{node.line}{within.indexes}", number)
+        @call_last("{@sketch.name_of(node.line)}{within.indexes}", number)
       }
       :varying(times, unit) => {
         @put(
@@ -135,6 +137,7 @@ fn Sender.send_folded(edit self, group: Node, count: Int, body: [Node], within: 
 
   @put_others(group, :earlier, drawn, body, within)
   @call_last(letter, drawn)
+  @sent[@sent.size - 1].count = count
   if count > 0 { @send(body, inner) } else { @leave_out(body, inner) }
   @put_others(group, :later, max(count - drawn - 1, 0), body, within)
   if count == 0 { @sent[@sent.size - 1].start = none }

@@ -46,7 +46,8 @@ const units = [1, 2, 4, 8, 8, 8, 12, 16, 24, 32]
 const boundaries = [1, 2, 4, 8, 8, 16, 32, 32, 64, 128]
 const targets = [0, 8, 16, 21, 32, 48, 64, 100, 128, 512]
 
-// A field is called F and a group G, followed by its line. One is referred to by that line.
+// A group is called G and a field F, followed by its line, unless the sketch is given names for its
+// fields. One is referred to by that line.
 pub data Node { line: Int, shape: Shape }
 
 pub type Shape =
@@ -73,18 +74,23 @@ pub data Sketch {
   lines: List<Text>,
   // The values that each type field can have, by its line.
   type_values: Map<Int, List<Int>>,
+  // The name of each field that has one length, by its line.
+  names: Map<Int, Text>,
 }
 
-pub fn Sketch.new(strokes: [Stroke]) -> Sketch {
-  var writer = Writer { strokes: strokes[..min(strokes.size, 24)] }
+// Fields of one length take the names in turn, apart from type fields.
+pub fn Sketch.new(strokes: [Stroke], names: [Text] = []) -> Sketch {
+  var writer = Writer { strokes: strokes[..min(strokes.size, 24)], names_to_give: names }
   var nodes: List<Node> = [writer.field(8)]
   writer.draw(edit nodes)
   nodes.push(writer.field(8))
   type_values = Map.of(writer.type_fields.keys(), line => (line, writer.values_of(line)))
-  Sketch { nodes, lines: writer.lines, type_values }
+  Sketch { nodes, lines: writer.lines, type_values, names: writer.names }
 }
 
 pub fn Sketch.text(self) -> Text { @lines.join("\n") }
+
+pub fn Sketch.name_of(self, line: Int) -> Text { @names.get(line) else "F{line}" }
 
 pub fn text_of(strokes: [Stroke]) -> Text { Sketch(strokes).text() }
 
@@ -92,7 +98,8 @@ pub fn text_of(strokes: [Stroke]) -> Text { Sketch(strokes).text() }
 pub fn Sketch.with_pins(self, pin_for: fn(Int) -> Int) -> Text {
   List
     .filled_by(@lines.size, i => {
-      if @lines[i].trim().starts_with("F") { "{@lines[i]} @ {pin_for(i + 1)}" } else { @lines[i] }
+      is_field = @lines[i].trim().starts_with("{@name_of(i + 1)}:")
+      if is_field { "{@lines[i]} @ {pin_for(i + 1)}" } else { @lines[i] }
     })
     .join("\n")
 }
@@ -149,14 +156,14 @@ pub data GroupSketch {
   after: List<Stroke>,
 }
 
-pub fn GroupSketch.sketch(self) -> Sketch {
+pub fn GroupSketch.sketch(self, names: [Text] = []) -> Sketch {
   var strokes: List<Stroke> = @before[..min(@before.size, 2)]
   if @outer is some(listing) { strokes.append([:variants(listing, false), :end_block]) }
   strokes.push(if @counter is some(counter) { :counted_group(counter) } else { :fixed_group(3) })
   strokes.push(:even_variants(@evening))
   strokes.extend(@inside[..min(@inside.size, 2)])
   strokes.push(:end_block)
-  Sketch(strokes + @after)
+  Sketch(strokes + @after, names: names)
 }
 
 data TypeField { bits: Int, listed: List<Int?> = [] }
@@ -164,6 +171,8 @@ data TypeField { bits: Int, listed: List<Int?> = [] }
 type Writer {
   strokes: List<Stroke>,
   used: Size = 0,
+  names_to_give: List<Text>,
+  names: Map<Int, Text> = Map(),
   lines: List<Text> = [],
   type_fields: Map<Int, TypeField> = Map(),
   // The fields that the next line can refer to.
@@ -206,7 +215,7 @@ fn Writer.nodes_for(edit self, stroke: Stroke) -> List<Node> {
     :field(n) => [@field(widths[n])]
     :varying(counter, n) => {
       times = @times_for(counter)
-      [@node("F{@next_line()}: {times.text()} * {units[n]}", :varying(times, units[n]))]
+      [@node("F{@next_line()}: {@text_for(times)} * {units[n]}", :varying(times, units[n]))]
     }
     :pad(n) => [@node("pad {n}", :pad(n))]
     :pad_to(n) => {
@@ -257,8 +266,16 @@ fn Writer.node(edit self, code: Str, take shape: Shape) -> Node {
 }
 
 fn Writer.field(edit self, bits: Int) -> Node {
-  @in_scope.push(@next_line())
-  @node("F{@next_line()}: {bits}", :field(bits))
+  line = @next_line()
+  name: Text = if @names_to_give.is_empty() or @type_fields.has(line) {
+    "F{line}"
+  } else {
+    @names_to_give[@names.size % @names_to_give.size]
+  }
+
+  @in_scope.push(line)
+  @names[line] = name
+  @node("{name}: {bits}", :field(bits))
 }
 
 fn Writer.type_field(edit self, bits: Int) -> Node {
@@ -284,22 +301,26 @@ fn Writer.mistake(edit self, slip: Slip) -> Node {
 
 fn Writer.times_for(self, counter: Counter) -> Times {
   match counter {
-    :first_field => :field(@in_scope[0])
+    :first_field => :field(@nearest_namesake(@in_scope[0]))
     :nearest_field => :field(@in_scope[@in_scope.size - 1])
     :unsaid => :any
   }
 }
 
-fn Times.text(self) -> Text {
-  match self {
+fn Writer.nearest_namesake(self, line: Int) -> Int {
+  @in_scope.last_where(other => @names.get(other) == @names.get(line)) else panic("it's in scope")
+}
+
+fn Writer.text_for(self, times: Times) -> Text {
+  match times {
     :number(number) => "{number}"
-    :field(line) => "F{line}"
+    :field(line) => @names.get(line) else panic("a count is in a field of one length")
     :any => "any"
   }
 }
 
 fn Writer.group(edit self, times: Times, first_bits: Int) -> Node {
-  line = @write("repeat G{@next_line()} * {times.text()}")
+  line = @write("repeat G{@next_line()} * {@text_for(times)}")
   @groups_around += 1
   body = @body(first_bits, is_open: true)
   @groups_around -= 1
