@@ -1,14 +1,16 @@
 // Puts lengths and anchors into words. These go into fixed-width text too, so they're plain ASCII.
+import unicode
 import ../rules/layout { Layout, Piece }
 import ../rules/offset { Offset }
-import ../rules/part { Fold }
+import ../rules/part { Counter, Fold }
 
 // Such as "4 bits", "0 to 24 bits" or "Length bytes".
 pub fn width(piece: Piece) -> Text {
   match (piece.extent, piece.part.role, piece.part.span) {
     (:exact(bits), _, _) => bit_count(bits)
     (:between(least, most), _, _) => "{least} to {most} bits"
-    (_, :varying_field(counter), :multiple_of(unit)) => units(counter, unit)
+    (_, :varying_field(counter), :multiple_of(unit)) =>
+      units(counter.map(field => mention(field)), unit)
     (_, :earlier_entries(fold) | :later_entries(fold), _) => entries(fold)
     else => "unknown length"
   }
@@ -28,7 +30,32 @@ table units(counter: Text?, unit: Int) -> Text {
 }
 
 fn entries(fold: Fold) -> Text {
-  if fold.count == "1" { "1 entry" } else { "{fold.count else "any number of"} entries" }
+  count = count_of(fold) else return "any number of entries"
+  if count == "1" { "1 entry" } else { "{count} entries" }
+}
+
+fn count_of(fold: Fold, letters: [Text] = []) -> Text? {
+  match fold.count {
+    :number(number) => "{number}"
+    :field(counter) => mention(counter, letters: letters)
+    :any => none
+  }
+}
+
+// Names a count's field so that it can't be taken for anything else: as `Size`, `"Size-1"` or
+// `(Size at 8)`. In a formula, `letters` has the figure's anchors.
+fn mention(counter: Counter, letters: [Text] = []) -> Text {
+  label = "{counter.name}{counter.indexes}"
+  is_clear = is_plain(counter.name) and not letters.has(counter.name)
+  name: Text = if is_clear { label } else { "\"{label}\"" }
+  if counter.hidden_at is some(start) { "({name} at {start.text()})" } else { name }
+}
+
+// A sign or a leading digit would read as part of a sum. A small letter numbers a group's entries,
+// or stands for a label.
+fn is_plain(name: Str) -> Bool {
+  name.chars.all(c => unicode.is_word_char(c) or c is ' ' | '_')
+    and name.bytes is not ['0'..='9', ..] | ['a'..='z']
 }
 
 // The length of a whole variant.
@@ -58,21 +85,26 @@ pub fn remarks(layout: Layout) -> List<Remark> {
 pub data Anchor { name: Text, meaning: Text, piece: Size }
 
 pub fn anchors(layout: Layout) -> List<Anchor> {
+  letters = List.filled_by(layout.end().anchor, i => Offset { anchor: i + 1 }.text())
   var found = List<Anchor>()
   for i, piece in layout.pieces {
     if piece.exact_bits() is not none { continue }
-    found.push(Anchor { name: piece.end().text(), meaning: meaning(layout.pieces, i), piece: i })
+    found.push(Anchor {
+      name: piece.end().text(),
+      meaning: meaning(layout.pieces, i, letters),
+      piece: i,
+    })
   }
 
   found
 }
 
-fn meaning(pieces: [Piece], i: Size) -> Text {
+fn meaning(pieces: [Piece], i: Size, letters: [Text]) -> Text {
   piece = pieces[i]
   (name, start) = (piece.part.name, piece.start.text())
   match (piece.part.role, piece.part.span) {
     (:varying_field(some(counter)), :multiple_of(unit)) =>
-      "{formula(piece.start, unit, counter)}, the end of {name}"
+      "{formula(piece.start, unit, mention(counter, letters: letters))}, the end of {name}"
     (:varying_field(none), _) => "the end of {name}, which starts at {start}"
     (:padding, :up_to(boundary)) => "{start}, rounded up to a multiple of {boundary}"
     (:earlier_entries(fold), _) => {
@@ -81,7 +113,7 @@ fn meaning(pieces: [Piece], i: Size) -> Text {
     }
     (:later_entries(fold), _) => {
       first = pieces[..i].last_where(other => other.part.line == piece.part.line)
-      group_end(first else panic("a fold has two ends"), piece, fold)
+      group_end(first else panic("a fold has two ends"), piece, fold, letters)
     }
     else => "unknown, because of line {piece.part.line}"
   }
@@ -93,9 +125,10 @@ fn entry_start(first: Piece, last: Piece, fold: Fold) -> Text {
   "{formula(first.start, bits, fold.index)}, {entry}"
 }
 
-fn group_end(first: Piece, last: Piece, fold: Fold) -> Text {
+fn group_end(first: Piece, last: Piece, fold: Fold, letters: [Text]) -> Text {
   end = "the end of the {first.part.name} entries"
-  (some(bits), some(count)) = (entry_bits(first, last, fold), fold.count) else return end
+  bits = entry_bits(first, last, fold) else return end
+  count = count_of(fold, letters: letters) else return end
   "{formula(first.start, bits, count)}, {end}"
 }
 

@@ -1,7 +1,8 @@
 // Lays out a variant, by taking its `when` blocks and writing out its groups.
 import ../rules/layout { Layout, Piece }
+import ../rules/offset { Offset }
 import ../rules/phase
-import ../rules/part { EntryType, Fold, Part, Role, Zone }
+import ../rules/part { Counter, EntryCount, EntryType, Fold, Part, Role, Zone }
 import ../rules/span { Span, can_run }
 import ./lengths { Lengths }
 import ./message { Choice, Group, Item, Length, Problem, Source, Times }
@@ -25,8 +26,27 @@ pub type Expander {
   // The rest is about the variant that's being laid out.
   picks: List<Pick> = [],
   out: Expanded = Expanded {},
-  // The latest label of each line's field, for a later part that's counted by it.
-  labels: Map<Int, Text> = Map(),
+  fields: FieldsSoFar = FieldsSoFar {},
+}
+
+// The fields that have been laid out, for a later part that's counted by one.
+type FieldsSoFar {
+  // The indexes and the start of each line's latest box.
+  by_line: Map<Int, (Text, Offset)> = Map(),
+  // The line of the latest box with each label.
+  by_label: Map<Text, Int> = Map(),
+}
+
+fn FieldsSoFar.add(edit self, line: Int, name: Str, take indexes: Text, start: Offset) {
+  @by_label["{name}{indexes}"] = line
+  @by_line[line] = (indexes, start)
+}
+
+fn FieldsSoFar.counter(self, source: Source) -> Counter {
+  // A field has no box while its own line is unreadable.
+  (indexes, start) = @by_line.get(source.line) else return Counter { name: source.name }
+  is_nearest = @by_label.get("{source.name}{indexes}") == source.line
+  Counter { name: source.name, indexes, hidden_at: if is_nearest { none } else { start } }
 }
 
 // What the blocks around an item add to it.
@@ -97,7 +117,7 @@ fn Expander.expand_in(edit self, context: Context, items: [Item], picks: [Pick])
   claim is_true(result.layout, @lengths.options, items, picks)
   claim if context.takes_first_entries { skips_no_entries(result.layout) }
 
-  (@picks, @labels, @out) = (picks, Map(), Expanded {})
+  (@picks, @fields, @out) = (picks, FieldsSoFar {}, Expanded {})
   spec empty = @out.layout
   @add_all(items, context)
   proof from_the_start(@job(context), items, empty, @out.layout)
@@ -166,7 +186,7 @@ fn Expander.add_field(
     and if context.is_first { last_part(@out.layout).pin == pin }
 
   role: Role = if length is :varying(counter, _) {
-    :varying_field(@label_of(counter))
+    :varying_field(counter.map(source => @fields.counter(source)))
   } else {
     :field
   }
@@ -177,7 +197,7 @@ fn Expander.add_field(
   part.pin = if context.is_first { pin } else { none }
   part.zone = context.zone
   part.is_repeated = context.path != ""
-  @labels[item.line] = part.label
+  @fields.add(item.line, name, context.indexes, @out.layout.end())
 
   if @picks.first_where(pick => pick.field.line == item.line) is some(pick) {
     part.label.add(" = {pick.value_text()}")
@@ -188,13 +208,6 @@ fn Expander.add_field(
   }
 
   @out.layout.add(part)
-}
-
-fn Expander.label_of(self, counter: Source?) -> Text? {
-  source = try counter
-
-  // A field has no label while its own line is unreadable.
-  @labels.get(source.line) else source.name
 }
 
 fn Expander.add_padding(edit self, item: Item, span: Span) {
@@ -241,9 +254,10 @@ fn Expander.add_group(edit self, item: Item, group: Group, context: Context) {
     }
   }
 
-  count: Text? = match group.count {
-    :fixed(number) => "{number}"
-    :varying(counter) => @label_of(counter)
+  count: EntryCount = match group.count {
+    :fixed(number) => :number(number)
+    :varying(some(source)) => :field(@fields.counter(source))
+    :varying(none) => :any
   }
 
   index = if context.takes_first_entries { "0" } else { "{Char('i' + u8(context.folds))}" }

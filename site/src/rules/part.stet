@@ -1,11 +1,23 @@
 // One box of a figure, before it has been given a place.
+import ./offset { Offset }
 import ./span { Span }
+
+// The field that holds a length or a count.
+pub data Counter {
+  // Such as "Size" and "[i]".
+  name: Text,
+  indexes: Text = "",
+  // Where it starts, if a nearer field has the same label, and would be taken for it.
+  hidden_at: Offset? = none,
+}
+
+// How many entries a folded group has, as far as the text says.
+pub type EntryCount = number(Size) | field(Counter) | any
 
 // A group whose entries can't all be drawn is folded. One entry is drawn, between a part that
 // stands for the entries before it and a part that stands for those after it.
 pub data Fold {
-  // A number, or the field that holds one. It's none if the text doesn't say.
-  count: Text?,
+  count: EntryCount,
   // The letter that numbers the entries.
   index: Text,
   // Whether each entry has a type field of its own.
@@ -18,7 +30,7 @@ pub data EntryType { group: Text, field: Text, value: Text }
 
 pub type Role =
   | field
-  | varying_field(counter: Text?)
+  | varying_field(counter: Counter?)
   | padding
   | earlier_entries(Fold)
   | later_entries(Fold)
