@@ -1,3 +1,5 @@
+import ./sketches { GroupSketch, Margin, Stroke }
+
 fn problems_in(text: Str) -> List<Text> {
   parse(text).problems.map(problem => "{problem.line}: {problem.message}")
 }
@@ -63,4 +65,14 @@ test "mistakes in blocks" {
     == ["2: Only one entry of a group could end there."]
   deep = List.filled_by(500, depth => "{" ".repeat(depth)}repeat Cell * 1").join("\n")
   expect problems_in(deep) == ["7: Blocks can only be nested 6 deep."]
+}
+
+test "blocks go by where lines start, whatever they're indented with" (
+  strokes: List<Stroke>,
+  group: GroupSketch,
+  margins: List<Margin>,
+) {
+  for text in [sketches.text_of(strokes), group.sketch().text()] {
+    expect parse(sketches.with_margins(text, margins)) == parse(text)
+  }
 }

@@ -94,6 +94,32 @@ pub fn Sketch.name_of(self, line: Int) -> Text { @names.get(line) else "F{line}"
 
 pub fn text_of(strokes: [Stroke]) -> Text { Sketch(strokes).text() }
 
+// Ways to write one level of indenting. In the editor, each is four columns wide.
+pub table Margin | text: Str {
+  spaces         | "    "
+  tab            | "\t"
+  space_and_tab  | " \t"
+  spaces_and_tab | "   \t"
+  no_break       | "\u{a0}\u{a0}\u{a0}\u{a0}"
+  as_in_html     | " \u{a0} \u{a0}"
+}
+
+// Takes the margins in turn, for each level of each line.
+pub fn with_margins(text: Str, margins: [Margin]) -> Text {
+  var lines = List<Text>(), used = 0
+  for line in text.lines() {
+    var margin = ""
+    for _ in 0..(line.size - line.trim_start().size) / 2 {
+      margin.add(if margins.is_empty() { "  " } else { margins[used % margins.size].text })
+      used += 1
+    }
+
+    lines.push("{margin}{line.trim_start()}")
+  }
+
+  lines.join("\n")
+}
+
 // Pins every field, at the offset that's given for its line.
 pub fn Sketch.with_pins(self, pin_for: fn(Int) -> Int) -> Text {
   List
