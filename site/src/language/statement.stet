@@ -26,11 +26,21 @@ pub fn lines_of(text: Str) -> List<Line> {
     (code, note) = line.cut('#')
     (margin, _) = unicode.split_prefix_where(code, is_blank)
     if margin.size == code.size { continue }
-    indent = unicode.display_width(margin.replace("\t", " ".repeat(tab_width)))
+    indent = columns_in(margin)
     lines.push(Line { number: index + 1, indent, code: tidied(code), note: tidied(note else "") })
   }
 
   lines
+}
+
+// A tab runs to the next tab stop, as it does in the editor.
+fn columns_in(margin: Str) -> Size {
+  var column: Size = 0
+  for c in margin.chars {
+    column += if c == '\t' { tab_width - column % tab_width } else { unicode.char_width(c) }
+  }
+
+  column
 }
 
 // Text that's pasted from a document has all kinds of spaces, and no figure can show a control
