@@ -47,3 +47,18 @@ test "only what has a fixed offset of its own can be pinned" {
     expect (name, tab.count(css(".readout button"))) == (name, buttons)
   }
 }
+
+test "padding stays in its field's block, when that's indented with no-break spaces" {
+  tab = open_with("T: 8\nwhen T = 1\n\u{a0}ID: 4\n\u{a0}CRC: 8 @ 24")
+  tab.click("Pad to 24")
+  expect tab.value(description)
+    == "T: 8\nwhen T = 1\n\u{a0}ID: 4\n\u{a0}pad to 24\n\u{a0}CRC: 8 @ 24"
+}
+
+test "a field is pinned on its own line, when the text begins with a byte order mark" {
+  tab = open_with("\u{feff}Type: 8\nCRC: 16\nEnd: 8")
+  tab.click(box("CRC"))
+  expect tab.texts(css(".readout h2")) == ["CRC"]
+  tab.click("Pin at 8")
+  expect tab.value(description) == "\u{feff}Type: 8\nCRC: 16 @ 8\nEnd: 8"
+}
