@@ -1,4 +1,5 @@
 import test_tabs { BrowserTab, css }
+import ../language/sketches { Margin }
 import ./steps { box, description, labels, open_with }
 
 with test_tabs
@@ -72,6 +73,19 @@ test "clicking a box selects its line, even after text that isn't ASCII" {
   tab.click(box("Cell"))
   tab.press("x")
   expect tab.value(description) == "Größe 📡: 16\n  x\nCRC: 8"
+}
+
+test "clicking a box selects just what's on its line, however the text is spaced" {
+  set_time_limit(120s)
+  start = each("", "\u{feff}")
+  tab = open_with("")
+  for margin in Margin.all {
+    above = "{start}repeat Port * 1\n{margin.text}"
+    tab.type(description, "{above}Cell: 16\nCRC: 8")
+    tab.click(box("Port[0].Cell"))
+    tab.press("x")
+    expect tab.value(description) == "{above}x\nCRC: 8"
+  }
 }
 
 test "a tap shows the readout without bringing up the keyboard" {
