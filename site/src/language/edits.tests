@@ -8,9 +8,14 @@ fn with_line(text: Str, number: Int, line: Str) -> Text {
   lines.join("\n")
 }
 
+// It leaves out the entries' numbers, since padding can change how a later group is drawn.
 fn fields_by_variant(analyzed: Analysis) -> List<List<Text>> {
   analyzed.variants.map(variant => {
-    variant.layout.pieces.filter(piece => piece.part.is_first_box).map(piece => piece.part.name)
+    variant.layout.pieces
+      .filter(piece => piece.part.is_first_box)
+      .map(
+        piece => piece.part.name.replace("[i]", "[0]").replace("[j]", "[0]").replace("[k]", "[0]")
+      )
   })
 }
 

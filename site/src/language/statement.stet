@@ -24,7 +24,7 @@ pub fn lines_of(text: Str) -> List<Line> {
   var lines = List<Line>()
   for index, line in text.lines() {
     (code, note) = line.cut('#')
-    (margin, _) = unicode.split_prefix_where(code, is_blank)
+    margin = margin_of(code)
     if margin.size == code.size { continue }
     indent = columns_in(margin)
     lines.push(Line { number: index + 1, indent, code: tidied(code), note: tidied(note else "") })
@@ -32,6 +32,9 @@ pub fn lines_of(text: Str) -> List<Line> {
 
   lines
 }
+
+// The blanks that a line begins with, which decide its block.
+pub fn margin_of(line: Str) -> Str { unicode.split_prefix_where(line, is_blank).0 }
 
 // A tab runs to the next tab stop, as it does in the editor.
 fn columns_in(margin: Str) -> Size {

@@ -1,5 +1,6 @@
 // Ties the text field's caret to the selection, in both directions.
 import browser
+import ../language/statement
 import ./selection
 
 fn field() -> HTMLTextAreaElement? {
@@ -28,13 +29,14 @@ pub fn replace_line(number: Int, text: Str) {
   show_line()
 }
 
-// The browser counts positions in UTF-16 units.
+// The browser counts positions in UTF-16 units. A byte order mark is one of them, and `lines` would
+// drop it.
 fn select(number: Int, with_indent: Bool = false) {
   area = field() else panic("the editor is always on the page")
-  lines = area.value.lines()
+  lines = area.value.split('\n').list()
   line = lines[number - 1]
   start = lines[..number - 1].sum(earlier => earlier.utf16_size() + 1)
-  indent = if with_indent { 0 } else { line.size - line.trim_start().size }
+  indent = if with_indent { 0 } else { statement.margin_of(line).utf16_size() }
   area.set_selection_range(start + indent, start + line.utf16_size(), direction: :backward)
   area.focus(prevent_scroll: true)
 }
