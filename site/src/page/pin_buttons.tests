@@ -62,3 +62,12 @@ test "a field is pinned on its own line, when the text begins with a byte order 
   tab.click("Pin at 8")
   expect tab.value(description) == "\u{feff}Type: 8\nCRC: 16 @ 8\nEnd: 8"
 }
+
+test "a field can be pinned however far in it is, and is only padded as far as the text allows" {
+  tab = open_with("Samples: 131072 bytes\nEnd: 8\nCRC: 8")
+  tab.click("Pin at 1048584")
+  expect tab.texts(css(".problems")) == ["Every pin holds."]
+
+  tab.type(description, "Samples: 131072 bytes\nCRC: 8 @ 1048584")
+  expect tab.texts(css(".fixes button")) == ["Move the pin to 1048576"]
+}
