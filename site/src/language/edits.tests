@@ -55,3 +55,7 @@ test "pinning or padding puts a field at its pin, and leaves each variant its fi
     expect_edits_to_work(sketches.with_margins(text, margins), which)
   }
 }
+
+test "a pin at any offset can be read back" (pin: Size) {
+  expect statement.read(with_pin("ID: 8", pin)) == :field("ID", :fixed(8), pin)
+}
