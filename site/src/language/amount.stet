@@ -27,10 +27,13 @@ pub fn number_in(text: Str) -> Size? {
 }
 
 // Reads "16", "16 bits" or "2 bytes".
-pub fn bits_in(text: Str) -> Size? {
+pub fn offset_in(text: Str) -> Size? {
   (number, unit) = without_unit(text)
-  within_limit(try number_in(number), unit else 1)
+  Size.of(try Int(try number_in(number)).checked_mul(unit else 1))
 }
+
+// The same, for a line that takes up room, and so has a limit.
+pub fn bits_in(text: Str) -> Size? { within_limit(try offset_in(text), 1) }
 
 pub fn read(text: Str) -> Amount {
   if text == "any" { return :any }

@@ -1,4 +1,5 @@
 // Rewrites a field's line, for the buttons that deal with pins.
+import ../rules/span { Bits }
 import ./statement
 
 // Sets or removes the pin. A note stays in its column, if there's room.
@@ -12,7 +13,7 @@ pub fn with_pin(line: Str, pin: Size?) -> Text {
 
 // Puts padding above a field that has slipped back from its pin. It's `pad to`, so that it takes up
 // whatever is missing in each variant.
-pub fn with_padding_to(line: Str, pin: Size) -> Text {
+pub fn with_padding_to(line: Str, pin: Bits) -> Text {
   "{statement.margin_of(line)}pad to {pin}\n{line}"
 }
 

@@ -59,3 +59,7 @@ test "pinning or padding puts a field at its pin, and leaves each variant its fi
 test "a pin at any offset can be read back" (pin: Size) {
   expect statement.read(with_pin("ID: 8", pin)) == :field("ID", :fixed(8), pin)
 }
+
+test "padding to any offset that's allowed can be read back" (pin: Bits) {
+  expect statement.read(with_padding_to("ID: 8", pin).cut('\n').0) == :pad_to(pin)
+}

@@ -89,7 +89,7 @@ fn read_field(code: Str) -> Statement {
 }
 
 fn read_pin(text: Str?) -> Size? {
-  amount.bits_in(try text) else fail Mistake("Follow @ with an offset, such as 32 or 4 bytes.")
+  amount.offset_in(try text) else fail Mistake("Follow @ with an offset, such as 32 or 4 bytes.")
 }
 
 fn read_pad(rest: Str) -> Statement {

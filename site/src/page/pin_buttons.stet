@@ -2,6 +2,7 @@
 import icons { Icon }
 import ../language/edits
 import ../rules/layout { Piece }
+import ../rules/span { Bits }
 import ./caret
 import ./draft
 
@@ -14,7 +15,7 @@ fn set_pin(piece: Piece, pin: Size?) {
   caret.replace_line(piece.part.line, edits.with_pin(line_of(piece), pin))
 }
 
-fn pad_to(piece: Piece, pin: Size) {
+fn pad_to(piece: Piece, pin: Bits) {
   caret.replace_line(piece.part.line, edits.with_padding_to(line_of(piece), pin))
 }
 
@@ -36,8 +37,8 @@ pub view PinButton(piece: Piece) {
 pub view PinFixes(piece: Piece) {
   if piece.part.pin is some(pin) and piece.start.is_fixed() {
     <div class="row fixes">
-      if piece.start.bits < pin and not piece.part.is_repeated {
-        <button class="small" on.click={pad_to(piece, pin)}>"Pad to {pin}"</button>
+      if piece.start.bits < pin and not piece.part.is_repeated and Bits.of(pin) is some(target) {
+        <button class="small" on.click={pad_to(piece, target)}>"Pad to {pin}"</button>
       }
       <button class="small" on.click={set_pin(piece, piece.start.bits)}>
         "Move the pin to {piece.start.text()}"
