@@ -2,6 +2,7 @@
 // too, with the draft out of reach.
 import tasks
 import ./analysis
+import ./variants
 
 // It's several times what the largest message that's accepted needs.
 const allowance = tasks.Limits { cpu: :total(5s), memory: 512 << 20 }
@@ -9,6 +10,9 @@ const allowance = tasks.Limits { cpu: :total(5s), memory: 512 << 20 }
 fn variant_count(text: Text) -> Int {
   tasks.isolated(limits: allowance, () => analysis.analyze(text).variants.size)
 }
+
+// They make the most variants that there can be.
+fn flags(margin: Str) -> Text { "{margin}F: 1\n{margin}when F = 1\n".repeat(7) }
 
 fn whens(margin: Str, count: Size) -> Text {
   List.filled_by(count, value => "{margin}when T = {value}\n").join("")
@@ -20,7 +24,36 @@ test "blocks for other, one inside the next, are laid out at once" {
 }
 
 test "far too many variants are refused at once" {
-  flags = "F: 1\nwhen F = 1\n".repeat(7)
-  inner = " G: 1\n when G = 1\n".repeat(7)
-  expect variant_count("{flags}T: 8\nwhen T = other\n{inner}X: 8\n{whens("", 100)}") == 0
+  expect variant_count("{flags("")}T: 8\nwhen T = other\n{flags(" ")}X: 8\n{whens("", 100)}") == 0
+}
+
+// The lines that open a block.
+table Opening   | lines: Str {
+  counted_group | "repeat G * any"
+  fixed_group   | "repeat G * 2"
+  aligned_group | "align 1024|repeat G * any"
+  other         | "when T = other"
+  listed        | "when T = 1"
+  own_type      | "U: 8|when U = 1|when U = other"
+}
+
+// Blocks as deep as they may go, around a type field with as many values as it may have.
+data Tower { around: Opening?, inside: [Opening; 5], flags_above: Bool, flags_inside: Bool }
+
+fn Tower.text(self) -> Text {
+  var text = if @flags_above { flags("") } else { "" }
+  text.add("T: 8\n")
+  if @around is some(opening) { text.add("{opening.lines.replace("|", "\n")}\n T: 8\n") }
+  base = if @around is none { 0 } else { 1 }
+  for depth, opening in @inside {
+    for line in opening.lines.split('|') { text.add("{" ".repeat(base + depth)}{line}\n") }
+  }
+
+  innermost = " ".repeat(base + 5)
+  if @flags_inside { text.add(flags(innermost)) }
+  "{text}{innermost}X: 3\n{" ".repeat(base)}Y: 8\n{whens(" ".repeat(base), 100)}"
+}
+
+test "any tower of blocks is laid out or refused at once" (tower: Tower) {
+  expect variant_count(tower.text()) <= variants.most_variants
 }
