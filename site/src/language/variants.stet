@@ -99,9 +99,9 @@ pub fn Options.continued(self, picks: [Pick], items: [Item]) -> List<List<Pick>>
       invariant every done in found[..i] { covers(self, done, longer) }
 
       longer.append(@through(so_far, item))
+      if longer.size > most_variants { fail TooManyVariants {} }
     }
 
-    if longer.size > most_variants { fail TooManyVariants {} }
     found = longer
   }
 
@@ -132,6 +132,7 @@ fn Options.branches(self, picks: [Pick], choice: Choice) -> List<List<Pick>> fai
     invariant every done in listed[..i] { covers(self, picks + [done], found) }
 
     found.append(@continued(picks + [pick], choice.body_for(pick.value)))
+    if found.size > most_variants { fail TooManyVariants {} }
   }
 
   found
