@@ -44,3 +44,13 @@ test "the table is copied as Markdown" {
 
     """
 }
+
+test "a moved pin is flagged under the table, and goes along with it" {
+  tab = open_with("ID: 4\nCRC: 8 @ 8")
+  tab.click("More ways to export")
+  tab.click("Copy the table as Markdown")
+  expect (tab.copied() else "").ends_with("|\n\n! CRC is pinned at 8, but starts at 4\n")
+
+  tab.click("Fields")
+  expect tab.texts(css(".sheet .danger")) == ["CRC is pinned at 8, but starts at 4"]
+}
