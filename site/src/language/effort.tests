@@ -4,7 +4,7 @@ import tasks
 import ./analysis
 import ./variants
 
-// It's several times what the largest message that's accepted needs.
+// It's over twice what 128 variants of 2,000 pinned fields need.
 const allowance = tasks.Limits { cpu: :total(5s), memory: 512 << 20 }
 
 fn variant_count(text: Text) -> Int {
