@@ -36,7 +36,7 @@ pub data Figure {
 }
 
 // Whether a key has a warning for just the pieces that are flagged.
-spec fn warns_of_flags(key: [KeyEntry], variant: Variant) -> Bool {
+pub spec fn warns_of_flags(key: [KeyEntry], variant: Variant) -> Bool {
   every i, piece in variant.layout.pieces {
     (variant.flag_on(piece) is not none)
       == any entry in key { entry.kind is :warning and entry.piece == i }
@@ -78,16 +78,23 @@ fn key_for(variant: Variant, keyed: [KeyedLabel]) -> List<KeyEntry> {
     key.push(KeyEntry { kind: :remark, marker: "*", text: remark.text, piece: remark.piece })
   }
 
-  // The warning goes wherever the figure is pasted, so a moved field can't slip into a document.
-  for i, piece in layout.pieces {
+  key + warnings_for(variant)
+}
+
+// They go wherever the figure or its table is pasted, so a moved field can't slip into a document.
+pub fn warnings_for(variant: Variant) -> List<KeyEntry> {
+  claim warns_of_flags(result, variant)
+
+  var warnings = List<KeyEntry>()
+  for i, piece in variant.layout.pieces {
     judged = variant.flag_on(piece) else continue
 
     // The key only explains the letters of what's drawn.
     text = if judged.start.is_fixed() { pin_warning(judged) } else { pin_warning(piece) }
-    key.push(KeyEntry { kind: :warning, marker: "!", text, piece: i })
+    warnings.push(KeyEntry { kind: :warning, marker: "!", text, piece: i })
   }
 
-  key
+  warnings
 }
 
 fn pin_warning(piece: Piece) -> Text {

@@ -47,7 +47,7 @@ fn expect_in_readout(variant: Variant, sent: [Sent], format: Format) {
 }
 
 fn expect_in_table(variant: Variant, sent: [Sent], format: Format) {
-  markdown = listing.markdown_of(variant.layout, format.row_bits).lines()
+  markdown = listing.markdown_of(variant, format.row_bits).lines()
   for i, entry in listing.entries_of(variant.layout, format.row_bits) {
     is_fixed = has_number(sent, entry.piece)
     expect is_number(entry.offset) == is_fixed

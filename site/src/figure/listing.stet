@@ -1,7 +1,9 @@
 // The table of fields that goes beside a figure in a document.
 import fields
+import ../language/analysis { Variant }
 import ../rules/layout { Layout, Piece }
 import ../rules/slices { RowBits }
+import ./figure
 import ./masks
 import ./wording
 
@@ -31,7 +33,8 @@ pub fn entries_of(layout: Layout, row_bits: RowBits) -> List<Entry> {
 }
 
 // The anchors follow the table, since its offsets mean nothing without them.
-pub fn markdown_of(layout: Layout, row_bits: RowBits) -> Text {
+pub fn markdown_of(variant: Variant, row_bits: RowBits) -> Text {
+  layout = variant.layout
   var text = "| Field | Offset | Width | Mask | Note |\n|---|---|---|---|---|\n"
   for entry in entries_of(layout, row_bits) {
     cells = [entry.name, entry.offset, entry.width, entry.masks.join(", "), entry.note]
@@ -44,6 +47,10 @@ pub fn markdown_of(layout: Layout, row_bits: RowBits) -> Text {
   }
 
   for remark in wording.remarks(layout) { text.add("\n{escaped(remark.text)}\n") }
+  for warning in figure.warnings_for(variant) {
+    text.add("\n{warning.marker} {escaped(warning.text)}\n")
+  }
+
   text
 }
 

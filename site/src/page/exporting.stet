@@ -34,7 +34,7 @@ pub fn copy_all_text() {
 pub fn copy_svg() { copy_out(svg.file_of(shown_drawing()), "the drawing as SVG") }
 
 pub fn copy_table() {
-  copy_out(listing.markdown_of(shown().layout, draft.format.row_bits), "the table as Markdown")
+  copy_out(listing.markdown_of(shown(), draft.format.row_bits), "the table as Markdown")
 }
 
 action copy_out(text: Text, what: Text) {

@@ -1,5 +1,6 @@
 // The fields of the variant that's shown, as a table.
 import extra/data_table
+import ../figure/figure
 import ../figure/listing { Entry }
 import ../figure/wording
 import ../language/analysis { Variant }
@@ -38,6 +39,9 @@ pub view FieldTable(variant: Variant) {
     }
     for remark in wording.remarks(variant.layout) key remark.piece {
       <p class="remark">{remark.text}</p>
+    }
+    for warning in figure.warnings_for(variant) key warning.piece {
+      <p class="remark danger">{warning.text}</p>
     }
   </div>
 }
