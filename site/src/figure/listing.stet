@@ -1,5 +1,6 @@
 // The table of fields that goes beside a figure in a document.
 import fields
+import unicode
 import ../language/analysis { Variant }
 import ../rules/layout { Layout, Piece }
 import ../rules/slices { RowBits }
@@ -54,6 +55,23 @@ pub fn markdown_of(variant: Variant, row_bits: RowBits) -> Text {
   text
 }
 
+// Markdown is read as source too, so "8 * N", "PC_ID" and "Gain[0]" are left as they are.
 fn escaped(text: Str) -> Text {
-  text.replace(`\`, `\\`).replace("|", `\|`).replace("<", `\<`)
+  chars = text.chars.list()
+  var safe = ""
+  for i, c in chars {
+    if is_markup(chars.get(i - 1), c, chars.get(i + 1)) { safe.push('\\') }
+    safe.push_char(c)
+  }
+
+  safe
+}
+
+fn is_markup(before: Char?, c: Char, after: Char?) -> Bool {
+  match c {
+    '*' => before != ' ' or after != ' '
+    '_' => not (unicode.is_word_char(before else ' ') and unicode.is_word_char(after else ' '))
+    '(' => before == ']'
+    else => c is '\\' | '|' | '<' | '`' | '&' | '~' | '$'
+  }
 }
