@@ -48,7 +48,9 @@ fn columns_in(margin: Str) -> Size {
 
 // Text that's pasted from a document has all kinds of spaces, and no figure can show a control
 // character.
-fn is_blank(c: Char) -> Bool { c == ' ' or unicode.trim("{c}").is_empty() or c < ' ' }
+fn is_blank(c: Char) -> Bool {
+  c == ' ' or unicode.trim("{c}").is_empty() or c.is_unsafe_to_print()
+}
 
 fn tidied(text: Str) -> Text {
   unicode.split_where(text, is_blank).filter(word => not word.is_empty()).join(" ")
