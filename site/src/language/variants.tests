@@ -34,3 +34,8 @@ test "seven independent flags are the most" {
   expect variants_of("F: 1\nwhen F = 1\n".repeat(7)).size == 128
   expect variants_of("F: 1\nwhen F = 1\n".repeat(60)) fails TooManyVariants {}
 }
+
+test "a variant keeps its name if an earlier when for its value has none" {
+  expect variants_of("T: 4\nwhen T = 1\nID: 8\nwhen T = 1: Setup\nwhen T = 2: Release")
+    == ["Setup (T = 1)", "Release (T = 2)"]
+}
