@@ -39,3 +39,22 @@ test "a variant keeps its name if an earlier when for its value has none" {
   expect variants_of("T: 4\nwhen T = 1\nID: 8\nwhen T = 1: Setup\nwhen T = 2: Release")
     == ["Setup (T = 1)", "Release (T = 2)"]
 }
+
+// Its value is 0, 1 or other.
+data When { value: Bool?, is_named: Bool }
+
+fn When.value_text(self) -> Text {
+  @value.map(is_one => if is_one { "1" } else { "0" }) else "other"
+}
+
+test "a variant has the first name that any when gives its value" (whens: List<When>) {
+  blocks = List.filled_by(whens.size, i => {
+    "ID: 8\nwhen T = {whens[i].value_text()}{if whens[i].is_named { ": N{i}" } else { "" }}\n"
+  })
+
+  items = parser.parse("T: 8\n{blocks.join("")}").items
+  for pick in Options(items).variants(items).flat_map(picks => picks) {
+    first = whens.find_where(when => when.is_named and when.value_text() == pick.value_text())
+    expect pick.name == (first.map(i => "N{i}") else "")
+  }
+}
