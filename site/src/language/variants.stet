@@ -27,8 +27,10 @@ pub fn Options.new(items: [Item]) -> Options {
 
     edit listed = by_line.get_or_insert(choice.field.line, [])
     for case in choice.cases {
-      if listed.any(pick => pick.value == case.value) { continue }
-      listed.push(Pick { field: choice.field, value: case.value, name: case.name })
+      match listed.find_where(pick => pick.value == case.value) {
+        some(i) => if listed[i].name == "" { listed[i].name = case.name }
+        none => listed.push(Pick { field: choice.field, value: case.value, name: case.name })
+      }
     }
   }
 
