@@ -63,3 +63,9 @@ test "a file that isn't a description leaves the text alone" {
   )
   expect tab.value(description) == "ID: 8"
 }
+
+test "a saved file has a name, even if the title has no words" {
+  tab = open_with("title ???\nID: 8")
+  tab.click("Save")
+  expect tab.downloads().map(file => file.name) == ["message.txt"]
+}
