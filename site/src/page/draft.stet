@@ -19,8 +19,10 @@ pub fn set_text(new_text: Str) { @saved.change(it => it.text = new_text) }
 
 pub fn set_format(new_format: Format) { @saved.change(it => it.format = new_format) }
 
+pub type Stem = Text where it.size > 0
+
 // A name for a file, such as "cell-control-setup", from the title and any more words.
-pub fn file_stem(more: Str) -> Text {
+pub fn file_stem(more: Str) -> Stem {
   title: Str = if @analyzed.title == "" { "message" } else { @analyzed.title }
   words = unicode.split_where("{title} {more}", c => not unicode.is_word_char(c))
   unicode.lower(words.filter(word => word != "").join("-"))
