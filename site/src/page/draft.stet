@@ -23,7 +23,8 @@ pub type Stem = Text where it.size > 0
 
 // A name for a file, such as "cell-control-setup", from the title and any more words.
 pub fn file_stem(more: Str) -> Stem {
-  title: Str = if @analyzed.title == "" { "message" } else { @analyzed.title }
+  has_words = @analyzed.title.chars.any(c => unicode.is_word_char(c))
+  title: Str = if has_words { @analyzed.title } else { "message" }
   words = unicode.split_where("{title} {more}", c => not unicode.is_word_char(c))
   unicode.lower(words.filter(word => word != "").join("-"))
 }
