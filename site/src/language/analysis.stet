@@ -77,6 +77,9 @@ pub fn analyze(text: Str) -> Analysis {
     or variants.covers(options, [], result.variants.map(variant => variant.picks))
   claim every variant in result.variants { variant.is_true(options, items) }
 
+  // A message that's refused has had no pin checked, so it's never said to have no problems.
+  claim if result.variants.is_empty() { not result.findings.is_empty() }
+
   // A field that's flagged in any variant is among the problems.
   claim every variant in result.variants {
     every piece in variant.layout.pieces {
@@ -116,6 +119,7 @@ fn Analyst.add(edit self, problem: Problem) {
 
 fn Analyst.lay_out(edit self, parsed: Message) {
   proved require @variants.is_empty()
+  claim if @variants.is_empty() { @findings.size > 0 }
   claim @variants.is_empty()
     or variants.covers(Options(parsed.items), [], @variants.map(variant => variant.picks))
   claim every variant in @variants { variant.is_true(Options(parsed.items), parsed.items) }

@@ -83,7 +83,7 @@ pub spec fn covers(options: Options, picks: [Pick], found: [List<Pick>]) -> Bool
 }
 
 pub fn Options.variants(self, items: [Item]) -> List<List<Pick>> fails TooManyVariants {
-  claim if succeeds { covers(self, [], result) }
+  claim if succeeds { result.size > 0 and covers(self, [], result) }
 
   @continued([], items)
 }
@@ -91,7 +91,7 @@ pub fn Options.variants(self, items: [Item]) -> List<List<Pick>> fails TooManyVa
 // Every way to get through these items, given what has been picked already.
 pub fn Options.continued(self, picks: [Pick], items: [Item]) -> List<List<Pick>>
     fails TooManyVariants {
-  claim if succeeds { covers(self, picks, result) }
+  claim if succeeds { result.size > 0 and covers(self, picks, result) }
 
   var found: List<List<Pick>> = [picks]
   for item in items {
@@ -112,7 +112,7 @@ pub fn Options.continued(self, picks: [Pick], items: [Item]) -> List<List<Pick>>
 
 // Every way to get through one item.
 fn Options.through(self, picks: [Pick], item: Item) -> List<List<Pick>> fails TooManyVariants {
-  claim if succeeds { covers(self, picks, result) }
+  claim if succeeds { result.size > 0 and covers(self, picks, result) }
 
   match item.kind {
     :repeat(group) => @continued(picks, group.body)
@@ -122,7 +122,7 @@ fn Options.through(self, picks: [Pick], item: Item) -> List<List<Pick>> fails To
 }
 
 fn Options.branches(self, picks: [Pick], choice: Choice) -> List<List<Pick>> fails TooManyVariants {
-  claim if succeeds { covers(self, picks, result) }
+  claim if succeeds { result.size > 0 and covers(self, picks, result) }
 
   if pick_for(picks, choice.field) is some(pick) {
     return @continued(picks, choice.body_for(pick.value))
