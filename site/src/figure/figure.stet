@@ -36,7 +36,7 @@ pub data Figure {
 }
 
 // Whether a key has a warning for just the pieces that are flagged.
-pub spec fn warns_of_flags(key: [KeyEntry], variant: Variant) -> Bool {
+spec fn warns_of_flags(key: [KeyEntry], variant: Variant) -> Bool {
   every i, piece in variant.layout.pieces {
     (variant.flag_on(piece) is not none)
       == any entry in key { entry.kind is :warning and entry.piece == i }
