@@ -1,5 +1,5 @@
-import test_tabs { becomes_true, css, open_tab }
-import ./page/steps { description, labels, margin, open_with }
+import test_tabs { BrowserTab, becomes_true, css, open_tab }
+import ./page/steps { box, description, labels, margin, open_with }
 
 with test_tabs
 
@@ -79,8 +79,7 @@ test "no bar of controls has to be scrolled, in a window of any width" {
   set_time_limit(120s)
   tab = open_tab("/")
   for width in [360, 390, 430, 520, 521, 700, 860, 861, 1280] {
-    tab.resize(width, 800)
-    expect becomes_true(1s, () => tab.count(css(".stacked")) == if width <= 860 { 1 } else { 0 })
+    set_width(tab, width)
     for bar in ["html", ".top-bar", ".toolbar", ".format", ".pickers", ".file-bar"] {
       expect (width, bar, tab.overflows_horizontally(css(bar))) == (width, bar, false)
     }
@@ -97,4 +96,26 @@ test "a line is in the block that it lines up with in the editor" {
   left_of = ["B", "C"].map(name => tab.bounding_box(css(".code-field span", text: name)).x)
   expect (left_of[0] - left_of[1]).abs() < 1.0
   expect labels(tab) == ["T = 1", "A[0]", "A[1]", "B", "C"]
+}
+
+fn set_width(tab: BrowserTab, width: Int) {
+  tab.resize(width, 800)
+  expect becomes_true(1s, () => tab.count(css(".stacked")) == if width <= 860 { 1 } else { 0 })
+}
+
+test "a pin is undone in a narrow window, and redone in a wide one" {
+  tab = open_with("ID: 8\nCRC: 16")
+  set_width(tab, 1400)
+  tab.click(box("CRC"))
+  tab.click("Pin at 8")
+
+  set_width(tab, 700)
+  tab.press_in(description, "ctrl+z")
+  expect tab.value(description) == "ID: 8\nCRC: 16"
+  expect tab.texts(css(".problems")) == ["No problems."]
+
+  set_width(tab, 1400)
+  tab.press_in(description, "ctrl+shift+z")
+  expect tab.value(description) == "ID: 8\nCRC: 16 @ 8"
+  expect tab.texts(css(".problems")) == ["Every pin holds."]
 }
