@@ -119,3 +119,22 @@ test "a pin is undone in a narrow window, and redone in a wide one" {
   expect tab.value(description) == "ID: 8\nCRC: 16 @ 8"
   expect tab.texts(css(".problems")) == ["Every pin holds."]
 }
+
+// Each key goes wherever the focus and the caret are, so those have to last too.
+test "editing goes on as if the window had never been resized" {
+  set_time_limit(120s)
+  widths = each([1400, 390], [390, 1400], [861, 860], [860, 861], [700, 390], [900, 1400])
+  tab = open_with("ID: 8\nCRC: 16")
+  set_width(tab, widths[0])
+  tab.click(box("ID"))
+  tab.click("Pin at 0")
+  for i, (key, line) in [
+    ("8", "ID: 8 @ 08"), ("left", "ID: 8 @ 08"), ("backspace", "ID: 8 @ 8"),
+    ("ctrl+z", "ID: 8 @ 08"), ("ctrl+shift+z", "ID: 8 @ 8"), ("ctrl+z", "ID: 8 @ 08"),
+    ("ctrl+z", "ID: 8 @ 0"), ("ctrl+shift+z", "ID: 8 @ 08"),
+  ] {
+    set_width(tab, widths[(i + 1) % 2])
+    tab.press(key)
+    expect (key, tab.value(description)) == (key, "{line}\nCRC: 16")
+  }
+}
