@@ -9,10 +9,12 @@ import ./page/preview { Preview }
 
 const config = site.Config { base: "./" }
 
-const side_by_side = [
+const side_by_side: [Pane] = [
   Pane { label: "Description", size: 440, least: 280 },
   Pane { label: "Figure", least: 480 },
 ]
+
+const text_alone: [Pane] = [Pane { label: "Description" }]
 
 const narrow_screen = "(max-width: 860px)"
 
@@ -33,16 +35,13 @@ view Page() {
       <ExportButtons/>
     </header>
     <main>
-      if @is_narrow {
-        <Preview/>
-        <Editor/>
-      } else {
-        <Panes panes={side_by_side}>
-          view pane(index) {
-            if index == 0 { <Editor/> } else { <Preview/> }
-          }
-        </Panes>
-      }
+      if @is_narrow { <Preview/> }
+      // The editor stays in its pane at any width, since a new text field would have no Undo.
+      <Panes panes={if @is_narrow { text_alone } else { side_by_side }}>
+        view pane(index) {
+          if index == 0 { <Editor/> } else { <Preview/> }
+        }
+      </Panes>
     </main>
     <dialog.ConfirmDialog/>
     <toasts.ToastList/>
