@@ -1,7 +1,9 @@
 import test_tabs { BrowserTab, becomes_true, css, open_tab }
-import ./steps { description, labels, open_with }
+import ./steps { control_text, description, labels, open_with }
 
 with test_tabs
+
+const question = "Replace this message?"
 
 fn start(tab: BrowserTab, name: Str) {
   tab.click("New")
@@ -38,6 +40,31 @@ test "work isn't replaced without asking, unless it has been saved" {
   start(tab, "TCP header")
   tab.click("Replace")
   expect tab.texts(css(".font-title")) == ["TCP Header"]
+}
+
+test "New and Open ask after a Save, which may have been cancelled" {
+  tab = open_with(control_text)
+  tab.click("Save")
+  start(tab, "Blank message")
+  expect tab.has_text(css("dialog"), "can't tell whether a Save went through")
+  tab.click("Cancel")
+  expect tab.value(description) == control_text
+
+  open(tab, "other.txt", "ID: 8")
+  expect becomes_true(2s, () => tab.is_visible(question))
+  tab.click("Cancel")
+  expect tab.value(description) == control_text
+}
+
+test "neither asks about a text that's just as it was opened" {
+  tab = open_tab("/")
+  for text in [control_text, "ID: 8", control_text] {
+    open(tab, "message.txt", text)
+    expect becomes_true(2s, () => tab.value(description) == text)
+  }
+
+  start(tab, "Blank message")
+  expect tab.value(description) == ""
 }
 
 test "another message is shown from its first line" {

@@ -3,6 +3,16 @@ import test_tabs { BrowserTab, css, open_tab }
 
 pub const description = "Message description"
 
+pub const control_text = """
+  title Cell Control
+  Type: 8
+  when Type = 1: Setup
+    Cell: 16
+  when Type = 2: Release
+    Cause: 8
+  CRC: 16
+  """
+
 pub fn open_with(text: Str) -> BrowserTab {
   tab = open_tab("/")
   tab.type(description, text)
