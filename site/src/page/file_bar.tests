@@ -1,4 +1,6 @@
+import random
 import test_tabs { BrowserTab, becomes_true, css, open_tab }
+import ../examples
 import ./steps { control_text, description, labels, open_with }
 
 with test_tabs
@@ -65,6 +67,49 @@ test "neither asks about a text that's just as it was opened" {
 
   start(tab, "Blank message")
   expect tab.value(description) == ""
+}
+
+type Step = write | erase | save | new_blank | new_example | open
+
+// There are only two texts, so that what's typed is often what an earlier file had.
+test "whatever came before, New and Open ask just if the text was typed" {
+  set_time_limit(120s)
+  tab = open_with("")
+  var dice = random.new(each(1, 2, 3))
+  var text = "", as_it_began = "", taken = List<Step>()
+  for _ in 0..50 {
+    step = Step.all[dice.below(Step.all.size)]
+    taken.push(step)
+    next: Text = match step {
+      :write | :open => "ID: {1 + dice.below(2)}"
+      :erase | :new_blank => ""
+      :save => text
+      :new_example => examples.all[0].text
+    }
+
+    match step {
+      :write | :erase => tab.type(description, next)
+      :save => tab.click("Save")
+      :new_blank => start(tab, "Blank message")
+      :new_example => start(tab, examples.all[0].name)
+      :open => open(tab, "message.txt", next)
+    }
+
+    if step is :write | :erase | :save {
+      text = next
+      continue
+    }
+
+    asks = becomes_true(200ms, () => tab.is_visible(question))
+    expect (taken, asks) == (taken, text != "" and text != as_it_began)
+    goes_ahead = not asks or dice.below(3) > 0
+    if asks {
+      tab.click(if goes_ahead { "Replace" } else { "Cancel" })
+    }
+
+    if goes_ahead { (text, as_it_began) = (next, next) }
+    expect tab.value(description) == text
+  }
 }
 
 test "another message is shown from its first line" {
