@@ -14,8 +14,8 @@ import ./selection
 // A description at the limit of 2,000 boxes is well under this.
 const largest_file = 500_000
 
-// The text as it was last opened from a file, or saved to one.
-var in_a_file = ""
+// This message's text as it was opened, if it came from a file.
+var as_opened: Text? = none
 
 pub view FileBar() {
   <div class="file-bar">
@@ -64,25 +64,25 @@ action open_file(file: File) {
   if await may_replace_text() {
     // A text field has only one kind of line break, and the lines have to be counted as it does.
     replace_draft(text.replace("\r\n", "\n").replace("\r", "\n"), draft.format)
-    @in_a_file = draft.text
+    @as_opened = draft.text
   }
 }
 
 fn save_file() {
   Files.download(File([draft.text], "{draft.file_stem("")}.txt", type: "text/plain"))
-  @in_a_file = draft.text
 }
 
-// It only asks if there's work that would be lost.
+// It asks after a Save too, since the page can't know whether a download was kept.
 fn may_replace_text() -> Bool {
   text = draft.text
-  if text.is_blank() or text == @in_a_file or examples.all.any(example => example.text == text) {
+  if text.is_blank() or @as_opened == text or examples.all.any(example => example.text == text) {
     return true
   }
 
   await dialog.confirm(
     "Replace this message?",
-    detail: "The page keeps one message at a time. To keep this one too, cancel and press Save.",
+    detail: "The page keeps one message at a time, and can't tell whether a Save went through. "
+      + "If you don't have this one in a file yet, cancel and press Save.",
     accept: "Replace",
     is_destructive: true,
   )
@@ -91,6 +91,7 @@ fn may_replace_text() -> Bool {
 fn replace_draft(text: Str, format: Format) {
   draft.set_text(text)
   draft.set_format(format)
+  @as_opened = none
   selection.clear()
   Window.scroll("lines", 0, 0)
 }

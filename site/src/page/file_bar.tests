@@ -26,7 +26,7 @@ test "one example replaces another without a question, and brings its format" {
   expect tab.value(description) == ""
 }
 
-test "work isn't replaced without asking, unless it has been saved" {
+test "work isn't replaced without asking, even if it has been saved" {
   tab = open_with("title Cell Setup\nID: 8")
   start(tab, "TCP header")
   tab.click("Cancel")
@@ -36,6 +36,7 @@ test "work isn't replaced without asking, unless it has been saved" {
   expect tab.downloads().map(file => (file.name, file.text()))
     == [("cell-setup.txt", "title Cell Setup\nID: 8")]
   start(tab, "Blank message")
+  tab.click("Replace")
   expect tab.value(description) == ""
 
   tab.type(description, "ID: 9")
