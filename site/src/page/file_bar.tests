@@ -142,3 +142,29 @@ test "a saved file has a name, even if the title has no words" {
   tab.click("Save")
   expect tab.downloads().map(file => file.name) == ["message.txt"]
 }
+
+const too_large_to_open =
+  "message.txt has the whole text, but Open won't take it, since it's over 500,000 bytes."
+
+// One field, and then notes that bring the text to this many bytes.
+fn text_of_size(bytes: Size, letter: Str) -> Text {
+  note = "# {letter.repeat(200)}\n"
+  text = "ID: 8\n{note.repeat(bytes / note.size - 1)}# "
+  text + "x".repeat(bytes - text.size)
+}
+
+test "Save writes a text that's too large for Open, and warns of that" {
+  set_time_limit(120s)
+  text = text_of_size(500_000, "x")
+  tab = open_tab("/")
+  open(tab, "large.txt", text)
+  expect becomes_true(10s, () => labels(tab) == ["ID"])
+  tab.click("Save")
+  expect not tab.is_visible(too_large_to_open)
+
+  tab.press_in(description, "ctrl+end")
+  tab.press("y")
+  tab.click("Save")
+  expect tab.is_visible(too_large_to_open)
+  expect tab.downloads().map(file => file.text()) == [text, "{text}y"]
+}
