@@ -168,3 +168,21 @@ test "Save writes a text that's too large for Open, and warns of that" {
   expect tab.is_visible(too_large_to_open)
   expect tab.downloads().map(file => file.text()) == [text, "{text}y"]
 }
+
+test "what Save writes can be opened again, unless it warned" {
+  set_time_limit(120s)
+  text = text_of_size(each(500_000, 500_001), each("x", "é", "€"))
+  tab = open_with("")
+  tab.paste(description, text)
+  tab.click("Save")
+  has_warned = tab.is_visible(too_large_to_open)
+
+  other = open_tab("/", browser: "other")
+  open(other, "message.txt", tab.downloads()[0].body)
+  if has_warned {
+    refusal = "message.txt is too large to be a message's description."
+    expect becomes_true(10s, () => other.is_visible(refusal))
+  } else {
+    expect becomes_true(10s, () => other.value(description) == text)
+  }
+}
