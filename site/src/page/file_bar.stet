@@ -55,7 +55,7 @@ action open_file(file: File) {
   skip if running
 
   name = Files.name(file)
-  if Files.size(file) > largest_file {
+  if is_too_large(file) {
     return toasts.show("{name} is too large to be a message's description.", kind: :error)
   }
 
@@ -69,8 +69,16 @@ action open_file(file: File) {
 }
 
 fn save_file() {
-  Files.download(File([draft.text], "{draft.file_stem("")}.txt", type: "text/plain"))
+  file = File([draft.text], "{draft.file_stem("")}.txt", type: "text/plain")
+  Files.download(file)
+  if is_too_large(file) {
+    warning = "{Files.name(file)} has the whole text, but Open won't take it, "
+      + "since it's over {largest_file.with_commas()} bytes."
+    toasts.show(warning, kind: :warning)
+  }
 }
+
+fn is_too_large(file: File) -> Bool { Files.size(file) > largest_file }
 
 // It asks after a Save too, since the page can't know whether a download was kept.
 fn may_replace_text() -> Bool {
