@@ -53,9 +53,14 @@ pub fn figure_of(title: Str, variant: Variant, format: Format, room: fn(Size) ->
   var by_row = List.filled(rows.size, List<Caption>())
   for caption in chosen.shown { by_row[caption.row].push(caption) }
 
-  length = wording.length(variant.layout.end())
-  subtitle = if variant.picks.is_empty() { length } else { "{variant.name()}: {length}" }
+  subtitle = heading_of(variant)
   Figure { title, subtitle, rows, captions: by_row, key: key_for(variant, chosen.keyed) }
+}
+
+// Says which variant a figure or its table is for, as in "Setup (Type = 1): 40 bits (5 bytes)".
+pub fn heading_of(variant: Variant) -> Text {
+  length = wording.length(variant.layout.end())
+  if variant.picks.is_empty() { length } else { "{variant.name()}: {length}" }
 }
 
 fn key_for(variant: Variant, keyed: [KeyedLabel]) -> List<KeyEntry> {

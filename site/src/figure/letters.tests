@@ -47,13 +47,13 @@ fn expect_in_readout(variant: Variant, sent: [Sent], format: Format) {
 }
 
 fn expect_in_table(variant: Variant, sent: [Sent], format: Format) {
-  markdown = listing.markdown_of(variant, format.row_bits).lines()
+  markdown = listing.markdown_of("", variant, format.row_bits).lines()
   for i, entry in listing.entries_of(variant.layout, format.row_bits) {
     is_fixed = has_number(sent, entry.piece)
     expect is_number(entry.offset) == is_fixed
     expect entry.masks.all(mask => offsets_in(mask) == [is_fixed])
 
-    cells = markdown[2 + i].split('|').list()
+    cells = markdown[4 + i].split('|').list()
     expect is_number(cells[2].trim()) == is_fixed
     expect offsets_in(cells[4]) == entry.masks.map(_ => is_fixed)
   }

@@ -34,9 +34,11 @@ pub fn entries_of(layout: Layout, row_bits: RowBits) -> List<Entry> {
 }
 
 // The anchors follow the table, since its offsets mean nothing without them.
-pub fn markdown_of(variant: Variant, row_bits: RowBits) -> Text {
+pub fn markdown_of(title: Str, variant: Variant, row_bits: RowBits) -> Text {
   layout = variant.layout
-  var text = "| Field | Offset | Width | Mask | Note |\n|---|---|---|---|---|\n"
+  var text = if title.is_empty() { "" } else { "{paragraph(title)}\n\n" }
+  text.add("{paragraph(figure.heading_of(variant))}\n\n")
+  text.add("| Field | Offset | Width | Mask | Note |\n|---|---|---|---|---|\n")
   for entry in entries_of(layout, row_bits) {
     cells = [entry.name, entry.offset, entry.width, entry.masks.join(", "), entry.note]
     text.add("| {cells.map(cell => escaped(cell)).join(" | ")} |\n")
@@ -53,6 +55,19 @@ pub fn markdown_of(variant: Variant, row_bits: RowBits) -> Text {
   }
 
   text
+}
+
+// At the start of a line, more can be markup: a list, a quotation, a rule or a link's definition.
+fn paragraph(text: Str) -> Text {
+  safe = escaped(text)
+  (number, rest) = unicode.split_prefix_where(safe, c => c.is_digit())
+  opens_block = if number.is_empty() {
+    rest.bytes is ['-' | '+' | '>' | '[', ..]
+  } else {
+    rest.cut(' ').0 is "." | ")"
+  }
+
+  if opens_block { "{number}\\{rest}" } else { safe }
 }
 
 // Markdown is read as source too, so "8 * N", "PC_ID" and "Gain[0]" are left as they are.

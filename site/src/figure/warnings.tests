@@ -1,4 +1,4 @@
-// Looks for each moved pin in everything that can be pasted into a document.
+// Looks for the variant, and for each moved pin, in everything that can be pasted into a document.
 import ../language/analysis { Variant }
 import ../language/sketches { GroupSketch, Sketch, Stroke }
 import ./drawing
@@ -11,7 +11,7 @@ fn exports_of(variant: Variant) -> List<Text> {
   [
     typed.text_of("", variant, Format {}),
     svg.file_of(drawing.drawing_of("", variant, Format {})),
-    listing.markdown_of(variant, 32),
+    listing.markdown_of("", variant, 32),
   ]
 }
 
@@ -34,4 +34,24 @@ test "each export warns of just the pins that are problems in its variant" (
       .map(finding => sketch.name_of(finding.line))
     for export in exports_of(analyzed.variants[index]) { expect fields_warned_of(export) == moved }
   }
+}
+
+test "each export says which variant it's for" (
+  strokes: List<Stroke>,
+  group: GroupSketch,
+  which: u8,
+) {
+  for sketch in [Sketch(strokes), group.sketch()] {
+    variants = analysis.analyze(sketch.text()).variants
+    variant = variants[Int(which) % variants.size]
+    if variants.size == 1 { continue }
+    name = variant.picks.map(pick => "F{pick.field.line} = {pick.value_text()}").join(", ")
+    for export in exports_of(variant) { expect words_in(export).contains("{name}: ") }
+  }
+}
+
+// Leaves out an SVG's tags, which break a long heading into lines.
+fn words_in(export: Str) -> Text {
+  between_tags = export.split('<').list().map(piece => Text(piece.cut('>').1 else piece))
+  between_tags.join(" ").words().list().join(" ")
 }

@@ -34,7 +34,8 @@ pub fn copy_all_text() {
 pub fn copy_svg() { copy_out(svg.file_of(shown_drawing()), "the drawing as SVG") }
 
 pub fn copy_table() {
-  copy_out(listing.markdown_of(shown(), draft.format.row_bits), "the table as Markdown")
+  markdown = listing.markdown_of(draft.analyzed.title, shown(), draft.format.row_bits)
+  copy_out(markdown, "the table as Markdown")
 }
 
 action copy_out(text: Text, what: Text) {

@@ -1,5 +1,5 @@
 import test_tabs { css }
-import ./steps { description, open_with }
+import ./steps { control_text, description, open_with }
 
 with test_tabs
 
@@ -33,6 +33,8 @@ test "the table is copied as Markdown" {
   tab.click("More ways to export")
   tab.click("Copy the table as Markdown")
   expect tab.copied() == """
+    Variable length, ending at A+8
+
     | Field | Offset | Width | Mask | Note |
     |---|---|---|---|---|
     | N | 0 | 28 bits | 0xFFFFFFF0 at 0 | a\\|b |
@@ -43,6 +45,21 @@ test "the table is copied as Markdown" {
     - A = 96 + 8 * N, the end of Name
 
     """
+}
+
+test "the Markdown says which message and which variant its offsets are for" {
+  tab = open_with(control_text)
+  for (variant, length, last_row) in [
+    ("Setup (Type = 1)", "40 bits (5 bytes)", "| CRC | 24 |"),
+    ("Release (Type = 2)", "32 bits (4 bytes)", "| CRC | 16 |"),
+  ] {
+    tab.click(variant)
+    tab.click("More ways to export")
+    tab.click("Copy the table as Markdown")
+    markdown = tab.copied() else ""
+    expect markdown.starts_with("Cell Control\n\n{variant}: {length}\n\n| Field |")
+    expect markdown.contains(last_row)
+  }
 }
 
 test "a moved pin is flagged under the table, and goes along with it" {
