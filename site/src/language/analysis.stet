@@ -27,7 +27,7 @@ pub data Variant {
 pub data Finding { line: Int, message: Text, variants: List<Int> = [], pinned: Piece? = none }
 
 // A message that's too large to draw has no variants.
-pub data Analysis { title: Text, variants: List<Variant>, findings: List<Finding> }
+pub data Analysis { title: Text, items: List<Item>, variants: List<Variant>, findings: List<Finding> }
 
 // Variants that have the same problem share a finding, which is looked up by its line and words.
 type Analyst { variants: List<Variant> = [], findings: Map<(Int, Text), Finding> = Map() }
@@ -71,6 +71,7 @@ pub spec fn Variant.is_true(self, options: Options, items: [Item]) -> Bool {
 pub fn analyze(text: Str) -> Analysis {
   spec items = parser.parse(text).items
   spec options = Options(items)
+  claim identical(result.items, items)
 
   // Unless it's too large to draw, every real message is one of the variants, which is true of it.
   claim result.variants.is_empty()
@@ -98,7 +99,31 @@ pub fn analyze(text: Str) -> Analysis {
   }
 
   findings = analyst.findings.values().sorted_by(finding => finding.line)
-  Analysis { title: parsed.title, variants: analyst.variants, findings }
+  Analysis { title: parsed.title, items: parsed.items, variants: analyst.variants, findings }
+}
+
+// The offset at which a box can be pinned. A pin in a group is about the first entry, so the others
+// can't be given one.
+pub fn Analysis.pin_for(self, variant: Variant, piece: Piece) -> Size? {
+  if not piece.part.is_first_box { return none }
+  if piece.start.is_fixed() { piece.start.bits } else { @first_offset(variant, piece.part.line) }
+}
+
+// Where a line's field is in the first entry of each group around it, if that's a fixed number. It's
+// only worked out when it's asked for, since it takes a layout of its own.
+fn Analysis.first_offset(self, variant: Variant, line: Int) -> Size? {
+  // Every real message of the variant has the field there.
+  claim every real: Wire {
+    if result is some(offset) and real.takes(Options(@items), variant.picks) {
+      any field in real.fields_in(@items, 0) { field.line == line and field.start == offset }
+    }
+  }
+
+  options = Options(@items)
+  var expander = Expander(options)
+  firsts = expander.first_entries(@items, variant.picks)
+  first = try firsts.pieces.first_where(piece => piece.part.is_first_box and piece.part.line == line)
+  if first.start.is_fixed() { first.start.bits } else { none }
 }
 
 pub fn Variant.name(self) -> Text { @picks.map(pick => pick.text()).join(", ") }

@@ -33,8 +33,8 @@ fn expect_edits_to_work(text: Str, which: u8) {
   before = analysis.analyze(text)
   index = Int(which) % before.variants.size
   for piece in before.variants[index].layout.pieces {
-    if not piece.part.is_first_box or not piece.start.is_fixed() { continue }
-    (number, name, start) = (piece.part.line, piece.part.name, piece.start.bits)
+    start = before.pin_for(before.variants[index], piece) else continue
+    (number, name) = (piece.part.line, piece.part.name)
     line = text.lines()[number - 1]
     expect with_pin(with_pin(line, start), none) == line
     expect_pin_to_hold(before, with_line(text, number, with_pin(line, start)), index, name, start)

@@ -146,6 +146,30 @@ test "an offset is a number just if no length before it varies" (
   expect_numbers(group.sketch())
 }
 
+fn expect_offers(sketch: Sketch, which: u8) {
+  analyzed = analysis.analyze(sketch.text())
+  variant = analyzed.variants[Int(which) % analyzed.variants.size]
+  places = places_in(sketch, variant)
+  fields = flattened(sketch.nodes).filter(node => node.shape is :field(_) | :varying(_, _))
+  var seen = Set<Int>()
+  for piece in variant.layout.pieces {
+    line = piece.part.line
+    place = places.get(line) else panic("a drawn line has a place")
+    is_first = fields.any(node => node.line == line) and not seen.has(line)
+    expect analyzed.pin_for(variant, piece) == if is_first { place } else { none }
+    seen.add(line)
+  }
+}
+
+test "a pin is offered on just a field's first box, if the first entry has it at a fixed offset" (
+  strokes: List<Stroke>,
+  group: GroupSketch,
+  which: u8,
+) {
+  expect_offers(Sketch(strokes), which)
+  expect_offers(group.sketch(), which)
+}
+
 // How the flag for a pin has to go on after "is pinned at bit N, ", if there has to be one.
 fn complaint(pin: Int, place: Int?, mistake: Int?) -> Text? {
   offset = place else {

@@ -1,5 +1,6 @@
 // Buttons that pin a field, or deal with one that has moved. They edit the text, where pins live.
 import icons { Icon }
+import ../language/analysis { Variant }
 import ../language/edits
 import ../rules/layout { Piece }
 import ../rules/span { Bits }
@@ -19,17 +20,15 @@ fn pad_to(piece: Piece, pin: Bits) {
   caret.replace_line(piece.part.line, edits.with_padding_to(line_of(piece), pin))
 }
 
-// A pin in a group is about the first entry, so the others can't be given one.
-fn can_be_pinned(piece: Piece) -> Bool { piece.part.is_first_box and piece.start.is_fixed() }
-
-pub view PinButton(piece: Piece) {
+pub view PinButton(piece: Piece, variant: Variant) {
   if piece.part.pin is some(pin) {
     <button class="small" on.click={set_pin(piece, none)}>
       <Icon name={icons.pin_off}/>"Unpin from {pin}"
     </button>
-  } else if can_be_pinned(piece) {
-    <button class="small" on.click={set_pin(piece, piece.start.bits)}>
-      <Icon name={icons.pin}/>"Pin at {piece.start.text()}"
+  } else if draft.analyzed.pin_for(variant, piece) is some(offset) {
+    <button class="small" on.click={set_pin(piece, offset)}>
+      <Icon name={icons.pin}/>
+      if piece.start.is_fixed() { "Pin at {offset}" } else { "Pin the first at {offset}" }
     </button>
   }
 }

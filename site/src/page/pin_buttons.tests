@@ -1,4 +1,4 @@
-import test_tabs { css }
+import test_tabs { BrowserTab, css }
 import ./steps { box, description, labels, open_with }
 
 with test_tabs
@@ -70,4 +70,46 @@ test "a field can be pinned however far in it is, and is only padded as far as t
 
   tab.type(description, "Samples: 131072 bytes\nCRC: 8 @ 1048584")
   expect tab.texts(css(".fixes button")) == ["Move the pin to 1048576"]
+}
+
+fn buttons_for(tab: BrowserTab, name: Str) -> List<Text> {
+  tab.click(box(name))
+  expect tab.texts(css(".readout h2")) == [name]
+  tab.texts(css(".readout button"))
+}
+
+test "a list's field is pinned where the first entry has it, and keeps its letter" {
+  list = "Type: 8\nCount: 8\nrepeat Neighbor * Count\n  PCI: 10\n  Offset: 6"
+  tab = open_with(list)
+  expect buttons_for(tab, "Neighbor[i].PCI") == ["Pin the first at 16"]
+  expect buttons_for(tab, "Neighbor[i].Offset") == ["Pin the first at 26"]
+
+  tab.click("Pin the first at 26")
+  expect tab.value(description) == "{list} @ 26"
+  expect tab.texts(css(".problems")) == ["Every pin holds."]
+  expect tab.texts(css(".readout .offset b")) == ["A+10"]
+
+  tab.click("Unpin from 26")
+  expect tab.value(description) == list
+}
+
+test "a list in a list is pinned in the first entry of both, and what follows it can't be" {
+  tab = open_with(
+    "N: 8\nrepeat Cell * N\n  M: 8\n  repeat Beam * M\n    Gain: 4\n    Tilt: 4\n  Power: 8"
+  )
+  expect buttons_for(tab, "Cell[i].M") == ["Pin the first at 8"]
+  expect buttons_for(tab, "Cell[i].Beam[j].Gain") == ["Pin the first at 16"]
+  expect buttons_for(tab, "Cell[i].Beam[j].Tilt") == ["Pin the first at 20"]
+  expect buttons_for(tab, "Cell[i].Power").is_empty()
+}
+
+test "the first entry is that of the variant that's shown, and only its box has the button" {
+  tab = open_with(
+    "T: 8\nwhen T = 1\n  ID: 12\nrepeat Cell * any\n  align 8\n  repeat Port * 2\n    Gain: 3"
+  )
+  for (variant, offset) in [("T = 1", 24), ("T = other", 8)] {
+    tab.click(variant)
+    expect buttons_for(tab, "Cell[i].Port[0].Gain") == ["Pin the first at {offset}"]
+    expect buttons_for(tab, "Cell[i].Port[1].Gain").is_empty()
+  }
 }

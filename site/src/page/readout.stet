@@ -3,7 +3,8 @@ import icons { Icon }
 import ../figure/masks { WordMask }
 import ../figure/whereabouts
 import ../figure/wording
-import ../rules/layout { Layout, Piece }
+import ../language/analysis { Variant }
+import ../rules/layout { Piece }
 import ./draft
 import ./pin_buttons { PinButton }
 import ./selection
@@ -11,7 +12,7 @@ import ./selection
 pub view Readout(hint: Str) {
   <aside class="readout" aria-label="Selected field" aria-live="polite">
     if selection.variant is some(variant) and selection.piece is some(index) {
-      <Facts piece={variant.layout.pieces[index]} layout={variant.layout}/>
+      <Facts piece={variant.layout.pieces[index]} variant={variant}/>
     } else {
       <p class="hint">
         <Icon name={icons.mouse_pointer_2}/>
@@ -21,19 +22,19 @@ pub view Readout(hint: Str) {
   </aside>
 }
 
-view Facts(piece: Piece, layout: Layout) {
+view Facts(piece: Piece, variant: Variant) {
   <header>
     <h2>{piece.part.name}</h2>
     <p class="note">
       "Line {piece.part.line}" if piece.part.note != "" { " · {piece.part.note}" }
     </p>
     // A box that's only pointed at is gone by the time the pointer gets to the button.
-    if selection.is_chosen { <PinButton piece={piece}/> }
+    if selection.is_chosen { <PinButton piece={piece} variant={variant}/> }
   </header>
   <dl>
     <div class="offset">
       <dt>"Offset"</dt>
-      place = whereabouts.of(layout, piece, draft.format.numbering)
+      place = whereabouts.of(variant.layout, piece, draft.format.numbering)
       <dd><b>{place.offset}</b>" "<small>{place.detail}</small></dd>
     </div>
     <div class="width"><dt>"Width"</dt><dd><b>{wording.width(piece)}</b></dd></div>
