@@ -1,5 +1,5 @@
 import test_tabs { BrowserTab, css }
-import ./steps { box, description, labels, open_with }
+import ./steps { box, control_text, description, labels, open_with }
 
 with test_tabs
 
@@ -112,4 +112,13 @@ test "the first entry is that of the variant that's shown, and only its box has 
     expect buttons_for(tab, "Cell[i].Port[0].Gain") == ["Pin the first at {offset}"]
     expect buttons_for(tab, "Cell[i].Port[1].Gain").is_empty()
   }
+}
+
+test "moving a pin for another variant shows that variant" {
+  tab = open_with("{control_text} @ 24")
+  tab.click("Setup (Type = 1)")
+  tab.click("Move the pin to 16")
+  expect tab.value(description) == "{control_text} @ 16"
+  expect tab.texts(css(".font-warning")).is_empty()
+  expect tab.texts(css(".font-subtitle")) == ["Release (Type = 2): 32 bits (4 bytes)"]
 }
