@@ -122,3 +122,40 @@ test "moving a pin for another variant shows that variant" {
   expect tab.texts(css(".font-warning")).is_empty()
   expect tab.texts(css(".font-subtitle")) == ["Release (Type = 2): 32 bits (4 bytes)"]
 }
+
+// A field that's added to T's block is at one offset in two variants, and isn't in T = other.
+const four_variants = """
+  T: 8
+  when T = 1
+    U: 8
+    when U = 1
+      ID: 8
+    when U = 2
+      ID: 16
+    when U = 3
+      Cell: 16
+
+  """
+
+test "whichever button writes a pin, it holds in the variant that's then shown" {
+  set_time_limit(120s)
+  text = four_variants + each("  CRC: 8", "  repeat G * any\n    CRC: 8") + each("", " @ 99")
+  buttons = css(".readout button, .fixes button")
+  tab = open_with(text)
+  var presses = 0
+  for (choice, own) in [("U = 1", "24"), ("U = 2", "32"), ("U = 3", "32"), ("T = other", "")] {
+    tab.click(choice)
+    for button in tab.texts(buttons).filter(label => label.cut(' ').0 is "Pin" | "Move") {
+      tab.click(choice)
+      heading = tab.texts(css(".font-subtitle"))
+      offset = button.cut_last(' ').1 else panic("a button ends with its offset")
+      tab.click(button)
+      expect tab.is_visible("Unpin from {offset}") and tab.texts(css(".font-warning")).is_empty()
+      expect (tab.texts(css(".font-subtitle")) == heading) == (offset == own)
+      tab.press("ctrl+z")
+      presses += 1
+    }
+  }
+
+  expect presses == if text.has('@') { 8 } else { 3 }
+}
