@@ -6,6 +6,7 @@ import ../rules/layout { Piece }
 import ../rules/span { Bits }
 import ./caret
 import ./draft
+import ./selection
 
 fn line_of(piece: Piece) -> Text {
   lines = draft.text.lines()
@@ -14,6 +15,14 @@ fn line_of(piece: Piece) -> Text {
 
 fn set_pin(piece: Piece, pin: Size?) {
   caret.replace_line(piece.part.line, edits.with_pin(line_of(piece), pin))
+}
+
+fn move_pin(piece: Piece, variants: [Int]) {
+  if not variants.any(index => selection.variant_index == index) {
+    selection.show_variant(variants[0])
+  }
+
+  set_pin(piece, piece.start.bits)
 }
 
 fn pad_to(piece: Piece, pin: Bits) {
@@ -33,13 +42,14 @@ pub view PinButton(piece: Piece, variant: Variant) {
   }
 }
 
-pub view PinFixes(piece: Piece) {
+// `variants` are those that have the field where `piece` is, and may not include the one shown.
+pub view PinFixes(piece: Piece, variants: [Int]) {
   if piece.part.pin is some(pin) and piece.start.is_fixed() {
     <div class="row fixes">
       if piece.start.bits < pin and not piece.part.is_repeated and Bits.of(pin) is some(target) {
         <button class="small" on.click={pad_to(piece, target)}>"Pad to {pin}"</button>
       }
-      <button class="small" on.click={set_pin(piece, piece.start.bits)}>
+      <button class="small" on.click={move_pin(piece, variants)}>
         "Move the pin to {piece.start.text()}"
       </button>
     </div>

@@ -43,7 +43,7 @@ view Problem(finding: Finding) {
       <button class="link" on.click={show(finding)}>"Line {finding.line}"</button>
       " "
       <span class="message">{finding.message}{which_variants(finding)}</span>
-      if finding.pinned is some(piece) { <PinFixes piece={piece}/> }
+      if finding.pinned is some(piece) { <PinFixes piece={piece} variants={finding.variants}/> }
     </div>
   </li>
 }
