@@ -27,7 +27,12 @@ pub data Variant {
 pub data Finding { line: Int, message: Text, variants: List<Int> = [], pinned: Piece? = none }
 
 // A message that's too large to draw has no variants.
-pub data Analysis { title: Text, items: List<Item>, variants: List<Variant>, findings: List<Finding> }
+pub data Analysis {
+  title: Text,
+  items: List<Item>,
+  variants: List<Variant>,
+  findings: List<Finding>,
+}
 
 // Variants that have the same problem share a finding, which is looked up by its line and words.
 type Analyst { variants: List<Variant> = [], findings: Map<(Int, Text), Finding> = Map() }
@@ -109,8 +114,8 @@ pub fn Analysis.pin_for(self, variant: Variant, piece: Piece) -> Size? {
   if piece.start.is_fixed() { piece.start.bits } else { @first_offset(variant, piece.part.line) }
 }
 
-// Where a line's field is in the first entry of each group around it, if that's a fixed number. It's
-// only worked out when it's asked for, since it takes a layout of its own.
+// Where a line's field is in the first entry of each group around it, if that's a fixed number.
+// It's only worked out when it's asked for, since it takes a layout of its own.
 fn Analysis.first_offset(self, variant: Variant, line: Int) -> Size? {
   // Every real message of the variant has the field there.
   claim every real: Wire {
@@ -122,7 +127,8 @@ fn Analysis.first_offset(self, variant: Variant, line: Int) -> Size? {
   options = Options(@items)
   var expander = Expander(options)
   firsts = expander.first_entries(@items, variant.picks)
-  first = try firsts.pieces.first_where(piece => piece.part.is_first_box and piece.part.line == line)
+  first =
+    try firsts.pieces.first_where(piece => piece.part.is_first_box and piece.part.line == line)
   if first.start.is_fixed() { first.start.bits } else { none }
 }
 
