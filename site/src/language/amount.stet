@@ -1,5 +1,7 @@
 // Reads numbers, counts and widths.
 import ../rules/span { Bits, most_bits }
+import ./message { Count, Length }
+import ./scope { Scope }
 
 // What's wrong with a line, in a sentence for its author.
 pub data Mistake { message: Text }
@@ -7,9 +9,7 @@ pub data Mistake { message: Text }
 pub fn Mistake.new(take message: Text) -> Mistake { Mistake { message } }
 
 // How many of something there are. With `any`, the text doesn't say what decides that.
-pub type Amount = number(Size) | field(Text) | any
-
-pub type Width = fixed(Bits) | counted(field: Text, unit: Bits) | open(unit: Bits)
+type Amount = number(Size) | field(Text) | any
 
 table bits_in_unit(word: Str) -> Bits? {
   "bit" or "bits"     => 1
@@ -35,15 +35,25 @@ pub fn offset_in(text: Str) -> Size? {
 // The same, for a line that takes up room, and so has a limit.
 pub fn bits_in(text: Str) -> Size? { within_limit(try offset_in(text), 1) }
 
-pub fn read(text: Str) -> Amount {
+fn read(text: Str) -> Amount {
   if text == "any" { return :any }
   if number_in(text) is some(number) { return :number(number) }
   if text.bytes.all(byte => byte is '0'..='9' | '-' | '.') { fail out_of_range() }
   :field(text)
 }
 
+// Reads "4", "Count" or "any".
+pub fn read_count(text: Str, scope: Scope) -> Count {
+  match read(text) {
+    :number(0) => fail Mistake("A group has to repeat at least once.")
+    :number(number) => :fixed(number)
+    :field(name) => :varying(scope.source(name))
+    :any => :varying(none)
+  }
+}
+
 // Reads "12", "2 bytes", "Length bytes", "Count * 32" or "any bytes".
-pub fn read_width(text: Str) -> Width {
+pub fn read_width(text: Str, scope: Scope) -> Length {
   (product, unit_word) = without_unit(text)
   (first, second) = factors(product)
   if first.is_empty() or second == "" { fail Mistake("Put something on each side of the *.") }
@@ -59,8 +69,8 @@ pub fn read_width(text: Str) -> Width {
 
   match count {
     :number(number) => :fixed(product_of(number, unit))
-    :field(name) => :counted(name, unit)
-    :any => :open(unit)
+    :field(name) => :varying(scope.source(name), unit)
+    :any => :varying(none, unit)
   }
 }
 

@@ -1,5 +1,6 @@
 // Holds the buttons' edits to what the text means afterward.
 import ./analysis { Analysis }
+import ./scope { Scope }
 import ./sketches { GroupSketch, Margin, Stroke }
 
 fn with_line(text: Str, number: Int, line: Str) -> Text {
@@ -57,9 +58,9 @@ test "pinning or padding puts a field at its pin, and leaves each variant its fi
 }
 
 test "a pin at any offset can be read back" (pin: Size) {
-  expect statement.read(with_pin("ID: 8", pin)) == :field("ID", :fixed(8), pin)
+  expect statement.read(with_pin("ID: 8", pin), Scope {}) == :field("ID", :fixed(8), pin)
 }
 
 test "padding to any offset that's allowed can be read back" (pin: Bits) {
-  expect statement.read(with_padding_to("ID: 8", pin).cut('\n').0) == :pad_to(pin)
+  expect statement.read(with_padding_to("ID: 8", pin).cut('\n').0, Scope {}) == :pad_to(pin)
 }

@@ -1,8 +1,7 @@
-// Turns the text into a Message. Indentation makes the blocks, and a name means the nearest field
-// above that's sure to be in the message too.
-import ../rules/span { Bits }
-import ./amount { Amount, Mistake, Width }
+// Turns the text into a Message. Indentation makes the blocks.
+import ./amount { Mistake }
 import ./message { Case, Choice, Count, Group, Item, Kind, Length, Message, Problem, Source }
+import ./scope { Named, Scope }
 import ./statement { Line, Value }
 
 const deepest_block = 6
@@ -10,10 +9,7 @@ const deepest_block = 6
 // While a field's own line is being corrected, the lines that refer to it take it to be this wide.
 const assumed_bits = 64
 
-// A field that later lines may refer to. It has no `bits` if its length varies.
-data Named { name: Text, line: Int, bits: Bits? }
-
-type Parser { title: Text = "", problems: List<Problem> = [], in_scope: List<Named> = [] }
+type Parser { title: Text = "", problems: List<Problem> = [], scope: Scope = Scope {} }
 
 // Where a block stands among the others.
 data Nesting { depth: Int = 0, is_repeated: Bool = false }
@@ -25,7 +21,7 @@ pub fn parse(text: Str) -> Message {
 }
 
 fn Parser.block(edit self, lines: [Line], nesting: Nesting) -> List<Item> {
-  outer_names = @in_scope.size
+  outer_names = @scope.fields.size
   var items = List<Item>(), at = 0
   while at < lines.size {
     line = lines[at]
@@ -37,7 +33,7 @@ fn Parser.block(edit self, lines: [Line], nesting: Nesting) -> List<Item> {
     at += 1 + body.size
   }
 
-  @in_scope.truncate(outer_names)
+  @scope.fields.truncate(outer_names)
   items
 }
 
@@ -55,15 +51,18 @@ fn Parser.add(edit self, edit items: List<Item>, line: Line, body: [Line], nesti
   }
 
   inner = Nesting { ..nesting, depth: nesting.depth + 1 }
-  kind: Kind = match statement.read(line.code) {
+  kind: Kind = match statement.read(line.code, @scope) {
     :title(title) => return @set_title(title)
     :when(field, value, name) => {
-      source = @source(field)
+      source = @scope.source(field)
       check_case(items, source, value)
       case = Case { line: line.number, value, name, body: @block(body, inner) }
       return add_case(edit items, source, case)
     }
-    :field(name, width, pin) => :field(name, @declare(name, line.number, width), pin)
+    :field(name, length, pin) => {
+      @declare(name, line.number, length)
+      :field(name, length, pin)
+    }
     :pad(bits) => :pad(bits)
     :pad_to(_) if nesting.is_repeated => fail Mistake("Only one entry of a group could end there.")
     :pad_to(offset) => :pad_to(offset)
@@ -78,7 +77,7 @@ fn Parser.add_unreadable(edit self, edit items: List<Item>, line: Line, mistake:
   @problems.push(Problem { line: line.number, message: mistake.message })
   items.push(Item { line: line.number, kind: :unreadable(line.code) })
   (name, _) = line.code.cut_last(':')
-  @in_scope.push(Named { name: name.trim(), line: line.number, bits: assumed_bits })
+  @scope.fields.push(Named { name: name.trim(), line: line.number, bits: assumed_bits })
 }
 
 fn Parser.set_title(edit self, title: Str) {
@@ -86,32 +85,12 @@ fn Parser.set_title(edit self, title: Str) {
   @title = title
 }
 
-fn Parser.declare(edit self, name: Str, line: Int, width: Width) -> Length {
-  length: Length = match width {
-    :fixed(bits) => :fixed(bits)
-    :counted(field, unit) => :varying(@source(field), unit)
-    :open(unit) => :varying(none, unit)
-  }
-
-  @in_scope.push(Named { name, line, bits: if width is :fixed(bits) { bits } else { none } })
-  length
+fn Parser.declare(edit self, name: Str, line: Int, length: Length) {
+  @scope.fields.push(Named { name, line, bits: if length is :fixed(bits) { bits } else { none } })
 }
 
-fn Parser.source(self, name: Str) -> Source {
-  named = @in_scope.last_where(named => named.name == name)
-    else fail Mistake("There's no field called {name} above this line, in this block or around it.")
-  bits = named.bits else fail Mistake("{name} varies in length, so it can't be read as a number.")
-  Source { name, line: named.line, bits }
-}
-
-fn Parser.group(edit self, name: Str, times: Amount, body: [Line], inner: Nesting) -> Group
+fn Parser.group(edit self, name: Str, count: Count, body: [Line], inner: Nesting) -> Group
     fails Mistake {
-  count: Count = match times {
-    :number(number) => :fixed(number)
-    :field(field) => :varying(@source(field))
-    :any => :varying(none)
-  }
-
   items = @block(body, Nesting { ..inner, is_repeated: true })
   if items.is_empty() { fail Mistake("Indent the fields of {name} under this line.") }
   Group { name, count, body: items }

@@ -1,18 +1,20 @@
-// Reads one line of the text, with no regard to the lines around it.
+// Reads one line of the text, knowing only which fields it can refer to.
 import unicode
 import ../rules/span { Boundary }
-import ./amount { Amount, Mistake, Width }
+import ./amount { Mistake }
+import ./message { Count, Length }
+import ./scope { Scope }
 
 // The value of a type field that leads to a variant. `other` stands for all that aren't listed.
 pub type Value = number(Size) | other
 
 pub type Statement =
   | title(Text)
-  | field(name: Text, width: Width, pin: Size?)
+  | field(name: Text, length: Length, pin: Size?)
   | pad(Size)
   | pad_to(Size)
   | align(Boundary)
-  | repeat(name: Text, count: Amount)
+  | repeat(name: Text, count: Count)
   | when(field: Text, value: Value, name: Text)
 
 pub data Line { number: Int, indent: Size, code: Text, note: Text }
@@ -67,19 +69,19 @@ fn keyword_of(code: Str) -> (Str, Str) {
 
 pub fn opens_block(code: Str) -> Bool { keyword_of(code).0 is "repeat" | "when" }
 
-pub fn read(code: Str) -> Statement {
+pub fn read(code: Str, scope: Scope) -> Statement {
   match keyword_of(code) {
-    ("", _) => read_field(code)
+    ("", _) => read_field(code, scope)
     ("title", rest) if not rest.is_empty() => :title(rest)
     ("pad", rest) => read_pad(rest)
     ("align", rest) => read_align(rest)
-    ("repeat", rest) => read_repeat(rest)
+    ("repeat", rest) => read_repeat(rest, scope)
     ("when", rest) => read_when(rest)
     else => fail Mistake("Write a field as its name, a colon and its width, as in “Version: 4”.")
   }
 }
 
-fn read_field(code: Str) -> Statement {
+fn read_field(code: Str, scope: Scope) -> Statement {
   (name, rest) = code.cut_last(':')
   (width, pin) = (rest else "").cut('@')
   if name.is_blank() { fail Mistake("This field needs a name before the colon.") }
@@ -87,7 +89,7 @@ fn read_field(code: Str) -> Statement {
     fail Mistake("{name.trim()} needs a width, such as 4 or 2 bytes.")
   }
 
-  :field(name.trim(), amount.read_width(width), read_pin(pin))
+  :field(name.trim(), amount.read_width(width, scope), read_pin(pin))
 }
 
 fn read_pin(text: Str?) -> Size? {
@@ -107,15 +109,13 @@ fn read_align(rest: Str) -> Statement {
   :align(boundary else fail Mistake("Align to a power of two up to 1024 bits, as in “align 32”."))
 }
 
-fn read_repeat(rest: Str) -> Statement {
+fn read_repeat(rest: Str, scope: Scope) -> Statement {
   (name, count) = amount.factors(rest)
   if name.is_empty() or (count else "").is_empty() {
     fail Mistake("Give the group a name and a count, as in “repeat Antenna * 4”.")
   }
 
-  times = amount.read(count else "")
-  if times == :number(0) { fail Mistake("A group has to repeat at least once.") }
-  :repeat(name, times)
+  :repeat(name, amount.read_count(count else "", scope))
 }
 
 fn read_when(rest: Str) -> Statement {

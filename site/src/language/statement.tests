@@ -1,36 +1,47 @@
+import ./message { Source }
+import ./scope { Named }
+
+fn source(name: Str) -> Source { Source { name, line: 1, bits: 8 } }
+
+fn read_line(code: Str) -> Statement {
+  names = ["Name length", "Count", "Length", "A", "B"]
+  read(code, Scope { fields: names.map(name => Named { name, line: 1, bits: 8 }) })
+}
+
 fn mistake_in(code: Str) -> Text {
-  _ = read(code) catch mistake { return mistake.message }
+  _ = read_line(code) catch mistake { return mistake.message }
   "none"
 }
 
 test "a width is in bits, bytes or multiples" {
-  expect read("Cell ID: 28") == :field("Cell ID", :fixed(28), none)
-  expect read("CRC : 3 octets") == :field("CRC", :fixed(24), none)
-  expect read("Key: 0x10 * 2 bytes") == :field("Key", :fixed(256), none)
-  expect read("Name: Name length bytes") == :field("Name", :counted("Name length", 8), none)
-  expect read("Words: 32 × Count") == :field("Words", :counted("Count", 32), none)
-  expect read("Rest: any * 4 bytes") == :field("Rest", :open(32), none)
+  expect read_line("Cell ID: 28") == :field("Cell ID", :fixed(28), none)
+  expect read_line("CRC : 3 octets") == :field("CRC", :fixed(24), none)
+  expect read_line("Key: 0x10 * 2 bytes") == :field("Key", :fixed(256), none)
+  expect read_line("Name: Name length bytes")
+    == :field("Name", :varying(source("Name length"), 8), none)
+  expect read_line("Words: 32 × Count") == :field("Words", :varying(source("Count"), 32), none)
+  expect read_line("Rest: any * 4 bytes") == :field("Rest", :varying(none, 32), none)
 }
 
 test "a pin follows the width" {
-  expect read("Version: 4 @ 0") == :field("Version", :fixed(4), 0)
-  expect read("Length: 2 bytes@4 bytes") == :field("Length", :fixed(16), 32)
+  expect read_line("Version: 4 @ 0") == :field("Version", :fixed(4), 0)
+  expect read_line("Length: 2 bytes@4 bytes") == :field("Length", :fixed(16), 32)
 }
 
 test "padding, alignment, groups and variants" {
-  expect read("pad 3") == :pad(3)
-  expect read("pad to 8 bytes") == :pad_to(64)
-  expect read("align 4 bytes") == :align(32)
-  expect read("repeat Antenna port * 4") == :repeat("Antenna port", :number(4))
-  expect read("repeat Carrier * Count") == :repeat("Carrier", :field("Count"))
-  expect read("when Type = 0b11: Cell setup") == :when("Type", :number(3), "Cell setup")
-  expect read("when Type=other") == :when("Type", :other, "")
-  expect read("title F1: Setup") == :title("F1: Setup")
+  expect read_line("pad 3") == :pad(3)
+  expect read_line("pad to 8 bytes") == :pad_to(64)
+  expect read_line("align 4 bytes") == :align(32)
+  expect read_line("repeat Antenna port * 4") == :repeat("Antenna port", :fixed(4))
+  expect read_line("repeat Carrier * Count") == :repeat("Carrier", :varying(source("Count")))
+  expect read_line("when Type = 0b11: Cell setup") == :when("Type", :number(3), "Cell setup")
+  expect read_line("when Type=other") == :when("Type", :other, "")
+  expect read_line("title F1: Setup") == :title("F1: Setup")
 }
 
 test "a field's name may begin with a keyword" {
   name = each("pad", "repeat count", "when set")
-  expect read("{name}: 8") == :field(name, :fixed(8), none)
+  expect read_line("{name}: 8") == :field(name, :fixed(8), none)
 }
 
 test "a width that could be misread is refused" {
