@@ -26,7 +26,7 @@ pub fn captions_for(layout: Layout, rows: [Row], room: fn(Size) -> Int) -> Capti
     piece = layout.pieces[index]
     for i, spot in spots_to_label(spots) {
       width = room(spot.cell.columns)
-      lines = first_that_fits(labels_for(piece, spot, is_continued: i > 0), width)
+      lines = first_that_fits(labels_for(layout, piece, spot, is_continued: i > 0), width)
       if lines is some(label) {
         captions.shown.push(Caption { row: spot.row, cell: spot.cell, lines: label })
       } else if not explains_itself(piece) {
@@ -66,8 +66,8 @@ fn spots_to_label(spots: [Spot]) -> List<Spot> {
 }
 
 // The ways to label a box, best first.
-fn labels_for(piece: Piece, spot: Spot, is_continued: Bool = false) -> List<Text> {
-  (label, width) = (piece.part.label, wording.width(piece))
+fn labels_for(layout: Layout, piece: Piece, spot: Spot, is_continued: Bool = false) -> List<Text> {
+  (label, width) = (piece.part.label, wording.width(layout, piece))
   match piece.part.role {
     :padding if spot.is_shortened or piece.exact_bits() is none => ["pad {width}"]
     :padding => ["pad"]

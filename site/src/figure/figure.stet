@@ -70,7 +70,7 @@ fn key_for(variant: Variant, keyed: [KeyedLabel]) -> List<KeyEntry> {
   var key = List<KeyEntry>()
   for label in keyed {
     piece = layout.pieces[label.piece]
-    text = "{piece.part.label}: {wording.width(piece)} at {piece.start.text()}"
+    text = "{piece.part.label}: {wording.width(layout, piece)} at {piece.start.text()}"
     key.push(KeyEntry { kind: :label, marker: label.marker, text, piece: label.piece })
   }
 

@@ -24,7 +24,7 @@ pub fn entries_of(layout: Layout, row_bits: RowBits) -> List<Entry> {
       piece: i,
       name: piece.part.name,
       offset: piece.start.text(),
-      width: wording.width(piece),
+      width: wording.width(layout, piece),
       masks: masks.masks_of(piece, row_bits).map(mask => mask.text()),
       note: piece.part.note,
     })

@@ -92,11 +92,10 @@ fn after(text: Str, prefix: Str) -> Str {
   text.strip_prefix(prefix) else panic("“{text}” should begin “{prefix}”")
 }
 
-// How many there are in "4 bits", "F1 * 12 bits" or "F1 entries". A letter is an offset, so it's
-// never a count.
+// How many there are in "4 bits", "F1 * 12 bits" or "F1 entries".
 fn Reader.count_in(self, width: Str, index: Size) -> Int {
   words = @filled_in(width, index)
-  Reader { sent: @sent, all_letters: [] }.value_of(words.cut_last(' ').0, index)
+  @value_of(words.cut_last(' ').0, index)
 }
 
 fn Reader.bits_in(self, width: Str, index: Size) -> Int {

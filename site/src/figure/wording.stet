@@ -5,13 +5,13 @@ import ../rules/offset { Offset }
 import ../rules/part { Counter, Fold }
 
 // Such as "4 bits", "0 to 24 bits" or "Length bytes".
-pub fn width(piece: Piece) -> Text {
+pub fn width(layout: Layout, piece: Piece) -> Text {
   match (piece.extent, piece.part.role, piece.part.span) {
     (:exact(bits), _, _) => bit_count(bits)
     (:between(least, most), _, _) => "{least} to {most} bits"
     (_, :varying_field(counter), :multiple_of(unit)) =>
-      units(counter.map(field => mention(field)), unit)
-    (_, :earlier_entries(fold) | :later_entries(fold), _) => entries(fold)
+      units(counter.map(field => mention(layout, field)), unit)
+    (_, :earlier_entries(fold) | :later_entries(fold), _) => entries(layout, fold)
     else => "unknown length"
   }
 }
@@ -29,24 +29,24 @@ table units(counter: Text?, unit: Int) -> Text {
   none        | _ => "any multiple of {unit} bits"
 }
 
-fn entries(fold: Fold) -> Text {
-  count = count_of(fold) else return "any number of entries"
+fn entries(layout: Layout, fold: Fold) -> Text {
+  count = count_of(layout, fold) else return "any number of entries"
   if count == "1" { "1 entry" } else { "{count} entries" }
 }
 
-fn count_of(fold: Fold, letters: [Text] = []) -> Text? {
+fn count_of(layout: Layout, fold: Fold) -> Text? {
   match fold.count {
     :number(number) => "{number}"
-    :field(counter) => mention(counter, letters: letters)
+    :field(counter) => mention(layout, counter)
     :any => none
   }
 }
 
 // Names a count's field so that it can't be taken for anything else: as `Size`, `"Size-1"` or
-// `(Size at 8)`. In a formula, `letters` has the figure's anchors.
-fn mention(counter: Counter, letters: [Text] = []) -> Text {
+// `(Size at 8)`.
+fn mention(layout: Layout, counter: Counter) -> Text {
   label = "{counter.name}{counter.indexes}"
-  is_clear = is_plain(counter.name) and not letters.has(counter.name)
+  is_clear = is_plain(counter.name) and not offset.is_letter(counter.name, layout.end().anchor)
   name: Text = if is_clear { label } else { "\"{label}\"" }
   if counter.hidden_at is some(start) { "({name} at {start.text()})" } else { name }
 }
@@ -85,26 +85,22 @@ pub fn remarks(layout: Layout) -> List<Remark> {
 pub data Anchor { name: Text, meaning: Text, piece: Size }
 
 pub fn anchors(layout: Layout) -> List<Anchor> {
-  letters = List.filled_by(layout.end().anchor, i => Offset { anchor: i + 1 }.text())
   var found = List<Anchor>()
   for i, piece in layout.pieces {
     if piece.exact_bits() is not none { continue }
-    found.push(Anchor {
-      name: piece.end().text(),
-      meaning: meaning(layout.pieces, i, letters),
-      piece: i,
-    })
+    found.push(Anchor { name: piece.end().text(), meaning: meaning(layout, i), piece: i })
   }
 
   found
 }
 
-fn meaning(pieces: [Piece], i: Size, letters: [Text]) -> Text {
+fn meaning(layout: Layout, i: Size) -> Text {
+  pieces = layout.pieces
   piece = pieces[i]
   (name, start) = (piece.part.name, piece.start.text())
   match (piece.part.role, piece.part.span) {
     (:varying_field(some(counter)), :multiple_of(unit)) =>
-      "{formula(piece.start, unit, mention(counter, letters: letters))}, the end of {name}"
+      "{formula(piece.start, unit, mention(layout, counter))}, the end of {name}"
     (:varying_field(none), _) => "the end of {name}, which starts at {start}"
     (:padding, :up_to(boundary)) => "{start}, rounded up to a multiple of {boundary}"
     (:earlier_entries(fold), _) => {
@@ -113,7 +109,7 @@ fn meaning(pieces: [Piece], i: Size, letters: [Text]) -> Text {
     }
     (:later_entries(fold), _) => {
       first = pieces[..i].last_where(other => other.part.line == piece.part.line)
-      group_end(first else panic("a fold has two ends"), piece, fold, letters)
+      group_end(layout, first else panic("a fold has two ends"), piece, fold)
     }
     else => "unknown, because of line {piece.part.line}"
   }
@@ -125,10 +121,10 @@ fn entry_start(first: Piece, last: Piece, fold: Fold) -> Text {
   "{formula(first.start, bits, fold.index)}, {entry}"
 }
 
-fn group_end(first: Piece, last: Piece, fold: Fold, letters: [Text]) -> Text {
+fn group_end(layout: Layout, first: Piece, last: Piece, fold: Fold) -> Text {
   end = "the end of the {first.part.name} entries"
   bits = entry_bits(first, last, fold) else return end
-  count = count_of(fold, letters: letters) else return end
+  count = count_of(layout, fold) else return end
   "{formula(first.start, bits, count)}, {end}"
 }
 

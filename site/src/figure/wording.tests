@@ -49,9 +49,14 @@ test "a remark is made once for each type field of a group that's written out" {
   ]
 }
 
+fn widths_in(text: Str) -> List<Text> {
+  layout = analysis.analyze(text).variants[0].layout
+  layout.pieces.map(piece => width(layout, piece))
+}
+
 test "widths" {
   text = "N: 1\nA: N bytes\nB: N * 12\nC: any * 16\nalign 16\nOops"
-  expect analysis.analyze(text).variants[0].layout.pieces.map(piece => width(piece)) == [
+  expect widths_in(text) == [
     "1 bit",
     "N bytes",
     "N * 12 bits",
@@ -76,4 +81,10 @@ test "a count field's name isn't taken for a letter or a sum" {
 test "a count field isn't taken for a nearer one of the same name" {
   expect anchors_in("Size: 8\nT: 8\nwhen T = 1\n  Size: 8\n  Name: Size bytes\nBody: Size bytes")
     == ["A = 24 + 8 * Size, the end of Name", "B = A + 8 * (Size at 0), the end of Body"]
+}
+
+test "a width quotes a field that has the name of one of the figure's letters" {
+  expect widths_in("A: 8\nD: A bytes") == ["8 bits", `"A" bytes`]
+  expect widths_in("B: 8\nD: B bytes") == ["8 bits", "B bytes"]
+  expect widths_in("B: 8\nrepeat G * B\n  X: 8")[1] == `"B" entries`
 }

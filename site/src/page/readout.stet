@@ -37,7 +37,7 @@ view Facts(piece: Piece, variant: Variant) {
       place = whereabouts.of(variant.layout, piece, draft.format.numbering)
       <dd><b>{place.offset}</b>" "<small>{place.detail}</small></dd>
     </div>
-    <div class="width"><dt>"Width"</dt><dd><b>{wording.width(piece)}</b></dd></div>
+    <div class="width"><dt>"Width"</dt><dd><b>{wording.width(variant.layout, piece)}</b></dd></div>
     <div class="masks">
       <dt>"Mask"</dt>
       found = masks.masks_of(piece, draft.format.row_bits)

@@ -32,6 +32,18 @@ pub fn letters(index: Size) -> Text {
   name
 }
 
+// Whether a name is among the first so many of those.
+pub fn is_letter(name: Str, count: Size) -> Bool {
+  if count == 0 or name.is_empty() or not name.bytes.all(c => c is 'A'..='Z') { return false }
+  last = letters(count - 1)
+  name.size < last.size or (name.size == last.size and name <= last)
+}
+
+test "a name is a letter just if it has been given out" (index: u16, count: u16) {
+  expect is_letter(letters(index), count) == (index < count)
+  expect not is_letter("{letters(index)}1", count)
+}
+
 expect Offset { bits: 96 }.text() == "96"
 expect Offset { anchor: 1 }.text() == "A"
 expect Offset { anchor: 2, bits: 16 }.text() == "B+16"
