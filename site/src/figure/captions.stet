@@ -73,7 +73,7 @@ fn labels_for(layout: Layout, piece: Piece, spot: Spot, is_continued: Bool = fal
     :padding => ["pad"]
     :unreadable => ["? {label}", "?"]
     :later_entries(_) => ["... {label}: {width} in all"]
-    :varying_field(_) => ["{label} ({width})"]
+    :varying_field => ["{label} ({width})"]
     _ if spot.is_shortened => ["{label} ({width})"]
     _ if is_continued => ["{label} (cont.)", label]
     else => [label]

@@ -89,7 +89,7 @@ fn add_varying(edit rows: List<Row>, index: Size, piece: Piece, row_bits: RowBit
       add_cell(edit rows, Cell { piece: index, column, columns: row_bits - column }, piece.start, 1)
 
       // Without a second row, a field would seem to be no longer than what was left of the first.
-      if column > 0 and piece.part.role is :varying_field(_) { rows.push(whole_row) }
+      if column > 0 and piece.part.role is :varying_field { rows.push(whole_row) }
     }
   }
 }

@@ -2,16 +2,17 @@
 import unicode
 import ../rules/layout { Layout, Piece }
 import ../rules/offset { Offset }
-import ../rules/part { Counter, Fold }
+import ../rules/part { Counter, Fold, Formula }
+import ../rules/sum { Sum }
 
 // Such as "4 bits", "0 to 24 bits" or "Length bytes".
 pub fn width(layout: Layout, piece: Piece) -> Text {
-  match (piece.extent, piece.part.role, piece.part.span) {
-    (:exact(bits), _, _) => bit_count(bits)
-    (:between(least, most), _, _) => "{least} to {most} bits"
-    (_, :varying_field(counter), :multiple_of(unit)) =>
-      units(counter.map(field => mention(layout, field)), unit)
-    (_, :earlier_entries(fold) | :later_entries(fold), _) => entries(layout, fold)
+  match (piece.extent, piece.part.role, piece.part.formula, piece.part.span) {
+    (:exact(bits), _, _, _) => bit_count(bits)
+    (:between(least, most), _, _, _) => "{least} to {most} bits"
+    (_, :earlier_entries(fold) | :later_entries(fold), _, _) => entries(layout, piece, fold)
+    (_, _, some(formula), _) => with_unit(mention(layout, formula.counter), formula.sum)
+    (_, :varying_field, none, :multiple_of(unit)) => any_number(unit)
     else => "unknown length"
   }
 }
@@ -20,26 +21,28 @@ fn bit_count(bits: Int) -> Text {
   if bits == 1 { "1 bit" } else { "{bits} bits" }
 }
 
-table units(counter: Text?, unit: Int) -> Text {
-  some(field) | 1 => "{field} bits"
-  some(field) | 8 => "{field} bytes"
-  some(field) | _ => "{field} * {unit} bits"
-  none        | 1 => "any number of bits"
-  none        | 8 => "any number of bytes"
-  none        | _ => "any multiple of {unit} bits"
+fn with_unit(field: Str, bits: Sum) -> Text {
+  match bits.factor {
+    1 => "{field} bits"
+    8 => "{field} bytes"
+    else => "{field} * {bits.factor} bits"
+  }
 }
 
-fn entries(layout: Layout, fold: Fold) -> Text {
-  count = count_of(layout, fold) else return "any number of entries"
+table any_number(unit: Int) -> Text {
+  1    => "any number of bits"
+  8    => "any number of bytes"
+  else => "any multiple of {unit} bits"
+}
+
+fn entries(layout: Layout, piece: Piece, fold: Fold) -> Text {
+  count = count_of(layout, piece, fold) else return "any number of entries"
   if count == "1" { "1 entry" } else { "{count} entries" }
 }
 
-fn count_of(layout: Layout, fold: Fold) -> Text? {
-  match fold.count {
-    :number(number) => "{number}"
-    :field(counter) => mention(layout, counter)
-    :any => none
-  }
+fn count_of(layout: Layout, piece: Piece, fold: Fold) -> Text? {
+  if fold.count is some(number) { return "{number}" }
+  mention(layout, (try piece.part.formula).counter)
 }
 
 // Names a count's field so that it can't be taken for anything else: as `Size`, `"Size-1"` or
@@ -99,9 +102,9 @@ fn meaning(layout: Layout, i: Size) -> Text {
   piece = pieces[i]
   (name, start) = (piece.part.name, piece.start.text())
   match (piece.part.role, piece.part.span) {
-    (:varying_field(some(counter)), :multiple_of(unit)) =>
-      "{formula(piece.start, unit, mention(layout, counter))}, the end of {name}"
-    (:varying_field(none), _) => "the end of {name}, which starts at {start}"
+    (:varying_field, _) if piece.part.formula is some(Formula { counter, sum }) =>
+      "{formula(piece.start, sum.factor, mention(layout, counter))}, the end of {name}"
+    (:varying_field, _) => "the end of {name}, which starts at {start}"
     (:padding, :up_to(boundary)) => "{start}, rounded up to a multiple of {boundary}"
     (:earlier_entries(fold), _) => {
       last = pieces[i + 1..].first_where(other => other.part.line == piece.part.line)
@@ -124,7 +127,7 @@ fn entry_start(first: Piece, last: Piece, fold: Fold) -> Text {
 fn group_end(layout: Layout, first: Piece, last: Piece, fold: Fold) -> Text {
   end = "the end of the {first.part.name} entries"
   bits = entry_bits(first, last, fold) else return end
-  count = count_of(layout, fold) else return end
+  count = count_of(layout, first, fold) else return end
   "{formula(first.start, bits, count)}, {end}"
 }
 

@@ -1,6 +1,7 @@
 // Reads numbers, counts and widths.
 import ../rules/span { Bits, most_bits }
-import ./message { Count, Length }
+import ../rules/sum { Sum }
+import ./message { Count, Length, Measure }
 import ./scope { Scope }
 
 // What's wrong with a line, in a sentence for its author.
@@ -47,8 +48,8 @@ pub fn read_count(text: Str, scope: Scope) -> Count {
   match read(text) {
     :number(0) => fail Mistake("A group has to repeat at least once.")
     :number(number) => :fixed(number)
-    :field(name) => :varying(scope.source(name))
-    :any => :varying(none)
+    :field(name) => :measured(Measure { counter: scope.source(name) })
+    :any => :any
   }
 }
 
@@ -69,8 +70,8 @@ pub fn read_width(text: Str, scope: Scope) -> Length {
 
   match count {
     :number(number) => :fixed(product_of(number, unit))
-    :field(name) => :varying(scope.source(name), unit)
-    :any => :varying(none, unit)
+    :field(name) => :measured(Measure { counter: scope.source(name), sum: Sum { factor: unit } })
+    :any => :open(unit)
   }
 }
 

@@ -2,10 +2,10 @@
 import ../rules/layout { Layout, Piece }
 import ../rules/offset { Offset }
 import ../rules/phase
-import ../rules/part { Counter, EntryCount, EntryType, Fold, Part, Role, Zone }
+import ../rules/part { Counter, EntryType, Fold, Formula, Part, Role, Zone }
 import ../rules/span { Span, can_run }
 import ./lengths { Lengths }
-import ./message { Choice, Group, Item, Length, Problem, Source, Times }
+import ./message { Choice, Group, Item, Length, Measure, Problem, Source, Times }
 import ./stride { Entries }
 import ./variants { Options, Pick }
 import ./wire { Place, SentField, Wire }
@@ -47,6 +47,10 @@ fn FieldsSoFar.counter(self, source: Source) -> Counter {
   (indexes, start) = @by_line.get(source.line) else return Counter { name: source.name }
   is_nearest = @by_label.get("{source.name}{indexes}") == source.line
   Counter { name: source.name, indexes, hidden_at: if is_nearest { none } else { start } }
+}
+
+fn FieldsSoFar.formula(self, measure: Measure) -> Formula {
+  Formula { counter: @counter(measure.counter), sum: measure.sum }
 }
 
 // What the blocks around an item add to it.
@@ -180,18 +184,14 @@ fn Expander.add_field(
   context: Context,
 ) {
   claim is_one_longer(old @out.layout, @out.layout)
-  claim last_part(@out.layout).role is :field | :varying_field(_)
+  claim last_part(@out.layout).role is :field | :varying_field
   claim last_part(@out.layout).line == item.line and last_part(@out.layout).span == length.span()
   claim last_part(@out.layout).is_first_box == context.is_first
     and if context.is_first { last_part(@out.layout).pin == pin }
 
-  role: Role = if length is :varying(counter, _) {
-    :varying_field(counter.map(source => @fields.counter(source)))
-  } else {
-    :field
-  }
-
+  role: Role = if length is :fixed(_) { :field } else { :varying_field }
   var part = part_for(item, role, "{context.path}{name}", length.span())
+  if length is :measured(measure) { part.formula = @fields.formula(measure) }
   part.label = "{name}{context.indexes}"
   part.is_first_box = context.is_first
   part.pin = if context.is_first { pin } else { none }
@@ -254,12 +254,7 @@ fn Expander.add_group(edit self, item: Item, group: Group, context: Context) {
     }
   }
 
-  count: EntryCount = match group.count {
-    :fixed(number) => :number(number)
-    :varying(some(source)) => :field(@fields.counter(source))
-    :varying(none) => :any
-  }
-
+  count: Size? = if group.count is :fixed(number) { number } else { none }
   index = if context.takes_first_entries { "0" } else { "{Char('i' + u8(context.folds))}" }
   @add_folded(item, group, Fold { count, index, has_variants }, context)
 }
@@ -287,17 +282,15 @@ fn Expander.add_folded(edit self, item: Item, group: Group, fold: Fold, context:
 
   entries = Entries { options: @options, picks: @picks.filter(pick => pick.field.line < item.line) }
   others: Span = :multiple_of(entries.stride(group.body, @out.layout.end_phase(), edit @lengths))
-  name = "{context.path}{group.name}"
-
-  if not context.takes_first_entries {
-    @out.layout.add(part_for(item, :earlier_entries(fold), name, others))
-  }
+  var earlier = part_for(item, :earlier_entries(fold), "{context.path}{group.name}", others)
+  if group.count is :measured(measure) { earlier.formula = @fields.formula(measure) }
+  if not context.takes_first_entries { @out.layout.add(earlier) }
 
   spec entry_start = @out.layout
   inner = context.inside(group, fold.index)
   @add_all(group.body, Context { ..inner, folds: context.folds + 1, written_out: none })
   spec entry_end = @out.layout
-  @out.layout.add(part_for(item, :later_entries(fold), name, others))
+  @out.layout.add(Part { ..earlier, role: :later_entries(fold) })
   proof folded(@job(context), item, group, old @out.layout, entry_start, entry_end, @out.layout)
 }
 

@@ -1,5 +1,6 @@
 // A message as its author described it, with every name looked up.
 import ../rules/span { Bits, Boundary, Span }
+import ../rules/sum { Sum }
 import ./statement { Value }
 import ./wire
 
@@ -22,12 +23,15 @@ pub type Kind =
 // A field whose value a later line depends on.
 pub data Source { name: Text, line: Int, bits: Bits }
 
-pub type Length = fixed(Bits) | varying(counter: Source?, unit: Bits)
+// A number of bits or of entries that's worked out from a field.
+pub data Measure { counter: Source, sum: Sum = Sum {} }
+
+pub type Length = fixed(Bits) | measured(Measure) | open(unit: Bits)
 
 // How many entries a group has, if the text gives a number.
 pub type Times = Size where it > 0
 
-pub type Count = fixed(Times) | varying(counter: Source?)
+pub type Count = fixed(Times) | measured(Measure) | any
 
 pub data Group { name: Text, count: Count, body: List<Item> }
 
@@ -39,7 +43,8 @@ pub data Case { line: Int, value: Value, name: Text, body: List<Item> }
 pub fn Length.span(self) -> Span {
   match self {
     :fixed(bits) => :exactly(bits)
-    :varying(_, unit) => :multiple_of(unit)
+    :measured(measure) => :summed(measure.sum)
+    :open(unit) => :multiple_of(unit)
   }
 }
 

@@ -1,3 +1,5 @@
+import ../rules/sum { Sum }
+import ./message { Measure }
 import ./sketches { GroupSketch, Margin, Stroke }
 
 fn problems_in(text: Str) -> List<Text> {
@@ -36,8 +38,9 @@ test "indenting makes blocks, and a run of whens on one field is one choice" {
 
 test "a name means the nearest field above that is sure to be there" {
   parsed = parse("Size: 8\nSize: 4\nrepeat Cell * 2\n  Size: 2\nBody: Size bytes")
+  counter = Source { name: "Size", line: 2, bits: 4 }
   expect parsed.items[3].kind
-    == :field("Body", :varying(Source { name: "Size", line: 2, bits: 4 }, 8), none)
+    == :field("Body", :measured(Measure { counter, sum: Sum { factor: 8 } }), none)
   expect problems_in("Type: 1\nwhen Type = 1\n  Size: 8\nBody: Size bytes")
     == ["4: There's no field called Size above this line, in this block or around it."]
   expect problems_in("Size: Size bytes").size == 1

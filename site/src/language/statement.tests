@@ -1,7 +1,10 @@
-import ./message { Source }
+import ../rules/sum { Sum }
+import ./message { Measure, Source }
 import ./scope { Named }
 
-fn source(name: Str) -> Source { Source { name, line: 1, bits: 8 } }
+fn times(name: Str, factor: Int) -> Measure {
+  Measure { counter: Source { name, line: 1, bits: 8 }, sum: Sum { factor } }
+}
 
 fn read_line(code: Str) -> Statement {
   names = ["Name length", "Count", "Length", "A", "B"]
@@ -18,9 +21,9 @@ test "a width is in bits, bytes or multiples" {
   expect read_line("CRC : 3 octets") == :field("CRC", :fixed(24), none)
   expect read_line("Key: 0x10 * 2 bytes") == :field("Key", :fixed(256), none)
   expect read_line("Name: Name length bytes")
-    == :field("Name", :varying(source("Name length"), 8), none)
-  expect read_line("Words: 32 × Count") == :field("Words", :varying(source("Count"), 32), none)
-  expect read_line("Rest: any * 4 bytes") == :field("Rest", :varying(none, 32), none)
+    == :field("Name", :measured(times("Name length", 8)), none)
+  expect read_line("Words: 32 × Count") == :field("Words", :measured(times("Count", 32)), none)
+  expect read_line("Rest: any * 4 bytes") == :field("Rest", :open(32), none)
 }
 
 test "a pin follows the width" {
@@ -33,7 +36,7 @@ test "padding, alignment, groups and variants" {
   expect read_line("pad to 8 bytes") == :pad_to(64)
   expect read_line("align 4 bytes") == :align(32)
   expect read_line("repeat Antenna port * 4") == :repeat("Antenna port", :fixed(4))
-  expect read_line("repeat Carrier * Count") == :repeat("Carrier", :varying(source("Count")))
+  expect read_line("repeat Carrier * Count") == :repeat("Carrier", :measured(times("Count", 1)))
   expect read_line("when Type = 0b11: Cell setup") == :when("Type", :number(3), "Cell setup")
   expect read_line("when Type=other") == :when("Type", :other, "")
   expect read_line("title F1: Setup") == :title("F1: Setup")

@@ -38,7 +38,7 @@ fn Entries.after(self, items: [Item], start: Phase, edit lengths: Lengths) -> Ph
           some(bits) => known = known.after(:exactly(bits))
           none => for _ in 0..count { known = @after(group.body, known, edit lengths) }
         }
-        :varying(_) => known = @after_any_number(group.body, known, edit lengths)
+        :measured(_) | :any => known = @after_any_number(group.body, known, edit lengths)
       }
     }
   }

@@ -20,7 +20,11 @@ fn expect_to_match(pieces: [Piece], sent: [Sent]) {
       :unbounded => expect sent[i].kind is not :field | :pad | :align
     }
 
-    if piece.part.span is :multiple_of(unit) { expect bits % unit == 0 }
+    match piece.part.span {
+      :multiple_of(unit) => expect bits % unit == 0
+      :summed(sum) => expect (bits - sum.constant) % sum.factor == 0
+      :exactly(_) | :up_to(_) => {}
+    }
   }
 }
 

@@ -115,7 +115,7 @@ pub proof fn offsets_are_true(layout: Layout, starts: [Int], i: Size, j: Size) {
 pub proof fn is_fixed_until_a_length_varies(layout: Layout, j: Size) {
   require j < layout.pieces.size
   claim layout.pieces[j].start.is_fixed()
-    == every i in 0..j { layout.pieces[i].part.span is not :multiple_of(_) }
+    == every i in 0..j { not layout.pieces[i].part.span.varies() }
   claim if layout.pieces[j].start.is_fixed() { layout.pieces[j].phase.step == widest_boundary }
 
   if j > 0 { is_fixed_until_a_length_varies(layout, j - 1) }

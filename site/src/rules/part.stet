@@ -1,6 +1,7 @@
 // One box of a figure, before it has been given a place.
 import ./offset { Offset }
 import ./span { Span }
+import ./sum { Sum }
 
 // The field that holds a length or a count.
 pub data Counter {
@@ -11,13 +12,14 @@ pub data Counter {
   hidden_at: Offset? = none,
 }
 
-// How many entries a folded group has, as far as the text says.
-pub type EntryCount = number(Size) | field(Counter) | any
+// How a field gives a part's length in bits, or a folded group's count.
+pub data Formula { counter: Counter, sum: Sum }
 
 // A group whose entries can't all be drawn is folded. One entry is drawn, between a part that
 // stands for the entries before it and a part that stands for those after it.
 pub data Fold {
-  count: EntryCount,
+  // How many entries it has, if the text gives a number.
+  count: Size?,
   // The letter that numbers the entries.
   index: Text,
   // Whether each entry has a type field of its own.
@@ -30,7 +32,7 @@ pub data EntryType { group: Text, field: Text, value: Text }
 
 pub type Role =
   | field
-  | varying_field(counter: Counter?)
+  | varying_field
   | padding
   | earlier_entries(Fold)
   | later_entries(Fold)
@@ -48,6 +50,7 @@ pub data Part {
   name: Text,
   label: Text,
   span: Span,
+  formula: Formula? = none,
   // Whether it's a field's first box. Only a group that's written out gives a field more than one.
   is_first_box: Bool = false,
   // The offset at which the text says that it has to start.
@@ -61,5 +64,5 @@ pub data Part {
 
 // A field always has a box, since it has some bits or else a length that varies.
 pub fn is_a_field(role: Role, span: Span) -> Bool {
-  role is :field | :varying_field(_) and span is not :exactly(0) | :up_to(_)
+  role is :field | :varying_field and span is not :exactly(0) | :up_to(_)
 }

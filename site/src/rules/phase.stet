@@ -2,6 +2,7 @@
 // it. After a whole number of bytes, for one, we're as far into a byte as we were before. That
 // knowledge is what lets `align` work out its padding there.
 import ./span { Bits, Boundary, Span, can_run, widest_boundary }
+import ./sum { Sum }
 
 // The offset is `rest` bits past a multiple of `step`.
 pub data Phase { step: Boundary, rest: Int } where 0 <= rest < step
@@ -27,7 +28,7 @@ pub spec fn allows(extent: Extent, bits: Int) -> Bool {
 pub fn Phase.extent_of(self, span: Span) -> Extent {
   match span {
     :exactly(bits) => :exact(bits)
-    :multiple_of(_) => :unbounded
+    :multiple_of(_) | :summed(_) => :unbounded
     :up_to(boundary) if boundary <= @step => :exact(gap(@rest, boundary))
     :up_to(boundary) => {
       least = gap(@rest, @step)
@@ -41,6 +42,7 @@ pub fn Phase.after(self, span: Span) -> Phase {
   match span {
     :exactly(bits) => @plus(bits)
     :multiple_of(unit) => @coarsened(min(@step, boundary_in(unit)))
+    :summed(sum) => @plus_sum(sum)
     :up_to(boundary) if boundary <= @step => @plus(gap(@rest, boundary))
     :up_to(boundary) => Phase { step: boundary, rest: 0 }
   }
@@ -50,6 +52,12 @@ pub fn Phase.after(self, span: Span) -> Phase {
 pub fn Phase.either(self, other: Phase) -> Phase {
   step = min(min(@step, other.step), boundary_in((@rest - other.rest).abs()))
   @coarsened(step)
+}
+
+// What's known of an offset that's this much further on, whatever the sum's field holds.
+pub fn Phase.plus_sum(self, sum: Sum) -> Phase {
+  step = min(@step, boundary_in(sum.factor))
+  Phase { step, rest: (@rest + sum.constant).floor_mod(step) }
 }
 
 fn Phase.plus(self, bits: Size) -> Phase { Phase { step: @step, rest: (@rest + bits) % @step } }
@@ -82,12 +90,19 @@ pub proof fn holds_on_the_wire(phase: Phase, span: Span, start: Int, end: Int) {
       multiples_pass_on(end - start, unit, step)
       narrower_divides(start, phase.step, step)
     }
+    :summed(sum) => sums_keep_their_phase(phase, sum, start, end)
     :up_to(boundary) if boundary <= phase.step => {
       narrower_divides(start, phase.step, boundary)
       gap_is_unique(start, end, boundary)
     }
     :up_to(boundary) => gap_is_within(start, end, phase.step, boundary)
   }
+}
+
+// Whatever a sum's field holds, what's worked out of its end is true.
+pub proof fn sums_keep_their_phase(phase: Phase, sum: Sum, start: Int, end: Int) {
+  require describes(phase, start) and end >= 0 and (end - start - sum.constant) % sum.factor == 0
+  claim describes(phase.plus_sum(sum), end)
 }
 
 pub proof fn exact_lengths_can_run(phase: Phase, span: Span, start: Int, bits: Size) {

@@ -134,7 +134,7 @@ proof fn add_part(before: Layout, after: Layout, at: Int, end: Int, sent: [SentF
 
   spec part = last_part(after)
 
-  require before.fixed_end() is none or part.span is :multiple_of(_) or can_run(part.span, at, end)
+  require before.fixed_end() is none or part.span.varies() or can_run(part.span, at, end)
 
   claim tracks(
     after,
@@ -149,7 +149,7 @@ proof fn add_part(before: Layout, after: Layout, at: Int, end: Int, sent: [SentF
   piece = after.pieces[after.pieces.size - 1]
 
   layout.fixed_end_has_its_phase(before)
-  if before.fixed_end() is not none and part.span is not :multiple_of(_) {
+  if before.fixed_end() is not none and not part.span.varies() {
     phase.holds_on_the_wire(piece.phase, part.span, at, end)
   }
 }
@@ -249,7 +249,7 @@ proof fn written_out(
 
 spec fn adds_a_gap(before: Layout, after: Layout) -> Bool {
   is_one_longer(before, after)
-    and last_part(after).span is :multiple_of(_)
+    and last_part(after).span.varies()
     and not last_part(after).is_first_box
 }
 

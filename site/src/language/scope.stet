@@ -1,0 +1,17 @@
+// The fields that a line can refer to. A name means the nearest one above that's sure to be in the
+// message too.
+import ../rules/span { Bits }
+import ./amount { Mistake }
+import ./message { Source }
+
+// It has no `bits` if its length varies.
+pub data Named { name: Text, line: Int, bits: Bits? }
+
+pub data Scope { fields: List<Named> = [] }
+
+pub fn Scope.source(self, name: Str) -> Source {
+  named = @fields.last_where(named => named.name == name)
+    else fail Mistake("There's no field called {name} above this line, in this block or around it.")
+  bits = named.bits else fail Mistake("{name} varies in length, so it can't be read as a number.")
+  Source { name, line: named.line, bits }
+}
