@@ -22,11 +22,27 @@ fn bit_count(bits: Int) -> Text {
 }
 
 fn with_unit(field: Str, bits: Sum) -> Text {
-  match bits.factor {
-    1 => "{field} bits"
-    8 => "{field} bytes"
-    else => "{field} * {bits.factor} bits"
+  if bits.factor == 8 and bits.constant % 8 == 0 {
+    "{sum_of(field, Sum { constant: bits.constant / 8 })} bytes"
+  } else {
+    "{sum_of(field, bits)} bits"
   }
+}
+
+// Such as "Count + 1", "(IHL - 5) * 32" or "Length * 32 - 16".
+fn sum_of(field: Str, sum: Sum) -> Text {
+  (multiplied, rest) = factored(field, sum.factor, sum.constant)
+  if sum.factor == 1 { "{multiplied}{rest}" } else { "{multiplied} * {sum.factor}{rest}" }
+}
+
+// What a sum's factor multiplies, and what's added after that.
+fn factored(field: Str, factor: Int, constant: Int) -> (Text, Text) {
+  if constant == 0 or factor == 1 or constant % factor != 0 { return (field, added(constant)) }
+  ("({field}{added(constant / factor)})", "")
+}
+
+fn added(number: Int) -> Text {
+  if number == 0 { "" } else if number > 0 { " + {number}" } else { " - {-number}" }
 }
 
 table any_number(unit: Int) -> Text {
@@ -36,13 +52,12 @@ table any_number(unit: Int) -> Text {
 }
 
 fn entries(layout: Layout, piece: Piece, fold: Fold) -> Text {
-  count = count_of(layout, piece, fold) else return "any number of entries"
-  if count == "1" { "1 entry" } else { "{count} entries" }
-}
+  if fold.count is some(number) {
+    return if number == 1 { "1 entry" } else { "{number} entries" }
+  }
 
-fn count_of(layout: Layout, piece: Piece, fold: Fold) -> Text? {
-  if fold.count is some(number) { return "{number}" }
-  mention(layout, (try piece.part.formula).counter)
+  Formula { counter, sum } = piece.part.formula else return "any number of entries"
+  "{sum_of(mention(layout, counter), sum)} entries"
 }
 
 // Names a count's field so that it can't be taken for anything else: as `Size`, `"Size-1"` or
@@ -102,8 +117,7 @@ fn meaning(layout: Layout, i: Size) -> Text {
   piece = pieces[i]
   (name, start) = (piece.part.name, piece.start.text())
   match (piece.part.role, piece.part.span) {
-    (:varying_field, _) if piece.part.formula is some(Formula { counter, sum }) =>
-      "{formula(piece.start, sum.factor, mention(layout, counter))}, the end of {name}"
+    (:varying_field, _) if piece.part.formula is some(Formula { counter, sum }) => "{formula(piece.start, sum.factor, mention(layout, counter), plus: sum.constant)}, the end of {name}"
     (:varying_field, _) => "the end of {name}, which starts at {start}"
     (:padding, :up_to(boundary)) => "{start}, rounded up to a multiple of {boundary}"
     (:earlier_entries(fold), _) => {
@@ -127,8 +141,10 @@ fn entry_start(first: Piece, last: Piece, fold: Fold) -> Text {
 fn group_end(layout: Layout, first: Piece, last: Piece, fold: Fold) -> Text {
   end = "the end of the {first.part.name} entries"
   bits = entry_bits(first, last, fold) else return end
-  count = count_of(layout, first, fold) else return end
-  "{formula(first.start, bits, count)}, {end}"
+  if fold.count is some(number) { return "{formula(first.start, bits, "{number}")}, {end}" }
+  Formula { counter, sum } = first.part.formula else return end
+  count = mention(layout, counter)
+  "{formula(first.start, bits * sum.factor, count, plus: bits * sum.constant)}, {end}"
 }
 
 // The length of an entry, if all of them have the same.
@@ -136,7 +152,8 @@ fn entry_bits(first: Piece, last: Piece, fold: Fold) -> Size? {
   if fold.has_variants or last.start.anchor != first.end().anchor { none } else { last.start.bits }
 }
 
-fn formula(start: Offset, unit: Size, count: Str) -> Text {
-  product: Text = if unit == 1 { count } else { "{unit} * {count}" }
+fn formula(start: Offset, unit: Size, count: Str, plus: Int = 0) -> Text {
+  (multiplied, rest) = factored(count, unit, plus)
+  product = if unit == 1 { "{multiplied}{rest}" } else { "{unit} * {multiplied}{rest}" }
   if start == Offset {} { product } else { "{start.text()} + {product}" }
 }

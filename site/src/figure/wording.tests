@@ -88,3 +88,22 @@ test "a width quotes a field that has the name of one of the figure's letters" {
   expect widths_in("B: 8\nD: B bytes") == ["8 bits", "B bytes"]
   expect widths_in("B: 8\nrepeat G * B\n  X: 8")[1] == `"B" entries`
 }
+
+test "a sum is shown in its width and in its end's formula" {
+  (sum, shown, end) = each(
+    ("N - 4 bytes", "N - 4 bytes", "8 + 8 * (N - 4)"),
+    ("(N - 5) * 32", "(N - 5) * 32 bits", "8 + 32 * (N - 5)"),
+    ("N * 4 - 2 bytes", "N * 32 - 16 bits", "8 + 32 * N - 16"),
+    ("8 * N + 3", "N * 8 + 3 bits", "8 + 8 * N + 3"),
+    ("1 + N bits", "N + 1 bits", "8 + N + 1"),
+  )
+  expect widths_in("N: 8\nD: {sum}")[1] == shown
+  expect anchors_in("N: 8\nD: {sum}") == ["A = {end}, the end of D"]
+}
+
+test "a sum may count a group's entries" {
+  (sum, shown, end) =
+    each(("N + 1", "N + 1", "8 + 16 * (N + 1)"), ("2 * N - 1", "N * 2 - 1", "8 + 32 * N - 16"))
+  expect widths_in("N: 8\nrepeat G * {sum}\n  X: 16")[1] == "{shown} entries"
+  expect anchors_in("N: 8\nrepeat G * {sum}\n  X: 16")[1] == "B = {end}, the end of the G entries"
+}

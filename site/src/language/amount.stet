@@ -3,6 +3,7 @@ import ../rules/span { Bits, most_bits }
 import ../rules/sum { Sum }
 import ./message { Count, Length, Measure }
 import ./scope { Scope }
+import ./sums
 
 // What's wrong with a line, in a sentence for its author.
 pub data Mistake { message: Text }
@@ -36,15 +37,30 @@ pub fn offset_in(text: Str) -> Size? {
 // The same, for a line that takes up room, and so has a limit.
 pub fn bits_in(text: Str) -> Size? { within_limit(try offset_in(text), 1) }
 
+// Whether something is a number, or an attempt at one.
+pub fn is_numeral(text: Str) -> Bool {
+  number_in(text) is not none or text.bytes.all(byte => byte is '0'..='9' | '-' | '.')
+}
+
+// A field may be called anything, but these mean something else in a width or a count.
+pub fn can_be_a_name(text: Str) -> Bool { text != "any" and not is_numeral(text) }
+
+// Whether something is an amount by itself, and so isn't to be read as a sum.
+fn is_plain(text: Str, scope: Scope) -> Bool { not can_be_a_name(text) or scope.has(text) }
+
 fn read(text: Str) -> Amount {
   if text == "any" { return :any }
   if number_in(text) is some(number) { return :number(number) }
-  if text.bytes.all(byte => byte is '0'..='9' | '-' | '.') { fail out_of_range() }
+  if is_numeral(text) { fail out_of_range() }
   :field(text)
 }
 
-// Reads "4", "Count" or "any".
+// Reads "4", "Count", "Count + 1" or "any".
 pub fn read_count(text: Str, scope: Scope) -> Count {
+  if not is_plain(text, scope) and sums.read(text, 1, scope) is some(measure) {
+    return :measured(measure)
+  }
+
   match read(text) {
     :number(0) => fail Mistake("A group has to repeat at least once.")
     :number(number) => :fixed(number)
@@ -53,20 +69,24 @@ pub fn read_count(text: Str, scope: Scope) -> Count {
   }
 }
 
-// Reads "12", "2 bytes", "Length bytes", "Count * 32" or "any bytes".
+// Reads "12", "2 bytes", "Length bytes", "Count * 32", "Length - 4 bytes" or "any bytes".
 pub fn read_width(text: Str, scope: Scope) -> Length {
   (product, unit_word) = without_unit(text)
   (first, second) = factors(product)
+  is_product = (is_plain(first, scope) and number_in(second else "1") is not none)
+    or (number_in(first) is not none and is_plain(second else "1", scope))
+  if not is_product and sums.read(product, unit_word, scope) is some(measure) {
+    return :measured(measure)
+  }
+
   if first.is_empty() or second == "" { fail Mistake("Put something on each side of the *.") }
   (count, factor) = match (read(first), read(second else "1")) {
     (count, :number(factor)) | (:number(factor), count) => (count, factor)
-    else => fail Mistake("One side of the * has to be a number.")
+    else => fail no_number()
   }
 
   unit = product_of(factor, unit_word else 1)
-  if count is not :number(_) and second is none and unit_word is none {
-    fail Mistake("Give a number of bits, or say what's counted, as in “{first} bytes”.")
-  }
+  if count is not :number(_) and second is none and unit_word is none { fail no_unit(first) }
 
   match count {
     :number(number) => :fixed(product_of(number, unit))
@@ -92,6 +112,12 @@ fn within_limit(count: Size, unit: Bits) -> Size? {
 
 fn product_of(count: Size, unit: Bits) -> Bits {
   Bits.of(within_limit(count, unit) else 0) else fail out_of_range()
+}
+
+pub fn no_number() -> Mistake { Mistake("One side of the * has to be a number.") }
+
+pub fn no_unit(counted: Str) -> Mistake {
+  Mistake("Give a number of bits, or say what's counted, as in “{counted} bytes”.")
 }
 
 fn out_of_range() -> Mistake {

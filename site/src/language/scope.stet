@@ -9,6 +9,10 @@ pub data Named { name: Text, line: Int, bits: Bits? }
 
 pub data Scope { fields: List<Named> = [] }
 
+pub fn Scope.has(self, name: Str) -> Bool {
+  @fields.find_last_where(named => named.name == name) is not none
+}
+
 pub fn Scope.source(self, name: Str) -> Source {
   named = @fields.last_where(named => named.name == name)
     else fail Mistake("There's no field called {name} above this line, in this block or around it.")

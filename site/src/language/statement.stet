@@ -109,8 +109,18 @@ fn read_align(rest: Str) -> Statement {
   :align(boundary else fail Mistake("Align to a power of two up to 1024 bits, as in “align 32”."))
 }
 
+// A name ends at the first *, and may have a × in it. But that × may be what ends it, if the * is
+// part of the count.
 fn read_repeat(rest: Str, scope: Scope) -> Statement {
   (name, count) = amount.factors(rest)
+  read_group(name, count, scope) catch mistake {
+    if not name.contains("×") { fail mistake }
+    (shorter, longer) = rest.cut_text("×")
+    read_group(shorter.trim(), longer?.trim(), scope) catch _ { fail mistake }
+  }
+}
+
+fn read_group(name: Str, count: Str?, scope: Scope) -> Statement {
   if name.is_empty() or (count else "").is_empty() {
     fail Mistake("Give the group a name and a count, as in “repeat Antenna * 4”.")
   }
