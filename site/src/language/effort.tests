@@ -30,6 +30,7 @@ test "far too many variants are refused at once" {
 // The lines that open a block.
 table Opening   | lines: Str {
   counted_group | "repeat G * any"
+  summed_group  | "align 1024|pad 3|repeat G * 2 * T + 1"
   fixed_group   | "repeat G * 2"
   aligned_group | "align 1024|repeat G * any"
   other         | "when T = other"

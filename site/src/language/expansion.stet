@@ -281,7 +281,14 @@ fn Expander.add_folded(edit self, item: Item, group: Group, fold: Fold, context:
   claim carries_on(context, old @out.layout, @out.layout)
 
   entries = Entries { options: @options, picks: @picks.filter(pick => pick.field.line < item.line) }
-  others: Span = :multiple_of(entries.stride(group.body, @out.layout.end_phase(), edit @lengths))
+  start = @out.layout.end_phase()
+  others: Span = :multiple_of(entries.stride(group.body, start, edit @lengths))
+  rest: Span = if group.count is :measured(measure) and not stride.is_any_number(measure.sum) {
+    :ending_at(entries.after_counted(measure.sum, group.body, start, edit @lengths))
+  } else {
+    others
+  }
+
   var earlier = part_for(item, :earlier_entries(fold), "{context.path}{group.name}", others)
   if group.count is :measured(measure) { earlier.formula = @fields.formula(measure) }
   if not context.takes_first_entries { @out.layout.add(earlier) }
@@ -290,7 +297,7 @@ fn Expander.add_folded(edit self, item: Item, group: Group, fold: Fold, context:
   inner = context.inside(group, fold.index)
   @add_all(group.body, Context { ..inner, folds: context.folds + 1, written_out: none })
   spec entry_end = @out.layout
-  @out.layout.add(Part { ..earlier, role: :later_entries(fold) })
+  @out.layout.add(Part { ..earlier, role: :later_entries(fold), span: rest })
   proof folded(@job(context), item, group, old @out.layout, entry_start, entry_end, @out.layout)
 }
 

@@ -2,6 +2,7 @@
 // for example, then so are any number of them, and an `align 8` after the group needs no padding.
 import ../rules/phase { Phase }
 import ../rules/span { Boundary }
+import ../rules/sum { Sum }
 import ./lengths { Lengths }
 import ./message { Choice, Item }
 import ./variants { Options, Pick }
@@ -12,6 +13,44 @@ pub data Entries { options: read Options, picks: List<Pick> }
 // The widest boundary that any number of entries is sure to be a multiple of.
 pub fn Entries.stride(self, body: [Item], start: Phase, edit lengths: Lengths) -> Boundary {
   @after_any_number(body, start, edit lengths).step
+}
+
+// Whether a count can be any number at all, so that it says nothing of where its group ends.
+pub fn is_any_number(count: Sum) -> Bool { count.factor == 1 and count.constant <= 0 }
+
+// What's known where a group ends, if its count is a sum. With "2 * N", entries of 16 bits make
+// whole words, and with "N + 1", there's sure to be an entry whose `align` counts.
+pub fn Entries.after_counted(self, count: Sum, body: [Item], start: Phase, edit lengths: Lengths)
+    -> Phase {
+  if is_any_number(count) { return @after_any_number(body, start, edit lengths) }
+  first = @after(body, start, edit lengths)
+  if first == start { return start }
+  second = @after(body, first, edit lengths)
+  fewest = count.at(count.least_for(0))
+
+  // If the second entry ends as far past each boundary as it began, every later one is like it.
+  bits = (second.rest - first.rest).floor_mod(first.step)
+  with_entries = if second.step >= first.step and bits % @widest_boundary(body) == 0 {
+    later_entries = (if fewest == 0 { count.factor } else { fewest }) - 1
+    first.plus_multiples(count.factor * bits, later_entries * bits)
+  } else {
+    @after_any_number(body, first.either(second), edit lengths)
+  }
+
+  if fewest == 0 { start.either(with_entries) } else { with_entries }
+}
+
+// The widest boundary that an entry may align to.
+fn Entries.widest_boundary(self, items: [Item]) -> Boundary {
+  items.map(item => match item.kind {
+    :align(boundary) => boundary
+    :repeat(group) => @widest_boundary(group.body)
+    :choice(choice) => match variants.pick_for(@picks, choice.field) {
+      some(pick) => @widest_boundary(choice.body_for(pick.value))
+      none => choice.cases.map(case => @widest_boundary(case.body)).max() else 1
+    }
+    else => 1
+  }).max() else 1
 }
 
 // Each pass that doesn't return at least halves the step, so there are only a few.
@@ -38,7 +77,8 @@ fn Entries.after(self, items: [Item], start: Phase, edit lengths: Lengths) -> Ph
           some(bits) => known = known.after(:exactly(bits))
           none => for _ in 0..count { known = @after(group.body, known, edit lengths) }
         }
-        :measured(_) | :any => known = @after_any_number(group.body, known, edit lengths)
+        :measured(measure) => known = @after_counted(measure.sum, group.body, known, edit lengths)
+        :any => known = @after_any_number(group.body, known, edit lengths)
       }
     }
   }

@@ -23,6 +23,7 @@ fn expect_to_match(pieces: [Piece], sent: [Sent]) {
     match piece.part.span {
       :multiple_of(unit) => expect bits % unit == 0
       :summed(sum) => expect (bits - sum.constant) % sum.factor == 0
+      :ending_at(known) => expect (start + bits) % known.step == known.rest
       :exactly(_) | :up_to(_) => {}
     }
   }

@@ -28,7 +28,7 @@ pub spec fn allows(extent: Extent, bits: Int) -> Bool {
 pub fn Phase.extent_of(self, span: Span) -> Extent {
   match span {
     :exactly(bits) => :exact(bits)
-    :multiple_of(_) | :summed(_) => :unbounded
+    :multiple_of(_) | :summed(_) | :ending_at(_) => :unbounded
     :up_to(boundary) if boundary <= @step => :exact(gap(@rest, boundary))
     :up_to(boundary) => {
       least = gap(@rest, @step)
@@ -43,6 +43,7 @@ pub fn Phase.after(self, span: Span) -> Phase {
     :exactly(bits) => @plus(bits)
     :multiple_of(unit) => @coarsened(min(@step, boundary_in(unit)))
     :summed(sum) => @plus_sum(sum)
+    :ending_at(known) => known
     :up_to(boundary) if boundary <= @step => @plus(gap(@rest, boundary))
     :up_to(boundary) => Phase { step: boundary, rest: 0 }
   }
@@ -55,9 +56,12 @@ pub fn Phase.either(self, other: Phase) -> Phase {
 }
 
 // What's known of an offset that's this much further on, whatever the sum's field holds.
-pub fn Phase.plus_sum(self, sum: Sum) -> Phase {
-  step = min(@step, boundary_in(sum.factor))
-  Phase { step, rest: (@rest + sum.constant).floor_mod(step) }
+pub fn Phase.plus_sum(self, sum: Sum) -> Phase { @plus_multiples(sum.factor, sum.constant) }
+
+// The same for any multiple of a unit, and then some more bits.
+pub fn Phase.plus_multiples(self, unit: Size, bits: Int) -> Phase {
+  step = min(@step, boundary_in(unit))
+  Phase { step, rest: (@rest + bits).floor_mod(step) }
 }
 
 fn Phase.plus(self, bits: Size) -> Phase { Phase { step: @step, rest: (@rest + bits) % @step } }
@@ -91,6 +95,7 @@ pub proof fn holds_on_the_wire(phase: Phase, span: Span, start: Int, end: Int) {
       narrower_divides(start, phase.step, step)
     }
     :summed(sum) => sums_keep_their_phase(phase, sum, start, end)
+    :ending_at(_) => {}
     :up_to(boundary) if boundary <= phase.step => {
       narrower_divides(start, phase.step, boundary)
       gap_is_unique(start, end, boundary)

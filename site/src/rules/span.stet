@@ -1,4 +1,5 @@
 // How much room a part of a message asks for.
+import ./phase { Phase, describes }
 import ./sum { Sum }
 
 pub const most_bits = 1_048_576
@@ -13,6 +14,8 @@ pub type Span =
   | multiple_of(Bits)
   // What the sum comes to, for some value of its field.
   | summed(Sum)
+  // Any length at all, but this much is known of where it ends.
+  | ending_at(Phase)
   // As few bits as it takes to reach the next multiple of the boundary.
   | up_to(Boundary)
 
@@ -26,6 +29,7 @@ pub spec fn can_run(span: Span, start: Int, end: Int) -> Bool {
     :exactly(bits) => end == start + bits
     :multiple_of(unit) => end >= start and (end - start) % unit == 0
     :summed(sum) => end >= start and (end - start - sum.constant) % sum.factor == 0
+    :ending_at(known) => end >= start and describes(known, end)
     :up_to(boundary) => start <= end < start + boundary and end % boundary == 0
   }
 }

@@ -4,4 +4,15 @@ import ./span { Bits }
 
 pub data Sum { factor: Bits = 1, constant: Int = 0 }
 
-pub spec fn Sum.at(self, value: Int) -> Int { @factor * value + @constant }
+pub fn Sum.at(self, value: Int) -> Int { @factor * value + @constant }
+
+// The least value of the field with which the sum comes to this much.
+pub fn Sum.least_for(self, needed: Size) -> Size {
+  claim every value: Size { (@factor * value + @constant >= needed) == (value >= result) }
+
+  if @constant >= needed { 0 } else { (needed - @constant).ceil_div(@factor) }
+}
+
+expect Sum { factor: 32, constant: -16 }.least_for(0) == 1
+expect Sum { factor: 8 }.least_for(24) == 3
+expect Sum { constant: 1 }.least_for(0) == 0

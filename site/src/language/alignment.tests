@@ -1,0 +1,64 @@
+// wire.tests checks that each padding's length is true, which a wide range always is. This checks
+// that there's one length wherever a sum settles it, by trying the values of its field.
+import ./analysis
+
+type Few = Int where 0 <= it <= 40
+type Boundary = Int where it is 2 | 4 | 8 | 16 | 32 | 64
+type Factor = Int where it is 1 | 2 | 3 | 4 | 8 | 12 | 16 | 32
+
+data Sum { factor: Factor, plus: Few, minus: Few }
+
+fn Sum.text(self) -> Text { "N * {@factor} + {@plus} - {@minus}" }
+
+// There are enough to come to every place between two boundaries.
+fn Sum.values(self) -> List<Int> {
+  List.filled_by(200, n => n * @factor + @plus - @minus).filter(value => value >= 0)
+}
+
+fn aligned(offset: Int, boundary: Int) -> Int { offset.ceil_div(boundary) * boundary }
+
+fn expect_padding(text: Str, ends: [Int], boundary: Boundary) {
+  lengths = ends.map(end => aligned(end, boundary) - end)
+  settled: Int? = if lengths.all(bits => bits == lengths[0]) { lengths[0] } else { none }
+  analyzed = analysis.analyze("{text}\nalign {boundary}")
+  expect analyzed.findings.is_empty()
+  expect analyzed.variants[0].layout.pieces.last()?.exact_bits() == settled
+}
+
+test "padding after a width has one length just if its sum settles that" (
+  before: Few,
+  sum: Sum,
+  boundary: Boundary,
+) {
+  ends = sum.values().map(bits => 16 + before + bits)
+  expect_padding("N: 16\npad {before}\nD: {sum.text()}", ends, boundary)
+}
+
+data Entry { head: Few, boundary: Boundary?, tail: Few }
+
+test "padding after a group has one length just if its count's sum settles that" (
+  before: Few,
+  sum: Sum,
+  entry: Entry,
+  boundary: Boundary,
+) {
+  counts = sum.values()
+  var ends: List<Int> = [16 + before]
+  for i in 0..counts[counts.size - 1] {
+    ends.push(aligned(ends[i] + entry.head, entry.boundary else 1) + entry.tail)
+  }
+
+  body = "  pad {entry.head}\n  align {entry.boundary else 1}\n  pad {entry.tail}"
+  text = "N: 16\npad {before}\nrepeat G * {sum.text()}\n{body}"
+  expect_padding(text, counts.map(count => ends[count]), boundary)
+}
+
+fn last_bits(text: Str) -> Size? {
+  analysis.analyze(text).variants[0].layout.pieces.last()?.exact_bits()
+}
+
+test "a count's sum settles padding after entries that vary, and after a group around them" {
+  expect last_bits("N: 8\nrepeat G * N + 1\n  V: any bits\n  align 32\nalign 32") == 0
+  expect last_bits("N: 8\nrepeat G * 2 * N + 1\n  V: N * 32 + 16\nalign 32") == 8
+  expect last_bits("repeat G * any\n  N: 32\n  repeat H * 2 * N\n    X: 16\nalign 32") == 0
+}
