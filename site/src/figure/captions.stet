@@ -72,6 +72,7 @@ fn labels_for(layout: Layout, piece: Piece, spot: Spot, is_continued: Bool = fal
     :padding if spot.is_shortened or piece.exact_bits() is none => ["pad {width}"]
     :padding => ["pad"]
     :unreadable => ["? {label}", "?"]
+    :later_entries(_) if piece.part.formula?.origin is not none => ["... {label}: {width}"]
     :later_entries(_) => ["... {label}: {width} in all"]
     :varying_field => ["{label} ({width})"]
     _ if spot.is_shortened => ["{label} ({width})"]

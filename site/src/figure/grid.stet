@@ -89,7 +89,8 @@ fn add_varying(edit rows: List<Row>, index: Size, piece: Piece, row_bits: RowBit
       add_cell(edit rows, Cell { piece: index, column, columns: row_bits - column }, piece.start, 1)
 
       // Without a second row, a field would seem to be no longer than what was left of the first.
-      if column > 0 and piece.part.role is :varying_field { rows.push(whole_row) }
+      may_be_long = piece.part.role is :varying_field or piece.part.formula is not none
+      if column > 0 and may_be_long { rows.push(whole_row) }
     }
   }
 }

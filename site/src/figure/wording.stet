@@ -11,7 +11,7 @@ pub fn width(layout: Layout, piece: Piece) -> Text {
     (:exact(bits), _, _, _) => bit_count(bits)
     (:between(least, most), _, _, _) => "{least} to {most} bits"
     (_, :earlier_entries(fold) | :later_entries(fold), _, _) => entries(layout, piece, fold)
-    (_, _, some(formula), _) => with_unit(mention(layout, formula.counter), formula.sum)
+    (_, _, some(formula), _) => worked_out(layout, piece, formula)
     (_, :varying_field, none, :multiple_of(unit)) => any_number(unit)
     else => "unknown length"
   }
@@ -19,6 +19,19 @@ pub fn width(layout: Layout, piece: Piece) -> Text {
 
 fn bit_count(bits: Int) -> Text {
   if bits == 1 { "1 bit" } else { "{bits} bits" }
+}
+
+// The width of an `until` is its length less whatever lies between, if that's a number.
+fn worked_out(layout: Layout, piece: Piece, formula: Formula) -> Text {
+  origin = origin_of(layout, piece, formula)
+  if origin.anchor != piece.start.anchor { return "up to {piece.end().text()}" }
+  constant = formula.sum.constant - (piece.start.bits - origin.bits)
+  with_unit(mention(layout, formula.counter), Sum { ..formula.sum, constant })
+}
+
+// Where a formula's bits are counted from.
+fn origin_of(layout: Layout, piece: Piece, formula: Formula) -> Offset {
+  if formula.origin is some(index) { layout.pieces[index].start } else { piece.start }
 }
 
 fn with_unit(field: Str, bits: Sum) -> Text {
@@ -56,8 +69,16 @@ fn entries(layout: Layout, piece: Piece, fold: Fold) -> Text {
     return if number == 1 { "1 entry" } else { "{number} entries" }
   }
 
-  Formula { counter, sum } = piece.part.formula else return "any number of entries"
-  "{sum_of(mention(layout, counter), sum)} entries"
+  Formula { counter, sum, origin } = piece.part.formula else return "any number of entries"
+  if origin is none { return "{sum_of(mention(layout, counter), sum)} entries" }
+
+  last = layout.pieces.first_where(other => {
+    other.part.role is :later_entries(_)
+      and other.part.line == piece.part.line
+      and other.start.anchor >= piece.start.anchor
+  })
+
+  "entries up to {(last else panic("a fold has two ends")).end().text()}"
 }
 
 // Names a count's field so that it can't be taken for anything else: as `Size`, `"Size-1"` or
@@ -117,7 +138,10 @@ fn meaning(layout: Layout, i: Size) -> Text {
   piece = pieces[i]
   (name, start) = (piece.part.name, piece.start.text())
   match (piece.part.role, piece.part.span) {
-    (:varying_field, _) if piece.part.formula is some(Formula { counter, sum }) => "{formula(piece.start, sum.factor, mention(layout, counter), plus: sum.constant)}, the end of {name}"
+    (:varying_field, _) if piece.part.formula is some(length) =>
+      "{end_by(layout, piece, length)}, the end of {name}"
+    (:padding, _) if piece.part.formula is some(length) =>
+      "{end_by(layout, piece, length)}, the end of the padding"
     (:varying_field, _) => "the end of {name}, which starts at {start}"
     (:padding, :up_to(boundary)) => "{start}, rounded up to a multiple of {boundary}"
     (:earlier_entries(fold), _) => {
@@ -132,6 +156,11 @@ fn meaning(layout: Layout, i: Size) -> Text {
   }
 }
 
+fn end_by(layout: Layout, piece: Piece, length: Formula) -> Text {
+  field = mention(layout, length.counter)
+  formula(origin_of(layout, piece, length), length.sum.factor, field, plus: length.sum.constant)
+}
+
 fn entry_start(first: Piece, last: Piece, fold: Fold) -> Text {
   entry = "the start of {first.part.name}[{fold.index}]"
   bits = entry_bits(first, last, fold) else return "{entry}; entry 0 is at {first.start.text()}"
@@ -140,9 +169,13 @@ fn entry_start(first: Piece, last: Piece, fold: Fold) -> Text {
 
 fn group_end(layout: Layout, first: Piece, last: Piece, fold: Fold) -> Text {
   end = "the end of the {first.part.name} entries"
+  if first.part.formula is some(length) and length.origin is not none {
+    return "{end_by(layout, first, length)}, {end}"
+  }
+
   bits = entry_bits(first, last, fold) else return end
   if fold.count is some(number) { return "{formula(first.start, bits, "{number}")}, {end}" }
-  Formula { counter, sum } = first.part.formula else return end
+  Formula { counter, sum, .. } = first.part.formula else return end
   count = mention(layout, counter)
   "{formula(first.start, bits * sum.factor, count, plus: bits * sum.constant)}, {end}"
 }

@@ -107,3 +107,26 @@ test "a sum may count a group's entries" {
   expect widths_in("N: 8\nrepeat G * {sum}\n  X: 16")[1] == "{shown} entries"
   expect anchors_in("N: 8\nrepeat G * {sum}\n  X: 16")[1] == "B = {end}, the end of the G entries"
 }
+
+test "an until has a sum for its width just if what lies between has a fixed length" {
+  text = "T: 4\nN: 8\nV: until N bytes from T\nX: 8\nW: until N bytes after V\npad until N * 32"
+  expect widths_in(text)[2..] == ["N * 8 - 12 bits", "8 bits", "N - 1 bytes", "up to C"]
+  expect anchors_in(text) == [
+    "A = 8 * N, the end of V",
+    "B = A + 8 * N, the end of W",
+    "C = 32 * N, the end of the padding",
+  ]
+}
+
+test "a group's until gives its end, whatever its entries are" {
+  text = "repeat G * 2\n  N: 8\n  repeat H * until N + 1 bytes after N\n    V: any bits"
+  expect widths_in(text).filter(width => width.starts_with("entries"))
+    == ["entries up to C", "entries up to C", "entries up to F", "entries up to F"]
+  expect anchors_in(text)[5] == "F = C+8 + 8 * (N[1] + 1), the end of the G[1].H entries"
+}
+
+test "an until may measure from a line that's being corrected" {
+  expect anchors_in("N: 8\nT:\nV: until N bytes after T")[1] == "B = A + 8 * N, the end of V"
+  expect anchors_in("N: 8\nrepeat G * any\n  T:\n  pad until N bytes from T")[2]
+    == "C = A + 8 * N, the end of the padding"
+}

@@ -62,3 +62,29 @@ test "a count's sum settles padding after entries that vary, and after a group a
   expect last_bits("N: 8\nrepeat G * 2 * N + 1\n  V: N * 32 + 16\nalign 32") == 8
   expect last_bits("repeat G * any\n  N: 32\n  repeat H * 2 * N\n    X: 16\nalign 32") == 0
 }
+
+type Until = field | padding | group
+
+test "padding after an until has one length just if its sum and its starting point settle that" (
+  before: Few,
+  sum: Sum,
+  until: Until,
+  is_after: Bool,
+  boundary: Boundary,
+) {
+  length = "until {sum.text()} {if is_after { "after" } else { "from" }} T"
+  line = match until {
+    :field => "D: {length}"
+    :padding => "pad {length}"
+    :group => "repeat G * {length}\n  X: 1"
+  }
+
+  ends = sum.values().map(bits => 16 + before + (if is_after { 3 } else { 0 }) + bits)
+  expect_padding("N: 16\npad {before}\nT: 3\nV: any bits\n{line}", ends, boundary)
+}
+
+test "an until in each entry settles the padding after their group" {
+  expect last_bits("repeat G * any\n  N: 8\n  V: any bits\n  pad until N * 32 from N\nalign 32")
+    == 0
+  expect last_bits("repeat G * any\n  N: 8\n  pad until N * 32 after N\nalign 32") is none
+}

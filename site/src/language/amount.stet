@@ -4,6 +4,7 @@ import ../rules/sum { Sum }
 import ./message { Count, Length, Measure }
 import ./scope { Scope }
 import ./sums
+import ./until
 
 // What's wrong with a line, in a sentence for its author.
 pub data Mistake { message: Text }
@@ -55,8 +56,26 @@ fn read(text: Str) -> Amount {
   :field(text)
 }
 
-// Reads "4", "Count", "Count + 1" or "any".
+// A field's name may begin with "until", so that's only taken for the keyword if it has to be.
 pub fn read_count(text: Str, scope: Scope) -> Count {
+  read_own_count(text, scope) catch mistake {
+    :measured(until.read(after_until(text) else fail mistake, scope))
+  }
+}
+
+pub fn read_width(text: Str, scope: Scope) -> Length {
+  read_own_width(text, scope) catch mistake {
+    :measured(until.read(after_until(text) else fail mistake, scope))
+  }
+}
+
+pub fn after_until(text: Str) -> Str? {
+  (word, rest) = text.trim().cut(' ')
+  if word == "until" { rest else "" } else { none }
+}
+
+// Reads "4", "Count", "Count + 1" or "any".
+fn read_own_count(text: Str, scope: Scope) -> Count {
   if not is_plain(text, scope) and sums.read(text, 1, scope) is some(measure) {
     return :measured(measure)
   }
@@ -70,7 +89,7 @@ pub fn read_count(text: Str, scope: Scope) -> Count {
 }
 
 // Reads "12", "2 bytes", "Length bytes", "Count * 32", "Length - 4 bytes" or "any bytes".
-pub fn read_width(text: Str, scope: Scope) -> Length {
+pub fn read_own_width(text: Str, scope: Scope) -> Length {
   (product, unit_word) = without_unit(text)
   (first, second) = factors(product)
   is_product = (is_plain(first, scope) and number_in(second else "1") is not none)

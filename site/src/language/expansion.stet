@@ -1,11 +1,11 @@
 // Lays out a variant, by taking its `when` blocks and writing out its groups.
 import ../rules/layout { Layout, Piece }
 import ../rules/offset { Offset }
-import ../rules/phase
+import ../rules/phase { Phase }
 import ../rules/part { Counter, EntryType, Fold, Formula, Part, Role, Zone }
 import ../rules/span { Span, can_run }
 import ./lengths { Lengths }
-import ./message { Choice, Group, Item, Length, Measure, Problem, Source, Times }
+import ./message { Choice, Group, Item, Length, Measure, Origin, Problem, Source, Times }
 import ./stride { Entries }
 import ./variants { Options, Pick }
 import ./wire { Place, SentField, Wire }
@@ -29,28 +29,53 @@ pub type Expander {
   fields: FieldsSoFar = FieldsSoFar {},
 }
 
-// The fields that have been laid out, for a later part that's counted by one.
+// The fields that have been laid out, for a later part that's counted by one or measured from one.
 type FieldsSoFar {
-  // The indexes and the start of each line's latest box.
-  by_line: Map<Int, (Text, Offset)> = Map(),
+  // The indexes and the piece of each line's latest box.
+  by_line: Map<Int, (Text, Size)> = Map(),
   // The line of the latest box with each label.
   by_label: Map<Text, Int> = Map(),
 }
 
-fn FieldsSoFar.add(edit self, line: Int, name: Str, take indexes: Text, start: Offset) {
+fn FieldsSoFar.add(edit self, line: Int, name: Str, take indexes: Text, piece: Size) {
   @by_label["{name}{indexes}"] = line
-  @by_line[line] = (indexes, start)
+  @by_line[line] = (indexes, piece)
 }
 
-fn FieldsSoFar.counter(self, source: Source) -> Counter {
-  // A field has no box while its own line is unreadable.
-  (indexes, start) = @by_line.get(source.line) else return Counter { name: source.name }
-  is_nearest = @by_label.get("{source.name}{indexes}") == source.line
-  Counter { name: source.name, indexes, hidden_at: if is_nearest { none } else { start } }
+// A later line may refer to a field whose own line is being corrected.
+fn FieldsSoFar.add_unreadable(edit self, line: Int, piece: Size) { @by_line[line] = ("", piece) }
+
+fn FieldsSoFar.box(self, line: Int) -> (Text, Size) {
+  @by_line.get(line) else panic("a field comes before the lines that refer to it")
 }
 
-fn FieldsSoFar.formula(self, measure: Measure) -> Formula {
-  Formula { counter: @counter(measure.counter), sum: measure.sum }
+fn FieldsSoFar.counter(self, source: Source, layout: Layout) -> Counter {
+  (indexes, piece) = @box(source.line)
+  is_clear = layout.pieces[piece].part.role is :unreadable
+    or @by_label.get("{source.name}{indexes}") == source.line
+  hidden_at: Offset? = if is_clear { none } else { layout.pieces[piece].start }
+  Counter { name: source.name, indexes, piece, hidden_at }
+}
+
+// The piece that starts at an origin, which may be the next to be added.
+fn FieldsSoFar.piece_at(self, origin: Origin) -> Size {
+  match origin {
+    :message_start => 0
+    :start_of(line) => @box(line).1
+    :end_of(line) => @box(line).1 + 1
+  }
+}
+
+fn Expander.formula(self, measure: Measure) -> Formula {
+  Formula {
+    counter: @fields.counter(measure.counter, @out.layout),
+    sum: measure.sum,
+    origin: measure.origin.map(origin => @fields.piece_at(origin)),
+  }
+}
+
+fn Expander.phase_at(self, origin: Origin?) -> Phase? {
+  @out.layout.pieces.get(@fields.piece_at(try origin))?.phase else @out.layout.end_phase()
 }
 
 // What the blocks around an item add to it.
@@ -151,7 +176,12 @@ fn Expander.add(edit self, item: Item, context: Context) {
     :pad(bits) => @add_padding(item, :exactly(bits))
     :align(boundary) => @add_padding(item, :up_to(boundary))
     :pad_to(offset) => @add_padding(item, @span_to(offset, item.line))
-    :unreadable(code) => @out.layout.add(part_for(item, :unreadable, code, :multiple_of(1)))
+    :pad_until(measure) =>
+      @add_padding(item, measure.span(@phase_at(measure.origin)), formula: @formula(measure))
+    :unreadable(code) => {
+      @fields.add_unreadable(item.line, @out.layout.pieces.size)
+      @out.layout.add(part_for(item, :unreadable, code, :multiple_of(1)))
+    }
     :repeat(group) => return @add_group(item, group, context)
     :choice(choice) => return @add_choice(item, choice, context)
   }
@@ -185,19 +215,20 @@ fn Expander.add_field(
 ) {
   claim is_one_longer(old @out.layout, @out.layout)
   claim last_part(@out.layout).role is :field | :varying_field
-  claim last_part(@out.layout).line == item.line and last_part(@out.layout).span == length.span()
+  claim last_part(@out.layout).line == item.line
+  claim last_part(@out.layout).span == length.span(old @phase_at(length.origin()))
   claim last_part(@out.layout).is_first_box == context.is_first
     and if context.is_first { last_part(@out.layout).pin == pin }
 
   role: Role = if length is :fixed(_) { :field } else { :varying_field }
-  var part = part_for(item, role, "{context.path}{name}", length.span())
-  if length is :measured(measure) { part.formula = @fields.formula(measure) }
+  var part = part_for(item, role, "{context.path}{name}", length.span(@phase_at(length.origin())))
+  if length is :measured(measure) { part.formula = @formula(measure) }
   part.label = "{name}{context.indexes}"
   part.is_first_box = context.is_first
   part.pin = if context.is_first { pin } else { none }
   part.zone = context.zone
   part.is_repeated = context.path != ""
-  @fields.add(item.line, name, context.indexes, @out.layout.end())
+  @fields.add(item.line, name, context.indexes, @out.layout.pieces.size)
 
   if @picks.first_where(pick => pick.field.line == item.line) is some(pick) {
     part.label.add(" = {pick.value_text()}")
@@ -210,8 +241,8 @@ fn Expander.add_field(
   @out.layout.add(part)
 }
 
-fn Expander.add_padding(edit self, item: Item, span: Span) {
-  @out.layout.add(part_for(item, :padding, "Padding", span))
+fn Expander.add_padding(edit self, item: Item, span: Span, take formula: Formula? = none) {
+  @out.layout.add(Part { ..part_for(item, :padding, "Padding", span), formula })
 }
 
 fn Expander.span_to(edit self, offset: Size, line: Int) -> Span {
@@ -280,17 +311,19 @@ fn Expander.add_folded(edit self, item: Item, group: Group, fold: Fold, context:
   claim adds_item(@job(context), item, old @out.layout, @out.layout)
   claim carries_on(context, old @out.layout, @out.layout)
 
-  entries = Entries { options: @options, picks: @picks.filter(pick => pick.field.line < item.line) }
+  outer = @picks.filter(pick => pick.field.line < item.line)
+  var entries = Entries { options: @options, picks: outer }
   start = @out.layout.end_phase()
   others: Span = :multiple_of(entries.stride(group.body, start, edit @lengths))
-  rest: Span = if group.count is :measured(measure) and not stride.is_any_number(measure.sum) {
-    :ending_at(entries.after_counted(measure.sum, group.body, start, edit @lengths))
-  } else {
-    others
+  rest: Span = match group.count {
+    :measured(measure) if measure.origin is not none => measure.span(@phase_at(measure.origin))
+    :measured(measure) if not stride.is_any_number(measure.sum) =>
+      :ending_at(entries.after_counted(measure.sum, group.body, start, edit @lengths))
+    else => others
   }
 
   var earlier = part_for(item, :earlier_entries(fold), "{context.path}{group.name}", others)
-  if group.count is :measured(measure) { earlier.formula = @fields.formula(measure) }
+  if group.count is :measured(measure) { earlier.formula = @formula(measure) }
   if not context.takes_first_entries { @out.layout.add(earlier) }
 
   spec entry_start = @out.layout

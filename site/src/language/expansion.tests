@@ -82,7 +82,7 @@ test "nothing after a line with a mistake has a fixed offset" {
 
 test "a varying field is counted by the field in its own entry" {
   pieces = first_variant("repeat Tag * 2\n  Size: 8\n  Body: Size bytes").layout.pieces
-  expect pieces[3].part.formula?.counter == Counter { name: "Size", indexes: "[1]" }
+  expect pieces[3].part.formula?.counter == Counter { name: "Size", indexes: "[1]", piece: 2 }
 }
 
 test "alignment after a counted group uses what every entry has in common" {

@@ -131,10 +131,10 @@ fn Lengths.of_item(edit self, item: Item, picks: [Pick], start: Phase) -> Size? 
 
   proof alignment_spans(@options, item, picks, start)
   match item.kind {
-    :field(_, length, _) => bits_of(length.span(), start)
+    :field(_, :fixed(bits), _) => bits
     :pad(bits) => bits
     :align(boundary) => bits_of(:up_to(boundary), start)
-    :pad_to(_) | :unreadable(_) => none
+    :field(_, _, _) | :pad_to(_) | :pad_until(_) | :unreadable(_) => none
     :repeat(group) => @of(group, item.line, picks, start)
     :choice(choice) => {
       pick = variants.pick_for(picks, choice.field) else panic("a variant picks all that it meets")

@@ -1,4 +1,5 @@
 // A message as its author described it, with every name looked up.
+import ../rules/phase { Phase }
 import ../rules/span { Bits, Boundary, Span }
 import ../rules/sum { Sum }
 import ./statement { Value }
@@ -14,6 +15,7 @@ pub type Kind =
   | field(name: Text, length: Length, pin: Size?)
   | pad(Size)
   | pad_to(Size)
+  | pad_until(Measure)
   | align(Boundary)
   | repeat(Group)
   | choice(Choice)
@@ -23,8 +25,16 @@ pub type Kind =
 // A field whose value a later line depends on.
 pub data Source { name: Text, line: Int, bits: Bits }
 
-// A number of bits or of entries that's worked out from a field.
-pub data Measure { counter: Source, sum: Sum = Sum {} }
+// What an `until` measures from. A field is given by its line.
+pub type Origin = message_start | start_of(Int) | end_of(Int)
+
+pub fn Origin.line(self) -> Int {
+  if self is :start_of(line) | :end_of(line) { line } else { 0 }
+}
+
+// A number of bits or of entries that's worked out from a field. With an origin, it's how many bits
+// past that something ends.
+pub data Measure { counter: Source, sum: Sum = Sum {}, origin: Origin? = none }
 
 pub type Length = fixed(Bits) | measured(Measure) | open(unit: Bits)
 
@@ -40,12 +50,21 @@ pub data Choice { field: Source, cases: List<Case> }
 
 pub data Case { line: Int, value: Value, name: Text, body: List<Item> }
 
-pub fn Length.span(self) -> Span {
+// `origin` is what's known of where an `until` measures from.
+pub fn Measure.span(self, origin: Phase?) -> Span {
+  if origin is some(known) { :ending_at(known.plus_sum(@sum)) } else { :summed(@sum) }
+}
+
+pub fn Length.span(self, origin: Phase?) -> Span {
   match self {
     :fixed(bits) => :exactly(bits)
-    :measured(measure) => :summed(measure.sum)
+    :measured(measure) => measure.span(origin)
     :open(unit) => :multiple_of(unit)
   }
+}
+
+pub fn Length.origin(self) -> Origin? {
+  if self is :measured(measure) { measure.origin } else { none }
 }
 
 pub fn Choice.case_for(self, value: Value) -> read Case? {

@@ -11,24 +11,19 @@ const assumed_bits = 64
 
 type Parser { title: Text = "", problems: List<Problem> = [], scope: Scope = Scope {} }
 
-// Where a block stands among the others.
-data Nesting { depth: Int = 0, is_repeated: Bool = false }
-
 pub fn parse(text: Str) -> Message {
   var parser = Parser {}
-  items = parser.block(statement.lines_of(text), Nesting {})
+  items = parser.block(statement.lines_of(text), 0)
   Message { title: parser.title, items, problems: parser.problems }
 }
 
-fn Parser.block(edit self, lines: [Line], nesting: Nesting) -> List<Item> {
+fn Parser.block(edit self, lines: [Line], depth: Int) -> List<Item> {
   outer_names = @scope.fields.size
   var items = List<Item>(), at = 0
   while at < lines.size {
     line = lines[at]
     body = body_of(line, lines[at + 1..])
-    @add(edit items, line, body, nesting) catch mistake {
-      @add_unreadable(edit items, line, mistake)
-    }
+    @add(edit items, line, body, depth) catch mistake { @add_unreadable(edit items, line, mistake) }
 
     at += 1 + body.size
   }
@@ -44,19 +39,18 @@ fn body_of(header: Line, later: [Line]) -> [Line] {
   later[..later.find_where(line => line.indent <= header.indent) else later.size]
 }
 
-fn Parser.add(edit self, edit items: List<Item>, line: Line, body: [Line], nesting: Nesting)
+fn Parser.add(edit self, edit items: List<Item>, line: Line, body: [Line], depth: Int)
     fails Mistake {
-  if not body.is_empty() and nesting.depth == deepest_block {
+  if not body.is_empty() and depth == deepest_block {
     fail Mistake("Blocks can only be nested {deepest_block} deep.")
   }
 
-  inner = Nesting { ..nesting, depth: nesting.depth + 1 }
   kind: Kind = match statement.read(line.code, @scope) {
     :title(title) => return @set_title(title)
     :when(field, value, name) => {
       source = @scope.source(field)
       check_case(items, source, value)
-      case = Case { line: line.number, value, name, body: @block(body, inner) }
+      case = Case { line: line.number, value, name, body: @block(body, depth + 1) }
       return add_case(edit items, source, case)
     }
     :field(name, length, pin) => {
@@ -64,10 +58,12 @@ fn Parser.add(edit self, edit items: List<Item>, line: Line, body: [Line], nesti
       :field(name, length, pin)
     }
     :pad(bits) => :pad(bits)
-    :pad_to(_) if nesting.is_repeated => fail Mistake("Only one entry of a group could end there.")
+    :pad_to(_) if @scope.group_line is not none =>
+      fail Mistake("Only one entry of a group could end there.")
     :pad_to(offset) => :pad_to(offset)
+    :pad_until(measure) => :pad_until(measure)
     :align(boundary) => :align(boundary)
-    :repeat(name, count) => :repeat(@group(name, count, body, inner))
+    :repeat(name, count) => :repeat(@group(line.number, name, count, body, depth + 1))
   }
 
   items.push(Item { line: line.number, note: line.note, kind })
@@ -89,9 +85,11 @@ fn Parser.declare(edit self, name: Str, line: Int, length: Length) {
   @scope.fields.push(Named { name, line, bits: if length is :fixed(bits) { bits } else { none } })
 }
 
-fn Parser.group(edit self, name: Str, count: Count, body: [Line], inner: Nesting) -> Group
+fn Parser.group(edit self, line: Int, name: Str, count: Count, body: [Line], depth: Int) -> Group
     fails Mistake {
-  items = @block(body, Nesting { ..inner, is_repeated: true })
+  outer_line = replace(edit @scope.group_line, line)
+  items = @block(body, depth)
+  @scope.group_line = outer_line
   if items.is_empty() { fail Mistake("Indent the fields of {name} under this line.") }
   Group { name, count, body: items }
 }

@@ -7,15 +7,23 @@ import ./message { Source }
 // It has no `bits` if its length varies.
 pub data Named { name: Text, line: Int, bits: Bits? }
 
-pub data Scope { fields: List<Named> = [] }
+pub data Scope {
+  fields: List<Named> = [],
+  // The line of the innermost group around the one that's being read.
+  group_line: Int? = none,
+}
 
 pub fn Scope.has(self, name: Str) -> Bool {
   @fields.find_last_where(named => named.name == name) is not none
 }
 
-pub fn Scope.source(self, name: Str) -> Source {
-  named = @fields.last_where(named => named.name == name)
+pub fn Scope.field(self, name: Str) -> read Named {
+  @fields.last_where(named => named.name == name)
     else fail Mistake("There's no field called {name} above this line, in this block or around it.")
+}
+
+pub fn Scope.source(self, name: Str) -> Source {
+  named = @field(name)
   bits = named.bits else fail Mistake("{name} varies in length, so it can't be read as a number.")
   Source { name, line: named.line, bits }
 }

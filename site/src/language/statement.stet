@@ -2,8 +2,9 @@
 import unicode
 import ../rules/span { Boundary }
 import ./amount { Mistake }
-import ./message { Count, Length }
+import ./message { Count, Length, Measure }
 import ./scope { Scope }
+import ./until
 
 // The value of a type field that leads to a variant. `other` stands for all that aren't listed.
 pub type Value = number(Size) | other
@@ -13,6 +14,7 @@ pub type Statement =
   | field(name: Text, length: Length, pin: Size?)
   | pad(Size)
   | pad_to(Size)
+  | pad_until(Measure)
   | align(Boundary)
   | repeat(name: Text, count: Count)
   | when(field: Text, value: Value, name: Text)
@@ -73,7 +75,7 @@ pub fn read(code: Str, scope: Scope) -> Statement {
   match keyword_of(code) {
     ("", _) => read_field(code, scope)
     ("title", rest) if not rest.is_empty() => :title(rest)
-    ("pad", rest) => read_pad(rest)
+    ("pad", rest) => read_pad(rest, scope)
     ("align", rest) => read_align(rest)
     ("repeat", rest) => read_repeat(rest, scope)
     ("when", rest) => read_when(rest)
@@ -96,7 +98,8 @@ fn read_pin(text: Str?) -> Size? {
   amount.offset_in(try text) else fail Mistake("Follow @ with an offset, such as 32 or 4 bytes.")
 }
 
-fn read_pad(rest: Str) -> Statement {
+fn read_pad(rest: Str, scope: Scope) -> Statement {
+  if amount.after_until(rest) is some(length) { return :pad_until(until.read(length, scope)) }
   if rest.strip_prefix("to ") is some(offset) {
     return :pad_to(amount.bits_in(offset) else fail Mistake("Give an offset, as in “pad to 64”."))
   }

@@ -1,17 +1,22 @@
 // Works out what every entry of a folded group has in common. If each is a whole number of bytes,
 // for example, then so are any number of them, and an `align 8` after the group needs no padding.
 import ../rules/phase { Phase }
-import ../rules/span { Boundary }
+import ../rules/span { Boundary, Span }
 import ../rules/sum { Sum }
 import ./lengths { Lengths }
-import ./message { Choice, Item }
+import ./message { Choice, Item, Origin }
 import ./variants { Options, Pick }
 
 // `picks` are the type fields that are outside the group, and so are the same for all its entries.
-pub data Entries { options: read Options, picks: List<Pick> }
+pub data Entries {
+  options: read Options,
+  picks: List<Pick>,
+  // What was known where each field of the entry last started and ended, by its line.
+  fields: Map<Int, (Phase, Phase)> = Map(),
+}
 
 // The widest boundary that any number of entries is sure to be a multiple of.
-pub fn Entries.stride(self, body: [Item], start: Phase, edit lengths: Lengths) -> Boundary {
+pub fn Entries.stride(edit self, body: [Item], start: Phase, edit lengths: Lengths) -> Boundary {
   @after_any_number(body, start, edit lengths).step
 }
 
@@ -20,7 +25,7 @@ pub fn is_any_number(count: Sum) -> Bool { count.factor == 1 and count.constant 
 
 // What's known where a group ends, if its count is a sum. With "2 * N", entries of 16 bits make
 // whole words, and with "N + 1", there's sure to be an entry whose `align` counts.
-pub fn Entries.after_counted(self, count: Sum, body: [Item], start: Phase, edit lengths: Lengths)
+pub fn Entries.after_counted(edit self, count: Sum, body: [Item], start: Phase, edit lengths: Lengths)
     -> Phase {
   if is_any_number(count) { return @after_any_number(body, start, edit lengths) }
   first = @after(body, start, edit lengths)
@@ -54,7 +59,7 @@ fn Entries.widest_boundary(self, items: [Item]) -> Boundary {
 }
 
 // Each pass that doesn't return at least halves the step, so there are only a few.
-fn Entries.after_any_number(self, body: [Item], start: Phase, edit lengths: Lengths) -> Phase {
+fn Entries.after_any_number(edit self, body: [Item], start: Phase, edit lengths: Lengths) -> Phase {
   var known = start
   loop {
     next = known.either(@after(body, known, edit lengths))
@@ -63,20 +68,24 @@ fn Entries.after_any_number(self, body: [Item], start: Phase, edit lengths: Leng
   }
 }
 
-fn Entries.after(self, items: [Item], start: Phase, edit lengths: Lengths) -> Phase {
+fn Entries.after(edit self, items: [Item], start: Phase, edit lengths: Lengths) -> Phase {
   var known = start
   for item in items {
     match item.kind {
-      :field(_, length, _) => known = known.after(length.span())
+      :field(_, length, _) => known = @after_field(item, length.span(@at(length.origin())), known)
+      :unreadable(_) => known = @after_field(item, :multiple_of(1), known)
+      :pad_until(measure) => known = known.after(measure.span(@at(measure.origin)))
       :pad(bits) => known = known.after(:exactly(bits))
       :align(boundary) => known = known.after(:up_to(boundary))
-      :pad_to(_) | :unreadable(_) => known = known.after(:multiple_of(1))
+      :pad_to(_) => known = known.after(:multiple_of(1))
       :choice(choice) => known = @after_choice(choice, known, edit lengths)
       :repeat(group) => match group.count {
         :fixed(count) => match lengths.of(group, item.line, @picks, known) {
           some(bits) => known = known.after(:exactly(bits))
           none => for _ in 0..count { known = @after(group.body, known, edit lengths) }
         }
+        :measured(measure) if measure.origin is not none =>
+          known = known.after(measure.span(@at(measure.origin)))
         :measured(measure) => known = @after_counted(measure.sum, group.body, known, edit lengths)
         :any => known = @after_any_number(group.body, known, edit lengths)
       }
@@ -86,7 +95,18 @@ fn Entries.after(self, items: [Item], start: Phase, edit lengths: Lengths) -> Ph
   known
 }
 
-fn Entries.after_choice(self, choice: Choice, start: Phase, edit lengths: Lengths) -> Phase {
+fn Entries.after_field(edit self, item: Item, span: Span, start: Phase) -> Phase {
+  end = start.after(span)
+  @fields[item.line] = (start, end)
+  end
+}
+
+fn Entries.at(self, origin: Origin?) -> Phase? {
+  (start, end) = @fields.get((try origin).line()) else panic("an entry measures from its own fields")
+  if origin is some(:start_of(_)) { start } else { end }
+}
+
+fn Entries.after_choice(edit self, choice: Choice, start: Phase, edit lengths: Lengths) -> Phase {
   if variants.pick_for(@picks, choice.field) is some(pick) {
     return @after(choice.body_for(pick.value), start, edit lengths)
   }

@@ -6,13 +6,21 @@ pub fn reading(code: Str, names: [Text] = ["Size", "Size-1"]) -> Text {
   if parsed.problems.first() is some(problem) { return problem.message }
   match parsed.items[names.size].kind {
     :field(_, :measured(measure), _) => words_for(measure)
+    :pad_until(measure) => "pad: {words_for(measure)}"
     :repeat(group) if group.count is :measured(measure) => "{group.name}: {words_for(measure)}"
     else => "no sum"
   }
 }
 
 fn words_for(measure: Measure) -> Text {
-  "{measure.sum.factor} [{measure.counter.name}] {measure.sum.constant}"
+  origin = match measure.origin {
+    none => ""
+    some(:message_start) => " from the start"
+    some(:start_of(line)) => " from line {line}"
+    some(:end_of(line)) => " after line {line}"
+  }
+
+  "{measure.sum.factor} [{measure.counter.name}] {measure.sum.constant}{origin}"
 }
 
 test "a sum is worked out in the usual order, and its unit covers it all" {

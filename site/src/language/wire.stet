@@ -62,7 +62,7 @@ pub spec fn Wire.end_of(self, items: [Item], at: Int) -> Int {
 pub spec fn Wire.item_end(self, item: Item, at: Int) -> Int {
   match item.kind {
     :field(_, :fixed(bits), _) => at + bits
-    :field(_, :measured(_), _) => at + @number(item.line, at)
+    :field(_, :measured(_), _) | :pad_until(_) => at + @number(item.line, at)
     :field(_, :open(unit), _) => at + unit * @number(item.line, at)
     :pad(bits) => at + bits
     :pad_to(offset) => max(at, offset)

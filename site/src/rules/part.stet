@@ -8,12 +8,19 @@ pub data Counter {
   // Such as "Size" and "[i]".
   name: Text,
   indexes: Text = "",
+  // Which of the layout's pieces it is.
+  piece: Size,
   // Where it starts, if a nearer field has the same label, and would be taken for it.
   hidden_at: Offset? = none,
 }
 
 // How a field gives a part's length in bits, or a folded group's count.
-pub data Formula { counter: Counter, sum: Sum }
+pub data Formula {
+  counter: Counter,
+  sum: Sum,
+  // With `until`, the sum is how many bits past the start of this piece the part or the group ends.
+  origin: Size? = none,
+}
 
 // A group whose entries can't all be drawn is folded. One entry is drawn, between a part that
 // stands for the entries before it and a part that stands for those after it.

@@ -157,7 +157,8 @@ proof fn add_part(before: Layout, after: Layout, at: Int, end: Int, sent: [SentF
 // Whether this is the span that an item's one part has to have.
 spec fn is_span_for(item: Item, start: Int?, span: Span) -> Bool {
   match item.kind {
-    :field(_, length, _) => span == length.span()
+    :field(_, :fixed(bits), _) => span == :exactly(bits)
+    :field(_, _, _) | :pad_until(_) => span.varies()
     :pad(bits) => span == :exactly(bits)
     :align(boundary) => span == :up_to(boundary)
     :pad_to(offset) if start is some(at) => span is :exactly(bits) and at + bits == max(at, offset)
