@@ -2,6 +2,7 @@
 // them.
 import ../rules/layout { Layout, Piece }
 import ../rules/pins
+import ./bounds { Bounds, Shortfall }
 import ./expansion { Expander }
 import ./message { Item, Message, Problem }
 import ./parser
@@ -20,6 +21,7 @@ pub data Variant {
   cases: List<Int>,
   // The fields that aren't at their pins, by line, as the first entry of any group has them.
   moved: Map<Int, Piece>,
+  bounds: Bounds,
 }
 
 // A problem, and the variants that have it. There are none if it's about the text as a whole. If
@@ -196,7 +198,20 @@ fn Analyst.add_variant(edit self, items: [Item], picks: [Pick], edit expander: E
   }
 
   moved = @judge_pins(judged)
-  variant = Variant { picks, layout: expanded.layout, cases: expanded.cases_taken, moved }
+  limits = bounds.of(expanded.layout, expander.lengths.options, picks)
+  for line, Shortfall { need, obstacle } in limits.shortfalls {
+    message = "This needs {need.counter.name} to be at least {need.least}, but {obstacle}."
+    @add_for_next_variant(Finding { line, message })
+  }
+
+  variant = Variant {
+    picks,
+    layout: expanded.layout,
+    cases: expanded.cases_taken,
+    moved,
+    bounds: limits,
+  }
+
   proof flags_are_true(variant, judged, expander.lengths.options, items)
   @variants.push(variant)
 }

@@ -48,6 +48,14 @@ pub fn Options.of(self, field: Source) -> [Pick] {
   @by_line.get(field.line) else panic("every type field has options")
 }
 
+// The greatest value that `other` stands for, unless the field is too wide for that to matter.
+pub fn Options.greatest_other(self, field: Source) -> Int? {
+  if field.bits >= 56 { return none }
+  var value = (1 << field.bits) - 1
+  while @of(field).any(pick => pick.value == :number(value)) { value -= 1 }
+  value
+}
+
 // A lone `when` makes its block optional, so the message is drawn without it too. `other` is left
 // out if there's no value for it to stand for, and is spelled out if there's just one.
 fn completed(listed: [Pick]) -> List<Pick> {

@@ -1,0 +1,73 @@
+// Finds the values that a length's field can't have, since a width or a count would be negative or
+// something would overrun its `until`.
+import ../rules/layout { Layout, Piece }
+import ../rules/needs { Need }
+import ../rules/part { Counter }
+import ./variants { Options, Pick }
+
+pub data Least { counter: Counter, value: Size }
+
+// A line that needs more than its field can be. The obstacle is such as "2 bits can't hold that".
+pub data Shortfall { need: Need, obstacle: Text }
+
+pub data Bounds {
+  // For each field whose small values are ruled out, by its piece.
+  least: Map<Size, Least> = Map(),
+  // By line. If a line has several boxes, this is for the one that needs the most.
+  shortfalls: Map<Int, Shortfall> = Map(),
+}
+
+pub fn of(layout: Layout, options: Options, picks: [Pick]) -> Bounds {
+  found = needs.of(layout)
+  var shortfalls = Map<Int, Shortfall>()
+  for need in found {
+    line = layout.pieces[need.piece].part.line
+    if need.least <= (shortfalls.get(line)?.need.least else 0) { continue }
+    if obstacle_to(need.least, layout.pieces[need.counter.piece], options, picks)
+        is some(obstacle) {
+      shortfalls[line] = Shortfall { need, obstacle }
+    }
+  }
+
+  Bounds { least: named_apart(needs.strictest(found), layout), shortfalls }
+}
+
+fn obstacle_to(least: Size, field: Piece, options: Options, picks: [Pick]) -> Text? {
+  if field.exact_bits() is some(bits) and bits < 63 and least >> bits != 0 {
+    return "{bits.with_noun("bit")} can't hold that"
+  }
+
+  pick = try picks.first_where(pick => pick.field.line == field.part.line)
+  if pick.value is :number(value) {
+    return if value < least { "it's {value}" } else { none }
+  }
+
+  greatest = try options.greatest_other(pick.field)
+  if greatest < least { "no other value is over {greatest}" } else { none }
+}
+
+// A least value stands by itself, with no nearest field above it. So a field whose label isn't its
+// own is given with its offset.
+fn named_apart(strictest: Map<Size, Need>, layout: Layout) -> Map<Size, Least> {
+  if strictest.is_empty() { return Map() }
+  var uses = Map<Text, Int>()
+  for piece in layout.pieces {
+    if piece.part.role is :field | :varying_field { uses.get_or_insert(plain_label(piece), 0) += 1 }
+  }
+
+  Map.of(strictest.values().sorted_by(need => need.counter.piece), need => {
+    field = layout.pieces[need.counter.piece]
+    is_shared = (uses.get("{need.counter.name}{need.counter.indexes}") else 0) > 1
+    counter = Counter { ..need.counter, hidden_at: if is_shared { field.start } else { none } }
+    (counter.piece, Least { counter, value: need.least })
+  })
+}
+
+// A type field's label ends with its value.
+fn plain_label(piece: Piece) -> Str {
+  if piece.part.zone is :type_field {
+    piece.part.label.cut_last_text(" = ").0
+  } else {
+    piece.part.label
+  }
+}
