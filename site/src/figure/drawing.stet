@@ -222,7 +222,7 @@ fn first_tile(tiles: Map<Size, List<Tile>>, piece: Size) -> Tile {
 
 fn Pen.key_line(edit self, entry: KeyEntry) -> KeyLine {
   var line: List<Mark> = [:words(@left - 10, @y + Font.key.size, entry.marker, :key_marker)]
-  line.append(@paragraph(entry.text, if entry.kind is :warning { :warning } else { :key }))
+  line.append(@paragraph(entry.text, if entry.kind.is_alarming() { :warning } else { :key }))
   KeyLine { piece: entry.piece, marks: line }
 }
 

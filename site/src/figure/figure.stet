@@ -1,6 +1,7 @@
 // All that a figure says, whether it's then drawn or typed.
 import ../language/analysis { Variant }
-import ../rules/layout { Piece }
+import ../language/bounds { Least, Shortfall }
+import ../rules/layout { Layout, Piece }
 import ../rules/slices { RowBits }
 import ./captions { Caption, KeyedLabel }
 import ./grid { Row }
@@ -22,7 +23,10 @@ pub fn Format.bit_number(self, column: Int) -> Int {
   if @numbering is :msb_first { column } else { @row_bits - 1 - column }
 }
 
-pub type KeyKind = label | anchor | remark | warning
+// A warning is of a pin that has moved, and a shortfall of a least value that can't be had.
+pub type KeyKind = label | anchor | remark | warning | shortfall
+
+pub fn KeyKind.is_alarming(self) -> Bool { self is :warning | :shortfall }
 
 pub data KeyEntry { kind: KeyKind, marker: Text, text: Text, piece: Size }
 
@@ -79,11 +83,17 @@ fn key_for(variant: Variant, keyed: [KeyedLabel]) -> List<KeyEntry> {
     key.push(KeyEntry { kind: :anchor, marker: anchor.name, text, piece: anchor.piece })
   }
 
-  for remark in wording.remarks(layout) {
-    key.push(KeyEntry { kind: :remark, marker: "*", text: remark.text, piece: remark.piece })
-  }
+  key + remarks_for(variant) + warnings_for(variant)
+}
 
-  key + warnings_for(variant)
+pub fn remarks_for(variant: Variant) -> List<KeyEntry> {
+  claim every entry in result { entry.kind is :remark }
+
+  remarks = wording.remarks(variant.layout).map(remark => {
+    KeyEntry { kind: :remark, marker: "*", text: remark.text, piece: remark.piece }
+  })
+
+  remarks + variant.bounds.least.values().map(least => least_entry(variant.layout, least))
 }
 
 // They go wherever the figure or its table is pasted, so a moved field can't slip into a document.
@@ -99,7 +109,43 @@ pub fn warnings_for(variant: Variant) -> List<KeyEntry> {
     warnings.push(KeyEntry { kind: :warning, marker: "!", text, piece: i })
   }
 
-  warnings
+  warnings + variant.bounds.shortfalls.values()
+    .map(shortfall => shortfall_entry(variant.layout, shortfall))
+}
+
+// What the key says of the values of this piece, or of the field that gives its length.
+pub fn bounds_on(variant: Variant, index: Size) -> List<KeyEntry> {
+  (layout, part) = (variant.layout, variant.layout.pieces[index].part)
+  var entries = List<KeyEntry>()
+  if variant.bounds.least.get(part.formula?.counter.piece else index) is some(least) {
+    entries.push(least_entry(layout, least))
+  }
+
+  for line, shortfall in variant.bounds.shortfalls {
+    if line == part.line or shortfall.need.counter.piece == index {
+      entries.push(shortfall_entry(layout, shortfall))
+    }
+  }
+
+  entries
+}
+
+fn least_entry(layout: Layout, least: Least) -> KeyEntry {
+  text = "{wording.mention(layout, least.counter)} is at least {least.value}"
+  KeyEntry { kind: :remark, marker: "*", text, piece: least.counter.piece }
+}
+
+fn shortfall_entry(layout: Layout, shortfall: Shortfall) -> KeyEntry {
+  (need, piece) = (shortfall.need, layout.pieces[shortfall.need.piece])
+  name = if piece.part.role is :padding {
+    "The padding at {piece.start.text()}"
+  } else {
+    piece.part.name
+  }
+
+  needed = "{wording.mention(layout, need.counter)} to be {need.least} or more"
+  text = "{name} needs {needed}, but {shortfall.obstacle}"
+  KeyEntry { kind: :shortfall, marker: "!", text, piece: need.piece }
 }
 
 fn pin_warning(piece: Piece) -> Text {

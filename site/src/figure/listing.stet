@@ -49,7 +49,7 @@ pub fn markdown_of(title: Str, variant: Variant, row_bits: RowBits) -> Text {
     text.add("- {anchor.name} = {escaped(anchor.meaning)}\n")
   }
 
-  for remark in wording.remarks(layout) { text.add("\n{escaped(remark.text)}\n") }
+  for remark in figure.remarks_for(variant) { text.add("\n{escaped(remark.text)}\n") }
   for warning in figure.warnings_for(variant) {
     text.add("\n{warning.marker} {escaped(warning.text)}\n")
   }

@@ -83,7 +83,7 @@ fn entries(layout: Layout, piece: Piece, fold: Fold) -> Text {
 
 // Names a count's field so that it can't be taken for anything else: as `Size`, `"Size-1"` or
 // `(Size at 8)`.
-fn mention(layout: Layout, counter: Counter) -> Text {
+pub fn mention(layout: Layout, counter: Counter) -> Text {
   label = "{counter.name}{counter.indexes}"
   is_clear = is_plain(counter.name) and not offset.is_letter(counter.name, layout.end().anchor)
   name: Text = if is_clear { label } else { "\"{label}\"" }

@@ -37,10 +37,10 @@ pub view FieldTable(variant: Variant) {
     for anchor in wording.anchors(variant.layout) key anchor.piece {
       <p class="anchor"><b>{anchor.name}</b>" = {anchor.meaning}"</p>
     }
-    for remark in wording.remarks(variant.layout) key remark.piece {
+    for i, remark in figure.remarks_for(variant) key i {
       <p class="remark">{remark.text}</p>
     }
-    for warning in figure.warnings_for(variant) key warning.piece {
+    for i, warning in figure.warnings_for(variant) key i {
       <p class="remark danger">{warning.text}</p>
     }
   </div>

@@ -72,8 +72,13 @@ b {
   font-family: var(--mono);
 }
 
-.offset small {
+.offset small,
+.width small {
   display: block;
+}
+
+.width .danger {
+  color: var(--destructive);
 }
 
 .mask {

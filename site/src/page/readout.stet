@@ -1,5 +1,6 @@
 // The panel under the figure, which gives the offset, the width and the mask of one piece.
 import icons { Icon }
+import ../figure/figure
 import ../figure/masks { WordMask }
 import ../figure/whereabouts
 import ../figure/wording
@@ -12,7 +13,7 @@ import ./selection
 pub view Readout(hint: Str) {
   <aside class="readout" aria-label="Selected field" aria-live="polite">
     if selection.variant is some(variant) and selection.piece is some(index) {
-      <Facts piece={variant.layout.pieces[index]} variant={variant}/>
+      <Facts index={index} variant={variant}/>
     } else {
       <p class="hint">
         <Icon name={icons.mouse_pointer_2}/>
@@ -22,7 +23,9 @@ pub view Readout(hint: Str) {
   </aside>
 }
 
-view Facts(piece: Piece, variant: Variant) {
+view Facts(index: Size, variant: Variant) {
+  piece = variant.layout.pieces[index]
+
   <header>
     <h2>{piece.part.name}</h2>
     <p class="note">
@@ -37,7 +40,16 @@ view Facts(piece: Piece, variant: Variant) {
       place = whereabouts.of(variant.layout, piece, draft.format.numbering)
       <dd><b>{place.offset}</b>" "<small>{place.detail}</small></dd>
     </div>
-    <div class="width"><dt>"Width"</dt><dd><b>{wording.width(variant.layout, piece)}</b></dd></div>
+    <div class="width">
+      <dt>"Width"</dt>
+      <dd>
+        <b>{wording.width(variant.layout, piece)}</b>
+        for i, entry in figure.bounds_on(variant, index) key i {
+          " "
+          <small class.danger={entry.kind.is_alarming()}>{entry.text}</small>
+        }
+      </dd>
+    </div>
     <div class="masks">
       <dt>"Mask"</dt>
       found = masks.masks_of(piece, draft.format.row_bits)
