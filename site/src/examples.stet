@@ -56,17 +56,17 @@ const ecpri = """
   when Message type = 0: IQ data
     PC_ID: 2 bytes
     SEQ_ID: 2 bytes
-    IQ samples: any bytes
+    IQ samples: until Payload size bytes after Payload size
 
   when Message type = 2: Real-time control
     RTC_ID: 2 bytes
     SEQ_ID: 2 bytes
-    Control data: any bytes
+    Control data: until Payload size bytes after Payload size
 
   when Message type = 6: Remote reset
     Reset ID: 2 bytes
     Reset code op: 1 byte
-    Vendor payload: any bytes
+    Vendor payload: until Payload size bytes after Payload size
 
   """
 
@@ -107,8 +107,7 @@ const tcp = """
   Window: 16
   Checksum: 16 @ 16 bytes
   Urgent pointer: 16
-  Options: any bytes
-  align 32
+  Options: (Data offset - 5) * 32  # With their padding
   Data: any bytes
 
   """

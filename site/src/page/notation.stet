@@ -32,6 +32,16 @@ const topics: List<Topic> = [
     explanation: "Indent the group's fields. With a number, every entry is drawn. With a field or “any”, or if each entry has its own type field and they can differ in length, one stands for them all.",
   },
   Topic {
+    title: "Sums",
+    sample: "IHL: 4\nCount: 4\nOptions: (IHL - 5) * 32\nName: Count - 1 bytes\nrepeat Beam * Count + 1\n  Gain: 16",
+    explanation: "A width or a count can be worked out from one field, used once, with whole numbers, +, -, * and parentheses. It has to grow with the field. A width needs a * or a unit, which comes last and covers it all. If a small value would make it negative, the key gives the least that the field can be.",
+  },
+  Topic {
+    title: "Lengths that cover other fields",
+    sample: "Total: 16\nrepeat IE * until Total bytes after Total\n  Tag: 8\n  Len: 8\n  Value: until Len bytes from Tag\nWords: 8\npad until Words * 32",
+    explanation: "“until” says where a field, a group or padding ends. It measures “from” a field's start, “after” its end, or else from the message's start. In a group, measure from a field of the same entry. The width and the least value follow your edits.",
+  },
+  Topic {
     title: "Variants",
     sample: "Type: 8\nwhen Type = 1: Setup\n  Cell: 16\nwhen Type = other\n  Body: any bytes",
     explanation: "Each value gets a figure of its own. If a field has only one “when”, its block is optional, and the message is drawn with and without it.",

@@ -8,7 +8,7 @@ test "every sample can be typed as it stands" {
 test "the sheet opens and closes" with test_tabs {
   tab = open_tab("/")
   tab.click("Notation")
-  expect tab.count(css("dialog section")) == 6
+  expect tab.count(css("dialog section")) == 8
   tab.click("Close")
   expect tab.count(css("dialog")) == 0
 }
