@@ -13,7 +13,7 @@ fn key(tab: BrowserTab) -> List<Text> { tab.texts(css(".font-key")) }
 // Its offset with what that means, and its width with what's said of its field.
 fn readout(tab: BrowserTab, name: Str) -> List<Text> {
   tab.hover(box(name))
-  tab.texts(css(".readout :is(.offset, .width) :is(b, small)"))
+  tab.texts(css(".readout :is(.offset, .width, .bounds) :is(b, small)"))
 }
 
 // Each field's name, offset and width.

@@ -1,7 +1,7 @@
 /* Its height is fixed, so that pointing at a box never moves the figure. */
 .readout {
   flex: none;
-  height: 116px;
+  height: 126px;
   overflow-y: auto;
   padding: 6px 16px;
   border-top: 1px solid var(--border);
@@ -72,12 +72,18 @@ b {
   font-family: var(--mono);
 }
 
-.offset small,
-.width small {
+.offset small {
   display: block;
 }
 
-.width .danger {
+.bounds {
+  display: flex;
+  flex-wrap: wrap;
+  column-gap: 14px;
+  margin: 0;
+}
+
+.bounds .danger {
   color: var(--destructive);
 }
 

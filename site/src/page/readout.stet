@@ -40,16 +40,7 @@ view Facts(index: Size, variant: Variant) {
       place = whereabouts.of(variant.layout, piece, draft.format.numbering)
       <dd><b>{place.offset}</b>" "<small>{place.detail}</small></dd>
     </div>
-    <div class="width">
-      <dt>"Width"</dt>
-      <dd>
-        <b>{wording.width(variant.layout, piece)}</b>
-        for i, entry in figure.bounds_on(variant, index) key i {
-          " "
-          <small class.danger={entry.kind.is_alarming()}>{entry.text}</small>
-        }
-      </dd>
-    </div>
+    <div class="width"><dt>"Width"</dt><dd><b>{wording.width(variant.layout, piece)}</b></dd></div>
     <div class="masks">
       <dt>"Mask"</dt>
       found = masks.masks_of(piece, draft.format.row_bits)
@@ -57,6 +48,11 @@ view Facts(index: Size, variant: Variant) {
       if found.is_empty() { <dd><small>{why_no_mask(piece)}</small></dd> }
     </div>
   </dl>
+  <p class="bounds">
+    for i, entry in figure.bounds_on(variant, index) key i {
+      <small class.danger={entry.kind.is_alarming()}>{entry.text}</small>
+    }
+  </p>
 }
 
 fn why_no_mask(piece: Piece) -> Text {
