@@ -11,8 +11,10 @@ import ./typed
 const notation = "\n|\n|\n  |\n    |\nT: 2|\nN: 8 @ 2|\nwhen T = 1|\n  when T = 2|\nwhen N = other"
   + "|\nrepeat G * N|\n  repeat G * 2|\n  V: N bytes|\n  F: 3|\n  align 16|\npad to 12|\npad 0"
   + "|\ntitle |T|:|@|*|=|#| |0|1|any| bytes|é|📡|\u{301}|\t"
+  + "|N|+|-|(|)|×| until | from | after |\n  W: until N - 1 bytes from F|\npad until T * 8 after N"
+  + "|\nrepeat H * until N bits|\nrepeat H * 2 * T - 9"
 
-type Word = Int where 0 <= it < 32
+type Word = Int where 0 <= it < 45
 
 fn show_every_way(text: Str, format: Format) {
   analyzed = analysis.analyze(text)

@@ -1,7 +1,7 @@
 // Looks for a fixed number after a length that varies, in everything that gives an offset. Which
-// parts come after one is taken from a real message, and not from the layout.
+// parts come after one is taken from the sketch, and not from the layout.
 import ../language/analysis { Variant }
-import ../language/sender { Sent, real_message }
+import ../language/sender { Sent, outline }
 import ../language/sketches { GroupSketch, Sketch, Stroke }
 import ./drawing
 import ./figure { Format }
@@ -12,7 +12,7 @@ import ./whereabouts
 
 // How many parts come before the first whose length varies, counting that one.
 pub fn fixed_count(sent: [Sent]) -> Size {
-  first = sent.find_where(part => part.kind is :counted | :open | :mistake | :earlier)
+  first = sent.find_where(part => part.kind is :counted | :open | :pad_until | :mistake | :earlier)
   first.map(index => index + 1) else sent.size
 }
 
@@ -62,7 +62,7 @@ fn expect_in_table(variant: Variant, sent: [Sent], format: Format) {
 // There's no room for any label, so the key has them all.
 fn expect_in_key(variant: Variant, sent: [Sent], format: Format) {
   shown = figure.figure_of("", variant, format, _ => 0)
-  varies = sent.any(part => part.kind is :counted | :open | :mistake | :earlier)
+  varies = sent.any(part => part.kind is :counted | :open | :pad_until | :mistake | :earlier)
   expect shown.subtitle.contains("Variable length") == varies
 
   for entry in shown.key {
@@ -79,7 +79,7 @@ fn expect_in_margin(margin: [Text], sent: [Sent], format: Format) {
   last = sent[fixed_count(sent) - 1]
   (some(start), some(end)) = (last.start, last.end) else panic("it's in every message")
   last_bit = match last.kind {
-    :counted | :open | :mistake => start
+    :counted | :open | :pad_until | :mistake => start
     :earlier => start - 1
     else => end - 1
   }
@@ -108,7 +108,7 @@ test "an offset is a number up to the first length that varies, and nowhere afte
   for sketch in [Sketch(strokes), group.sketch()] {
     variants = analysis.analyze(sketch.text()).variants
     variant = variants[Int(which) % variants.size]
-    sent = real_message(sketch, variant, 0)
+    sent = outline(sketch, variant)
     expect_in_readout(variant, sent, format)
     expect_in_table(variant, sent, format)
     expect_in_key(variant, sent, format)

@@ -10,9 +10,14 @@ import ./listing
 // `letters` has where each one that has been explained so far really is.
 data Reader { sent: List<Sent>, all_letters: List<Text>, letters: Map<Text, Int> = Map() }
 
-// Works out "96", "A", "A+16", "F2[i]" or "A+8 + 4 * j", for the part at this index.
+// Works out "96", "A", "A+16", "F2[i]" or "A+8 + 4 * (N - 1)", for the part at this index.
 fn Reader.value_of(self, sum: Str, index: Size) -> Int {
-  sum.split('+').list().sum(term => {
+  if sum.cut('(') is (before, some(rest)) {
+    (inside, later) = rest.cut(')')
+    return @value_of("{before}{@value_of(inside, index)}{later else ""}", index)
+  }
+
+  sum.replace(" - ", " + -1 * ").split('+').list().sum(term => {
     var product = 1
     for factor in term.split('*') { product *= @number_for(factor.trim(), index) }
     product
@@ -45,10 +50,10 @@ fn Reader.field_called(self, label: Str, index: Size, start: Int? = none) -> Int
 
 // Puts in the value of each field that's named as `(Size at 8)` or as `"Size-1"`.
 fn Reader.filled_in(self, text: Str, index: Size) -> Text {
-  if text.cut('(') is (before, some(rest)) {
-    (inside, later) = rest.cut(')')
-    (label, offset) = inside.cut_text(" at ")
-    value = @field_called(label.replace(`"`, ""), index, start: @value_of(offset else "", index))
+  if text.cut(')') is (front, later)
+      and front.cut_last('(') is (before, some(inside))
+      and inside.cut_text(" at ") is (label, some(offset)) {
+    value = @field_called(label.replace(`"`, ""), index, start: @value_of(offset, index))
     return "{before}{value}{later else ""}"
   }
 
@@ -63,6 +68,7 @@ fn Reader.expect_meaning(self, words: Str, index: Size, end: Int) {
   (head, tail) = meaning.cut_text(", ")
   match part.kind {
     :counted => expect (@value_of(head, index), tail) == (end, "the end of {part.name}")
+    :pad_until => expect (@value_of(head, index), tail) == (end, "the end of the padding")
     :open => {
       start = after(meaning, "the end of {part.name}, which starts at ")
       expect @value_of(start, index) == part.start
@@ -125,8 +131,13 @@ fn Reader.expect_row(self, row: Str, index: Size, row_bits: RowBits) {
 
   expect @value_of(offset, index) == start
   if part.name != "" { expect name == part.name }
-  if part.kind is :field | :counted | :pad { expect @bits_in(width, index) == end - start }
-  if part.kind is :earlier and width != "any number of entries" {
+  if width.strip_prefix("up to ") is some(letter) {
+    expect @value_of(letter, index) == end
+  } else if part.kind is :field | :counted | :pad | :pad_until {
+    expect @bits_in(width, index) == end - start
+  } else if width.strip_prefix("entries up to ") is some(letter) {
+    expect @letters.get(letter) == @sent[index + 1..].first_where(it => it.line == part.line)?.end
+  } else if part.kind is :earlier and width != "any number of entries" {
     expect @count_in(width, index) == part.count
   }
 
@@ -134,6 +145,16 @@ fn Reader.expect_row(self, row: Str, index: Size, row_bits: RowBits) {
     runs = @runs_in(masks, index, row_bits)
     expect runs.map(run => run.0) + [end] == [start] + runs.map(run => run.1)
   }
+}
+
+// A least value is about the whole figure, so its field has to be the only one with that name.
+fn Reader.expect_least(self, remark: Str) {
+  (field, some(least)) = remark.cut_text(" is at least ") else return
+  if not field.starts_with("(") {
+    expect @sent.count(part => part.kind is :field and part.label == field.replace(`"`, "")) == 1
+  }
+
+  expect @value_of(@filled_in(field, @sent.size), @sent.size - 1) >= @value_of(least, 0)
 }
 
 fn expect_to_be_readable(variant: Variant, sent: [Sent], row_bits: RowBits) {
@@ -153,6 +174,11 @@ fn expect_to_be_readable(variant: Variant, sent: [Sent], row_bits: RowBits) {
 
   for i, entry in listing.entries_of(variant.layout, row_bits) {
     reader.expect_row(markdown[4 + i], entry.piece, row_bits)
+  }
+
+  if sent.all(part => part.start is not none) {
+    for line in markdown { reader.expect_least(line) }
+    expect not markdown.any(line => line.starts_with("! "))
   }
 }
 

@@ -55,3 +55,27 @@ fn words_in(export: Str) -> Text {
   between_tags = export.split('<').list().map(piece => Text(piece.cut('>').1 else piece))
   between_tags.join(" ").words().list().join(" ")
 }
+
+test "each export gives each least value once, and warns of just those that can't be had" (
+  strokes: List<Stroke>,
+  group: GroupSketch,
+  which: u8,
+) {
+  for sketch in [Sketch(strokes), group.sketch()] {
+    analyzed = analysis.analyze(sketch.text())
+    index = Int(which) % analyzed.variants.size
+    variant = analyzed.variants[index]
+    unmet =
+      analyzed.findings.count(it => it.variants.has(index) and it.message.starts_with("This needs"))
+    for export in exports_of(variant) {
+      words = words_in(export)
+      expect words.count(" is at least ") == variant.bounds.least.size
+      expect words.count(" or more, but ") == unmet
+      for _, least in variant.bounds.least {
+        expect words.contains(
+          "{least.counter.name}{least.counter.indexes} is at least {least.value}"
+        )
+      }
+    }
+  }
+}

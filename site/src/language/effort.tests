@@ -31,6 +31,7 @@ test "far too many variants are refused at once" {
 table Opening   | lines: Str {
   counted_group | "repeat G * any"
   summed_group  | "align 1024|pad 3|repeat G * 2 * T + 1"
+  until_group   | "L: 8|align 1024|repeat G * until L bytes from L"
   fixed_group   | "repeat G * 2"
   aligned_group | "align 1024|repeat G * any"
   other         | "when T = other"

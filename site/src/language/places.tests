@@ -3,7 +3,8 @@
 // entry.
 import ../figure/figure { Format }
 import ./analysis { Variant }
-import ./sketches { GroupSketch, Node, Sketch, Stroke, Values }
+import ./demands
+import ./sketches { GroupSketch, Node, Sketch, Stroke, Values, flattened }
 
 // Where each line is, going by the first entry of any group. It has no place if it comes after
 // something whose length varies.
@@ -21,7 +22,7 @@ fn Model.end_of(edit self, nodes: [Node], values: Values, start: Int?) -> Int? {
     @places[node.line] = at
     at = match node.shape {
       :field(bits) | :pad(bits) => at.map(offset => offset + bits)
-      :varying(_, _) | :mistake => none
+      :varying(_, _) | :pad_until(_) | :mistake => none
       :pad_to(target) => {
         if (at else target + 1) > target { @unmet.push(node.line) }
         at.map(offset => max(offset, target))
@@ -67,17 +68,6 @@ fn places_in(sketch: Sketch, variant: Variant) -> Map<Int, Int?> {
   modeled(sketch, sketch.values_in(variant.picks)).places
 }
 
-// Every node, and then those inside it.
-fn flattened(nodes: [Node]) -> List<Node> {
-  nodes.flat_map(
-    node => [node] + match node.shape {
-      :group(_, body) => flattened(body)
-      :whens(_, blocks) => blocks.flat_map(block => flattened(block.body))
-      else => List<Node>()
-    }
-  )
-}
-
 // A variant has a value for just the type fields whose `when` blocks it comes to.
 fn expect_variants(sketch: Sketch) {
   var wanted = Set<List<(Int, Int)>>()
@@ -116,10 +106,17 @@ fn expect_problems(sketch: Sketch) {
     }
   }
 
-  expect Set.of(analysis.analyze(sketch.text()).findings.map(finding => finding.line)) == wanted
+  analyzed = analysis.analyze(sketch.text())
+  for variant in analyzed.variants {
+    for demand in demands.of(sketch, variant) {
+      if demand.least > demand.most { wanted.add(demand.line) }
+    }
+  }
+
+  expect Set.of(analyzed.findings.map(finding => finding.line)) == wanted
 }
 
-test "the problems are the mistakes, the pads that can't be done and the blocks in no variant" (
+test "the problems are the mistakes, the lines that can't be done and the blocks in no variant" (
   strokes: List<Stroke>,
   group: GroupSketch,
 ) {
@@ -212,7 +209,9 @@ fn expect_flags(sketch: Sketch, nudged: [u8]) {
       place = places.get(piece.part.line) else panic("a drawn line has a place")
       wanted = complaint(pin, place, mistake_to_blame(sketch, places, piece.part.line))
       flag = analyzed.findings.first_where(
-        finding => finding.line == piece.part.line and finding.variants.has(index)
+        finding => finding.line == piece.part.line
+          and finding.variants.has(index)
+          and finding.pinned is not none
       )
       expect (flag is none) == (wanted is none)
       if (flag, wanted) is (some(found), some(words)) { expect found.message.contains(words) }

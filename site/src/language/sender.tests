@@ -1,10 +1,20 @@
 // Builds real messages from a sketch, a bit count at a time.
 import random
 import ./analysis { Variant }
-import ./sketches { Node, Sketch, Times, Values }
+import ./sketches { Node, Reckoning, Sketch, Times, Values }
 
 // A group that's drawn as one entry has `earlier` and `later` entries around that one.
-pub type Kind = field | counted | open | pad | align | pad_to | mistake | earlier | later
+pub type Kind =
+  | field
+  | counted
+  | open
+  | pad
+  | align
+  | pad_to
+  | pad_until
+  | mistake
+  | earlier
+  | later
 
 // Where something really is. It's nowhere if the message doesn't have its entry.
 pub data Sent {
@@ -18,6 +28,8 @@ pub data Sent {
   number: Int = 0,
   // For a group's earlier entries, how many the whole group has.
   count: Int = 0,
+  // Whether the message is still a real one where this ends.
+  is_real: Bool,
 }
 
 // The entries that are being sent, from the outermost, and what the figure has in their type
@@ -35,15 +47,36 @@ type Sender {
   sent: List<Sent> = [],
   // What was last sent in each field.
   values: Values = Map(),
+  // Where each field last started and ended.
+  places: Map<Int, (Int, Int)> = Map(),
+  // The index and the width of each field that nothing has used yet, whose value can still be
+  // raised.
+  unused: Map<Int, (Size, Int)> = Map(),
+  is_real: Bool = true,
 }
 
-// One message of a variant. It lists just what the figure has a box for.
+// A length that suits an `until` may be far too much for a count.
+const most_entries = 12
+
+// One message of a variant. It lists just what the figure has a box for. If a length turns out
+// negative or is overrun, nothing from there on has a place.
 pub fn real_message(
   sketch: Sketch,
   variant: Variant,
   seed: Int,
   draws_first: Bool = false,
 ) -> List<Sent> {
+  attempt(sketch, variant, seed, draws_first)
+    .map(part => if part.is_real { part } else { Sent { ..part, start: none, end: none } })
+}
+
+// The parts of a variant, which may have no real message. Places are only true until a length
+// varies.
+pub fn outline(sketch: Sketch, variant: Variant) -> List<Sent> {
+  attempt(sketch, variant, 0, false)
+}
+
+fn attempt(sketch: Sketch, variant: Variant, seed: Int, draws_first: Bool) -> List<Sent> {
   folded = variant.layout.pieces
     .filter(piece => piece.part.role is :earlier_entries(_))
     .map(piece => piece.part.line)
@@ -59,6 +92,7 @@ fn Sender.send(edit self, nodes: [Node], within: Within) {
       :field(bits) => {
         number = within.chosen.get(node.line) else @any_value(node.line, bits)
         @values[node.line] = number
+        if not @sketch.type_values.has(node.line) { @unused[node.line] = (@sent.size, bits) }
         @put(node, :field, bits, name: name)
         @call_last("{@sketch.name_of(node.line)}{within.indexes}", number)
       }
@@ -70,12 +104,14 @@ fn Sender.send(edit self, nodes: [Node], within: Within) {
           name: name,
         )
       }
+      :pad_until(reckoning) => @put(node, :pad_until, @worked_out(reckoning))
       :pad(bits) => @put(node, :pad, bits)
       :pad_to(offset) => @put(node, :pad_to, max(offset - @at, 0))
       :mistake => @put(node, :mistake, @rng.below(40))
       :align(boundary) => @put(node, :align, @at.ceil_div(boundary) * boundary - @at)
       :group(times, body) => if @folded.has(node.line) {
-        @send_folded(node, @number_of(times), body, within)
+        @send_folded(node, @count_of(times), body, within)
+        if times is :worked_out(reckoning) and reckoning.origin is not none { @end_by(reckoning) }
       } else {
         @send_written_out(node, @number_of(times), body, within)
       }
@@ -87,7 +123,8 @@ fn Sender.send(edit self, nodes: [Node], within: Within) {
 }
 
 fn Sender.put(edit self, node: Node, kind: Kind, bits: Int, name: Str = "") {
-  @sent.push(Sent { line: node.line, kind, start: @at, end: @at + bits, name })
+  @sent.push(Sent { line: node.line, kind, start: @at, end: @at + bits, name, is_real: @is_real })
+  @places[node.line] = (@at, @at + bits)
   @at += bits
 }
 
@@ -109,8 +146,50 @@ fn Sender.value_of(self, line: Int) -> Int {
 fn Sender.number_of(edit self, times: Times) -> Int {
   match times {
     :number(number) => number
-    :field(line) => @value_of(line)
+    :field(line) => @use(line, @value_of(line))
     :any => @rng.below(4)
+    :worked_out(reckoning) => @worked_out(reckoning)
+  }
+}
+
+fn Sender.count_of(edit self, times: Times) -> Int {
+  if times is :worked_out(reckoning) and reckoning.origin is not none { return @rng.below(4) }
+  count = @number_of(times)
+  if count <= most_entries { return count }
+  @is_real = false
+  0
+}
+
+// A field's value. The first line to use it gets the one that it wants, if that fits.
+fn Sender.use(edit self, line: Int, wanted: Int) -> Int {
+  if @unused.swap_remove(line) is some((index, bits)) and wanted >> min(bits, 40) == 0 {
+    (@values[line], @sent[index].number) = (wanted, wanted)
+  }
+
+  @value_of(line)
+}
+
+// How many bits have been sent since an `until` began to measure.
+fn Sender.covered(self, reckoning: Reckoning) -> Int {
+  origin = reckoning.origin else return 0
+  if origin.line == 0 { return @at }
+  (start, end) = @places.get(origin.line) else panic("a field comes before what's measured from it")
+  @at - if origin.is_after { end } else { start }
+}
+
+fn Sender.worked_out(edit self, reckoning: Reckoning) -> Int {
+  covered = @covered(reckoning)
+  value = @use(reckoning.field, reckoning.least_for(covered) + @rng.below(3))
+  if reckoning.at(value) < covered { @is_real = false }
+  max(reckoning.at(value) - covered, 0)
+}
+
+// A group's entries have just been sent, and have to end exactly where its `until` says.
+fn Sender.end_by(edit self, reckoning: Reckoning) {
+  covered = @covered(reckoning)
+  if reckoning.at(@use(reckoning.field, reckoning.least_for(covered))) != covered {
+    @is_real = false
+    @sent[@sent.size - 1].is_real = false
   }
 }
 
@@ -146,15 +225,16 @@ fn Sender.send_folded(edit self, group: Node, count: Int, body: [Node], within: 
 fn Sender.put_others(edit self, group: Node, kind: Kind, count: Int, body: [Node], within: Within) {
   start = @at
   @send_undrawn(group, count, body, within)
-  @sent.push(Sent { line: group.line, kind, start, end: @at, name: "{within.path}G{group.line}" })
+  name = "{within.path}G{group.line}"
+  @sent.push(Sent { line: group.line, kind, start, end: @at, name, is_real: @is_real })
 }
 
 // An entry that's in the figure, but not in this message.
 fn Sender.leave_out(edit self, body: [Node], within: Within) {
-  (first, start) = (@sent.size, @at)
+  (first, start, was_real) = (@sent.size, @at, @is_real)
   @send(body, within)
   for i in first..@sent.size { (@sent[i].start, @sent[i].end) = (none, none) }
-  @at = start
+  (@at, @is_real) = (start, was_real)
 }
 
 // Entries that are in this message, with variants of their own, but not in the figure.

@@ -24,17 +24,29 @@ fn Listing.values(self) -> List<Int?> {
   }
 }
 
-pub type Slip = no_width | unknown_counter | bad_boundary | no_count | unknown_type_field
+pub type Slip = no_width | unknown_counter | bad_boundary | no_count | unknown_type_field | bad_sum
+
+// With `unsaid`, a sum gets a new field of its own, just above it.
+pub data Recipe { counter: Counter, factor: Small, constant: Small }
+
+pub type Filler = field | padding | group
+
+// What an `until` measures from, out of the fields that it may. In a group, the message's start
+// gives way to the entry's first field.
+pub type Start = message | first_field(is_after: Bool) | nearest_field(is_after: Bool)
 
 pub type Stroke =
   | field(Small)
   | varying(Counter, Small)
+  | summed(Recipe)
+  | until(Filler, Recipe, Start)
   | pad(Small)
   | pad_to(Small)
   | align(Small)
   | mistake(Slip)
   | fixed_group(Count)
   | counted_group(Counter)
+  | summed_group(Recipe)
   | variants(Listing, is_narrow: Bool)
   // More blocks for a type field above, which may be outside the group that they're in.
   | more_whens(Listing, is_outermost: Bool)
@@ -43,6 +55,9 @@ pub type Stroke =
 
 const widths = [1, 2, 3, 4, 8, 12, 16, 24, 32, 200]
 const units = [1, 2, 4, 8, 8, 8, 12, 16, 24, 32]
+const constants = [0, 1, -1, 3, -4, 8, -8, -16, 32, -160]
+const count_factors = [1, 1, 1, 1, 1, 2, 2, 2, 3, 4]
+const count_constants = [0, 1, 1, 1, 2, -1, -1, -2, -3, -5]
 const boundaries = [1, 2, 4, 8, 8, 16, 32, 32, 64, 128]
 const targets = [0, 8, 16, 21, 32, 48, 64, 100, 128, 512]
 
@@ -55,13 +70,36 @@ pub type Shape =
   | varying(times: Times, unit: Int)
   | pad(Int)
   | pad_to(Int)
+  | pad_until(Reckoning)
   | align(Int)
   // A line with a mistake, and whatever is indented under it.
   | mistake
   | group(times: Times, body: List<Node>)
   | whens(field: Int, blocks: List<Block>)
 
-pub type Times = number(Int) | field(Int) | any
+pub type Times = number(Int) | field(Int) | any | worked_out(Reckoning)
+
+// A field's value, times the factor, plus the constant. With an origin, that's how many bits past
+// it something ends.
+pub data Reckoning { field: Int, factor: Int, constant: Int, origin: Origin? = none }
+
+// The message starts at line 0.
+pub data Origin { line: Int, is_after: Bool = false }
+
+pub fn Reckoning.at(self, value: Int) -> Int { value * @factor + @constant }
+
+pub fn Reckoning.least_for(self, needed: Int) -> Int {
+  var value = 0
+  while @at(value) < needed { value += 1 }
+  value
+}
+
+pub fn Node.reckoning(self) -> Reckoning? {
+  match @shape {
+    :varying(:worked_out(found), _) | :group(:worked_out(found), _) | :pad_until(found) => found
+    else => none
+  }
+}
 
 // A block with no value is for `other`.
 pub data Block { line: Int, value: Int?, body: List<Node> }
@@ -171,6 +209,17 @@ pub fn Node.last_line(self) -> Int {
   }
 }
 
+// Every node, and then those inside it.
+pub fn flattened(nodes: [Node]) -> List<Node> {
+  nodes.flat_map(
+    node => [node] + match node.shape {
+      :group(_, body) => flattened(body)
+      :whens(_, blocks) => blocks.flat_map(block => flattened(block.body))
+      else => List<Node>()
+    }
+  )
+}
+
 // Strokes alone seldom make a group with variants, or one whose entries come out even, so this puts
 // one between them. It has a type field above it too.
 pub data GroupSketch {
@@ -203,6 +252,8 @@ type Writer {
   type_fields: Map<Int, TypeField> = Map(),
   // The fields that the next line can refer to.
   in_scope: List<Int> = [],
+  // Those that it can measure from, which may vary in length, but are all in its own entry.
+  origins: List<Int> = [],
   depth: Int = 0,
   groups_around: Int = 0,
   blocks: Int = 0,
@@ -229,6 +280,7 @@ fn Writer.draw(edit self, edit nodes: List<Node>) {
     match stroke {
       :end_block => if @depth > 0 { return }
       :field(_) | :varying(_, _) | :pad(_) | :pad_to(_) | :align(_) | :mistake(_) => {}
+      :summed(_) | :until(:field | :padding, _, _) => {}
       else => if @depth == 3 or @blocks == 5 { continue } else { @blocks += 1 }
     }
 
@@ -241,8 +293,11 @@ fn Writer.nodes_for(edit self, stroke: Stroke) -> List<Node> {
     :field(n) => [@field(widths[n])]
     :varying(counter, n) => {
       times = @times_for(counter)
-      [@node("F{@next_line()}: {@text_for(times)} * {units[n]}", :varying(times, units[n]))]
+      [@varying("{@text_for(times)} * {units[n]}", times, units[n])]
     }
+    :summed(recipe) => @worked_out(:field, recipe, none)
+    :summed_group(recipe) => @worked_out(:group, recipe, none)
+    :until(filler, recipe, start) => @worked_out(filler, recipe, start)
     :pad(n) => [@node("pad {n}", :pad(n))]
     :pad_to(n) => {
       shape: Shape = if @groups_around > 0 { :mistake } else { :pad_to(targets[n]) }
@@ -265,6 +320,40 @@ fn Writer.nodes_for(edit self, stroke: Stroke) -> List<Node> {
     }
     :even_variants(evening) => @even_variants(evening)
     :end_block => []
+  }
+}
+
+fn Writer.varying(edit self, width: Str, times: Times, unit: Int) -> Node {
+  @origins.push(@next_line())
+  @node("F{@next_line()}: {width}", :varying(times, unit))
+}
+
+fn Writer.worked_out(edit self, filler: Filler, recipe: Recipe, start: Start?) -> List<Node> {
+  var nodes: List<Node> = if recipe.counter is :unsaid { [@field(12)] } else { [] }
+  field = if @times_for(recipe.counter) is :field(line) { line } else { nodes[0].line }
+  (factor, constant) = if filler is :group and start is none {
+    (count_factors[recipe.factor], count_constants[recipe.constant])
+  } else {
+    (units[recipe.factor], constants[recipe.constant])
+  }
+
+  reckoning = Reckoning { field, factor, constant, origin: start.map(it => @origin_for(it)) }
+  times: Times = :worked_out(reckoning)
+  nodes.push(match filler {
+    :field => @varying(@text_for(times), times, 1)
+    :padding => @node("pad {@text_for(times)}", :pad_until(reckoning))
+    :group => @group(times, 8)
+  })
+
+  nodes
+}
+
+fn Writer.origin_for(self, start: Start) -> Origin {
+  match start {
+    :message if @groups_around == 0 => Origin { line: 0 }
+    :message => Origin { line: @nearest_namesake(@origins[0]) }
+    :first_field(is_after) => Origin { line: @nearest_namesake(@origins[0]), is_after }
+    :nearest_field(is_after) => Origin { line: @origins[@origins.size - 1], is_after }
   }
 }
 
@@ -300,6 +389,7 @@ fn Writer.field(edit self, bits: Int) -> Node {
   }
 
   @in_scope.push(line)
+  @origins.push(line)
   @names[line] = name
   @node("{name}: {bits}", :field(bits))
 }
@@ -317,6 +407,7 @@ table Slip.code(self) -> Str {
   :bad_boundary       => "align 24"
   :no_count           => "repeat Cell"
   :unknown_type_field => "when Missing = 1"
+  :bad_sum            => "Body: 8 - F1 bytes"
 }
 
 fn Writer.mistake(edit self, slip: Slip) -> Node {
@@ -342,26 +433,35 @@ fn Writer.text_for(self, times: Times) -> Text {
     :number(number) => "{number}"
     :field(line) => @names.get(line) else panic("a count is in a field of one length")
     :any => "any"
+    :worked_out(Reckoning { field, factor, constant, origin }) => {
+      sum = "{@text_for(:field(field))} * {factor} {if constant < 0 { "-" } else { "+" }} {constant.abs()}"
+      Origin { line, is_after } = origin else return sum
+      if line == 0 { return "until {sum}" }
+      "until {sum} {if is_after { "after" } else { "from" }} {@names.get(line) else "F{line}"}"
+    }
   }
 }
 
 fn Writer.group(edit self, times: Times, first_bits: Int) -> Node {
   line = @write("repeat G{@next_line()} * {@text_for(times)}")
   @groups_around += 1
+  outer_origins = replace(edit @origins, [])
   body = @body(first_bits, is_open: true)
+  @origins = outer_origins
   @groups_around -= 1
   Node { line, shape: :group(times, body) }
 }
 
 // A block begins with a field, since a group can't be empty. The next strokes go in an open one.
 fn Writer.body(edit self, first_bits: Int, is_open: Bool = false, padding: Int = 0) -> List<Node> {
-  outer_fields = @in_scope.size
+  (outer_fields, outer_origins) = (@in_scope.size, @origins.size)
   @depth += 1
   var nodes: List<Node> = [@field(first_bits)]
   if padding > 0 { nodes.push(@node("pad {padding}", :pad(padding))) }
   if is_open { @draw(edit nodes) }
   @depth -= 1
   @in_scope.truncate(outer_fields)
+  @origins.truncate(outer_origins)
   nodes
 }
 

@@ -55,7 +55,9 @@ fn expect_quiet_pins_to_hold(sketch: Sketch, seed: u32) {
   sample = real_message(sketch, first, seed, draws_first: true)
   analyzed = analysis.analyze(sketch.with_pins(line => first_start(sample, line) else 8))
   for index, variant in analyzed.variants {
-    flagged = analyzed.findings.filter(it => it.variants.has(index)).map(it => it.line)
+    flagged = analyzed.findings
+      .filter(it => it.variants.has(index) and it.pinned is not none)
+      .map(it => it.line)
     for attempt in 1..=4 {
       sent = real_message(sketch, variant, Int(seed) + attempt, draws_first: true)
       for piece in variant.layout.pieces {

@@ -3,14 +3,14 @@ import test_tabs { BrowserTab, css }
 import ../figure/letters { has_number, is_number, offsets_in }
 import ../figure/listing
 import ../language/analysis { Variant }
-import ../language/sender { real_message }
-import ../language/sketches { Sketch, Stroke }
+import ../language/sender { outline }
+import ../language/sketches { Recipe, Sketch, Stroke }
 import ./steps { open_with }
 
 with test_tabs
 
 fn expect_in_each_row(tab: BrowserTab, sketch: Sketch, variant: Variant) {
-  sent = real_message(sketch, variant, 0)
+  sent = outline(sketch, variant)
   for i, entry in listing.entries_of(variant.layout, 32) {
     row = "tbody tr:nth-child({i + 1} of :has(.row-link))"
     is_fixed = has_number(sent, entry.piece)
@@ -32,6 +32,7 @@ test "the table and the readout give no number after a length that varies" {
     [:varying(:nearest_field, 3)],
     [:counted_group(:first_field), :end_block],
     [:mistake(:no_width)],
+    [:until(:padding, Recipe { counter: :first_field, factor: 3, constant: 0 }, :message)],
   )
   before: List<Stroke> = [:variants(:one_and_two, false)]
   after: List<Stroke> = [:end_block, :field(9), :align(6), :pad_to(9)]
