@@ -36,6 +36,12 @@ test "padding after a width has one length just if its sum settles that" (
 
 data Entry { head: Few, boundary: Boundary?, tail: Few }
 
+fn Entry.text(self, margin: Str) -> Text {
+  "{margin}pad {@head}\n{margin}align {@boundary else 1}\n{margin}pad {@tail}"
+}
+
+fn Entry.end(self, start: Int) -> Int { aligned(start + @head, @boundary else 1) + @tail }
+
 test "padding after a group has one length just if its count's sum settles that" (
   before: Few,
   sum: Sum,
@@ -44,13 +50,33 @@ test "padding after a group has one length just if its count's sum settles that"
 ) {
   counts = sum.values()
   var ends: List<Int> = [16 + before]
-  for i in 0..counts[counts.size - 1] {
-    ends.push(aligned(ends[i] + entry.head, entry.boundary else 1) + entry.tail)
-  }
+  for i in 0..counts[counts.size - 1] { ends.push(entry.end(ends[i])) }
 
-  body = "  pad {entry.head}\n  align {entry.boundary else 1}\n  pad {entry.tail}"
-  text = "N: 16\npad {before}\nrepeat G * {sum.text()}\n{body}"
+  text = "N: 16\npad {before}\nrepeat G * {sum.text()}\n{entry.text("  ")}"
   expect_padding(text, counts.map(count => ends[count]), boundary)
+}
+
+type Bytes = Int where it is 0 | 8 | 16 | 24 | 32
+
+// Whole bytes make it likely that two variants end alike.
+test "what's known after a counted group is true whichever variants its entries take" (
+  before: Bytes,
+  sum: Sum,
+  shapes: [(Bytes, Boundary?, Bytes); 2],
+) {
+  variants = shapes.map(((head, boundary, tail)) => Entry { head, boundary, tail })
+  blocks = "  when T = 0\n{variants[0].text("    ")}\n  when T = 1\n{variants[1].text("    ")}"
+  text = "N: 16\npad {before}\nrepeat G * {sum.text()}\n  T: 8\n{blocks}"
+  counts = sum.values()[..8]
+  for variant in analysis.analyze(text).variants {
+    known = variant.layout.end_phase()
+    var ends = Set.of([16 + before])
+    for count in 0..=counts[7] {
+      if counts.has(count) { expect ends.all(end => end % known.step == known.rest) }
+      starts = ends.map(end => end + 8)
+      ends = Set.of(starts.flat_map(start => variants.map(entry => entry.end(start) % 1024)))
+    }
+  }
 }
 
 fn last_bits(text: Str) -> Size? {
@@ -60,6 +86,9 @@ fn last_bits(text: Str) -> Size? {
 test "a count's sum settles padding after entries that vary, and after a group around them" {
   expect last_bits("N: 8\nrepeat G * N + 1\n  V: any bits\n  align 32\nalign 32") == 0
   expect last_bits("N: 8\nrepeat G * 2 * N + 1\n  V: N * 32 + 16\nalign 32") == 8
+  expect last_bits(
+    "N: 8\nrepeat G * 2 * N\n  T: 1\n  align 16\n  pad until T * 16 + 8 from T\nalign 16"
+  ) == 8
   expect last_bits("repeat G * any\n  N: 32\n  repeat H * 2 * N\n    X: 16\nalign 32") == 0
 }
 

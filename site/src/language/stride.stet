@@ -33,9 +33,10 @@ pub fn Entries.after_counted(edit self, count: Sum, body: [Item], start: Phase, 
   second = @after(body, first, edit lengths)
   fewest = count.at(count.least_for(0))
 
-  // If the second entry ends as far past each boundary as it began, every later one is like it.
+  // Any `align` leaves every entry as far past its boundary. So if the second entry lost nothing of
+  // what's known, each later one is as long as it was.
   bits = (second.rest - first.rest).floor_mod(first.step)
-  with_entries = if second.step >= first.step and bits % @widest_boundary(body) == 0 {
+  with_entries = if second.step >= first.step {
     later_entries = (if fewest == 0 { count.factor } else { fewest }) - 1
     first.plus_multiples(count.factor * bits, later_entries * bits)
   } else {
@@ -43,19 +44,6 @@ pub fn Entries.after_counted(edit self, count: Sum, body: [Item], start: Phase, 
   }
 
   if fewest == 0 { start.either(with_entries) } else { with_entries }
-}
-
-// The widest boundary that an entry may align to.
-fn Entries.widest_boundary(self, items: [Item]) -> Boundary {
-  items.map(item => match item.kind {
-    :align(boundary) => boundary
-    :repeat(group) => @widest_boundary(group.body)
-    :choice(choice) => match variants.pick_for(@picks, choice.field) {
-      some(pick) => @widest_boundary(choice.body_for(pick.value))
-      none => choice.cases.map(case => @widest_boundary(case.body)).max() else 1
-    }
-    else => 1
-  }).max() else 1
 }
 
 // Each pass that doesn't return at least halves the step, so there are only a few.
