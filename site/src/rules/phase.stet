@@ -61,7 +61,7 @@ pub fn Phase.plus_sum(self, sum: Sum) -> Phase { @plus_multiples(sum.factor, sum
 // The same for any multiple of a unit, and then some more bits.
 pub fn Phase.plus_multiples(self, unit: Size, bits: Int) -> Phase {
   step = min(@step, boundary_in(unit))
-  Phase { step, rest: (@rest + bits).floor_mod(step) }
+  Phase { step, rest: (@rest + bits.floor_mod(step)) % step }
 }
 
 fn Phase.plus(self, bits: Size) -> Phase { Phase { step: @step, rest: (@rest + bits) % @step } }
@@ -108,6 +108,14 @@ pub proof fn holds_on_the_wire(phase: Phase, span: Span, start: Int, end: Int) {
 pub proof fn sums_keep_their_phase(phase: Phase, sum: Sum, start: Int, end: Int) {
   require describes(phase, start) and end >= 0 and (end - start - sum.constant) % sum.factor == 0
   claim describes(phase.plus_sum(sum), end)
+
+  step = min(phase.step, boundary_in(sum.factor))
+  narrower_divides(sum.factor, boundary_in(sum.factor), step)
+  multiples_pass_on(end - start - sum.constant, sum.factor, step)
+  narrower_divides(start, phase.step, step)
+  remainders_carry(start, sum.constant, end, step)
+  remainders_add(sum.constant.floor_mod(step), phase.rest, step)
+  remainders_add(phase.rest, sum.constant.floor_mod(step), step)
 }
 
 pub proof fn exact_lengths_can_run(phase: Phase, span: Span, start: Int, bits: Size) {
@@ -123,13 +131,18 @@ proof fn remainders_add(a: Int, b: Int, step: Boundary) {
   claim if b % step == 0 { (a + b) % step == a % step }
 }
 
+proof fn remainders_carry(start: Int, bits: Int, end: Int, step: Boundary) {
+  require start >= 0 and end >= 0 and (end - start - bits) % step == 0
+  claim end % step == (start % step + bits.floor_mod(step)) % step
+}
+
 proof fn narrower_divides(n: Int, wide: Boundary, narrow: Boundary) {
   require n >= 0 and narrow <= wide
   claim n % wide % narrow == n % narrow
 }
 
 proof fn multiples_pass_on(n: Int, unit: Bits, step: Boundary) {
-  require n >= 0 and n % unit == 0 and unit % step == 0
+  require n % unit == 0 and unit % step == 0
   claim n % step == 0
 }
 
