@@ -47,9 +47,17 @@ spec fn warns_of_flags(key: [KeyEntry], variant: Variant) -> Bool {
   }
 }
 
+spec fn warns_of_shortfalls(key: [KeyEntry], variant: Variant) -> Bool {
+  every _, shortfall in variant.bounds.shortfalls {
+    any entry in key {
+      entry.kind is :shortfall and entry.piece == shortfall.need.piece
+    }
+  }
+}
+
 // `room` says how many characters fit across a number of columns.
 pub fn figure_of(title: Str, variant: Variant, format: Format, room: fn(Size) -> Int) -> Figure {
-  claim warns_of_flags(result.key, variant)
+  claim warns_of_flags(result.key, variant) and warns_of_shortfalls(result.key, variant)
   claim grid.has_every_box(result.rows, variant.layout.pieces)
 
   rows = grid.rows_of(variant.layout, format.row_bits)
@@ -68,7 +76,7 @@ pub fn heading_of(variant: Variant) -> Text {
 }
 
 fn key_for(variant: Variant, keyed: [KeyedLabel]) -> List<KeyEntry> {
-  claim warns_of_flags(result, variant)
+  claim warns_of_flags(result, variant) and warns_of_shortfalls(result, variant)
 
   layout = variant.layout
   var key = List<KeyEntry>()
@@ -98,7 +106,7 @@ pub fn remarks_for(variant: Variant) -> List<KeyEntry> {
 
 // They go wherever the figure or its table is pasted, so a moved field can't slip into a document.
 pub fn warnings_for(variant: Variant) -> List<KeyEntry> {
-  claim warns_of_flags(result, variant)
+  claim warns_of_flags(result, variant) and warns_of_shortfalls(result, variant)
 
   var warnings = List<KeyEntry>()
   for i, piece in variant.layout.pieces {

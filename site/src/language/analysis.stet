@@ -42,6 +42,9 @@ type Analyst { variants: List<Variant> = [], findings: Map<(Int, Text), Finding>
   claim every variant in @variants {
     every line, _ in variant.moved { is_reported(@findings, line) }
   }
+  claim every variant in @variants {
+    every line, _ in variant.bounds.shortfalls { is_reported(@findings, line) }
+  }
 
 // Whether each pinned field that a message has somewhere else has a flag on its box.
 pub spec fn Variant.flags_what_moved(self, fields: [SentField]) -> Bool {
@@ -93,6 +96,13 @@ pub fn analyze(text: Str) -> Analysis {
     every piece in variant.layout.pieces {
       variant.flag_on(piece) is none
         or any finding in result.findings { finding.line == piece.part.line }
+    }
+  }
+
+  // So is a line that needs more than its field can be.
+  claim every variant in result.variants {
+    every line, _ in variant.bounds.shortfalls {
+      any finding in result.findings { finding.line == line }
     }
   }
 
@@ -197,13 +207,9 @@ fn Analyst.add_variant(edit self, items: [Item], picks: [Pick], edit expander: E
     expander.first_entries(items, picks)
   }
 
-  moved = @judge_pins(judged)
   limits = bounds.of(expanded.layout, expander.lengths.options, picks)
-  for line, Shortfall { need, obstacle } in limits.shortfalls {
-    message = "This needs {need.counter.name} to be at least {need.least}, but {obstacle}."
-    @add_for_next_variant(Finding { line, message })
-  }
-
+  @report_shortfalls(limits.shortfalls)
+  moved = @judge_pins(judged)
   variant = Variant {
     picks,
     layout: expanded.layout,
@@ -216,6 +222,17 @@ fn Analyst.add_variant(edit self, items: [Item], picks: [Pick], edit expander: E
   @variants.push(variant)
 }
 
+fn Analyst.report_shortfalls(edit self, shortfalls: Map<Int, Shortfall>) {
+  claim every line, _ in shortfalls { is_reported(@findings, line) }
+
+  for line, Shortfall { need, obstacle } in shortfalls {
+    invariant every done, _ in shortfalls { _rest.has(done) or is_reported(@findings, done) }
+
+    message = "This needs {need.counter.name} to be at least {need.least}, but {obstacle}."
+    @add_for_next_variant(Finding { line, message })
+  }
+}
+
 fn pins_are_fixed(layout: Layout) -> Bool {
   layout.pieces.all(piece => piece.part.pin is none or piece.start.is_fixed())
 }
@@ -226,6 +243,7 @@ fn Analyst.judge_pins(edit self, first_entries: Layout) -> Map<Int, Piece> {
     or every piece in first_entries.pieces { piece.part.pin is none or piece.start.is_fixed() }
   claim has_just_the_moved(result, first_entries)
   claim every line, _ in result { is_reported(@findings, line) }
+  claim every key, _ in old @findings { @findings.has(key) }
 
   var moved = Map<Int, Piece>()
   causes = causes_of_letters(first_entries)

@@ -18,6 +18,15 @@ pub data Bounds {
 }
 
 pub fn of(layout: Layout, options: Options, picks: [Pick]) -> Bounds {
+  // No least value rules out a real message that has the entries drawn.
+  claim every _, least in result.least {
+    any need: Need {
+      need.is_true(layout)
+        and need.counter.piece == least.counter.piece
+        and need.least == least.value
+    }
+  }
+
   found = needs.of(layout)
   var shortfalls = Map<Int, Shortfall>()
   for need in found {

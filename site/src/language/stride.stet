@@ -25,8 +25,13 @@ pub fn is_any_number(count: Sum) -> Bool { count.factor == 1 and count.constant 
 
 // What's known where a group ends, if its count is a sum. With "2 * N", entries of 16 bits make
 // whole words, and with "N + 1", there's sure to be an entry whose `align` counts.
-pub fn Entries.after_counted(edit self, count: Sum, body: [Item], start: Phase, edit lengths: Lengths)
-    -> Phase {
+pub fn Entries.after_counted(
+  edit self,
+  count: Sum,
+  body: [Item],
+  start: Phase,
+  edit lengths: Lengths,
+) -> Phase {
   if is_any_number(count) { return @after_any_number(body, start, edit lengths) }
   first = @after(body, start, edit lengths)
   if first == start { return start }
@@ -90,7 +95,8 @@ fn Entries.after_field(edit self, item: Item, span: Span, start: Phase) -> Phase
 }
 
 fn Entries.at(self, origin: Origin?) -> Phase? {
-  (start, end) = @fields.get((try origin).line()) else panic("an entry measures from its own fields")
+  (start, end) =
+    @fields.get((try origin).line()) else panic("an entry measures from its own fields")
   if origin is some(:start_of(_)) { start } else { end }
 }
 
