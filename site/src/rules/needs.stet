@@ -60,10 +60,7 @@ fn fixed_bits_before(pieces: [Piece]) -> List<Int> {
 
   // How much of the total is in each entry that has begun, from the outermost.
   var in_entries = List<Size>()
-  for i, piece in pieces {
-    invariant totals.size == i and counts_only_fixed_bits(totals, pieces)
-    invariant i == 0 or total <= totals[i - 1] + (pieces[i - 1].exact_bits() else 0)
-
+  for piece in pieces {
     totals.push(total)
     match (piece.part.role, piece.exact_bits()) {
       (_, some(bits)) => {

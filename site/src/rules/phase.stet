@@ -91,7 +91,6 @@ pub proof fn holds_on_the_wire(phase: Phase, span: Span, start: Int, end: Int) {
     :multiple_of(unit) => {
       step = min(phase.step, boundary_in(unit))
       narrower_divides(unit, boundary_in(unit), step)
-      multiples_pass_on(end - start, unit, step)
       narrower_divides(start, phase.step, step)
     }
     :summed(sum) => sums_keep_their_phase(phase, sum, start, end)
@@ -111,10 +110,8 @@ pub proof fn sums_keep_their_phase(phase: Phase, sum: Sum, start: Int, end: Int)
 
   step = min(phase.step, boundary_in(sum.factor))
   narrower_divides(sum.factor, boundary_in(sum.factor), step)
-  multiples_pass_on(end - start - sum.constant, sum.factor, step)
   narrower_divides(start, phase.step, step)
   remainders_carry(start, sum.constant, end, step)
-  remainders_add(sum.constant.floor_mod(step), phase.rest, step)
   remainders_add(phase.rest, sum.constant.floor_mod(step), step)
 }
 
@@ -139,11 +136,6 @@ proof fn remainders_carry(start: Int, bits: Int, end: Int, step: Boundary) {
 proof fn narrower_divides(n: Int, wide: Boundary, narrow: Boundary) {
   require n >= 0 and narrow <= wide
   claim n % wide % narrow == n % narrow
-}
-
-proof fn multiples_pass_on(n: Int, unit: Bits, step: Boundary) {
-  require n % unit == 0 and unit % step == 0
-  claim n % step == 0
 }
 
 proof fn gap_is_unique(start: Int, end: Int, boundary: Boundary) {
