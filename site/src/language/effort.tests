@@ -27,6 +27,12 @@ test "far too many variants are refused at once" {
   expect variant_count("{flags("")}T: 8\nwhen T = other\n{flags(" ")}X: 8\n{whens("", 100)}") == 0
 }
 
+test "a file of some other kind, and a very long sum, are read at once" {
+  log = List.filled_by(5000, i => "event {i}: done on 2027-01-09 by user{i}\n").join("")
+  expect variant_count(log) == 0
+  expect variant_count("N: 8\nD: N{" + 1 - 1".repeat(20_000)} bits") == 1
+}
+
 // The lines that open a block.
 table Opening   | lines: Str {
   counted_group | "repeat G * any"

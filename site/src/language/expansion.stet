@@ -311,8 +311,7 @@ fn Expander.add_folded(edit self, item: Item, group: Group, fold: Fold, context:
   claim adds_item(@job(context), item, old @out.layout, @out.layout)
   claim carries_on(context, old @out.layout, @out.layout)
 
-  outer = @picks.filter(pick => pick.field.line < item.line)
-  var entries = Entries { options: @options, picks: outer }
+  var entries = Entries(@options, @picks.filter(pick => pick.field.line < item.line), group.body)
   start = @out.layout.end_phase()
   others: Span = :multiple_of(entries.stride(group.body, start, edit @lengths))
   rest: Span = match group.count {

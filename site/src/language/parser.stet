@@ -73,7 +73,7 @@ fn Parser.add_unreadable(edit self, edit items: List<Item>, line: Line, mistake:
   @problems.push(Problem { line: line.number, message: mistake.message })
   items.push(Item { line: line.number, kind: :unreadable(line.code) })
   (name, _) = line.code.cut_last(':')
-  @scope.fields.push(Named { name: name.trim(), line: line.number, bits: assumed_bits })
+  @scope.fields.push(Named(name.trim(), line.number, assumed_bits))
 }
 
 fn Parser.set_title(edit self, title: Str) {
@@ -82,7 +82,7 @@ fn Parser.set_title(edit self, title: Str) {
 }
 
 fn Parser.declare(edit self, name: Str, line: Int, length: Length) {
-  @scope.fields.push(Named { name, line, bits: if length is :fixed(bits) { bits } else { none } })
+  @scope.fields.push(Named(name, line, if length is :fixed(bits) { bits } else { none }))
 }
 
 fn Parser.group(edit self, line: Int, name: Str, count: Count, body: [Line], depth: Int) -> Group

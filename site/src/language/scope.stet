@@ -5,7 +5,18 @@ import ./amount { Mistake }
 import ./message { Source }
 
 // It has no `bits` if its length varies.
-pub data Named { name: Text, line: Int, bits: Bits? }
+pub data Named { name: Text, line: Int, bits: Bits?, letters: u32 }
+
+pub fn Named.new(name: Str, line: Int, bits: Bits?) -> Named {
+  Named { name, line, bits, letters: letters_in(name) }
+}
+
+// A bit for each byte that some text has, though several bytes share each bit.
+pub fn letters_in(text: Str) -> u32 {
+  var letters: u32 = 0
+  for byte in text.bytes { letters |= u32(1) << (byte % 31) }
+  letters
+}
 
 pub data Scope {
   fields: List<Named> = [],
@@ -13,12 +24,12 @@ pub data Scope {
   group_line: Int? = none,
 }
 
-pub fn Scope.has(self, name: Str) -> Bool {
-  @fields.find_last_where(named => named.name == name) is not none
-}
+fn Scope.find(self, name: Str) -> read Named? { @fields.last_where(named => named.name == name) }
+
+pub fn Scope.has(self, name: Str) -> Bool { @find(name) is not none }
 
 pub fn Scope.field(self, name: Str) -> read Named {
-  @fields.last_where(named => named.name == name)
+  @find(name)
     else fail Mistake("There's no field called {name} above this line, in this block or around it.")
 }
 

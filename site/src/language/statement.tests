@@ -8,7 +8,7 @@ fn times(name: Str, factor: Int) -> Measure {
 
 fn read_line(code: Str) -> Statement {
   names = ["Name length", "Count", "Length", "A", "B"]
-  read(code, Scope { fields: names.map(name => Named { name, line: 1, bits: 8 }) })
+  read(code, Scope { fields: names.map(name => Named(name, 1, 8)) })
 }
 
 fn mistake_in(code: Str) -> Text {

@@ -4,15 +4,43 @@ import ../rules/phase { Phase }
 import ../rules/span { Boundary, Span }
 import ../rules/sum { Sum }
 import ./lengths { Lengths }
-import ./message { Choice, Item, Origin }
+import ./message { Choice, Item, Measure, Origin }
 import ./variants { Options, Pick }
 
 // `picks` are the type fields that are outside the group, and so are the same for all its entries.
-pub data Entries {
+pub type Entries {
   options: read Options,
   picks: List<Pick>,
-  // What was known where each field of the entry last started and ended, by its line.
-  fields: Map<Int, (Phase, Phase)> = Map(),
+  // The lines of the fields that an `until` measures from, and what was known where each last
+  // started and ended.
+  origins: Set<Int>,
+  places: Map<Int, (Phase, Phase)> = Map(),
+}
+
+pub fn Entries.new(options: Options, take picks: List<Pick>, body: [Item]) -> Entries {
+  from options
+
+  var origins = Set<Int>()
+  add_origins(edit origins, body)
+  Entries { options, picks, origins }
+}
+
+fn add_origins(edit origins: Set<Int>, items: [Item]) {
+  for item in items {
+    match item.kind {
+      :field(_, :measured(measure), _) | :pad_until(measure) => add_origin(edit origins, measure)
+      :repeat(group) => {
+        if group.count is :measured(measure) { add_origin(edit origins, measure) }
+        add_origins(edit origins, group.body)
+      }
+      :choice(choice) => for case in choice.cases { add_origins(edit origins, case.body) }
+      else => {}
+    }
+  }
+}
+
+fn add_origin(edit origins: Set<Int>, measure: Measure) {
+  if measure.origin is some(origin) { origins.add(origin.line()) }
 }
 
 // The widest boundary that any number of entries is sure to be a multiple of.
@@ -65,6 +93,7 @@ fn Entries.after(edit self, items: [Item], start: Phase, edit lengths: Lengths) 
   var known = start
   for item in items {
     match item.kind {
+      :field(_, :fixed(bits), _) => known = @after_field(item, :exactly(bits), known)
       :field(_, length, _) => known = @after_field(item, length.span(@at(length.origin())), known)
       :unreadable(_) => known = @after_field(item, :multiple_of(1), known)
       :pad_until(measure) => known = known.after(measure.span(@at(measure.origin)))
@@ -90,13 +119,13 @@ fn Entries.after(edit self, items: [Item], start: Phase, edit lengths: Lengths) 
 
 fn Entries.after_field(edit self, item: Item, span: Span, start: Phase) -> Phase {
   end = start.after(span)
-  @fields[item.line] = (start, end)
+  if not @origins.is_empty() and @origins.has(item.line) { @places[item.line] = (start, end) }
   end
 }
 
 fn Entries.at(self, origin: Origin?) -> Phase? {
   (start, end) =
-    @fields.get((try origin).line()) else panic("an entry measures from its own fields")
+    @places.get((try origin).line()) else panic("an entry measures from its own fields")
   if origin is some(:start_of(_)) { start } else { end }
 }
 

@@ -4,7 +4,7 @@ import ../rules/span { Bits, most_bits }
 import ../rules/sum { Sum }
 import ./amount { Mistake }
 import ./message { Measure }
-import ./scope { Scope }
+import ./scope { Scope, letters_in }
 
 table Sign | text: Str {
   plus     | "+"
@@ -63,9 +63,12 @@ fn only_one_of(names: [Str]) -> Str {
 // Where the text has a field's name, with a sign or nothing on each side. A name may have signs and
 // numbers in it, so the longest wins.
 fn longest_name_in(text: Str, scope: Scope) -> (Size, Size)? {
+  // Most names have a letter that the text doesn't, and it's far quicker to see that than to
+  // search.
+  letters = letters_in(text)
   var longest: (Size, Size)? = none, size = 0
   for field in scope.fields {
-    if field.name.size <= size { continue }
+    if field.name.size <= size or field.letters & ~letters != 0 { continue }
     from = place_of(field.name, text) else continue
     if not amount.can_be_a_name(field.name) { continue }
     size = field.name.size
