@@ -109,11 +109,15 @@ fn Sender.send(edit self, nodes: [Node], within: Within) {
       :pad_to(offset) => @put(node, :pad_to, max(offset - @at, 0))
       :mistake => @put(node, :mistake, @rng.below(40))
       :align(boundary) => @put(node, :align, @at.ceil_div(boundary) * boundary - @at)
-      :group(times, body) => if @folded.has(node.line) {
-        @send_folded(node, @count_of(times), body, within)
+      :group(times, body) => {
+        count = @count_of(times)
+        if @folded.has(node.line) {
+          @send_folded(node, count, body, within)
+        } else {
+          @send_written_out(node, count, body, within)
+        }
+
         if times is :worked_out(reckoning) and reckoning.origin is not none { @end_by(reckoning) }
-      } else {
-        @send_written_out(node, @number_of(times), body, within)
       }
       :whens(field, blocks) => if sketches.block_for(blocks, @value_of(field)) is some(block) {
         @send(block.body, within)

@@ -2,7 +2,7 @@
 import ../rules/layout { Piece }
 import ./analysis
 import ./sender { Sent, real_message }
-import ./sketches { GroupSketch, Sketch, Stroke }
+import ./sketches { GroupSketch, Recipe, Sketch, Stroke }
 
 fn expect_to_match(pieces: [Piece], sent: [Sent]) {
   expect pieces.map(piece => piece.part.line) == sent.map(real => real.line)
@@ -43,6 +43,14 @@ test "every offset and length is true of real messages" (strokes: List<Stroke>, 
 
 test "they're true around a group with variants too" (group: GroupSketch, seed: u32) {
   expect_to_be_true(group.sketch(), seed)
+}
+
+test "they're true if only an entry that isn't drawn has a group with an until" {
+  recipe = Recipe { counter: :unsaid, factor: 1, constant: 0 }
+  expect_to_be_true(
+    Sketch([:fixed_group(2), :variants(:one_and_other, false), :until(:group, recipe, :message)]),
+    0,
+  )
 }
 
 fn first_start(sent: [Sent], line: Int) -> Int? {
