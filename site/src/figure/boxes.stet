@@ -3,6 +3,7 @@ import ../rules/layout { Piece }
 import ./captions { Caption }
 import ./grid { Cell, Row }
 import ./marks { Font, Mark, Paint, Point }
+import ./wording
 
 const line_height = 12
 const tooth = 4
@@ -146,7 +147,10 @@ fn words_in(tile: Tile, piece: Piece, is_split: Bool = false) -> List<Mark> {
 fn detail_for(tile: Tile, piece: Piece, is_split: Bool) -> Text? {
   bits = try piece.exact_bits()
   if piece.part.role is :padding or tile.row.is_shortened() { return none }
-  if not is_split { return "{bits}" }
+  if not is_split {
+    return if piece.part.unit is :bytes { wording.amount_of(bits, :bytes) } else { "{bits}" }
+  }
+
   highest = bits - 1 - tile.cell.bits_before
   "[{highest}:{highest + 1 - tile.cell.columns}]"
 }

@@ -105,7 +105,7 @@ fn Reader.count_in(self, width: Str, index: Size) -> Int {
 }
 
 fn Reader.bits_in(self, width: Str, index: Size) -> Int {
-  @count_in(width, index) * if width.ends_with(" bytes") { 8 } else { 1 }
+  @count_in(width, index) * if width.ends_with(" bytes") or width == "1 byte" { 8 } else { 1 }
 }
 
 // The bits that some masks pick out, such as "0x0F at 8, 2 words from 16", as runs.

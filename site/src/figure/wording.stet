@@ -2,17 +2,17 @@
 import unicode
 import ../rules/layout { Layout, Piece }
 import ../rules/offset { Offset }
-import ../rules/part { Counter, Fold, Formula }
+import ../rules/part { Counter, Fold, Formula, Unit }
 import ../rules/sum { Sum }
 
 // Such as "4 bits", "0 to 24 bits" or "Length bytes".
 pub fn width(layout: Layout, piece: Piece) -> Text {
   match (piece.extent, piece.part.role, piece.part.formula, piece.part.span) {
-    (:exact(bits), _, _, _) => bit_count(bits)
+    (:exact(bits), _, _, _) => amount_of(bits, piece.part.unit)
     (:between(least, most), _, _, _) => "{least} to {most} bits"
     (_, :earlier_entries(fold) | :later_entries(fold), _, _) => entries(layout, piece, fold)
     (_, _, some(formula), _) => worked_out(layout, piece, formula)
-    (_, :varying_field, none, :multiple_of(unit)) => any_number(unit)
+    (_, :varying_field, none, :multiple_of(step)) => any_number(step, piece.part.unit)
     else => "unknown length"
   }
 }
@@ -21,12 +21,17 @@ fn bit_count(bits: Int) -> Text {
   if bits == 1 { "1 bit" } else { "{bits} bits" }
 }
 
+pub fn amount_of(bits: Int, typed_in: Unit) -> Text {
+  if typed_in is :bits or bits % 8 != 0 { return bit_count(bits) }
+  if bits == 8 { "1 byte" } else { "{bits / 8} bytes" }
+}
+
 // The width of an `until` is its length less whatever lies between, if that's a number.
 fn worked_out(layout: Layout, piece: Piece, formula: Formula) -> Text {
   origin = origin_of(layout, piece, formula)
   if origin.anchor != piece.start.anchor { return "up to {piece.end().text()}" }
   constant = formula.sum.constant - (piece.start.bits - origin.bits)
-  with_unit(mention(layout, formula.counter), Sum { ..formula.sum, constant })
+  with_unit(mention(layout, formula.counter), Sum { ..formula.sum, constant }, piece.part.unit)
 }
 
 // Where a formula's bits are counted from.
@@ -34,9 +39,11 @@ fn origin_of(layout: Layout, piece: Piece, formula: Formula) -> Offset {
   if formula.origin is some(index) { layout.pieces[index].start } else { piece.start }
 }
 
-fn with_unit(field: Str, bits: Sum) -> Text {
-  if bits.factor == 8 and bits.constant % 8 == 0 {
-    "{sum_of(field, Sum { constant: bits.constant / 8 })} bytes"
+// A field that counts single bytes is shown to, however that was typed.
+fn with_unit(field: Str, bits: Sum, typed_in: Unit) -> Text {
+  is_whole_bytes = bits.factor % 8 == 0 and bits.constant % 8 == 0
+  if is_whole_bytes and (typed_in is :bytes or bits.factor == 8) {
+    "{sum_of(field, Sum { factor: bits.factor / 8, constant: bits.constant / 8 })} bytes"
   } else {
     "{sum_of(field, bits)} bits"
   }
@@ -58,10 +65,10 @@ fn added(number: Int) -> Text {
   if number == 0 { "" } else if number > 0 { " + {number}" } else { " - {-number}" }
 }
 
-table any_number(unit: Int) -> Text {
-  1    => "any number of bits"
-  8    => "any number of bytes"
-  else => "any multiple of {unit} bits"
+table any_number(step: Int, typed_in: Unit) -> Text {
+  1 | _ => "any number of bits"
+  8 | _ => "any number of bytes"
+  _ | _ => "any multiple of {amount_of(step, typed_in)}"
 }
 
 fn entries(layout: Layout, piece: Piece, fold: Fold) -> Text {

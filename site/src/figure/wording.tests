@@ -93,7 +93,8 @@ test "a sum is shown in its width and in its end's formula" {
   (sum, shown, end) = each(
     ("N - 4 bytes", "N - 4 bytes", "8 + 8 * (N - 4)"),
     ("(N - 5) * 32", "(N - 5) * 32 bits", "8 + 32 * (N - 5)"),
-    ("N * 4 - 2 bytes", "N * 32 - 16 bits", "8 + 32 * N - 16"),
+    ("N * 4 - 2 bytes", "N * 4 - 2 bytes", "8 + 32 * N - 16"),
+    ("N * 32 - 16", "N * 32 - 16 bits", "8 + 32 * N - 16"),
     ("8 * N + 3", "N * 8 + 3 bits", "8 + 8 * N + 3"),
     ("1 + N bits", "N + 1 bits", "8 + N + 1"),
   )
@@ -129,4 +130,31 @@ test "an until may measure from a line that's being corrected" {
   expect anchors_in("N: 8\nT:\nV: until N bytes after T")[1] == "B = A + 8 * N, the end of V"
   expect anchors_in("N: 8\nrepeat G * any\n  T:\n  pad until N bytes from T")[2]
     == "C = A + 8 * N, the end of the padding"
+}
+
+test "a width that's typed in bytes is shown in bytes, and any other as before" {
+  (line, shown) = each(
+    ("D: 1 byte", "1 byte"),
+    ("D: 3 * 2 octets", "6 bytes"),
+    ("D: 131072 bytes", "131072 bytes"),
+    ("D: any * 4 bytes", "any multiple of 4 bytes"),
+    ("D: (N - 5) * 4 bytes", "(N - 5) * 4 bytes"),
+    ("pad 2 bytes", "2 bytes"),
+    ("pad until N * 4 bytes from N", "N * 4 - 1 bytes"),
+    ("D: N * 8 - 16", "N - 2 bytes"),
+    ("D: 16 @ 1 byte", "16 bits"),
+    ("pad to 3 bytes", "16 bits"),
+    ("align 4 bytes", "24 bits"),
+  )
+  expect widths_in("N: 8\n{line}")[1] == shown
+}
+
+test "the name that an until measures from isn't its unit" {
+  expect widths_in("Spare bytes: 8\nN: 8\nD: until N * 16 from Spare bytes")[2]
+    == "(N - 1) * 16 bits"
+}
+
+test "an until is in bytes just if what it covers is whole bytes" (covered: u8, factor: u8) {
+  text = "N: 8\npad {covered}\nD: until N * {Int(factor) + 1} bytes after N"
+  expect widths_in(text)[2].ends_with(" bytes") == (covered % 8 == 0)
 }

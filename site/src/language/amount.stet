@@ -1,4 +1,5 @@
 // Reads numbers, counts and widths.
+import ../rules/part { Unit }
 import ../rules/span { Bits, most_bits }
 import ../rules/sum { Sum }
 import ./message { Count, Length, Measure }
@@ -59,14 +60,21 @@ fn read(text: Str) -> Amount {
 // A field's name may begin with "until", so that's only taken for the keyword if it has to be.
 pub fn read_count(text: Str, scope: Scope) -> Count {
   read_own_count(text, scope) catch mistake {
-    :measured(until.read(after_until(text) else fail mistake, scope))
+    :measured(until.read(after_until(text) else fail mistake, scope).0)
   }
 }
 
-pub fn read_width(text: Str, scope: Scope) -> Length {
-  read_own_width(text, scope) catch mistake {
-    :measured(until.read(after_until(text) else fail mistake, scope))
+pub fn read_width(text: Str, scope: Scope) -> (Length, Unit) {
+  length = read_own_width(text, scope) catch mistake {
+    (measure, unit) = until.read(after_until(text) else fail mistake, scope)
+    return (:measured(measure), unit)
   }
+
+  (length, unit_of(text))
+}
+
+pub fn unit_of(width: Str) -> Unit {
+  if without_unit(width).1 == 8 { :bytes } else { :bits }
 }
 
 pub fn after_until(text: Str) -> Str? {

@@ -58,7 +58,7 @@ test "pinning or padding puts a field at its pin, and leaves each variant its fi
 }
 
 test "a pin at any offset can be read back" (pin: Size) {
-  expect statement.read(with_pin("ID: 8", pin), Scope {}) == :field("ID", :fixed(8), pin)
+  expect statement.read(with_pin("ID: 8", pin), Scope {}) == :field("ID", :fixed(8), :bits, pin)
 }
 
 test "padding to any offset that's allowed can be read back" (pin: Bits) {

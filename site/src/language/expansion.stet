@@ -202,7 +202,7 @@ fn Expander.add_choice(edit self, item: Item, choice: Choice, context: Context) 
 }
 
 fn part_for(item: Item, take role: Role, name: Str, span: Span) -> Part {
-  Part { line: item.line, role, name, label: name, span, note: item.note }
+  Part { line: item.line, role, name, label: name, span, unit: item.unit, note: item.note }
 }
 
 fn Expander.add_field(

@@ -1,4 +1,5 @@
 // A message as its author described it, with every name looked up.
+import ../rules/part { Unit }
 import ../rules/phase { Phase }
 import ../rules/span { Bits, Boundary, Span }
 import ../rules/sum { Sum }
@@ -9,7 +10,7 @@ pub data Message { title: Text, items: List<Item>, problems: List<Problem> }
 
 pub data Problem { line: Int, message: Text }
 
-pub data Item { line: Int, note: Text = "", kind: Kind }
+pub data Item { line: Int, note: Text = "", unit: Unit = :bits, kind: Kind }
 
 pub type Kind =
   | field(name: Text, length: Length, pin: Size?)

@@ -45,7 +45,8 @@ fn Parser.add(edit self, edit items: List<Item>, line: Line, body: [Line], depth
     fail Mistake("Blocks can only be nested {deepest_block} deep.")
   }
 
-  kind: Kind = match statement.read(line.code, @scope) {
+  said = statement.read(line.code, @scope)
+  kind: Kind = match said {
     :title(title) => return @set_title(title)
     :when(field, value, name) => {
       source = @scope.source(field)
@@ -53,20 +54,20 @@ fn Parser.add(edit self, edit items: List<Item>, line: Line, body: [Line], depth
       case = Case { line: line.number, value, name, body: @block(body, depth + 1) }
       return add_case(edit items, source, case)
     }
-    :field(name, length, pin) => {
+    :field(name, length, _, pin) => {
       @declare(name, line.number, length)
       :field(name, length, pin)
     }
-    :pad(bits) => :pad(bits)
+    :pad(bits, _) => :pad(bits)
     :pad_to(_) if @scope.group_line is not none =>
       fail Mistake("Only one entry of a group could end there.")
     :pad_to(offset) => :pad_to(offset)
-    :pad_until(measure) => :pad_until(measure)
+    :pad_until(measure, _) => :pad_until(measure)
     :align(boundary) => :align(boundary)
     :repeat(name, count) => :repeat(@group(line.number, name, count, body, depth + 1))
   }
 
-  items.push(Item { line: line.number, note: line.note, kind })
+  items.push(Item { line: line.number, note: line.note, unit: said.unit(), kind })
 }
 
 fn Parser.add_unreadable(edit self, edit items: List<Item>, line: Line, mistake: Mistake) {

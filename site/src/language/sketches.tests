@@ -293,12 +293,12 @@ fn Writer.nodes_for(edit self, stroke: Stroke) -> List<Node> {
     :field(n) => [@field(widths[n])]
     :varying(counter, n) => {
       times = @times_for(counter)
-      [@varying("{@text_for(times)} * {units[n]}", times, units[n])]
+      [@varying("{@text_for(times)} * {@with_unit(units[n])}", times, units[n])]
     }
     :summed(recipe) => @worked_out(:field, recipe, none)
     :summed_group(recipe) => @worked_out(:group, recipe, none)
     :until(filler, recipe, start) => @worked_out(filler, recipe, start)
-    :pad(n) => [@node("pad {n}", :pad(n))]
+    :pad(n) => [@node("pad {@with_unit(n)}", :pad(n))]
     :pad_to(n) => {
       shape: Shape = if @groups_around > 0 { :mistake } else { :pad_to(targets[n]) }
       [@node("pad to {targets[n]}", shape)]
@@ -371,6 +371,15 @@ fn Writer.even_variants(edit self, evening: Evening) -> List<Node> {
 
 fn Writer.next_line(self) -> Int { @lines.size + 1 }
 
+// Every other line is typed in bytes, if its numbers allow.
+fn Writer.types_bytes(self, numbers: [Int]) -> Bool {
+  @next_line() % 2 == 0 and numbers.all(bits => bits % 8 == 0)
+}
+
+fn Writer.with_unit(self, bits: Int) -> Text {
+  if @types_bytes([bits]) { "{bits / 8} bytes" } else { "{bits}" }
+}
+
 fn Writer.write(edit self, code: Str) -> Int {
   @lines.push("{"  ".repeat(@depth)}{code}")
   @lines.size
@@ -391,7 +400,7 @@ fn Writer.field(edit self, bits: Int) -> Node {
   @in_scope.push(line)
   @origins.push(line)
   @names[line] = name
-  @node("{name}: {bits}", :field(bits))
+  @node("{name}: {@with_unit(bits)}", :field(bits))
 }
 
 fn Writer.type_field(edit self, bits: Int) -> Node {
@@ -434,7 +443,10 @@ fn Writer.text_for(self, times: Times) -> Text {
     :field(line) => @names.get(line) else panic("a count is in a field of one length")
     :any => "any"
     :worked_out(Reckoning { field, factor, constant, origin }) => {
-      sum = "{@text_for(:field(field))} * {factor} {if constant < 0 { "-" } else { "+" }} {constant.abs()}"
+      // No count has a factor of 8, so none is given a unit.
+      (scale, unit) = if @types_bytes([factor, constant]) { (8, " bytes") } else { (1, "") }
+      added = "{if constant < 0 { "-" } else { "+" }} {constant.abs() / scale}"
+      sum = "{@text_for(:field(field))} * {factor / scale} {added}{unit}"
       Origin { line, is_after } = origin else return sum
       if line == 0 { return "until {sum}" }
       "until {sum} {if is_after { "after" } else { "from" }} {@names.get(line) else "F{line}"}"

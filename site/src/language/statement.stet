@@ -1,5 +1,6 @@
 // Reads one line of the text, knowing only which fields it can refer to.
 import unicode
+import ../rules/part { Unit }
 import ../rules/span { Boundary }
 import ./amount { Mistake }
 import ./message { Count, Length, Measure }
@@ -11,13 +12,17 @@ pub type Value = number(Size) | other
 
 pub type Statement =
   | title(Text)
-  | field(name: Text, length: Length, pin: Size?)
-  | pad(Size)
+  | field(name: Text, length: Length, unit: Unit, pin: Size?)
+  | pad(Size, Unit)
   | pad_to(Size)
-  | pad_until(Measure)
+  | pad_until(Measure, Unit)
   | align(Boundary)
   | repeat(name: Text, count: Count)
   | when(field: Text, value: Value, name: Text)
+
+pub fn Statement.unit(self) -> Unit {
+  if self is :field(_, _, unit, _) | :pad(_, unit) | :pad_until(_, unit) { unit } else { :bits }
+}
 
 pub data Line { number: Int, indent: Size, code: Text, note: Text }
 
@@ -91,7 +96,8 @@ fn read_field(code: Str, scope: Scope) -> Statement {
     fail Mistake("{name.trim()} needs a width, such as 4 or 2 bytes.")
   }
 
-  :field(name.trim(), amount.read_width(width, scope), read_pin(pin))
+  (length, unit) = amount.read_width(width, scope)
+  :field(name.trim(), length, unit, read_pin(pin))
 }
 
 fn read_pin(text: Str?) -> Size? {
@@ -99,12 +105,17 @@ fn read_pin(text: Str?) -> Size? {
 }
 
 fn read_pad(rest: Str, scope: Scope) -> Statement {
-  if amount.after_until(rest) is some(length) { return :pad_until(until.read(length, scope)) }
+  if amount.after_until(rest) is some(length) {
+    (measure, unit) = until.read(length, scope)
+    return :pad_until(measure, unit)
+  }
+
   if rest.strip_prefix("to ") is some(offset) {
     return :pad_to(amount.bits_in(offset) else fail Mistake("Give an offset, as in “pad to 64”."))
   }
 
-  :pad(amount.bits_in(rest) else fail Mistake("Say how much padding, as in “pad 3”."))
+  bits = amount.bits_in(rest) else fail Mistake("Say how much padding, as in “pad 3”.")
+  :pad(bits, amount.unit_of(rest))
 }
 
 fn read_align(rest: Str) -> Statement {

@@ -17,22 +17,22 @@ fn mistake_in(code: Str) -> Text {
 }
 
 test "a width is in bits, bytes or multiples" {
-  expect read_line("Cell ID: 28") == :field("Cell ID", :fixed(28), none)
-  expect read_line("CRC : 3 octets") == :field("CRC", :fixed(24), none)
-  expect read_line("Key: 0x10 * 2 bytes") == :field("Key", :fixed(256), none)
+  expect read_line("Cell ID: 28") == :field("Cell ID", :fixed(28), :bits, none)
+  expect read_line("CRC : 3 octets") == :field("CRC", :fixed(24), :bytes, none)
+  expect read_line("Key: 0x10 * 2 bytes") == :field("Key", :fixed(256), :bytes, none)
   expect read_line("Name: Name length bytes")
-    == :field("Name", :measured(times("Name length", 8)), none)
-  expect read_line("Words: 32 × Count") == :field("Words", :measured(times("Count", 32)), none)
-  expect read_line("Rest: any * 4 bytes") == :field("Rest", :open(32), none)
+    == :field("Name", :measured(times("Name length", 8)), :bytes, none)
+  expect read_line("Words: 32 × Count") == :field("Words", :measured(times("Count", 32)), :bits, none)
+  expect read_line("Rest: any * 4 bytes") == :field("Rest", :open(32), :bytes, none)
 }
 
 test "a pin follows the width" {
-  expect read_line("Version: 4 @ 0") == :field("Version", :fixed(4), 0)
-  expect read_line("Length: 2 bytes@4 bytes") == :field("Length", :fixed(16), 32)
+  expect read_line("Version: 4 @ 0") == :field("Version", :fixed(4), :bits, 0)
+  expect read_line("Length: 2 bytes@4 bytes") == :field("Length", :fixed(16), :bytes, 32)
 }
 
 test "padding, alignment, groups and variants" {
-  expect read_line("pad 3") == :pad(3)
+  expect read_line("pad 3") == :pad(3, :bits)
   expect read_line("pad to 8 bytes") == :pad_to(64)
   expect read_line("align 4 bytes") == :align(32)
   expect read_line("repeat Antenna port * 4") == :repeat("Antenna port", :fixed(4))
@@ -44,7 +44,7 @@ test "padding, alignment, groups and variants" {
 
 test "a field's name may begin with a keyword" {
   name = each("pad", "repeat count", "when set")
-  expect read_line("{name}: 8") == :field(name, :fixed(8), none)
+  expect read_line("{name}: 8") == :field(name, :fixed(8), :bits, none)
 }
 
 test "a width that could be misread is refused" {

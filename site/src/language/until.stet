@@ -1,4 +1,5 @@
 // Reads what follows `until`, such as "Length bytes from Type".
+import ../rules/part { Unit }
 import ./amount { Mistake }
 import ./message { Measure, Origin }
 import ./scope { Scope }
@@ -6,7 +7,7 @@ import ./scope { Scope }
 // One way to read the text as a width, `from` or `after`, and a name.
 data Split { width: Str, word: Str, name: Str }
 
-pub fn read(text: Str, scope: Scope) -> Measure {
+pub fn read(text: Str, scope: Scope) -> (Measure, Unit) {
   // A name may have either word in it, so each split is tried, and none is needed for such a name.
   splits = splits_of(text)
   split = if splits.is_empty() or is_a_length(text, scope) {
@@ -16,13 +17,14 @@ pub fn read(text: Str, scope: Scope) -> Measure {
       else splits.last()
   }
 
-  length = length_in(split?.width else text, scope)
+  width = split?.width else text
+  length = length_in(width, scope)
   origin: Origin = if split is some(found) { origin_in(found, scope) } else { :message_start }
   if scope.group_line is some(group_line) and origin.line() < group_line {
     fail Mistake("Inside a group, measure “from” or “after” a field of the same entry.")
   }
 
-  Measure { ..length, origin }
+  (Measure { ..length, origin }, amount.unit_of(width))
 }
 
 fn splits_of(text: Str) -> List<Split> {

@@ -54,7 +54,7 @@ const content = "Length: 8\nContent: Length * 4 - 2 bytes\nNext: 8"
 test "what follows a sum has a letter, and a variant may give its field too little" {
   tab = open_with(content)
   expect readout(tab, "Next")[..2] == ["A", "A = 8 + 32 * Length - 16, the end of Content"]
-  expect readout(tab, "Content")[2..] == ["Length * 32 - 16 bits", "Length is at least 1"]
+  expect readout(tab, "Content")[2..] == ["Length * 4 - 2 bytes", "Length is at least 1"]
 
   tab.type(description, "{content} @ 24")
   expect problems(tab)[1]
@@ -203,4 +203,27 @@ test "a name in a sum can't be misread, and a sum with a mistake is a gap" {
     expect rows(tab)[2].ends_with(" | 16 | {width}")
     expect problems(tab).has("Line 3") == (width == "unknown length")
   }
+}
+
+test "a width that's typed in bytes is shown in bytes everywhere, if it comes to whole bytes" {
+  tab = open_with("")
+  for (typed, shown) in [
+    ("Length * 4 - 2 bytes", "Length * 4 - 2 bytes"),
+    ("until Length * 4 bytes after Length", "Length * 4 bytes"),
+    ("until Length * 4 bytes from ef", "Length * 32 - 12 bits"),
+    ("(Length - 5) * 32", "(Length - 5) * 32 bits"),
+    ("100 bytes", "100 bytes"),
+  ] {
+    tab.type(description, "ef: 4\nLength: 8\nD: {typed}")
+    expect labels(tab).last() == "D ({shown})" and readout(tab, "D")[2] == shown
+    expect rows(tab)[2] == "D | 12 | {shown}"
+    expect export(tab, "Copy the table as Markdown").contains("| D | 12 | {shown} |")
+    tab.click("Copy text")
+    expect (tab.copied() else "").contains(" D ({shown}) ")
+  }
+}
+
+test "the width under a label is in the unit that was typed" {
+  expect open_with("A: 1 byte\nB: 8\nC: 2 bytes").texts(css(".font-detail"))
+    == ["1 byte", "8", "2 bytes"]
 }

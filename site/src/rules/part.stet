@@ -49,6 +49,9 @@ pub type Role =
 // Why a part is in the message, which decides its color.
 pub type Zone = common | type_field | variant | group
 
+// What a width was typed in.
+pub type Unit = bits | bytes
+
 pub data Part {
   // The line of the text that it comes from, counting from 1.
   line: Int,
@@ -57,6 +60,7 @@ pub data Part {
   name: Text,
   label: Text,
   span: Span,
+  unit: Unit = :bits,
   formula: Formula? = none,
   // Whether it's a field's first box. Only a group that's written out gives a field more than one.
   is_first_box: Bool = false,
