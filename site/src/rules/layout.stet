@@ -34,11 +34,11 @@ pub type Layout { pub readonly pieces: List<Piece> }
     if i == 0 { piece.start == Offset {} } else { ends_at(@pieces[i - 1], piece.start) }
   }
   claim every i, piece in @pieces {
-    piece.phase == if i == 0 { phase.at_start } else { phase_after(@pieces[i - 1]) }
+    piece.phase == if i == 0 { phase.at_start } else { @pieces[i - 1].end_phase() }
   }
   claim every piece in @pieces { piece.extent == piece.phase.extent_of(piece.part.span) }
 
-fn phase_after(piece: Piece) -> Phase { piece.phase.after(piece.part.span) }
+pub fn Piece.end_phase(self) -> Phase { @phase.after(@part.span) }
 
 pub fn Layout.new() -> Layout {
   claim result.pieces.is_empty()
@@ -59,7 +59,7 @@ pub fn Layout.end(self) -> Offset {
 }
 
 pub fn Layout.end_phase(self) -> Phase {
-  if @pieces.last() is some(last) { phase_after(last) } else { phase.at_start }
+  if @pieces.last() is some(last) { last.end_phase() } else { phase.at_start }
 }
 
 pub fn Layout.add(edit self, take part: Part) {
@@ -133,7 +133,7 @@ proof fn fixed_piece_has_its_phase(layout: Layout, i: Size) {
 
   spec piece = layout.pieces[i]
   claim if piece.start.is_fixed() and piece.extent is :exact(bits) {
-    describes(phase_after(piece), piece.start.bits + bits)
+    describes(piece.end_phase(), piece.start.bits + bits)
   }
 
   if i > 0 { fixed_piece_has_its_phase(layout, i - 1) }
