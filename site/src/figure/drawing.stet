@@ -77,10 +77,9 @@ pub fn Drawing.marks(self) -> List<Mark> {
 }
 
 fn margin_width(shown: Figure, format: Format) -> Int {
-  offsets =
-    shown.rows.flat_map(row => row.starts(format.row_bits)).map(start => start?.text().size else 0)
+  starts = shown.rows.flat_map(row => format.margin_of(row)).map(text => text?.size else 0)
   markers = shown.key.map(entry => entry.marker.size)
-  Font.key.pixels_for((offsets + markers).max() else 0) + 10
+  Font.key.pixels_for(max((starts + markers).max() else 0, format.margin.heading.size)) + 10
 }
 
 fn Pen.x_of(self, column: Int) -> Int { @left + column * @bit_width }
@@ -100,6 +99,9 @@ fn Pen.paragraph(edit self, text: Str, font: Font) -> List<Mark> {
 
 fn Pen.ruler(edit self) {
   @y += ruler_height
+  heading = @format.margin.heading
+  if not heading.is_empty() { @frame.push(:words(@left - 10, @y - 8, heading, :margin)) }
+
   var ticks = ""
   for column in 0..=@format.row_bits {
     x = @x_of(column)
@@ -190,8 +192,8 @@ fn Pen.row_margin(edit self, row: Row, pieces: [Piece]) {
   }
 
   if not ticks.is_empty() { @frame.push(:path(ticks, :tick)) }
-  for start in row.starts(@format.row_bits) {
-    @frame.push(:words(@left - 10, @y + row_height / 2 + 4, start?.text() else ":", :margin))
+  for start in @format.margin_of(row) {
+    @frame.push(:words(@left - 10, @y + row_height / 2 + 4, start else ":", :margin))
     @y += row_height
   }
 }

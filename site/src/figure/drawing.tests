@@ -1,6 +1,5 @@
 import ../language/analysis
 import ../language/sketches { Stroke }
-import ../rules/slices { RowBits }
 import ./svg
 
 fn drawn(text: Str, format: Format = Format {}) -> Drawing {
@@ -49,10 +48,9 @@ test "names are escaped in the file" {
   expect file.contains(">R&amp;D</text>") and file.contains(">&lt;b&gt;</text>")
 }
 
-test "no text runs off the drawing" (strokes: List<Stroke>, row_bits: RowBits, letters: u8) {
+test "no text runs off the drawing" (strokes: List<Stroke>, format: Format, letters: u8) {
   name = "N".repeat(Int(letters) + 1)
-  picture =
-    drawn("title {name}\n{name}: 1\n{sketches.text_of(strokes)}", format: Format { row_bits })
+  picture = drawn("title {name}\n{name}: 1\n{sketches.text_of(strokes)}", format: format)
   for mark in picture.marks() {
     :words(x, y, text, font) = mark else continue
     width = font.pixels_for(text.size)

@@ -2,6 +2,8 @@
 import ../language/analysis { Variant }
 import ../language/bounds { Least, Shortfall }
 import ../rules/layout { Layout, Piece }
+import ../rules/octets
+import ../rules/offset { Offset }
 import ../rules/slices { RowBits }
 import ./captions { Caption, KeyedLabel }
 import ./grid { Row }
@@ -13,14 +15,30 @@ pub table Numbering | label: Str {
   lsb_first         | "LSB 0"
 }
 
+// What the margin counts. With octets, the table and the readout give them too.
+pub table Margin | label: Str | heading: Str {
+  bits           | "Bits"     | ""
+  octets         | "Octets"   | "Octet"
+}
+
+fn Margin.text_for(self, start: Offset) -> Text {
+  if self is :bits { start.text() } else { octets.at(start).text() }
+}
+
 pub data Format {
   row_bits: RowBits = 32,
   numbering: Numbering = :msb_first,
+  margin: Margin = :bits,
   has_color: Bool = true,
 }
 
 pub fn Format.bit_number(self, column: Int) -> Int {
   if @numbering is :msb_first { column } else { @row_bits - 1 - column }
+}
+
+// What's beside each row that's drawn for this one, apart from any that has no offset.
+pub fn Format.margin_of(self, row: Row) -> List<Text?> {
+  row.starts(@row_bits).map(start => start.map(place => @margin.text_for(place)))
 }
 
 // A warning is of a pin that has moved, and a shortfall of a least value that can't be had.

@@ -73,7 +73,9 @@ fn expect_in_key(variant: Variant, sent: [Sent], format: Format) {
 }
 
 // The numbers go up by rows, and stop at the row where the first length that varies begins.
-fn expect_in_margin(margin: [Text], sent: [Sent], format: Format) {
+fn expect_in_margin(with_heading: [Text], sent: [Sent], format: Format) {
+  expect (with_heading[0] == "Octet") == (format.margin is :octets)
+  margin = with_heading[if format.margin is :octets { 1 } else { 0 }..]
   numbers = margin.filter_map(offset => offset.to_int())
   expect margin[..numbers.size].all(offset => is_number(offset))
   last = sent[fixed_count(sent) - 1]
@@ -84,7 +86,8 @@ fn expect_in_margin(margin: [Text], sent: [Sent], format: Format) {
     else => end - 1
   }
 
-  expect numbers.max() == last_bit - last_bit % format.row_bits
+  row_start = last_bit - last_bit % format.row_bits
+  expect numbers.max() == if format.margin is :bits { row_start } else { row_start / 8 + 1 }
 }
 
 fn typed_margin(variant: Variant, format: Format) -> List<Text> {

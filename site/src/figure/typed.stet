@@ -58,7 +58,9 @@ fn Typist.ruler(self) -> List<GridLine> {
     units.add(" {number % 10}")
   }
 
-  [tens, units].filter(line => not line.is_empty()).map(text => GridLine { text })
+  [GridLine { text: tens }, GridLine { margin: @format.margin.heading, text: units }].filter(
+    line => not line.text.is_empty()
+  )
 }
 
 // The line between two rows, which is open where one piece is on both sides of it.
@@ -98,10 +100,10 @@ fn Typist.body(self, row: Row, captions: [Caption]) -> List<GridLine> {
 // The margin and the side of each line of a row.
 fn Typist.frame(self, row: Row, caption_height: Size) -> List<(Text, Text)> {
   var frame = List<(Text, Text)>()
-  for i, start in row.starts(@format.row_bits) {
+  for i, start in @format.margin_of(row) {
     if i > 0 and not row.is_shortened() { frame.push(("", "+")) }
     side = if start is none and row.is_shortened() { "~" } else { "|" }
-    frame.push((start?.text() else "", side))
+    frame.push((start else "", side))
   }
 
   while frame.size < caption_height { frame.push(("", "|")) }

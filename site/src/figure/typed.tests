@@ -108,3 +108,24 @@ test "every wall is on a bit's edge, and every field is named" (
     }
   }
 }
+
+test "octets are headed on the ruler's last line" {
+  expect typed("N: 40\nName: N bytes\nID: 8", format: Format { margin: :octets }) == """
+    Variable length, ending at A+8
+
+           0                   1                   2                   3
+    Octet  0 1 2 3 4 5 6 7 8 9 0 1 2 3 4 5 6 7 8 9 0 1 2 3 4 5 6 7 8 9 0 1
+          +-+-+-+-+-+-+-+-+-+-+-+-+-+-+-+-+-+-+-+-+-+-+-+-+-+-+-+-+-+-+-+-+
+        1 |                               N                               |
+          +               +-+-+-+-+-+-+-+-+-+-+-+-+-+-+-+-+-+-+-+-+-+-+-+-+
+        5 |               |                                               :
+          +-+-+-+-+-+-+-+-+                                               +
+          :                        Name (N bytes)                         :
+          +-+-+-+-+-+-+-+-+-+-+-+-+-+-+-+-+-+-+-+-+-+-+-+-+-+-+-+-+-+-+-+-+
+    A/8+1 |      ID       |
+          +-+-+-+-+-+-+-+-+
+
+    A = 40 + 8 * N, the end of Name
+
+    """
+}

@@ -26,6 +26,7 @@ pub view FileBar() {
         <MenuItem
           on.click={start_over(example.text, Format {
             ..example.format,
+            margin: draft.format.margin,
             has_color: draft.format.has_color,
           })}
         >

@@ -22,8 +22,9 @@ fn Area.holds(self, other: Area) -> Bool {
 
 data Export { tab: BrowserTab, png: Bitmap }
 
-fn Export.new(text: Str) -> Export {
+fn Export.new(text: Str, margin: Str = "Bits") -> Export {
   tab = open_with(text)
+  tab.type("Margin", margin)
   tab.click("More ways to export")
   tab.click("Download PNG")
   expect becomes_true(5s, () => tab.downloads().size == 1)
@@ -116,5 +117,13 @@ test "the PNG has the title, the variant's heading, the numbers and the warning"
     for words in export.areas_of(".font-{font}") {
       expect (font, export.has_words(words, color)) == (font, true)
     }
+  }
+}
+
+test "the PNG has the margin's octets and their heading" {
+  export = Export("Key: 100 bytes", margin: "Octets")
+  expect export.tab.texts(css(".font-margin")) == ["Octet", "1", ":", "97"]
+  for i, words in export.areas_of(".font-margin") {
+    expect (i, export.has_words(words, gray)) == (i, true)
   }
 }

@@ -1,6 +1,6 @@
 // The side of the page where the figure is shown.
 import widgets/tabs
-import ../figure/figure { Format, Numbering }
+import ../figure/figure { Format, Margin, Numbering }
 import ../figure/typed
 import ../rules/slices { RowBits }
 import ./diagram { Diagram }
@@ -74,6 +74,16 @@ view FormatControls() {
         for numbering in Numbering.all {
           <option value={numbering.name}>{numbering.label}</option>
         }
+      </select>
+    </label>
+    <label>
+      <span class="wide-only">"Margin"</span>
+      <select
+        aria-label="Margin"
+        value={draft.format.margin}
+        on.change={draft.set_format(Format { ..draft.format, margin: value })}
+      >
+        for margin in Margin.all { <option value={margin.name}>{margin.label}</option> }
       </select>
     </label>
     <label>
