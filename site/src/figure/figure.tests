@@ -23,7 +23,7 @@ fn show_every_way(text: Str, format: Format) {
     expect choosing.alternatives(analyzed, i).all(row => row.count(choice => choice.is_shown) == 1)
     expect typed.text_of(analyzed.title, variant, format).ends_with("\n")
     expect svg.file_of(drawing.drawing_of(analyzed.title, variant, format)).ends_with("</svg>\n")
-    expect listing.markdown_of(analyzed.title, variant, format.row_bits).ends_with("\n")
+    expect listing.markdown_of(analyzed.title, variant, format).ends_with("\n")
   }
 }
 

@@ -10,9 +10,13 @@ import ./masks
 import ./typed
 import ./whereabouts
 
+fn varies(part: Sent) -> Bool {
+  part.kind is :counted | :open | :pad_until | :mistake | :earlier
+}
+
 // How many parts come before the first whose length varies, counting that one.
 pub fn fixed_count(sent: [Sent]) -> Size {
-  first = sent.find_where(part => part.kind is :counted | :open | :pad_until | :mistake | :earlier)
+  first = sent.find_where(part => varies(part))
   first.map(index => index + 1) else sent.size
 }
 
@@ -24,6 +28,12 @@ pub fn has_number(sent: [Sent], index: Size) -> Bool {
 }
 
 pub fn is_number(offset: Str) -> Bool { offset.to_int() is not none }
+
+// The first and the last of such octets as "2", "3-4" or "3 to A/8".
+pub fn ends_of(octets: Str) -> (Text, Text) {
+  (first, last) = if octets.has('-') { octets.cut('-') } else { octets.cut_text(" to ") }
+  (first, last else first)
+}
 
 // Whether each offset in such words as "0xF0 at 8, 2 words from 16" is a number.
 pub fn offsets_in(text: Str) -> List<Bool> {
@@ -47,13 +57,20 @@ fn expect_in_readout(variant: Variant, sent: [Sent], format: Format) {
 }
 
 fn expect_in_table(variant: Variant, sent: [Sent], format: Format) {
-  markdown = listing.markdown_of("", variant, format.row_bits).lines()
-  for i, entry in listing.entries_of(variant.layout, format.row_bits) {
+  markdown = listing.markdown_of("", variant, format).lines()
+  for i, entry in listing.entries_of(variant.layout, format) {
     is_fixed = has_number(sent, entry.piece)
     expect is_number(entry.offset) == is_fixed
     expect entry.masks.all(mask => offsets_in(mask) == [is_fixed])
 
-    cells = markdown[4 + i].split('|').list()
+    var cells = markdown[4 + i].split('|').list()
+    if format.margin is :octets {
+      // Something whose own length varies has a number only for its first octet.
+      ends = ends_of(cells.remove(3).trim())
+      expect is_number(ends.0) == is_fixed
+      expect is_number(ends.1) == (is_fixed and not varies(sent[entry.piece]))
+    }
+
     expect is_number(cells[2].trim()) == is_fixed
     expect offsets_in(cells[4]) == entry.masks.map(_ => is_fixed)
   }
@@ -62,8 +79,7 @@ fn expect_in_table(variant: Variant, sent: [Sent], format: Format) {
 // There's no room for any label, so the key has them all.
 fn expect_in_key(variant: Variant, sent: [Sent], format: Format) {
   shown = figure.figure_of("", variant, format, _ => 0)
-  varies = sent.any(part => part.kind is :counted | :open | :pad_until | :mistake | :earlier)
-  expect shown.subtitle.contains("Variable length") == varies
+  expect shown.subtitle.contains("Variable length") == sent.any(part => varies(part))
 
   for entry in shown.key {
     if entry.kind is :label {

@@ -3,16 +3,26 @@ import fields
 import unicode
 import ../language/analysis { Variant }
 import ../rules/layout { Layout, Piece }
-import ../rules/slices { RowBits }
-import ./figure
+import ./figure { Format }
 import ./masks
+import ./whereabouts
 import ./wording
 
-pub data Entry { piece: Size, name: Text, offset: Text, width: Text, masks: List<Text>, note: Text }
+pub data Entry {
+  piece: Size,
+  name: Text,
+  offset: Text,
+  // There are none unless the margin counts them.
+  octets: Text?,
+  width: Text,
+  masks: List<Text>,
+  note: Text,
+}
+
 pub Entry is fields.Fields
 
 // A folded group is listed once, before its fields. Padding that came to nothing is left out.
-pub fn entries_of(layout: Layout, row_bits: RowBits) -> List<Entry> {
+pub fn entries_of(layout: Layout, format: Format) -> List<Entry> {
   claim every entry in result {
     layout.pieces.get(entry.piece) is some(piece) and piece.start.is_written(entry.offset)
   }
@@ -24,8 +34,13 @@ pub fn entries_of(layout: Layout, row_bits: RowBits) -> List<Entry> {
       piece: i,
       name: piece.part.name,
       offset: piece.start.text(),
+      octets: if format.margin is :octets {
+        whereabouts.octets_of(layout, piece)?.text()
+      } else {
+        none
+      },
       width: wording.width(layout, piece),
-      masks: masks.masks_of(piece, row_bits).map(mask => mask.text()),
+      masks: masks.masks_of(piece, format.row_bits).map(mask => mask.text()),
       note: piece.part.note,
     })
   }
@@ -34,13 +49,22 @@ pub fn entries_of(layout: Layout, row_bits: RowBits) -> List<Entry> {
 }
 
 // The anchors follow the table, since its offsets mean nothing without them.
-pub fn markdown_of(title: Str, variant: Variant, row_bits: RowBits) -> Text {
+pub fn markdown_of(title: Str, variant: Variant, format: Format) -> Text {
   layout = variant.layout
   var text = if title.is_empty() { "" } else { "{paragraph(title)}\n\n" }
   text.add("{paragraph(figure.heading_of(variant))}\n\n")
-  text.add("| Field | Offset | Width | Mask | Note |\n|---|---|---|---|---|\n")
-  for entry in entries_of(layout, row_bits) {
-    cells = [entry.name, entry.offset, entry.width, entry.masks.join(", "), entry.note]
+  var headings: List<Text> = ["Field", "Offset", "Width", "Mask", "Note"]
+  if format.margin is :octets { headings.insert(2, "Octets") }
+  text.add("| {headings.join(" | ")} |\n{"|---".repeat(headings.size)}|\n")
+  for entry in entries_of(layout, format) {
+    var cells: List<Text> = [
+      entry.name,
+      entry.offset,
+      entry.width,
+      entry.masks.join(", "),
+      entry.note,
+    ]
+    if entry.octets is some(octets) { cells.insert(2, octets) }
     text.add("| {cells.map(cell => escaped(cell)).join(" | ")} |\n")
   }
 

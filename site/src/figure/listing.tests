@@ -2,7 +2,7 @@ import ../language/analysis
 
 fn markdown_for(text: Str) -> Text {
   analyzed = analysis.analyze(text)
-  markdown_of(analyzed.title, analyzed.variants[0], 8)
+  markdown_of(analyzed.title, analyzed.variants[0], Format { row_bits: 8 })
 }
 
 test "a name or a note isn't turned into italics, but needs no backslashes if it's safe" {

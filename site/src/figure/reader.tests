@@ -161,7 +161,7 @@ fn expect_to_be_readable(variant: Variant, sent: [Sent], row_bits: RowBits) {
   key = figure
     .figure_of("", variant, Format { row_bits }, columns => columns).key
     .filter(entry => entry.kind is :anchor)
-  markdown = listing.markdown_of("", variant, row_bits).lines()
+  markdown = listing.markdown_of("", variant, Format { row_bits }).lines()
   expect markdown.filter(line => line.starts_with("- ")).map(line => Text(line))
     == key.map(entry => "- {entry.marker} {entry.text}")
 
@@ -172,7 +172,7 @@ fn expect_to_be_readable(variant: Variant, sent: [Sent], row_bits: RowBits) {
     reader.letters[entry.marker] = end
   }
 
-  for i, entry in listing.entries_of(variant.layout, row_bits) {
+  for i, entry in listing.entries_of(variant.layout, Format { row_bits }) {
     reader.expect_row(markdown[4 + i], entry.piece, row_bits)
   }
 

@@ -11,7 +11,7 @@ fn exports_of(variant: Variant) -> List<Text> {
   [
     typed.text_of("", variant, Format {}),
     svg.file_of(drawing.drawing_of("", variant, Format {})),
-    listing.markdown_of("", variant, 32),
+    listing.markdown_of("", variant, Format {}),
   ]
 }
 

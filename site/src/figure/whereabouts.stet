@@ -1,5 +1,6 @@
-// What the readout says of where a piece is.
+// What the readout and the table say of where a piece is.
 import ../rules/layout { Layout, Piece }
+import ../rules/octets { Octets }
 import ../rules/offset { Offset }
 import ./figure { Numbering }
 import ./masks
@@ -16,6 +17,20 @@ pub fn of(layout: Layout, piece: Piece, numbering: Numbering) -> Whereabouts {
   Whereabouts { offset: start.text(), detail }
 }
 
+// Padding that came to nothing has none. Either end of a folded group stands for all its entries.
+pub fn octets_of(layout: Layout, piece: Piece) -> Octets? {
+  if piece.exact_bits() == 0 { return none }
+  if piece.part.role is not :earlier_entries(_) | :later_entries(_) {
+    return octets.between(piece, piece)
+  }
+
+  first = layout.pieces.first_where(other => is_same_part(other, piece))
+  last = layout.pieces.last_where(other => is_same_part(other, piece))
+  octets.between(first else panic("a fold has two ends"), last else panic("a fold has two ends"))
+}
+
+fn is_same_part(a: Piece, b: Piece) -> Bool { a.part.line == b.part.line and a.part.name == b.part.name }
+
 fn meaning_of(layout: Layout, number: Size) -> Text {
   anchor = wording.anchors(layout)[number - 1]
   "{anchor.name} = {anchor.meaning}"
@@ -24,7 +39,5 @@ fn meaning_of(layout: Layout, number: Size) -> Text {
 // The row for a group's other entries stands for the whole group, so its offset is the group's.
 fn start_of(layout: Layout, piece: Piece) -> Offset {
   if piece.part.role is not :later_entries(_) { return piece.start }
-  layout.pieces.first_where(
-    other => other.part.name == piece.part.name and other.part.line == piece.part.line
-  )?.start else panic("a piece is in its layout")
+  layout.pieces.first_where(other => is_same_part(other, piece))?.start else panic("a piece is in its layout")
 }

@@ -34,7 +34,7 @@ pub fn copy_all_text() {
 pub fn copy_svg() { copy_out(svg.file_of(shown_drawing()), "the drawing as SVG") }
 
 pub fn copy_table() {
-  markdown = listing.markdown_of(draft.analyzed.title, shown(), draft.format.row_bits)
+  markdown = listing.markdown_of(draft.analyzed.title, shown(), draft.format)
   copy_out(markdown, "the table as Markdown")
 }
 

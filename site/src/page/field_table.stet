@@ -9,17 +9,20 @@ import ./pointing
 import ./selection
 
 // The rows are in the order of the wire, which is the only one that the offsets make sense in.
-const columns = [
+const all_columns = [
   data_table.column("name", "Field", sortable: false),
   data_table.column("offset", "Offset", sortable: false, width: 80),
+  data_table.column("octets", "Octets", sortable: false),
   data_table.column("width", "Width", sortable: false),
   data_table.column("masks", "Mask", sortable: false, has_data: false),
   data_table.column("note", "Note", sortable: false),
 ]
 
 pub view FieldTable(variant: Variant) {
-  live entries = listing.entries_of(variant.layout, draft.format.row_bits)
-  live table = data_table.table(@entries, entry => "{entry.piece}", columns, is_paged: false)
+  live entries = listing.entries_of(variant.layout, draft.format)
+  live columns =
+    all_columns.filter(column => column.field != "octets" or draft.format.margin is :octets)
+  live table = data_table.table(@entries, entry => "{entry.piece}", @columns, is_paged: false)
 
   <div class="sheet">
     <data_table.Table table={@table} label="Fields" cards={false}>
@@ -56,6 +59,7 @@ view Cell(entry: Entry, field: Text) {
       {entry.name}
     </button>
     "offset" => <span class="code">{entry.offset}</span>
+    "octets" => <span class="code">{entry.octets else ""}</span>
     "width" => "{entry.width}"
     "masks" => for i, mask in entry.masks key i { <div class="code">{mask}</div> }
     else => <span class="muted">{entry.note}</span>

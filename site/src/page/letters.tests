@@ -1,5 +1,6 @@
 // This checks that the page shows the words that figure/letters.tests tries for many descriptions.
 import test_tabs { BrowserTab, css }
+import ../figure/figure { Format }
 import ../figure/letters { has_number, is_number, offsets_in }
 import ../figure/listing
 import ../language/analysis { Variant }
@@ -11,7 +12,7 @@ with test_tabs
 
 fn expect_in_each_row(tab: BrowserTab, sketch: Sketch, variant: Variant) {
   sent = outline(sketch, variant)
-  for i, entry in listing.entries_of(variant.layout, 32) {
+  for i, entry in listing.entries_of(variant.layout, Format {}) {
     row = "tbody tr:nth-child({i + 1} of :has(.row-link))"
     is_fixed = has_number(sent, entry.piece)
     tab.hover(css("{row} .row-link"))

@@ -1,6 +1,6 @@
 // What the page shows when its margin counts octets.
 import test_tabs { BrowserTab, becomes_true, css, open_blank_tab }
-import ./steps { description, margin, open_with }
+import ./steps { box, description, margin, open_with }
 
 with test_tabs
 
@@ -101,4 +101,77 @@ test "Row, Ruler, Margin and Color can all be seen and used on a phone" {
   tab.click("Color")
   expect margin(tab) == ["Octet", "1", "2"] and tab.texts(css(".font-ruler"))[0] == "7"
   expect tab.attribute(css(".box path"), "fill") == "#ffffff"
+}
+
+// The cells under a heading, which have to be the same on the page and in the Markdown.
+fn column(tab: BrowserTab, heading: Str) -> List<Text> {
+  tab.click("Fields")
+  index = tab.texts(css("thead th")).find(heading) else panic("there's no {heading} column")
+  shown = tab.texts(css("tbody tr :is(td, th):nth-child({index + 1})"))
+  tab.click("Drawing")
+
+  lines = export(tab, "Copy the table as Markdown").lines().filter(line => line.starts_with("|"))
+  expect lines.map(line => Text(line.split('|').list()[index + 1].trim()))
+    == [Text(heading), "---"] + shown
+  shown
+}
+
+test "the table and its Markdown have each field's octets after its offset" {
+  tab = open_in_octets(header)
+  for numbering in ["MSB 0", "LSB 0"] {
+    tab.type("Bit numbering", numbering)
+    expect column(tab, "Octets") == ["1", "1", "2", "3-4", "5-9", "9", "10-12"]
+    expect column(tab, "Offset") == ["0", "3", "8", "16", "32", "68", "72"]
+  }
+
+  tab.click("Fields")
+  expect tab.texts(css("thead th")) == ["Field", "Offset", "Octets", "Width", "Mask", "Note"]
+  tab.type("Margin", "Bits")
+  expect tab.texts(css("thead th")) == ["Field", "Offset", "Width", "Mask", "Note"]
+  expect not export(tab, "Copy the table as Markdown").contains("Octet")
+}
+
+test "a long field has all its octets, and each entry of a group has its own" {
+  tab = open_in_octets(long_key)
+  expect column(tab, "Octets") == ["1", "2-101", "102-103"]
+  tab.type(description, "Flags: 8\nrepeat Beam * 3\n  Gain: 12")
+  expect column(tab, "Octets") == ["1", "2-3", "3-4", "5-6"]
+}
+
+test "each variant has its own octets" {
+  tab = open_in_octets(
+    "Type: 8\nwhen Type = 1: Setup\n  Cell: 32\nwhen Type = 2: Release\n  Cause: 4\nCRC: 8"
+  )
+  tab.click("Setup (Type = 1)")
+  expect column(tab, "Octets") == ["1", "2-5", "6"]
+  tab.click("Release (Type = 2)")
+  expect column(tab, "Octets") == ["1", "2", "2-3"]
+}
+
+test "pins still count bits from 0" {
+  tab = open_in_octets("Type: 8\nLength: 16")
+  tab.click(box("Length"))
+  tab.click("Pin at 8")
+  expect tab.value(description) == "Type: 8\nLength: 16 @ 8"
+  expect tab.texts(css(".problems")) == ["Every pin holds."]
+
+  tab.type(description, "Type: 8\nFlags: 8\nLength: 16 @ 8")
+  expect column(tab, "Octets") == ["1", "2", "3-4"]
+  for choice in ["Octets", "Bits"] {
+    tab.type("Margin", choice)
+    expect tab.texts(css(".problems .message"))
+      == ["Length is pinned at bit 8, but would start at bit 16, 8 bits later."]
+    expect tab.texts(css(".font-warning")) == ["Length is pinned at 8, but starts at 16"]
+  }
+}
+
+const beams = "N: 8\nrepeat Beam * N\n  Gain: 16\nCell: 40"
+
+test "after a length that varies, octets are worked out from the key's letters" {
+  tab = open_in_octets(beams)
+  expect_margin(tab, ["Octet", "1", "A/8+1", ":", "B/8+1", "B/8+5"])
+  expect column(tab, "Octets") == ["1", "2 to B/8", "A/8+1 to A/8+2", "B/8+1 to B/8+5"]
+  expect column(tab, "Offset") == ["0", "8", "A", "B"]
+  expect tab.texts(css(".font-key"))
+    == ["= 8 + 16 * i, the start of Beam[i]", "= 8 + 16 * N, the end of the Beam entries"]
 }
