@@ -66,3 +66,7 @@
 .toasts {
   --toasts-inset: auto 1rem 9rem auto;
 }
+
+.app:has(.with-octets) .toasts {
+  --toasts-inset: auto 1rem calc(9rem + 16px) auto;
+}

@@ -46,10 +46,24 @@ pub fn offsets_in(text: Str) -> List<Bool> {
 
 fn expect_in_readout(variant: Variant, sent: [Sent], format: Format) {
   for i, piece in variant.layout.pieces {
-    place = whereabouts.of(variant.layout, piece, format.numbering)
+    place = whereabouts.of(variant.layout, piece, format)
     is_fixed = has_number(sent, i)
     expect is_number(place.offset) == is_fixed
-    expect place.detail.starts_with(if is_fixed { "byte " } else { "{place.offset.cut('+').0} = " })
+    var details = place.details
+    if format.margin is :octets {
+      words = details.remove(0)
+      if words != "no octets" {
+        expect is_number(ends_of(words.cut(' ').1 else "").0) == is_fixed
+      }
+    }
+
+    if is_fixed and format.margin is :octets {
+      expect details.is_empty()
+    } else {
+      opening: Text = if is_fixed { "byte " } else { "{place.offset.cut('+').0} = " }
+      expect details is [detail] and detail.starts_with(opening)
+    }
+
     for mask in masks.masks_of(piece, format.row_bits) {
       expect offsets_in(mask.place()) == [is_fixed]
     }

@@ -2,19 +2,32 @@
 import ../rules/layout { Layout, Piece }
 import ../rules/octets { Octets }
 import ../rules/offset { Offset }
-import ./figure { Numbering }
+import ./figure { Format }
 import ./masks
 import ./wording
 
-// A fixed offset is also given in bytes, and any other says what its anchor is.
-pub data Whereabouts { offset: Text, detail: Text }
+// Under the offset go the piece's octets, or else its byte if that's known. Then comes what its
+// anchor is, if it has one.
+pub data Whereabouts { offset: Text, details: List<Text> }
 
-pub fn of(layout: Layout, piece: Piece, numbering: Numbering) -> Whereabouts {
+pub fn of(layout: Layout, piece: Piece, format: Format) -> Whereabouts {
   claim piece.part.role is :later_entries(_) or piece.start.is_written(result.offset)
 
   start = start_of(layout, piece)
-  detail = masks.byte_position(start, numbering) else meaning_of(layout, start.anchor)
-  Whereabouts { offset: start.text(), detail }
+  var details = List<Text>()
+  if format.margin is :octets {
+    details.push(in_words(octets_of(layout, piece)))
+  } else if masks.byte_position(start, format.numbering) is some(position) {
+    details.push(position)
+  }
+
+  if not start.is_fixed() { details.push(meaning_of(layout, start.anchor)) }
+  Whereabouts { offset: start.text(), details }
+}
+
+fn in_words(found: Octets?) -> Text {
+  run = found else return "no octets"
+  if run.first == run.last { "octet {run.text()}" } else { "octets {run.text()}" }
 }
 
 // Padding that came to nothing has none. Either end of a folded group stands for all its entries.

@@ -175,3 +175,40 @@ test "after a length that varies, octets are worked out from the key's letters" 
   expect tab.texts(css(".font-key"))
     == ["= 8 + 16 * i, the start of Beam[i]", "= 8 + 16 * N, the end of the Beam entries"]
 }
+
+fn under_offset(tab: BrowserTab, name: Str) -> List<Text> {
+  tab.hover(box(name))
+  tab.texts(css(".readout .offset small"))
+}
+
+test "the readout gives octets in place of a byte and a bit" {
+  tab = open_with(header)
+  expect under_offset(tab, "Flag") == ["byte 8, bit 4"]
+  tab.type("Margin", "Octets")
+  for numbering in ["MSB 0", "LSB 0"] {
+    tab.type("Bit numbering", numbering)
+    expect under_offset(tab, "Flag") == ["octet 9"] and under_offset(tab, "Cell") == ["octets 5-9"]
+    expect tab.texts(css(".readout .offset b, .readout .mask small"))
+      == ["32", "word at 32", "word at 64, shift 28"]
+  }
+}
+
+test "the readout has a whole group's octets, and still says what a letter is" {
+  tab = open_in_octets(beams)
+  expect under_offset(tab, "Beam") == ["octets 2 to B/8"]
+  expect under_offset(tab, "Cell")
+    == ["octets B/8+1 to B/8+5", "B = 8 + 16 * N, the end of the Beam entries"]
+}
+
+test "padding that came to nothing has no octets" {
+  tab = open_in_octets("Type: 12\nalign 4")
+  tab.press_in(description, "ctrl+end")
+  expect tab.texts(css(".readout .offset :is(b, small)")) == ["12", "no octets"]
+}
+
+test "the readout has room for octets, a letter and a least value" {
+  tab = open_in_octets("Size: 8\nName: Size bytes\nBody: Size - 2 bytes")
+  expect under_offset(tab, "Body") == ["octets A/8+1 to B/8", "A = 8 + 8 * Size, the end of Name"]
+  (panel, least) = (tab.bounding_box(css(".readout")), tab.bounding_box(css(".bounds small")))
+  expect least.y + least.height <= panel.y + panel.height
+}

@@ -8,6 +8,11 @@
   background: var(--background);
 }
 
+/* After a length that varies, octets take a line above the one for the letter. */
+.readout.with-octets {
+  height: 142px;
+}
+
 .hint {
   display: flex;
   align-items: center;

@@ -11,7 +11,7 @@ import ./pin_buttons { PinButton }
 import ./selection
 
 pub view Readout(hint: Str) {
-  <aside class="readout" aria-label="Selected field" aria-live="polite">
+  <aside class="readout" class.with-octets={draft.format.margin is :octets} aria-label="Selected field" aria-live="polite">
     if selection.variant is some(variant) and selection.piece is some(index) {
       <Facts index={index} variant={variant}/>
     } else {
@@ -37,8 +37,11 @@ view Facts(index: Size, variant: Variant) {
   <dl>
     <div class="offset">
       <dt>"Offset"</dt>
-      place = whereabouts.of(variant.layout, piece, draft.format.numbering)
-      <dd><b>{place.offset}</b>" "<small>{place.detail}</small></dd>
+      place = whereabouts.of(variant.layout, piece, draft.format)
+      <dd>
+        <b>{place.offset}</b>
+        for i, detail in place.details key i { " "<small>{detail}</small> }
+      </dd>
     </div>
     <div class="width"><dt>"Width"</dt><dd><b>{wording.width(variant.layout, piece)}</b></dd></div>
     <div class="masks">
