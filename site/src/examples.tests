@@ -11,7 +11,7 @@ fn lengths_in(text: Str) -> List<Text> {
   analysis.analyze(text).variants.flat_map(variant => {
     varying = variant.layout.pieces.filter(piece => piece.part.role is :varying_field)
     varying.map(piece => "{piece.part.name}: {wording.width(variant.layout, piece)}")
-      + figure.remarks_for(variant).map(remark => remark.text)
+      + figure.remarks_for(variant, :bits).map(remark => remark.text)
   })
 }
 

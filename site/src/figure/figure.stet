@@ -84,7 +84,13 @@ pub fn figure_of(title: Str, variant: Variant, format: Format, room: fn(Size) ->
   for caption in chosen.shown { by_row[caption.row].push(caption) }
 
   subtitle = heading_of(variant)
-  Figure { title, subtitle, rows, captions: by_row, key: key_for(variant, chosen.keyed) }
+  Figure {
+    title,
+    subtitle,
+    rows,
+    captions: by_row,
+    key: key_for(variant, chosen.keyed, format.margin),
+  }
 }
 
 // Says which variant a figure or its table is for, as in "Setup (Type = 1): 40 bits (5 bytes)".
@@ -93,7 +99,7 @@ pub fn heading_of(variant: Variant) -> Text {
   if variant.picks.is_empty() { length } else { "{variant.name()}: {length}" }
 }
 
-fn key_for(variant: Variant, keyed: [KeyedLabel]) -> List<KeyEntry> {
+fn key_for(variant: Variant, keyed: [KeyedLabel], margin: Margin) -> List<KeyEntry> {
   claim warns_of_flags(result, variant) and warns_of_shortfalls(result, variant)
 
   layout = variant.layout
@@ -109,15 +115,20 @@ fn key_for(variant: Variant, keyed: [KeyedLabel]) -> List<KeyEntry> {
     key.push(KeyEntry { kind: :anchor, marker: anchor.name, text, piece: anchor.piece })
   }
 
-  key + remarks_for(variant) + warnings_for(variant)
+  key + remarks_for(variant, margin) + warnings_for(variant)
 }
 
-pub fn remarks_for(variant: Variant) -> List<KeyEntry> {
+pub fn remarks_for(variant: Variant, margin: Margin) -> List<KeyEntry> {
   claim every entry in result { entry.kind is :remark }
 
-  remarks = wording.remarks(variant.layout).map(remark => {
+  var remarks = wording.remarks(variant.layout).map(remark => {
     KeyEntry { kind: :remark, marker: "*", text: remark.text, piece: remark.piece }
   })
+
+  if margin is :octets and octets.first_to_need_rounding(variant.layout) is some(piece) {
+    text = "In an octet's number, a letter counts bits and / rounds down."
+    remarks.push(KeyEntry { kind: :remark, marker: "*", text, piece })
+  }
 
   remarks + variant.bounds.least.values().map(least => least_entry(variant.layout, least))
 }

@@ -41,6 +41,6 @@ test "an example can be shown at each keystroke of typing it" {
 
 test "a least value says which field it's for, if its name won't do" {
   text = "A: 8\nN: 8\nD: N - 1 bytes\nN: 8\nE: N - 2 bytes\nF: A - 3 bytes\nwhen N = 7"
-  expect remarks_for(analysis.analyze(text).variants[0]).map(remark => remark.text)
+  expect remarks_for(analysis.analyze(text).variants[0], :bits).map(remark => remark.text)
     == [`"A" is at least 3`, "(N at 8) is at least 1", "(N at A) is at least 2"]
 }

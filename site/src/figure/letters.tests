@@ -120,13 +120,13 @@ fn expect_in_margin(with_heading: [Text], sent: [Sent], format: Format) {
   expect numbers.max() == if format.margin is :bits { row_start } else { row_start / 8 + 1 }
 }
 
-fn typed_margin(variant: Variant, format: Format) -> List<Text> {
+pub fn typed_margin(variant: Variant, format: Format) -> List<Text> {
   grid = typed.text_of("", variant, format).split_text("\n\n").list()[1].lines()
   width = grid.first_where(line => line.has('-'))?.find('+') else panic("a grid has a top")
   grid.map(line => Text(line.first_bytes(width).trim())).filter(offset => offset != "")
 }
 
-fn drawn_margin(variant: Variant, format: Format) -> List<Text> {
+pub fn drawn_margin(variant: Variant, format: Format) -> List<Text> {
   drawing.drawing_of("", variant, format).frame.filter_map(mark => {
     if mark is :words(_, _, text, :margin) and text != ":" { some(text) } else { none }
   })

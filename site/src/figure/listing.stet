@@ -73,7 +73,7 @@ pub fn markdown_of(title: Str, variant: Variant, format: Format) -> Text {
     text.add("- {anchor.name} = {escaped(anchor.meaning)}\n")
   }
 
-  for remark in figure.remarks_for(variant) { text.add("\n{escaped(remark.text)}\n") }
+  for remark in figure.remarks_for(variant, format.margin) { text.add("\n{escaped(remark.text)}\n") }
   for warning in figure.warnings_for(variant) {
     text.add("\n{warning.marker} {escaped(warning.text)}\n")
   }

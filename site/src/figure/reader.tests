@@ -4,8 +4,10 @@ import ../language/analysis { Variant }
 import ../language/sender { Sent, real_message }
 import ../language/sketches { GroupSketch, Sketch, Stroke }
 import ../rules/slices { RowBits }
-import ./figure { Format }
+import ./figure { Format, KeyEntry, Numbering }
+import ./letters { drawn_margin, ends_of, typed_margin }
 import ./listing
+import ./whereabouts
 
 // `letters` has where each one that has been explained so far really is.
 data Reader { sent: List<Sent>, all_letters: List<Text>, letters: Map<Text, Int> = Map() }
@@ -157,14 +159,53 @@ fn Reader.expect_least(self, remark: Str) {
   expect @value_of(@filled_in(field, @sent.size), @sent.size - 1) >= @value_of(least, 0)
 }
 
-fn expect_to_be_readable(variant: Variant, sent: [Sent], row_bits: RowBits) {
-  key = figure
-    .figure_of("", variant, Format { row_bits }, columns => columns).key
-    .filter(entry => entry.kind is :anchor)
-  markdown = listing.markdown_of("", variant, Format { row_bits }).lines()
-  expect markdown.filter(line => line.starts_with("- ")).map(line => Text(line))
-    == key.map(entry => "- {entry.marker} {entry.text}")
+// Works out "3", "A/8" or "(A+7)/8+1". Nobody would round unless the figure says to.
+fn Reader.octet_in(self, words: Str, may_round: Bool) -> Int {
+  (dividend, some(added)) = words.cut_text("/8") else return @value_of(words, 0)
+  bits = @value_of(dividend, 0)
+  expect may_round or bits % 8 == 0
+  bits / 8 + @value_of("0{added}", 0)
+}
 
+// A group's row has the octets of all its entries.
+fn Reader.expect_octets(self, words: Str, index: Size, may_round: Bool) {
+  part = @sent[index]
+  last: read Sent? = if part.kind is :earlier {
+    @sent[index + 1..].first_where(it => it.line == part.line)
+  } else {
+    part
+  }
+
+  (some(start), some(end)) = (part.start, last?.end) else return
+  if start == end { return }
+  (from, to) = ends_of(words)
+  expect (@octet_in(from, may_round), @octet_in(to, may_round))
+    == (start / 8 + 1, (end - 1) / 8 + 1)
+}
+
+fn Reader.expect_octets_everywhere(self, variant: Variant, in_bits: Format) {
+  format = Format { ..in_bits, margin: :octets }
+  markdown = listing.markdown_of("", variant, format).lines()
+  may_round = markdown.any(line => line.ends_with("/ rounds down."))
+  for i, entry in listing.entries_of(variant.layout, format) {
+    words = markdown[4 + i].split('|').list()[3].trim()
+    @expect_octets(words, entry.piece, may_round)
+    place = whereabouts.of(variant.layout, variant.layout.pieces[entry.piece], format)
+    expect place.details[0]
+      == if ends_of(words).0 == words { "octet {words}" } else { "octets {words}" }
+  }
+
+  (offsets, octets) = (drawn_margin(variant, in_bits), drawn_margin(variant, format))
+  expect typed_margin(variant, format) == octets and octets.size == offsets.size + 1
+  for i, offset in offsets {
+    letter = offset.cut('+').0
+    if @all_letters.has(letter) and not @letters.has(letter) { continue }
+    expect @octet_in(octets[i + 1], may_round) == @value_of(offset, 0) / 8 + 1
+  }
+}
+
+// Checks each letter's meaning on the way to finding where it is.
+fn Reader.new(sent: [Sent], key: [KeyEntry]) -> Reader {
   var reader = Reader { sent, all_letters: key.map(entry => entry.marker) }
   for entry in key {
     end = sent[entry.piece].end else continue
@@ -172,6 +213,22 @@ fn expect_to_be_readable(variant: Variant, sent: [Sent], row_bits: RowBits) {
     reader.letters[entry.marker] = end
   }
 
+  reader
+}
+
+fn anchors_in_key(variant: Variant, format: Format) -> List<KeyEntry> {
+  figure
+    .figure_of("", variant, format, columns => columns).key
+    .filter(entry => entry.kind is :anchor)
+}
+
+fn expect_to_be_readable(variant: Variant, sent: [Sent], row_bits: RowBits) {
+  key = anchors_in_key(variant, Format { row_bits })
+  markdown = listing.markdown_of("", variant, Format { row_bits }).lines()
+  expect markdown.filter(line => line.starts_with("- ")).map(line => Text(line))
+    == key.map(entry => "- {entry.marker} {entry.text}")
+
+  reader = Reader(sent, key)
   for i, entry in listing.entries_of(variant.layout, Format { row_bits }) {
     reader.expect_row(markdown[4 + i], entry.piece, row_bits)
   }
@@ -200,5 +257,23 @@ test "the key's formulas and the table's offsets and masks are true of real mess
         expect_to_be_readable(variant, real_message(sketch, variant, Int(seed) + attempt), row_bits)
       }
     }
+  }
+}
+
+test "the margins, the Markdown and the readout have the octets of real messages" (
+  strokes: List<Stroke>,
+  group: GroupSketch,
+  row_bits: RowBits,
+  numbering: Numbering,
+  which: u8,
+  seed: u32,
+) {
+  format = Format { row_bits, numbering }
+  for sketch in [Sketch(strokes), group.sketch()] {
+    variants = analysis.analyze(sketch.text()).variants
+    variant = variants[Int(which) % variants.size]
+    key = anchors_in_key(variant, Format { ..format, margin: :octets })
+    expect key == anchors_in_key(variant, format)
+    Reader(real_message(sketch, variant, seed), key).expect_octets_everywhere(variant, format)
   }
 }

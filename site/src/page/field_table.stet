@@ -40,7 +40,7 @@ pub view FieldTable(variant: Variant) {
     for anchor in wording.anchors(variant.layout) key anchor.piece {
       <p class="anchor"><b>{anchor.name}</b>" = {anchor.meaning}"</p>
     }
-    for i, remark in figure.remarks_for(variant) key i {
+    for i, remark in figure.remarks_for(variant, draft.format.margin) key i {
       <p class="remark">{remark.text}</p>
     }
     for i, warning in figure.warnings_for(variant) key i {

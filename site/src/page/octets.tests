@@ -212,3 +212,18 @@ test "the readout has room for octets, a letter and a least value" {
   (panel, least) = (tab.bounding_box(css(".readout")), tab.bounding_box(css(".bounds small")))
   expect least.y + least.height <= panel.y + panel.height
 }
+
+test "if a letter may fall inside an octet, every form of the figure says how to round" {
+  remark = "In an octet's number, a letter counts bits and / rounds down."
+  tab = open_in_octets("N: 8\nFlags: N bits\nCRC: 8")
+  expect column(tab, "Octets") == ["1", "2 to (A+7)/8", "A/8+1 to (A+7)/8+1"]
+  expect tab.texts(css(".font-key")) == ["= 8 + N, the end of Flags", remark]
+  expect export(tab, "Copy the table as Markdown").ends_with("\n\n{remark}\n")
+  tab.click("Copy text")
+  expect (tab.copied() else "").ends_with("\n* {remark}\n")
+  tab.click("Fields")
+  expect tab.texts(css(".remark")) == [remark]
+
+  tab.type("Margin", "Bits")
+  expect tab.count(css(".remark")) == 0
+}

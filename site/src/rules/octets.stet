@@ -1,5 +1,5 @@
 // Numbers a message's octets from 1. The margin, the table and the readout all get theirs here.
-import ./layout { Piece }
+import ./layout { Layout, Piece }
 import ./offset { Offset }
 import ./phase { Phase }
 
@@ -33,6 +33,13 @@ pub fn between(first: Piece, last: Piece) -> Octets {
     first: divided(first.start, first.phase, 8),
     last: divided(last.end(), last.end_phase(), 7),
   }
+}
+
+// The first piece that ends at an anchor which isn't known to be a whole number of octets.
+pub fn first_to_need_rounding(layout: Layout) -> Size? {
+  layout.pieces.find_where(piece => {
+    piece.exact_bits() is none and (piece.end_phase().step < 8 or piece.end_phase().rest % 8 != 0)
+  })
 }
 
 // Adds some bits to an offset, and divides by 8. The offset's phase says which of those bits can't
