@@ -27,6 +27,13 @@ pub fn entries_of(layout: Layout, format: Format) -> List<Entry> {
     layout.pieces.get(entry.piece) is some(piece) and piece.start.is_written(entry.offset)
   }
 
+  // The table has the same octets as the readout.
+  claim every entry in result {
+    if format.margin is :octets {
+      entry.octets == whereabouts.octets_of(layout, layout.pieces[entry.piece])?.text()
+    }
+  }
+
   var entries = List<Entry>()
   for i, piece in layout.pieces {
     if piece.part.role is :later_entries(_) or piece.exact_bits() == 0 { continue }
@@ -73,7 +80,10 @@ pub fn markdown_of(title: Str, variant: Variant, format: Format) -> Text {
     text.add("- {anchor.name} = {escaped(anchor.meaning)}\n")
   }
 
-  for remark in figure.remarks_for(variant, format.margin) { text.add("\n{escaped(remark.text)}\n") }
+  for remark in figure.remarks_for(variant, format.margin) {
+    text.add("\n{escaped(remark.text)}\n")
+  }
+
   for warning in figure.warnings_for(variant) {
     text.add("\n{warning.marker} {escaped(warning.text)}\n")
   }

@@ -12,6 +12,7 @@ pub data Whereabouts { offset: Text, details: List<Text> }
 
 pub fn of(layout: Layout, piece: Piece, format: Format) -> Whereabouts {
   claim piece.part.role is :later_entries(_) or piece.start.is_written(result.offset)
+  claim if format.margin is :octets { result.details.first() == in_words(octets_of(layout, piece)) }
 
   start = start_of(layout, piece)
   var details = List<Text>()
@@ -42,7 +43,9 @@ pub fn octets_of(layout: Layout, piece: Piece) -> Octets? {
   octets.between(first else panic("a fold has two ends"), last else panic("a fold has two ends"))
 }
 
-fn is_same_part(a: Piece, b: Piece) -> Bool { a.part.line == b.part.line and a.part.name == b.part.name }
+fn is_same_part(a: Piece, b: Piece) -> Bool {
+  a.part.line == b.part.line and a.part.name == b.part.name
+}
 
 fn meaning_of(layout: Layout, number: Size) -> Text {
   anchor = wording.anchors(layout)[number - 1]
@@ -52,5 +55,6 @@ fn meaning_of(layout: Layout, number: Size) -> Text {
 // The row for a group's other entries stands for the whole group, so its offset is the group's.
 fn start_of(layout: Layout, piece: Piece) -> Offset {
   if piece.part.role is not :later_entries(_) { return piece.start }
-  layout.pieces.first_where(other => is_same_part(other, piece))?.start else panic("a piece is in its layout")
+  layout.pieces.first_where(other => is_same_part(other, piece))?.start
+    else panic("a piece is in its layout")
 }

@@ -22,7 +22,8 @@ test "a width is in bits, bytes or multiples" {
   expect read_line("Key: 0x10 * 2 bytes") == :field("Key", :fixed(256), :bytes, none)
   expect read_line("Name: Name length bytes")
     == :field("Name", :measured(times("Name length", 8)), :bytes, none)
-  expect read_line("Words: 32 × Count") == :field("Words", :measured(times("Count", 32)), :bits, none)
+  expect read_line("Words: 32 × Count")
+    == :field("Words", :measured(times("Count", 32)), :bits, none)
   expect read_line("Rest: any * 4 bytes") == :field("Rest", :open(32), :bytes, none)
 }
 

@@ -11,7 +11,12 @@ import ./pin_buttons { PinButton }
 import ./selection
 
 pub view Readout(hint: Str) {
-  <aside class="readout" class.with-octets={draft.format.margin is :octets} aria-label="Selected field" aria-live="polite">
+  <aside
+    class="readout"
+    class.with-octets={draft.format.margin is :octets}
+    aria-label="Selected field"
+    aria-live="polite"
+  >
     if selection.variant is some(variant) and selection.piece is some(index) {
       <Facts index={index} variant={variant}/>
     } else {
