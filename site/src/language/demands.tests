@@ -50,15 +50,14 @@ fn fixed_bits(covered: [Sent], lengths: [Size?]) -> Int {
   total
 }
 
-// A type field's last value stands for any that isn't listed.
 fn most_in(field: Node, sketch: Sketch, variant: Variant) -> Int {
   :field(bits) = field.shape else panic("a count is in a field of one length")
   var most = (1 << min(bits, 40)) - 1
   pick = variant.picks.first_where(pick => pick.field.line == field.line) else return most
   if pick.value is :number(number) { return number }
 
-  values = sketch.type_values.get(field.line) else panic("only a type field is picked")
-  while values[..values.size - 1].has(most) { most -= 1 }
+  listed = sketch.listed_for(field.line, sketch.values_in(variant.picks))
+  while listed.has(most) { most -= 1 }
   most
 }
 

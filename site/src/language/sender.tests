@@ -90,7 +90,7 @@ fn Sender.send(edit self, nodes: [Node], within: Within) {
     name = "{within.path}{@sketch.name_of(node.line)}"
     match node.shape {
       :field(bits) => {
-        number = within.chosen.get(node.line) else @any_value(node.line, bits)
+        number = within.chosen.get(node.line) else @any_value(bits)
         @values[node.line] = number
         if not @sketch.type_values.has(node.line) { @unused[node.line] = (@sent.size, bits) }
         @put(node, :field, bits, name: name)
@@ -138,9 +138,17 @@ fn Sender.call_last(edit self, label: Str, number: Int) {
 }
 
 // It's small, since it may be a count.
-fn Sender.any_value(edit self, line: Int, bits: Int) -> Int {
-  listed = @sketch.type_values.get(line) else return @rng.below(min(1 << min(bits, 3), 5))
-  listed[@rng.below(listed.size)]
+fn Sender.any_value(edit self, bits: Int) -> Int { @rng.below(min(1 << min(bits, 3), 5)) }
+
+// Fills in an entry's own type fields afresh.
+fn Sender.any_variant(edit self, group: Node, take values: Values) -> Values {
+  loop {
+    for line, numbers in @sketch.type_values {
+      if group.line < line <= group.last_line() { values[line] = numbers[@rng.below(numbers.size)] }
+    }
+
+    if @sketch.describes(values, group.line, group.last_line()) { return values }
+  }
 }
 
 fn Sender.value_of(self, line: Int) -> Int {
@@ -244,8 +252,9 @@ fn Sender.leave_out(edit self, body: [Node], within: Within) {
 // Entries that are in this message, with variants of their own, but not in the figure.
 fn Sender.send_undrawn(edit self, group: Node, count: Int, body: [Node], within: Within) {
   kept = @sent.size
-  var outer = within
-  outer.chosen.retain((line, _) => line < group.line)
-  for _ in 0..count { @send(body, outer) }
+  for _ in 0..count {
+    @send(body, Within { ..within, chosen: @any_variant(group, within.chosen) })
+  }
+
   @sent.truncate(kept)
 }

@@ -5,8 +5,9 @@ import ./variants { Pick }
 type Small = Int where 0 <= it <= 9
 type Count = Int where 1 <= it <= 3
 
-// Ways to bring two variants to the same end. Alignment only does that from some offsets.
-pub type Evening = padding | alignment | later_whens
+// Ways to bring two variants to the same end. Alignment only does that from some offsets. With
+// `own_codes`, a second type field has different values in each of the first one's blocks.
+pub type Evening = padding | alignment | later_whens | own_codes
 
 // What gives a count. The nearest field is often one of the same entry.
 pub type Counter = first_field | nearest_field | unsaid
@@ -110,7 +111,7 @@ pub type Values = Map<Int, Int>
 pub data Sketch {
   nodes: List<Node>,
   lines: List<Text>,
-  // The values that each type field can have, by its line.
+  // The values that each type field can have in one variant or another, by its line.
   type_values: Map<Int, List<Int>>,
   // The name of each field that has one length, by its line.
   names: Map<Int, Text>,
@@ -170,9 +171,61 @@ pub fn Sketch.with_pins(self, pin_for: fn(Int) -> Int) -> Text {
 
 // The values that one of the page's variants stands for.
 pub fn Sketch.values_in(self, picks: [Pick]) -> Values {
-  Map.of(picks, pick => {
-    values = @type_values.get(pick.field.line) else panic("only a type field is picked")
-    (pick.field.line, if pick.value is :number(n) { Int(n) } else { values[values.size - 1] })
+  picked =
+    Map.of(picks, pick => (pick.field.line, if pick.value is :number(n) { Int(n) } else { -1 }))
+  Map.of(picked.keys(), line => {
+    value = picked.get(line) else -1
+    (line, if value >= 0 { value } else { @stand_in(line, picked) else panic("other has a value") })
+  })
+}
+
+// What a field's `when` lines list, in the runs that a message with these values comes to.
+pub fn Sketch.listed_for(self, field: Int, values: Values) -> Set<Int?> {
+  Set.of(listed_in(@nodes, field, values, none))
+}
+
+// `group` is the line of the outermost group around these nodes that the field is above. Some entry
+// of that may take any block of a type field that's inside it.
+fn listed_in(nodes: [Node], field: Int, values: Values, group: Int?) -> List<Int?> {
+  nodes.flat_map(node => match node.shape {
+    :group(_, body) => listed_in(
+      body,
+      field,
+      values,
+      if group is none and field < node.line { node.line } else { group },
+    )
+    :whens(tested, blocks) if group is some(line) and line < tested =>
+      listed_anywhere([node], field)
+    :whens(tested, blocks) => {
+      taken = block_for(blocks, values.get(tested) else panic("every type field has a value"))
+      own: List<Int?> = if tested == field { blocks.map(block => block.value) } else { [] }
+      own + listed_in(taken?.body else [], field, values, group)
+    }
+    else => List<Int?>()
+  })
+}
+
+fn listed_anywhere(nodes: [Node], field: Int) -> List<Int?> {
+  flattened(nodes).flat_map(node => match node.shape {
+    :whens(tested, blocks) if tested == field => blocks.map(block => block.value)
+    else => List<Int?>()
+  })
+}
+
+// The one value that's tried for all those that a message's runs don't list. It's often one that's
+// listed in another block.
+fn Sketch.stand_in(self, field: Int, values: Values) -> Int? {
+  listed = @listed_for(field, values)
+  if listed.size > 1 and not listed.has(none) { return none }
+  try @type_values.get(field)?.first_where(value => not listed.has(value))
+}
+
+// Whether the text describes a message with these values in the type fields between two lines.
+pub fn Sketch.describes(self, values: Values, from: Int, to: Int) -> Bool {
+  values.all((line, value) => {
+    not (from <= line <= to)
+      or @listed_for(line, values).has(value)
+      or @stand_in(line, values) == value
   })
 }
 
@@ -188,7 +241,7 @@ pub fn Sketch.refilled(self, values: Values, from: Int, to: Int) -> List<Values>
     }))
   }
 
-  all
+  all.filter(filled => @describes(filled, from, to))
 }
 
 // Whether each of a group's entries has a type field of its own.
@@ -281,7 +334,7 @@ fn Writer.draw(edit self, edit nodes: List<Node>) {
       :end_block => if @depth > 0 { return }
       :field(_) | :varying(_, _) | :pad(_) | :pad_to(_) | :align(_) | :mistake(_) => {}
       :summed(_) | :until(:field | :padding, _, _) => {}
-      else => if @depth == 3 or @blocks == 5 { continue } else { @blocks += 1 }
+      else => if @depth == 3 or @blocks >= 5 { continue } else { @blocks += 1 }
     }
 
     nodes.append(@nodes_for(stroke))
@@ -360,6 +413,7 @@ fn Writer.origin_for(self, start: Start) -> Origin {
 fn Writer.even_variants(edit self, evening: Evening) -> List<Node> {
   var nodes: List<Node> = [@type_field(8)]
   line = nodes[0].line
+  if evening is :own_codes { return nodes + @own_codes(line) }
   nodes.push(@whens(line, :one_and_two, [16, 3], padding: if evening is :padding { 13 } else { 0 }))
   if evening is :alignment { nodes.push(@align(32)) }
   if evening is :later_whens {
@@ -367,6 +421,22 @@ fn Writer.even_variants(edit self, evening: Evening) -> List<Node> {
   }
 
   nodes
+}
+
+fn Writer.own_codes(edit self, field: Int) -> List<Node> {
+  @blocks += 1
+  code = @type_field(8)
+  if edit @type_fields.get(field) is some(type_field) { type_field.listed.extend([1, 2]) }
+
+  var blocks = List<Block>()
+  for (value, listing) in [(1, Listing.one_and_two), (2, Listing.zero_and_three)] {
+    line = @write("when F{field} = {value}")
+    @depth += 1
+    blocks.push(Block { line, value, body: [@whens(code.line, listing, [12, 12])] })
+    @depth -= 1
+  }
+
+  [code, Node { line: blocks[0].line, shape: :whens(field, blocks) }]
 }
 
 fn Writer.next_line(self) -> Int { @lines.size + 1 }
