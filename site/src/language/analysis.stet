@@ -6,7 +6,7 @@ import ./bounds { Bounds, Shortfall }
 import ./expansion { Expander }
 import ./message { Item, Message, Problem }
 import ./parser
-import ./variants { Options, Pick, most_variants }
+import ./variants { Options, Pick, Taken, most_variants }
 import ./wire { SentField, Wire }
 
 part proofs/analysis
@@ -14,11 +14,11 @@ part proofs/analysis
 // The figure is redrawn at each keystroke, so there's a limit to how much is written out.
 const most_parts = 2000
 
-// `cases` has the line of each `when` that leads to it.
+// `cases` has each `when` that leads to it, and its names come from those alone.
 pub data Variant {
   picks: List<Pick>,
   layout: Layout,
-  cases: List<Int>,
+  cases: List<Taken>,
   // The fields that aren't at their pins, by line, as the first entry of any group has them.
   moved: Map<Int, Piece>,
   bounds: Bounds,
@@ -144,10 +144,12 @@ fn Analysis.first_offset(self, variant: Variant, line: Int) -> Size? {
   if first.start.is_fixed() { first.start.bits } else { none }
 }
 
-pub fn Variant.name(self) -> Text { @picks.map(pick => pick.text()).join(", ") }
+pub fn Variant.name_of(self, pick: Pick) -> Text { pick.name_from(@cases) }
+
+pub fn Variant.name(self) -> Text { @picks.map(pick => pick.text(@name_of(pick))).join(", ") }
 
 pub fn Variant.has_line(self, line: Int) -> Bool {
-  @cases.has(line) or @layout.pieces.any(piece => piece.part.line == line)
+  @cases.any(case => case.line == line) or @layout.pieces.any(piece => piece.part.line == line)
 }
 
 // If a piece of the layout is to be flagged, this is its field as the pin was judged.
@@ -181,7 +183,7 @@ fn Analyst.lay_out(edit self, parsed: Message) {
     @add_variant(parsed.items, picks, edit expander)
   }
 
-  taken = Set.of(@variants.flat_map(variant => variant.cases))
+  taken = Set.of(@variants.flat_map(variant => variant.cases.map(case => case.line)))
   for line in cases {
     if not taken.has(line) {
       @add(Problem { line, message: "No variant has this block." })

@@ -51,7 +51,7 @@ fn obstacle_to(least: Size, field: Piece, options: Options, picks: [Pick]) -> Te
     return if value < least { "it's {value}" } else { none }
   }
 
-  greatest = try options.greatest_other(pick.field)
+  greatest = try options.greatest_other(pick.field, picks)
   if greatest < least { "no other value is over {greatest}" } else { none }
 }
 

@@ -3,8 +3,9 @@
 import ./analysis { Analysis, Variant }
 import ./variants { Pick }
 
-// One value that a type field could be switched to, and the variant that would then show.
-pub data Alternative { pick: Pick, variant: Size, is_shown: Bool, has_problem: Bool }
+// One value that a type field could be switched to, the variant that would then show, and what
+// that one calls it.
+pub data Alternative { pick: Pick, name: Text, variant: Size, is_shown: Bool, has_problem: Bool }
 
 // The variant that's most like what was wished for, out of those that have this line, if one is
 // given.
@@ -39,6 +40,7 @@ fn alternatives_at(analysis: Analysis, shown: Size, depth: Size) -> List<Alterna
       nearest = closest(analysis.variants, wishes) else i
       found.push(Alternative {
         pick,
+        name: analysis.variants[nearest].name_of(pick),
         variant: nearest,
         is_shown: pick == current[depth],
         has_problem: false,

@@ -5,9 +5,9 @@ import ../rules/phase { Phase }
 import ../rules/part { Counter, EntryType, Fold, Formula, Part, Role, Zone }
 import ../rules/span { Span, can_run }
 import ./lengths { Lengths }
-import ./message { Choice, Group, Item, Length, Measure, Origin, Problem, Source, Times }
+import ./message { Case, Choice, Group, Item, Length, Measure, Origin, Problem, Source, Times }
 import ./stride { Entries }
-import ./variants { Options, Pick }
+import ./variants { Options, Pick, Taken }
 import ./wire { Place, SentField, Wire }
 
 part proofs/expansion
@@ -15,8 +15,7 @@ part proofs/expansion
 pub data Expanded {
   layout: Layout = Layout(),
   problems: List<Problem> = [],
-  // The line of each `when` that this variant takes.
-  cases_taken: List<Int> = [],
+  cases_taken: List<Taken> = [],
 }
 
 // One of these lays out all of a message's variants, so that they share what's known of its groups.
@@ -196,7 +195,10 @@ fn Expander.add_choice(edit self, item: Item, choice: Choice, context: Context) 
 
   pick = variants.pick_for(@picks, choice.field) else panic("a variant picks all that it meets")
   spec picked = pick
-  if choice.case_for(pick.value) is some(case) { @out.cases_taken.push(case.line) }
+  if choice.case_for(pick.value) is some(Case { line, value, name, .. }) {
+    @out.cases_taken.push(Taken { line, field: choice.field.line, value, name })
+  }
+
   @add_all(choice.body_for(pick.value), Context { ..context, zone: :variant })
   proof picked_block(@job(context), item, choice, picked, old @out.layout, @out.layout)
 }

@@ -1,15 +1,15 @@
 // Holds the variants of `when` blocks that are nested in any way, with their names, lengths and
 // flags, to a slow model that tries every message.
 import ./analysis
+import ./parser
+import ./variants { Options }
 
 type Field = Int where 0 <= it <= 2
 type Value = Int where 0 <= it <= 3
 
 // The fields are called T0, T1 and T2. The narrow ones can run out of values for `other`.
 const widths = [8, 2, 1]
-
-// No `when` has a value over 3, so 4 and 5 will do for the rest.
-const values_tried = [6, 4, 2]
+const header = "T0: 8\nT1: 2\nT2: 1\n"
 
 // A `when` with no value is for `other`. It goes inside this many of the blocks that are open.
 data Stroke { field: Field, value: Value?, depth: Value, is_named: Bool }
@@ -34,6 +34,12 @@ fn add(edit runs: List<Run>, stroke: Stroke, depth: Int, id: Int) {
   }
 
   runs.push(Run { field: stroke.field, whens: [when] })
+}
+
+fn runs_from(strokes: [Stroke]) -> List<Run> {
+  var runs = List<Run>()
+  for id, stroke in strokes[..min(strokes.size, 14)] { add(edit runs, stroke, stroke.depth, id) }
+  runs
 }
 
 // The `pad 0` ends a run, even if the next is on the same field.
@@ -90,11 +96,13 @@ fn Trip.name(self, values: [Int]) -> Text? {
   parts.join(", ")
 }
 
+// No `when` has a value over 3, so 4 will do for the rest of T0's.
+fn messages() -> List<List<Int>> { List.filled_by(5 * 4 * 2, n => [n / 8, n / 2 % 4, n % 2]) }
+
 // Each variant's name and where it ends.
 fn modeled(runs: [Run]) -> List<(Text, Int)> {
   var found = Set<(Text, Int)>()
-  for n in 0..values_tried[0] * values_tried[1] * values_tried[2] {
-    values = [n / 8, n / 2 % 4, n % 2]
+  for values in messages() {
     var trip = Trip {}
     trip.follow(runs, values)
     if trip.name(values) is some(name) { found.add((name, trip.bits)) }
@@ -106,12 +114,10 @@ fn modeled(runs: [Run]) -> List<(Text, Int)> {
 test "the variants are those of the messages that the text describes, named by their own blocks" (
   strokes: List<Stroke>,
 ) {
-  var runs = List<Run>()
-  for id, stroke in strokes[..min(strokes.size, 14)] { add(edit runs, stroke, stroke.depth, id) }
-
+  runs = runs_from(strokes)
   wanted = modeled(runs)
   pin = wanted[0].1
-  analyzed = analysis.analyze("T0: 8\nT1: 2\nT2: 1\n{text_of(runs, "")}CRC: 8 @ {pin}")
+  analyzed = analysis.analyze("{header}{text_of(runs, "")}CRC: 8 @ {pin}")
   drawn = analyzed.variants.map(variant => {
     crc = variant.layout.pieces[variant.layout.pieces.size - 1]
     expect (variant.flag_on(crc) is none) == (crc.start.bits == pin)
@@ -119,4 +125,16 @@ test "the variants are those of the messages that the text describes, named by t
   })
 
   expect drawn.sorted() == wanted
+}
+
+// The proofs are about the messages that pass this, so they'd say nothing of a variant that didn't.
+test "a variant's values are allowed, whichever of its picks are known" (strokes: List<Stroke>) {
+  items = parser.parse("{header}{text_of(runs_from(strokes), "")}").items
+  options = Options(items)
+  for picks in options.variants(items) {
+    for lines in 0..8 {
+      known = picks.filter(pick => (lines >> (pick.field.line - 1)) % 2 == 1)
+      expect picks.all(pick => options.of(pick.field.line, known).has(pick.value))
+    }
+  }
 }

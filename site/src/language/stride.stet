@@ -135,8 +135,7 @@ fn Entries.after_choice(edit self, choice: Choice, start: Phase, edit lengths: L
   }
 
   // Many values may share a block, which is gone through once for them all.
-  by_block =
-    Map.of(@options.of(choice.field), pick => (choice.case_for(pick.value)?.line, pick.value))
+  by_block = Map.of(@options.at(choice, @picks), value => (choice.case_for(value)?.line, value))
   ends = by_block.values().map(value => @after(choice.body_for(value), start, edit lengths))
   var known = ends[0]
   for end in ends { known = known.either(end) }

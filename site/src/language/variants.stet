@@ -1,4 +1,5 @@
 // Lists the variants of a message. Each is one value for every type field that it meets.
+import ./listings { Block, Listings }
 import ./message { Choice, Item, Source }
 import ./statement { Value }
 import ./wire { Wire }
@@ -7,74 +8,84 @@ pub const most_variants = 128
 
 pub type TooManyVariants {}
 
-// One value of a type field, with the name that a `when` gave it, if any did.
-pub data Pick { field: Source, value: Value, name: Text = "" }
+// One value of a type field.
+pub data Pick { field: Source, value: Value }
 
-// The values to draw for each type field, by that field's line.
-pub type Options { by_line: Map<Int, List<Pick>> }
-  claim every line, picks in @by_line { picks.size > 0 and are_for(picks, line) }
-
-spec fn are_for(picks: [Pick], line: Int) -> Bool {
-  every pick in picks { pick.field.line == line }
+// The values to draw for each type field. Both of these go by that field's line.
+pub type Options {
+  by_line: Map<Int, Listings> = Map(),
+  // The type fields whose values depend on it.
+  dependents: Map<Int, Set<Source>> = Map(),
 }
-
-pub spec fn Options.listed(self, line: Int) -> [Pick] { @by_line.get(line) else [] }
 
 pub fn Options.new(items: [Item]) -> Options {
-  var by_line = Map<Int, List<Pick>>()
-  for choice in message.choices_in(items) {
-    invariant every line, picks in by_line { are_for(picks, line) }
-
-    edit listed = by_line.get_or_insert(choice.field.line, [])
-    for case in choice.cases {
-      match listed.find_where(pick => pick.value == case.value) {
-        some(i) => if listed[i].name == "" { listed[i].name = case.name }
-        none => listed.push(Pick { field: choice.field, value: case.value, name: case.name })
-      }
-    }
-  }
-
-  for _, edit listed in by_line {
-    invariant every line, picks in by_line { are_for(picks, line) }
-    invariant every line, picks in by_line { _rest.has(line) or picks.size > 0 }
-
-    listed = completed(listed)
-  }
-
-  Options { by_line }
+  var options = Options {}
+  options.add(items, [], [])
+  options
 }
 
-pub fn Options.of(self, field: Source) -> [Pick] {
-  @by_line.get(field.line) else panic("every type field has options")
+// `groups` has the line of each group around these items.
+fn Options.add(edit self, items: [Item], around: [Block], groups: [Int]) {
+  for item in items {
+    if item.kind is :repeat(group) { @add(group.body, around, groups + [item.line]) }
+    :choice(Choice { field, cases }) = item.kind else continue
+    (values, blocks) = (cases.map(case => case.value), deciding(around, field, groups))
+    @by_line.get_or_insert(field.line, Listings(field)).add(item.line, blocks, values)
+    for block in blocks {
+      @dependents.get_or_insert(block.field.line, Set()).add(field)
+    }
+
+    listed = Frozen.of(Set.of(values))
+    for case in cases {
+      @add(case.body, around + [Block { field, value: case.value, run: item.line, listed }], groups)
+    }
+  }
+}
+
+// Which of the blocks around a `when` decide whether its value counts. Those around its field too
+// needn't. And a field that's above a group has one value for all the entries, any of which may
+// take any block of its own type fields, so nothing is decided from there in.
+fn deciding(around: [Block], field: Source, groups: [Int]) -> List<Block> {
+  group = groups.first_where(line => line > field.line)
+  first_own = around.find_where(block => group is some(line) and block.field.line > line)
+  around[..first_own else around.size].filter(block => block.run > field.line)
+}
+
+fn Options.listings(self, line: Int) -> read Listings {
+  @by_line.get(line) else panic("every type field has options")
+}
+
+// The values that a field can have in a variant with these picks. More picks never add to them.
+pub fn Options.of(self, line: Int, picks: [Pick]) -> List<Value> {
+  @listings(line).values(block => is_taken(block, picks))
+}
+
+// The same, in a variant that also comes to this run.
+pub fn Options.at(self, choice: Choice, picks: [Pick]) -> List<Value> {
+  listings = @listings(choice.field.line)
+  around = listings.around(choice.cases[0].line)
+  listings.values(block => match around.first_where(taken => taken.run == block.run) {
+    some(taken) => taken.value == block.value
+    none => is_taken(block, picks)
+  })
+}
+
+fn is_taken(block: Block, picks: [Pick]) -> Bool? {
+  block.is_for((try pick_for(picks, block.field)).value)
+}
+
+// Only a type field is limited to some values.
+pub spec fn Options.allows(self, line: Int, value: Value, picks: [Pick]) -> Bool {
+  not @by_line.has(line) or @of(line, picks).has(value)
 }
 
 // The greatest value that `other` stands for, unless the field is too wide for that to matter.
-pub fn Options.greatest_other(self, field: Source) -> Int? {
+pub fn Options.greatest_other(self, field: Source, picks: [Pick]) -> Int? {
   if field.bits >= 56 { return none }
+  values = @of(field.line, picks)
   var value = (1 << field.bits) - 1
-  while @of(field).any(pick => pick.value == :number(value)) { value -= 1 }
+  while values.has(:number(value)) { value -= 1 }
   value
-}
-
-// A lone `when` makes its block optional, so the message is drawn without it too. `other` is left
-// out if there's no value for it to stand for, and is spelled out if there's just one.
-fn completed(listed: [Pick]) -> List<Pick> {
-  claim result.size > 0
-  claim if are_for(listed, listed[0].field.line) { are_for(result, listed[0].field.line) }
-
-  field = listed[0].field
-  numbered = listed.filter(pick => pick.value is :number(_))
-  if numbered.size == listed.size and listed.size > 1 { return numbered }
-
-  other = listed.first_where(pick => pick.value is :other) else Pick { field, value: :other }
-  if field.bits > 16 or (1 << field.bits) - numbered.size > 1 { return numbered + [other] }
-  for number in 0..(1 << field.bits) {
-    if numbered.all(pick => pick.value != :number(number)) {
-      return numbered + [Pick { ..other, value: :number(number) }]
-    }
-  }
-
-  numbered
 }
 
 pub fn pick_for(picks: [Pick], field: Source) -> read Pick? {
@@ -93,13 +104,18 @@ pub spec fn covers(options: Options, picks: [Pick], found: [List<Pick>]) -> Bool
 pub fn Options.variants(self, items: [Item]) -> List<List<Pick>> fails TooManyVariants {
   claim if succeeds { result.size > 0 and covers(self, [], result) }
 
-  @continued([], items)
+  found = @continued([], items)
+  if found.is_empty() {
+    panic("a message can always take the first value that it comes to")
+  }
+
+  found
 }
 
 // Every way to get through these items, given what has been picked already.
 pub fn Options.continued(self, picks: [Pick], items: [Item]) -> List<List<Pick>>
     fails TooManyVariants {
-  claim if succeeds { result.size > 0 and covers(self, picks, result) }
+  claim if succeeds { covers(self, picks, result) }
 
   var found: List<List<Pick>> = [picks]
   for item in items {
@@ -120,7 +136,7 @@ pub fn Options.continued(self, picks: [Pick], items: [Item]) -> List<List<Pick>>
 
 // Every way to get through one item.
 fn Options.through(self, picks: [Pick], item: Item) -> List<List<Pick>> fails TooManyVariants {
-  claim if succeeds { result.size > 0 and covers(self, picks, result) }
+  claim if succeeds { covers(self, picks, result) }
 
   match item.kind {
     :repeat(group) => @continued(picks, group.body)
@@ -130,30 +146,61 @@ fn Options.through(self, picks: [Pick], item: Item) -> List<List<Pick>> fails To
 }
 
 fn Options.branches(self, picks: [Pick], choice: Choice) -> List<List<Pick>> fails TooManyVariants {
-  claim if succeeds { result.size > 0 and covers(self, picks, result) }
+  claim if succeeds { covers(self, picks, result) }
 
   if pick_for(picks, choice.field) is some(pick) {
     return @continued(picks, choice.body_for(pick.value))
   }
 
-  listed = @of(choice.field)
+  values = @of(choice.field.line, picks)
   var found = List<List<Pick>>()
-  for i, pick in listed {
-    invariant every done in listed[..i] { covers(self, picks + [done], found) }
+  for i, value in values {
+    invariant every done in values[..i] {
+      covers(self, picks + [Pick { field: choice.field, value: done }], found)
+    }
 
-    found.append(@continued(picks + [pick], choice.body_for(pick.value)))
+    longer = picks + [Pick { field: choice.field, value }]
+    if @rules_out_a_pick(choice.field, longer) { continue }
+    found.append(@continued(longer, choice.body_for(value)))
     if found.size > most_variants { fail TooManyVariants {} }
   }
 
+  prove every real: Wire {
+    if real.takes(self, picks) { values.has(real.value(choice.field.line)) }
+  }
+
   found
+}
+
+// A field may have been given a value from a block that this one's pick now leads away from.
+fn Options.rules_out_a_pick(self, latest: Source, picks: [Pick]) -> Bool {
+  claim if result { covers(self, picks, []) }
+
+  for field in @dependents.get(latest.line) else return false {
+    pick = pick_for(picks, field) else continue
+    if not @of(field.line, picks).has(pick.value) { return true }
+  }
+
+  false
+}
+
+// A `when` that a variant takes. `field` is the line of the type field that it tests.
+pub data Taken { line: Int, field: Int, value: Value, name: Text }
+
+// The first name that's given to a pick's value. A number that has no `when` of its own is the one
+// that `other` stands for.
+pub fn Pick.name_from(self, taken: [Taken]) -> Text {
+  own = taken.filter(case => case.field == @field.line)
+  value: Value = if own.any(case => case.value == @value) { @value } else { :other }
+  own.first_where(case => case.value == value and case.name != "")?.name else ""
 }
 
 pub fn Pick.value_text(self) -> Text {
   if @value is :number(number) { "{number}" } else { "other" }
 }
 
-// Such as "Setup (Type = 1)", or just "Type = 1".
-pub fn Pick.text(self) -> Text {
+// Such as "Setup (Type = 1)", or just "Type = 1" if it has no name.
+pub fn Pick.text(self, name: Str) -> Text {
   condition = "{@field.name} = {@value_text()}"
-  if @name.is_empty() { condition } else { "{@name} ({condition})" }
+  if name.is_empty() { condition } else { "{name} ({condition})" }
 }

@@ -1,8 +1,12 @@
+import ./analysis
 import ./parser
 
 fn variants_of(text: Str) -> List<Text> {
   items = parser.parse(text).items
-  Options(items).variants(items).map(picks => picks.map(pick => pick.text()).join(", "))
+  count = Options(items).variants(items).size
+  names = analysis.analyze(text).variants.map(variant => variant.name())
+  expect names.size == count
+  names
 }
 
 test "a message with no type field has one variant" { expect variants_of("ID: 8") == [""] }
@@ -40,6 +44,38 @@ test "a variant keeps its name if an earlier when for its value has none" {
     == ["Setup (T = 1)", "Release (T = 2)"]
 }
 
+test "a value that's tested above another field's blocks still goes only with its own block" {
+  text = "T: 8\nC: 8\nwhen C = 9: Echo\nwhen T = 1\n  when C = 1: Start\nwhen T = 2\n  when C = 9"
+  expect variants_of(text)
+    == ["Echo (C = 9), T = 1", "Echo (C = 9), T = 2", "Start (C = 1), T = 1", "C = other, T = 2"]
+}
+
+const codes = "  when T = 1\n    when C = 1: Start\n      A: 4\n    when C = 2\n      B: 4\n"
+  + "  when T = 2\n    when C = 3: Add\n      D: 4\n    when C = 4\n      E: 4\n"
+
+fn ends_of(text: Str) -> List<Text> {
+  analysis.analyze(text).variants.map(variant => variant.layout.end().text())
+}
+
+test "a group's length goes by the codes that each type has" {
+  expect ends_of("repeat G * 2\n  T: 4\n  C: 8\n{codes}") == ["32", "32", "32", "32"]
+  expect ends_of("repeat G * any\n  T: 4\n  C: 8\n{codes}align 16") == ["B", "B", "B", "B"]
+}
+
+test "a field above a group has the values of every entry's blocks, but not their names" {
+  text = "C: 8\nrepeat G * 2\n  T: 4\n{codes}"
+  expect variants_of(text)[..4]
+    == ["T = 1, Start (C = 1)", "T = 1, C = 2", "T = 1, C = 3", "T = 1, C = 4"]
+
+  // With C = 3, the entry that's drawn has no block, but one with T = 2 does.
+  expect ends_of(text)[2] == "B"
+}
+
+test "other can be as great as the values that only another block lists" {
+  text = "T: 8\nC: 2\nwhen T = 1\n  when C = 3\nwhen T = 2\n  when C = 0\n  when C = other\n"
+  expect analysis.analyze("{text}    D: C - 3 bytes").findings.is_empty()
+}
+
 // Its value is 0, 1 or other.
 data When { value: Bool?, is_named: Bool }
 
@@ -52,9 +88,10 @@ test "a variant has the first name that any when gives its value" (whens: List<W
     "ID: 8\nwhen T = {whens[i].value_text()}{if whens[i].is_named { ": N{i}" } else { "" }}\n"
   })
 
-  items = parser.parse("T: 8\n{blocks.join("")}").items
-  for pick in Options(items).variants(items).flat_map(picks => picks) {
-    first = whens.find_where(when => when.is_named and when.value_text() == pick.value_text())
-    expect pick.name == (first.map(i => "N{i}") else "")
+  for variant in analysis.analyze("T: 8\n{blocks.join("")}").variants {
+    for pick in variant.picks {
+      first = whens.find_where(when => when.is_named and when.value_text() == pick.value_text())
+      expect variant.name_of(pick) == (first.map(i => "N{i}") else "")
+    }
   }
 }

@@ -10,9 +10,13 @@ part proofs/wire
 // of its own, which are those below the group's line.
 pub spec type Entry = first | later(outer: Entry, line: Int, start: Int)
 
-// A real message. It has any number at all for each line and offset, which decides a type field's
-// value, a count or a length.
-pub spec data Wire { options: Options, numbers: SpecMap<(Int, Int), Int>, entry: Entry = :first }
+// A message. It has any number at all for each line and offset, which decides a count or a length,
+// and any value for each type field of each entry.
+pub spec data Wire {
+  numbers: SpecMap<(Int, Int), Int>,
+  values: SpecMap<(Int, Entry), Value>,
+  entry: Entry = :first,
+}
 
 spec fn Wire.number(self, line: Int, at: Int) -> Int {
   claim result >= 0
@@ -20,24 +24,42 @@ spec fn Wire.number(self, line: Int, at: Int) -> Int {
   max(@numbers.get((line, at)) else 0, 0)
 }
 
-// Where the entry that a type field belongs to starts, or -1 if that's the first.
-spec fn owner(entry: Entry, line: Int) -> Int {
+// The entry that a type field belongs to, going by just the groups that begin above it.
+spec fn owner(entry: Entry, line: Int) -> Entry {
   match entry {
-    :first => -1
-    :later(outer, group_line, start) => if line > group_line { start } else { owner(outer, line) }
+    :first => :first
+    :later(outer, group_line, start) if line > group_line =>
+      :later(owner(outer, group_line), group_line, start)
+    :later(outer, _, _) => owner(outer, line)
   }
 }
 
-// A type field has any one of its options.
 pub spec fn Wire.value(self, line: Int) -> Value {
-  listed = @options.listed(line)
-  if listed.size == 0 { return :other }
-  listed[@number(line, owner(@entry, line)) % listed.size].value
+  @values.get((line, owner(@entry, line))) else :other
 }
 
-// Whether the message has these values in its type fields.
+spec fn Wire.has(self, picks: [Pick]) -> Bool {
+  every pick in picks { @value(pick.field.line) == pick.value }
+}
+
+// Whether each type field has one of the values that the others leave it.
+spec fn Wire.keeps_to(self, options: Options) -> Bool {
+  opaque
+  every picks: List<Pick> {
+    every line: Int {
+      if @has(picks) { options.allows(line, @value(line), picks) }
+    }
+  }
+}
+
+// A message is a real one if that's so in every entry.
+spec fn Wire.is_real(self, options: Options) -> Bool {
+  every entry: Entry { Wire { ..self, entry }.keeps_to(options) }
+}
+
+// Whether it's a real message that has these values in its type fields.
 pub spec fn Wire.takes(self, options: Options, picks: [Pick]) -> Bool {
-  identical(@options, options) and every pick in picks { @value(pick.field.line) == pick.value }
+  @is_real(options) and @has(picks)
 }
 
 // The block for the field's value, or else the one for `other`.

@@ -72,7 +72,12 @@ pub action download_picture() {
 }
 
 fn file_name(extension: Str) -> Text {
-  picks = shown().picks.map(pick => if pick.name == "" { pick.text() } else { pick.name })
+  variant = shown()
+  picks = variant.picks.map(pick => {
+    name = variant.name_of(pick)
+    if name == "" { pick.text(name) } else { name }
+  })
+
   "{draft.file_stem(picks.join(" "))}.{extension}"
 }
 

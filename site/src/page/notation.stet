@@ -44,7 +44,7 @@ const topics: List<Topic> = [
   Topic {
     title: "Variants",
     sample: "Type: 8\nwhen Type = 1: Setup\n  Cell: 16\nwhen Type = other\n  Body: any bytes",
-    explanation: "Each value gets a figure of its own. If a field has only one “when”, its block is optional, and the message is drawn with and without it.",
+    explanation: "Each value gets a figure of its own. If a field has only one “when”, its block is optional, and the message is drawn with and without it. A “when” inside a block is only for the variants that take that block.",
   },
 ]
 

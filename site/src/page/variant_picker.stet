@@ -24,12 +24,12 @@ view TypeField(alternatives: [Alternative]) {
       pick = alternative.pick
       <button
         class="small"
-        aria-label={pick.text()}
+        aria-label={pick.text(alternative.name)}
         aria-pressed={alternative.is_shown}
         on.click={selection.show_variant(alternative.variant)}
       >
         <span class="value">{pick.value_text()}</span>
-        {pick.name}
+        {alternative.name}
         if alternative.has_problem {
           <span class="danger flag" title="This has a problem">
             <Icon name={icons.triangle_alert}/>

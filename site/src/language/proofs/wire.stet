@@ -14,7 +14,7 @@ pub proof fn entries_are_alike(real: Wire, group: Group, line: Int, count: Int, 
 
 // Whether two entries of one message share the type fields down to this line.
 spec fn agree_above(a: Wire, b: Wire, line: Int) -> Bool {
-  identical(a.options, b.options) and identical(a.numbers, b.numbers) and every field: Int {
+  identical(a.values, b.values) and identical(a.numbers, b.numbers) and every field: Int {
     if field <= line { owner(a.entry, field) == owner(b.entry, field) }
   }
 }
@@ -54,11 +54,16 @@ proof fn same_entries_end(
   at: Int,
 ) {
   require agree_above(a, b, line) and chooses_above(group.body, line)
+  require Int.min_value() <= group_line <= Int.max_value()
   claim a.entries_end(group, group_line, count, at) == b.entries_end(group, group_line, count, at)
 
   if count > 0 {
     same_entries_end(a, b, line, group, group_line, count - 1, at)
     start = a.entries_end(group, group_line, count - 1, at)
+    if group_line <= line {
+      prove owner(a.entry, group_line) == owner(b.entry, group_line)
+    }
+
     same_end(
       a.in_entry(group_line, count - 1, start),
       b.in_entry(group_line, count - 1, start),
