@@ -46,3 +46,26 @@ test "Undo and Redo change nothing once another message has taken this one's pla
   tab.reload()
   expect tab.value(description) == text
 }
+
+// Types a last line, and then a line break that it takes away again.
+fn open_without_last_break(text: Str) -> BrowserTab {
+  tab = open_with(text)
+  tab.press("enter")
+  tab.press("backspace")
+  expect tab.value(description) == text
+  tab
+}
+
+test "Redo brings back what a pin button wrote on the last line" {
+  (text, button, edited) = each(
+    ("Type: 8\nCRC: 16", "Pin at 8", "Type: 8\nCRC: 16 @ 8"),
+    ("Type: 8\nCRC: 16 @ 8", "Unpin from 8", "Type: 8\nCRC: 16"),
+    ("Type: 4\nCRC: 16 @ 8", "Move the pin to 4", "Type: 4\nCRC: 16 @ 4"),
+    ("Type: 4\nCRC: 16 @ 8", "Pad to 8", "Type: 4\npad to 8\nCRC: 16 @ 8"),
+  )
+  tab = open_without_last_break(text)
+  tab.click(box("CRC"))
+  tab.click(button)
+  expect after(tab, "ctrl+z") == text
+  expect after(tab, "ctrl+shift+z") == edited
+}
