@@ -1,3 +1,4 @@
+import random
 import test_tabs { BrowserTab, becomes_true, css, open_tab }
 import ../examples
 import ./steps { box, description, open_with }
@@ -68,4 +69,60 @@ test "Redo brings back what a pin button wrote on the last line" {
   tab.click(button)
   expect after(tab, "ctrl+z") == text
   expect after(tab, "ctrl+shift+z") == edited
+}
+
+type Step = letter | enter | backspace | indent | retype | paste | pin | replace | undo | redo
+
+const steps_to_draw: List<Step> = Step.all[..] + [Step.pin, Step.undo, Step.undo, Step.redo]
+
+fn take_step(tab: BrowserTab, step: Step, edit dice: random.Rng) {
+  match step {
+    :letter => tab.press_in(description, "8")
+    :enter => tab.press_in(description, "enter")
+    :backspace => tab.press_in(description, "backspace")
+    :indent => tab.press_in(description, "tab")
+    :paste => tab.paste(description, "\nID: 4\n")
+    :retype => {
+      for key in ["ctrl+end", "shift+home", "4"] { tab.press_in(description, key) }
+    }
+    :pin => {
+      for key in ["ctrl+end", ["home", "up"][dice.below(2)]] { tab.press_in(description, key) }
+      if tab.count(css(".readout button")) == 1 { tab.click(css(".readout button")) }
+    }
+    :replace => _ = replace(tab, Replacement.all[dice.below(3)])
+    :undo | :redo => {}
+  }
+}
+
+// The edits are at the end of the text, where a browser's own history goes wrong.
+test "Undo only gives an earlier text of this message, and Redo just what Undo took away" {
+  set_time_limit(120s)
+  var dice = random.new(each(1, 2, 3, 4))
+  tab = open_tab("/")
+  var text = replace(tab, :open)
+  var held: List<Text> = [text], undone = List<Text>(), taken = List<Step>()
+  for _ in 0..60 {
+    step = steps_to_draw[dice.below(steps_to_draw.size)]
+    taken.push(step)
+    match step {
+      :undo => {
+        earlier = after(tab, "ctrl+z")
+        expect (taken, held.has(earlier)) == (taken, true)
+        expect earlier != text or text == held[0]
+        if earlier != text { undone.push(text) }
+      }
+      :redo => expect (taken, after(tab, "ctrl+shift+z")) == (taken, undone.pop() else text)
+      else => {
+        take_step(tab, step, edit dice)
+        if step is :replace { held.clear() }
+        if step is :replace or tab.value(description) != text { undone.clear() }
+        held.push(tab.value(description))
+      }
+    }
+
+    text = tab.value(description)
+  }
+
+  tab.reload()
+  expect tab.value(description) == text
 }
