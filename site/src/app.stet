@@ -5,6 +5,7 @@ import widgets/toasts
 import widgets/tooltips
 import ./page/editor { Editor }
 import ./page/export_buttons { ExportButtons }
+import ./page/history
 import ./page/preview { Preview }
 
 const config = site.Config { base: "./" }
@@ -28,7 +29,7 @@ task follow_window {
 }
 
 view Page() {
-  <div class="app" class.stacked={@is_narrow}>
+  <div class="app" class.stacked={@is_narrow} on.keydown={history.take_key(event)}>
     <header class="top-bar">
       <img src="logo.svg" alt="" width="28" height="28"/>
       <h1>"Message Bit Layout Writer"</h1>
@@ -36,7 +37,7 @@ view Page() {
     </header>
     <main>
       if @is_narrow { <Preview/> }
-      // The editor stays in its pane at any width, since a new text field would have no Undo.
+      // The editor stays in its pane at any width, so that it keeps its focus and its caret.
       <Panes panes={if @is_narrow { text_alone } else { side_by_side }}>
         view pane(index) {
           if index == 0 { <Editor/> } else { <Preview/> }

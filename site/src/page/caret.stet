@@ -22,11 +22,40 @@ pub fn select_line(number: Int) {
   show_line()
 }
 
-// This types the new line into the field, so that the browser's own Undo takes it back.
+// This types the new line into the field, so that it's an edit like any other.
 pub fn replace_line(number: Int, text: Str) {
   select(number, with_indent: true)
   _ = document.exec_command(:insert_text, text)
   show_line()
+}
+
+pub fn range() -> (Int, Int) {
+  area = field() else panic("the editor is always on the page")
+  (area.selection_start, area.selection_end)
+}
+
+// Puts a text in the field, with the caret just after where it differs from the one before.
+pub fn go_to_change(before: Str, text: Str) {
+  area = field() else panic("the editor is always on the page")
+  shorter = min(before.size, text.size)
+  var head = 0, tail = 0
+  while head < shorter and before[head] == text[head] { head += 1 }
+  while head + tail < shorter and before[before.size - 1 - tail] == text[text.size - 1 - tail] {
+    tail += 1
+  }
+
+  end = text.first_bytes(text.size - tail).utf16_size()
+  area.value = text
+  area.set_selection_range(end, end)
+  area.focus(prevent_scroll: true)
+  show_edit()
+}
+
+// An edit can push its box out of sight, and the list of problems can grow over its line.
+pub fn show_edit() {
+  follow()
+  show_line()
+  selection.show_box()
 }
 
 // The browser counts positions in UTF-16 units. A byte order mark is one of them, and `lines` would

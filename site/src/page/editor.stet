@@ -5,6 +5,7 @@ import ../language/statement
 import ./caret
 import ./draft
 import ./file_bar { FileBar }
+import ./history
 import ./problems { Problems }
 import ./selection
 
@@ -32,7 +33,11 @@ pub view Editor() {
         language="yaml"
         marks={marks_for_findings()}
         value={edit @typed}
-        on.input={take_edit(value)}
+        on.beforeinput={history.expect_input(kind_of(event.handle))}
+        on.input={
+          history.take_input(kind_of(event.handle), value)
+          @typed = draft.text
+        }
       />
       if selection.line is some(line) and line <= draft.text.lines().size + 1 {
         <div
@@ -45,12 +50,8 @@ pub view Editor() {
   </section>
 }
 
-// An edit can push its box out of sight, and the list of problems can grow over its line.
-fn take_edit(text: Str) {
-  draft.set_text(text)
-  caret.follow()
-  caret.show_line()
-  selection.show_box()
+fn kind_of(handle: EventHandle) -> Text {
+  browser.event_of(handle)?.as<InputEvent>()?.input_type else ""
 }
 
 fn marks_for_findings() -> List<code_view.Mark> {

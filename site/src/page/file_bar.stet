@@ -8,6 +8,7 @@ import widgets/toasts
 import ../examples
 import ../figure/figure { Format }
 import ./draft
+import ./history
 import ./notation { NotationButton }
 import ./selection
 
@@ -101,6 +102,7 @@ fn replace_draft(text: Str, format: Format) {
   draft.set_text(text)
   draft.set_format(format)
   @as_opened = none
+  history.forget()
   selection.clear()
   Window.scroll("lines", 0, 0)
 }

@@ -100,23 +100,23 @@ test "Undo only gives an earlier text of this message, and Redo just what Undo t
   var dice = random.new(each(1, 2, 3, 4))
   tab = open_tab("/")
   var text = replace(tab, :open)
-  var held: List<Text> = [text], undone = List<Text>(), taken = List<Step>()
+  var texts: List<Text> = [text], undone = List<Text>(), taken = List<Step>()
   for _ in 0..60 {
     step = steps_to_draw[dice.below(steps_to_draw.size)]
     taken.push(step)
     match step {
       :undo => {
         earlier = after(tab, "ctrl+z")
-        expect (taken, held.has(earlier)) == (taken, true)
-        expect earlier != text or text == held[0]
+        expect (taken, texts.has(earlier)) == (taken, true)
+        expect earlier != text or text == texts[0]
         if earlier != text { undone.push(text) }
       }
       :redo => expect (taken, after(tab, "ctrl+shift+z")) == (taken, undone.pop() else text)
       else => {
         take_step(tab, step, edit dice)
-        if step is :replace { held.clear() }
+        if step is :replace { texts.clear() }
         if step is :replace or tab.value(description) != text { undone.clear() }
-        held.push(tab.value(description))
+        texts.push(tab.value(description))
       }
     }
 
@@ -125,4 +125,28 @@ test "Undo only gives an earlier text of this message, and Redo just what Undo t
 
   tab.reload()
   expect tab.value(description) == text
+}
+
+test "a run of typing is one step, which a move of the caret ends, and the caret follows Undo" {
+  tab = open_tab("/")
+  _ = replace(tab, :open)
+  for key in ["ctrl+end", "up", "end", "0", "0", "up", "end", "1", "6", "backspace", "backspace"] {
+    tab.press_in(description, key)
+  }
+
+  expect after(tab, "ctrl+z") == "title Release\nCause: 816\nTimer: 800\n"
+  expect after(tab, "ctrl+z") == "title Release\nCause: 8\nTimer: 800\n"
+  expect after(tab, "ctrl+z") == release
+  expect after(tab, "ctrl+y") == "title Release\nCause: 8\nTimer: 800\n"
+  expect after(tab, "4") == "title Release\nCause: 8\nTimer: 8004\n"
+}
+
+test "Undo works from outside the editor, and after another tab has changed only the format" {
+  tab = open_with("Type: 8\nCRC: 16")
+  tab.click(box("CRC"))
+  tab.click("Pin at 8")
+  open_tab("/").type("Bits in a row", "8 bits")
+  tab.click("Fields")
+  tab.press("ctrl+z")
+  expect tab.value(description) == "Type: 8\nCRC: 16" and tab.is_focused(description)
 }
