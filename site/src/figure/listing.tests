@@ -79,8 +79,11 @@ test "a document shows any title and variant's name as they were typed" (chosen:
   for opening in openings {
     typed = "{opening}{rest}".words().list().join(" ")
     if typed.is_empty() { continue }
-    lines = markdown_for("title {typed}\nT: 8\nwhen T = 1: {typed}\n  ID: 8").lines()
+
+    // Only a title can have a colon and a space.
+    name = typed.replace(": ", ":")
+    lines = markdown_for("title {typed}\nT: 8\nwhen T = 1: {name}\n  ID: 8").lines()
     expect as_paragraph(lines[0]) == typed
-    expect as_paragraph(lines[2]) == "{typed} (T = 1): 16 bits (2 bytes)"
+    expect as_paragraph(lines[2]) == "{name} (T = 1): 16 bits (2 bytes)"
   }
 }

@@ -113,7 +113,9 @@ pub fn read_own_width(text: Str, scope: Scope) -> Length {
   }
 
   unit = product_of(factor, unit_word else 1)
-  if count is not :number(_) and second is none and unit_word is none { fail no_unit(first) }
+  if count is not :number(_) and second is none and unit_word is none {
+    fail if is_product { no_unit(first, scope) } else { not_a_width() }
+  }
 
   match count {
     :number(number) => :fixed(product_of(number, unit))
@@ -143,8 +145,21 @@ fn product_of(count: Size, unit: Bits) -> Bits {
 
 pub fn no_number() -> Mistake { Mistake("One side of the * has to be a number.") }
 
-pub fn no_unit(counted: Str) -> Mistake {
-  Mistake("Give a number of bits, or say what's counted, as in “{counted} bytes”.")
+// It only says to add a unit if that would make a width that a field above gives.
+pub fn no_unit(width: Str, scope: Scope) -> Mistake {
+  if not is_measured("{width} bytes", scope) { return not_a_width() }
+  Mistake("Give a number of bits, or say what's counted, as in “{width} bytes”.")
+}
+
+pub fn not_a_width() -> Mistake {
+  Mistake(
+    "Write a width as a number of bits, or with its unit, as in “16”, “2 bytes” or “any bytes”."
+  )
+}
+
+pub fn is_measured(width: Str, scope: Scope) -> Bool {
+  length = read_own_width(width, scope) catch _ { return false }
+  length is :measured(_)
 }
 
 fn out_of_range() -> Mistake {

@@ -84,7 +84,7 @@ test "a message that is too large has a finding and no variants" {
   for text in [
     "repeat Sample * 1001\n  I: 9\n  Q: 9",
     "repeat A * 9999999999999\n  repeat B * 9999999999999\n    I: 9",
-    "F: 1\nwhen F = 1\n".repeat(8),
+    "F: 1\nwhen F = 1\n\n".repeat(8),
     "A line from some other file\n".repeat(2001),
   ] {
     analysis = analyze(text)
@@ -108,7 +108,7 @@ test "how much each kind of line counts toward the limit" {
 
 test "a line counts once toward the limit, however many variants share it" {
   set_time_limit(120s)
-  flags = "F: 1\nwhen F = 1\n".repeat(7)
+  flags = "F: 1\nwhen F = 1\n\n".repeat(7)
   expect analyze(flags + filler(1986)).variants.map(variant => variant.layout.pieces.size)
     == List.filled(128, 1993)
   expect analyze(flags + filler(1987)).variants.is_empty()

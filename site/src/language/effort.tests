@@ -12,7 +12,7 @@ fn variant_count(text: Text) -> Int {
 }
 
 // They make the most variants that there can be.
-fn flags(margin: Str) -> Text { "{margin}F: 1\n{margin}when F = 1\n".repeat(7) }
+fn flags(margin: Str) -> Text { "{margin}F: 1\n{margin}when F = 1\n\n".repeat(7) }
 
 fn whens(margin: Str, count: Size) -> Text {
   List.filled_by(count, value => "{margin}when T = {value}\n").join("")

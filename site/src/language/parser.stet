@@ -9,11 +9,19 @@ const deepest_block = 6
 // While a field's own line is being corrected, the lines that refer to it take it to be this wide.
 const assumed_bits = 64
 
-type Parser { title: Text = "", problems: List<Problem> = [], scope: Scope = Scope {} }
+type Parser {
+  // The number of each line that's written as a field, whichever block it's in.
+  field_lines: Set<Int>,
+  title: Text = "",
+  problems: List<Problem> = [],
+  scope: Scope = Scope {},
+}
 
 pub fn parse(text: Str) -> Message {
-  var parser = Parser {}
-  items = parser.block(statement.lines_of(text), 0)
+  lines = statement.lines_of(text)
+  fields = lines.filter(line => statement.is_field(line.code))
+  var parser = Parser { field_lines: Set.of(fields.map(line => line.number)) }
+  items = parser.block(lines, 0)
   Message { title: parser.title, items, problems: parser.problems }
 }
 
@@ -41,6 +49,10 @@ fn body_of(header: Line, later: [Line]) -> [Line] {
 
 fn Parser.add(edit self, edit items: List<Item>, line: Line, body: [Line], depth: Int)
     fails Mistake {
+  if not body.is_empty() and statement.is_field(line.code) {
+    fail Mistake("Write a group with a * and no colon, as in “repeat Antenna * 4”.")
+  }
+
   if not body.is_empty() and depth == deepest_block {
     fail Mistake("Blocks can only be nested {deepest_block} deep.")
   }
@@ -51,6 +63,7 @@ fn Parser.add(edit self, edit items: List<Item>, line: Line, body: [Line], depth
     :when(field, value, name) => {
       source = @scope.source(field)
       check_case(items, source, value)
+      if body.is_empty() and @field_lines.has(line.number + 1) { check_indenting(items, source) }
       case = Case { line: line.number, value, name, body: @block(body, depth + 1) }
       return add_case(edit items, source, case)
     }
@@ -100,10 +113,24 @@ fn check_case(items: [Item], field: Source, value: Value) {
     fail Mistake("{number} doesn't fit in {field.name}, which has {field.bits.with_noun("bit")}.")
   }
 
-  :choice(choice) = (items.last() else return).kind else return
-  if choice.field == field and choice.cases.first_where(case => case.value == value) is some(same) {
+  if run_so_far(items, field).first_where(case => case.value == value) is some(same) {
     fail Mistake("Line {same.line} already has this value of {field.name}.")
   }
+}
+
+// For an empty `when` that has a field right after it. One block with something in it shows that
+// the author knows to indent.
+fn check_indenting(items: [Item], field: Source) {
+  if run_so_far(items, field).all(case => case.body.is_empty()) {
+    fail Mistake(
+      "Indent this variant's fields under it. If it has none, leave a blank line after it."
+    )
+  }
+}
+
+fn run_so_far(items: [Item], field: Source) -> [Case] {
+  :choice(choice) = (items.last() else return []).kind else return []
+  if choice.field == field { choice.cases } else { [] }
 }
 
 // A `when` joins the ones just above it, if they're about the same field.

@@ -74,7 +74,12 @@ fn keyword_of(code: Str) -> (Str, Str) {
   if code.has(':') and not may_have_colon { ("", code) } else { (word, rest) }
 }
 
-pub fn opens_block(code: Str) -> Bool { keyword_of(code).0 is "repeat" | "when" }
+pub fn is_field(code: Str) -> Bool { keyword_of(code).0 == "" }
+
+// A field such as "repeat Beam: 4" was meant for a group, if it has lines indented under it.
+pub fn opens_block(code: Str) -> Bool {
+  keyword_of(code).0 is "repeat" | "when" or code.cut_last(':').0.cut(' ').0 == "repeat"
+}
 
 pub fn read(code: Str, scope: Scope) -> Statement {
   match keyword_of(code) {
@@ -92,12 +97,24 @@ fn read_field(code: Str, scope: Scope) -> Statement {
   (name, rest) = code.cut_last(':')
   (width, pin) = (rest else "").cut('@')
   if name.is_blank() { fail Mistake("This field needs a name before the colon.") }
+  check_name(name, "Give each field its own line, as in “Version: 4”.")
+  if name.trim() == "align" {
+    fail Mistake("Write align with no colon, as in “align 32”, or give this field another name.")
+  }
+
   if width.is_blank() {
     fail Mistake("{name.trim()} needs a width, such as 4 or 2 bytes.")
   }
 
   (length, unit) = amount.read_width(width, scope)
   :field(name.trim(), length, unit, read_pin(pin))
+}
+
+// What follows a colon and a space was most likely meant for a width.
+fn check_name(name: Str, advice: Str) {
+  if name.trim().contains(": ") {
+    fail Mistake("A name can't have a colon and a space. {advice}")
+  }
 }
 
 fn read_pin(text: Str?) -> Size? {
@@ -152,6 +169,7 @@ fn read_when(rest: Str) -> Statement {
   }
 
   if field.is_blank() { fail unfinished_when() }
+  check_name(name else "", "Indent a variant's fields on the lines under its when.")
   :when(field.trim(), chosen else fail unfinished_when(), (name else "").trim())
 }
 

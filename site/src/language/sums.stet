@@ -41,7 +41,10 @@ pub fn read(text: Str, unit: Bits?, scope: Scope) -> Measure? {
   name = only_one_of(names)
 
   Term { factor, constant } = value_of(tokens).times(Term { constant: unit else 1 })
-  if unit is none and not tokens.has(:sign(:times)) { fail amount.no_unit(text) }
+  if unit is none and not tokens.has(:sign(:times)) {
+    fail if known is none { amount.not_a_width() } else { amount.no_unit(text, scope) }
+  }
+
   counter = scope.source(name)
   if factor <= 0 {
     fail Mistake("A sum has to grow as {name} does, and this one doesn't.")

@@ -10,10 +10,10 @@ data Split { width: Str, word: Str, name: Str }
 pub fn read(text: Str, scope: Scope) -> (Measure, Unit) {
   // A name may have either word in it, so each split is tried, and none is needed for such a name.
   splits = splits_of(text)
-  split = if splits.is_empty() or is_a_length(text, scope) {
+  split = if splits.is_empty() or amount.is_measured(text, scope) {
     none
   } else {
-    splits.first_where(split => scope.has(split.name) and is_a_length(split.width, scope))
+    splits.first_where(split => scope.has(split.name) and amount.is_measured(split.width, scope))
       else splits.last()
   }
 
@@ -46,11 +46,6 @@ fn length_in(width: Str, scope: Scope) -> Measure {
   }
 
   fail Mistake("Follow until with a width that has a field in it, as in “until Length bytes”.")
-}
-
-fn is_a_length(width: Str, scope: Scope) -> Bool {
-  _ = length_in(width, scope) catch _ { return false }
-  true
 }
 
 fn origin_in(split: Split, scope: Scope) -> Origin {

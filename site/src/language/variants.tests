@@ -26,7 +26,7 @@ test "other isn't a variant if every value is listed" {
 }
 
 test "a field has one value throughout a variant" {
-  expect variants_of("T: 4\nwhen T = 1\nID: 8\nwhen T = 2\nwhen T = 1") == ["T = 1", "T = 2"]
+  expect variants_of("T: 4\nwhen T = 1\n\nID: 8\nwhen T = 2\nwhen T = 1") == ["T = 1", "T = 2"]
 }
 
 test "a type field multiplies only the variants that reach it" {
@@ -35,12 +35,12 @@ test "a type field multiplies only the variants that reach it" {
 }
 
 test "seven independent flags are the most" {
-  expect variants_of("F: 1\nwhen F = 1\n".repeat(7)).size == 128
-  expect variants_of("F: 1\nwhen F = 1\n".repeat(60)) fails TooManyVariants {}
+  expect variants_of("F: 1\nwhen F = 1\n\n".repeat(7)).size == 128
+  expect variants_of("F: 1\nwhen F = 1\n\n".repeat(60)) fails TooManyVariants {}
 }
 
 test "a variant keeps its name if an earlier when for its value has none" {
-  expect variants_of("T: 4\nwhen T = 1\nID: 8\nwhen T = 1: Setup\nwhen T = 2: Release")
+  expect variants_of("T: 4\nwhen T = 1\n\nID: 8\nwhen T = 1: Setup\nwhen T = 2: Release")
     == ["Setup (T = 1)", "Release (T = 2)"]
 }
 
@@ -85,7 +85,7 @@ fn When.value_text(self) -> Text {
 
 test "a variant has the first name that any when gives its value" (whens: List<When>) {
   blocks = List.filled_by(whens.size, i => {
-    "ID: 8\nwhen T = {whens[i].value_text()}{if whens[i].is_named { ": N{i}" } else { "" }}\n"
+    "\nID: 8\nwhen T = {whens[i].value_text()}{if whens[i].is_named { ": N{i}" } else { "" }}\n"
   })
 
   for variant in analysis.analyze("T: 8\n{blocks.join("")}").variants {
