@@ -1,9 +1,9 @@
 // Decides what's written in each box. A label that doesn't fit goes into the key, and its box gets
 // a letter in its place.
 import unicode
-import unicode/wrapping
 import ../rules/layout { Layout, Piece }
 import ../rules/offset
+import ./direction
 import ./grid { Cell, Row }
 import ./wording
 
@@ -67,7 +67,7 @@ fn spots_to_label(spots: [Spot]) -> List<Spot> {
 
 // The ways to label a box, best first.
 fn labels_for(layout: Layout, piece: Piece, spot: Spot, is_continued: Bool = false) -> List<Text> {
-  (label, width) = (piece.part.label, wording.width(layout, piece))
+  (label, width) = (direction.set_apart(piece.part.label), wording.width(layout, piece))
   match piece.part.role {
     :padding if spot.is_shortened or piece.exact_bits() is none => ["pad {width}"]
     :padding => ["pad"]
@@ -88,7 +88,7 @@ fn explains_itself(piece: Piece) -> Bool {
 
 fn first_that_fits(labels: [Text], room: Int) -> List<Text>? {
   for label in labels {
-    lines = wrapping.at_spaces(label, F64(room), word => F64(unicode.display_width(word)))
+    lines = direction.wrapped(label, room)
     if lines.size <= most_lines and lines.all(line => unicode.display_width(line) <= room) {
       return lines
     }

@@ -1,10 +1,10 @@
 // The figure as a drawing: a heading, a ruler, the rows of boxes and the key, in pixels.
 import unicode
-import unicode/wrapping
 import ../language/analysis { Variant }
 import ../rules/layout { Piece }
 import ./boxes { PieceBox, Tile }
 import ./captions { Caption }
+import ./direction
 import ./figure { Figure, Format, KeyEntry }
 import ./grid { Row }
 import ./marks { Font, Mark }
@@ -88,7 +88,7 @@ fn Pen.paragraph(edit self, text: Str, font: Font) -> List<Mark> {
   var lines = List<Mark>()
   if text.is_empty() { return lines }
   room = font.characters_in(@bit_width * @format.row_bits)
-  for line in wrapping.at_spaces(text, F64(room), word => F64(unicode.display_width(word))) {
+  for line in direction.wrapped(text, room) {
     lines.push(:words(@left, @y + font.size, line, font))
     @right = max(@right, @left + font.pixels_for(unicode.display_width(line)))
     @y += font.size + 6

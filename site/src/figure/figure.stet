@@ -1,11 +1,14 @@
 // All that a figure says, whether it's then drawn or typed.
 import ../language/analysis { Variant }
 import ../language/bounds { Least, Shortfall }
+import ../language/message { Source }
+import ../language/variants { Pick }
 import ../rules/layout { Layout, Piece }
 import ../rules/octets
 import ../rules/offset { Offset }
 import ../rules/slices { RowBits }
 import ./captions { Caption, KeyedLabel }
+import ./direction { set_apart }
 import ./grid { Row }
 import ./wording
 
@@ -96,7 +99,12 @@ pub fn figure_of(title: Str, variant: Variant, format: Format, room: fn(Size) ->
 // Says which variant a figure or its table is for, as in "Setup (Type = 1): 40 bits (5 bytes)".
 pub fn heading_of(variant: Variant) -> Text {
   length = wording.length(variant.layout.end())
-  if variant.picks.is_empty() { length } else { "{variant.name()}: {length}" }
+  picks = variant.picks.map(pick => {
+    field = Source { ..pick.field, name: set_apart(pick.field.name) }
+    Pick { ..pick, field }.text(set_apart(variant.name_of(pick)))
+  })
+
+  if picks.is_empty() { length } else { "{picks.join(", ")}: {length}" }
 }
 
 fn key_for(variant: Variant, keyed: [KeyedLabel], margin: Margin) -> List<KeyEntry> {
@@ -106,7 +114,7 @@ fn key_for(variant: Variant, keyed: [KeyedLabel], margin: Margin) -> List<KeyEnt
   var key = List<KeyEntry>()
   for label in keyed {
     piece = layout.pieces[label.piece]
-    text = "{piece.part.label}: {wording.width(layout, piece)} at {piece.start.text()}"
+    text = "{set_apart(piece.part.label)}: {wording.width(layout, piece)} at {piece.start.text()}"
     key.push(KeyEntry { kind: :label, marker: label.marker, text, piece: label.piece })
   }
 
@@ -177,7 +185,7 @@ fn shortfall_entry(layout: Layout, shortfall: Shortfall) -> KeyEntry {
   name = if piece.part.role is :padding {
     "The padding at {piece.start.text()}"
   } else {
-    piece.part.name
+    set_apart(piece.part.name)
   }
 
   needed = "{wording.mention(layout, need.counter)} to be {need.least} or more"
@@ -187,5 +195,5 @@ fn shortfall_entry(layout: Layout, shortfall: Shortfall) -> KeyEntry {
 
 fn pin_warning(piece: Piece) -> Text {
   pin = piece.part.pin else panic("only a pinned field can move")
-  "{piece.part.name} is pinned at {pin}, but starts at {piece.start.text()}"
+  "{set_apart(piece.part.name)} is pinned at {pin}, but starts at {piece.start.text()}"
 }

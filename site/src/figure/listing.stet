@@ -3,6 +3,7 @@ import fields
 import unicode
 import ../language/analysis { Variant }
 import ../rules/layout { Layout, Piece }
+import ./direction
 import ./figure { Format }
 import ./masks
 import ./whereabouts
@@ -106,7 +107,7 @@ fn paragraph(text: Str) -> Text {
 
 // Markdown is read as source too, so "8 * N", "PC_ID" and "Gain[0]" are left as they are.
 fn escaped(text: Str) -> Text {
-  chars = text.chars.list()
+  chars = direction.without_marks(text).chars.list()
   var safe = ""
   for i, c in chars {
     if is_markup(chars.get(i - 1), c, chars.get(i + 1)) { safe.push('\\') }

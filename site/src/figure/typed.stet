@@ -1,9 +1,9 @@
 // The figure as fixed-width text, in the style of an RFC.
 import unicode
-import unicode/wrapping
 import ../language/analysis { Variant }
 import ../rules/layout { Piece }
 import ./captions { Caption }
+import ./direction
 import ./figure { Figure, Format, KeyEntry }
 import ./grid { Cell, Row }
 
@@ -22,7 +22,7 @@ pub fn text_of(title: Str, variant: Variant, format: Format) -> Text {
 
   heading = [shown.title, shown.subtitle].filter(line => not line.is_empty()).join("\n")
   sections = [heading, with_margin(typist.grid(shown)), key_text(shown.key)]
-  sections.filter(section => not section.is_empty()).join("\n\n") + "\n"
+  direction.without_marks(sections.filter(section => not section.is_empty()).join("\n\n")) + "\n"
 }
 
 fn with_margin(lines: [GridLine]) -> Text {
@@ -123,9 +123,7 @@ fn key_text(key: [KeyEntry]) -> Text {
   width = key.map(entry => entry.marker.size).max() else 0
   var lines = List<Text>()
   for entry in key {
-    wrapped =
-      wrapping.at_spaces(entry.text, F64(usual_width), word => F64(unicode.display_width(word)))
-    for i, line in wrapped {
+    for i, line in direction.wrapped(entry.text, usual_width) {
       lines.push("{(if i == 0 { entry.marker } else { "" }).pad_start(width)} {line}")
     }
   }

@@ -1,9 +1,11 @@
-// Puts lengths and anchors into words. These go into fixed-width text too, so they're plain ASCII.
+// Puts lengths and anchors into words. These go into fixed-width text too, so they're plain ASCII,
+// apart from names.
 import unicode
 import ../rules/layout { Layout, Piece }
 import ../rules/offset { Offset }
 import ../rules/part { Counter, Fold, Formula, Unit }
 import ../rules/sum { Sum }
+import ./direction { set_apart }
 
 // Such as "4 bits", "0 to 24 bits" or "Length bytes".
 pub fn width(layout: Layout, piece: Piece) -> Text {
@@ -91,7 +93,7 @@ fn entries(layout: Layout, piece: Piece, fold: Fold) -> Text {
 // Names a count's field so that it can't be taken for anything else: as `Size`, `"Size-1"` or
 // `(Size at 8)`.
 pub fn mention(layout: Layout, counter: Counter) -> Text {
-  label = "{counter.name}{counter.indexes}"
+  label = "{set_apart(counter.name)}{counter.indexes}"
   is_clear = is_plain(counter.name) and not offset.is_letter(counter.name, layout.end().anchor)
   name: Text = if is_clear { label } else { "\"{label}\"" }
   if counter.hidden_at is some(start) { "({name} at {start.text()})" } else { name }
@@ -119,8 +121,9 @@ pub fn remarks(layout: Layout) -> List<Remark> {
   for i, piece in layout.pieces {
     own = piece.part.entry_type else continue
     if by_line.has(piece.part.line) { continue }
-    text = "Each {own.group} entry has its own {own.field}. "
-      + "All are shown with {own.field} = {own.value}, but they may differ."
+    field = set_apart(own.field)
+    text = "Each {set_apart(own.group)} entry has its own {field}. "
+      + "All are shown with {field} = {own.value}, but they may differ."
     by_line[piece.part.line] = Remark { text, piece: i }
   }
 
@@ -143,7 +146,7 @@ pub fn anchors(layout: Layout) -> List<Anchor> {
 fn meaning(layout: Layout, i: Size) -> Text {
   pieces = layout.pieces
   piece = pieces[i]
-  (name, start) = (piece.part.name, piece.start.text())
+  (name, start) = (set_apart(piece.part.name), piece.start.text())
   match (piece.part.role, piece.part.span) {
     (:varying_field, _) if piece.part.formula is some(length) =>
       "{end_by(layout, piece, length)}, the end of {name}"
@@ -169,13 +172,13 @@ fn end_by(layout: Layout, piece: Piece, length: Formula) -> Text {
 }
 
 fn entry_start(first: Piece, last: Piece, fold: Fold) -> Text {
-  entry = "the start of {first.part.name}[{fold.index}]"
+  entry = "the start of {set_apart(first.part.name)}[{fold.index}]"
   bits = entry_bits(first, last, fold) else return "{entry}; entry 0 is at {first.start.text()}"
   "{formula(first.start, bits, fold.index)}, {entry}"
 }
 
 fn group_end(layout: Layout, first: Piece, last: Piece, fold: Fold) -> Text {
-  end = "the end of the {first.part.name} entries"
+  end = "the end of the {set_apart(first.part.name)} entries"
   if first.part.formula is some(length) and length.origin is not none {
     return "{end_by(layout, first, length)}, {end}"
   }

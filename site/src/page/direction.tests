@@ -2,7 +2,7 @@
 // change when either does.
 import test_tabs { BrowserTab, becomes_true, css }
 import ./bitmap { Bitmap }
-import ./steps { description, open_with }
+import ./steps { box, description, open_with }
 
 with test_tabs
 
@@ -42,6 +42,22 @@ test "in the PNG, what's taken away comes after a right-to-left name" {
   usual = columns_of(tab, message(length, 2), selector)
   expect first_difference(usual, columns_of(tab, message(misspelled, 2), selector))
     < first_difference(usual, columns_of(tab, message(length, 3), selector))
+}
+
+test "the drawing, the SVG, the readout and the table set the name apart" {
+  name = "\u{2068}{length}\u{2069}"
+  (width, end) = ("{name} * 4 - 2 bytes", "= 8 + 32 * {name} - 16, the end of Data")
+  tab = open_with(message(length, 2))
+  expect tab.texts(css(".font-label")) == [name, "Data ({width})"]
+  expect tab.texts(css(".font-key")) == [end, "{name} is at least 1"]
+  export(tab, "Download SVG")
+  expect tab.downloads()[0].text().contains(">{end}</text>")
+
+  tab.click(box("Data"))
+  expect tab.texts(css(".readout .width b")) == [width]
+  tab.click("Fields")
+  expect tab.texts(css("tbody tr"))[1] == "Data 8 {width}"
+  expect tab.texts(css(".anchor")) == ["A {end}"]
 }
 
 test "the copied text and Markdown have no invisible marks" {

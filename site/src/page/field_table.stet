@@ -1,5 +1,6 @@
 // The fields of the variant that's shown, as a table.
 import extra/data_table
+import ../figure/direction
 import ../figure/figure
 import ../figure/listing { Entry }
 import ../figure/wording
@@ -56,7 +57,7 @@ view Cell(entry: Entry, field: Text) {
       aria-current={selection.piece == entry.piece}
       on.click={pointing.press(entry.piece, is_touch: event.touch)}
     >
-      {entry.name}
+      {direction.set_apart(entry.name)}
     </button>
     "offset" => <span class="code">{entry.offset}</span>
     "octets" => <span class="code">{entry.octets else ""}</span>

@@ -1,5 +1,6 @@
 // The panel under the figure, which gives the offset, the width and the mask of one piece.
 import icons { Icon }
+import ../figure/direction
 import ../figure/figure
 import ../figure/masks { WordMask }
 import ../figure/whereabouts
@@ -32,7 +33,7 @@ view Facts(index: Size, variant: Variant) {
   piece = variant.layout.pieces[index]
 
   <header>
-    <h2>{piece.part.name}</h2>
+    <h2>{direction.set_apart(piece.part.name)}</h2>
     <p class="note">
       "Line {piece.part.line}" if piece.part.note != "" { " · {piece.part.note}" }
     </p>
