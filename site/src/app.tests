@@ -1,5 +1,5 @@
 import test_tabs { BrowserTab, becomes_true, css, open_tab }
-import ./page/steps { box, description, labels, margin, open_with }
+import ./page/steps { box, description, labels, margin, open_with, set_width }
 
 with test_tabs
 
@@ -60,16 +60,14 @@ test "with nothing to draw, the page says why" {
 
 test "the page fits a phone, with the figure above the text" {
   tab = open_tab("/")
-  tab.resize(390, 800)
-  expect becomes_true(1s, () => tab.count(css(".stacked")) == 1)
+  set_width(tab, 390)
   expect not tab.overflows_horizontally(css("html"))
   expect tab.bounding_box(css(".readout")).y < tab.bounding_box(css(".editor")).y
 }
 
 test "the Color switch and its label show on a phone" {
   tab = open_tab("/")
-  tab.resize(390, 800)
-  expect becomes_true(1s, () => tab.count(css(".stacked")) == 1)
+  set_width(tab, 390)
   label = tab.bounding_box(css(".format label", text: "Color"))
   expect 0.0 <= label.x and label.x + label.width <= 390.0
 }
@@ -96,11 +94,6 @@ test "a line is in the block that it lines up with in the editor" {
   left_of = ["B", "C"].map(name => tab.bounding_box(css(".code-field span", text: name)).x)
   expect (left_of[0] - left_of[1]).abs() < 1.0
   expect labels(tab) == ["T = 1", "A[0]", "A[1]", "B", "C"]
-}
-
-fn set_width(tab: BrowserTab, width: Int) {
-  tab.resize(width, 800)
-  expect becomes_true(1s, () => tab.count(css(".stacked")) == if width <= 860 { 1 } else { 0 })
 }
 
 test "a pin is undone in a narrow window, and redone in a wide one" {

@@ -1,6 +1,6 @@
 // A type field that's tested inside another's blocks, as a Code is under each Type.
 import test_tabs { BrowserTab, css }
-import ./steps { description, labels, open_with }
+import ./steps { copied, copied_markdown, copied_text, description, export, labels, open_with }
 
 with test_tabs
 
@@ -19,15 +19,9 @@ const bearer = """
       Reason: 16
   """
 
-fn exported(tab: BrowserTab, item: Str) -> Text {
-  tab.click("More ways to export")
-  tab.click(item)
-  tab.copied() else ""
-}
-
 fn headings(tab: BrowserTab) -> List<Text> {
-  all = exported(tab, "Copy every variant as text")
-  all.lines().filter(line => line.ends_with(" bytes)")).map(line => Text(line))
+  export(tab, "Copy every variant as text")
+  copied(tab).lines().filter(line => line.ends_with(" bytes)")).map(line => Text(line))
 }
 
 fn codes(tab: BrowserTab) -> List<Text> { tab.texts(css("[aria-label='Variants by Code'] button")) }
@@ -43,10 +37,9 @@ test "a code has the name that its own type gives it, on the page and in each ex
 
   tab.click("Delete (Code = 2)")
   expect labels(tab).has("Reason") and tab.texts(css(".font-subtitle")) == [heading]
-  tab.click("Copy text")
-  expect tab.copied()?.starts_with("{heading}\n") == true
-  expect exported(tab, "Copy the table as Markdown").starts_with("{heading}\n")
-  _ = exported(tab, "Download SVG")
+  expect copied_text(tab).starts_with("{heading}\n")
+  expect copied_markdown(tab).starts_with("{heading}\n")
+  export(tab, "Download SVG")
   expect tab.downloads().map(file => file.name) == ["message-bearer-delete.svg"]
 }
 

@@ -2,7 +2,7 @@
 // change when either does.
 import test_tabs { BrowserTab, becomes_true, css }
 import ./bitmap { Bitmap }
-import ./steps { box, description, open_with }
+import ./steps { box, copied_markdown, copied_text, description, export, key, open_with }
 
 with test_tabs
 
@@ -12,11 +12,6 @@ const length = "אורך"
 const misspelled = "וארך"
 
 fn message(name: Str, less: Int) -> Text { "{name}: 8\nData: {name} * 4 - {less} bytes" }
-
-fn export(tab: BrowserTab, item: Str) {
-  tab.click("More ways to export")
-  tab.click(item)
-}
 
 // The colors down each column of the PNG, across the words that a selector finds.
 fn columns_of(tab: BrowserTab, text: Str, selector: Str) -> List<List<Text>> {
@@ -49,7 +44,7 @@ test "the drawing, the SVG, the readout and the table set the name apart" {
   (width, end) = ("{name} * 4 - 2 bytes", "= 8 + 32 * {name} - 16, the end of Data")
   tab = open_with(message(length, 2))
   expect tab.texts(css(".font-label")) == [name, "Data ({width})"]
-  expect tab.texts(css(".font-key")) == [end, "{name} is at least 1"]
+  expect key(tab) == [end, "{name} is at least 1"]
   export(tab, "Download SVG")
   expect tab.downloads()[0].text().contains(">{end}</text>")
 
@@ -62,10 +57,7 @@ test "the drawing, the SVG, the readout and the table set the name apart" {
 
 test "the copied text and Markdown have no invisible marks" {
   tab = open_with(message(length, 2))
-  tab.click("Copy text")
-  text = tab.copied() else ""
-  export(tab, "Copy the table as Markdown")
-  for copied in [text, tab.copied() else ""] {
+  for copied in [copied_text(tab), copied_markdown(tab)] {
     expect copied.contains("A = 8 + 32 * {length} - 16, the end of Data")
     expect copied.contains("{length} * 4 - 2 bytes")
     expect copied.chars.all(c => c == '\n' or not c.is_unsafe_to_print())

@@ -1,5 +1,5 @@
 import test_tabs { BrowserTab, becomes_true, css }
-import ./steps { description, open_with }
+import ./steps { copied, copied_text, description, export, open_with }
 
 with test_tabs
 
@@ -18,22 +18,16 @@ const release_text = """
 
   """
 
-fn export(tab: BrowserTab, item: Str) {
-  tab.click("More ways to export")
-  tab.click(item)
-}
-
 test "the text that's copied is of the variant that's shown" {
   tab = open_with(two_variants)
-  tab.click("Copy text")
-  expect tab.copied() == release_text and tab.is_visible("Copied the figure as text.")
+  expect copied_text(tab) == release_text and tab.is_visible("Copied the figure as text.")
 
   tab.click("Setup (T = 1)")
   tab.click("Text")
   expect tab.has_text(css(".typed"), "0 |     T = 1     |      ID       |")
 
   export(tab, "Copy every variant as text")
-  all = tab.copied() else ""
+  all = copied(tab)
   expect all.starts_with("Cell Control\nSetup (T = 1)") and all.ends_with(release_text)
 }
 
@@ -69,8 +63,7 @@ test "the drawing is copied as a picture, unless it's too large for one" {
 
 test "a moved pin goes along with the figure, and the page says so" {
   tab = open_with("ID: 4\nCRC: 8 @ 8")
-  tab.click("Copy text")
-  expect (tab.copied() else "").ends_with("! CRC is pinned at 8, but starts at 4\n")
+  expect copied_text(tab).ends_with("! CRC is pinned at 8, but starts at 4\n")
   expect tab.is_visible("Copied the figure as text, but the message has 1 problem.")
 }
 

@@ -1,5 +1,5 @@
 import test_tabs { css }
-import ./steps { control_text, description, open_with }
+import ./steps { control_text, copied_markdown, description, open_with }
 
 with test_tabs
 
@@ -30,9 +30,7 @@ test "the table lists each field, and pressing one goes to its line" {
 
 test "the table is copied as Markdown" {
   tab = open_with("N: 28 # a|b\nKey: 68\nName: N bytes\nCRC: 8")
-  tab.click("More ways to export")
-  tab.click("Copy the table as Markdown")
-  expect tab.copied() == """
+  expect copied_markdown(tab) == """
     Variable length, ending at A+8
 
     | Field | Offset | Width | Mask | Note |
@@ -54,9 +52,7 @@ test "the Markdown says which message and which variant its offsets are for" {
     ("Release (Type = 2)", "32 bits (4 bytes)", "| CRC | 16 |"),
   ] {
     tab.click(variant)
-    tab.click("More ways to export")
-    tab.click("Copy the table as Markdown")
-    markdown = tab.copied() else ""
+    markdown = copied_markdown(tab)
     expect markdown.starts_with("Cell Control\n\n{variant}: {length}\n\n| Field |")
     expect markdown.contains(last_row)
   }
@@ -64,9 +60,7 @@ test "the Markdown says which message and which variant its offsets are for" {
 
 test "a moved pin is flagged under the table, and goes along with it" {
   tab = open_with("ID: 4\nCRC: 8 @ 8")
-  tab.click("More ways to export")
-  tab.click("Copy the table as Markdown")
-  expect (tab.copied() else "").ends_with("|\n\n! CRC is pinned at 8, but starts at 4\n")
+  expect copied_markdown(tab).ends_with("|\n\n! CRC is pinned at 8, but starts at 4\n")
 
   tab.click("Fields")
   expect tab.texts(css(".sheet .danger")) == ["CRC is pinned at 8, but starts at 4"]

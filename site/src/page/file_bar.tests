@@ -1,46 +1,36 @@
 import random
 import test_tabs { BrowserTab, becomes_true, css, open_tab }
 import ../examples
-import ./steps { control_text, description, labels, open_with }
+import ./steps { control_text, description, labels, open_file, open_with, start_new }
 
 with test_tabs
 
 const question = "Replace this message?"
 
-fn start(tab: BrowserTab, name: Str) {
-  tab.click("New")
-  tab.click(name)
-}
-
-fn open(tab: BrowserTab, name: Str, contents: [u8]) {
-  tab.add_file(name, "text/plain", contents)
-  tab.type(css("input[type=file]"), name)
-}
-
 test "one example replaces another without a question, and brings its format" {
   tab = open_tab("/")
-  start(tab, "NR MAC subPDU")
+  start_new(tab, "NR MAC subPDU")
   expect labels(tab) == ["R", "F = 0", "LCID", "L", "MAC SDU (L bytes)"]
   expect tab.value("Bits in a row") == "8"
-  start(tab, "Blank message")
+  start_new(tab, "Blank message")
   expect tab.value(description) == ""
 }
 
 test "work isn't replaced without asking, even if it has been saved" {
   tab = open_with("title Cell Setup\nID: 8")
-  start(tab, "TCP header")
+  start_new(tab, "TCP header")
   tab.click("Cancel")
   expect tab.value(description) == "title Cell Setup\nID: 8"
 
   tab.click("Save")
   expect tab.downloads().map(file => (file.name, file.text()))
     == [("cell-setup.txt", "title Cell Setup\nID: 8")]
-  start(tab, "Blank message")
+  start_new(tab, "Blank message")
   tab.click("Replace")
   expect tab.value(description) == ""
 
   tab.type(description, "ID: 9")
-  start(tab, "TCP header")
+  start_new(tab, "TCP header")
   tab.click("Replace")
   expect tab.texts(css(".font-title")) == ["TCP Header"]
 }
@@ -48,12 +38,12 @@ test "work isn't replaced without asking, even if it has been saved" {
 test "New and Open ask after a Save, which may have been cancelled" {
   tab = open_with(control_text)
   tab.click("Save")
-  start(tab, "Blank message")
+  start_new(tab, "Blank message")
   expect tab.has_text(css("dialog"), "can't tell whether a Save went through")
   tab.click("Cancel")
   expect tab.value(description) == control_text
 
-  open(tab, "other.txt", "ID: 8")
+  open_file(tab, "other.txt", "ID: 8")
   expect becomes_true(2s, () => tab.is_visible(question))
   tab.click("Cancel")
   expect tab.value(description) == control_text
@@ -62,11 +52,11 @@ test "New and Open ask after a Save, which may have been cancelled" {
 test "neither asks about a text that's just as it was opened" {
   tab = open_tab("/")
   for text in [control_text, "ID: 8", control_text] {
-    open(tab, "message.txt", text)
+    open_file(tab, "message.txt", text)
     expect becomes_true(2s, () => tab.value(description) == text)
   }
 
-  start(tab, "Blank message")
+  start_new(tab, "Blank message")
   expect tab.value(description) == ""
 }
 
@@ -91,9 +81,9 @@ test "whatever came before, New and Open ask just if the text was typed" {
     match step {
       :write | :erase => tab.type(description, next)
       :save => tab.click("Save")
-      :new_blank => start(tab, "Blank message")
-      :new_example => start(tab, examples.all[0].name)
-      :open => open(tab, "message.txt", next)
+      :new_blank => start_new(tab, "Blank message")
+      :new_example => start_new(tab, examples.all[0].name)
+      :open => open_file(tab, "message.txt", next)
     }
 
     if step is :write | :erase | :save {
@@ -115,21 +105,21 @@ test "whatever came before, New and Open ask just if the text was typed" {
 
 test "another message is shown from its first line" {
   tab = open_with("\n".repeat(80))
-  start(tab, "Cell control message")
+  start_new(tab, "Cell control message")
   expect tab.bounding_box(css("textarea")).y == tab.bounding_box(css("#lines")).y
 }
 
 test "a file is opened, whatever its line breaks" {
   tab = open_tab("/")
-  open(tab, "setup.txt", "Cell: 8\r\nBeam: 8\rCRC: 8")
+  open_file(tab, "setup.txt", "Cell: 8\r\nBeam: 8\rCRC: 8")
   expect becomes_true(2s, () => labels(tab) == ["Cell", "Beam", "CRC"])
 }
 
 test "a file that isn't a description leaves the text alone" {
   tab = open_with("ID: 8")
-  open(tab, "dump.bin", [0xFF, 0xFE])
+  open_file(tab, "dump.bin", [0xFF, 0xFE])
   expect becomes_true(2s, () => tab.is_visible("dump.bin isn't UTF-8 text."))
-  open(tab, "log.txt", "x".repeat(500_001))
+  open_file(tab, "log.txt", "x".repeat(500_001))
   expect becomes_true(
     2s,
     () => tab.is_visible("log.txt is too large to be a message's description."),
@@ -157,7 +147,7 @@ test "Save writes a text that's too large for Open, and warns of that" {
   set_time_limit(120s)
   text = text_of_size(500_000, "x")
   tab = open_tab("/")
-  open(tab, "large.txt", text)
+  open_file(tab, "large.txt", text)
   expect becomes_true(10s, () => labels(tab) == ["ID"])
   tab.click("Save")
   expect not tab.is_visible(too_large_to_open)
@@ -178,7 +168,7 @@ test "what Save writes can be opened again, unless it warned" {
   has_warned = tab.is_visible(too_large_to_open)
 
   other = open_tab("/", browser: "other")
-  open(other, "message.txt", tab.downloads()[0].body)
+  open_file(other, "message.txt", tab.downloads()[0].body)
   if has_warned {
     refusal = "message.txt is too large to be a message's description."
     expect becomes_true(10s, () => other.is_visible(refusal))

@@ -1,6 +1,8 @@
 // What the page says of a group, of the pins in it and of what follows it.
 import test_tabs { BrowserTab, css }
-import ./steps { box, description, open_with }
+import ./steps {
+  box, copied_markdown, copied_text, description, heading, key, open_with, problems, warnings,
+}
 
 with test_tabs
 
@@ -20,14 +22,6 @@ const ports = """
   """
 
 const modes = ["FDD (Mode = 0)", "TDD (Mode = 1)"]
-
-fn problems(tab: BrowserTab) -> List<Text> { tab.texts(css(".problems .message")) }
-
-fn warnings(tab: BrowserTab) -> List<Text> { tab.texts(css(".font-warning")) }
-
-fn heading(tab: BrowserTab) -> Text { tab.texts(css(".font-subtitle")).join(" ") }
-
-fn copied(tab: BrowserTab) -> Text { tab.copied() else panic("nothing was copied") }
 
 fn offset_of(tab: BrowserTab, name: Str) -> Text {
   tab.hover(box(name))
@@ -50,7 +44,7 @@ test "every form of the figure says that each entry has its own mode" {
   remark = "Each Port entry has its own Mode. All are shown with Mode = 1, but they may differ."
   tab = open_with(ports)
   tab.click(modes[1])
-  expect tab.texts(css(".font-key")) == [
+  expect key(tab) == [
     "Mode[0] = 1: 1 bit at 16",
     "Mode[1] = 1: 1 bit at 32",
     "Mode[2] = 1: 1 bit at 48",
@@ -58,14 +52,11 @@ test "every form of the figure says that each entry has its own mode" {
     remark,
   ]
 
-  tab.click("Copy text")
-  expect copied(tab).replace("\n  ", " ").ends_with("\n* {remark}\n")
+  expect copied_text(tab).replace("\n  ", " ").ends_with("\n* {remark}\n")
 
   tab.click("Fields")
   expect tab.texts(css(".remark")) == [remark]
-  tab.click("More ways to export")
-  tab.click("Copy the table as Markdown")
-  expect copied(tab).ends_with("|\n\n{remark}\n")
+  expect copied_markdown(tab).ends_with("|\n\n{remark}\n")
 }
 
 test "alignment can even out a group's entries, and pad to works after it" {
@@ -82,7 +73,9 @@ test "alignment can even out a group's entries, and pad to works after it" {
 
 test "a pin after such a group says how far it has moved" {
   tab = open_with(ports.replace("Flags: 8", "Flags: 16"))
-  expect problems(tab) == ["CRC is pinned at bit 80, but would start at bit 88, 8 bits later."]
+  expect problems(tab) == [
+    "Line 12 CRC is pinned at bit 80, but would start at bit 88, 8 bits later. Move the pin to 88",
+  ]
   for mode in modes {
     tab.click(mode)
     expect warnings(tab) == ["CRC is pinned at 80, but starts at 88"]
@@ -91,8 +84,9 @@ test "a pin after such a group says how far it has moved" {
 
 test "a group whose entries can differ in length varies in every variant" {
   tab = open_with(ports.replace("    pad 4\n", ""))
-  expect problems(tab)
-    == ["CRC is pinned at bit 80, but has no fixed offset, since the length of Port varies."]
+  expect problems(tab) == [
+    "Line 11 CRC is pinned at bit 80, but has no fixed offset, since the length of Port varies.",
+  ]
   for mode in modes {
     tab.click(mode)
     expect heading(tab) == "{mode}: Variable length, ending at B+16"
@@ -135,8 +129,10 @@ test "a pin holds in a counted group, whose drawn entry keeps its letters" {
 
 test "a pin in a counted group says where the first entry has its field, and can be moved there" {
   tab = open_with(neighbors.replace("Count: 8", "Count: 12"))
-  expect problems(tab)
-    == ["Neighbor[0].PCI is pinned at bit 16, but would start at bit 20, 4 bits later."]
+  expect problems(tab) == [
+    "Line 4 Neighbor[0].PCI is pinned at bit 16, but would start at bit 20, 4 bits later. "
+      + "Move the pin to 20",
+  ]
   expect warnings(tab) == ["Neighbor[0].PCI is pinned at 16, but starts at 20"]
   expect red_marks(tab) == 3
 
@@ -151,7 +147,7 @@ test "a pin in a counted group is flagged if a length before it varies in the fi
 
   tab.type(description, pinned.replace("  Offset", "  Name: any bytes\n  Offset"))
   expect problems(tab) == [
-    "Neighbor[0].Offset is pinned at bit 26, but has no fixed offset, "
+    "Line 6 Neighbor[0].Offset is pinned at bit 26, but has no fixed offset, "
       + "since the length of Neighbor[0].Name varies.",
   ]
   expect warnings(tab) == ["Neighbor[i].Offset is pinned at 26, but starts at B"]

@@ -1,7 +1,7 @@
 import random
 import test_tabs { BrowserTab, becomes_true, css, open_tab }
 import ../examples
-import ./steps { box, description, open_with }
+import ./steps { box, description, open_file, open_with, start_new }
 
 with test_tabs
 
@@ -17,14 +17,8 @@ type Replacement = open | new | other_tab
 fn replace(tab: BrowserTab, how: Replacement) -> Text {
   text: Text = if how is :new { examples.all[3].text } else { release }
   match how {
-    :open => {
-      tab.add_file("release.txt", "text/plain", text)
-      tab.type(css("input[type=file]"), "release.txt")
-    }
-    :new => {
-      tab.click("New")
-      tab.click("TCP header")
-    }
+    :open => open_file(tab, "release.txt", text)
+    :new => start_new(tab, "TCP header")
     :other_tab => {
       other = open_tab("/")
       other.type(description, text)

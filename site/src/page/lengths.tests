@@ -1,14 +1,10 @@
 // What the page says of lengths that are worked out, or that cover other fields.
 import test_tabs { BrowserTab, css }
-import ./steps { box, description, labels, open_with }
-
-with test_tabs
-
-fn problems(tab: BrowserTab) -> List<Text> {
-  tab.texts(css(".problems li .link, .problems .message"))
+import ./steps {
+  box, copied_markdown, copied_text, description, key, labels, open_with, problems, warnings,
 }
 
-fn key(tab: BrowserTab) -> List<Text> { tab.texts(css(".font-key")) }
+with test_tabs
 
 // Its offset with what that means, and its width with what's said of its field.
 fn readout(tab: BrowserTab, name: Str) -> List<Text> {
@@ -22,12 +18,6 @@ fn rows(tab: BrowserTab) -> List<Text> {
   cells = tab.texts(css("tbody tr :is(td, th):nth-child(-n + 3)"))
   tab.click("Drawing")
   cells.chunks(3).map(row => row.join(" | "))
-}
-
-fn export(tab: BrowserTab, choice: Str) -> Text {
-  tab.click("More ways to export")
-  tab.click(choice)
-  tab.copied() else panic("nothing was copied")
 }
 
 const tcp = "Data offset: 4\npad 156\nOptions: (Data offset - 5) * 32\nalign 32\nData: any bytes"
@@ -46,7 +36,7 @@ test "TCP's options are as long as the data offset says, less the header" {
 
   tab.type(description, tcp.replace(": 4", ": 2").replace("156", "158"))
   expect problems(tab)
-    == ["Line 3", "This needs Data offset to be at least 5, but 2 bits can't hold that."]
+    == ["Line 3 This needs Data offset to be at least 5, but 2 bits can't hold that."]
 }
 
 const content = "Length: 8\nContent: Length * 4 - 2 bytes\nNext: 8"
@@ -57,12 +47,13 @@ test "what follows a sum has a letter, and a variant may give its field too litt
   expect readout(tab, "Content")[2..] == ["Length * 4 - 2 bytes", "Length is at least 1"]
 
   tab.type(description, "{content} @ 24")
-  expect problems(tab)[1]
-    == "Next is pinned at bit 24, but has no fixed offset, since the length of Content varies."
+  expect problems(tab) == [
+    "Line 3 Next is pinned at bit 24, but has no fixed offset, since the length of Content varies.",
+  ]
 
   tab.type(description, content.replace("Content", "when Length = 0\n  Spare: 8\nContent"))
   expect problems(tab)
-    == ["Line 4", "This needs Length to be at least 1, but it's 0. That's in Length = 0."]
+    == ["Line 4 This needs Length to be at least 1, but it's 0. That's in Length = 0."]
 }
 
 test "a group may have one more entry than its count says" {
@@ -117,16 +108,15 @@ test "every form of the figure warns of a least value that its field can't have"
   warning = "Rest needs Length to be 256 or more, but 8 bits can't hold that"
   tab = open_with(rest.replace("32", "254 bytes"))
   expect problems(tab) == [
-    "Line 7",
-    "This needs Length to be at least 256, but 8 bits can't hold that. That's in Setup (Type = 1).",
+    "Line 7 This needs Length to be at least 256, but 8 bits can't hold that. "
+      + "That's in Setup (Type = 1).",
   ]
 
   tab.click("Setup (Type = 1)")
-  expect key(tab).last() == least and tab.texts(css(".font-warning")) == [warning]
+  expect key(tab).last() == least and warnings(tab) == [warning]
   for name in ["Length", "Rest"] { expect readout(tab, name)[3..] == [least, warning] }
-  expect export(tab, "Copy the table as Markdown").ends_with("\n\n{least}\n\n! {warning}\n")
-  tab.click("Copy text")
-  expect (tab.copied() else "").ends_with("\n* {least}\n! {warning}\n")
+  expect copied_markdown(tab).ends_with("\n\n{least}\n\n! {warning}\n")
+  expect copied_text(tab).ends_with("\n* {least}\n! {warning}\n")
   tab.click("Fields")
   expect tab.texts(css(".remark")) == [least, warning]
 
@@ -180,7 +170,7 @@ test "a group may run until a length, with an until in each entry" {
   for origin in [" from Total", ""] {
     tab.type(description, elements.replace(" from Tag", origin))
     expect problems(tab)
-      == ["Line 5", "Inside a group, measure “from” or “after” a field of the same entry."]
+      == ["Line 5 Inside a group, measure “from” or “after” a field of the same entry."]
   }
 }
 
@@ -201,7 +191,8 @@ test "a name in a sum can't be misread, and a sum with a mistake is a gap" {
   ] {
     tab.type(description, "Size: 8\nSize-1: 8\nD: {sum}")
     expect rows(tab)[2].ends_with(" | 16 | {width}")
-    expect problems(tab).has("Line 3") == (width == "unknown length")
+    expect problems(tab).any(problem => problem.starts_with("Line 3 "))
+      == (width == "unknown length")
   }
 }
 
@@ -217,9 +208,8 @@ test "a width that's typed in bytes is shown in bytes everywhere, if it comes to
     tab.type(description, "ef: 4\nLength: 8\nD: {typed}")
     expect labels(tab).last() == "D ({shown})" and readout(tab, "D")[2] == shown
     expect rows(tab)[2] == "D | 12 | {shown}"
-    expect export(tab, "Copy the table as Markdown").contains("| D | 12 | {shown} |")
-    tab.click("Copy text")
-    expect (tab.copied() else "").contains(" D ({shown}) ")
+    expect copied_markdown(tab).contains("| D | 12 | {shown} |")
+    expect copied_text(tab).contains(" D ({shown}) ")
   }
 }
 

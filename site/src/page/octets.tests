@@ -1,6 +1,9 @@
 // What the page shows when its margin counts octets.
 import test_tabs { BrowserTab, becomes_true, css, open_blank_tab }
-import ./steps { box, description, margin, open_with }
+import ./steps {
+  box, copied, copied_markdown, copied_text, description, export, key, margin, open_with, set_width,
+  start_new, warnings,
+}
 
 with test_tabs
 
@@ -13,21 +16,15 @@ fn open_in_octets(text: Str) -> BrowserTab {
   tab
 }
 
-fn export(tab: BrowserTab, choice: Str) -> Text {
-  tab.click("More ways to export")
-  tab.click(choice)
-  tab.copied() else panic("nothing was copied")
-}
-
 fn typed_margin(tab: BrowserTab) -> List<Text> {
-  tab.click("Copy text")
-  grid = (tab.copied() else "").split_text("\n\n").list()[1].lines()
+  grid = copied_text(tab).split_text("\n\n").list()[1].lines()
   width = grid.first_where(line => line.has('-'))?.find('+') else panic("a grid has a top")
   grid.map(line => Text(line.first_bytes(width).trim())).filter(words => words != "")
 }
 
 fn svg_margin(tab: BrowserTab) -> List<Text> {
   export(tab, "Copy SVG markup")
+  copied(tab)
     .lines()
     .filter(line => line.contains(`font-size="11"`))
     .map(line => Text((line.cut('>').1 else "").cut('<').0))
@@ -65,8 +62,7 @@ test "Octets is kept after a reload, and when an example is opened" {
   tab = open_in_octets("")
   tab.reload()
   expect tab.value("Margin") == "octets"
-  tab.click("New")
-  tab.click("NR MAC subPDU")
+  start_new(tab, "NR MAC subPDU")
   expect margin(tab) == ["Octet", "1", "2", "3"]
 }
 
@@ -85,8 +81,7 @@ test "a draft from before there was a Margin opens as it was, with Bits" {
 
 test "Row, Ruler, Margin and Color can all be seen and used on a phone" {
   tab = open_with("Cell: 16")
-  tab.resize(390, 800)
-  expect becomes_true(1s, () => tab.count(css(".stacked")) == 1)
+  set_width(tab, 390)
   bar = tab.bounding_box(css(".toolbar"))
   controls = tab.bounding_boxes(css(".format label"))
   expect controls.size == 4
@@ -110,7 +105,7 @@ fn column(tab: BrowserTab, heading: Str) -> List<Text> {
   shown = tab.texts(css("tbody tr :is(td, th):nth-child({index + 1})"))
   tab.click("Drawing")
 
-  lines = export(tab, "Copy the table as Markdown").lines().filter(line => line.starts_with("|"))
+  lines = copied_markdown(tab).lines().filter(line => line.starts_with("|"))
   expect lines.map(line => Text(line.split('|').list()[index + 1].trim()))
     == [Text(heading), "---"] + shown
   shown
@@ -128,7 +123,7 @@ test "the table and its Markdown have each field's octets after its offset" {
   expect tab.texts(css("thead th")) == ["Field", "Offset", "Octets", "Width", "Mask", "Note"]
   tab.type("Margin", "Bits")
   expect tab.texts(css("thead th")) == ["Field", "Offset", "Width", "Mask", "Note"]
-  expect not export(tab, "Copy the table as Markdown").contains("Octet")
+  expect not copied_markdown(tab).contains("Octet")
 }
 
 test "a long field has all its octets, and each entry of a group has its own" {
@@ -161,7 +156,7 @@ test "pins still count bits from 0" {
     tab.type("Margin", choice)
     expect tab.texts(css(".problems .message"))
       == ["Length is pinned at bit 8, but would start at bit 16, 8 bits later."]
-    expect tab.texts(css(".font-warning")) == ["Length is pinned at 8, but starts at 16"]
+    expect warnings(tab) == ["Length is pinned at 8, but starts at 16"]
   }
 }
 
@@ -172,7 +167,7 @@ test "after a length that varies, octets are worked out from the key's letters" 
   expect_margin(tab, ["Octet", "1", "A/8+1", ":", "B/8+1", "B/8+5"])
   expect column(tab, "Octets") == ["1", "2 to B/8", "A/8+1 to A/8+2", "B/8+1 to B/8+5"]
   expect column(tab, "Offset") == ["0", "8", "A", "B"]
-  expect tab.texts(css(".font-key"))
+  expect key(tab)
     == ["= 8 + 16 * i, the start of Beam[i]", "= 8 + 16 * N, the end of the Beam entries"]
 }
 
@@ -217,10 +212,9 @@ test "if a letter may fall inside an octet, every form of the figure says how to
   remark = "In an octet's number, a letter counts bits and / rounds down."
   tab = open_in_octets("N: 8\nFlags: N bits\nCRC: 8")
   expect column(tab, "Octets") == ["1", "2 to (A+7)/8", "A/8+1 to (A+7)/8+1"]
-  expect tab.texts(css(".font-key")) == ["= 8 + N, the end of Flags", remark]
-  expect export(tab, "Copy the table as Markdown").ends_with("\n\n{remark}\n")
-  tab.click("Copy text")
-  expect (tab.copied() else "").ends_with("\n* {remark}\n")
+  expect key(tab) == ["= 8 + N, the end of Flags", remark]
+  expect copied_markdown(tab).ends_with("\n\n{remark}\n")
+  expect copied_text(tab).ends_with("\n* {remark}\n")
   tab.click("Fields")
   expect tab.texts(css(".remark")) == [remark]
 

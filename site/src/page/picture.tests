@@ -25,8 +25,7 @@ data Export { tab: BrowserTab, png: Bitmap }
 fn Export.new(text: Str, margin: Str = "Bits") -> Export {
   tab = open_with(text)
   tab.type("Margin", margin)
-  tab.click("More ways to export")
-  tab.click("Download PNG")
+  steps.export(tab, "Download PNG")
   expect becomes_true(5s, () => tab.downloads().size == 1)
   Export { tab, png: Bitmap(tab.downloads()[0].body) }
 }

@@ -1,5 +1,5 @@
 import test_tabs { BrowserTab, css }
-import ./steps { box, control_text, description, labels, open_with }
+import ./steps { box, control_text, description, labels, open_with, warnings }
 
 with test_tabs
 
@@ -119,7 +119,7 @@ test "moving a pin for another variant shows that variant" {
   tab.click("Setup (Type = 1)")
   tab.click("Move the pin to 16")
   expect tab.value(description) == "{control_text} @ 16"
-  expect tab.texts(css(".font-warning")).is_empty()
+  expect warnings(tab).is_empty()
   expect tab.texts(css(".font-subtitle")) == ["Release (Type = 2): 32 bits (4 bytes)"]
 }
 
@@ -150,7 +150,7 @@ test "whichever button writes a pin, it holds in the variant that's then shown" 
       heading = tab.texts(css(".font-subtitle"))
       offset = button.cut_last(' ').1 else panic("a button ends with its offset")
       tab.click(button)
-      expect tab.is_visible("Unpin from {offset}") and tab.texts(css(".font-warning")).is_empty()
+      expect tab.is_visible("Unpin from {offset}") and warnings(tab).is_empty()
       expect (tab.texts(css(".font-subtitle")) == heading) == (offset == own)
       tab.press("ctrl+z")
       presses += 1

@@ -1,10 +1,8 @@
 // Lines that look like the notation, but would give a wrong figure.
 import test_tabs { BrowserTab, css }
-import ./steps { description, labels, margin, open_with }
+import ./steps { description, heading, labels, margin, open_with, problems }
 
 with test_tabs
-
-fn problems(tab: BrowserTab) -> List<Text> { tab.texts(css(".problems li")) }
 
 const how_to_write_a_width =
   "Write a width as a number of bits, or with its unit, as in “16”, “2 bytes” or “any bytes”."
@@ -38,8 +36,6 @@ test "a slip is a mistake that says what to write, and is drawn as a gap" {
     expect labels(tab)[1] == "? {lines.cut('\n').0}" and margin(tab) == ["0", "A"]
   }
 }
-
-fn heading(tab: BrowserTab) -> Text { tab.texts(css(".font-subtitle")).join(" ") }
 
 test "lines that are only near to a slip have no problem" {
   tab = open_with("Addr[15:8]: 8\nrepeat count: 8\nAlign: 1\npad: 7")
