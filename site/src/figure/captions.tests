@@ -50,3 +50,7 @@ test "markers take the alphabet in order, but for the letters that the figure us
   expect captions_in(text).keyed.map(label => label.marker).filter(marker => marker.size == 1)
     == free
 }
+
+test "a marker may be a type field's name, since that's labeled with its value" {
+  expect shown_in("a: 8\nFlag: 1\nwhen a = 1") == ["a = 1", "a"]
+}

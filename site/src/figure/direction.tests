@@ -71,3 +71,8 @@ test "a figure reads the same with right-to-left names, and its text and Markdow
   expect_same_order(Sketch(strokes), format, which)
   expect_same_order(group.sketch(), format, which)
 }
+
+test "an index, or an = and what follows it, isn't set apart with the name before it" {
+  expect set_apart("ש[0].ע[i]") == "\u{2068}ש\u{2069}[0].\u{2068}ע\u{2069}[i]"
+  expect set_apart("when ש = x") == "\u{2068}when ש\u{2069} = x"
+}

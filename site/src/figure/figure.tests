@@ -44,3 +44,41 @@ test "a least value says which field it's for, if its name won't do" {
   expect remarks_for(analysis.analyze(text).variants[0], :bits).map(remark => remark.text)
     == [`"A" is at least 3`, "(N at 8) is at least 1", "(N at A) is at least 2"]
 }
+
+// The lines of each variant's key, for a text that has no problem.
+fn keys_in(text: Str) -> List<List<Text>> {
+  analyzed = analysis.analyze(text)
+  expect analyzed.findings.is_empty()
+  analyzed.variants.map(variant => {
+    figure_of("", variant, Format {}, _ => 80).key.map(entry => "{entry.marker} {entry.text}")
+  })
+}
+
+test "a field whose name has an = isn't taken for a type field with its value" {
+  text = "Mode = x: 8\nD: Mode = x - 1 bytes\nMode: 8\nE: Mode - 2 bytes\nwhen Mode = 5\n  F: 8"
+  least = [`* "Mode = x" is at least 1`, "* Mode is at least 2"]
+  expect keys_in(text).map(key => key[2..].join("; ")) == List.filled(2, least.join("; "))
+}
+
+test "an until that covers its own field's bytes only gets a least value" {
+  expect keys_in("Len: 8\nD: Len bytes\nCRC: 16\npad until Len bytes")[0][1..]
+    == ["B = 8 * Len, the end of the padding", "* Len is at least 3"]
+}
+
+fn headings_in(text: Str) -> List<Text> {
+  analysis.analyze(text).variants.map(variant => heading_of(variant))
+}
+
+test "a value is decimal unless it says otherwise" {
+  expect headings_in("T: 4\nwhen T = 0011\n  A: 4\nwhen T = 0b0011\n  B: 12")
+    == ["T = 11: 8 bits (1 byte)", "T = 3: 16 bits (2 bytes)"]
+}
+
+test "a value can be up to 2^56, even in a field of 64 bits" {
+  expect headings_in("Magic: 64\nwhen Magic = 0x100000000000000\n  A: 8")
+    == ["Magic = 72057594037927936: 72 bits (9 bytes)", "Magic = other: 64 bits (8 bytes)"]
+
+  refused = analysis.analyze("Magic: 64\nwhen Magic = 0x100000000000001\n  A: 8")
+  expect refused.findings.map(finding => finding.line) == [2]
+  expect refused.variants[0].layout.pieces[1].part.role is :unreadable
+}

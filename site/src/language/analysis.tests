@@ -113,3 +113,16 @@ test "a line counts once toward the limit, however many variants share it" {
     == List.filled(128, 1993)
   expect analyze(flags + filler(1987)).variants.is_empty()
 }
+
+test "a title may have a colon, and a field may begin with Title" {
+  analyzed = analyze("title length: 8\nTitle length: 8")
+  expect analyzed.title == "length: 8" and analyzed.findings.is_empty()
+  expect analyzed.variants[0].layout.end().text() == "8"
+}
+
+test "a second title is a mistake" {
+  text = "title One\ntitle Two\nID: 8"
+  expect findings_in(text) == ["2: The message already has a title."]
+  expect analyze(text).title == "One"
+  expect analyze(text).variants[0].layout.pieces.last()?.start.text() == "A"
+}

@@ -127,3 +127,7 @@ test "any sum comes to what its steps do" (all_steps: List<Step>) {
       "A sum has to grow as Size does, and this one doesn't."
     }
 }
+
+test "a width with no unit is only told to add one if it names a field" {
+  expect reading("D: any + 1", names: ["any"]).starts_with("Write a width as a number of bits")
+}

@@ -71,3 +71,23 @@ test "with no figure there's nothing to copy" {
   tab = open_with(each("", "repeat Sample * 5000\n  I: 9"))
   expect ["Copy text", "Copy drawing", "More ways to export"].all(name => tab.is_disabled(name))
 }
+
+test "a file is named for each of its variant's values, by the name that it has if any" {
+  tab = open_with("""
+    title Cell Control
+    T: 8
+    F: 8
+    when T = 1: Setup
+      when F = 1
+        A: 8
+    when T = 2
+      B: 8
+    """)
+  for buttons in [["T = 2"][..], ["Setup (T = 1)", "F = other"]] {
+    for button in buttons { tab.click(button) }
+    export(tab, "Download SVG")
+  }
+
+  expect tab.downloads().map(file => file.name)
+    == ["cell-control-t-2.svg", "cell-control-setup-f-other.svg"]
+}

@@ -144,3 +144,13 @@ test "Undo works from outside the editor, and after another tab has changed only
   tab.press("ctrl+z")
   expect tab.value(description) == "Type: 8\nCRC: 16" and tab.is_focused(description)
 }
+
+test "Undo and Redo still work after New has been canceled" {
+  tab = open_with("Type: 8\nCRC: 16")
+  tab.click(box("CRC"))
+  tab.click("Pin at 8")
+  start_new(tab, "TCP header")
+  tab.click("Cancel")
+  expect after(tab, "ctrl+z") == "Type: 8\nCRC: 16"
+  expect after(tab, "ctrl+y") == "Type: 8\nCRC: 16 @ 8"
+}

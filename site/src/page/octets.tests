@@ -221,3 +221,15 @@ test "if a letter may fall inside an octet, every form of the figure says how to
   tab.type("Margin", "Bits")
   expect tab.count(css(".remark")) == 0
 }
+
+test "a group that's drawn as one entry has its own place in each entry of one that's written out" {
+  tab = open_in_octets("repeat Cell * 2\n  N: 8\n  repeat Beam * N\n    Gain: 16\nCRC: 8")
+  columns = ["Field", "Offset", "Octets", "Width"].map(heading => column(tab, heading))
+  expect columns.map(cells => cells[1]) == ["Cell[0].Beam", "8", "2 to B/8", "N[0] entries"]
+  expect columns.map(cells => cells[4]) == ["Cell[1].Beam", "B+8", "B/8+2 to D/8", "N[1] entries"]
+  expect key(tab).last() == "= B+8 + 16 * N[1], the end of the Cell[1].Beam entries"
+  expect tab.texts(css(".font-key_marker")).last() == "D"
+
+  expect under_offset(tab, "Cell[1].Beam")[0] == "octets B/8+2 to D/8"
+  expect tab.texts(css(".readout :is(.offset, .width) b")) == ["B+8", "N[1] entries"]
+}
