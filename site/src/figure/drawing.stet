@@ -200,16 +200,13 @@ fn Pen.row_margin(edit self, row: Row, pieces: [Piece]) {
 
 // A bracket to the right of each folded group, from its entry down to the row for all the others.
 fn Pen.brackets(edit self, pieces: [Piece], tiles: Map<Size, List<Tile>>) {
-  // For each group that has begun, its first piece and how deeply others are nested in it.
-  var open = List<(Size, Int)>()
+  // How far out each is, by its group's last piece. It goes outside those of the groups within.
+  var levels = List.filled(pieces.size, 0)
   for i, piece in pieces {
-    if piece.part.role is :earlier_entries(_) { open.push((i, 0)) }
-    if piece.part.role is not :later_entries(_) { continue }
-
-    (first, nested) = open.pop() else panic("a fold has two ends")
-    if edit open.last() is some(outer) { outer.1 = max(outer.1, nested + 1) }
-    (top, bottom) = (first_tile(tiles, first).top + 2, first_tile(tiles, i).bottom - 2)
-    x = @x_of(@format.row_bits) + bracket_gap * (nested + 1) + 4
+    :later_entries(fold) = piece.part.role else continue
+    levels[i] = 1 + (levels[fold.first_piece..i].max() else 0)
+    (top, bottom) = (first_tile(tiles, fold.first_piece).top + 2, first_tile(tiles, i).bottom - 2)
+    x = @x_of(@format.row_bits) + bracket_gap * levels[i] + 4
     @frame.push(
       :path(marks.line_through([(x - 5, top), (x, top), (x, bottom), (x - 5, bottom)]), :wall)
     )

@@ -34,17 +34,8 @@ fn in_words(found: Octets?) -> Text {
 // Padding that came to nothing has none. Either end of a folded group stands for all its entries.
 pub fn octets_of(layout: Layout, piece: Piece) -> Octets? {
   if piece.exact_bits() == 0 { return none }
-  if piece.part.role is not :earlier_entries(_) | :later_entries(_) {
-    return octets.between(piece, piece)
-  }
-
-  first = layout.pieces.first_where(other => is_same_part(other, piece))
-  last = layout.pieces.last_where(other => is_same_part(other, piece))
-  octets.between(first else panic("a fold has two ends"), last else panic("a fold has two ends"))
-}
-
-fn is_same_part(a: Piece, b: Piece) -> Bool {
-  a.part.line == b.part.line and a.part.name == b.part.name
+  fold = piece.part.role.fold() else return octets.between(piece, piece)
+  octets.between(layout.first_of(fold), layout.last_of(fold))
 }
 
 fn meaning_of(layout: Layout, number: Size) -> Text {
@@ -54,7 +45,5 @@ fn meaning_of(layout: Layout, number: Size) -> Text {
 
 // The row for a group's other entries stands for the whole group, so its offset is the group's.
 fn start_of(layout: Layout, piece: Piece) -> Offset {
-  if piece.part.role is not :later_entries(_) { return piece.start }
-  layout.pieces.first_where(other => is_same_part(other, piece))?.start
-    else panic("a piece is in its layout")
+  if piece.part.role is :later_entries(fold) { layout.first_of(fold).start } else { piece.start }
 }

@@ -80,14 +80,7 @@ fn entries(layout: Layout, piece: Piece, fold: Fold) -> Text {
 
   Formula { counter, sum, origin } = piece.part.formula else return "any number of entries"
   if origin is none { return "{sum_of(mention(layout, counter), sum)} entries" }
-
-  last = layout.pieces.first_where(other => {
-    other.part.role is :later_entries(_)
-      and other.part.line == piece.part.line
-      and other.start.anchor >= piece.start.anchor
-  })
-
-  "entries up to {(last else panic("a fold has two ends")).end().text()}"
+  "entries up to {layout.last_of(fold).end().text()}"
 }
 
 // Names a count's field so that it can't be taken for anything else: as `Size`, `"Size-1"` or
@@ -137,15 +130,13 @@ pub fn anchors(layout: Layout) -> List<Anchor> {
   var found = List<Anchor>()
   for i, piece in layout.pieces {
     if piece.exact_bits() is not none { continue }
-    found.push(Anchor { name: piece.end().text(), meaning: meaning(layout, i), piece: i })
+    found.push(Anchor { name: piece.end().text(), meaning: meaning(layout, piece), piece: i })
   }
 
   found
 }
 
-fn meaning(layout: Layout, i: Size) -> Text {
-  pieces = layout.pieces
-  piece = pieces[i]
+fn meaning(layout: Layout, piece: Piece) -> Text {
   (name, start) = (set_apart(piece.part.name), piece.start.text())
   match (piece.part.role, piece.part.span) {
     (:varying_field, _) if piece.part.formula is some(length) =>
@@ -154,14 +145,8 @@ fn meaning(layout: Layout, i: Size) -> Text {
       "{end_by(layout, piece, length)}, the end of the padding"
     (:varying_field, _) => "the end of {name}, which starts at {start}"
     (:padding, :up_to(boundary)) => "{start}, rounded up to a multiple of {boundary}"
-    (:earlier_entries(fold), _) => {
-      last = pieces[i + 1..].first_where(other => other.part.line == piece.part.line)
-      entry_start(piece, last else panic("a fold has two ends"), fold)
-    }
-    (:later_entries(fold), _) => {
-      first = pieces[..i].last_where(other => other.part.line == piece.part.line)
-      group_end(layout, first else panic("a fold has two ends"), piece, fold)
-    }
+    (:earlier_entries(fold), _) => entry_start(piece, layout.last_of(fold), fold)
+    (:later_entries(fold), _) => group_end(layout, layout.first_of(fold), piece, fold)
     else => "unknown, because of line {piece.part.line}"
   }
 }

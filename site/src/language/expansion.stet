@@ -289,7 +289,8 @@ fn Expander.add_group(edit self, item: Item, group: Group, context: Context) {
 
   count: Size? = if group.count is :fixed(number) { number } else { none }
   index = if context.takes_first_entries { "0" } else { "{Char('i' + u8(context.folds))}" }
-  @add_folded(item, group, Fold { count, index, has_variants }, context)
+  fold = Fold { first_piece: @out.layout.pieces.size, count, index, has_variants }
+  @add_folded(item, group, fold, context)
 }
 
 fn Expander.write_out(edit self, group: Group, count: Times, context: Context) {

@@ -84,3 +84,17 @@ test "no real message has a pinned field elsewhere, unless it's flagged" (
   expect_quiet_pins_to_hold(Sketch(strokes), seed)
   expect_quiet_pins_to_hold(group.sketch(), seed)
 }
+
+test "each end of a folded group finds both ends of that same group" (group: GroupSketch) {
+  sketch = group.sketch()
+  for variant in analysis.analyze(sketch.text()).variants {
+    (layout, sent) = (variant.layout, sender.outline(sketch, variant))
+    for i, piece in layout.pieces {
+      fold = piece.part.role.fold() else continue
+      ends = List
+        .filled_by(sent.size, j => j)
+        .filter(j => sent[j].kind is :earlier | :later and sent[j].name == sent[i].name)
+      expect ends.map(j => layout.pieces[j]) == [layout.first_of(fold), layout.last_of(fold)]
+    }
+  }
+}

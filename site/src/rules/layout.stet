@@ -1,7 +1,7 @@
 // Gives each part of one variant its place. The figure, the table and the readout are all drawn
 // from a Layout, which nothing outside this file can change.
 import ./offset { Offset }
-import ./part { Part }
+import ./part { Fold, Part }
 import ./phase { Extent, Phase, allows, describes }
 import ./span { can_run, widest_boundary }
 
@@ -60,6 +60,15 @@ pub fn Layout.end(self) -> Offset {
 
 pub fn Layout.end_phase(self) -> Phase {
   if @pieces.last() is some(last) { last.end_phase() } else { phase.at_start }
+}
+
+// The two ends of a folded group, which stand for its earlier entries and its later ones.
+pub fn Layout.first_of(self, fold: Fold) -> read Piece { @pieces[fold.first_piece] }
+
+pub fn Layout.last_of(self, fold: Fold) -> read Piece {
+  @pieces[fold.first_piece..].first_where(piece => {
+    piece.part.role is :later_entries(ended) and ended.first_piece == fold.first_piece
+  }) else panic("a fold has two ends")
 }
 
 pub fn Layout.add(edit self, take part: Part) {

@@ -57,19 +57,13 @@ fn fixed_bits_before(pieces: [Piece]) -> List<Int> {
   claim result.size == pieces.size and counts_only_fixed_bits(result, pieces)
 
   var totals = List<Int>(), total = 0
-
-  // How much of the total is in each entry that has begun, from the outermost.
-  var in_entries = List<Size>()
   for piece in pieces {
     totals.push(total)
-    match (piece.part.role, piece.exact_bits()) {
-      (_, some(bits)) => {
-        total += bits
-        if edit in_entries.last() is some(innermost) { innermost += bits }
-      }
-      (:earlier_entries(_), none) => in_entries.push(0)
-      (:later_entries(_), none) => total -= in_entries.pop() else panic("a fold has two ends")
-      else => {}
+    if piece.exact_bits() is some(bits) {
+      total += bits
+    } else if piece.part.role is :later_entries(fold) {
+      in_entry: Size = total - totals[fold.first_piece]
+      total -= in_entry
     }
   }
 

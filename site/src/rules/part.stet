@@ -25,6 +25,8 @@ pub data Formula {
 // A group whose entries can't all be drawn is folded. One entry is drawn, between a part that
 // stands for the entries before it and a part that stands for those after it.
 pub data Fold {
+  // The piece at which the group begins. Both its ends have this, and it's what pairs them.
+  first_piece: Size,
   // How many entries it has, if the text gives a number.
   count: Size?,
   // The letter that numbers the entries.
@@ -45,6 +47,10 @@ pub type Role =
   | later_entries(Fold)
   // A line with a mistake could mean any length, so no offset after it is trusted.
   | unreadable
+
+pub fn Role.fold(self) -> read Fold? {
+  if self is :earlier_entries(fold) | :later_entries(fold) { fold } else { none }
+}
 
 // Why a part is in the message, which decides its color.
 pub type Zone = common | type_field | variant | group
