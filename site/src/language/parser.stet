@@ -1,6 +1,6 @@
 // Turns the text into a Message. Indentation makes the blocks.
-import ./amount { Mistake }
 import ./message { Case, Choice, Count, Group, Item, Kind, Length, Message, Problem, Source }
+import ./mistake { Mistake }
 import ./scope { Named, Scope }
 import ./statement { Line, Value }
 

@@ -1,8 +1,8 @@
 // The fields that a line can refer to. A name means the nearest one above that's sure to be in the
 // message too.
 import ../rules/span { Bits }
-import ./amount { Mistake }
 import ./message { Source }
+import ./mistake { Mistake }
 
 // It has no `bits` if its length varies.
 pub data Named { name: Text, line: Int, bits: Bits?, letters: u32 }

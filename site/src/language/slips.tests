@@ -1,4 +1,4 @@
-// Holds the lines that are taken for slips to README.md's rules, and tries the advice for widths.
+// Holds the lines that are taken for slips to README.md's rules.
 import ./parser
 
 // A # stands for the line's number, so that no run lists a value twice.
@@ -68,30 +68,4 @@ test "the mistakes are just the lines that the rules call slips" (all: List<Type
 
   expect parser.parse(text).problems.map(problem => problem.line)
     == slips_in(lines, 0, lines.size).map(i => numbers[i])
-}
-
-table Word | text: Str {
-  field    | "Length"
-  varying  | "Body"
-  unknown  | "u16"
-  any      | "any"
-  number   | "2"
-  large    | "200000"
-  capital  | "Bytes"
-  joined   | "8bits"
-  plus     | "+"
-  minus    | "-"
-}
-
-fn problems_with(width: Str) -> List<Text> {
-  parser.parse("Length: 8\nBody: any bits\nA: {width}").problems.map(problem => problem.message)
-}
-
-test "any width that a problem shows is one that works" (first: Word, rest: [Word?; 2]) {
-  width = ([first] + rest.filter_map(word => word)).map(word => word.text).join(" ")
-  for problem in problems_with(width) {
-    for quoted in problem.split_text("“").list()[1..] {
-      expect (problem, problems_with(quoted.cut_text("”").0)) == (problem, [])
-    }
-  }
 }

@@ -2,10 +2,13 @@
 import unicode
 import ../rules/part { Unit }
 import ../rules/span { Boundary }
-import ./amount { Mistake }
 import ./message { Count, Length, Measure }
+import ./mistake { Mistake }
+import ./numbers
+import ./products
 import ./scope { Scope }
 import ./until
+import ./widths
 
 // The value of a type field that leads to a variant. `other` stands for all that aren't listed.
 pub type Value = number(Size) | other
@@ -106,7 +109,7 @@ fn read_field(code: Str, scope: Scope) -> Statement {
     fail Mistake("{name.trim()} needs a width, such as 4 or 2 bytes.")
   }
 
-  (length, unit) = amount.read_width(width, scope)
+  (length, unit) = read_width(width, scope)
   :field(name.trim(), length, unit, read_pin(pin))
 }
 
@@ -117,33 +120,49 @@ fn check_name(name: Str, advice: Str) {
   }
 }
 
+// A field's name may begin with "until", so that's only taken for the keyword if it has to be.
+fn read_width(text: Str, scope: Scope) -> (Length, Unit) {
+  length = widths.read(text, scope) catch mistake {
+    (measure, unit) = until.read(until.after_keyword(text) else fail mistake, scope)
+    return (:measured(measure), unit)
+  }
+
+  (length, numbers.unit_of(text))
+}
+
+fn read_count(text: Str, scope: Scope) -> Count {
+  widths.read_count(text, scope) catch mistake {
+    :measured(until.read(until.after_keyword(text) else fail mistake, scope).0)
+  }
+}
+
 fn read_pin(text: Str?) -> Size? {
-  amount.offset_in(try text) else fail Mistake("Follow @ with an offset, such as 32 or 4 bytes.")
+  numbers.offset_in(try text) else fail Mistake("Follow @ with an offset, such as 32 or 4 bytes.")
 }
 
 fn read_pad(rest: Str, scope: Scope) -> Statement {
-  if amount.after_until(rest) is some(length) {
+  if until.after_keyword(rest) is some(length) {
     (measure, unit) = until.read(length, scope)
     return :pad_until(measure, unit)
   }
 
   if rest.strip_prefix("to ") is some(offset) {
-    return :pad_to(amount.bits_in(offset) else fail Mistake("Give an offset, as in “pad to 64”."))
+    return :pad_to(numbers.bits_in(offset) else fail Mistake("Give an offset, as in “pad to 64”."))
   }
 
-  bits = amount.bits_in(rest) else fail Mistake("Say how much padding, as in “pad 3”.")
-  :pad(bits, amount.unit_of(rest))
+  bits = numbers.bits_in(rest) else fail Mistake("Say how much padding, as in “pad 3”.")
+  :pad(bits, numbers.unit_of(rest))
 }
 
 fn read_align(rest: Str) -> Statement {
-  boundary = Boundary.of(amount.bits_in(rest) else 0)
+  boundary = Boundary.of(numbers.bits_in(rest) else 0)
   :align(boundary else fail Mistake("Align to a power of two up to 1024 bits, as in “align 32”."))
 }
 
 // A name ends at the first *, and may have a × in it. But that × may be what ends it, if the * is
 // part of the count.
 fn read_repeat(rest: Str, scope: Scope) -> Statement {
-  (name, count) = amount.factors(rest)
+  (name, count) = products.factors(rest)
   read_group(name, count, scope) catch mistake {
     if not name.contains("×") { fail mistake }
     (shorter, longer) = rest.cut_text("×")
@@ -156,7 +175,7 @@ fn read_group(name: Str, count: Str?, scope: Scope) -> Statement {
     fail Mistake("Give the group a name and a count, as in “repeat Antenna * 4”.")
   }
 
-  :repeat(name, amount.read_count(count else "", scope))
+  :repeat(name, read_count(count else "", scope))
 }
 
 fn read_when(rest: Str) -> Statement {
@@ -165,7 +184,7 @@ fn read_when(rest: Str) -> Statement {
   chosen: Value? = if value.trim() == "other" {
     :other
   } else {
-    amount.number_in(value).map(n => :number(n))
+    numbers.number_in(value).map(n => :number(n))
   }
 
   if field.is_blank() { fail unfinished_when() }

@@ -2,8 +2,9 @@
 import unicode
 import ../rules/span { Bits, most_bits }
 import ../rules/sum { Sum }
-import ./amount { Mistake }
 import ./message { Measure }
+import ./mistake { Mistake }
+import ./numbers
 import ./scope { Scope, letters_in }
 
 table Sign | text: Str {
@@ -25,9 +26,17 @@ table sign_for(c: Char) -> Sign? {
 
 type Token = sign(Sign) | number(Str) | name(Str)
 
-// `unit` is how many bits each of a width's units has, and a count's is 1. There's no answer for
-// several words that name no field, which are likelier to be one misspelled name, such as "Cel-ID".
-pub fn read(text: Str, unit: Bits?, scope: Scope) -> Measure? {
+// A sum that's well formed. It has no unit yet, and its name hasn't been looked up.
+pub type TypedSum {
+  name: Text,
+  value: Term,
+  pub readonly names_a_field: Bool,
+  pub readonly multiplies: Bool,
+}
+
+// There's no answer for several words that name no field, which are likelier to be one misspelled
+// name, such as "Cel-ID".
+pub fn read(text: Str, scope: Scope) -> TypedSum? {
   known = longest_name_in(text, scope)
   tokens = if known is some((from, to)) {
     tokens_in(text[..from]) + [Token.name(text[from..to])] + tokens_in(text[to..])
@@ -37,17 +46,21 @@ pub fn read(text: Str, unit: Bits?, scope: Scope) -> Measure? {
 
   names = tokens.filter_map(token => if token is :name(name) { some(name) } else { none })
   if known is none and names.size > 1 { return none }
-  if tokens is [:name(_), :sign(:times), :name(_)] { fail amount.no_number() }
-  name = only_one_of(names)
-
-  Term { factor, constant } = value_of(tokens).times(Term { constant: unit else 1 })
-  if unit is none and not tokens.has(:sign(:times)) {
-    fail if known is none { amount.not_a_width() } else { amount.no_unit(text, scope) }
+  if tokens is [:name(_), :sign(:times), :name(_)] { fail mistake.no_number() }
+  TypedSum {
+    name: only_one_of(names),
+    value: value_of(tokens),
+    names_a_field: known is not none,
+    multiplies: tokens.has(:sign(:times)),
   }
+}
 
-  counter = scope.source(name)
+// `unit` is how many bits each of a width's units has, and a count's is 1.
+pub fn TypedSum.measure(self, unit: Bits, scope: Scope) -> Measure {
+  Term { factor, constant } = @value.times(Term { constant: unit })
+  counter = scope.source(@name)
   if factor <= 0 {
-    fail Mistake("A sum has to grow as {name} does, and this one doesn't.")
+    fail Mistake("A sum has to grow as {@name} does, and this one doesn't.")
   }
 
   Measure { counter, sum: Sum { factor, constant } }
@@ -73,7 +86,7 @@ fn longest_name_in(text: Str, scope: Scope) -> (Size, Size)? {
   for field in scope.fields {
     if field.name.size <= size or field.letters & ~letters != 0 { continue }
     from = place_of(field.name, text) else continue
-    if not amount.can_be_a_name(field.name) { continue }
+    if not numbers.can_be_a_name(field.name) { continue }
     size = field.name.size
     longest = (from, from + size)
   }
@@ -98,7 +111,7 @@ fn tokens_in(text: Str) -> List<Token> {
   loop {
     (word, later) = unicode.split_prefix_where(rest, c => sign_for(c) is none)
     if not word.is_blank() {
-      tokens.push(if amount.is_numeral(word.trim()) { :number(word) } else { :name(word.trim()) })
+      tokens.push(if numbers.is_numeral(word.trim()) { :number(word) } else { :name(word.trim()) })
     }
 
     rest = later
@@ -136,7 +149,7 @@ fn value_of(tokens: [Token]) -> Term {
   for i, token in tokens {
     check_order(tokens.get(i - 1), token)
     match token {
-      :number(word) => level.multiply(Term(0, amount.number_in(word) else fail too_large()))
+      :number(word) => level.multiply(Term(0, numbers.number_in(word) else fail too_large()))
       :name(_) => level.multiply(Term { factor: 1 })
       :sign(:times) => {}
       :sign(:plus) => level = Level { total: level.value() }

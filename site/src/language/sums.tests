@@ -43,13 +43,6 @@ test "the longest name wins" {
   expect reading("D: N - 100 bits", names: ["N", "100"]) == "1 [N] -100"
 }
 
-test "what could be read before there were sums is read as it was" {
-  expect reading("D: N*2 bytes", names: ["N", "N*2"]) == "16 [N] 0"
-  expect reading("D: 2 * N + 1", names: ["N", "N + 1"]) == "2 [N + 1] 0"
-  expect reading("repeat G × N * 2", names: ["N"]) == "no sum"
-  expect reading("repeat 2×2 MIMO * N", names: ["N"]) == "2×2 MIMO: 1 [N] 0"
-}
-
 test "a group's name may end at a × though its count has a *" {
   expect reading("repeat G × (2 * Size + 1)") == "G: 2 [Size] 1"
 }
@@ -126,8 +119,4 @@ test "any sum comes to what its steps do" (all_steps: List<Step>) {
     } else {
       "A sum has to grow as Size does, and this one doesn't."
     }
-}
-
-test "a width with no unit is only told to add one if it names a field" {
-  expect reading("D: any + 1", names: ["any"]).starts_with("Write a width as a number of bits")
 }

@@ -1,19 +1,27 @@
 // Reads what follows `until`, such as "Length bytes from Type".
 import ../rules/part { Unit }
-import ./amount { Mistake }
 import ./message { Measure, Origin }
+import ./mistake { Mistake }
+import ./numbers
 import ./scope { Scope }
+import ./widths
 
 // One way to read the text as a width, `from` or `after`, and a name.
 data Split { width: Str, word: Str, name: Str }
 
+// The rest of a text that begins with the word.
+pub fn after_keyword(text: Str) -> Str? {
+  (word, rest) = text.trim().cut(' ')
+  if word == "until" { rest else "" } else { none }
+}
+
 pub fn read(text: Str, scope: Scope) -> (Measure, Unit) {
   // A name may have either word in it, so each split is tried, and none is needed for such a name.
   splits = splits_of(text)
-  split = if splits.is_empty() or amount.is_measured(text, scope) {
+  split = if splits.is_empty() or widths.is_measured(text, scope) {
     none
   } else {
-    splits.first_where(split => scope.has(split.name) and amount.is_measured(split.width, scope))
+    splits.first_where(split => scope.has(split.name) and widths.is_measured(split.width, scope))
       else splits.last()
   }
 
@@ -24,7 +32,7 @@ pub fn read(text: Str, scope: Scope) -> (Measure, Unit) {
     fail Mistake("Inside a group, measure “from” or “after” a field of the same entry.")
   }
 
-  (Measure { ..length, origin }, amount.unit_of(width))
+  (Measure { ..length, origin }, numbers.unit_of(width))
 }
 
 fn splits_of(text: Str) -> List<Split> {
@@ -41,9 +49,7 @@ fn splits_of(text: Str) -> List<Split> {
 }
 
 fn length_in(width: Str, scope: Scope) -> Measure {
-  if not width.is_empty() and amount.read_own_width(width, scope) is :measured(measure) {
-    return measure
-  }
+  if not width.is_empty() and widths.read(width, scope) is :measured(measure) { return measure }
 
   fail Mistake("Follow until with a width that has a field in it, as in “until Length bytes”.")
 }
