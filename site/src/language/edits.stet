@@ -1,6 +1,6 @@
 // Rewrites a field's line, for the buttons that deal with pins.
 import ../rules/span { Bits }
-import ./statement
+import ./lines { indentation_of }
 
 // Sets or removes the pin. A note stays in its column, if there's room.
 pub fn with_pin(line: Str, pin: Size?) -> Text {
@@ -14,7 +14,7 @@ pub fn with_pin(line: Str, pin: Size?) -> Text {
 // Puts padding above a field that has slipped back from its pin. It's `pad to`, so that it takes up
 // whatever is missing in each variant.
 pub fn with_padding_to(line: Str, pin: Bits) -> Text {
-  "{statement.margin_of(line)}pad to {pin}\n{line}"
+  "{indentation_of(line)}pad to {pin}\n{line}"
 }
 
 expect with_pin("  ID: 8", 16) == "  ID: 8 @ 16"

@@ -2,6 +2,7 @@
 import ./analysis { Analysis }
 import ./scope { Scope }
 import ./sketches { GroupSketch, Margin, Stroke }
+import ./statement
 
 fn with_line(text: Str, number: Int, line: Str) -> Text {
   var lines = text.lines().map(old_line => Text(old_line))

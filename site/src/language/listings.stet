@@ -1,7 +1,6 @@
 // The values that one type field can have. A `when` gives its value only to the variants that take
 // the blocks around it, so they depend on what other type fields have.
-import ./message { Source }
-import ./statement { Value }
+import ./message { Source, Value }
 
 // A `when` and what's under it. `run` is the first line of its run, which lists these values.
 pub data Block { field: Source, value: Value, run: Int, listed: Frozen<Set<Value>> }

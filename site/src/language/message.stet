@@ -3,7 +3,6 @@ import ../rules/part { Unit }
 import ../rules/phase { Phase }
 import ../rules/span { Bits, Boundary, Span }
 import ../rules/sum { Sum }
-import ./statement { Value }
 import ./wire
 
 pub data Message { title: Text, items: List<Item>, problems: List<Problem> }
@@ -45,6 +44,9 @@ pub type Times = Size where it > 0
 pub type Count = fixed(Times) | measured(Measure) | any
 
 pub data Group { name: Text, count: Count, body: List<Item> }
+
+// The value of a type field that leads to a variant. `other` stands for all that aren't listed.
+pub type Value = number(Size) | other
 
 // A run of `when` blocks on one type field. A variant has at most one of them.
 pub data Choice { field: Source, cases: List<Case> }

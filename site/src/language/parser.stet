@@ -1,27 +1,21 @@
 // Turns the text into a Message. Indentation makes the blocks.
-import ./message { Case, Choice, Count, Group, Item, Kind, Length, Message, Problem, Source }
+import ./lines { Line, keyword_of, lines_of }
+import ./message { Case, Choice, Count, Group, Item, Kind, Length, Message, Problem, Source, Value }
 import ./mistake { Mistake }
 import ./scope { Named, Scope }
-import ./statement { Line, Value }
+import ./slips
+import ./statement
 
 const deepest_block = 6
 
 // While a field's own line is being corrected, the lines that refer to it take it to be this wide.
 const assumed_bits = 64
 
-type Parser {
-  // The number of each line that's written as a field, whichever block it's in.
-  field_lines: Set<Int>,
-  title: Text = "",
-  problems: List<Problem> = [],
-  scope: Scope = Scope {},
-}
+type Parser { title: Text = "", problems: List<Problem> = [], scope: Scope = Scope {} }
 
 pub fn parse(text: Str) -> Message {
-  lines = statement.lines_of(text)
-  fields = lines.filter(line => statement.is_field(line.code))
-  var parser = Parser { field_lines: Set.of(fields.map(line => line.number)) }
-  items = parser.block(lines, 0)
+  var parser = Parser {}
+  items = parser.block(lines_of(text), 0)
   Message { title: parser.title, items, problems: parser.problems }
 }
 
@@ -43,16 +37,14 @@ fn Parser.block(edit self, lines: [Line], depth: Int) -> List<Item> {
 // The lines that are indented under a `repeat` or a `when`. Under any other, indenting is only
 // looks.
 fn body_of(header: Line, later: [Line]) -> [Line] {
-  if not statement.opens_block(header.code) { return later[..0] }
+  opens_block = keyword_of(header.code).0 is "repeat" | "when"
+  if not opens_block and not slips.may_be_meant_for_a_group(header.code) { return later[..0] }
   later[..later.find_where(line => line.indent <= header.indent) else later.size]
 }
 
 fn Parser.add(edit self, edit items: List<Item>, line: Line, body: [Line], depth: Int)
     fails Mistake {
-  if not body.is_empty() and statement.is_field(line.code) {
-    fail Mistake("Write a group with a * and no colon, as in “repeat Antenna * 4”.")
-  }
-
+  slips.check_field(line, body)
   if not body.is_empty() and depth == deepest_block {
     fail Mistake("Blocks can only be nested {deepest_block} deep.")
   }
@@ -62,8 +54,8 @@ fn Parser.add(edit self, edit items: List<Item>, line: Line, body: [Line], depth
     :title(title) => return @set_title(title)
     :when(field, value, name) => {
       source = @scope.source(field)
-      check_case(items, source, value)
-      if body.is_empty() and @field_lines.has(line.number + 1) { check_indenting(items, source) }
+      check_case(run_so_far(items, source), source, value)
+      slips.check_indenting(line, body, run_so_far(items, source))
       case = Case { line: line.number, value, name, body: @block(body, depth + 1) }
       return add_case(edit items, source, case)
     }
@@ -108,23 +100,13 @@ fn Parser.group(edit self, line: Int, name: Str, count: Count, body: [Line], dep
   Group { name, count, body: items }
 }
 
-fn check_case(items: [Item], field: Source, value: Value) {
+fn check_case(earlier: [Case], field: Source, value: Value) {
   if value is :number(number) and field.bits < 63 and number >> field.bits != 0 {
     fail Mistake("{number} doesn't fit in {field.name}, which has {field.bits.with_noun("bit")}.")
   }
 
-  if run_so_far(items, field).first_where(case => case.value == value) is some(same) {
+  if earlier.first_where(case => case.value == value) is some(same) {
     fail Mistake("Line {same.line} already has this value of {field.name}.")
-  }
-}
-
-// For an empty `when` that has a field right after it. One block with something in it shows that
-// the author knows to indent.
-fn check_indenting(items: [Item], field: Source) {
-  if run_so_far(items, field).all(case => case.body.is_empty()) {
-    fail Mistake(
-      "Indent this variant's fields under it. If it has none, leave a blank line after it."
-    )
   }
 }
 

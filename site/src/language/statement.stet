@@ -1,17 +1,15 @@
 // Reads one line of the text, knowing only which fields it can refer to.
-import unicode
 import ../rules/part { Unit }
 import ../rules/span { Boundary }
-import ./message { Count, Length, Measure }
+import ./lines { keyword_of }
+import ./message { Count, Length, Measure, Value }
 import ./mistake { Mistake }
 import ./numbers
 import ./products
 import ./scope { Scope }
+import ./slips
 import ./until
 import ./widths
-
-// The value of a type field that leads to a variant. `other` stands for all that aren't listed.
-pub type Value = number(Size) | other
 
 pub type Statement =
   | title(Text)
@@ -25,63 +23,6 @@ pub type Statement =
 
 pub fn Statement.unit(self) -> Unit {
   if self is :field(_, _, unit, _) | :pad(_, unit) | :pad_until(_, unit) { unit } else { :bits }
-}
-
-pub data Line { number: Int, indent: Size, code: Text, note: Text }
-
-const tab_width = 4
-
-// The lines that say something, with their notes set apart.
-pub fn lines_of(text: Str) -> List<Line> {
-  var lines = List<Line>()
-  for index, line in text.lines() {
-    (code, note) = line.cut('#')
-    margin = margin_of(code)
-    if margin.size == code.size { continue }
-    indent = columns_in(margin)
-    lines.push(Line { number: index + 1, indent, code: tidied(code), note: tidied(note else "") })
-  }
-
-  lines
-}
-
-// The blanks that a line begins with, which decide its block.
-pub fn margin_of(line: Str) -> Str { unicode.split_prefix_where(line, is_blank).0 }
-
-// A tab runs to the next tab stop, as it does in the editor.
-fn columns_in(margin: Str) -> Size {
-  var column: Size = 0
-  for c in margin.chars {
-    column += if c == '\t' { tab_width - column % tab_width } else { unicode.char_width(c) }
-  }
-
-  column
-}
-
-// Text that's pasted from a document has all kinds of spaces, and no figure can show a control
-// character.
-fn is_blank(c: Char) -> Bool {
-  c == ' ' or unicode.trim("{c}").is_empty() or c.is_unsafe_to_print()
-}
-
-fn tidied(text: Str) -> Text {
-  unicode.split_where(text, is_blank).filter(word => not word.is_empty()).join(" ")
-}
-
-// The word that says what kind of line this is, and the rest of it. A field has no such word. Its
-// colon marks it, so that one can still be called "pad length" or "repeat count".
-fn keyword_of(code: Str) -> (Str, Str) {
-  (word, after) = code.cut(' ')
-  rest = after else ""
-  may_have_colon = word == "title" or (word == "when" and rest.has('='))
-  if code.has(':') and not may_have_colon { ("", code) } else { (word, rest) }
-}
-
-pub fn is_field(code: Str) -> Bool { keyword_of(code).0 == "" }
-
-// A field such as "repeat Beam: 4" was meant for a group, if it has lines indented under it.
-pub fn opens_block(code: Str) -> Bool {
-  keyword_of(code).0 is "repeat" | "when" or code.cut_last(':').0.cut(' ').0 == "repeat"
 }
 
 pub fn read(code: Str, scope: Scope) -> Statement {
@@ -100,24 +41,12 @@ fn read_field(code: Str, scope: Scope) -> Statement {
   (name, rest) = code.cut_last(':')
   (width, pin) = (rest else "").cut('@')
   if name.is_blank() { fail Mistake("This field needs a name before the colon.") }
-  check_name(name, "Give each field its own line, as in “Version: 4”.")
-  if name.trim() == "align" {
-    fail Mistake("Write align with no colon, as in “align 32”, or give this field another name.")
-  }
-
   if width.is_blank() {
     fail Mistake("{name.trim()} needs a width, such as 4 or 2 bytes.")
   }
 
   (length, unit) = read_width(width, scope)
   :field(name.trim(), length, unit, read_pin(pin))
-}
-
-// What follows a colon and a space was most likely meant for a width.
-fn check_name(name: Str, advice: Str) {
-  if name.trim().contains(": ") {
-    fail Mistake("A name can't have a colon and a space. {advice}")
-  }
 }
 
 // A field's name may begin with "until", so that's only taken for the keyword if it has to be.
@@ -188,7 +117,7 @@ fn read_when(rest: Str) -> Statement {
   }
 
   if field.is_blank() { fail unfinished_when() }
-  check_name(name else "", "Indent a variant's fields on the lines under its when.")
+  slips.check_variant_name(name else "")
   :when(field.trim(), chosen else fail unfinished_when(), (name else "").trim())
 }
 

@@ -1,7 +1,6 @@
 // Lists the variants of a message. Each is one value for every type field that it meets.
 import ./listings { Block, Listings }
-import ./message { Choice, Item, Source }
-import ./statement { Value }
+import ./message { Choice, Item, Source, Value }
 import ./wire { Wire }
 
 pub const most_variants = 128

@@ -1,6 +1,6 @@
 // Ties the text field's caret to the selection, in both directions.
 import browser
-import ../language/statement
+import ../language/lines { indentation_of }
 import ./selection
 
 fn field() -> HTMLTextAreaElement? {
@@ -65,7 +65,7 @@ fn select(number: Int, with_indent: Bool = false) {
   lines = area.value.split('\n').list()
   line = lines[number - 1]
   start = lines[..number - 1].sum(earlier => earlier.utf16_size() + 1)
-  indent = if with_indent { 0 } else { statement.margin_of(line).utf16_size() }
+  indent = if with_indent { 0 } else { indentation_of(line).utf16_size() }
   area.set_selection_range(start + indent, start + line.utf16_size(), direction: :backward)
   area.focus(prevent_scroll: true)
 }

@@ -1,7 +1,7 @@
 // The side of the page where the message is typed.
 import browser
 import extra/code_view
-import ../language/statement
+import ../language/lines { indentation_of }
 import ./caret
 import ./draft
 import ./file_bar { FileBar }
@@ -58,6 +58,6 @@ fn marks_for_findings() -> List<code_view.Mark> {
   lines = draft.text.lines()
   draft.analyzed.findings.map(finding => {
     code = lines[finding.line - 1].cut('#').0.trim_end()
-    code_view.Mark { line: finding.line, start: statement.margin_of(code).size, end: code.size }
+    code_view.Mark { line: finding.line, start: indentation_of(code).size, end: code.size }
   })
 }
