@@ -67,7 +67,7 @@ fn spots_to_label(spots: [Spot]) -> List<Spot> {
 
 // The ways to label a box, best first.
 fn labels_for(layout: Layout, piece: Piece, spot: Spot, is_continued: Bool = false) -> List<Text> {
-  (label, width) = (direction.set_apart(piece.part.label), wording.width(layout, piece))
+  (label, width) = (wording.label(piece.part), wording.width(layout, piece))
   match piece.part.role {
     :padding if spot.is_shortened or piece.exact_bits() is none => ["pad {width}"]
     :padding => ["pad"]
@@ -110,7 +110,7 @@ fn Captions.marker_for(edit self, piece: Size, edit markers: Markers) -> Text {
 type Markers { taken: Set<Text>, used: Size = 0 }
 
 fn Markers.new(layout: Layout) -> Markers {
-  var taken = Set.of(layout.pieces.map(piece => piece.part.label) + ["pad"])
+  var taken = Set.of(layout.pieces.map(piece => wording.label(piece.part)) + ["pad"])
   for piece in layout.pieces {
     if piece.part.role is :earlier_entries(fold) { taken.add(fold.index) }
   }

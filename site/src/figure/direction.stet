@@ -13,8 +13,9 @@ fn is_right_to_left(c: Char) -> Bool {
     | '\u{10800}'..='\u{10fff}' | '\u{1e800}'..='\u{1efff}'
 }
 
-// It may be a whole label, such as "Port[0].Gain" or "Mode[0] = 1", whose names each stay in their
-// place. Any other name is left as it is.
+// It may be a path such as "Port[0].Gain", whose names each stay in their place. So does an = that
+// was typed, as in a `when` that has a mistake. A name with no right-to-left letter is left as it
+// is.
 pub fn set_apart(name: Str) -> Text {
   if not name.chars.any(is_right_to_left) { return name }
   name.split_text("].").list().map(step => step_set_apart(step)).join("].")

@@ -114,7 +114,7 @@ fn key_for(variant: Variant, keyed: [KeyedLabel], margin: Margin) -> List<KeyEnt
   var key = List<KeyEntry>()
   for label in keyed {
     piece = layout.pieces[label.piece]
-    text = "{set_apart(piece.part.label)}: {wording.width(layout, piece)} at {piece.start.text()}"
+    text = "{wording.label(piece.part)}: {wording.width(layout, piece)} at {piece.start.text()}"
     key.push(KeyEntry { kind: :label, marker: label.marker, text, piece: label.piece })
   }
 

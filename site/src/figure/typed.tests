@@ -103,9 +103,7 @@ test "every wall is on a bit's edge, and every field is named" (
   }
 
   for piece in variant.layout.pieces {
-    if piece.part.role is :field | :varying_field {
-      expect text.contains(piece.part.label.cut(' ').0)
-    }
+    if piece.part.role is :field | :varying_field { expect text.contains(piece.part.label) }
   }
 }
 

@@ -3,9 +3,15 @@
 import unicode
 import ../rules/layout { Layout, Piece }
 import ../rules/offset { Offset }
-import ../rules/part { Counter, Fold, Formula, Unit }
+import ../rules/part { Counter, Fold, Formula, Part, Unit }
 import ../rules/sum { Sum }
 import ./direction { set_apart }
+
+// What a part's box is called, such as "Gain[0]" or "Type = 1".
+pub fn label(part: Part) -> Text {
+  name = set_apart(part.label)
+  if part.value is some(value) { "{name} = {value}" } else { name }
+}
 
 // Such as "4 bits", "0 to 24 bits" or "Length bytes".
 pub fn width(layout: Layout, piece: Piece) -> Text {
@@ -86,9 +92,9 @@ fn entries(layout: Layout, piece: Piece, fold: Fold) -> Text {
 // Names a count's field so that it can't be taken for anything else: as `Size`, `"Size-1"` or
 // `(Size at 8)`.
 pub fn mention(layout: Layout, counter: Counter) -> Text {
-  label = "{set_apart(counter.name)}{counter.indexes}"
+  indexed = "{set_apart(counter.name)}{counter.indexes}"
   is_clear = is_plain(counter.name) and not offset.is_letter(counter.name, layout.end().anchor)
-  name: Text = if is_clear { label } else { "\"{label}\"" }
+  name: Text = if is_clear { indexed } else { "\"{indexed}\"" }
   if counter.hidden_at is some(start) { "({name} at {start.text()})" } else { name }
 }
 
@@ -112,11 +118,11 @@ pub data Remark { text: Text, piece: Size }
 pub fn remarks(layout: Layout) -> List<Remark> {
   var by_line = Map<Int, Remark>()
   for i, piece in layout.pieces {
-    own = piece.part.entry_type else continue
+    (some(own), some(value)) = (piece.part.entry_type, piece.part.value) else continue
     if by_line.has(piece.part.line) { continue }
     field = set_apart(own.field)
     text = "Each {set_apart(own.group)} entry has its own {field}. "
-      + "All are shown with {field} = {own.value}, but they may differ."
+      + "All are shown with {field} = {value}, but they may differ."
     by_line[piece.part.line] = Remark { text, piece: i }
   }
 

@@ -61,7 +61,7 @@ fn named_apart(strictest: Map<Size, Need>, layout: Layout) -> Map<Size, Least> {
   if strictest.is_empty() { return Map() }
   var uses = Map<Text, Int>()
   for piece in layout.pieces {
-    if piece.part.role is :field | :varying_field { uses.get_or_insert(plain_label(piece), 0) += 1 }
+    if piece.part.role is :field | :varying_field { uses.get_or_insert(piece.part.label, 0) += 1 }
   }
 
   Map.of(strictest.values().sorted_by(need => need.counter.piece), need => {
@@ -70,13 +70,4 @@ fn named_apart(strictest: Map<Size, Need>, layout: Layout) -> Map<Size, Least> {
     counter = Counter { ..need.counter, hidden_at: if is_shared { field.start } else { none } }
     (counter.piece, Least { counter, value: need.least })
   })
-}
-
-// A type field's label ends with its value.
-fn plain_label(piece: Piece) -> Str {
-  if piece.part.zone is :type_field {
-    piece.part.label.cut_last_text(" = ").0
-  } else {
-    piece.part.label
-  }
 }

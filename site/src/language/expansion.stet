@@ -233,11 +233,9 @@ fn Expander.add_field(
   @fields.add(item.line, name, context.indexes, @out.layout.pieces.size)
 
   if @picks.first_where(pick => pick.field.line == item.line) is some(pick) {
-    part.label.add(" = {pick.value_text()}")
+    part.value = pick.value_text()
     part.zone = :type_field
-    if context.written_out is some(group) {
-      part.entry_type = EntryType { group, field: name, value: pick.value_text() }
-    }
+    if context.written_out is some(group) { part.entry_type = EntryType { group, field: name } }
   }
 
   @out.layout.add(part)

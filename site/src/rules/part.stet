@@ -37,7 +37,7 @@ pub data Fold {
 
 // The type field of a group that's written out. A figure gives it the same value in every entry,
 // though a message needn't.
-pub data EntryType { group: Text, field: Text, value: Text }
+pub data EntryType { group: Text, field: Text }
 
 pub type Role =
   | field
@@ -65,6 +65,8 @@ pub data Part {
   // Its full name, such as "Antenna[0].Gain", and the shorter one for its box, such as "Gain[0]".
   name: Text,
   label: Text,
+  // What the variant has in it, if it's a type field: a number, or "other".
+  value: Text? = none,
   span: Span,
   unit: Unit = :bits,
   formula: Formula? = none,
