@@ -1,8 +1,6 @@
 // All that a figure says, whether it's then drawn or typed.
 import ../language/analysis { Variant }
 import ../language/bounds { Least, Shortfall }
-import ../language/message { Source }
-import ../language/variants { Pick }
 import ../rules/layout { Layout, Piece }
 import ../rules/octets
 import ../rules/offset { Offset }
@@ -99,12 +97,7 @@ pub fn figure_of(title: Str, variant: Variant, format: Format, room: fn(Size) ->
 // Says which variant a figure or its table is for, as in "Setup (Type = 1): 40 bits (5 bytes)".
 pub fn heading_of(variant: Variant) -> Text {
   length = wording.length(variant.layout.end())
-  picks = variant.picks.map(pick => {
-    field = Source { ..pick.field, name: set_apart(pick.field.name) }
-    Pick { ..pick, field }.text(set_apart(variant.name_of(pick)))
-  })
-
-  if picks.is_empty() { length } else { "{picks.join(", ")}: {length}" }
+  if variant.picks.is_empty() { length } else { "{variant.name_with(set_apart)}: {length}" }
 }
 
 fn key_for(variant: Variant, keyed: [KeyedLabel], margin: Margin) -> List<KeyEntry> {

@@ -5,8 +5,10 @@ import ../rules/pins
 import ./bounds { Bounds, Shortfall }
 import ./expansion { Expander }
 import ./message { Item, Message, Problem }
+import ./names { Names }
 import ./parser
-import ./variants { Options, Pick, Taken, most_variants }
+import ./pick { Pick }
+import ./variants { Options, most_variants }
 import ./wire { SentField, Wire }
 
 part proofs/analysis
@@ -14,11 +16,12 @@ part proofs/analysis
 // The figure is redrawn at each keystroke, so there's a limit to how much is written out.
 const most_parts = 2000
 
-// `cases` has each `when` that leads to it, and its names come from those alone.
 pub data Variant {
   picks: List<Pick>,
   layout: Layout,
-  cases: List<Taken>,
+  // The line of each `when` that it takes.
+  whens: List<Int>,
+  names: Names,
   // The fields that aren't at their pins, by line, as the first entry of any group has them.
   moved: Map<Int, Piece>,
   bounds: Bounds,
@@ -144,12 +147,18 @@ fn Analysis.first_offset(self, variant: Variant, line: Int) -> Size? {
   if first.start.is_fixed() { first.start.bits } else { none }
 }
 
-pub fn Variant.name_of(self, pick: Pick) -> Text { pick.name_from(@cases) }
+// Such as "Setup (Type = 1), Flag = other".
+pub fn Variant.name(self) -> Text { @name_with(name => name) }
 
-pub fn Variant.name(self) -> Text { @picks.map(pick => pick.text(@name_of(pick))).join(", ") }
+pub fn Variant.name_with(self, shown: fn(Str) -> Text) -> Text {
+  @picks.map(pick => @names.full_with(pick, shown)).join(", ")
+}
+
+// Such as "Setup Flag = other", for the name of a file.
+pub fn Variant.short_name(self) -> Text { @picks.map(pick => @names.short(pick)).join(" ") }
 
 pub fn Variant.has_line(self, line: Int) -> Bool {
-  @cases.any(case => case.line == line) or @layout.pieces.any(piece => piece.part.line == line)
+  @whens.has(line) or @layout.pieces.any(piece => piece.part.line == line)
 }
 
 // If a piece of the layout is to be flagged, this is its field as the pin was judged.
@@ -183,7 +192,7 @@ fn Analyst.lay_out(edit self, parsed: Message) {
     @add_variant(parsed.items, picks, edit expander)
   }
 
-  taken = Set.of(@variants.flat_map(variant => variant.cases.map(case => case.line)))
+  taken = Set.of(@variants.flat_map(variant => variant.whens))
   for line in cases {
     if not taken.has(line) {
       @add(Problem { line, message: "No variant has this block." })
@@ -215,7 +224,8 @@ fn Analyst.add_variant(edit self, items: [Item], picks: [Pick], edit expander: E
   variant = Variant {
     picks,
     layout: expanded.layout,
-    cases: expanded.cases_taken,
+    whens: expanded.whens,
+    names: expanded.names,
     moved,
     bounds: limits,
   }

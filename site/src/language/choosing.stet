@@ -1,11 +1,18 @@
 // Chooses which variant to show. The choice is remembered by names and values, and not by lines,
 // so that it lasts while the text is edited.
 import ./analysis { Analysis, Variant }
-import ./variants { Pick }
+import ./pick { Pick }
 
 // One value that a type field could be switched to, the variant that would then show, and what
 // that one calls it.
-pub data Alternative { pick: Pick, name: Text, variant: Size, is_shown: Bool, has_problem: Bool }
+pub data Alternative {
+  pick: Pick,
+  name: Text,
+  full_name: Text,
+  variant: Size,
+  is_shown: Bool,
+  has_problem: Bool,
+}
 
 // The variant that's most like what was wished for, out of those that have this line, if one is
 // given.
@@ -38,9 +45,11 @@ fn alternatives_at(analysis: Analysis, shown: Size, depth: Size) -> List<Alterna
     if found.last()?.pick != pick {
       wishes = current[..depth] + [pick] + current[depth + 1..]
       nearest = closest(analysis.variants, wishes) else i
+      names = analysis.variants[nearest].names
       found.push(Alternative {
         pick,
-        name: analysis.variants[nearest].name_of(pick),
+        name: names.of(pick),
+        full_name: names.full(pick),
         variant: nearest,
         is_shown: pick == current[depth],
         has_problem: false,

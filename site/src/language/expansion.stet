@@ -5,9 +5,11 @@ import ../rules/phase { Phase }
 import ../rules/part { Counter, EntryType, Fold, Formula, Part, Role, Zone }
 import ../rules/span { Span, can_run }
 import ./lengths { Lengths }
-import ./message { Case, Choice, Group, Item, Length, Measure, Origin, Problem, Source, Times }
+import ./message { Choice, Group, Item, Length, Measure, Origin, Problem, Source, Times }
+import ./names { Names }
+import ./pick { Pick, pick_for }
 import ./stride { Entries }
-import ./variants { Options, Pick, Taken }
+import ./variants { Options }
 import ./wire { Place, SentField, Wire }
 
 part proofs/expansion
@@ -15,7 +17,9 @@ part proofs/expansion
 pub data Expanded {
   layout: Layout = Layout(),
   problems: List<Problem> = [],
-  cases_taken: List<Taken> = [],
+  // The line of each `when` that was taken.
+  whens: List<Int> = [],
+  names: Names = Names(),
 }
 
 // One of these lays out all of a message's variants, so that they share what's known of its groups.
@@ -193,10 +197,11 @@ fn Expander.add_choice(edit self, item: Item, choice: Choice, context: Context) 
   claim adds_item(@job(context), item, old @out.layout, @out.layout)
   claim carries_on(context, old @out.layout, @out.layout)
 
-  pick = variants.pick_for(@picks, choice.field) else panic("a variant picks all that it meets")
+  pick = pick_for(@picks, choice.field) else panic("a variant picks all that it meets")
   spec picked = pick
-  if choice.case_for(pick.value) is some(Case { line, value, name, .. }) {
-    @out.cases_taken.push(Taken { line, field: choice.field.line, value, name })
+  if choice.case_for(pick.value) is some(case) {
+    @out.whens.push(case.line)
+    @out.names.add(choice.field, case)
   }
 
   @add_all(choice.body_for(pick.value), Context { ..context, zone: :variant })

@@ -116,6 +116,6 @@ test "other takes a value that only a later run of whens lists" {
   options = Options(items)
   var expander = Expander(options)
   ends = options.variants(items)
-    .map(picks => (picks[0].text(""), expander.expand(items, picks).layout.end().text()))
-  expect ends == [("T = 1", "12"), ("T = 2", "20"), ("T = other", "20")]
+    .map(picks => (picks[0].value_text(), expander.expand(items, picks).layout.end().text()))
+  expect ends == [("1", "12"), ("2", "20"), ("other", "20")]
 }

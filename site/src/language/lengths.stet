@@ -3,7 +3,8 @@
 import ../rules/phase { Phase, describes }
 import ../rules/span { Span }
 import ./message { Group, Item }
-import ./variants { Options, Pick }
+import ./pick { Pick, pick_for }
+import ./variants { Options }
 import ./wire { Place, Wire }
 
 part proofs/lengths
@@ -137,7 +138,7 @@ fn Lengths.of_item(edit self, item: Item, picks: [Pick], start: Phase) -> Size? 
     :field(_, _, _) | :pad_to(_) | :pad_until(_) | :unreadable(_) => none
     :repeat(group) => @of(group, item.line, picks, start)
     :choice(choice) => {
-      pick = variants.pick_for(picks, choice.field) else panic("a variant picks all that it meets")
+      pick = pick_for(picks, choice.field) else panic("a variant picks all that it meets")
       @of_items(choice.body_for(pick.value), picks, start)
     }
   }

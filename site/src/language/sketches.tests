@@ -1,6 +1,6 @@
 // Makes descriptions for the tests that try many. Each comes as text for the page, and as a tree
 // for the models, so that they don't depend on how the page reads it.
-import ./variants { Pick }
+import ./pick { Pick }
 
 type Small = Int where 0 <= it <= 9
 type Count = Int where 1 <= it <= 3

@@ -5,7 +5,8 @@ import ../rules/span { Boundary, Span }
 import ../rules/sum { Sum }
 import ./lengths { Lengths }
 import ./message { Choice, Item, Measure, Origin }
-import ./variants { Options, Pick }
+import ./pick { Pick, pick_for }
+import ./variants { Options }
 
 // `picks` are the type fields that are outside the group, and so are the same for all its entries.
 pub type Entries {
@@ -130,7 +131,7 @@ fn Entries.at(self, origin: Origin?) -> Phase? {
 }
 
 fn Entries.after_choice(edit self, choice: Choice, start: Phase, edit lengths: Lengths) -> Phase {
-  if variants.pick_for(@picks, choice.field) is some(pick) {
+  if pick_for(@picks, choice.field) is some(pick) {
     return @after(choice.body_for(pick.value), start, edit lengths)
   }
 

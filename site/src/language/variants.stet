@@ -1,14 +1,12 @@
 // Lists the variants of a message. Each is one value for every type field that it meets.
 import ./listings { Block, Listings }
 import ./message { Choice, Item, Source, Value }
+import ./pick { Pick, pick_for }
 import ./wire { Wire }
 
 pub const most_variants = 128
 
 pub type TooManyVariants {}
-
-// One value of a type field.
-pub data Pick { field: Source, value: Value }
 
 // The values to draw for each type field. Both of these go by that field's line.
 pub type Options {
@@ -85,10 +83,6 @@ pub fn Options.greatest_other(self, field: Source, picks: [Pick]) -> Int? {
   var value = (1 << field.bits) - 1
   while values.has(:number(value)) { value -= 1 }
   value
-}
-
-pub fn pick_for(picks: [Pick], field: Source) -> read Pick? {
-  picks.first_where(pick => pick.field.line == field.line)
 }
 
 // Whether every real message that has these picks is one of these variants.
@@ -181,25 +175,4 @@ fn Options.rules_out_a_pick(self, latest: Source, picks: [Pick]) -> Bool {
   }
 
   false
-}
-
-// A `when` that a variant takes. `field` is the line of the type field that it tests.
-pub data Taken { line: Int, field: Int, value: Value, name: Text }
-
-// The first name that's given to a pick's value. A number that has no `when` of its own is the one
-// that `other` stands for.
-pub fn Pick.name_from(self, taken: [Taken]) -> Text {
-  own = taken.filter(case => case.field == @field.line)
-  value: Value = if own.any(case => case.value == @value) { @value } else { :other }
-  own.first_where(case => case.value == value and case.name != "")?.name else ""
-}
-
-pub fn Pick.value_text(self) -> Text {
-  if @value is :number(number) { "{number}" } else { "other" }
-}
-
-// Such as "Setup (Type = 1)", or just "Type = 1" if it has no name.
-pub fn Pick.text(self, name: Str) -> Text {
-  condition = "{@field.name} = {@value_text()}"
-  if name.is_empty() { condition } else { "{name} ({condition})" }
 }

@@ -1,7 +1,7 @@
 import ./analysis
 import ./parser
 
-fn variants_of(text: Str) -> List<Text> {
+pub fn variants_of(text: Str) -> List<Text> {
   items = parser.parse(text).items
   count = Options(items).variants(items).size
   names = analysis.analyze(text).variants.map(variant => variant.name())
@@ -39,11 +39,6 @@ test "seven independent flags are the most" {
   expect variants_of("F: 1\nwhen F = 1\n\n".repeat(60)) fails TooManyVariants {}
 }
 
-test "a variant keeps its name if an earlier when for its value has none" {
-  expect variants_of("T: 4\nwhen T = 1\n\nID: 8\nwhen T = 1: Setup\nwhen T = 2: Release")
-    == ["Setup (T = 1)", "Release (T = 2)"]
-}
-
 test "a value that's tested above another field's blocks still goes only with its own block" {
   text = "T: 8\nC: 8\nwhen C = 9: Echo\nwhen T = 1\n  when C = 1: Start\nwhen T = 2\n  when C = 9"
   expect variants_of(text)
@@ -74,24 +69,4 @@ test "a field above a group has the values of every entry's blocks, but not thei
 test "other can be as great as the values that only another block lists" {
   text = "T: 8\nC: 2\nwhen T = 1\n  when C = 3\nwhen T = 2\n  when C = 0\n  when C = other\n"
   expect analysis.analyze("{text}    D: C - 3 bytes").findings.is_empty()
-}
-
-// Its value is 0, 1 or other.
-data When { value: Bool?, is_named: Bool }
-
-fn When.value_text(self) -> Text {
-  @value.map(is_one => if is_one { "1" } else { "0" }) else "other"
-}
-
-test "a variant has the first name that any when gives its value" (whens: List<When>) {
-  blocks = List.filled_by(whens.size, i => {
-    "\nID: 8\nwhen T = {whens[i].value_text()}{if whens[i].is_named { ": N{i}" } else { "" }}\n"
-  })
-
-  for variant in analysis.analyze("T: 8\n{blocks.join("")}").variants {
-    for pick in variant.picks {
-      first = whens.find_where(when => when.is_named and when.value_text() == pick.value_text())
-      expect variant.name_of(pick) == (first.map(i => "N{i}") else "")
-    }
-  }
 }

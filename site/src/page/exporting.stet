@@ -71,15 +71,7 @@ pub action download_picture() {
   announce("Downloaded {name}")
 }
 
-fn file_name(extension: Str) -> Text {
-  variant = shown()
-  picks = variant.picks.map(pick => {
-    name = variant.name_of(pick)
-    if name == "" { pick.text(name) } else { name }
-  })
-
-  "{draft.file_stem(picks.join(" "))}.{extension}"
-}
+fn file_name(extension: Str) -> Text { "{draft.file_stem(shown().short_name())}.{extension}" }
 
 // A figure with a problem can still be taken, but not without a word.
 fn announce(done: Str) {

@@ -1,7 +1,7 @@
 // Which variant is shown, and which piece of it is being looked at.
 import ../language/analysis { Variant }
 import ../language/choosing
-import ../language/variants { Pick }
+import ../language/pick { Pick }
 import ./draft
 
 // A line, and which of the pieces that it makes, since a line in a group makes several.

@@ -21,14 +21,13 @@ view TypeField(alternatives: [Alternative]) {
   <div class="picker" role="group" aria-label="Variants by {name}">
     <span class="field-name">{name}</span>
     for i, alternative in alternatives key i {
-      pick = alternative.pick
       <button
         class="small"
-        aria-label={pick.text(alternative.name)}
+        aria-label={alternative.full_name}
         aria-pressed={alternative.is_shown}
         on.click={selection.show_variant(alternative.variant)}
       >
-        <span class="value">{pick.value_text()}</span>
+        <span class="value">{alternative.pick.value_text()}</span>
         {alternative.name}
         if alternative.has_problem {
           <span class="danger flag" title="This has a problem">
