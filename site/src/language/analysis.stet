@@ -6,9 +6,10 @@ import ./bounds { Bounds, Shortfall }
 import ./expansion { Expander }
 import ./message { Item, Message, Problem }
 import ./names { Names }
+import ./options { Options }
 import ./parser
 import ./pick { Pick }
-import ./variants { Options, most_variants }
+import ./variants { most_variants }
 import ./wire { SentField, Wire }
 
 part proofs/analysis
@@ -180,7 +181,7 @@ fn Analyst.lay_out(edit self, parsed: Message) {
 
   options = Options(parsed.items)
   cases = message.choices_in(parsed.items).flat_map(choice => choice.cases.map(case => case.line))
-  all_picks = options.variants(parsed.items) catch _ {
+  all_picks = variants.of(options, parsed.items) catch _ {
     message = "There are more than {most_variants} variants. Split this into several messages."
     return @add(Problem { line: cases.max() else 1, message })
   }

@@ -3,8 +3,8 @@
 import ../rules/layout { Layout, Piece }
 import ../rules/needs { Need }
 import ../rules/part { Counter }
+import ./options { Options }
 import ./pick { Pick }
-import ./variants { Options }
 
 pub data Least { counter: Counter, value: Size }
 

@@ -7,9 +7,9 @@ import ../rules/span { Span, can_run }
 import ./lengths { Lengths }
 import ./message { Choice, Group, Item, Length, Measure, Origin, Problem, Source, Times }
 import ./names { Names }
+import ./options { Options }
 import ./pick { Pick, pick_for }
 import ./stride { Entries }
-import ./variants { Options }
 import ./wire { Place, SentField, Wire }
 
 part proofs/expansion
@@ -24,7 +24,6 @@ pub data Expanded {
 
 // One of these lays out all of a message's variants, so that they share what's known of its groups.
 pub type Expander {
-  options: read Options,
   pub readonly lengths: Lengths,
   // The rest is about the variant that's being laid out.
   picks: List<Pick> = [],
@@ -127,7 +126,7 @@ pub spec fn skips_no_entries(layout: Layout) -> Bool {
 pub fn Expander.new(options: Options) -> Expander {
   claim identical(result.lengths.options, options)
 
-  Expander { options, lengths: Lengths(options) }
+  Expander { lengths: Lengths(options) }
 }
 
 pub fn Expander.expand(edit self, items: [Item], picks: [Pick]) -> Expanded {
@@ -317,7 +316,7 @@ fn Expander.add_folded(edit self, item: Item, group: Group, fold: Fold, context:
   claim adds_item(@job(context), item, old @out.layout, @out.layout)
   claim carries_on(context, old @out.layout, @out.layout)
 
-  var entries = Entries(@options, @picks.filter(pick => pick.field.line < item.line), group.body)
+  var entries = Entries(@picks.filter(pick => pick.field.line < item.line), group.body)
   start = @out.layout.end_phase()
   others: Span = :multiple_of(entries.stride(group.body, start, edit @lengths))
   rest: Span = match group.count {

@@ -1,11 +1,12 @@
 import ../rules/phase
 import ./parser
+import ./variants
 
 fn first_variant(text: Str) -> Expanded {
   items = parser.parse(text).items
   options = Options(items)
   var expander = Expander(options)
-  expander.expand(items, options.variants(items)[0])
+  expander.expand(items, variants.of(options, items)[0])
 }
 
 fn places(text: Str) -> List<Text> {
@@ -61,7 +62,7 @@ test "a type field outside a group may decide whether its length varies" {
   items = parser.parse("T: 16\n{ports("  when T = 1\n    align 16")}").items
   options = Options(items)
   var expander = Expander(options)
-  ends = options.variants(items).map(picks => expander.expand(items, picks).layout.end().text())
+  ends = variants.of(options, items).map(picks => expander.expand(items, picks).layout.end().text())
   expect ends == ["48", "B", "48", "B"]
 }
 
@@ -115,7 +116,7 @@ test "other takes a value that only a later run of whens lists" {
   items = parser.parse("T: 4\nwhen T = 1\nwhen T = other\n  Body: 8\nID: 8\nwhen T = 2").items
   options = Options(items)
   var expander = Expander(options)
-  ends = options.variants(items)
+  ends = variants.of(options, items)
     .map(picks => (picks[0].value_text(), expander.expand(items, picks).layout.end().text()))
   expect ends == [("1", "12"), ("2", "20"), ("other", "20")]
 }

@@ -3,8 +3,9 @@
 import ../rules/phase { Phase, describes }
 import ../rules/span { Span }
 import ./message { Group, Item }
+import ./options { Options }
 import ./pick { Pick, pick_for }
-import ./variants { Options }
+import ./variants
 import ./wire { Place, Wire }
 
 part proofs/lengths
@@ -83,7 +84,7 @@ fn Lengths.of_entries(edit self, group: Group, line: Int, outer: [Pick], start: 
   :fixed(count) = group.count else return none
 
   // Only a block that no variant has can have too many.
-  own_variants = @options.continued(outer, group.body) catch _ { return none }
+  own_variants = variants.continued(@options, outer, group.body) catch _ { return none }
   var total: Size = 0
   for index in 0..count {
     // The entries so far are this long, whichever variants they take.

@@ -1,8 +1,9 @@
 // Holds the variants of `when` blocks that are nested in any way, with their names, lengths and
 // flags, to a slow model that tries every message.
 import ./analysis
+import ./options { Options }
 import ./parser
-import ./variants { Options }
+import ./variants
 
 type Field = Int where 0 <= it <= 2
 type Value = Int where 0 <= it <= 3
@@ -131,7 +132,7 @@ test "the variants are those of the messages that the text describes, named by t
 test "a variant's values are allowed, whichever of its picks are known" (strokes: List<Stroke>) {
   items = parser.parse("{header}{text_of(runs_from(strokes), "")}").items
   options = Options(items)
-  for picks in options.variants(items) {
+  for picks in variants.of(options, items) {
     for lines in 0..8 {
       known = picks.filter(pick => (lines >> (pick.field.line - 1)) % 2 == 1)
       expect picks.all(pick => options.of(pick.field.line, known).has(pick.value))

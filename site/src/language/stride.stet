@@ -6,11 +6,9 @@ import ../rules/sum { Sum }
 import ./lengths { Lengths }
 import ./message { Choice, Item, Measure, Origin }
 import ./pick { Pick, pick_for }
-import ./variants { Options }
 
 // `picks` are the type fields that are outside the group, and so are the same for all its entries.
 pub type Entries {
-  options: read Options,
   picks: List<Pick>,
   // The lines of the fields that an `until` measures from, and what was known where each last
   // started and ended.
@@ -18,12 +16,10 @@ pub type Entries {
   places: Map<Int, (Phase, Phase)> = Map(),
 }
 
-pub fn Entries.new(options: Options, take picks: List<Pick>, body: [Item]) -> Entries {
-  from options
-
+pub fn Entries.new(take picks: List<Pick>, body: [Item]) -> Entries {
   var origins = Set<Int>()
   add_origins(edit origins, body)
-  Entries { options, picks, origins }
+  Entries { picks, origins }
 }
 
 fn add_origins(edit origins: Set<Int>, items: [Item]) {
@@ -136,7 +132,8 @@ fn Entries.after_choice(edit self, choice: Choice, start: Phase, edit lengths: L
   }
 
   // Many values may share a block, which is gone through once for them all.
-  by_block = Map.of(@options.at(choice, @picks), value => (choice.case_for(value)?.line, value))
+  by_block =
+    Map.of(lengths.options.at(choice, @picks), value => (choice.case_for(value)?.line, value))
   ends = by_block.values().map(value => @after(choice.body_for(value), start, edit lengths))
   var known = ends[0]
   for end in ends { known = known.either(end) }

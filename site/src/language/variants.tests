@@ -3,7 +3,7 @@ import ./parser
 
 pub fn variants_of(text: Str) -> List<Text> {
   items = parser.parse(text).items
-  count = Options(items).variants(items).size
+  count = of(Options(items), items).size
   names = analysis.analyze(text).variants.map(variant => variant.name())
   expect names.size == count
   names

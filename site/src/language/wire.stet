@@ -1,8 +1,8 @@
 // What a description means: where its fields are in a real message. This is only for the proofs,
 // which hold the variants, the lengths of groups, the layouts and the flags to it.
 import ./message { Choice, Group, Item, Value }
+import ./options { Options }
 import ./pick { Pick }
-import ./variants { Options }
 
 part proofs/wire
 
