@@ -1,5 +1,5 @@
 // Messages to start from. The first is made up, and shows off the whole notation.
-import ./figure/figure { Format }
+import ./figure/format { Format }
 
 pub data Example { name: Text, text: Text, format: Format = Format {} }
 

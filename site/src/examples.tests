@@ -1,4 +1,4 @@
-import ./figure/figure
+import ./figure/key
 import ./figure/wording
 import ./language/analysis
 
@@ -11,7 +11,7 @@ fn lengths_in(text: Str) -> List<Text> {
   analysis.analyze(text).variants.flat_map(variant => {
     varying = variant.layout.pieces.filter(piece => piece.part.role is :varying_field)
     varying.map(piece => "{piece.part.name}: {wording.width(variant.layout, piece)}")
-      + figure.remarks_for(variant, :bits).map(remark => remark.text)
+      + key.notes_for(variant, :bits).filter(note => note.kind is :remark).map(note => note.text)
   })
 }
 

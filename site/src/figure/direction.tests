@@ -3,7 +3,8 @@
 import ../language/analysis { Variant }
 import ../language/sketches { GroupSketch, Sketch, Stroke }
 import ./drawing
-import ./figure { Format }
+import ./format { Format }
+import ./key
 import ./listing
 import ./typed
 import ./whereabouts
@@ -19,12 +20,10 @@ fn lines_shown(variant: Variant, format: Format) -> List<Text> {
   }
 
   lines.append(listing.entries_of(layout, format).map(entry => entry.width))
-  lines.append(wording.anchors(layout).map(anchor => anchor.meaning))
-  notes = figure.remarks_for(variant, format.margin) + figure.warnings_for(variant)
-  lines.append(notes.map(note => note.text))
+  lines.append(key.notes_for(variant, format.margin).map(note => note.text))
   for i, piece in layout.pieces {
     lines.append(whereabouts.of(layout, piece, format).details + [wording.width(layout, piece)])
-    lines.append(figure.bounds_on(variant, i).map(entry => entry.text))
+    lines.append(key.bounds_on(variant, i).map(entry => entry.text))
   }
 
   lines

@@ -5,8 +5,10 @@ import ../rules/layout { Piece }
 import ./boxes { PieceBox, Tile }
 import ./captions { Caption }
 import ./direction
-import ./figure { Figure, Format, KeyEntry }
+import ./figure { Figure }
+import ./format { Format }
 import ./grid { Row }
+import ./key { KeyEntry }
 import ./marks { Font, Mark }
 
 const border = 16
@@ -77,7 +79,7 @@ pub fn Drawing.marks(self) -> List<Mark> {
 }
 
 fn margin_width(shown: Figure, format: Format) -> Int {
-  starts = shown.rows.flat_map(row => format.margin_of(row)).map(text => text?.size else 0)
+  starts = shown.rows.flat_map(row => figure.margin_of(row, format)).map(text => text?.size else 0)
   markers = shown.key.map(entry => entry.marker.size)
   Font.key.pixels_for(max((starts + markers).max() else 0, format.margin.heading.size)) + 10
 }
@@ -192,7 +194,7 @@ fn Pen.row_margin(edit self, row: Row, pieces: [Piece]) {
   }
 
   if not ticks.is_empty() { @frame.push(:path(ticks, :tick)) }
-  for start in @format.margin_of(row) {
+  for start in figure.margin_of(row, @format) {
     @frame.push(:words(@left - 10, @y + row_height / 2 + 4, start else ":", :margin))
     @y += row_height
   }
@@ -221,7 +223,7 @@ fn first_tile(tiles: Map<Size, List<Tile>>, piece: Size) -> Tile {
 
 fn Pen.key_line(edit self, entry: KeyEntry) -> KeyLine {
   var line: List<Mark> = [:words(@left - 10, @y + Font.key.size, entry.marker, :key_marker)]
-  line.append(@paragraph(entry.text, if entry.kind.is_alarming() { :warning } else { :key }))
+  line.append(@paragraph(entry.text, if entry.kind.is_warning() { :warning } else { :key }))
   KeyLine { piece: entry.piece, marks: line }
 }
 

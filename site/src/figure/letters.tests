@@ -4,7 +4,8 @@ import ../language/analysis { Variant }
 import ../language/sender { Sent, outline }
 import ../language/sketches { GroupSketch, Sketch, Stroke }
 import ./drawing
-import ./figure { Format }
+import ./figure
+import ./format { Format }
 import ./listing
 import ./masks
 import ./typed

@@ -4,7 +4,9 @@ import unicode
 import ../language/analysis { Variant }
 import ../rules/layout { Layout, Piece }
 import ./direction
-import ./figure { Format }
+import ./figure
+import ./format { Format }
+import ./key { KeyEntry }
 import ./masks
 import ./whereabouts
 import ./wording
@@ -56,7 +58,6 @@ pub fn entries_of(layout: Layout, format: Format) -> List<Entry> {
   entries
 }
 
-// The anchors follow the table, since its offsets mean nothing without them.
 pub fn markdown_of(title: Str, variant: Variant, format: Format) -> Text {
   layout = variant.layout
   var text = if title.is_empty() { "" } else { "{paragraph(title)}\n\n" }
@@ -76,20 +77,22 @@ pub fn markdown_of(title: Str, variant: Variant, format: Format) -> Text {
     text.add("| {cells.map(cell => escaped(cell)).join(" | ")} |\n")
   }
 
-  for i, anchor in wording.anchors(layout) {
-    if i == 0 { text.add("\n") }
-    text.add("- {anchor.name} = {escaped(anchor.meaning)}\n")
-  }
-
-  for remark in figure.remarks_for(variant, format.margin) {
-    text.add("\n{escaped(remark.text)}\n")
-  }
-
-  for warning in figure.warnings_for(variant) {
-    text.add("\n{warning.marker} {escaped(warning.text)}\n")
+  // The letters come first, as one list. Each of the rest is a paragraph.
+  for i, note in key.notes_for(variant, format.margin) {
+    if i == 0 or note.kind is not :anchor { text.add("\n") }
+    text.add("{opening_for(note)}{escaped(note.text)}\n")
   }
 
   text
+}
+
+// A remark goes without its *, which would begin a list.
+fn opening_for(note: KeyEntry) -> Text {
+  match note.kind {
+    :label | :anchor => "- {note.marker} "
+    :remark => ""
+    :moved_pin | :shortfall => "{note.marker} "
+  }
 }
 
 // At the start of a line, more can be markup: a list, a quotation, a rule or a link's definition.

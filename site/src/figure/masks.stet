@@ -2,7 +2,7 @@
 import ../rules/layout { Piece }
 import ../rules/offset { Offset }
 import ../rules/slices { RowBits }
-import ./figure { Numbering }
+import ./format { Numbering }
 
 // A field's share of one word, or of each in a run of whole words.
 pub data WordMask { word: Offset, words: Size, column: Size, columns: Size, hex: Text, shift: Size }

@@ -4,7 +4,9 @@ import ../language/analysis { Variant }
 import ../language/sender { Sent, real_message }
 import ../language/sketches { GroupSketch, Sketch, Stroke }
 import ../rules/slices { RowBits }
-import ./figure { Format, KeyEntry, Numbering }
+import ./figure
+import ./format { Format, Numbering }
+import ./key { KeyEntry }
 import ./letters { drawn_margin, ends_of, typed_margin }
 import ./listing
 import ./whereabouts

@@ -4,8 +4,10 @@ import ../language/analysis { Variant }
 import ../rules/layout { Piece }
 import ./captions { Caption }
 import ./direction
-import ./figure { Figure, Format, KeyEntry }
+import ./figure { Figure }
+import ./format { Format }
 import ./grid { Cell, Row }
+import ./key { KeyEntry }
 
 // Shorter rows are stretched to the width of a row of 32 bits.
 const usual_width = 64
@@ -100,7 +102,7 @@ fn Typist.body(self, row: Row, captions: [Caption]) -> List<GridLine> {
 // The margin and the side of each line of a row.
 fn Typist.frame(self, row: Row, caption_height: Size) -> List<(Text, Text)> {
   var frame = List<(Text, Text)>()
-  for i, start in @format.margin_of(row) {
+  for i, start in figure.margin_of(row, @format) {
     if i > 0 and not row.is_shortened() { frame.push(("", "+")) }
     side = if start is none and row.is_shortened() { "~" } else { "|" }
     frame.push((start else "", side))

@@ -2,7 +2,7 @@
 import ../language/analysis { Variant }
 import ../language/sketches { GroupSketch, Sketch, Stroke }
 import ./drawing
-import ./figure { Format }
+import ./format { Format }
 import ./listing
 import ./svg
 import ./typed

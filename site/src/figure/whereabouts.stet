@@ -2,7 +2,7 @@
 import ../rules/layout { Layout, Piece }
 import ../rules/octets { Octets }
 import ../rules/offset { Offset }
-import ./figure { Format }
+import ./format { Format }
 import ./masks
 import ./wording
 

@@ -1,7 +1,8 @@
 // wire.tests checks that each offset is true, which a letter always is. This checks that there's a
 // number wherever there should be one, against a slow model that tries every variant of every
 // entry.
-import ../figure/figure { Format }
+import ../figure/figure
+import ../figure/format { Format }
 import ./analysis { Variant }
 import ./demands
 import ./sketches { GroupSketch, Node, Sketch, Stroke, Values, flattened }
@@ -215,7 +216,7 @@ fn expect_flags(sketch: Sketch, nudged: [u8]) {
       )
       expect (flag is none) == (wanted is none)
       if (flag, wanted) is (some(found), some(words)) { expect found.message.contains(words) }
-      expect key.any(entry => entry.kind is :warning and entry.piece == i) == (wanted is not none)
+      expect key.any(entry => entry.kind is :moved_pin and entry.piece == i) == (wanted is not none)
     }
   }
 }

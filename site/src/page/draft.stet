@@ -3,7 +3,7 @@ import json { Json }
 import storage
 import unicode
 import ../examples
-import ../figure/figure { Format }
+import ../figure/format { Format }
 import ../language/analysis
 
 data Draft { text: Text, format: Format }

@@ -1,9 +1,8 @@
 // The fields of the variant that's shown, as a table.
 import extra/data_table
 import ../figure/direction
-import ../figure/figure
+import ../figure/key { notes_for }
 import ../figure/listing { Entry }
-import ../figure/wording
 import ../language/analysis { Variant }
 import ./draft
 import ./pointing
@@ -38,14 +37,12 @@ pub view FieldTable(variant: Variant) {
         />
       }
     </data_table.Table>
-    for anchor in wording.anchors(variant.layout) key anchor.piece {
-      <p class="anchor"><b>{anchor.name}</b>" = {anchor.meaning}"</p>
-    }
-    for i, remark in figure.remarks_for(variant, draft.format.margin) key i {
-      <p class="remark">{remark.text}</p>
-    }
-    for i, warning in figure.warnings_for(variant) key i {
-      <p class="remark danger">{warning.text}</p>
+    for i, note in notes_for(variant, draft.format.margin) key i {
+      if note.kind is :anchor {
+        <p class="anchor"><b>{note.marker}</b>" {note.text}"</p>
+      } else {
+        <p class="remark" class.danger={note.kind.is_warning()}>{note.text}</p>
+      }
     }
   </div>
 }

@@ -6,7 +6,7 @@ import widgets/dialog
 import widgets/menus { Menu, MenuItem }
 import widgets/toasts
 import ../examples
-import ../figure/figure { Format }
+import ../figure/format { Format }
 import ./draft
 import ./history
 import ./notation { NotationButton }

@@ -1,6 +1,6 @@
 // This checks that the page shows the words that figure/letters.tests tries for many descriptions.
 import test_tabs { BrowserTab, css }
-import ../figure/figure { Format }
+import ../figure/format { Format }
 import ../figure/letters { has_number, is_number, offsets_in }
 import ../figure/listing
 import ../language/analysis { Variant }

@@ -1,6 +1,6 @@
 // The side of the page where the figure is shown.
 import widgets/tabs
-import ../figure/figure { Format, Margin, Numbering }
+import ../figure/format { Format, Margin, Numbering }
 import ../figure/typed
 import ../rules/slices { RowBits }
 import ./diagram { Diagram }

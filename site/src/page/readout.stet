@@ -1,7 +1,7 @@
 // The panel under the figure, which gives the offset, the width and the mask of one piece.
 import icons { Icon }
 import ../figure/direction
-import ../figure/figure
+import ../figure/key { bounds_on }
 import ../figure/masks { WordMask }
 import ../figure/whereabouts
 import ../figure/wording
@@ -58,8 +58,8 @@ view Facts(index: Size, variant: Variant) {
     </div>
   </dl>
   <p class="bounds">
-    for i, entry in figure.bounds_on(variant, index) key i {
-      <small class.danger={entry.kind.is_alarming()}>{entry.text}</small>
+    for i, entry in bounds_on(variant, index) key i {
+      <small class.danger={entry.kind.is_warning()}>{entry.text}</small>
     }
   </p>
 }
