@@ -3,9 +3,10 @@
 import ../language/analysis { Variant }
 import ../language/sketches { GroupSketch, Sketch, Stroke }
 import ./drawing
+import ./field_list
 import ./format { Format }
 import ./key
-import ./listing
+import ./markdown { markdown_of }
 import ./typed
 import ./whereabouts
 import ./wording
@@ -19,7 +20,7 @@ fn lines_shown(variant: Variant, format: Format) -> List<Text> {
     if mark is :words(_, _, text, _) { lines.push(text) }
   }
 
-  lines.append(listing.entries_of(layout, format).map(entry => entry.width))
+  lines.append(field_list.entries_of(layout, format).map(entry => entry.width))
   lines.append(key.notes_for(variant, format.margin).map(note => note.text))
   for i, piece in layout.pieces {
     lines.append(whereabouts.of(layout, piece, format).details + [wording.width(layout, piece)])
@@ -58,7 +59,7 @@ fn expect_same_order(sketch: Sketch, format: Format, which: u8) {
   (variant, twin) = (all[Int(which) % all.size], latin[Int(which) % all.size])
   expect lines_shown(variant, format).map(line => as_read(line)) == lines_shown(twin, format)
   expect in_latin(typed.text_of("", variant, format)) == typed.text_of("", twin, format)
-  expect in_latin(listing.markdown_of("", variant, format)) == listing.markdown_of("", twin, format)
+  expect in_latin(markdown_of("", variant, format)) == markdown_of("", twin, format)
 }
 
 test "a figure reads the same with right-to-left names, and its text and Markdown have no marks" (

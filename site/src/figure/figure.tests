@@ -2,7 +2,7 @@ import ../examples
 import ../language/analysis
 import ../language/choosing
 import ./drawing
-import ./listing
+import ./markdown { markdown_of }
 import ./svg
 import ./typed
 
@@ -23,7 +23,7 @@ fn show_every_way(text: Str, format: Format) {
     expect choosing.alternatives(analyzed, i).all(row => row.count(choice => choice.is_shown) == 1)
     expect typed.text_of(analyzed.title, variant, format).ends_with("\n")
     expect svg.file_of(drawing.drawing_of(analyzed.title, variant, format)).ends_with("</svg>\n")
-    expect listing.markdown_of(analyzed.title, variant, format).ends_with("\n")
+    expect markdown_of(analyzed.title, variant, format).ends_with("\n")
   }
 }
 

@@ -4,9 +4,10 @@ import ../language/analysis { Variant }
 import ../language/sender { Sent, outline }
 import ../language/sketches { GroupSketch, Sketch, Stroke }
 import ./drawing
+import ./field_list
 import ./figure
 import ./format { Format }
-import ./listing
+import ./markdown { markdown_of }
 import ./masks
 import ./typed
 import ./whereabouts
@@ -72,8 +73,8 @@ fn expect_in_readout(variant: Variant, sent: [Sent], format: Format) {
 }
 
 fn expect_in_table(variant: Variant, sent: [Sent], format: Format) {
-  markdown = listing.markdown_of("", variant, format).lines()
-  for i, entry in listing.entries_of(variant.layout, format) {
+  markdown = markdown_of("", variant, format).lines()
+  for i, entry in field_list.entries_of(variant.layout, format) {
     is_fixed = has_number(sent, entry.piece)
     expect is_number(entry.offset) == is_fixed
     expect entry.masks.all(mask => offsets_in(mask) == [is_fixed])

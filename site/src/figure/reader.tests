@@ -4,11 +4,12 @@ import ../language/analysis { Variant }
 import ../language/sender { Sent, real_message }
 import ../language/sketches { GroupSketch, Sketch, Stroke }
 import ../rules/slices { RowBits }
+import ./field_list
 import ./figure
 import ./format { Format, Numbering }
 import ./key { KeyEntry }
 import ./letters { drawn_margin, ends_of, typed_margin }
-import ./listing
+import ./markdown { markdown_of }
 import ./whereabouts
 
 // `letters` has where each one that has been explained so far really is.
@@ -187,9 +188,9 @@ fn Reader.expect_octets(self, words: Str, index: Size, may_round: Bool) {
 
 fn Reader.expect_octets_everywhere(self, variant: Variant, in_bits: Format) {
   format = Format { ..in_bits, margin: :octets }
-  markdown = listing.markdown_of("", variant, format).lines()
+  markdown = markdown_of("", variant, format).lines()
   may_round = markdown.any(line => line.ends_with("/ rounds down."))
-  for i, entry in listing.entries_of(variant.layout, format) {
+  for i, entry in field_list.entries_of(variant.layout, format) {
     words = markdown[4 + i].split('|').list()[3].trim()
     @expect_octets(words, entry.piece, may_round)
     place = whereabouts.of(variant.layout, variant.layout.pieces[entry.piece], format)
@@ -226,12 +227,12 @@ fn anchors_in_key(variant: Variant, format: Format) -> List<KeyEntry> {
 
 fn expect_to_be_readable(variant: Variant, sent: [Sent], row_bits: RowBits) {
   key = anchors_in_key(variant, Format { row_bits })
-  markdown = listing.markdown_of("", variant, Format { row_bits }).lines()
+  markdown = markdown_of("", variant, Format { row_bits }).lines()
   expect markdown.filter(line => line.starts_with("- ")).map(line => Text(line))
     == key.map(entry => "- {entry.marker} {entry.text}")
 
   reader = Reader(sent, key)
-  for i, entry in listing.entries_of(variant.layout, Format { row_bits }) {
+  for i, entry in field_list.entries_of(variant.layout, Format { row_bits }) {
     reader.expect_row(markdown[4 + i], entry.piece, row_bits)
   }
 

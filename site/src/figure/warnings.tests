@@ -3,7 +3,7 @@ import ../language/analysis { Variant }
 import ../language/sketches { GroupSketch, Sketch, Stroke }
 import ./drawing
 import ./format { Format }
-import ./listing
+import ./markdown { markdown_of }
 import ./svg
 import ./typed
 
@@ -11,7 +11,7 @@ fn exports_of(variant: Variant) -> List<Text> {
   [
     typed.text_of("", variant, Format {}),
     svg.file_of(drawing.drawing_of("", variant, Format {})),
-    listing.markdown_of("", variant, Format {}),
+    markdown_of("", variant, Format {}),
   ]
 }
 

@@ -2,7 +2,7 @@
 import browser
 import widgets/toasts
 import ../figure/drawing { Drawing }
-import ../figure/listing
+import ../figure/markdown { markdown_of }
 import ../figure/svg
 import ../figure/typed
 import ../language/analysis { Variant }
@@ -34,7 +34,7 @@ pub fn copy_all_text() {
 pub fn copy_svg() { copy_out(svg.file_of(shown_drawing()), "the drawing as SVG") }
 
 pub fn copy_table() {
-  markdown = listing.markdown_of(draft.analyzed.title, shown(), draft.format)
+  markdown = markdown_of(draft.analyzed.title, shown(), draft.format)
   copy_out(markdown, "the table as Markdown")
 }
 

@@ -1,27 +1,27 @@
 // The fields of the variant that's shown, as a table.
 import extra/data_table
 import ../figure/direction
+import ../figure/field_list { Column, Entry }
 import ../figure/key { notes_for }
-import ../figure/listing { Entry }
 import ../language/analysis { Variant }
 import ./draft
 import ./pointing
 import ./selection
 
 // The rows are in the order of the wire, which is the only one that the offsets make sense in.
-const all_columns = [
-  data_table.column("name", "Field", sortable: false),
-  data_table.column("offset", "Offset", sortable: false, width: 80),
-  data_table.column("octets", "Octets", sortable: false),
-  data_table.column("width", "Width", sortable: false),
-  data_table.column("masks", "Mask", sortable: false, has_data: false),
-  data_table.column("note", "Note", sortable: false),
-]
+fn unsorted(column: Column) -> data_table.Column {
+  data_table.column(
+    column.name,
+    column.heading,
+    sortable: false,
+    width: if column is :offset { 80 } else { none },
+    has_data: column is not :masks,
+  )
+}
 
 pub view FieldTable(variant: Variant) {
-  live entries = listing.entries_of(variant.layout, draft.format)
-  live columns =
-    all_columns.filter(column => column.field != "octets" or draft.format.margin is :octets)
+  live entries = field_list.entries_of(variant.layout, draft.format)
+  live columns = field_list.columns_for(draft.format).map(column => unsorted(column))
   live table = data_table.table(@entries, entry => "{entry.piece}", @columns, is_paged: false)
 
   <div class="sheet">
@@ -48,18 +48,19 @@ pub view FieldTable(variant: Variant) {
 }
 
 view Cell(entry: Entry, field: Text) {
-  match field {
-    "name" => <button
+  column = Column.from_name(field) else panic("the table only has these columns")
+
+  match column {
+    :field => <button
       class="plain row-link"
       aria-current={selection.piece == entry.piece}
       on.click={pointing.press(entry.piece, is_touch: event.touch)}
     >
-      {direction.set_apart(entry.name)}
+      {direction.set_apart(entry.field)}
     </button>
-    "offset" => <span class="code">{entry.offset}</span>
-    "octets" => <span class="code">{entry.octets else ""}</span>
-    "width" => "{entry.width}"
-    "masks" => for i, mask in entry.masks key i { <div class="code">{mask}</div> }
-    else => <span class="muted">{entry.note}</span>
+    :offset | :octets => <span class="code">{entry.cell(column)}</span>
+    :width => "{entry.width}"
+    :masks => for i, mask in entry.masks key i { <div class="code">{mask}</div> }
+    :note => <span class="muted">{entry.note}</span>
   }
 }

@@ -1,8 +1,8 @@
 // This checks that the page shows the words that figure/letters.tests tries for many descriptions.
 import test_tabs { BrowserTab, css }
+import ../figure/field_list
 import ../figure/format { Format }
 import ../figure/letters { has_number, is_number, offsets_in }
-import ../figure/listing
 import ../language/analysis { Variant }
 import ../language/sender { outline }
 import ../language/sketches { Recipe, Sketch, Stroke }
@@ -12,7 +12,7 @@ with test_tabs
 
 fn expect_in_each_row(tab: BrowserTab, sketch: Sketch, variant: Variant) {
   sent = outline(sketch, variant)
-  for i, entry in listing.entries_of(variant.layout, Format {}) {
+  for i, entry in field_list.entries_of(variant.layout, Format {}) {
     row = "tbody tr:nth-child({i + 1} of :has(.row-link))"
     is_fixed = has_number(sent, entry.piece)
     tab.hover(css("{row} .row-link"))
