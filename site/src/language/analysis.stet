@@ -3,8 +3,10 @@
 import ../rules/layout { Layout, Piece }
 import ../rules/pins
 import ./bounds { Bounds, Shortfall }
+import ./box_limit
 import ./expansion { Expander }
 import ./message { Item, Message, Problem }
+import ./moved_pins
 import ./names { Names }
 import ./options { Options }
 import ./parser
@@ -13,9 +15,6 @@ import ./variants { most_variants }
 import ./wire { SentField, Wire }
 
 part proofs/analysis
-
-// The figure is redrawn at each keystroke, so there's a limit to how much is written out.
-const most_parts = 2000
 
 pub data Variant {
   picks: List<Pick>,
@@ -112,7 +111,7 @@ pub fn analyze(text: Str) -> Analysis {
 
   parsed = parser.parse(text)
   var analyst = Analyst {}
-  if oversize(parsed.items) is some(problem) {
+  if box_limit.problem_with(parsed.items) is some(problem) {
     analyst.add(problem)
   } else {
     for problem in parsed.problems { analyst.add(problem) }
@@ -259,14 +258,14 @@ fn Analyst.judge_pins(edit self, first_entries: Layout) -> Map<Int, Piece> {
   claim every key, _ in old @findings { @findings.has(key) }
 
   var moved = Map<Int, Piece>()
-  causes = causes_of_letters(first_entries)
+  causes = moved_pins.causes_of_letters(first_entries)
   found = pins.moved(first_entries)
   for i, piece in found {
     invariant every line, judged in moved { found.has(judged) and judged.part.line == line }
     invariant every done in found[..i] { moved.has(done.part.line) }
     invariant every line, _ in moved { is_reported(@findings, line) }
 
-    message = how_it_moved(piece, causes)
+    message = moved_pins.how_it_moved(piece, causes)
     @add_for_next_variant(Finding { line: piece.part.line, message, pinned: piece })
     moved[piece.part.line] = piece
   }
@@ -276,65 +275,4 @@ fn Analyst.judge_pins(edit self, first_entries: Layout) -> Map<Int, Piece> {
 
 fn Analyst.add_for_next_variant(edit self, finding: Finding) {
   @findings.get_or_insert((finding.line, finding.message), finding).variants.push(@variants.size)
-}
-
-// The first piece whose length varies, and then the end of each folded group around it. Past such
-// an end, it's the whole group that gets the blame.
-fn causes_of_letters(layout: Layout) -> List<Piece> {
-  var causes = List<Piece>()
-  for piece in layout.pieces {
-    is_cause = match causes.last() {
-      none => piece.exact_bits() is none
-      some(inner) => piece.part.role is :later_entries(_) and piece.part.line < inner.part.line
-    }
-
-    if is_cause { causes.push(piece) }
-  }
-
-  causes
-}
-
-fn how_it_moved(piece: Piece, causes: [Piece]) -> Text {
-  pin = piece.part.pin else panic("only a pinned field can move")
-  pinned = "{piece.part.name} is pinned at bit {pin}"
-  if piece.start.is_fixed() {
-    distance = (piece.start.bits - pin).abs().with_noun("bit")
-    direction = if piece.start.bits > pin { "later" } else { "earlier" }
-    return "{pinned}, but would start at bit {piece.start.text()}, {distance} {direction}."
-  }
-
-  cause = causes.last_where(earlier => earlier.start.anchor < piece.start.anchor)
-    else panic("an offset is fixed until a length varies")
-  match cause.part.role {
-    :unreadable => "{pinned}, which can't be checked while line {cause.part.line} has a mistake."
-    else => "{pinned}, but has no fixed offset, since the length of {cause.part.name} varies."
-  }
-}
-
-fn oversize(items: [Item]) -> Problem? {
-  var total = 0
-  for item in items {
-    total += part_count(item)
-    if total > most_parts {
-      message = "This makes over {most_parts.with_commas()} boxes. Draw a long array as one field, "
-        + "or count it by a field."
-      return Problem { line: item.line, message }
-    }
-  }
-
-  none
-}
-
-// Counts as far as just past the limit. A line counts once, however many variants share it.
-fn part_count(item: Item) -> Int {
-  parts = match item.kind {
-    :choice(choice) => choice.cases.sum(case => 1 + case.body.sum(inner => part_count(inner)))
-    :repeat(group) => {
-      entry = group.body.sum(inner => part_count(inner))
-      if group.count is :fixed(count) { entry * min(count, most_parts + 1) } else { entry + 2 }
-    }
-    else => 1
-  }
-
-  min(parts, most_parts + 1)
 }
