@@ -1,5 +1,6 @@
 // Finds the values that a length's field can't have, since a width or a count would be negative or
 // something would overrun its `until`.
+import ../rules/capacity
 import ../rules/layout { Layout, Piece }
 import ../rules/needs { Need }
 import ../rules/part { Counter }
@@ -43,7 +44,7 @@ pub fn of(layout: Layout, options: Options, picks: [Pick]) -> Bounds {
 }
 
 fn obstacle_to(least: Size, field: Piece, options: Options, picks: [Pick]) -> Text? {
-  if field.exact_bits() is some(bits) and bits < 63 and least >> bits != 0 {
+  if field.exact_bits() is some(bits) and least >= capacity.of(bits) {
     return "{bits.with_noun("bit")} can't hold that"
   }
 
@@ -52,7 +53,7 @@ fn obstacle_to(least: Size, field: Piece, options: Options, picks: [Pick]) -> Te
     return if value < least { "it's {value}" } else { none }
   }
 
-  greatest = try options.greatest_other(pick.field, picks)
+  greatest = options.greatest_other(pick.field, picks)
   if greatest < least { "no other value is over {greatest}" } else { none }
 }
 

@@ -1,5 +1,6 @@
 // Finds the values that each type field can have. A `when` gives its value only to the variants
 // that take the blocks around it, so they depend on what other type fields have.
+import ../rules/capacity
 import ../rules/span { Bits }
 import ./message { Choice, Item, Source, Value }
 import ./pick { Pick, pick_for }
@@ -88,11 +89,10 @@ pub spec fn Options.allows(self, line: Int, value: Value, picks: [Pick]) -> Bool
   not @fields.has(line) or @of(line, picks).has(value)
 }
 
-// The greatest value that `other` stands for, unless the field is too wide for that to matter.
-pub fn Options.greatest_other(self, field: Source, picks: [Pick]) -> Int? {
-  if field.bits >= 56 { return none }
+// The greatest value that `other` stands for.
+pub fn Options.greatest_other(self, field: Source, picks: [Pick]) -> Int {
   values = @of(field.line, picks)
-  var value = (1 << field.bits) - 1
+  var value = capacity.of(field.bits) - 1
   while values.has(:number(value)) { value -= 1 }
   value
 }
@@ -135,9 +135,8 @@ fn TypeField.values(self, picks: [Pick], inside: [Condition]) -> List<Value> {
 
   var values = possible.map(value => value).filter(value => value is :number(_))
   if sure.size > 1 and not possible.has(:other) { return values }
-  if @bits > 16 { return values + [Value.other] }
 
-  room = 1 << @bits
+  room = capacity.of(@bits)
   if room - values.size == 1 {
     all = List.filled_by(room, number => Value.number(number))
     values.append(all.filter(value => not possible.has(value)))

@@ -1,4 +1,5 @@
 // Turns the text into a Message. Indentation makes the blocks.
+import ../rules/capacity
 import ./lines { Line, keyword_of, lines_of }
 import ./message { Case, Choice, Count, Group, Item, Kind, Length, Message, Problem, Source, Value }
 import ./mistake { Mistake }
@@ -101,7 +102,7 @@ fn Parser.group(edit self, line: Int, name: Str, count: Count, body: [Line], dep
 }
 
 fn check_case(earlier: [Case], field: Source, value: Value) {
-  if value is :number(number) and field.bits < 63 and number >> field.bits != 0 {
+  if value is :number(number) and number >= capacity.of(field.bits) {
     fail Mistake("{number} doesn't fit in {field.name}, which has {field.bits.with_noun("bit")}.")
   }
 

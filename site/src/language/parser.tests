@@ -79,3 +79,9 @@ test "blocks go by where lines start, whatever they're indented with" (
     expect parse(sketches.with_margins(text, margins)) == parse(text)
   }
 }
+
+test "the greatest value that can be typed fits in 57 bits" {
+  expect problems_in("T: {each(57, 62, 63, 64)}\nwhen T = 0x100000000000000").is_empty()
+  expect problems_in("T: 56\nwhen T = 0xFFFFFFFFFFFFFF\nwhen T = 0x100000000000000")
+    == ["3: 72057594037927936 doesn't fit in T, which has 56 bits."]
+}

@@ -70,3 +70,9 @@ test "other can be as great as the values that only another block lists" {
   text = "T: 8\nC: 2\nwhen T = 1\n  when C = 3\nwhen T = 2\n  when C = 0\n  when C = other\n"
   expect analysis.analyze("{text}    D: C - 3 bytes").findings.is_empty()
 }
+
+test "a field of any width has a variant for other, which can be as great as it needs to" {
+  bits = each(16, 17, 55, 56, 57, 62, 63, 64, 1_048_576)
+  text = "T: {bits}\nD: T - 65535 bits\nwhen T = other"
+  expect variants_of(text) == ["T = other"] and analysis.analyze(text).findings.is_empty()
+}
