@@ -1,7 +1,7 @@
 // A browser only reorders a left-to-right line around right-to-left letters that aren't set apart.
 // So this holds every line that's shown to the same figure's with Latin names, and looks for those.
 import ../language/analysis { Variant }
-import ../language/sketches { GroupSketch, Sketch, Stroke }
+import ../language/sketches { Sketch, SketchPair }
 import ./drawing
 import ./field_list
 import ./format { Format }
@@ -63,13 +63,11 @@ fn expect_same_order(sketch: Sketch, format: Format, which: u8) {
 }
 
 test "a figure reads the same with right-to-left names, and its text and Markdown have no marks" (
-  strokes: List<Stroke>,
-  group: GroupSketch,
+  pair: SketchPair,
   format: Format,
   which: u8,
 ) {
-  expect_same_order(Sketch(strokes), format, which)
-  expect_same_order(group.sketch(), format, which)
+  for sketch in pair.both() { expect_same_order(sketch, format, which) }
 }
 
 test "an index, or an = and what follows it, isn't set apart with the name before it" {

@@ -2,7 +2,7 @@
 // parts come after one is taken from the sketch, and not from the layout.
 import ../language/analysis { Variant }
 import ../language/sender { Sent, outline }
-import ../language/sketches { GroupSketch, Sketch, Stroke }
+import ../language/sketches { SketchPair }
 import ./drawing
 import ./field_list
 import ./figure
@@ -123,9 +123,7 @@ fn expect_in_margin(with_heading: [Text], sent: [Sent], format: Format) {
 }
 
 pub fn typed_margin(variant: Variant, format: Format) -> List<Text> {
-  grid = typed.text_of("", variant, format).split_text("\n\n").list()[1].lines()
-  width = grid.first_where(line => line.has('-'))?.find('+') else panic("a grid has a top")
-  grid.map(line => Text(line.first_bytes(width).trim())).filter(offset => offset != "")
+  typed.margin_in(typed.text_of("", variant, format))
 }
 
 pub fn drawn_margin(variant: Variant, format: Format) -> List<Text> {
@@ -135,12 +133,11 @@ pub fn drawn_margin(variant: Variant, format: Format) -> List<Text> {
 }
 
 test "an offset is a number up to the first length that varies, and nowhere after it" (
-  strokes: List<Stroke>,
-  group: GroupSketch,
+  pair: SketchPair,
   format: Format,
   which: u8,
 ) {
-  for sketch in [Sketch(strokes), group.sketch()] {
+  for sketch in pair.both() {
     variants = analysis.analyze(sketch.text()).variants
     variant = variants[Int(which) % variants.size]
     sent = outline(sketch, variant)

@@ -2,7 +2,7 @@
 import unicode
 import ../language/analysis { Variant }
 import ../language/sender { Sent, real_message }
-import ../language/sketches { GroupSketch, Sketch, Stroke }
+import ../language/sketches { SketchPair }
 import ../rules/slices { RowBits }
 import ./field_list
 import ./figure
@@ -247,14 +247,13 @@ const odd_names: List<Text> = ["Size", "A", "B", "i", "j", "N-1", "N + 1", "2 N"
 type OddName = Int where 0 <= it < 9
 
 test "the key's formulas and the table's offsets and masks are true of real messages" (
-  strokes: List<Stroke>,
-  group: GroupSketch,
+  pair: SketchPair,
   row_bits: RowBits,
   seed: u32,
   chosen: List<OddName>,
 ) {
   names = chosen.map(i => odd_names[i])
-  for sketch in [Sketch(strokes, names: names), group.sketch(names: names)] {
+  for sketch in pair.both(names: names) {
     for variant in analysis.analyze(sketch.text()).variants {
       for attempt in 0..2 {
         expect_to_be_readable(variant, real_message(sketch, variant, Int(seed) + attempt), row_bits)
@@ -264,15 +263,14 @@ test "the key's formulas and the table's offsets and masks are true of real mess
 }
 
 test "the margins, the Markdown and the readout have the octets of real messages" (
-  strokes: List<Stroke>,
-  group: GroupSketch,
+  pair: SketchPair,
   row_bits: RowBits,
   numbering: Numbering,
   which: u8,
   seed: u32,
 ) {
   format = Format { row_bits, numbering }
-  for sketch in [Sketch(strokes), group.sketch()] {
+  for sketch in pair.both() {
     variants = analysis.analyze(sketch.text()).variants
     variant = variants[Int(which) % variants.size]
     key = anchors_in_key(variant, Format { ..format, margin: :octets })

@@ -7,6 +7,18 @@ fn typed(text: Str, format: Format = Format {}) -> Text {
   text_of(analyzed.title, analyzed.variants[0], format)
 }
 
+// The lines of a text's grid, and how many columns of each are its margin.
+fn grid_in(text: Str) -> (List<Str>, Size) {
+  lines = text.split_text("\n\n").list()[1].lines()
+  (lines, lines.first_where(line => line.has('-'))?.find('+') else panic("a grid has a top"))
+}
+
+// What a text's margin says, from the top down.
+pub fn margin_in(text: Str) -> List<Text> {
+  (lines, width) = grid_in(text)
+  lines.map(line => Text(line.first_bytes(width).trim())).filter(words => words != "")
+}
+
 test "rows of 32, with a key, padding, split fields and a long one" {
   expect typed("""
     title Demo
@@ -93,8 +105,7 @@ test "every wall is on a bit's edge, and every field is named" (
   analyzed = analysis.analyze(sketches.text_of(strokes))
   variant = analyzed.variants[0]
   text = text_of("", variant, Format { row_bits })
-  grid = text.split_text("\n\n").list()[1].lines()
-  margin = grid.first_where(line => line.has('-'))?.find('+') else panic("a grid has a top")
+  (grid, margin) = grid_in(text)
 
   for line in grid {
     for at, byte in line.bytes {

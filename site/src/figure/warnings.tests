@@ -1,6 +1,6 @@
 // Looks for the variant, and for each moved pin, in everything that can be pasted into a document.
 import ../language/analysis { Variant }
-import ../language/sketches { GroupSketch, Sketch, Stroke }
+import ../language/sketches { SketchPair }
 import ./drawing
 import ./format { Format }
 import ./markdown { markdown_of }
@@ -22,11 +22,10 @@ fn fields_warned_of(export: Str) -> List<Text> {
 }
 
 test "each export warns of just the pins that are problems in its variant" (
-  strokes: List<Stroke>,
-  group: GroupSketch,
+  pair: SketchPair,
   which: u8,
 ) {
-  for sketch in [Sketch(strokes), group.sketch()] {
+  for sketch in pair.both() {
     analyzed = analysis.analyze(sketch.with_pins(line => 8 * (line - 1)))
     index = Int(which) % analyzed.variants.size
     moved = analyzed.findings
@@ -36,12 +35,8 @@ test "each export warns of just the pins that are problems in its variant" (
   }
 }
 
-test "each export says which variant it's for" (
-  strokes: List<Stroke>,
-  group: GroupSketch,
-  which: u8,
-) {
-  for sketch in [Sketch(strokes), group.sketch()] {
+test "each export says which variant it's for" (pair: SketchPair, which: u8) {
+  for sketch in pair.both() {
     variants = analysis.analyze(sketch.text()).variants
     variant = variants[Int(which) % variants.size]
     if variants.size == 1 { continue }
@@ -57,11 +52,10 @@ fn words_in(export: Str) -> Text {
 }
 
 test "each export gives each least value once, and warns of just those that can't be had" (
-  strokes: List<Stroke>,
-  group: GroupSketch,
+  pair: SketchPair,
   which: u8,
 ) {
-  for sketch in [Sketch(strokes), group.sketch()] {
+  for sketch in pair.both() {
     analyzed = analysis.analyze(sketch.text())
     index = Int(which) % analyzed.variants.size
     variant = analyzed.variants[index]

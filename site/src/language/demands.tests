@@ -3,7 +3,7 @@
 import ../figure/wording
 import ./analysis { Variant }
 import ./sender { Sent }
-import ./sketches { GroupSketch, Node, Sketch, Stroke }
+import ./sketches { Node, Sketch, SketchPair }
 
 // What one box needs of its field, and the most that the field can be. Both are given by index.
 pub data Demand { line: Int, box: Size, field: Size, least: Int, most: Int, covers_a_letter: Bool }
@@ -81,9 +81,7 @@ fn expect_demands(sketch: Sketch) {
 }
 
 test "each variant has the least values, the problems and the kinds of width that the model has" (
-  strokes: List<Stroke>,
-  group: GroupSketch,
+  pair: SketchPair,
 ) {
-  expect_demands(Sketch(strokes))
-  expect_demands(group.sketch())
+  for sketch in pair.both() { expect_demands(sketch) }
 }

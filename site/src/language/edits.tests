@@ -1,7 +1,7 @@
 // Holds the buttons' edits to what the text means afterward.
 import ./analysis { Analysis }
 import ./scope { Scope }
-import ./sketches { GroupSketch, Margin, Stroke }
+import ./sketches { Margin, SketchPair }
 import ./statement
 
 fn with_line(text: Str, number: Int, line: Str) -> Text {
@@ -48,12 +48,11 @@ fn expect_edits_to_work(text: Str, which: u8) {
 }
 
 test "pinning or padding puts a field at its pin, and leaves each variant its fields" (
-  strokes: List<Stroke>,
-  group: GroupSketch,
+  pair: SketchPair,
   margins: List<Margin>,
   which: u8,
 ) {
-  for text in [sketches.text_of(strokes), group.sketch().text()] {
+  for text in pair.both().map(sketch => sketch.text()) {
     expect_edits_to_work(sketches.with_margins(text, margins), which)
   }
 }

@@ -1,6 +1,6 @@
 import ../rules/sum { Sum }
 import ./message { Measure }
-import ./sketches { GroupSketch, Margin, Stroke }
+import ./sketches { Margin, SketchPair }
 
 fn problems_in(text: Str) -> List<Text> {
   parse(text).problems.map(problem => "{problem.line}: {problem.message}")
@@ -71,11 +71,10 @@ test "mistakes in blocks" {
 }
 
 test "blocks go by where lines start, whatever they're indented with" (
-  strokes: List<Stroke>,
-  group: GroupSketch,
+  pair: SketchPair,
   margins: List<Margin>,
 ) {
-  for text in [sketches.text_of(strokes), group.sketch().text()] {
+  for text in pair.both().map(sketch => sketch.text()) {
     expect parse(sketches.with_margins(text, margins)) == parse(text)
   }
 }

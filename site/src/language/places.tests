@@ -5,7 +5,7 @@ import ../figure/figure
 import ../figure/format { Format }
 import ./analysis { Variant }
 import ./demands
-import ./sketches { GroupSketch, Node, Sketch, Stroke, Values, flattened }
+import ./sketches { Node, Sketch, SketchPair, Values, flattened }
 
 // Where each line is, going by the first entry of any group. It has no place if it comes after
 // something whose length varies.
@@ -91,9 +91,8 @@ fn expect_variants(sketch: Sketch) {
   expect listed.sorted() == wanted.map(pairs => pairs).sorted()
 }
 
-test "each variant is listed once" (strokes: List<Stroke>, group: GroupSketch) {
-  expect_variants(Sketch(strokes))
-  expect_variants(group.sketch())
+test "each variant is listed once" (pair: SketchPair) {
+  for sketch in pair.both() { expect_variants(sketch) }
 }
 
 fn expect_problems(sketch: Sketch) {
@@ -118,11 +117,9 @@ fn expect_problems(sketch: Sketch) {
 }
 
 test "the problems are the mistakes, the lines that can't be done and the blocks in no variant" (
-  strokes: List<Stroke>,
-  group: GroupSketch,
+  pair: SketchPair,
 ) {
-  expect_problems(Sketch(strokes))
-  expect_problems(group.sketch())
+  for sketch in pair.both() { expect_problems(sketch) }
 }
 
 fn expect_numbers(sketch: Sketch) {
@@ -136,12 +133,8 @@ fn expect_numbers(sketch: Sketch) {
   }
 }
 
-test "an offset is a number just if no length before it varies" (
-  strokes: List<Stroke>,
-  group: GroupSketch,
-) {
-  expect_numbers(Sketch(strokes))
-  expect_numbers(group.sketch())
+test "an offset is a number just if no length before it varies" (pair: SketchPair) {
+  for sketch in pair.both() { expect_numbers(sketch) }
 }
 
 fn expect_offers(sketch: Sketch, which: u8) {
@@ -160,12 +153,10 @@ fn expect_offers(sketch: Sketch, which: u8) {
 }
 
 test "a pin is offered on just a field's first box, if the first entry has it at a fixed offset" (
-  strokes: List<Stroke>,
-  group: GroupSketch,
+  pair: SketchPair,
   which: u8,
 ) {
-  expect_offers(Sketch(strokes), which)
-  expect_offers(group.sketch(), which)
+  for sketch in pair.both() { expect_offers(sketch, which) }
 }
 
 // How the flag for a pin has to go on after "is pinned at bit N, ", if there has to be one.
@@ -222,10 +213,8 @@ fn expect_flags(sketch: Sketch, nudged: [u8]) {
 }
 
 test "a pin is judged by where its field is in the first entry" (
-  strokes: List<Stroke>,
-  group: GroupSketch,
+  pair: SketchPair,
   nudged: List<u8>,
 ) {
-  expect_flags(Sketch(strokes), nudged)
-  expect_flags(group.sketch(), nudged)
+  for sketch in pair.both() { expect_flags(sketch, nudged) }
 }

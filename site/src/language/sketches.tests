@@ -294,6 +294,13 @@ pub fn GroupSketch.sketch(self, names: [Text] = []) -> Sketch {
   Sketch(strokes + @after, names: names)
 }
 
+// What most of the generated tests take, so that each run tries a sketch of either kind.
+pub data SketchPair { strokes: List<Stroke>, group: GroupSketch }
+
+pub fn SketchPair.both(self, names: [Text] = []) -> List<Sketch> {
+  [Sketch(@strokes, names: names), @group.sketch(names: names)]
+}
+
 data TypeField { bits: Int, listed: List<Int?> = [] }
 
 type Writer {

@@ -2,7 +2,7 @@
 import ../rules/layout { Piece }
 import ./analysis
 import ./sender { Sent, real_message }
-import ./sketches { GroupSketch, Recipe, Sketch, Stroke }
+import ./sketches { Recipe, Sketch, SketchPair }
 
 fn expect_to_match(pieces: [Piece], sent: [Sent]) {
   expect pieces.map(piece => piece.part.line) == sent.map(real => real.line)
@@ -37,12 +37,8 @@ fn expect_to_be_true(sketch: Sketch, seed: u32) {
   }
 }
 
-test "every offset and length is true of real messages" (strokes: List<Stroke>, seed: u32) {
-  expect_to_be_true(Sketch(strokes), seed)
-}
-
-test "they're true around a group with variants too" (group: GroupSketch, seed: u32) {
-  expect_to_be_true(group.sketch(), seed)
+test "every offset and length is true of real messages" (pair: SketchPair, seed: u32) {
+  for sketch in pair.both() { expect_to_be_true(sketch, seed) }
 }
 
 test "they're true if only an entry that isn't drawn has a group with an until" {
@@ -77,16 +73,13 @@ fn expect_quiet_pins_to_hold(sketch: Sketch, seed: u32) {
 }
 
 test "no real message has a pinned field elsewhere, unless it's flagged" (
-  strokes: List<Stroke>,
-  group: GroupSketch,
+  pair: SketchPair,
   seed: u32,
 ) {
-  expect_quiet_pins_to_hold(Sketch(strokes), seed)
-  expect_quiet_pins_to_hold(group.sketch(), seed)
+  for sketch in pair.both() { expect_quiet_pins_to_hold(sketch, seed) }
 }
 
-test "each end of a folded group finds both ends of that same group" (group: GroupSketch) {
-  sketch = group.sketch()
+fn expect_ends_to_pair(sketch: Sketch) {
   for variant in analysis.analyze(sketch.text()).variants {
     (layout, sent) = (variant.layout, sender.outline(sketch, variant))
     for i, piece in layout.pieces {
@@ -97,4 +90,8 @@ test "each end of a folded group finds both ends of that same group" (group: Gro
       expect ends.map(j => layout.pieces[j]) == [layout.first_of(fold), layout.last_of(fold)]
     }
   }
+}
+
+test "each end of a folded group finds both ends of that same group" (pair: SketchPair) {
+  for sketch in pair.both() { expect_ends_to_pair(sketch) }
 }

@@ -1,5 +1,6 @@
 // What the page shows when its margin counts octets.
 import test_tabs { BrowserTab, becomes_true, css, open_blank_tab }
+import ../figure/typed { margin_in }
 import ./steps {
   box, copied, copied_markdown, copied_text, description, export, key, margin, open_with, set_width,
   start_new, warnings,
@@ -16,12 +17,6 @@ fn open_in_octets(text: Str) -> BrowserTab {
   tab
 }
 
-fn typed_margin(tab: BrowserTab) -> List<Text> {
-  grid = copied_text(tab).split_text("\n\n").list()[1].lines()
-  width = grid.first_where(line => line.has('-'))?.find('+') else panic("a grid has a top")
-  grid.map(line => Text(line.first_bytes(width).trim())).filter(words => words != "")
-}
-
 fn svg_margin(tab: BrowserTab) -> List<Text> {
   export(tab, "Copy SVG markup")
   copied(tab)
@@ -33,7 +28,7 @@ fn svg_margin(tab: BrowserTab) -> List<Text> {
 // A drawing has a colon for the rows that it leaves out, and the text has nothing.
 fn expect_margin(tab: BrowserTab, expected: [Text]) {
   expect margin(tab) == expected and svg_margin(tab) == expected
-  expect typed_margin(tab) == expected.filter(words => words != ":")
+  expect margin_in(copied_text(tab)) == expected.filter(words => words != ":")
 }
 
 test "the margin tells in which octet each row starts" {
