@@ -1,4 +1,5 @@
-// Messages to start from. The first is made up, and shows off the whole notation.
+// Messages to start from. The first is made up, and has pins, padding, groups and variants. The
+// rest are real ones: eCPRI has an `until`, and TCP has a sum.
 import ./figure/format { Format }
 
 pub data Example { name: Text, text: Text, format: Format = Format {} }

@@ -36,8 +36,8 @@ test "padding after a width has one length just if its sum settles that" (
 
 data Entry { head: Few, boundary: Boundary?, tail: Few }
 
-fn Entry.text(self, margin: Str) -> Text {
-  "{margin}pad {@head}\n{margin}align {@boundary else 1}\n{margin}pad {@tail}"
+fn Entry.text(self, indent: Str) -> Text {
+  "{indent}pad {@head}\n{indent}align {@boundary else 1}\n{indent}pad {@tail}"
 }
 
 fn Entry.end(self, start: Int) -> Int { aligned(start + @head, @boundary else 1) + @tail }

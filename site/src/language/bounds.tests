@@ -9,7 +9,7 @@ fn least_in(text: Str) -> List<Text> {
   })
 }
 
-fn findings_in(text: Str) -> List<Text> {
+fn findings_by_variant(text: Str) -> List<Text> {
   analysis.analyze(text).findings.map(finding => {
     "{finding.line} in {finding.variants.map(index => "{index}").join(" ")}: {finding.message}"
   })
@@ -43,23 +43,23 @@ test "an until in an entry covers what the entry has" {
 }
 
 test "a line is a problem if its field is too narrow for it" {
-  expect findings_in("N: 2\nD: N - 3 bytes\nE: N - 4 bytes\nF: N - 5 bytes") == [
+  expect findings_by_variant("N: 2\nD: N - 3 bytes\nE: N - 4 bytes\nF: N - 5 bytes") == [
     "3 in 0: This needs N to be at least 4, but 2 bits can't hold that.",
     "4 in 0: This needs N to be at least 5, but 2 bits can't hold that.",
   ]
-  expect findings_in("N: 64\nM: 500\nD: N - 1048576 bits\nE: M - 1 bits").is_empty()
-  expect findings_in("N:\nD: N - 9 bytes").size == 1
+  expect findings_by_variant("N: 64\nM: 500\nD: N - 1048576 bits\nE: M - 1 bits").is_empty()
+  expect findings_by_variant("N:\nD: N - 9 bytes").size == 1
 }
 
 test "a line is a problem in a variant that gives its field too little" {
-  expect findings_in("N: 8\nD: N - 2 bytes\nwhen N = 1\nwhen N = 2\nwhen N = other")
+  expect findings_by_variant("N: 8\nD: N - 2 bytes\nwhen N = 1\nwhen N = 2\nwhen N = other")
     == ["2 in 0: This needs N to be at least 2, but it's 1."]
-  expect findings_in("N: 2\nD: N - 2 bytes\nwhen N = 2\nwhen N = 3\nwhen N = other")
+  expect findings_by_variant("N: 2\nD: N - 2 bytes\nwhen N = 2\nwhen N = 3\nwhen N = other")
     == ["2 in 2: This needs N to be at least 2, but no other value is over 1."]
-  expect findings_in("N: 2\nD: N - 2 bytes\nwhen N = 3").is_empty()
+  expect findings_by_variant("N: 2\nD: N - 2 bytes\nwhen N = 3").is_empty()
 }
 
 test "a line with several boxes is one problem in each variant" {
-  expect findings_in("T: 1\nwhen T = 1\n  repeat G * 3\n    N: 1\n    D: N - 2 bytes")
+  expect findings_by_variant("T: 1\nwhen T = 1\n  repeat G * 3\n    N: 1\n    D: N - 2 bytes")
     == ["5 in 0: This needs N to be at least 2, but 1 bit can't hold that."]
 }

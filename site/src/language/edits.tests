@@ -1,7 +1,7 @@
 // Holds the buttons' edits to what the text means afterward.
 import ./analysis { Analysis }
 import ./scope { Scope }
-import ./sketches { Margin, SketchPair }
+import ./sketches { Indent, SketchPair }
 import ./statement
 
 fn with_line(text: Str, number: Int, line: Str) -> Text {
@@ -49,11 +49,11 @@ fn expect_edits_to_work(text: Str, which: u8) {
 
 test "pinning or padding puts a field at its pin, and leaves each variant its fields" (
   pair: SketchPair,
-  margins: List<Margin>,
+  indents: List<Indent>,
   which: u8,
 ) {
   for text in pair.both().map(sketch => sketch.text()) {
-    expect_edits_to_work(sketches.with_margins(text, margins), which)
+    expect_edits_to_work(sketches.with_indents(text, indents), which)
   }
 }
 

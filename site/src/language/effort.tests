@@ -12,10 +12,10 @@ fn variant_count(text: Text) -> Int {
 }
 
 // They make the most variants that there can be.
-fn flags(margin: Str) -> Text { "{margin}F: 1\n{margin}when F = 1\n\n".repeat(7) }
+fn flags(indent: Str) -> Text { "{indent}F: 1\n{indent}when F = 1\n\n".repeat(7) }
 
-fn whens(margin: Str, count: Size) -> Text {
-  List.filled_by(count, value => "{margin}when T = {value}\n").join("")
+fn whens(indent: Str, count: Size) -> Text {
+  List.filled_by(count, value => "{indent}when T = {value}\n").join("")
 }
 
 test "blocks for other, one inside the next, are laid out at once" {

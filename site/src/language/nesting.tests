@@ -44,17 +44,17 @@ fn runs_from(strokes: [Stroke]) -> List<Run> {
 }
 
 // The `pad 0` ends a run, even if the next is on the same field.
-fn text_of(runs: [Run], margin: Str) -> Text {
+fn text_of(runs: [Run], indent: Str) -> Text {
   var text = ""
   for run in runs {
     for when in run.whens {
       value = when.value.map(number => "{number}") else "other"
       name = if when.is_named { ": N{when.id}" } else { "" }
-      text.add("{margin}when T{run.field} = {value}{name}\n{margin} F: {1 << when.id}\n")
-      text.add(text_of(when.runs, "{margin} "))
+      text.add("{indent}when T{run.field} = {value}{name}\n{indent} F: {1 << when.id}\n")
+      text.add(text_of(when.runs, "{indent} "))
     }
 
-    text.add("{margin}pad 0\n")
+    text.add("{indent}pad 0\n")
   }
 
   text

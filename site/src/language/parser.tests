@@ -1,6 +1,6 @@
 import ../rules/sum { Sum }
 import ./message { Measure }
-import ./sketches { Margin, SketchPair }
+import ./sketches { Indent, SketchPair }
 
 fn problems_in(text: Str) -> List<Text> {
   parse(text).problems.map(problem => "{problem.line}: {problem.message}")
@@ -72,10 +72,10 @@ test "mistakes in blocks" {
 
 test "blocks go by where lines start, whatever they're indented with" (
   pair: SketchPair,
-  margins: List<Margin>,
+  indents: List<Indent>,
 ) {
   for text in pair.both().map(sketch => sketch.text()) {
-    expect parse(sketches.with_margins(text, margins)) == parse(text)
+    expect parse(sketches.with_indents(text, indents)) == parse(text)
   }
 }
 

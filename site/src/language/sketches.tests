@@ -134,7 +134,7 @@ pub fn Sketch.name_of(self, line: Int) -> Text { @names.get(line) else "F{line}"
 pub fn text_of(strokes: [Stroke]) -> Text { Sketch(strokes).text() }
 
 // Ways to write one level of indenting. In the editor, each is four columns wide.
-pub table Margin | text: Str {
+pub table Indent | text: Str {
   spaces         | "    "
   tab            | "\t"
   space_and_tab  | " \t"
@@ -143,17 +143,17 @@ pub table Margin | text: Str {
   as_in_html     | " \u{a0} \u{a0}"
 }
 
-// Takes the margins in turn, for each level of each line.
-pub fn with_margins(text: Str, margins: [Margin]) -> Text {
+// Takes the indents in turn, for each level of each line.
+pub fn with_indents(text: Str, indents: [Indent]) -> Text {
   var lines = List<Text>(), used = 0
   for line in text.lines() {
-    var margin = ""
+    var blanks = ""
     for _ in 0..(line.size - line.trim_start().size) / 2 {
-      margin.add(if margins.is_empty() { "  " } else { margins[used % margins.size].text })
+      blanks.add(if indents.is_empty() { "  " } else { indents[used % indents.size].text })
       used += 1
     }
 
-    lines.push("{margin}{line.trim_start()}")
+    lines.push("{blanks}{line.trim_start()}")
   }
 
   lines.join("\n")

@@ -1,5 +1,5 @@
 import test_tabs { BrowserTab, css }
-import ../language/sketches { Margin }
+import ../language/sketches { Indent }
 import ./steps { box, description, labels, open_with }
 
 with test_tabs
@@ -79,8 +79,8 @@ test "clicking a box selects just what's on its line, however the text is spaced
   set_time_limit(120s)
   start = each("", "\u{feff}")
   tab = open_with("")
-  for margin in Margin.all {
-    above = "{start}repeat Port * 1\n{margin.text}"
+  for indent in Indent.all {
+    above = "{start}repeat Port * 1\n{indent.text}"
     tab.type(description, "{above}Cell: 16\nCRC: 8")
     tab.click(box("Port[0].Cell"))
     tab.press("x")
