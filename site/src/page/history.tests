@@ -1,7 +1,7 @@
 import random
 import test_tabs { BrowserTab, becomes_true, css, open_tab }
 import ../examples
-import ./steps { box, description, open_file, open_with, start_new }
+import ./steps { box, description, open_file, open_with, set_width, start_new }
 
 with test_tabs
 
@@ -153,4 +153,40 @@ test "Undo and Redo still work after New has been canceled" {
   tab.click("Cancel")
   expect after(tab, "ctrl+z") == "Type: 8\nCRC: 16"
   expect after(tab, "ctrl+y") == "Type: 8\nCRC: 16 @ 8"
+}
+
+test "a pin is undone in a narrow window, and redone in a wide one" {
+  tab = open_with("ID: 8\nCRC: 16")
+  set_width(tab, 1400)
+  tab.click(box("CRC"))
+  tab.click("Pin at 8")
+
+  set_width(tab, 700)
+  tab.press_in(description, "ctrl+z")
+  expect tab.value(description) == "ID: 8\nCRC: 16"
+  expect tab.texts(css(".problems")) == ["No problems."]
+
+  set_width(tab, 1400)
+  tab.press_in(description, "ctrl+shift+z")
+  expect tab.value(description) == "ID: 8\nCRC: 16 @ 8"
+  expect tab.texts(css(".problems")) == ["Every pin holds."]
+}
+
+// Each key goes wherever the focus and the caret are, so those have to last too.
+test "editing goes on as if the window had never been resized" {
+  set_time_limit(120s)
+  widths = each([1400, 390], [390, 1400], [861, 860], [860, 861], [700, 390], [900, 1400])
+  tab = open_with("ID: 8\nCRC: 16")
+  set_width(tab, widths[0])
+  tab.click(box("ID"))
+  tab.click("Pin at 0")
+  for i, (key, line) in [
+    ("8", "ID: 8 @ 08"), ("left", "ID: 8 @ 08"), ("backspace", "ID: 8 @ 8"),
+    ("ctrl+z", "ID: 8 @ 08"), ("ctrl+shift+z", "ID: 8 @ 8"), ("ctrl+z", "ID: 8 @ 08"),
+    ("ctrl+z", "ID: 8 @ 0"), ("ctrl+shift+z", "ID: 8 @ 08"),
+  ] {
+    set_width(tab, widths[(i + 1) % 2])
+    tab.press(key)
+    expect (key, tab.value(description)) == (key, "{line}\nCRC: 16")
+  }
 }

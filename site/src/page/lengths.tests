@@ -1,4 +1,5 @@
-// What the page says of lengths that are worked out, or that cover other fields.
+// What the page says of lengths that are worked out, that cover other fields, or that are
+// typed in bytes.
 import test_tabs { BrowserTab, css }
 import ./steps {
   box, copied_markdown, copied_text, description, key, labels, open_with, problems, warnings,
@@ -7,7 +8,7 @@ import ./steps {
 with test_tabs
 
 // Its offset with what that means, and its width with what's said of its field.
-fn readout(tab: BrowserTab, name: Str) -> List<Text> {
+fn facts(tab: BrowserTab, name: Str) -> List<Text> {
   tab.hover(box(name))
   tab.texts(css(".readout :is(.offset, .width, .bounds) :is(b, small)"))
 }
@@ -31,7 +32,7 @@ test "TCP's options are as long as the data offset says, less the header" {
     "= the end of Data, which starts at A",
     "Data offset is at least 5",
   ]
-  expect readout(tab, "Data offset")[2..] == ["4 bits", "Data offset is at least 5"]
+  expect facts(tab, "Data offset")[2..] == ["4 bits", "Data offset is at least 5"]
   expect problems(tab).is_empty()
 
   tab.type(description, tcp.replace(": 4", ": 2").replace("156", "158"))
@@ -43,8 +44,8 @@ const content = "Length: 8\nContent: Length * 4 - 2 bytes\nNext: 8"
 
 test "what follows a sum has a letter, and a variant may give its field too little" {
   tab = open_with(content)
-  expect readout(tab, "Next")[..2] == ["A", "A = 8 + 32 * Length - 16, the end of Content"]
-  expect readout(tab, "Content")[2..] == ["Length * 4 - 2 bytes", "Length is at least 1"]
+  expect facts(tab, "Next")[..2] == ["A", "A = 8 + 32 * Length - 16, the end of Content"]
+  expect facts(tab, "Content")[2..] == ["Length * 4 - 2 bytes", "Length is at least 1"]
 
   tab.type(description, "{content} @ 24")
   expect problems(tab) == [
@@ -77,7 +78,7 @@ test "the width of an until follows the edits above it" {
     tab.type(description, "Type: 8\nLength: 16\n{lines}\nCRC: 8")
     expect labels(tab).has("Value (Length - {bytes} bytes)")
     expect key(tab) == ["= {end}, the end of Value", "Length is at least {bytes}"]
-    expect readout(tab, "CRC")[0] == "A"
+    expect facts(tab, "CRC")[0] == "A"
   }
 }
 
@@ -114,7 +115,7 @@ test "every form of the figure warns of a least value that its field can't have"
 
   tab.click("Setup (Type = 1)")
   expect key(tab).last() == least and warnings(tab) == [warning]
-  for name in ["Length", "Rest"] { expect readout(tab, name)[3..] == [least, warning] }
+  for name in ["Length", "Rest"] { expect facts(tab, name)[3..] == [least, warning] }
   expect copied_markdown(tab).ends_with("\n\n{least}\n\n! {warning}\n")
   expect copied_text(tab).ends_with("\n* {least}\n! {warning}\n")
   tab.click("Fields")
@@ -206,7 +207,7 @@ test "a width that's typed in bytes is shown in bytes everywhere, if it comes to
     ("100 bytes", "100 bytes"),
   ] {
     tab.type(description, "ef: 4\nLength: 8\nD: {typed}")
-    expect labels(tab).last() == "D ({shown})" and readout(tab, "D")[2] == shown
+    expect labels(tab).last() == "D ({shown})" and facts(tab, "D")[2] == shown
     expect rows(tab)[2] == "D | 12 | {shown}"
     expect copied_markdown(tab).contains("| D | 12 | {shown} |")
     expect copied_text(tab).contains(" D ({shown}) ")

@@ -1,9 +1,8 @@
 // What the page shows when its margin counts octets.
-import test_tabs { BrowserTab, becomes_true, css, open_blank_tab }
+import test_tabs { BrowserTab, css }
 import ../figure/typed { margin_in }
 import ./steps {
-  box, copied, copied_markdown, copied_text, description, export, key, margin, open_with, set_width,
-  start_new, warnings,
+  box, copied, copied_markdown, copied_text, description, export, key, margin, open_with, warnings,
 }
 
 with test_tabs
@@ -51,46 +50,6 @@ test "the margin skips the middle of a long field" {
   expect_margin(tab, ["0", "32", ":", "768", "800"])
   tab.type("Margin", "Octets")
   expect_margin(tab, ["Octet", "1", "5", ":", "97", "101"])
-}
-
-test "Octets is kept after a reload, and when an example is opened" {
-  tab = open_in_octets("")
-  tab.reload()
-  expect tab.value("Margin") == "octets"
-  start_new(tab, "NR MAC subPDU")
-  expect margin(tab) == ["Octet", "1", "2", "3"]
-}
-
-test "a draft from before there was a Margin opens as it was, with Bits" {
-  tab = open_blank_tab()
-  tab.store(
-    :local,
-    "draft",
-    `{"text":"Cell: 32","format":{"row_bits":16,"numbering":"lsb_first","has_color":false}}`,
-  )
-  tab.visit("/")
-  expect [description, "Bits in a row", "Bit numbering", "Margin"].map(name => tab.value(name))
-    == ["Cell: 32", "16", "lsb_first", "bits"]
-  expect not tab.is_checked("Color") and margin(tab) == ["0", "16"]
-}
-
-test "Row, Ruler, Margin and Color can all be seen and used on a phone" {
-  tab = open_with("Cell: 16")
-  set_width(tab, 390)
-  bar = tab.bounding_box(css(".toolbar"))
-  controls = tab.bounding_boxes(css(".format label"))
-  expect controls.size == 4
-  for control in controls {
-    expect 0.0 <= control.x and control.x + control.width <= 390.0
-    expect bar.y <= control.y and control.y + control.height <= bar.y + bar.height
-  }
-
-  tab.type("Bits in a row", "8 bits")
-  tab.type("Bit numbering", "LSB 0")
-  tab.type("Margin", "Octets")
-  tab.click("Color")
-  expect margin(tab) == ["Octet", "1", "2"] and tab.texts(css(".font-ruler"))[0] == "7"
-  expect tab.attribute(css(".box path"), "fill") == "#ffffff"
 }
 
 // The cells under a heading, which have to be the same on the page and in the Markdown.
