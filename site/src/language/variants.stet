@@ -20,12 +20,8 @@ pub spec fn covers(options: Options, picks: [Pick], found: [List<Pick>]) -> Bool
 pub fn of(options: Options, items: [Item]) -> List<List<Pick>> fails TooManyVariants {
   claim if succeeds { result.size > 0 and covers(options, [], result) }
 
-  found = continued(options, [], items)
-  if found.is_empty() {
-    panic("a message can always take the first value that it comes to")
-  }
-
-  found
+  proof wire.some_message_is_real(options)
+  continued(options, [], items)
 }
 
 // Every way to get through these items, given what has been picked already.

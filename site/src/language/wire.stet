@@ -1,7 +1,7 @@
 // What a description means: where its fields are in a real message. This is only for the proofs,
 // which hold the variants, the lengths of groups, the layouts and the flags to it.
 import ./message { Choice, Group, Item, Value }
-import ./options { Options }
+import ./options { Options, Setting }
 import ./pick { Pick }
 
 part proofs/wire
@@ -11,10 +11,12 @@ part proofs/wire
 pub spec type Entry = first | later(outer: Entry, line: Int, start: Int)
 
 // A message. It has any number at all for each line and offset, which decides a count or a length,
-// and any value for each type field of each entry.
+// and any value for each type field of each entry. Entries have no end, so those that it doesn't
+// list all have the usual values.
 pub spec data Wire {
   numbers: SpecMap<(Int, Int), Int>,
   values: SpecMap<(Int, Entry), Value>,
+  usual: Setting,
   entry: Entry = :first,
 }
 
@@ -35,7 +37,7 @@ spec fn owner(entry: Entry, line: Int) -> Entry {
 }
 
 pub spec fn Wire.value(self, line: Int) -> Value {
-  @values.get((line, owner(@entry, line))) else :other
+  @values.get((line, owner(@entry, line))) else @usual.value(line)
 }
 
 spec fn Wire.has(self, picks: [Pick]) -> Bool {

@@ -14,9 +14,12 @@ pub proof fn entries_are_alike(real: Wire, group: Group, line: Int, count: Int, 
 
 // Whether two entries of one message share the type fields down to this line.
 spec fn agree_above(a: Wire, b: Wire, line: Int) -> Bool {
-  identical(a.values, b.values) and identical(a.numbers, b.numbers) and every field: Int {
-    if field <= line { owner(a.entry, field) == owner(b.entry, field) }
-  }
+  identical(a.values, b.values)
+    and identical(a.usual, b.usual)
+    and identical(a.numbers, b.numbers)
+    and every field: Int {
+      if field <= line { owner(a.entry, field) == owner(b.entry, field) }
+    }
 }
 
 proof fn same_end(a: Wire, b: Wire, line: Int, items: [Item], at: Int) {
@@ -71,5 +74,25 @@ proof fn same_entries_end(
       group.body,
       start,
     )
+  }
+}
+
+// So what's proved of every real message is never true just for want of one.
+pub proof fn some_message_is_real(allowed: Options) {
+  claim any real: Wire { real.takes(allowed, []) }
+
+  options.some_setting_is_allowed(allowed)
+  prove every usual: Setting {
+    if allowed.allows_all(usual) {
+      any real: Wire { real.takes(allowed, []) }
+    }
+  } by {
+    real = Wire {
+      numbers: SpecMap<(Int, Int), Int>(),
+      values: SpecMap<(Int, Entry), Value>(),
+      usual,
+    }
+
+    prove real.takes(allowed, [])
   }
 }
