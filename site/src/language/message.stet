@@ -92,9 +92,7 @@ pub fn choices_in(items: [Item]) -> List<Choice> {
 pub fn has_choice_below(items: [Item], line: Int) -> Bool {
   claim result == not wire.chooses_above(items, line)
 
-  for i, item in items {
-    invariant every done in items[..i] { wire.item_chooses_above(done, line) }
-
+  for item in items {
     if item.kind is :repeat(group) and has_choice_below(group.body, line) { return true }
     :choice(choice) = item.kind else continue
     if choice.field.line > line { return true }

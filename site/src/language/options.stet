@@ -242,9 +242,6 @@ fn Listed.completed(self, numbers: [Value], room: Int) -> List<Value> {
   if @sure.size > 1 and not @possible.has(:other) { return values }
   if room - numbers.size <= 1 {
     for number in 0..room {
-      invariant every value in numbers { values.has(value) }
-      invariant number == 0 or @possible.has(zero) or values.has(zero)
-
       if not @possible.has(:number(number)) { values.push(:number(number)) }
     }
   }

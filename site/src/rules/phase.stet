@@ -112,7 +112,6 @@ pub proof fn sums_keep_their_phase(phase: Phase, sum: Sum, start: Int, end: Int)
   narrower_divides(sum.factor, boundary_in(sum.factor), step)
   narrower_divides(start, phase.step, step)
   remainders_carry(start, sum.constant, end, step)
-  remainders_add(phase.rest, sum.constant.floor_mod(step), step)
 }
 
 pub proof fn exact_lengths_can_run(phase: Phase, span: Span, start: Int, bits: Size) {

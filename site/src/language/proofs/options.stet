@@ -260,17 +260,18 @@ proof fn safe_value_is_kept(
 }
 
 // A narrowed field has a `when` for `other`, and a settled one has a safe value.
+spec fn Plan.suits(self, line: Int, field: TypeField) -> Bool {
+  if @unsettled.has(line) {
+    @free.has(line) or field.surely_lists(self, :other)
+  } else {
+    field.is_safe(self, @setting.value(line))
+  }
+}
+
 spec fn Plan.is_sound(self, fields: Map<Int, TypeField>) -> Bool {
   (every line: Int {
     if @unsettled.has(line) { fields.has(line) }
-  })
-    and every line, field in fields {
-      if @unsettled.has(line) {
-        @free.has(line) or field.surely_lists(self, :other)
-      } else {
-        field.is_safe(self, @setting.value(line))
-      }
-    }
+  }) and every line, field in fields { @suits(line, field) }
 }
 
 // Whether it keeps every answer that an earlier plan gave.
@@ -316,18 +317,9 @@ proof fn settle(fields: Map<Int, TypeField>, plan: Plan, line: Int, value: Value
   claim plan.can_go_on(fields)
 
   next = plan.settled(line, value)
-  prove next.follows(plan)
-  prove every other, field in fields {
-    if next.unsettled.has(other) {
-      next.free.has(other) or field.surely_lists(next, :other)
-    } else {
-      field.is_safe(next, next.setting.value(other))
-    }
-  } by {
+  prove every other, field in fields { next.suits(other, field) } by {
     stays_safe(field, plan, next)
   }
-
-  prove next.is_sound(fields) and next.work_left() < plan.work_left()
 }
 
 proof fn narrow(fields: Map<Int, TypeField>, plan: Plan, line: Int) {
@@ -336,18 +328,9 @@ proof fn narrow(fields: Map<Int, TypeField>, plan: Plan, line: Int) {
   claim plan.can_go_on(fields)
 
   next = Plan { ..plan, free: plan.free.without(line) }
-  prove next.follows(plan)
-  prove every other, field in fields {
-    if next.unsettled.has(other) {
-      next.free.has(other) or field.surely_lists(next, :other)
-    } else {
-      field.is_safe(next, next.setting.value(other))
-    }
-  } by {
+  prove every other, field in fields { next.suits(other, field) } by {
     stays_safe(field, plan, next)
   }
-
-  prove next.is_sound(fields) and next.work_left() < plan.work_left()
 }
 
 // A run that the plan has come to gives its field a value, or narrows it.
@@ -374,10 +357,6 @@ proof fn conclude(fields: Map<Int, TypeField>, plan: Plan, line: Int, field: Typ
     and identical(fields.get(line), some(field))
   require every listing in field.listings { plan.decides(listing.around) }
   claim plan.can_go_on(fields)
-
-  prove every value: Value {
-    if field.may_list(plan, value) { field.surely_lists(plan, value) }
-  }
 
   if not plan.free.has(line) {
     settle(fields, plan, line, if field.may_be_crowded(plan) { zero } else { :other })
@@ -406,7 +385,6 @@ proof fn one_step(fields: Map<Int, TypeField>, plan: Plan) {
   line = earliest(plan.unsettled.keys())
   if fields.get(line) is some(field) {
     if field.listings.first_where(listing => not plan.decides(listing.around)) is some(listing) {
-      prove can_be_decided(fields, line, listing.around)
       if listing.around.first_where(condition => plan.waits_for(fields, line, condition))
           is some(condition) {
         answer(fields, plan, condition)
@@ -441,6 +419,8 @@ pub proof fn some_setting_is_allowed(options: Options) {
   lines = SpecSet.of(options.fields.keys())
   start = Plan { setting: Setting { values: SpecMap<Int, Value>() }, unsettled: lines, free: lines }
   all_steps(options.fields, start, start.work_left())
+
+  // `Options.of` claims to keep each value of a finished plan.
   prove every done: Plan {
     if done.is_sound(options.fields) and done.unsettled.is_empty() {
       options.allows_all(done.setting)

@@ -63,9 +63,6 @@ proof fn same_entries_end(
   if count > 0 {
     same_entries_end(a, b, line, group, group_line, count - 1, at)
     start = a.entries_end(group, group_line, count - 1, at)
-    if group_line <= line {
-      prove owner(a.entry, group_line) == owner(b.entry, group_line)
-    }
 
     same_end(
       a.in_entry(group_line, count - 1, start),
