@@ -110,8 +110,11 @@ fn Captions.marker_for(edit self, piece: Size, edit markers: Markers) -> Text {
 type Markers { taken: Set<Text>, used: Size = 0 }
 
 fn Markers.new(layout: Layout) -> Markers {
-  var taken = Set.of(layout.pieces.map(piece => wording.label(piece.part)) + ["pad"])
+  var taken = Set<Text>()
+  taken.add("pad")
   for piece in layout.pieces {
+    // A type field's label goes on to its value, so no marker looks like it.
+    if piece.part.value is none { taken.add(piece.part.label) }
     if piece.part.role is :earlier_entries(fold) { taken.add(fold.index) }
   }
 

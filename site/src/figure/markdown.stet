@@ -12,10 +12,11 @@ pub fn markdown_of(title: Str, variant: Variant, format: Format) -> Text {
   text.add("{paragraph(figure.heading_of(variant))}\n\n")
 
   columns = field_list.columns_for(format)
-  text.add(row_of(columns.map(column => Text(column.heading))))
-  text.add("{"|---".repeat(columns.size)}|\n")
+  for column in columns { text.add("| {column.heading} ") }
+  text.add("|\n{"|---".repeat(columns.size)}|\n")
   for entry in field_list.entries_of(variant.layout, format) {
-    text.add(row_of(columns.map(column => escaped(entry.cell(column)))))
+    for column in columns { text.add("| {escaped(entry.cell(column))} ") }
+    text.add("|\n")
   }
 
   // The letters come first, as one list. Each of the rest is a paragraph.
@@ -26,8 +27,6 @@ pub fn markdown_of(title: Str, variant: Variant, format: Format) -> Text {
 
   text
 }
-
-fn row_of(cells: [Text]) -> Text { "| {cells.join(" | ")} |\n" }
 
 // A remark goes without its *, which would begin a list.
 fn opening_for(note: KeyEntry) -> Text {
