@@ -1,5 +1,5 @@
 import test_tabs { css, open_tab }
-import ./page/steps { labels, margin, open_with, set_width }
+import ./page/steps { copied_text, labels, margin, open_with, problems, set_width }
 
 with test_tabs
 
@@ -38,4 +38,13 @@ test "no bar of controls has to be scrolled, in a window of any width" {
 test "random use doesn't break the page" {
   set_time_limit(120s)
   open_tab("/").run_random_steps(80)
+}
+
+const readme: Str = embed "../../README.md"
+
+test "README.md's first description is copied as the figure that it shows" {
+  blocks = readme.split_text("```\n").list()
+  tab = open_with(blocks[1])
+  tab.click(css(".picker button", text: "1 Setup"))
+  expect copied_text(tab) == blocks[3] and problems(tab) == []
 }
