@@ -1,4 +1,4 @@
-import test_tabs { BrowserTab, becomes_true, css }
+import test_tabs { becomes_true, css }
 import ./steps { copied, copied_text, description, export, open_with }
 
 with test_tabs

@@ -1,5 +1,5 @@
 import random
-import test_tabs { BrowserTab, becomes_true, css, open_tab }
+import test_tabs { becomes_true, css, open_tab }
 import ../examples
 import ./steps { control_text, description, labels, open_file, open_with, start_new }
 

@@ -1,5 +1,5 @@
 // Lines that look like the notation, but would give a wrong figure.
-import test_tabs { BrowserTab, css }
+import test_tabs { css }
 import ./steps { description, heading, labels, margin, open_with, problems }
 
 with test_tabs
