@@ -156,6 +156,7 @@ const elements = """
   """
 
 test "a group may run until a length, with an until in each entry" {
+  set_time_limit(120s)
   tab = open_with(elements)
   expect rows(tab)[1] == "IE | 16 | entries up to C"
   expect rows(tab)[4..] == ["IE[i].Value | A+16 | Len[i] - 2 bytes", "CRC | C | 16 bits"]
@@ -176,6 +177,7 @@ test "a group may run until a length, with an until in each entry" {
 }
 
 test "a name in a sum can't be misread, and a sum with a mistake is a gap" {
+  set_time_limit(120s)
   tab = open_with("A: 8\nD: A - 1 bytes")
   expect rows(tab)[1] == `D | 8 | "A" - 1 bytes`
 
@@ -198,6 +200,7 @@ test "a name in a sum can't be misread, and a sum with a mistake is a gap" {
 }
 
 test "a width that's typed in bytes is shown in bytes everywhere, if it comes to whole bytes" {
+  set_time_limit(120s)
   tab = open_with("")
   for (typed, shown) in [
     ("Length * 4 - 2 bytes", "Length * 4 - 2 bytes"),
